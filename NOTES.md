@@ -1,0 +1,17 @@
+# Notes
+
+## Open questions about the spec
+- **Must an indivisible group be contiguous?** The spec only says "placed wholly or deferred wholly", so its members may land in different holes. A caller who needs one stretch of bytes makes one request.
+- **Is a free of a block that an earlier batch freed a "duplicate free"?** It's taken to be one, even if those bytes have been handed out again since.
+- **What if two requests have the same key?** Only their arrival order could tell them apart, so the batch is rejected.
+- **Who wins when there isn't room for everyone?** The spec names no priority, and none is promised, except that the outcome is always the same.
+
+## Rules that must always hold
+1. No two workers get the same byte, and every block is inside the region and as large as was asked.
+2. The same heap and the same batch give the same offsets, whatever the thread count or arrival order.
+3. An indivisible group is placed wholly or deferred wholly.
+4. A batch with a duplicate free is rejected, and a rejected batch changes nothing.
+5. Nothing is lost: every request is either placed or deferred, and every byte is in one block or one hole.
+6. Nobody waits while there's room: a request or a group is deferred only if no hole that's left could hold it.
+
+## Other rules
