@@ -1,0 +1,69 @@
+// Parallel prefix sums, and the selection that's built on them.
+//
+// Each takes two passes over fixed chunks of its input. The first totals each chunk, and the second
+// fills each chunk's part of the result, starting from the total of the chunks before it.
+import parallel
+
+// How many items a thread takes at a time. No result depends on it.
+pub const chunk_size = 4096
+
+// Returns `f(start, end)` for each chunk of `0..count`, in order.
+pub inline fn map_chunks<T>(count: Int, f: pure fn(Int, Int) -> T) -> List<T> {
+  parallel.filled_by(count.ceil_div(chunk_size), chunk => {
+    f(chunk * chunk_size, min((chunk + 1) * chunk_size, count))
+  })
+}
+
+// Returns `count + 1` totals, where total i is the sum of the sizes before i. A million sizes can
+// add up to more than an Int holds.
+pub fn running_totals(count: Int, size_of: pure fn(Int) -> Int) -> List<i128> {
+  sums = map_chunks(count, (start, end) => {
+    var sum: i128 = 0
+    for i in start..end { sum += size_of(i) }
+    sum
+  })
+
+  var carried: List<i128> = [0]
+  for chunk, sum in sums { carried.push(carried[chunk] + sum) }
+
+  var totals = List.filled(count + 1, i128(0))
+  totals[1..].parallel_chunks(chunk_size, (start, edit chunk) => {
+    var sum = carried[start / chunk_size]
+    for i in 0..chunk.size {
+      sum += size_of(start + i)
+      chunk[i] = sum
+    }
+  })
+
+  totals
+}
+
+// Returns the numbers in `0..count` that pass the test, in order.
+pub fn select(count: Int, test: pure fn(Int) -> Bool) -> List<Int> {
+  counts = map_chunks(count, (start, end) => {
+    var passed = 0
+    for i in start..end { passed += Int(test(i)) }
+    passed
+  })
+
+  bounds = bounds_of(counts)
+  var selected = List.filled(bounds[counts.size], 0)
+  parallel.parts(edit selected, bounds, (chunk, edit part) => {
+    // Every number is stored, and one that fails is overwritten, which saves a branch.
+    var filled = 0, i = chunk * chunk_size
+    while filled < part.size {
+      part[filled] = i
+      filled += Int(test(i))
+      i += 1
+    }
+  })
+
+  selected
+}
+
+// Lays parts of these sizes end to end, and returns where each starts and where the last ends.
+pub fn bounds_of(sizes: [Int]) -> List<Int> {
+  var bounds: List<Int> = [0]
+  for i, size in sizes { bounds.push(bounds[i] + size) }
+  bounds
+}
