@@ -67,3 +67,20 @@ pub fn bounds_of(sizes: [Int]) -> List<Int> {
   for i, size in sizes { bounds.push(bounds[i] + size) }
   bounds
 }
+
+// Returns the first number in `start..end` that fails the test, or `end`. Those that pass have to
+// come first. The steps double and then halve, so a short run is found quickly in a long range.
+pub inline fn end_of_run(start: Int, end: Int, test: fn(Int) -> Bool) -> Int {
+  var at = start, step = 1
+  while step <= end - at and test(at + step - 1) {
+    at += step
+    step *= 2
+  }
+
+  while step > 1 {
+    step /= 2
+    if step <= end - at and test(at + step - 1) { at += step }
+  }
+
+  at
+}
