@@ -15,3 +15,4 @@
 6. Nobody waits while there's room: a request or a group is deferred only if no hole that's left could hold it.
 
 ## Other rules
+- A batch with several faults reports the same one in any order: the oldest block that isn't allocated, or else the oldest that's freed twice, or else the lowest repeated key.

@@ -7,26 +7,30 @@ pub module
 
 import parallel
 import ./bulk/holes
+import ./bulk/ledger { Ledger }
 import ./bulk/placing { unplaced }
 import ./bulk/queue
 import ./bulk/scan
 
+pub type Block = ledger.Block
 pub type Request = queue.Request
 pub type Span = holes.Span
 
-// Where a request was placed. An empty block's offset is 0.
-pub data Block { key: Int, offset: Size, size: Size }
-
-// Why a batch was rejected.
-pub type Rejection = duplicate_key(Int)
+// Why a batch was rejected. A block is `not_allocated` if an earlier batch freed it, or if it isn't
+// one that this allocator returned.
+pub type Rejection = not_allocated(Block) | duplicate_free(Block) | duplicate_key(Int)
 
 Rejection is Shown {
   fn text(self) -> Text {
     match self {
+      :not_allocated(block) => "{describe(block)} was already freed, or was never allocated"
+      :duplicate_free(block) => "{describe(block)} is freed twice in this batch"
       :duplicate_key(key) => "two requests have the key {key}"
     }
   }
 }
+
+fn describe(block: Block) -> Text { "the block for key {block.key} at offset {block.offset}" }
 
 // What became of a batch.
 pub type Plan {
@@ -50,37 +54,63 @@ pub type Allocator {
   pub readonly capacity: Size,
   // The free bytes, in address order. No hole is empty or touches the next.
   pub readonly holes: List<Span>,
+  allocated: Ledger,
 }
 
 // Returns an allocator for a region of `capacity` bytes, all of which are free.
 pub fn Allocator.new(capacity: Size) -> Allocator {
   var free = List<Span>()
   if capacity > 0 { free.push(Span { offset: 0, size: capacity }) }
-  Allocator { capacity, holes: free }
+  Allocator { capacity, holes: free, allocated: Ledger.new() }
 }
 
 pub fn Allocator.free_bytes(self) -> Int { @holes.sum(hole => Int(hole.size)) }
 
-// Places the requests that there's room for, and defers the rest.
-pub fn Allocator.apply(edit self, requests: [Request]) -> Plan fails Rejection {
+// Frees the blocks, and then places the requests that there's room for and defers the rest. The
+// requests may be given the bytes that were just freed.
+pub fn Allocator.apply(edit self, requests: [Request], frees: [Block] = []) -> Plan
+    fails Rejection {
+  // A rejected batch changes nothing.
+  claim if fails { identical(self, old self) }
+
+  freed = ledger.in_serial_order(frees)
+  if @allocated.unknown_block(freed) is some(block) { fail :not_allocated(block) }
+  if ledger.repeated_block(freed) is some(block) { fail :duplicate_free(block) }
   sorted = queue.in_key_order(requests)
   if queue.repeated_key(sorted) is some(key) { fail :duplicate_key(key) }
 
+  if not freed.is_empty() { @release(freed) }
+  @allocate(sorted)
+}
+
+fn Allocator.release(edit self, freed: [Block]) {
+  @allocated.remove(freed)
+  spans = parallel.map(scan.select(freed.size, i => freed[i].size > 0), i => {
+    Span { offset: freed[i].offset, size: freed[i].size }
+  })
+
+  @holes = holes.with_freed(@holes, spans)
+}
+
+fn Allocator.allocate(edit self, sorted: [Request]) -> Plan {
   layout = placing.place(@holes, parallel.map(sorted, request => Int(request.size)))
   plan = Plan {
-    placed: blocks_for(sorted, layout.offsets),
+    placed: blocks_for(sorted, layout.offsets, @allocated.next_serial),
     deferred: deferred_of(sorted, layout.offsets),
     tails: holes.tails(@holes, layout.room),
   }
 
   @holes = holes.remaining(@holes, layout.room)
+  @allocated.add(plan.placed)
   plan
 }
 
-fn blocks_for(requests: [Request], offsets: [Int]) -> List<Block> {
-  parallel.map(scan.select(offsets.size, i => offsets[i] != unplaced), i => {
-    Request { key, size, .. } = requests[i]
-    Block { key, offset: if size == 0 { 0 } else { offsets[i] }, size }
+fn blocks_for(requests: [Request], offsets: [Int], first_serial: Int) -> List<Block> {
+  placed = scan.select(offsets.size, i => offsets[i] != unplaced)
+  parallel.filled_by(placed.size, n => {
+    Request { key, size, .. } = requests[placed[n]]
+    offset = if size == 0 { 0 } else { offsets[placed[n]] }
+    Block { key, offset, size, serial: first_serial + n }
   })
 }
 

@@ -44,3 +44,92 @@ test "a repeated key is rejected" {
   expect heap.apply([ask(9, 1), ask(4, 1), ask(9, 1), ask(4, 2)]) fails :duplicate_key(4)
   expect heap == Allocator.new(100)
 }
+
+// Returns a heap with holes of these sizes, at offsets 0, 100, 200 and so on.
+fn heap_with_holes(sizes: [Size]) -> Allocator {
+  var heap = Allocator.new(100 * sizes.size), requests = List<Request>()
+  for i, size in sizes {
+    requests.extend([ask(2 * i, size), ask(2 * i + 1, 100 - size)])
+  }
+
+  plan = heap.apply(requests)
+  _ = heap.apply([], plan.placed.filter(block => block.key % 2 == 0))
+  heap
+}
+
+test "requests are divided among the holes, and the tails of those that were used are listed" {
+  var heap = heap_with_holes([5, 30, 25, 50])
+  plan =
+    heap.apply([ask(1, 10), ask(2, 12), ask(3, 20), ask(4, 5), ask(5, 40), ask(6, 11), ask(7, 6)])
+  expect plan.offsets() == [(1, 100), (2, 110), (3, 200), (4, 220), (5, 300), (7, 122)]
+  expect plan.deferred == [ask(6, 11)]
+  expect plan.tails == [span(128, 2), span(340, 10)]
+  expect heap.holes == [span(0, 5), span(128, 2), span(340, 10)]
+}
+
+test "frees are merged before the same batch's requests are placed" {
+  var heap = Allocator.new(40)
+  blocks = heap.apply([ask(1, 10), ask(2, 10), ask(3, 10)]).placed
+  expect heap.apply([ask(4, 30)], [blocks[2], blocks[1]]).offsets() == [(4, 10)]
+}
+
+test "a duplicate free rejects the whole batch, even if the block is empty" {
+  var heap = Allocator.new(100)
+  blocks = heap.apply([ask(1, 10), ask(2, each(0, 10))]).placed
+  before = copy heap
+  expect heap.apply([ask(3, 5)], [blocks[1], blocks[0], blocks[1]]) fails :duplicate_free(Block {
+    key: 2,
+    ..,
+  })
+
+  expect heap == before
+}
+
+test "a stale free can't take a block from its new owner" {
+  var heap = Allocator.new(10)
+  stale = heap.apply([ask(1, 10)]).placed
+  expect heap.apply([ask(1, 10)], stale).offsets() == [(1, 0)]
+  expect heap.apply([], stale) fails :not_allocated(_)
+  expect heap.holes == []
+}
+
+test "a block that was altered can't be freed" {
+  var heap = Allocator.new(100)
+  block = heap.apply([ask(1, 10), ask(2, 10)]).placed[0]
+  altered = each(
+    Block { ..block, key: 2 },
+    Block { ..block, offset: 10 },
+    Block { ..block, size: 20 },
+    Block { ..block, serial: -1 },
+    Block { ..block, serial: 1 },
+    Block { ..block, serial: 2 },
+  )
+
+  expect heap.apply([], [altered]) fails :not_allocated(_)
+  expect heap.apply([], [block, altered]) fails :not_allocated(_)
+}
+
+test "frees are checked across the ledger's pages, and freeing everything leaves one hole" {
+  count = 2 * scan.chunk_size + 10
+  var heap = Allocator.new(3 * count)
+  blocks = heap.apply(List.filled_by(count, key => ask(key, key % 5))).placed
+  odd = blocks.filter(block => block.key % 2 == 1)
+  even = blocks.filter(block => block.key % 2 == 0)
+  expect heap.apply([], blocks + [blocks[scan.chunk_size - 1]]) fails :duplicate_free(_)
+  _ = heap.apply([], odd.reversed())
+  for key in [1, scan.chunk_size - 1, scan.chunk_size + 1, count - 1] {
+    expect heap.apply([], even + [blocks[key]]) fails :not_allocated(_)
+  }
+
+  _ = heap.apply([], even)
+  expect heap.holes == [span(0, 3 * count)]
+}
+
+test "a rejection says what was wrong" {
+  block = Block { key: 7, offset: 16, size: 8, serial: 0 }
+  expect "{Rejection.duplicate_key(7)}" == "two requests have the key 7"
+  expect "{Rejection.duplicate_free(block)}"
+    == "the block for key 7 at offset 16 is freed twice in this batch"
+  expect "{Rejection.not_allocated(block)}"
+    == "the block for key 7 at offset 16 was already freed, or was never allocated"
+}

@@ -19,9 +19,13 @@ type Run { first: Int, end: Int, offset: Int }
 pub fn place(holes: [Span], sizes: [Int]) -> Layout {
   // A request for no bytes has to succeed even in a full region, so it's given an empty hole.
   if holes.is_empty() {
-    return Layout { offsets: place([Span { offset: 0, size: 0 }], sizes).offsets, room: [] }
+    Layout { offsets: lay_out([Span { offset: 0, size: 0 }], sizes).offsets, room: [] }
+  } else {
+    lay_out(holes, sizes)
   }
+}
 
+fn lay_out(holes: [Span], sizes: [Int]) -> Layout {
   var room = parallel.map(holes, hole => Int(hole.size))
   totals = scan.running_totals(sizes.size, i => sizes[i])
   runs = pack(totals, holes, edit room)
