@@ -9,7 +9,7 @@ import parallel
 import ./bulk/holes
 import ./bulk/ledger { Ledger }
 import ./bulk/placing { unplaced }
-import ./bulk/queue
+import ./bulk/queue { Queue }
 import ./bulk/scan
 
 pub type Block = ledger.Block
@@ -93,10 +93,12 @@ fn Allocator.release(edit self, freed: [Block]) {
 }
 
 fn Allocator.allocate(edit self, sorted: [Request]) -> Plan {
-  layout = placing.place(@holes, parallel.map(sorted, request => Int(request.size)))
+  queued = Queue.new(sorted)
+  layout = placing.place(@holes, queued)
+  offsets = queued.to_key_order(take layout.offsets)
   plan = Plan {
-    placed: blocks_for(sorted, layout.offsets, @allocated.next_serial),
-    deferred: deferred_of(sorted, layout.offsets),
+    placed: blocks_for(sorted, offsets, @allocated.next_serial),
+    deferred: deferred_of(sorted, offsets),
     tails: holes.tails(@holes, layout.room),
   }
 

@@ -133,3 +133,35 @@ test "a rejection says what was wrong" {
   expect "{Rejection.not_allocated(block)}"
     == "the block for key 7 at offset 16 was already freed, or was never allocated"
 }
+
+fn member(key: Int, size: Size, group: Int) -> Request { Request { key, size, group } }
+
+test "a group takes its turn at its lowest key, whatever it's called" {
+  (a, b) = each((1, 2), (2, 1), (Int.max_value(), Int.min_value()))
+  var heap = Allocator.new(100)
+  plan =
+    heap.apply([member(5, 10, a), member(4, 10, b), ask(2, 10), member(3, 10, b), member(1, 10, a)])
+  expect plan.offsets() == [(1, 0), (2, 20), (3, 30), (4, 40), (5, 10)]
+}
+
+test "a group may be spread over several holes" {
+  var heap = heap_with_holes([60, 60])
+  expect heap.apply([member(1, 50, 0), member(2, 50, 0)]).offsets() == [(1, 0), (2, 100)]
+}
+
+test "a group that only partly fits is deferred wholly, and others get its room" {
+  var heap = heap_with_holes([60, 60])
+  group = [member(2, 0, 9), member(3, 35, 9), member(4, 35, 9), member(6, 35, 9), member(8, 1, 9)]
+  plan = heap.apply([ask(1, 10), ask(5, 50), ask(7, 55)] + group)
+  expect plan.deferred == group
+  expect plan.offsets() == [(1, 0), (5, 10), (7, 100)] and plan.tails == [span(155, 5)]
+}
+
+test "groups that span many chunks stay whole" {
+  count = 3 * scan.chunk_size + 30
+  var heap = Allocator.new(count - 1)
+  plan = heap.apply(List.filled_by(count, key => member(key, 1, -(key % 3))))
+  expect plan.placed.size == 2 * count / 3
+  expect plan.placed.all(block => block.offset == block.key % 3 * (count / 3) + block.key / 3)
+  expect plan.deferred.all(request => request.key % 3 == 2)
+}
