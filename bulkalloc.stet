@@ -40,6 +40,8 @@ pub type Plan {
   pub readonly deferred: List<Request>,
   // The bytes left at the end of each hole that this batch partly filled, in address order.
   pub readonly tails: List<Span>,
+  // The size of the region that the offsets are in.
+  pub readonly capacity: Size,
 }
 
 Plan is Equal
@@ -48,6 +50,26 @@ Plan is Equal
 pub fn Plan.block(self, key: Int) -> Block? {
   block = try @placed.get(@placed.partition_point(each => each.key < key))
   if block.key == key { block } else { none }
+}
+
+// Calls `write` once for each placed block, on all cores, and lends it just that block's bytes of
+// the region. If calls fail, this fails with the lowest block's failure, and some of the blocks
+// after that one may have been written.
+pub fn Plan.fill<E>(self, edit region: [u8], write: pure fn(Block, edit [u8]) fails E) fails E {
+  require region.size == @capacity
+
+  // Sorting by the end puts empty blocks before another that starts at 0.
+  var blocks = parallel.map(@placed, block => block)
+  parallel.sort_by_int(edit blocks, block => block.offset + block.size)
+  bounds = parallel.filled_by(blocks.size + 1, i => {
+    if i < blocks.size { Int(blocks[i].offset) } else { Int(@capacity) }
+  })
+
+  parallel.parts(
+    edit region,
+    bounds,
+    (i, edit part) => write(blocks[i], edit part[..blocks[i].size]),
+  )
 }
 
 pub type Allocator {
@@ -100,6 +122,7 @@ fn Allocator.allocate(edit self, sorted: [Request]) -> Plan {
     placed: blocks_for(sorted, offsets, @allocated.next_serial),
     deferred: deferred_of(sorted, offsets),
     tails: holes.tails(@holes, layout.room),
+    capacity: @capacity,
   }
 
   @holes = holes.remaining(@holes, layout.room)
