@@ -27,6 +27,23 @@ pub fn check_batch(heap: Allocator, kept: [Block], requests: [Request], plan: Pl
   insist(plan.tails == tails, "the tails are what's left of the holes that were used")
 }
 
+// Has each block add its own mark to its bytes, so that a second visit shows as well as a stray
+// one.
+pub fn check_fill(plan: Plan) {
+  var region = List.filled(plan.capacity, u8(0)), expected = List.filled(plan.capacity, u8(0))
+  plan.fill(edit region, (block, edit bytes) => {
+    for edit byte in bytes { byte += mark(block) }
+  })
+
+  for block in plan.placed {
+    expected[block.offset..block.offset + block.size].fill(mark(block))
+  }
+
+  insist(region == expected, "filling writes each block once, and nothing else")
+}
+
+fn mark(block: Block) -> u8 { u8(1 + block.key.floor_mod(100)) }
+
 fn check_answers(requests: [Request], plan: Plan) {
   sorted = requests.sorted_by(request => request.key)
   deferred = Set.of(plan.deferred.map(request => request.key))
