@@ -184,3 +184,11 @@ test "filling reaches empty blocks too, and passes on a worker's failure" {
     if block.key > 1 { fail BadTile { key: block.key } }
   }) fails BadTile { key: 2 }
 }
+
+test "small requests don't take the only hole that a large one fits in" {
+  var heap = Allocator.new(200_000)
+  blocks = heap.apply(List.filled_by(10_000, key => ask(key, 10))).placed
+  requests = List.filled_by(4001, key => ask(key, if key == 0 { 100_000 } else { 10 }))
+  plan = heap.apply(requests, blocks.filter(block => block.key % 2 == 0))
+  expect plan.deferred == [] and plan.block(0)?.offset == 100_000
+}

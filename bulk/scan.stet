@@ -61,6 +61,13 @@ pub fn select(count: Int, test: pure fn(Int) -> Bool) -> List<Int> {
   selected
 }
 
+// Returns the numbers in the list that pass the test, in order.
+pub fn filter(numbers: [Int], test: pure fn(Int) -> Bool) -> List<Int> {
+  var kept = select(numbers.size, i => test(numbers[i]))
+  kept.parallel_each((_, edit each) => { each = numbers[each] })
+  kept
+}
+
 // Lays parts of these sizes end to end, and returns where each starts and where the last ends.
 pub fn bounds_of(sizes: [Int]) -> List<Int> {
   var bounds: List<Int> = [0]
