@@ -52,19 +52,26 @@ fn lay_out(holes: [Span], queue: Queue, tuning: Tuning) -> Layout {
   for tier in take zones.tiers(needs, layout.room, bounds) {
     var waiting = tier
     for _ in 0..tuning.max_rounds {
-      if waiting.size <= tuning.short_line { break }
+      before = waiting.size
+      if before <= tuning.short_line { break }
       line = Line.new(queue, waiting)
       layout.pack_zones(line, zones.deal(line, layout.room, bounds), holes, bounds)
+      waiting = layout.still_waiting(waiting, needs)
 
-      // Dropping what no hole can hold keeps it from taking a share of the next round.
-      largest = zones.largest_hole(layout.room)
-      waiting = scan.filter(waiting, i => (layout.offsets[i] == unplaced) & (needs[i] <= largest))
+      // If a round settles less than a sixteenth of the line, the next would deal much the same.
+      if 16 * (before - waiting.size) < before { break }
     }
 
     layout.sweep(Line.new(queue, waiting), holes)
   }
 
   layout
+}
+
+// Dropping what no hole can hold keeps it from taking a share of the next round.
+fn Layout.still_waiting(self, waiting: [Int], needs: [Int]) -> List<Int> {
+  largest = zones.largest_hole(@room)
+  scan.filter(waiting, i => (@offsets[i] == unplaced) & (needs[i] <= largest))
 }
 
 fn Layout.sweep(edit self, line: Line, holes: [Span]) {

@@ -70,10 +70,12 @@ fn plain_place(holes: [Span], units: [Unit], tuning: Tuning) -> Layout {
   for tier in plain_tiers(hopeful, peaks) {
     var waiting = copy tier
     for _ in 0..tuning.max_rounds {
-      if waiting.sum(unit => unit.sizes.size) <= tuning.short_line { break }
+      before = waiting.sum(unit => unit.sizes.size)
+      if before <= tuning.short_line { break }
       layout.plain_round(waiting, holes, zone_list)
       waiting.retain(unit => layout.offsets[unit.position] == unplaced)
       waiting.retain(unit => layout.room.any(bytes => bytes >= unit.largest()))
+      if 16 * waiting.sum(unit => unit.sizes.size) > 15 * before { break }
     }
 
     layout.plain_pack(waiting, holes, everywhere)
