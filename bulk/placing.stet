@@ -51,15 +51,16 @@ fn lay_out(holes: [Span], queue: Queue, tuning: Tuning) -> Layout {
   needs = zones.needs_of(queue, layout.room)
   for tier in take zones.tiers(needs, layout.room, bounds) {
     var waiting = tier
-    for _ in 0..tuning.max_rounds {
+    for round in 0..tuning.max_rounds {
       before = waiting.size
       if before <= tuning.short_line { break }
       line = Line.new(queue, waiting)
-      layout.pack_zones(line, zones.deal(line, layout.room, bounds), holes, bounds)
+      cuts = zones.deal(line, layout.room, bounds, if round == 0 { :held_back } else { :spread })
+      layout.pack_zones(line, cuts, holes, bounds)
       waiting = layout.still_waiting(waiting, needs)
 
-      // If a round settles less than a sixteenth of the line, the next would deal much the same.
-      if 16 * (before - waiting.size) < before { break }
+      // If spreading settles under a sixteenth of the line, doing so again deals much the same.
+      if round > 0 and 16 * (before - waiting.size) < before { break }
     }
 
     layout.sweep(Line.new(queue, waiting), holes)

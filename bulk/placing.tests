@@ -29,14 +29,17 @@ fn Layout.plain_pack(edit self, units: [Unit], holes: [Span], zone: [Int]) {
   }
 }
 
-fn Layout.plain_round(edit self, units: [Unit], holes: [Span], zone_list: [[Int]]) {
-  mean = units.sum(unit => unit.sizes.sum()) / units.sum(unit => unit.sizes.size)
-  var next = 0, credit = 0
+fn Layout.plain_round(edit self, round: Int, units: [Unit], holes: [Span], zone_list: [[Int]]) {
+  demand = units.sum(unit => unit.sizes.sum())
+  mean = demand / units.sum(unit => unit.sizes.size)
+  supply = @room.filter(bytes => bytes >= mean).sum()
+  var next = 0, offered = 0, dealt = 0
   for zone in zone_list {
-    credit += zone.map(hole => @room[hole]).filter(bytes => bytes >= mean).sum()
+    offered += zone.map(hole => @room[hole]).filter(bytes => bytes >= mean).sum()
+    due = if round > 0 and 0 < supply < demand { offered * demand / supply } else { offered }
     first = next
-    while next < units.size and credit > 0 {
-      credit -= units[next].sizes.sum()
+    while next < units.size and dealt < due {
+      dealt += units[next].sizes.sum()
       next += 1
     }
 
@@ -69,13 +72,13 @@ fn plain_place(holes: [Span], units: [Unit], tuning: Tuning) -> Layout {
   hopeful = units.filter(unit => unit.sizes.sum() <= free and peaks.any(n => n >= unit.largest()))
   for tier in plain_tiers(hopeful, peaks) {
     var waiting = copy tier
-    for _ in 0..tuning.max_rounds {
+    for round in 0..tuning.max_rounds {
       before = waiting.sum(unit => unit.sizes.size)
       if before <= tuning.short_line { break }
-      layout.plain_round(waiting, holes, zone_list)
+      layout.plain_round(round, waiting, holes, zone_list)
       waiting.retain(unit => layout.offsets[unit.position] == unplaced)
       waiting.retain(unit => layout.room.any(bytes => bytes >= unit.largest()))
-      if 16 * waiting.sum(unit => unit.sizes.size) > 15 * before { break }
+      if round > 0 and 16 * waiting.sum(unit => unit.sizes.size) > 15 * before { break }
     }
 
     layout.plain_pack(waiting, holes, everywhere)

@@ -14,21 +14,33 @@ pub fn largest_hole(room: [Int]) -> Int {
   most_of(scan.map_chunks(room.size, (start, end) => most_of(room[start..end])))
 }
 
+// What to do if the line needs more than the zones have: leave its end undealt, which favors low
+// keys, or give every zone more than it can take, so that it can pick out what fits its last gaps.
+pub type Excess = held_back | spread
+
 // Lays the running totals of the zones' room beside those of the line, and deals each group or lone
-// request to the zone that it starts in. Returns the cuts between the zones' stretches. Whatever
-// lies past the last cut isn't dealt.
-pub fn deal(line: Line, room: [Int], bounds: [Int]) -> List<Int> {
+// request to the zone that it starts in. Returns the cuts between the zones' stretches.
+pub fn deal(line: Line, room: [Int], bounds: [Int], excess: Excess) -> List<Int> {
   require not line.waiting.is_empty()
 
-  // Slivers aren't counted, or their zones would be dealt the same misfits in every round.
   count = line.waiting.size
-  mean = Int(line.totals[count] / count)
+  demand = line.totals[count]
+
+  // Slivers aren't counted, or their zones would be dealt the same misfits in every round.
+  mean = Int(demand / count)
   shares = parallel.filled_by(bounds.size - 1, k => {
     room[bounds[k]..bounds[k + 1]].sum(bytes => bytes * Int(bytes >= mean))
   })
 
+  supply = shares.sum()
+  is_scaled = excess == :spread and 0 < supply < demand
   var cuts = parallel.map(scan.bounds_of(shares), before => {
-    line.totals[..count].partition_point(total => total < before)
+    var start = i128(before)
+    if is_scaled {
+      start = start.mul_div(demand, supply, :down) else panic("it's at most the demand")
+    }
+
+    line.totals[..count].partition_point(total => total < start)
   })
 
   for k in 1..cuts.size { cuts[k] = line.cut_from(max(cuts[k - 1], cuts[k])) }
