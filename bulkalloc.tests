@@ -192,3 +192,19 @@ test "small requests don't take the only hole that a large one fits in" {
   plan = heap.apply(requests, blocks.filter(block => block.key % 2 == 0))
   expect plan.deferred == [] and plan.block(0)?.offset == 100_000
 }
+
+test "sizes may add up to more than an Int holds in a fragmented heap too" {
+  var heap = Allocator.new(Size.largest())
+  blocks = heap.apply(List.filled_by(2000, key => ask(key, 1))).placed
+  requests = List.filled_by(3000, key => ask(key, Size.largest() / 4))
+  plan = heap.apply(requests, blocks.filter(block => block.key % 2 == 0))
+  expect plan.placed.map(block => block.key) == [0, 1, 2] and plan.deferred.size == 2997
+}
+
+test "a batch with several faults gets the same rejection in any order" {
+  var heap = Allocator.new(100)
+  block = heap.apply([ask(1, 10)]).placed[0]
+  var frees: List<Block> = [block, Block { ..block, size: 3 }, Block { ..block, size: 4 }, block]
+  if each(false, true) { frees.reverse() }
+  expect heap.apply([ask(2, 1), ask(2, 1)], frees) fails :not_allocated(Block { size: 3, .. })
+}
