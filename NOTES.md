@@ -16,3 +16,7 @@
 
 ## Other rules
 - A batch with several faults reports the same one in any order: the oldest block that isn't allocated, or else the oldest that's freed twice, or else the lowest repeated key.
+- Keys and group numbers only mean something within their batch. A later batch may reuse a key while its earlier block is still allocated.
+- The allocator doesn't remember deferred requests. The caller submits them again.
+- A group's number affects no offset, and a deferred group's empty members are deferred with it.
+- A block isn't tied to its allocator, so one from another allocator is accepted if all its fields match a block that's allocated here.

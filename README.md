@@ -1,3 +1,72 @@
 # bulkalloc
 
-A bulk allocator that places a whole batch of variable-sized requests at once, with the same offsets on any number of threads.
+A bulk allocator for Stet. It takes a batch of requests and frees, merges the frees into the region's holes, and divides the requests among the holes by parallel prefix sums. The same heap and batch give the same offsets, on any number of threads and in any arrival order.
+
+Add it with `stet add DIR local/bulkalloc`, where DIR is this folder.
+
+```stet
+import local/bulkalloc { Allocator, Request }
+
+fn main() {
+  // The allocator only deals in offsets. The bytes are yours.
+  var heap = Allocator.new(1000), region = List.filled(1000, u8(0))
+
+  plan = heap.apply([
+    Request { key: 2, size: 300 },
+    Request { key: 1, size: 200 },
+    Request { key: 3, size: 400, group: 7 },
+    Request { key: 4, size: 300, group: 7 },
+  ])
+
+  // Key 1 is at 0, and key 2 at 200. Each call is lent its own block, so none needs a lock.
+  plan.fill(edit region, (block, edit bytes) => bytes.fill(u8(block.key)))
+
+  // Group 7 didn't fit as a whole. Try it again, and free key 2's block in the same batch.
+  next = heap.apply(plan.deferred, frees: plan.placed.filter(block => block.key == 2))
+  for block in next.placed { Console.print("{block.key} is at {block.offset}") }  // 200 and 600
+}
+```
+
+For a longer example, `stet build demo/main.stet -o tmp/demo && tmp/demo`.
+
+| Call or field | What it is |
+|-|-|
+| `Allocator.new(capacity)` | An empty region. `holes` and `free_bytes()` say what's free |
+| `Request { key, size, group }` | A key is any Int that's unique in its batch. Requests with the same `group` are indivisible, though they may land in different holes. Leave it out for a lone request |
+| `heap.apply(requests, frees)` | Frees blocks, places requests, and returns a Plan. Join all the workers' lists, in any order |
+| `plan.placed`, `plan.block(key)` | The Blocks in key order, or one of them. Keep a Block as it is, to free it later |
+| `plan.deferred` | The requests that there was no room for, ready for another batch |
+| `plan.tails` | The bytes left at the end of each hole that the batch partly filled |
+| `plan.fill(edit region, write)` | Lends each block's bytes to `write`, on all cores. The region's size has to be the capacity. Call it before you free any of the plan's blocks |
+
+`apply` fails with `:duplicate_free` if a block is listed twice, `:not_allocated` if it was freed earlier or has been altered, and `:duplicate_key` if two requests share a key.
+
+A request for 0 bytes needs no room, and gets an empty block at offset 0, which is freed like any other. Nothing is padded, so if every size is a multiple of 16, say, then so is every offset.
+
+## How requests are placed
+Requests line up in key order, with each group at its lowest key. The first goes in the lowest hole that holds it, along with as many of the next as their running totals say will fit, and so on. With more than 512 holes and 2,048 requests, the holes are split into fixed zones that are packed at the same time, and requests that only some zones can hold go first (bulk/placing.stet).
+
+A request or a group is deferred only if no single hole that's left could hold it. The packing is greedy, so another arrangement might have fitted more.
+
+## Speed
+`stet build bench/main.stet -o tmp/bench && tmp/bench` times `apply` on a million requests. `STET_CORES` sets the number of threads. On a 4-core virtual machine:
+
+| A million requests | 1 thread | 4 threads |
+|-|-:|-:|
+| In key order, into an empty region | 77 ms | 34 ms |
+| Shuffled, into an empty region | 112 ms | 37 ms |
+| Shuffled, with 750,000 scattered frees | 362 ms | 126 ms |
+| The same, in groups of about 16 | 581 ms | 176 ms |
+| With 430,000 frees, and room for only half | 312 ms | 102 ms |
+
+Groups that each need more than a zone's 512 holes are packed on one thread, so a batch of those gains only about 1.6x on four. Every batch goes over all the holes, which takes 6 to 16 ms for a million of them, so this doesn't suit one request at a time.
+
+## What's proved, and what's tested
+**Proved:** a rejected batch leaves the allocator exactly as it was.
+
+**Only tested:** everything else, including which batches are rejected.
+- After each of many generated batches, and of the benchmark's, tests/audit.stet checks that blocks are disjoint and inside the region, that groups are whole, that no request or byte is lost, that nothing waits while a hole could hold it, and that the tails are right.
+- Shuffled batches are compared with the originals, and placement with a plain sequential version.
+- test/threads.sh compares digests of the benchmark's plans on 1, 2, 3 and 4 threads.
+
+**Checked at run time:** indexes, arithmetic, and the size of the region that `fill` is given.
