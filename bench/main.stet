@@ -2,6 +2,7 @@
 // logs how long it took. With the argument "audit", it also checks each plan against the rules.
 import bulkalloc { Allocator, Block, Plan, Request }
 import random
+import ./digest
 import ../tests/audit
 
 const count = 1_000_000
@@ -42,7 +43,7 @@ fn Load.run(self, is_audited: Bool) {
     start = Clock.monotonic()
     plan = heap.apply(requests, frees)
     Log.line("{@name} pass {pass}, with {frees.size} frees: {(Clock.monotonic() - start).ms()} ms")
-    Console.print("{@name} pass {pass}: {summary(plan)}")
+    Console.print("{@name} pass {pass}: {digest.of_plan(plan)}")
 
     if is_audited {
       audit.check_batch(heap, kept, requests, plan)
@@ -50,20 +51,6 @@ fn Load.run(self, is_audited: Bool) {
     }
 
     live = kept + plan.placed
-  }
-}
-
-fn summary(plan: Plan) -> Text {
-  var digest: u64 = 0
-  for block in plan.placed { mix(edit digest, [block.key, block.offset, block.serial]) }
-  for request in plan.deferred { mix(edit digest, [request.key]) }
-  for tail in plan.tails { mix(edit digest, [tail.offset, tail.size]) }
-  "{plan.placed.size} placed, {plan.deferred.size} deferred, {plan.tails.size} tails, {digest}"
-}
-
-fn mix(edit digest: u64, numbers: [Int]) {
-  for number in numbers {
-    digest = (digest.rotate_left(23) ^ u64.wrap(number)) *% 0x9e37_79b9_7f4a_7c15
   }
 }
 
