@@ -7,10 +7,12 @@ pub module
 
 import parallel
 import ./bulk/holes
+import ./bulk/key_index { KeyIndex }
 import ./bulk/ledger { Ledger }
 import ./bulk/placing { unplaced }
 import ./bulk/queue { Queue }
 import ./bulk/scan
+import ./bulk/slots { Scale }
 
 pub type Block = ledger.Block
 pub type Request = queue.Request
@@ -42,15 +44,14 @@ pub type Plan {
   pub readonly tails: List<Span>,
   // The size of the region that the offsets are in.
   pub readonly capacity: Size,
+  // This follows from the keys above, so it makes no difference to `==`.
+  index: KeyIndex,
 }
 
 Plan is Equal
 
 // Returns the block for this key, or none if it was deferred or wasn't in the batch.
-pub fn Plan.block(self, key: Int) -> Block? {
-  block = try @placed.get(@placed.partition_point(each => each.key < key))
-  if block.key == key { block } else { none }
-}
+pub inline fn Plan.block(self, key: Int) -> Block? { @index.find(@placed, key) }
 
 // Calls `write` once for each placed block, on all cores, and lends it just that block's bytes of
 // the region. If calls fail, this fails with the lowest block's failure, and some of the blocks
@@ -118,8 +119,11 @@ fn Allocator.allocate(edit self, sorted: [Request]) -> Plan {
   queued = Queue.new(sorted)
   layout = placing.place(@holes, queued)
   offsets = queued.to_key_order(take layout.offsets)
+  placed = blocks_for(sorted, offsets, @allocated.next_serial)
+  index = KeyIndex.new(placed, Scale.new(sorted.size, i => sorted[i].key))
   plan = Plan {
-    placed: blocks_for(sorted, offsets, @allocated.next_serial),
+    placed,
+    index,
     deferred: deferred_of(sorted, offsets),
     tails: holes.tails(@holes, layout.room),
     capacity: @capacity,
