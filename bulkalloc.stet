@@ -9,6 +9,7 @@ import parallel
 import ./bulk/holes
 import ./bulk/key_index { KeyIndex }
 import ./bulk/ledger { Ledger }
+import ./bulk/lending
 import ./bulk/placing { unplaced }
 import ./bulk/queue { Queue }
 import ./bulk/scan
@@ -59,18 +60,7 @@ pub inline fn Plan.block(self, key: Int) -> Block? { @index.find(@placed, key) }
 pub fn Plan.fill<E>(self, edit region: [u8], write: pure fn(Block, edit [u8]) fails E) fails E {
   require region.size == @capacity
 
-  // Sorting by the end puts empty blocks before another that starts at 0.
-  var blocks = parallel.map(@placed, block => block)
-  parallel.sort_by_int(edit blocks, block => block.offset + block.size)
-  bounds = parallel.filled_by(blocks.size + 1, i => {
-    if i < blocks.size { Int(blocks[i].offset) } else { Int(@capacity) }
-  })
-
-  parallel.parts(
-    edit region,
-    bounds,
-    (i, edit part) => write(blocks[i], edit part[..blocks[i].size]),
-  )
+  lending.lend(@placed, edit region, write)
 }
 
 pub type Allocator {

@@ -6,6 +6,16 @@ import ./scan
 // a block that was freed can't be mistaken for a later one in the same place.
 pub data Block { key: Int, offset: Size, size: Size, serial: Int }
 
+// Returns the offsets of a few hundred of the blocks, which show roughly where the rest are.
+pub fn sample_offsets(blocks: [Block]) -> List<Int> {
+  var sample = List<Int>()
+  for i in 0..blocks.size by blocks.size / 512 + 1 {
+    if blocks[i].size > 0 { sample.push(blocks[i].offset) }
+  }
+
+  sample
+}
+
 // The blocks are in order of serial. They're kept in pages, none of which is empty, so that a batch
 // only rewrites the pages that it frees from, and each thread can have its own.
 pub type Ledger { pages: List<List<Block>>, pub readonly next_serial: Int }

@@ -8,10 +8,12 @@ import parallel
 pub const chunk_size = 4096
 
 // Returns `f(start, end)` for each chunk of `0..count`, in order.
-pub inline fn map_chunks<T>(count: Int, f: pure fn(Int, Int) -> T) -> List<T> {
-  parallel.filled_by(count.ceil_div(chunk_size), chunk => {
-    f(chunk * chunk_size, min((chunk + 1) * chunk_size, count))
-  })
+pub inline fn map_chunks<T>(
+  count: Int,
+  f: pure fn(Int, Int) -> T,
+  size: Int = chunk_size,
+) -> List<T> {
+  parallel.filled_by(count.ceil_div(size), chunk => f(chunk * size, min((chunk + 1) * size, count)))
 }
 
 // Returns `count + 1` totals, where total i is the sum of the sizes before i. A million sizes can
