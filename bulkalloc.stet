@@ -6,9 +6,10 @@
 pub module
 
 import parallel
+import ./bulk/by_address { Buckets }
 import ./bulk/holes
 import ./bulk/key_index { KeyIndex }
-import ./bulk/ledger { Ledger }
+import ./bulk/ledger { Ledger, Marks }
 import ./bulk/lending
 import ./bulk/placing { unplaced }
 import ./bulk/queue { Queue }
@@ -86,23 +87,35 @@ pub fn Allocator.apply(edit self, requests: [Request], frees: [Block] = []) -> P
   // A rejected batch changes nothing.
   claim if fails { identical(self, old self) }
 
-  freed = ledger.in_serial_order(frees)
-  if @allocated.unknown_block(freed) is some(block) { fail :not_allocated(block) }
-  if ledger.repeated_block(freed) is some(block) { fail :duplicate_free(block) }
+  release: Release? = if frees.is_empty() { none } else { @plan_release(frees) }
   sorted = queue.in_key_order(requests)
   if queue.repeated_key(sorted) is some(key) { fail :duplicate_key(key) }
 
-  if not freed.is_empty() { @release(freed) }
+  if take release is some(freed) {
+    @allocated.remove(freed.marks)
+    @holes = take freed.holes
+  }
+
   @allocate(sorted)
 }
 
-fn Allocator.release(edit self, freed: [Block]) {
-  @allocated.remove(freed)
-  spans = parallel.map(scan.select(freed.size, i => freed[i].size > 0), i => {
-    Span { offset: freed[i].offset, size: freed[i].size }
-  })
+// The blocks that a batch frees, and the holes that there will then be.
+type Release { marks: Marks, holes: List<Span> }
 
-  @holes = holes.with_freed(@holes, spans)
+fn Allocator.plan_release(self, frees: [Block]) -> Release fails Rejection {
+  marks = @allocated.mark(frees) else {
+    if @allocated.unknown_block(frees) is some(block) { fail :not_allocated(block) }
+    fail :duplicate_free(ledger.repeated_block(frees) else panic("a free is unknown or repeated"))
+  }
+
+  var sample = ledger.sample_offsets(frees)
+  if @holes.size > frees.size {
+    sample.extend([@holes[0].offset, @holes[@holes.size - 1].offset])
+  }
+
+  buckets = Buckets.new(sample, frees.size + @holes.size)
+  freed = @allocated.map_spans(marks, spans => buckets.pile(spans))
+  Release { marks, holes: holes.with_freed(@holes, buckets, freed) }
 }
 
 fn Allocator.allocate(edit self, sorted: [Request]) -> Plan {

@@ -208,3 +208,15 @@ test "a batch with several faults gets the same rejection in any order" {
   if each(false, true) { frees.reverse() }
   expect heap.apply([ask(2, 1), ask(2, 1)], frees) fails :not_allocated(Block { size: 3, .. })
 }
+
+test "frees are found on both sides of a page that has been emptied" {
+  count = 5 * scan.chunk_size
+  var heap = Allocator.new(count)
+  blocks = heap.apply(List.filled_by(count, key => ask(key, 1))).placed
+  (start, end) = (scan.chunk_size + 1, count - each(0, 1))
+  _ = heap.apply([], blocks[start..end])
+  expect heap.apply([], [blocks[count / 2]]) fails :not_allocated(_)
+  later = heap.apply([ask(-1, 300)]).placed
+  _ = heap.apply([], blocks[..start] + later + blocks[end..])
+  expect heap.holes == [span(0, count)]
+}

@@ -1,6 +1,8 @@
 // The free parts of a region. A list of holes is in address order, and none is empty or touches the
 // next.
 import parallel
+import ./by_address { Addressed, Buckets }
+import ./piles { Pile }
 import ./scan
 
 // The bytes from `offset` up to `offset + size`.
@@ -8,48 +10,51 @@ pub data Span { offset: Size, size: Size }
 
 pub fn Span.end(self) -> Int { @offset + @size }
 
-// Returns the holes once the freed spans have joined them. The spans may come in any order, but
-// none may be empty, or overlap a hole or another span.
-pub fn with_freed(holes: [Span], take freed: List<Span>) -> List<Span> {
-  parallel.sort_by_int(edit freed, span => span.offset)
-  coalesce(merge(holes, freed))
+pub Span is Addressed {
+  fn address(self) -> Size { @offset }
 }
 
-// Each chunk of the result finds its own starting point in the two lists, by binary search.
-fn merge(left: [Span], right: [Span]) -> List<Span> {
-  var merged = List.filled(left.size + right.size, Span { offset: 0, size: 0 })
-  merged.parallel_chunks(scan.chunk_size, (start, edit chunk) => {
-    var l = count_from_left(left, right, start)
-    var r = start - l
-    for edit span in chunk {
-      if r == right.size or (l < left.size and left[l].offset < right[r].offset) {
-        span = left[l]
-        l += 1
-      } else {
-        span = right[r]
-        r += 1
-      }
-    }
+// Returns the holes once the freed spans have joined them. No span may be empty, or overlap a hole
+// or another span.
+pub fn with_freed(holes: [Span], buckets: Buckets, take freed: List<Pile<Span>>) -> List<Span> {
+  var merged = parallel.filled_by(buckets.count, k => {
+    start = holes.partition_point(hole => buckets.number_of(hole.offset) < k)
+    end = holes.partition_point(hole => buckets.number_of(hole.offset) <= k)
+    coalesce(by_address.sorted(freed, k, holes[start..end]))
   })
 
-  merged
-}
-
-// How many of the `count` lowest spans of both lists are in `left`.
-fn count_from_left(left: [Span], right: [Span], count: Int) -> Int {
-  scan.end_of_run(max(count - right.size, 0), min(count, left.size), l => {
-    left[l].offset < right[count - l - 1].offset
-  })
+  freed.clear()
+  join_ends(edit merged)
+  scan.flatten(merged, Span { offset: 0, size: 0 })
 }
 
 // Joins each run of spans that touch into one.
-fn coalesce(spans: [Span]) -> List<Span> {
-  firsts = scan.select(spans.size, i => i == 0 or spans[i - 1].end() != spans[i].offset)
-  parallel.filled_by(firsts.size, run => {
-    offset = spans[firsts[run]].offset
-    next = if run + 1 < firsts.size { firsts[run + 1] } else { spans.size }
-    Span { offset, size: spans[next - 1].end() - offset }
-  })
+fn coalesce(take spans: List<Span>) -> List<Span> {
+  var count = 0, size = 0, end = -1
+  for i in 0..spans.size {
+    span = spans[i]
+    is_new = Int(span.offset != end)
+    count += is_new
+    size = (size & (is_new - 1)) + span.size
+    end = span.end()
+    spans[count - 1] = Span { offset: end - size, size }
+  }
+
+  copy spans[..count]
+}
+
+// Joins the holes that touch across the ends of buckets.
+fn join_ends(edit buckets: [List<Span>]) {
+  var previous = 0
+  for k in 1..buckets.size {
+    first = buckets[k].first() else continue
+    if buckets[previous].last() is some(last) and last.end() == first.offset {
+      buckets[k][0] = Span { offset: last.offset, size: last.size + first.size }
+      buckets[previous].pop()
+    }
+
+    previous = k
+  }
 }
 
 // Returns what's left of the holes, given the room at the end of each.

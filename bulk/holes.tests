@@ -2,9 +2,14 @@ import random
 
 fn span(offset: Size, size: Size) -> Span { Span { offset, size } }
 
-expect with_freed([], []) == []
-expect with_freed([span(0, 4), span(6, 4)], [span(4, 2)]) == [span(0, 10)]
-expect with_freed([span(3, 1)], [span(5, 2), span(0, 2)]) == [span(0, 2), span(3, 1), span(5, 2)]
+fn merged(holes: [Span], freed: [Span]) -> List<Span> {
+  buckets = Buckets.new(freed.map(each => Int(each.offset)), holes.size + freed.size)
+  with_freed(holes, buckets, freed.chunks(1000).map(chunk => buckets.pile(chunk)))
+}
+
+expect merged([], []) == []
+expect merged([span(0, 4), span(6, 4)], [span(4, 2)]) == [span(0, 10)]
+expect merged([span(3, 1)], [span(5, 2), span(0, 2)]) == [span(0, 2), span(3, 1), span(5, 2)]
 
 test "merging matches a walk along the region" {
   count = each(1, 50, 3 * scan.chunk_size)
@@ -21,7 +26,7 @@ test "merging matches a walk along the region" {
   }
 
   rng.shuffle(edit freed)
-  expect with_freed(holes, freed) == expected
+  expect merged(holes, freed) == expected
 }
 
 fn add_joined(edit spans: List<Span>, next: Span) {

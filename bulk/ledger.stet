@@ -1,5 +1,9 @@
 // The record of which blocks are allocated, which every free is checked against.
+import hint
 import parallel
+import ./holes { Span }
+import ./piles
+import ./records { Records }
 import ./scan
 
 // Where a request was placed. An empty block's offset is 0. An allocator never repeats a serial, so
@@ -16,80 +20,216 @@ pub fn sample_offsets(blocks: [Block]) -> List<Int> {
   sample
 }
 
-// The blocks are in order of serial. They're kept in pages, none of which is empty, so that a batch
-// only rewrites the pages that it frees from, and each thread can have its own.
-pub type Ledger { pages: List<List<Block>>, pub readonly next_serial: Int }
+// Page n has the blocks whose serials are from `n * page_size` up to the next page's.
+const page_bits = 12
+const page_size = 1 << page_bits
+const page_words = page_size / 64
+
+type Page {
+  number: Int,
+  // The page's allocated blocks, in order of serial.
+  records: Records = Records.new(),
+  // A bit for each serial that's allocated, and the number of those before each word.
+  live: [u64; page_words] = [0; page_words],
+  before: [u16; page_words] = [0; page_words],
+}
+
+// Returns the position in `records` of one of this page's serials, if it's allocated.
+inline fn Page.position_of(self, serial: Int) -> u16? {
+  w = (serial >> 6) & (page_words - 1)
+  bit = u64(1) << (serial & 63)
+  if (@live[w] & bit) == 0 { return none }
+  @before[w] + u16((@live[w] & (bit - 1)).count_ones())
+}
+
+inline fn Page.has_at(self, position: u16, block: Block) -> Bool {
+  span = @records.span(position)
+  @records.key(position) == block.key and span.offset == block.offset and span.size == block.size
+}
+
+// The blocks' serials have to count up from `first`, and be above any that the page has had.
+fn Page.add(edit self, first: Int, blocks: [Block]) {
+  @records.extend(blocks)
+  start = first % page_size
+  end = start + blocks.size
+  for w in start / 64..end.ceil_div(64) {
+    @live[w] |= low_bits(min(end - 64 * w, 64)) & ~low_bits(max(start - 64 * w, 0))
+  }
+
+  @recount()
+}
+
+fn low_bits(count: Int) -> u64 {
+  if count == 0 { 0 } else { u64.max_value() >> (64 - count) }
+}
+
+// `marks` has a bit for each record.
+simd fn Page.remove(edit self, marks: [u64]) {
+  @records = @records.without(marks)
+  for w, edit word in @live {
+    var position = Int(@before[w]), rest = word
+    if word == u64.max_value() and position % 64 == 0 {
+      word = ~marks[position / 64]
+      continue
+    }
+
+    var freed: u64 = 0
+    while rest != 0 {
+      freed |= ((marks[position >> 6] >> (position & 63)) & 1) << rest.trailing_zeros()
+      position += 1
+      rest &= rest - 1
+    }
+
+    word &= ~freed
+  }
+
+  @recount()
+}
+
+fn Page.recount(edit self) {
+  var total: u16 = 0
+  for w, word in @live {
+    @before[w] = total
+    total += u16(word.count_ones())
+  }
+}
+
+// The pages are in order, and none is empty.
+pub type Ledger { pages: List<Page>, pub readonly next_serial: Int }
 
 pub fn Ledger.new() -> Ledger { Ledger { pages: [], next_serial: 0 } }
 
 // The blocks' serials have to count up from `next_serial`.
 pub fn Ledger.add(edit self, blocks: [Block]) {
-  @pages.append(scan.map_chunks(blocks.size, (start, end) => copy blocks[start..end]))
-  @next_serial += blocks.size
+  if blocks.is_empty() { return }
+
+  (start, end) = (@next_serial, @next_serial + blocks.size)
+  (first_page, last_page) = (start >> page_bits, (end - 1) >> page_bits)
+  for number in first_page..=last_page {
+    if @pages.last()?.number != number { @pages.push(Page { number }) }
+  }
+
+  @pages.last_items(last_page + 1 - first_page).parallel_each((_, edit page) => {
+    first = max(page.number * page_size, start)
+    page.add(first, blocks[first - start..min((page.number + 1) * page_size, end) - start])
+  })
+
+  @next_serial = end
 }
 
-// The functions below take their blocks in this order.
-pub fn in_serial_order(blocks: [Block]) -> List<Block> {
-  var sorted = parallel.map(blocks, block => block)
-  parallel.sort_by_int(edit sorted, block => block.serial)
-  sorted
+// Recent pages are seldom missing, so counting back from the last usually saves the search.
+inline fn Ledger.find_page(self, serial: Int) -> Int? {
+  number = serial >> page_bits
+  guess = @pages.size - 1 - ((try @pages.last()).number - number)
+  if @pages.get(guess)?.number == number { guess } else { @search_pages(number) }
 }
 
-// Returns the oldest block that's listed twice.
-pub fn repeated_block(sorted: [Block]) -> Block? {
-  repeats = scan.select(sorted.size, i => i > 0 and sorted[i - 1].serial == sorted[i].serial)
-  sorted[try repeats.first()]
+fn Ledger.search_pages(self, number: Int) -> Int? {
+  hint.no_inline()
+  found = @pages.partition_point(page => page.number < number)
+  if @pages.get(found)?.number == number { found } else { none }
+}
+
+// Returns the block's page and its position there, if it's in the ledger exactly as given.
+inline fn Ledger.find(self, block: Block) -> (Int, u16)? {
+  page = try @find_page(block.serial)
+  position = try @pages[page].position_of(block.serial)
+  if @pages[page].has_at(position, block) { (page, position) } else { none }
+}
+
+// A bit for each of a ledger's blocks, which is set if it's to be freed. Page k has the words from
+// `bounds[k]` up to `bounds[k + 1]`.
+pub type Marks { words: List<u64>, bounds: List<Int> }
+
+fn Marks.of_page(self, k: Int) -> [u64] { @words[@bounds[k]..@bounds[k + 1]] }
+
+// Each part of the frees is marked in a copy of its own, so more parts take more memory.
+const most_parts = 16
+
+// Returns none if a block is unknown or repeated.
+pub fn Ledger.mark(self, frees: [Block]) -> Marks? {
+  bounds = scan.bounds_of(@pages.map(page => Int(page.records.count).ceil_div(64)))
+  part_size = max(frees.size.ceil_div(most_parts), scan.chunk_size)
+  parts =
+    scan.map_chunks(frees.size, (start, end) => @mark_known(frees[start..end], bounds), part_size)
+  var words = List.filled(bounds[@pages.size], u64(0))
+  words.parallel_chunks(1024, (start, edit chunk) => {
+    for part in parts {
+      for i, word in part[start..start + chunk.size] { chunk[i] |= word }
+    }
+  })
+
+  if words.sum(word => word.count_ones()) == frees.size { Marks { words, bounds } } else { none }
+}
+
+simd fn Ledger.mark_known(self, frees: [Block], bounds: [Int]) -> List<u64> {
+  var words = List.filled(bounds[@pages.size], u64(0))
+  for block in frees {
+    (page, position) = @find(block) else continue
+    words[bounds[page] + Int(position >> 6)] |= u64(1) << (position & 63)
+  }
+
+  words
 }
 
 // Returns the oldest block that isn't in the ledger exactly as given. Blocks that a caller altered
 // can share a serial, so ties go by the other fields, and not by which arrived first.
-pub fn Ledger.unknown_block(self, sorted: [Block]) -> Block? {
-  unknown = scan.map_chunks(sorted.size, (start, end) => @unknown_among(sorted[start..end]))
-  unknown.flatten().min_by(block => (block.serial, block.key, block.offset, block.size))
+pub fn Ledger.unknown_block(self, frees: [Block]) -> Block? {
+  unknown = parallel.filter(frees, block => @find(block) is none)
+  unknown.min_by(block => (block.serial, block.key, block.offset, block.size))
 }
 
-fn Ledger.unknown_among(self, sorted: [Block]) -> List<Block> {
-  var unknown = List<Block>(), rest = sorted
-  while rest.first() is some(first) {
-    page = @pages.get(@pages.partition_point(each => last_serial(each) < first.serial)) else break
-    count = rest.partition_point(block => block.serial <= last_serial(page))
-    var at = 0
-    for block in rest[..count] {
-      while page[at].serial < block.serial { at += 1 }
-      if page[at] != block { unknown.push(block) }
-    }
-
-    rest = rest[count..]
+// Returns the oldest block that's listed twice.
+pub fn repeated_block(frees: [Block]) -> Block? {
+  var sorted = parallel.map(frees, block => block)
+  parallel.sort_by_int(edit sorted, block => block.serial)
+  for i in 1..sorted.size {
+    if sorted[i - 1].serial == sorted[i].serial { return sorted[i] }
   }
 
-  unknown.extend(rest)
-  unknown
+  none
 }
 
-// Each block has to be in the ledger, and be listed once.
-pub fn Ledger.remove(edit self, sorted: [Block]) {
-  @pages.parallel_each((_, edit page) => {
-    start = sorted.partition_point(block => block.serial < page[0].serial)
-    end = sorted.partition_point(block => block.serial <= last_serial(page))
-    if start < end { page = without(page, sorted[start..end]) }
+// Calls `f` on all threads, each time with the bytes of some of the marked blocks.
+pub fn Ledger.map_spans<T: Owned>(self, marks: Marks, f: pure fn([Span]) -> T) -> List<T> {
+  scan.map_chunks(marks.words.size, (start, end) => {
+    first_page = marks.bounds.partition_point(bound => bound < start)
+    end_page = marks.bounds.partition_point(bound => bound < end)
+    f(@spans_of(marks, first_page, end_page))
+  }, piles.chunk_size / 64)
+}
+
+// Blocks with consecutive serials often touch, and joining them here leaves fewer spans to sort.
+simd fn Ledger.spans_of(self, marks: Marks, first_page: Int, end_page: Int) -> List<Span> {
+  marked =
+    marks.words[marks.bounds[first_page]..marks.bounds[end_page]].sum(word => word.count_ones())
+  var spans = List.filled(marked, Span { offset: 0, size: 0 }), count = 0, size = 0, end = -1
+  for k in first_page..end_page {
+    records = @pages[k].records
+    for w, word in marks.of_page(k) {
+      var rest = word
+      while rest != 0 {
+        span = records.span(u16(64 * w + rest.trailing_zeros()))
+        rest &= rest - 1
+        if span.size == 0 { continue }
+
+        is_new = Int(span.offset != end)
+        count += is_new
+        size = (size & (is_new - 1)) + span.size
+        end = span.end()
+        spans[count - 1] = Span { offset: end - size, size }
+      }
+    }
+  }
+
+  spans.truncate(count)
+  spans
+}
+
+pub fn Ledger.remove(edit self, marks: Marks) {
+  @pages.parallel_each((k, edit page) => {
+    if marks.of_page(k).any(word => word != 0) { page.remove(marks.of_page(k)) }
   })
 
-  @pages.retain(page => not page.is_empty())
+  @pages.retain(page => page.records.count > 0)
 }
-
-// This makes a new list, so that a few lasting blocks don't keep a whole page's memory.
-fn without(page: [Block], freed: [Block]) -> List<Block> {
-  var kept = List<Block>(), next = 0
-  kept.reserve(page.size - freed.size)
-  for block in page {
-    if next < freed.size and freed[next].serial == block.serial {
-      next += 1
-    } else {
-      kept.push(block)
-    }
-  }
-
-  kept
-}
-
-fn last_serial(page: [Block]) -> Int { page[page.size - 1].serial }

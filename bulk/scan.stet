@@ -70,6 +70,16 @@ pub fn filter(numbers: [Int], test: pure fn(Int) -> Bool) -> List<Int> {
   kept
 }
 
+// Joins the lists on all threads. A list is quickest to make if `blank` is all zeros.
+pub fn flatten<T: Plain>(take lists: List<List<T>>, blank: T) -> List<T> {
+  if lists.size == 1 { return lists.remove(0) }
+
+  bounds = bounds_of(lists.map(list => list.size))
+  var all = List.filled(bounds[lists.size], blank)
+  parallel.parts(edit all, bounds, (k, edit part) => part.copy_from(lists[k]))
+  all
+}
+
 // Lays parts of these sizes end to end, and returns where each starts and where the last ends.
 pub fn bounds_of(sizes: [Int]) -> List<Int> {
   var bounds: List<Int> = [0]
