@@ -5,19 +5,17 @@
 
 pub module
 
-import parallel
+import ./bulk/batch { Batch }
 import ./bulk/by_address { Buckets }
 import ./bulk/holes
 import ./bulk/key_index { KeyIndex }
 import ./bulk/ledger { Ledger, Marks }
 import ./bulk/lending
-import ./bulk/placing { unplaced }
-import ./bulk/queue { Queue }
-import ./bulk/scan
-import ./bulk/slots { Scale }
+import ./bulk/placing
+import ./bulk/queue
 
 pub type Block = ledger.Block
-pub type Request = queue.Request
+pub type Request = batch.Request
 pub type Span = holes.Span
 
 // Why a batch was rejected. A block is `not_allocated` if an earlier batch freed it, or if it isn't
@@ -88,15 +86,15 @@ pub fn Allocator.apply(edit self, requests: [Request], frees: [Block] = []) -> P
   claim if fails { identical(self, old self) }
 
   release: Release? = if frees.is_empty() { none } else { @plan_release(frees) }
-  sorted = queue.in_key_order(requests)
-  if queue.repeated_key(sorted) is some(key) { fail :duplicate_key(key) }
+  sorted = batch.in_key_order(requests)
+  if batch.repeated_key(sorted) is some(key) { fail :duplicate_key(key) }
 
   if take release is some(freed) {
     @allocated.remove(freed.marks)
     @holes = take freed.holes
   }
 
-  @allocate(sorted)
+  @allocate(Batch.new(sorted))
 }
 
 // The blocks that a batch frees, and the holes that there will then be.
@@ -118,34 +116,15 @@ fn Allocator.plan_release(self, frees: [Block]) -> Release fails Rejection {
   Release { marks, holes: holes.with_freed(@holes, buckets, freed) }
 }
 
-fn Allocator.allocate(edit self, sorted: [Request]) -> Plan {
-  queued = Queue.new(sorted)
-  layout = placing.place(@holes, queued)
-  offsets = queued.to_key_order(take layout.offsets)
-  placed = blocks_for(sorted, offsets, @allocated.next_serial)
-  index = KeyIndex.new(placed, Scale.new(sorted.size, i => sorted[i].key))
-  plan = Plan {
-    placed,
-    index,
-    deferred: deferred_of(sorted, offsets),
-    tails: holes.tails(@holes, layout.room),
-    capacity: @capacity,
-  }
+fn Allocator.allocate(edit self, take sorted: Batch) -> Plan {
+  layout = placing.place(@holes, queue.line_up(sorted.stretches), sorted.blocks)
+  placed_count = layout.write(edit sorted.blocks, @allocated.next_serial)
+  tails = layout.tails(@holes)
+  @holes = layout.remaining(@holes)
 
-  @holes = holes.remaining(@holes, layout.room)
-  @allocated.add(plan.placed)
-  plan
-}
-
-fn blocks_for(requests: [Request], offsets: [Int], first_serial: Int) -> List<Block> {
-  placed = scan.select(offsets.size, i => offsets[i] != unplaced)
-  parallel.filled_by(placed.size, n => {
-    Request { key, size, .. } = requests[placed[n]]
-    offset = if size == 0 { 0 } else { offsets[placed[n]] }
-    Block { key, offset, size, serial: first_serial + n }
-  })
-}
-
-fn deferred_of(requests: [Request], offsets: [Int]) -> List<Request> {
-  parallel.map(scan.select(offsets.size, i => offsets[i] == unplaced), i => requests[i])
+  var deferred = List<Request>()
+  if placed_count < sorted.blocks.size { deferred = sorted.take_deferred(@allocated.next_serial) }
+  @allocated.add(sorted.blocks)
+  index = KeyIndex.new(sorted.blocks, sorted.scale)
+  Plan { placed: take sorted.blocks, deferred, tails, capacity: @capacity, index }
 }

@@ -56,17 +56,3 @@ fn join_ends(edit buckets: [List<Span>]) {
     previous = k
   }
 }
-
-// Returns what's left of the holes, given the room at the end of each.
-pub fn remaining(holes: [Span], room: [Int]) -> List<Span> {
-  ends(holes, room, scan.select(holes.size, i => room[i] > 0))
-}
-
-// Like `remaining`, but leaves out the holes that nothing was taken from.
-pub fn tails(holes: [Span], room: [Int]) -> List<Span> {
-  ends(holes, room, scan.select(holes.size, i => 0 < room[i] < holes[i].size))
-}
-
-fn ends(holes: [Span], room: [Int], chosen: [Int]) -> List<Span> {
-  parallel.map(chosen, i => Span { offset: holes[i].end() - room[i], size: room[i] })
-}

@@ -3,23 +3,11 @@ import parallel
 import ./by_address { Addressed, Buckets }
 import ./ledger { Block }
 import ./piles
+import ./runs { Run, longest }
 import ./scan
 
 // The work is cut into about this many parts, so that costly blocks are shared out evenly.
 const part_count = 1024
-
-// Up to 63 blocks that are next to each other both in the list and in the region. Blocks are placed
-// in runs, so there are far fewer of these to sort. The position and the count share a word.
-type Strip { offset: Size, packed: Int }
-
-const longest_strip = 63
-
-fn Strip.first(self) -> Int { @packed >> 6 }
-fn Strip.end(self) -> Int { @first() + (@packed & longest_strip) }
-
-Strip is Addressed {
-  fn address(self) -> Size { @offset }
-}
 
 // If calls fail, this fails with the lowest block's failure. Empty blocks count as the lowest.
 pub fn lend<E>(blocks: [Block], edit region: [u8], write: pure fn(Block, edit [u8]) fails E)
@@ -30,10 +18,10 @@ pub fn lend<E>(blocks: [Block], edit region: [u8], write: pure fn(Block, edit [u
     write(blocks[empty[i]], edit nothing)
   })
 
-  part_size = sorted.sum(strips => strips.size) / part_count + 1
-  var parts = List<[Strip]>(), bounds = List<Int>()
-  for strips in sorted {
-    for part in strips.chunks(part_size) {
+  part_size = sorted.sum(runs => runs.size) / part_count + 1
+  var parts = List<[Run]>(), bounds = List<Int>()
+  for runs in sorted {
+    for part in runs.chunks(part_size) {
       parts.push(part)
       bounds.push(part[0].offset)
     }
@@ -45,16 +33,16 @@ pub fn lend<E>(blocks: [Block], edit region: [u8], write: pure fn(Block, edit [u
   })
 }
 
-// Returns the positions of the empty blocks, and strips of the others.
-fn in_address_order(blocks: [Block]) -> (List<Int>, List<List<Strip>>) {
+// Returns the positions of the empty blocks, and runs of the others, which are far fewer to sort.
+fn in_address_order(blocks: [Block]) -> (List<Int>, List<List<Run>>) {
   buckets = Buckets.new(ledger.sample_offsets(blocks), blocks.size)
-  longest = min(blocks.size / part_count + 1, longest_strip)
+  limit = min(blocks.size / part_count + 1, longest)
   var chunks = scan.map_chunks(blocks.size, (start, end) => {
-    (empty, strips) = strips_of(blocks[start..end], start, longest)
-    (empty, buckets.pile(strips))
+    (empty, runs) = runs_of(blocks[start..end], start, limit)
+    (empty, buckets.pile(runs))
   }, size: piles.chunk_size)
 
-  var all_empty = List<Int>(), all = List<piles.Pile<Strip>>()
+  var all_empty = List<Int>(), all = List<piles.Pile<Run>>()
   for (empty, pile) in take chunks {
     all_empty.append(empty)
     all.push(pile)
@@ -64,12 +52,12 @@ fn in_address_order(blocks: [Block]) -> (List<Int>, List<List<Strip>>) {
 }
 
 // `start` is the first block's position in the plan.
-fn strips_of(blocks: [Block], start: Size, longest: Int) -> (List<Int>, List<Strip>) {
+fn runs_of(blocks: [Block], start: Size, limit: Int) -> (List<Int>, List<Run>) {
   var empty = List<Int>(), firsts = List.filled(blocks.size + 1, u32(0))
   var count = 0, end = -1, length = 0
   for i, block in blocks {
-    // Every position is stored, and overwritten if it doesn't start a strip, which saves a branch.
-    is_first = Int((block.offset != end) | (length == longest) | (block.size == 0) | (end == 0))
+    // Every position is stored, and overwritten if it doesn't start a run, which saves a branch.
+    is_first = Int((block.offset != end) | (length == limit) | (block.size == 0) | (end == 0))
     firsts[count] = u32(i)
     count += is_first
     length = (length & (is_first - 1)) + 1
@@ -77,21 +65,18 @@ fn strips_of(blocks: [Block], start: Size, longest: Int) -> (List<Int>, List<Str
   }
 
   firsts[count] = u32(blocks.size)
-  var strips = List<Strip>()
-  strips.reserve_exact(count)
+  var runs = List<Run>()
+  runs.reserve_exact(count)
   for k in 0..count {
     first = Int(firsts[k])
     if blocks[first].size == 0 {
       empty.push(start + first)
     } else {
-      strips.push(Strip {
-        offset: blocks[first].offset,
-        packed: ((start + first) << 6) + (Int(firsts[k + 1]) - first),
-      })
+      runs.push(Run.new(blocks[first].offset, start + first, start + firsts[k + 1]))
     }
   }
 
-  (empty, strips)
+  (empty, runs)
 }
 
 // Writing is bound by memory, and the processor can't guess where the next block is. So each
@@ -105,19 +90,19 @@ const cache_line = 64
 // `bytes` starts at offset `base`.
 fn lend_part<E>(
   blocks: [Block],
-  strips: [Strip],
+  runs: [Run],
   base: Size,
   edit bytes: [u8],
   write: pure fn(Block, edit [u8]) fails E,
 ) fails E {
   var fetched = [0; lookahead], count: Size = 0
-  for k, strip in strips {
-    if strips.get(k + 8) is some(later) {
+  for k, run in runs {
+    if runs.get(k + 8) is some(later) {
       blocks.prefetch(later.first())
       blocks.prefetch(later.end() - 1)
     }
 
-    for i in strip.first()..strip.end() {
+    for i in run.first()..run.end() {
       start = blocks[i].offset - base
       end = start + min(blocks[i].size, most_prefetched)
       for at in start..end + cache_line - 1 by cache_line { bytes.prefetch(at) }

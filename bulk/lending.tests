@@ -53,7 +53,7 @@ test "each block is lent once, and the lowest failure wins" (run_count: u8, seed
   check_lending(run_count, seed)
 }
 
-test "that holds with strips of the greatest length" {
+test "that holds with runs of the greatest length" {
   set_time_limit(120s)
   check_lending(8000, 1)
 }

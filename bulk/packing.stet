@@ -1,73 +1,88 @@
-// Packs requests into holes, a run at a time.
-//
-// The running totals of the sizes say how many requests in a row fit in a hole, so the work depends
-// on the number of runs, and hardly at all on how long they are.
-import ./first_fit { Finder }
+// Packs requests into holes, a run at a time. A piece whose total fits is never opened.
 import ./holes { Span }
-import ./queue { Queue }
-import ./scan
+import ./ledger { Block }
+import ./pieces { Piece }
+import ./rooms { Rooms }
+import ./runs { Run }
 
-// Some of a queue's requests, with the running totals of their sizes. `waiting` has their positions
-// in the queue, in order, and has each group wholly or not at all.
-pub data Line { queue: read Queue, waiting: [Int], totals: List<i128> }
+// The runs that were placed, and the requests that were left out, in order.
+pub data Packed { placed: List<Run> = [], left: List<Piece> = [] }
 
-pub fn Line.new(queue: Queue, waiting: [Int]) -> Line {
-  Line { queue, waiting, totals: scan.running_totals(waiting.size, i => queue.sizes[waiting[i]]) }
-}
+// Puts each request in the first hole that holds it, along with as many of the next as also fit. If
+// no hole holds one, its whole group is left out. The line has each group wholly or not at all.
+pub simd fn pack<R: Rooms>(line: [Piece], blocks: [Block], holes: [Span], edit space: R) -> Packed {
+  var placed = List<Run>(), left = List<Piece>()
 
-pub fn Line.bytes(self, first: Int, end: Int) -> Int { Int(@totals[end] - @totals[first]) }
+  // The hole that's being filled. Its room is kept here until it's closed, and is -1 if there's
+  // none.
+  var hole = 0, hole_end = 0, room = -1
+  var next = 0, leader = 0, runs_before_leader = 0
+  while next < line.size {
+    piece = line[next]
+    if piece.kind == :leading { (leader, runs_before_leader) = (next, placed.size) }
+    next += 1
+    if piece.bytes <= room {
+      placed.push(Run.new(hole_end - room, piece.first, piece.end()))
+      room -= piece.bytes
+      continue
+    }
 
-// A cut is a place where the line can be divided without splitting a group.
-fn Line.is_cut(self, at: Int) -> Bool { at == @waiting.size or not @queue.is_joined[@waiting[at]] }
+    waiting = blocks[..piece.end()]
+    var i = piece.first
+    while i < waiting.size {
+      size = waiting[i].size
+      if size > room {
+        if room >= 0 { space.set_room(hole, room) }
+        room = -1
+        hole = space.first_fit(size) else {
+          if piece.kind != :lone { break }
+          leave_out(edit left, piece, i, size)
+          i += 1
+          continue
+        }
 
-pub fn Line.cut_from(self, start: Int) -> Int {
-  var at = start
-  while not @is_cut(at) { at += 1 }
-  at
-}
+        (hole_end, room) = (holes[hole].end(), space.room_of(hole))
+      }
 
-fn Line.cut_up_to(self, end: Int) -> Int {
-  var at = end
-  while not @is_cut(at) { at -= 1 }
-  at
-}
+      (first, offset) = (i, hole_end - room)
+      while i < waiting.size and waiting[i].size <= room {
+        room -= waiting[i].size
+        i += 1
+      }
 
-// The line's requests from `first` up to `end` lie end to end, from `offset` on.
-pub data Run { first: Int, end: Int, hole: Int, offset: Int }
+      placed.push(Run.new(offset, first, i))
+    }
 
-// Puts each request from `start` up to `stop` in the first hole that holds it, along with as many
-// of the next as also fit. If no hole holds one, its whole group is left out. Both ends have to be
-// cuts. `room` is what's free at the end of each hole.
-pub fn pack(line: Line, start: Int, stop: Int, holes: [Span], edit room: [Int]) -> List<Run> {
-  var finder = Finder.new(room), runs = List<Run>(), first = start
-  while first < stop {
-    if finder.find(room, line.bytes(first, first + 1)) is some(hole) {
-      limit = line.totals[first] + room[hole]
-      end = scan.end_of_run(first + 1, stop, i => line.totals[i + 1] <= limit)
-      runs.push(Run { first, end, hole, offset: holes[hole].end() - room[hole] })
-      room[hole] -= line.bytes(first, end)
-      finder.update(room, hole)
-      first = end
-    } else {
-      take_back(line, line.cut_up_to(first), edit runs, edit room, edit finder)
-      first = line.cut_from(first + 1)
+    if i < waiting.size {
+      take_back(placed[runs_before_leader..], holes, edit space)
+      placed.truncate(runs_before_leader)
+      while next < line.size and line[next].kind == :following { next += 1 }
+      left.extend(line[leader..next])
     }
   }
 
-  runs
+  if room >= 0 { space.set_room(hole, room) }
+  Packed { placed, left }
 }
 
-// Undoes the packing of everything from `cut` on. Those requests were the last to go in their
-// holes, so no gaps are left.
-fn take_back(line: Line, cut: Int, edit runs: List<Run>, edit room: [Int], edit finder: Finder) {
-  while runs.last() is some(run) and run.end > cut {
-    room[run.hole] += line.bytes(max(run.first, cut), run.end)
-    finder.update(room, run.hole)
-    if run.first < cut {
-      runs[runs.size - 1].end = cut
-      return
+// Adds request i of a lone piece, and keeps it with its neighbor if that was left out too.
+fn leave_out(edit left: List<Piece>, piece: Piece, i: Size, size: Size) {
+  if i > piece.first and edit left.last() is some(last) and last.end() == i {
+    last = Piece {
+      ..last,
+      count: last.count + 1,
+      bytes: last.bytes + size,
+      need: max(last.need, size),
     }
+  } else {
+    left.push(Piece { first: i, count: 1, bytes: size, need: size })
+  }
+}
 
-    _ = runs.pop()
+// Undoes the latest runs. They were the last to go in their holes, so no gaps are left.
+fn take_back<R: Rooms>(latest: [Run], holes: [Span], edit space: R) {
+  for run in reverse latest {
+    hole = holes.partition_point(each => each.offset <= run.offset) - 1
+    space.set_room(hole, holes[hole].end() - run.offset)
   }
 }

@@ -7,107 +7,192 @@
 // holes as one zone, so that nothing is deferred just because it was dealt to the wrong one.
 import parallel
 import ./holes { Span }
-import ./packing { Line, Run }
-import ./queue { Queue }
+import ./ledger { Block }
+import ./packing
+import ./pieces { Piece }
+import ./piles { Pile }
+import ./rooms { Everywhere, Zone }
+import ./runs { Run }
 import ./scan
-import ./zones
-
-// The offset of a request that wasn't placed. An optional would double the list's size.
-pub const unplaced = -1
+import ./zones { Cut, Excess }
 
 // These decide offsets, so they must never depend on the machine. Tests pass smaller ones.
 pub data Tuning {
-  holes_per_zone: Int = 512,
+  holes_per_zone: Int where 0 < it <= rooms.zone_size = 512,
   // A line of up to this many requests goes straight to the sweep.
   short_line: Int = 2048,
   max_rounds: Int = 8,
 }
 
-// An offset for each request in the queue, and the room that's left at the end of each hole.
-pub data Layout { offsets: List<Int>, room: List<Int> }
+pub type Layout {
+  tuning: Tuning,
+  zones: List<Zone>,
+  // The runs that have been placed. A run's bucket is its first position, shifted by `shift`.
+  placed: List<Pile<Run>>,
+  shift: Int where 0 <= it < 63,
+  bucket_count: Int,
+}
 
-pub fn place(holes: [Span], queue: Queue, tuning: Tuning = Tuning {}) -> Layout {
+// `queue` has pieces of `blocks`, whose sizes are all that's read.
+pub fn place(
+  holes: [Span],
+  take queue: List<Piece>,
+  blocks: [Block],
+  tuning: Tuning = Tuning {},
+) -> Layout {
   // A request for no bytes has to succeed even in a full region, so it's given an empty hole.
   if holes.is_empty() {
-    Layout { offsets: lay_out([Span { offset: 0, size: 0 }], queue, tuning).offsets, room: [] }
+    lay_out([Span { offset: 0, size: 0 }], queue, blocks, tuning)
   } else {
-    lay_out(holes, queue, tuning)
+    lay_out(holes, queue, blocks, tuning)
   }
 }
 
-fn lay_out(holes: [Span], queue: Queue, tuning: Tuning) -> Layout {
-  count = queue.sizes.size
-  var layout = Layout {
-    offsets: List.filled(count, unplaced),
-    room: parallel.map(holes, hole => Int(hole.size)),
-  }
-
-  if holes.size <= tuning.holes_per_zone or count <= tuning.short_line {
-    layout.sweep(Line.new(queue, parallel.filled_by(count, i => i)), holes)
+fn lay_out(holes: [Span], take queue: List<Piece>, blocks: [Block], tuning: Tuning) -> Layout {
+  var layout = Layout.new(holes, blocks.size, tuning)
+  if holes.size <= tuning.holes_per_zone or blocks.size <= tuning.short_line {
+    layout.sweep(queue, blocks, holes)
     return layout
   }
 
-  bounds = zones.split(holes.size, tuning.holes_per_zone)
-  needs = zones.needs_of(queue, layout.room)
-  for tier in take zones.tiers(needs, layout.room, bounds) {
-    var waiting = tier
+  free = parallel.reduce(holes, 0, (sum, hole) => sum + hole.size, (a, b) => a + b)
+  zones.share_needs(edit queue, free)
+  for tier in take zones.tiers(queue, blocks, layout.zones) {
+    var line = tier, count = pieces.request_count(line)
     for round in 0..tuning.max_rounds {
-      before = waiting.size
-      if before <= tuning.short_line { break }
-      line = Line.new(queue, waiting)
-      cuts = zones.deal(line, layout.room, bounds, if round == 0 { :held_back } else { :spread })
-      layout.pack_zones(line, cuts, holes, bounds)
-      waiting = layout.still_waiting(waiting, needs)
+      if count <= tuning.short_line { break }
+      line = layout.round(line, blocks, holes, if round == 0 { :held_back } else { :spread })
+      before = replace(edit count, pieces.request_count(line))
 
       // If spreading settles under a sixteenth of the line, doing so again deals much the same.
-      if round > 0 and 16 * (before - waiting.size) < before { break }
+      if round > 0 and 16 * (before - count) < before { break }
     }
 
-    layout.sweep(Line.new(queue, waiting), holes)
+    layout.sweep(line, blocks, holes)
   }
 
   layout
 }
 
-// Dropping what no hole can hold keeps it from taking a share of the next round.
-fn Layout.still_waiting(self, waiting: [Int], needs: [Int]) -> List<Int> {
-  largest = zones.largest_hole(@room)
-  scan.filter(waiting, i => (@offsets[i] == unplaced) & (needs[i] <= largest))
+fn Layout.new(holes: [Span], request_count: Int, tuning: Tuning) -> Layout {
+  var all = List.filled(holes.size.ceil_div(tuning.holes_per_zone), Zone.new())
+  all.parallel_each((k, edit zone) => zone.open(holes.chunk_up_to(k, tuning.holes_per_zone)))
+  shift = piles.shift_for(request_count, request_count / 8)
+  Layout { tuning, zones: all, placed: [], shift, bucket_count: (request_count >> shift) + 1 }
 }
 
-fn Layout.sweep(edit self, line: Line, holes: [Span]) {
-  @pack_zones(line, [0, line.waiting.size], holes, [0, holes.size])
-}
-
-// Packs the line from `cuts[k]` up to `cuts[k + 1]` into the holes from `bounds[k]` up to
-// `bounds[k + 1]`, for each zone k.
-fn Layout.pack_zones(edit self, line: Line, cuts: [Int], holes: [Span], bounds: [Int]) {
-  runs = parallel.map_parts(edit @room, bounds, (zone, edit room) => {
-    if cuts[zone] == cuts[zone + 1] { return List<Run>() }
-    packing.pack(line, cuts[zone], cuts[zone + 1], holes[bounds[zone]..bounds[zone + 1]], edit room)
+// Returns what's still waiting afterward.
+fn Layout.round(
+  edit self,
+  line: [Piece],
+  blocks: [Block],
+  holes: [Span],
+  excess: Excess,
+) -> List<Piece> {
+  var all = @zones.take()
+  cuts = zones.deal(line, blocks, all, excess)
+  var left = List.filled(all.size, List<Piece>()), placed = List<Pile<Run>?>.filled(all.size, none)
+  parallel.each_index(all.size, k => {
+    if cuts[k] != cuts[k + 1] {
+      share = zones.between(line, blocks, cuts[k], cuts[k + 1])
+      packed =
+        packing.pack(share, blocks, holes.chunk_up_to(k, @tuning.holes_per_zone), edit all[k])
+      if not packed.placed.is_empty() { placed[k] = @pile(packed.placed) }
+      left[k] = take packed.left
+    }
   })
 
-  @write_offsets(line, cuts, runs)
+  @zones = all
+  for each in take placed {
+    if take each is some(pile) { @placed.push(pile) }
+  }
+
+  left.push(zones.between(line, blocks, cuts[@zones.size], Cut { piece: line.size }))
+  zones.hopeful(scan.flatten(left, Piece {}), blocks, @zones)
 }
 
-// One run may have most of the line, so this splits the work by chunks of the line and not by zone.
-fn Layout.write_offsets(edit self, line: Line, cuts: [Int], runs: [List<Run>]) {
-  dealt = cuts[runs.size]
-  var parts =
-    List.filled_by(dealt.ceil_div(scan.chunk_size), k => line.waiting[k * scan.chunk_size])
-  parts.push(@offsets.size)
+fn Layout.sweep(edit self, line: [Piece], blocks: [Block], holes: [Span]) {
+  if line.is_empty() { return }
 
-  parallel.parts(edit @offsets, parts, (chunk, edit offsets) => {
-    start = chunk * scan.chunk_size
-    end = min(start + scan.chunk_size, dealt)
-    first_zone = cuts.partition_point(cut => cut <= start) - 1
-    for zone in runs[first_zone..cuts.partition_point(cut => cut < end)] {
-      for run in zone[zone.partition_point(run => run.end <= start)..] {
-        if run.first >= end { break }
-        for i in max(run.first, start)..min(run.end, end) {
-          offsets[line.waiting[i] - parts[chunk]] = run.offset + line.bytes(run.first, i)
+  var everywhere = Everywhere.new(@zones.take(), @tuning.holes_per_zone)
+  placed = packing.pack(line, blocks, holes, edit everywhere).placed
+  @zones = take everywhere.zones
+  @placed.append(scan.map_chunks(placed.size, (start, end) => @pile(placed[start..end])))
+}
+
+simd fn Layout.pile(self, placed: [Run]) -> Pile<Run> {
+  Pile<Run>.new(placed.size, @bucket_count, i => placed[i].first() >> @shift, i => placed[i])
+}
+
+// Gives each placed block its offset, which is its run's plus the running total within the run, and
+// a serial by its position. Returns how many there are.
+pub fn Layout.write(self, edit blocks: [Block], first_serial: Int) -> Int {
+  bounds = List.filled_by(@bucket_count + 1, k => min(k << @shift, blocks.size))
+  written = parallel.map_parts(edit blocks, bounds, (k, edit part) => {
+    var count = 0, overhang: Run? = none
+    for pile in @placed {
+      for run in pile.bucket(k) {
+        count += run.end() - run.first()
+        if run.end() <= bounds[k + 1] {
+          write_run(run, edit part, bounds[k], first_serial)
+        } else {
+          overhang = run
         }
       }
     }
+
+    (count, overhang)
   })
+
+  // A bucket's last run may reach into the next one's blocks, which another thread had.
+  for (_, overhang) in written {
+    if overhang is some(run) { write_run(run, edit blocks, 0, first_serial) }
+  }
+
+  written.sum(each => each.0)
+}
+
+// `part` has the blocks from position `start` on.
+inline fn write_run(run: Run, edit part: [Block], start: Int, first_serial: Int) {
+  var offset = run.offset, serial = first_serial + run.first()
+  for edit block in part[run.first() - start..run.end() - start] {
+    block.offset = if block.size == 0 { 0 } else { offset }
+    block.serial = serial
+    offset += block.size
+    serial += 1
+  }
+}
+
+// Returns what's left of the holes.
+pub fn Layout.remaining(self, holes: [Span]) -> List<Span> { @ends(holes, (room, _) => room > 0) }
+
+// Like `remaining`, but leaves out the holes that nothing was taken from.
+pub fn Layout.tails(self, holes: [Span]) -> List<Span> {
+  @ends(holes, (room, size) => (room > 0) & (room < size))
+}
+
+inline fn Layout.ends(self, holes: [Span], test: pure fn(Int, Int) -> Bool) -> List<Span> {
+  per_zone = @tuning.holes_per_zone
+  bounds = scan.bounds_of(parallel.filled_by(@zones.size, k => {
+    var count = 0
+    for i, hole in holes.chunk_up_to(k, per_zone) {
+      count += Int(test(@zones[k].room[i], hole.size))
+    }
+
+    count
+  }))
+
+  var ends = List.filled(bounds[@zones.size], Span { offset: 0, size: 0 })
+  parallel.parts(edit ends, bounds, (k, edit part) => {
+    own = holes.chunk_up_to(k, per_zone)
+    room = @zones[k].room[..]
+    var filled = 0, i = 0
+    while filled < part.size {
+      part[filled] = Span { offset: own[i].end() - room[i], size: room[i] }
+      filled += Int(test(room[i], own[i].size))
+      i += 1
+    }
+  })
+
+  ends
 }

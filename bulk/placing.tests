@@ -1,7 +1,8 @@
 // Compares placement with a plain version that takes one request at a time, and has no running
 // totals, trees or threads. The zones are tiny, so that small inputs go through rounds and tiers.
 import random
-import ./queue { Request }
+import ./batch { Batch, Request, unplaced }
+import ./queue
 import ../tests/plain { Unit }
 
 // Most sizes are small, and a few are ten times as large.
@@ -25,16 +26,31 @@ fn compare(edit rng: random.Rng, hole_count: Int, unit_count: Int, tuning: Tunin
     for size in sizes { requests.push(Request { key: requests.size, size, group }) }
   }
 
-  layout = place(holes, Queue.new(requests), tuning)
+  var sorted = Batch.new(requests)
+  found = place(holes, queue.line_up(sorted.stretches), sorted.blocks, tuning)
+  count = found.write(edit sorted.blocks, 0)
+  expect count == sorted.blocks.count(block => block.serial != unplaced)
+  layout = plain.Layout {
+    offsets: sorted.blocks.map(block => if block.serial == unplaced {
+      plain.unplaced
+    } else {
+      Int(block.offset)
+    }),
+    room: List.filled_by(
+      hole_count,
+      i => found.zones[i / tuning.holes_per_zone].room[i % tuning.holes_per_zone],
+    ),
+  }
+
   Tuning { holes_per_zone, short_line, max_rounds } = tuning
   expected = plain.place(holes, units, plain.Tuning { holes_per_zone, short_line, max_rounds })
-  expect layout.offsets == expected.offsets and layout.room == expected.room
+  expect layout == expected
 
   // The plain version shares the design, so the rules that zones could break are checked too.
   for unit in units {
     offsets = layout.offsets[unit.position..unit.position + unit.sizes.size]
-    if offsets.has(unplaced) {
-      expect offsets.all(offset => offset == unplaced)
+    if offsets.has(plain.unplaced) {
+      expect offsets.all(offset => offset == plain.unplaced)
       expect layout.room.all(bytes => bytes < unit.sizes.sum())
     }
   }

@@ -1,55 +1,36 @@
-// Puts a batch's requests in an order that doesn't depend on how they arrived.
+// The order that requests are placed in. That's key order, except that a group's members move up
+// behind the one with the lowest key. So the number that names a group affects nothing.
 import parallel
+import ./batch { Stretch }
+import ./pieces { Kind, Piece }
 import ./scan
 
-// Asks for `size` bytes, which may be 0. No two requests in a batch may have the same key. Those
-// with the same `group` are indivisible: either all of them are placed, or all are deferred.
-pub data Request { key: Int, size: Size, group: Int? = none }
-
-pub fn in_key_order(requests: [Request]) -> List<Request> {
-  var sorted = parallel.map(requests, request => request)
-  parallel.sort_by_int(edit sorted, request => request.key)
-  sorted
-}
-
-// Returns the lowest key that's used twice.
-pub fn repeated_key(sorted: [Request]) -> Int? {
-  repeats = scan.select(sorted.size, i => i > 0 and sorted[i - 1].key == sorted[i].key)
-  sorted[try repeats.first()].key
-}
-
-// The requests in the order that they're placed in. That's key order, except that a group's members
-// move up behind the one with the lowest key. So the number that names a group affects nothing.
-pub type Queue {
-  pub readonly sizes: List<Int>,
-  // Whether each request is in the same group as the one before it.
-  pub readonly is_joined: List<Bool>,
-  // Each request's rank, which is its position in key order. It's none if there are no groups.
-  ranks: List<Int>?,
-}
-
-// A request's rank, and a number that it's sorted by.
+// A stretch's rank, which is its position in key order, and a number that it's sorted by.
 type Tagged { tag: Int, rank: Int }
 
-pub fn Queue.new(sorted: [Request]) -> Queue {
+pub fn line_up(sorted: [Stretch]) -> List<Piece> {
   members = scan.select(sorted.size, rank => sorted[rank].group is not none)
-  if members.is_empty() {
-    sizes = parallel.map(sorted, request => Int(request.size))
-    return Queue { sizes, is_joined: List.filled(sorted.size, false), ranks: none }
-  }
+  if members.is_empty() { return sorted.map(stretch => stretch.piece) }
 
   var line = tagged_with_leaders(sorted, members)
   parallel.sort_by_int(edit line, each => each.tag)
-  Queue {
-    sizes: parallel.map(line, each => Int(sorted[each.rank].size)),
-    is_joined: parallel.map(line, each => each.tag != each.rank),
-    ranks: parallel.map(line, each => each.rank),
-  }
+  parallel.map(line, each => {
+    Stretch { piece, group } = sorted[each.rank]
+    kind: Kind = if group is none {
+      :lone
+    } else if each.tag == each.rank {
+      :leading
+    } else {
+      :following
+    }
+
+    Piece { ..piece, kind }
+  })
 }
 
-// Tags every request with the lowest rank in its group, or with its own if it has no group. Each
+// Tags every stretch with the lowest rank in its group, or with its own if it has no group. Each
 // group's members are in key order, as the sort is stable.
-fn tagged_with_leaders(sorted: [Request], members: [Int]) -> List<Tagged> {
+fn tagged_with_leaders(sorted: [Stretch], members: [Int]) -> List<Tagged> {
   var by_group = parallel.map(members, rank => {
     Tagged { tag: sorted[rank].group else panic("a member has a group"), rank }
   })
@@ -71,12 +52,4 @@ fn tagged_with_leaders(sorted: [Request], members: [Int]) -> List<Tagged> {
   })
 
   tagged
-}
-
-// Takes a value for each request in the queue's order, and returns them in key order.
-pub fn Queue.to_key_order(self, take values: List<Int>) -> List<Int> {
-  ranks = @ranks else return values
-  var pairs = parallel.filled_by(values.size, i => (ranks[i], values[i]))
-  parallel.sort_by_int(edit pairs, pair => pair.0)
-  parallel.map(pairs, pair => pair.1)
 }

@@ -63,13 +63,6 @@ pub fn select(count: Int, test: pure fn(Int) -> Bool) -> List<Int> {
   selected
 }
 
-// Returns the numbers in the list that pass the test, in order.
-pub fn filter(numbers: [Int], test: pure fn(Int) -> Bool) -> List<Int> {
-  var kept = select(numbers.size, i => test(numbers[i]))
-  kept.parallel_each((_, edit each) => { each = numbers[each] })
-  kept
-}
-
 // Joins the lists on all threads. A list is quickest to make if `blank` is all zeros.
 pub fn flatten<T: Plain>(take lists: List<List<T>>, blank: T) -> List<T> {
   if lists.size == 1 { return lists.remove(0) }
@@ -85,21 +78,4 @@ pub fn bounds_of(sizes: [Int]) -> List<Int> {
   var bounds: List<Int> = [0]
   for i, size in sizes { bounds.push(bounds[i] + size) }
   bounds
-}
-
-// Returns the first number in `start..end` that fails the test, or `end`. Those that pass have to
-// come first. The steps double and then halve, so a short run is found quickly in a long range.
-pub inline fn end_of_run(start: Int, end: Int, test: fn(Int) -> Bool) -> Int {
-  var at = start, step = 1
-  while step <= end - at and test(at + step - 1) {
-    at += step
-    step *= 2
-  }
-
-  while step > 1 {
-    step /= 2
-    if step <= end - at and test(at + step - 1) { at += step }
-  }
-
-  at
 }

@@ -13,9 +13,3 @@ test "a selection matches a plain filter" {
   expected = List.filled_by(count, i => i).filter(i => (i + 1) % step == 0)
   expect select(count, i => (i + 1) % step == 0) == expected
 }
-
-test "the end of a run is found wherever it is" {
-  for end in 3..40 {
-    for limit in 3..45 { expect end_of_run(3, end, i => i < limit) == min(limit, end) }
-  }
-}

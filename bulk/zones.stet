@@ -1,17 +1,29 @@
-// Decides which requests each zone of holes is offered. `room` is the free bytes of each hole, and
-// zone k has the holes from `bounds[k]` up to `bounds[k + 1]`.
+// Decides which requests each zone of holes is offered. A *line* is some of the queue's pieces, in
+// order, and has each group wholly or not at all.
 import parallel
-import ./first_fit { most_of }
-import ./packing { Line }
-import ./queue { Queue }
+import ./ledger { Block }
+import ./pieces { Piece }
+import ./rooms { Zone }
 import ./scan
 
-pub fn split(hole_count: Int, holes_per_zone: Int) -> List<Int> {
-  List.filled_by(hole_count.ceil_div(holes_per_zone) + 1, k => min(k * holes_per_zone, hole_count))
-}
+// A place where a line can be divided without splitting a group: after `skip` requests of a piece.
+pub data Cut { piece: Int, skip: Int = 0 }
 
-pub fn largest_hole(room: [Int]) -> Int {
-  most_of(scan.map_chunks(room.size, (start, end) => most_of(room[start..end])))
+// Returns the part of the line between two cuts.
+pub fn between(line: [Piece], blocks: [Block], start: Cut, end: Cut) -> List<Piece> {
+  if start == end { return [] }
+
+  var part = copy line[start.piece..end.piece]
+  if end.skip > 0 {
+    first = line[end.piece].first
+    part.push(pieces.lone(blocks, first, first + end.skip))
+  }
+
+  if start.skip > 0 {
+    part[0] = pieces.lone(blocks, part[0].first + start.skip, part[0].end())
+  }
+
+  part
 }
 
 // What to do if the line needs more than the zones have: leave its end undealt, which favors low
@@ -20,17 +32,15 @@ pub type Excess = held_back | spread
 
 // Lays the running totals of the zones' room beside those of the line, and deals each group or lone
 // request to the zone that it starts in. Returns the cuts between the zones' stretches.
-pub fn deal(line: Line, room: [Int], bounds: [Int], excess: Excess) -> List<Int> {
-  require not line.waiting.is_empty()
+pub fn deal(line: [Piece], blocks: [Block], zones: [Zone], excess: Excess) -> List<Cut> {
+  require not line.is_empty()
 
-  count = line.waiting.size
-  demand = line.totals[count]
+  totals = scan.running_totals(line.size, i => line[i].bytes)
+  demand = totals[line.size]
 
   // Slivers aren't counted, or their zones would be dealt the same misfits in every round.
-  mean = Int(demand / count)
-  shares = parallel.filled_by(bounds.size - 1, k => {
-    room[bounds[k]..bounds[k + 1]].sum(bytes => bytes * Int(bytes >= mean))
-  })
+  mean = Int(demand / pieces.request_count(line))
+  shares = parallel.map(zones, zone => usable_room(zone, mean))
 
   supply = shares.sum()
   is_scaled = excess == :spread and 0 < supply < demand
@@ -40,44 +50,74 @@ pub fn deal(line: Line, room: [Int], bounds: [Int], excess: Excess) -> List<Int>
       start = start.mul_div(demand, supply, :down) else panic("it's at most the demand")
     }
 
-    line.totals[..count].partition_point(total => total < start)
+    first_from(line, blocks, totals, start)
   })
 
-  for k in 1..cuts.size { cuts[k] = line.cut_from(max(cuts[k - 1], cuts[k])) }
+  var piece = 0
+  for edit cut in cuts {
+    piece = max(piece, cut.piece)
+    while piece < line.size and line[piece].kind == :following { piece += 1 }
+    cut.piece = piece
+  }
+
   cuts
 }
 
-// Returns each request's *need*: it's hopeless unless some hole is that large. A group's members
-// all get the size of the largest, so a test of needs never splits a group. If the group is larger
-// than all the holes together, they get a need that no hole meets.
-pub fn needs_of(queue: Queue, room: [Int]) -> List<Int> {
-  free = scan.map_chunks(room.size, (start, end) => room[start..end].sum()).sum()
-  var largest = parallel.map(queue.sizes, size => size)
-  parts = whole_group_chunks(queue.is_joined)
-  parallel.parts(edit largest, parts, (k, edit part) => {
-    is_joined = queue.is_joined[parts[k]..]
+simd fn usable_room(zone: Zone, smallest: Int) -> Int {
+  if zone.peak() < smallest { return 0 }
+  var total = 0
+  for bytes in zone.room {
+    total += if bytes >= smallest { bytes } else { 0 }
+  }
+
+  total
+}
+
+// Finds the first request whose running total is at least `start`. If that's inside a piece of a
+// group, it gives the piece's end.
+fn first_from(line: [Piece], blocks: [Block], totals: [i128], start: i128) -> Cut {
+  next = totals[..line.size].partition_point(total => total < start)
+  if line.get(next - 1) is some(piece) and piece.kind == :lone and start <= totals[next] {
+    var total = totals[next - 1]
+    for skip, block in blocks[piece.first..piece.end()] {
+      if total >= start { return Cut { piece: next - 1, skip } }
+      total += block.size
+    }
+  }
+
+  Cut { piece: next }
+}
+
+// A request is hopeless unless some hole is as large as its *need*. This gives a group's pieces the
+// largest of their needs, so a test of needs never splits a group. If the group is larger than the
+// `free` bytes of all the holes together, they get a need that no hole meets.
+pub fn share_needs(edit line: [Piece], free: Int) {
+  parallel.parts(edit line, whole_group_chunks(line), (_, edit part) => {
     var first = 0
     for end in 1..=part.size {
-      if end < part.size and is_joined[end] { continue }
-      if end - first > 1 {
-        edit group = part[first..end]
-        need = if group.sum(size => i128(size)) > free { Int.max_value() } else { most_of(group) }
-        group.fill(need)
+      if end < part.size and part[end].kind == :following { continue }
+      if part[first].kind == :leading {
+        var total: i128 = 0, need = 0
+        for piece in part[first..end] {
+          (total, need) = (total + piece.bytes, max(need, piece.need))
+        }
+
+        for edit piece in part[first..end] {
+          piece.need = if total > free { Int.max_value() } else { need }
+        }
       }
 
       first = end
     }
   })
-
-  largest
 }
 
-// Returns the bounds of the queue's chunks, each stretched to the end of its last group.
-fn whole_group_chunks(is_joined: [Bool]) -> List<Int> {
+// Returns the bounds of the line's chunks, each stretched to the end of its last group.
+fn whole_group_chunks(line: [Piece]) -> List<Int> {
   var parts: List<Int> = [0], at = 0
-  while at < is_joined.size {
-    at = min(at + scan.chunk_size, is_joined.size)
-    while at < is_joined.size and is_joined[at] { at += 1 }
+  while at < line.size {
+    at = min(at + pieces.chunk_size, line.size)
+    while at < line.size and line[at].kind == :following { at += 1 }
     parts.push(at)
   }
 
@@ -87,19 +127,29 @@ fn whole_group_chunks(is_joined: [Bool]) -> List<Int> {
 // Splits the requests that aren't hopeless into tiers, to be placed in turn. Those that only some
 // zones can hold go first. Otherwise small requests could be dealt the one large hole, while the
 // request that needs it was failing elsewhere.
-pub fn tiers(needs: [Int], room: [Int], bounds: [Int]) -> List<List<Int>> {
-  peaks = parallel.filled_by(bounds.size - 1, k => most_of(room[bounds[k]..bounds[k + 1]]))
-  largest = most_of(peaks)
-  var found = List<List<Int>>(), rest = scan.select(needs.size, i => needs[i] <= largest)
+pub fn tiers(line: [Piece], blocks: [Block], zones: [Zone]) -> List<List<Piece>> {
+  peaks = zones.map(zone => zone.peak())
+  var found = List<List<Piece>>(), rest = hopeful(line, blocks, zones)
   while not rest.is_empty() {
     // The limit is at least the mean, so each tier has a request.
-    total = parallel.reduce(rest, i128(0), (sum, i) => sum + needs[i], (a, b) => a + b)
-    mean = Int(total / rest.size)
+    total = parallel.reduce(rest, i128(0), (sum, piece) => sum + total_need(piece), (a, b) => a + b)
+    mean = Int(total / pieces.request_count(rest))
     limit = peaks.filter(peak => peak >= mean).min() else panic("no need is above the largest hole")
-    found.push(scan.filter(rest, i => needs[i] <= limit))
-    rest = scan.filter(rest, i => needs[i] > limit)
+    found.push(pieces.needing(rest, blocks, -1, limit))
+    rest = pieces.needing(rest, blocks, limit, Int.max_value())
   }
 
   found.reverse()
   found
+}
+
+fn total_need(piece: Piece) -> Int {
+  if piece.kind == :lone { piece.bytes } else { piece.need * piece.count }
+}
+
+// Drops what no hole can hold, which keeps it from taking a share of a round.
+pub fn hopeful(line: [Piece], blocks: [Block], zones: [Zone]) -> List<Piece> {
+  var largest = 0
+  for zone in zones { largest = max(largest, zone.peak()) }
+  pieces.needing(line, blocks, -1, largest)
 }

@@ -57,13 +57,12 @@ pub fn Heap.apply(edit self, requests: [Request], frees: [Block]) -> Answer {
   layout = place(holes, units, Tuning { holes_per_zone: 512, short_line: 2048, max_rounds: 8 })
   outcomes = List.filled_by(queue.size, i => (queue[i], layout.offsets[i]))
   var answer = Answer { placed: [], deferred: [], tails: [] }
-  for (request, at) in outcomes.sorted_by(outcome => outcome.0.key) {
-    if at == unplaced {
+  for (request, offset) in outcomes.sorted_by(outcome => outcome.0.key) {
+    if offset == unplaced {
       answer.deferred.push(request)
       continue
     }
 
-    offset = if request.size == 0 { 0 } else { at }
     answer.placed.push(Block { key: request.key, offset, size: request.size, serial: @next_serial })
     @next_serial += 1
   }
@@ -105,7 +104,7 @@ fn Layout.pack(edit self, units: [Unit], holes: [Span], zone: [Int]) {
       }
 
       hole = current else break
-      offsets.push(holes[hole].offset + holes[hole].size - @room[hole])
+      offsets.push(if size == 0 { 0 } else { holes[hole].offset + holes[hole].size - @room[hole] })
       used.push(hole)
       @room[hole] -= size
     }

@@ -1,0 +1,106 @@
+// Puts a batch's requests in key order, so that nothing depends on how they arrived.
+import parallel
+import ./ledger { Block }
+import ./pieces { Piece }
+import ./runs
+import ./scan
+import ./slots { Scale }
+
+// Asks for `size` bytes, which may be 0. No two requests in a batch may have the same key. Those
+// with the same `group` are indivisible: either all of them are placed, or all are deferred.
+pub data Request { key: Int, size: Size, group: Int? = none }
+
+pub fn in_key_order(requests: [Request]) -> List<Request> {
+  var sorted = parallel.map(requests, request => request)
+  parallel.sort_by_int(edit sorted, request => request.key)
+  sorted
+}
+
+// Returns the lowest key that's used twice.
+pub fn repeated_key(sorted: [Request]) -> Int? {
+  repeats = scan.select(sorted.size, i => i > 0 and sorted[i - 1].key == sorted[i].key)
+  sorted[try repeats.first()].key
+}
+
+// The serial of a block that hasn't been placed.
+pub const unplaced = -1
+
+// A piece, and the group that its requests are in.
+pub data Stretch { piece: Piece = Piece {}, group: Int? = none }
+
+// Each request is kept as the block that it hopes for, so a plan needs no second list of them.
+pub data Batch { blocks: List<Block>, stretches: List<Stretch>, scale: Scale }
+
+pub fn Batch.new(sorted: [Request]) -> Batch {
+  var blocks = List.filled(sorted.size, Block { key: 0, offset: 0, size: 0, serial: 0 })
+  bounds = scan.bounds_of(sorted.chunks(scan.chunk_size).map(chunk => chunk.size))
+  stretches = parallel.map_parts(edit blocks, bounds, (k, edit part) => {
+    draft(edit part, bounds[k], i => sorted[bounds[k] + i])
+  })
+
+  Batch {
+    blocks,
+    stretches: scan.flatten(stretches, Stretch {}),
+    scale: Scale.new(sorted.size, i => sorted[i].key),
+  }
+}
+
+// Writes a block for each request, and returns their stretches. `start` is the first's position.
+inline fn draft(
+  edit blocks: [Block],
+  start: Size,
+  request_at: fn(Int) -> Request,
+) -> List<Stretch> {
+  var stretches = List<Stretch>(), i = 0
+  while i < blocks.size {
+    first = i
+    group = request_at(first).group
+    var bytes = 0, need = 0
+    for n in first..min(first + runs.longest, blocks.size) {
+      request = request_at(n)
+      if request.group != group { break }
+      blocks[n] = Block { key: request.key, offset: 0, size: request.size, serial: unplaced }
+      bytes += request.size
+      need = max(need, request.size)
+      i += 1
+    }
+
+    piece = Piece { first: start + first, count: u8(i - first), bytes, need }
+    stretches.push(Stretch { piece, group })
+  }
+
+  stretches
+}
+
+// Removes the blocks that weren't placed, and returns their requests. The rest are numbered again.
+pub fn Batch.take_deferred(edit self, first_serial: Int) -> List<Request> {
+  chunks = @stretches.chunks(64).list()
+  deferred = parallel.map(chunks, chunk => {
+    var requests = List<Request>()
+    for Stretch { piece, group } in chunk {
+      for Block { key, size, serial, .. } in @blocks[piece.first..piece.end()] {
+        if serial == unplaced { requests.push(Request { key, size, group }) }
+      }
+    }
+
+    requests
+  })
+
+  bounds = scan.bounds_of(List.filled_by(chunks.size, k => {
+    chunks[k][chunks[k].size - 1].piece.end() - chunks[k][0].piece.first - deferred[k].size
+  }))
+
+  var placed = List.filled(bounds[chunks.size], Block { key: 0, offset: 0, size: 0, serial: 0 })
+  parallel.parts(edit placed, bounds, (k, edit part) => {
+    // Every block is stored, and one that wasn't placed is overwritten, which saves a branch.
+    var filled = 0, i: Int = chunks[k][0].piece.first
+    while filled < part.size {
+      part[filled] = Block { ..@blocks[i], serial: first_serial + bounds[k] + filled }
+      filled += Int(@blocks[i].serial != unplaced)
+      i += 1
+    }
+  })
+
+  @blocks = placed
+  scan.flatten(deferred, Request { key: 0, size: 0 })
+}

@@ -1,0 +1,63 @@
+// A *piece* sums up a few requests that are neighbors in key order. Most of planning only looks at
+// pieces, and opens one only where it has to be divided.
+import ./ledger { Block }
+import ./scan
+
+// A piece has lone requests, or the first members of a group, or more of that group.
+pub type Kind = lone | leading | following
+
+pub data Piece {
+  // The position of its first request in key order.
+  first: Size = 0,
+  count: u8 = 0,
+  kind: Kind = :lone,
+  bytes: Int = 0,
+  // The size of its largest request. For a group, `zones.share_needs` raises it to the group's.
+  need: Int = 0,
+}
+
+pub fn Piece.end(self) -> Int { @first + @count }
+
+// Sums up the lone requests from `first` up to `end`.
+pub fn lone(blocks: [Block], first: Int, end: Int) -> Piece {
+  var piece = Piece { first, count: u8(end - first) }
+  for block in blocks[first..end] {
+    piece.bytes += block.size
+    piece.need = max(piece.need, block.size)
+  }
+
+  piece
+}
+
+pub fn request_count(line: [Piece]) -> Int { line.sum(piece => Int(piece.count)) }
+
+// How many pieces a thread takes at a time.
+pub const chunk_size = 512
+
+// Returns the requests whose needs are above `floor` and at most `ceiling`, in order.
+pub fn needing(line: [Piece], blocks: [Block], floor: Int, ceiling: Int) -> List<Piece> {
+  chunks = scan.map_chunks(line.size, (start, end) => {
+    var kept = List<Piece>()
+    for piece in line[start..end] {
+      if piece.need <= floor { continue }
+      if piece.need <= ceiling and (floor < 0 or piece.kind != :lone) {
+        kept.push(piece)
+      } else if piece.kind == :lone {
+        add_matching(edit kept, piece, blocks, size => floor < size <= ceiling)
+      }
+    }
+
+    kept
+  }, chunk_size)
+
+  scan.flatten(chunks, Piece {})
+}
+
+fn add_matching(edit kept: List<Piece>, piece: Piece, blocks: [Block], test: fn(Int) -> Bool) {
+  var first: Int = piece.first
+  for i in piece.first..=piece.end() {
+    if i < piece.end() and test(blocks[i].size) { continue }
+    if first < i { kept.push(lone(blocks, first, i)) }
+    first = i + 1
+  }
+}
