@@ -86,15 +86,14 @@ pub fn Allocator.apply(edit self, requests: [Request], frees: [Block] = []) -> P
   claim if fails { identical(self, old self) }
 
   release: Release? = if frees.is_empty() { none } else { @plan_release(frees) }
-  sorted = batch.in_key_order(requests)
-  if batch.repeated_key(sorted) is some(key) { fail :duplicate_key(key) }
+  sorted = Batch.new(requests) catch repeated { fail :duplicate_key(repeated.key) }
 
   if take release is some(freed) {
     @allocated.remove(freed.marks)
     @holes = take freed.holes
   }
 
-  @allocate(Batch.new(sorted))
+  @allocate(sorted)
 }
 
 // The blocks that a batch frees, and the holes that there will then be.

@@ -1,7 +1,9 @@
 // Puts a batch's requests in key order, so that nothing depends on how they arrived.
 import parallel
+import ./by_key
 import ./ledger { Block }
 import ./pieces { Piece }
+import ./piles
 import ./runs
 import ./scan
 import ./slots { Scale }
@@ -9,18 +11,6 @@ import ./slots { Scale }
 // Asks for `size` bytes, which may be 0. No two requests in a batch may have the same key. Those
 // with the same `group` are indivisible: either all of them are placed, or all are deferred.
 pub data Request { key: Int, size: Size, group: Int? = none }
-
-pub fn in_key_order(requests: [Request]) -> List<Request> {
-  var sorted = parallel.map(requests, request => request)
-  parallel.sort_by_int(edit sorted, request => request.key)
-  sorted
-}
-
-// Returns the lowest key that's used twice.
-pub fn repeated_key(sorted: [Request]) -> Int? {
-  repeats = scan.select(sorted.size, i => i > 0 and sorted[i - 1].key == sorted[i].key)
-  sorted[try repeats.first()].key
-}
 
 // The serial of a block that hasn't been placed.
 pub const unplaced = -1
@@ -31,33 +21,53 @@ pub data Stretch { piece: Piece = Piece {}, group: Int? = none }
 // Each request is kept as the block that it hopes for, so a plan needs no second list of them.
 pub data Batch { blocks: List<Block>, stretches: List<Stretch>, scale: Scale }
 
-pub fn Batch.new(sorted: [Request]) -> Batch {
-  var blocks = List.filled(sorted.size, Block { key: 0, offset: 0, size: 0, serial: 0 })
-  bounds = scan.bounds_of(sorted.chunks(scan.chunk_size).map(chunk => chunk.size))
-  stretches = parallel.map_parts(edit blocks, bounds, (k, edit part) => {
-    draft(edit part, bounds[k], i => sorted[bounds[k] + i])
+// Fails with the lowest key that's used twice.
+pub fn Batch.new(requests: [Request]) -> Batch fails by_key.Repeated {
+  scale = Scale.new(requests.size, i => requests[i].key)
+  buckets = by_key.Buckets.new(requests, scale)
+  var blocks = List.filled(requests.size, Block { key: 0, offset: 0, size: 0, serial: 0 })
+  stretches = parallel.map_parts(edit blocks, buckets.bounds, (k, edit part) => {
+    if part.is_empty() { return List<Stretch>() }
+    draft_bucket(edit part, buckets.bounds[k], buckets.sorted(k, requests), requests)
   })
 
-  Batch {
-    blocks,
-    stretches: scan.flatten(stretches, Stretch {}),
-    scale: Scale.new(sorted.size, i => sorted[i].key),
-  }
+  Batch { blocks, stretches: scan.flatten(stretches, Stretch {}), scale }
 }
 
-// Writes a block for each request, and returns their stretches. `start` is the first's position.
-inline fn draft(
+// Like `draft`, but shares a large bucket among the threads.
+fn draft_bucket(
   edit blocks: [Block],
   start: Size,
-  request_at: fn(Int) -> Request,
+  order: [Int],
+  requests: [Request],
 ) -> List<Stretch> {
+  if order.size <= piles.chunk_size { return draft(edit blocks, start, order, requests) }
+
+  bounds = scan.bounds_of(order.chunks(scan.chunk_size).map(chunk => chunk.size))
+  stretches = parallel.map_parts(edit blocks, bounds, (k, edit part) => {
+    draft(edit part, start + bounds[k], order[bounds[k]..bounds[k + 1]], requests)
+  })
+
+  scan.flatten(stretches, Stretch {})
+}
+
+// Requests are read at random, so each is fetched this many turns early.
+const lookahead = 24
+
+// Writes a block for the request at each position in `order`, and returns their stretches. `start`
+// is where these blocks are in the batch.
+fn draft(edit blocks: [Block], start: Size, order: [Int], requests: [Request]) -> List<Stretch> {
+  require order.size == blocks.size
+
+  for position in order.first_items(lookahead) { requests.prefetch(position) }
   var stretches = List<Stretch>(), i = 0
   while i < blocks.size {
     first = i
-    group = request_at(first).group
+    group = requests[order[first]].group
     var bytes = 0, need = 0
     for n in first..min(first + runs.longest, blocks.size) {
-      request = request_at(n)
+      if order.get(n + lookahead) is some(later) { requests.prefetch(later) }
+      request = requests[order[n]]
       if request.group != group { break }
       blocks[n] = Block { key: request.key, offset: 0, size: request.size, serial: unplaced }
       bytes += request.size

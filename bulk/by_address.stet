@@ -28,14 +28,8 @@ pub simd fn Buckets.pile<T: Plain + Addressed>(self, items: [T]) -> Pile<T> {
 // Returns one bucket's items from all the piles, and any others, in address order.
 pub fn sorted<T: Plain + Addressed>(all: [Pile<T>], bucket: Int, others: [T] = []) -> List<T> {
   var items = List<T>()
-  items.reserve_exact(
-    others.size + all.sum(pile => {
-      share = pile.bucket(bucket)
-      for i in 0..8 { share.prefetch(4 * i) }
-      share.size
-    })
-  )
-
+  for pile in all { pile.prefetch(bucket) }
+  items.reserve_exact(others.size + all.sum(pile => pile.bucket(bucket).size))
   items.extend(others)
   for pile in all { items.extend(pile.bucket(bucket)) }
   if 64 <= items.size <= 4 * piles.chunk_size {

@@ -43,6 +43,11 @@ pub inline fn Pile.new(
 
 pub inline fn Pile.bucket(self, number: Int) -> [T] { @items[@bounds[number]..@bounds[number + 1]] }
 
+// Starts to fetch a bucket's share, so that the waits for the shares of many piles overlap.
+pub inline fn Pile.prefetch(self, number: Int) {
+  for i in 0..4 { @items.prefetch(Int(@bounds[number]) + 4 * i) }
+}
+
 // Replaces each count with the total of those before it.
 pub fn counts_to_starts(edit counts: [u32]) {
   var total: u32 = 0
