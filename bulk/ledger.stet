@@ -26,7 +26,7 @@ const page_size = 1 << page_bits
 const page_words = page_size / 64
 
 type Page {
-  number: Int,
+  number: Size,
   // The page's allocated blocks, in order of serial.
   records: Records = Records.new(),
   // A bit for each serial that's allocated, and the number of those before each word.
@@ -40,11 +40,6 @@ inline fn Page.position_of(self, serial: Int) -> u16? {
   bit = u64(1) << (serial & 63)
   if (@live[w] & bit) == 0 { return none }
   @before[w] + u16((@live[w] & (bit - 1)).count_ones())
-}
-
-inline fn Page.has_at(self, position: u16, block: Block) -> Bool {
-  span = @records.span(position)
-  @records.key(position) == block.key and span.offset == block.offset and span.size == block.size
 }
 
 // The blocks' serials have to count up from `first`, and be above any that the page has had.
@@ -130,11 +125,18 @@ fn Ledger.search_pages(self, number: Int) -> Int? {
   if @pages.get(found)?.number == number { found } else { none }
 }
 
-// Returns the block's page and its position there, if it's in the ledger exactly as given.
-inline fn Ledger.find(self, block: Block) -> (Int, u16)? {
-  page = try @find_page(block.serial)
-  position = try @pages[page].position_of(block.serial)
-  if @pages[page].has_at(position, block) { (page, position) } else { none }
+// A page's index, and a position in its records.
+data Place { page: Size, position: u16 }
+
+inline fn Ledger.place_of(self, serial: Int) -> Place? {
+  page = try @find_page(serial)
+  Place { page, position: try @pages[page].position_of(serial) }
+}
+
+// Whether the block is in the ledger exactly as given.
+fn Ledger.has(self, block: Block) -> Bool {
+  Place { page, position } = @place_of(block.serial) else return false
+  @pages[page].records.matches(position, block)
 }
 
 // A bit for each of a ledger's blocks, which is set if it's to be freed. Page k has the words from
@@ -162,11 +164,27 @@ pub fn Ledger.mark(self, frees: [Block]) -> Marks? {
   if words.sum(word => word.count_ones()) == frees.size { Marks { words, bounds } } else { none }
 }
 
+// Records are read at random, so this many are fetched before the first is compared.
+const lookahead = 64
+
+// Marks the blocks, unless one of them is unknown, in which case it marks fewer.
 simd fn Ledger.mark_known(self, frees: [Block], bounds: [Int]) -> List<u64> {
   var words = List.filled(bounds[@pages.size], u64(0))
-  for block in frees {
-    (page, position) = @find(block) else continue
-    words[bounds[page] + Int(position >> 6)] |= u64(1) << (position & 63)
+  var places = [Place { page: 0, position: 0 }; lookahead]
+  for start in 0..frees.size by lookahead {
+    blocks = frees[start..].first_items(lookahead)
+    for i, block in blocks {
+      frees.prefetch(start + i + lookahead)
+      place = @place_of(block.serial) else return words
+      @pages[place.page].records.prefetch(place.position)
+      places[i] = place
+    }
+
+    for i, block in blocks {
+      Place { page, position } = places[i]
+      if not @pages[page].records.matches(position, block) { return words }
+      words[bounds[page] + Int(position >> 6)] |= u64(1) << (position & 63)
+    }
   }
 
   words
@@ -175,7 +193,7 @@ simd fn Ledger.mark_known(self, frees: [Block], bounds: [Int]) -> List<u64> {
 // Returns the oldest block that isn't in the ledger exactly as given. Blocks that a caller altered
 // can share a serial, so ties go by the other fields, and not by which arrived first.
 pub fn Ledger.unknown_block(self, frees: [Block]) -> Block? {
-  unknown = parallel.filter(frees, block => @find(block) is none)
+  unknown = parallel.filter(frees, block => not @has(block))
   unknown.min_by(block => (block.serial, block.key, block.offset, block.size))
 }
 

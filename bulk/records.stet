@@ -6,7 +6,7 @@ import ./ledger { Block }
 // Fields are read and written a word at a time, so the list has this many bytes to spare.
 const padding = 24
 
-type Position = Int where 0 <= it <= 24
+type Position = Int where 0 <= it <= 16
 
 // A record has the bits in which its key differs from `base_key`, then the offset, then the size.
 data Format {
@@ -16,7 +16,7 @@ data Format {
   size_mask: u64 = 0,
   offset_at: Position = 0,
   size_at: Position = 0,
-  width: Position = 0,
+  width: Int where 0 <= it <= padding = 0,
 }
 
 simd fn Format.widened_for(self, blocks: [Block]) -> Format {
@@ -48,16 +48,30 @@ pub type Records { pub readonly count: u16, format: Format, bytes: List<u8> }
 
 pub fn Records.new() -> Records { Records { count: 0, format: Format {}, bytes: [] } }
 
-pub inline fn Records.key(self, i: u16) -> Int {
-  Int.wrap(@bytes.load_le64(Int(i) * @format.width) & @format.key_mask) ^ @format.base_key
+// The record's bytes, and those after it.
+inline fn Records.window(self, i: u16) -> [u8] {
+  at = Int(i) * @format.width
+  @bytes[at..at + padding]
+}
+
+fn Records.key(self, i: u16) -> Int {
+  Int.wrap(@window(i).load_le64(0) & @format.key_mask) ^ @format.base_key
 }
 
 pub inline fn Records.span(self, i: u16) -> Span {
-  at = Int(i) * @format.width
+  window = @window(i)
   Span {
-    offset: Int(@bytes.load_le64(at + @format.offset_at) & @format.offset_mask),
-    size: Int(@bytes.load_le64(at + @format.size_at) & @format.size_mask),
+    offset: Int(window.load_le64(@format.offset_at) & @format.offset_mask),
+    size: Int(window.load_le64(@format.size_at) & @format.size_mask),
   }
+}
+
+// Whether the record has the block's key, offset and size.
+pub inline fn Records.matches(self, i: u16, block: Block) -> Bool {
+  window = @window(i)
+  (window.load_le64(0) & @format.key_mask) == u64.wrap(block.key ^ @format.base_key)
+    and (window.load_le64(@format.offset_at) & @format.offset_mask) == u64(block.offset)
+    and (window.load_le64(@format.size_at) & @format.size_mask) == u64(block.size)
 }
 
 pub inline fn Records.prefetch(self, i: u16) {
@@ -92,9 +106,10 @@ fn Records.write(edit self, blocks: [Block]) {
   @bytes.grow_to(Int(@count) * width + padding, 0)
   edit bytes = @bytes[..]
   for block in blocks {
-    bytes.store_le64(at, u64.wrap(block.key ^ base_key))
-    bytes.store_le64(at + offset_at, u64(block.offset))
-    bytes.store_le64(at + size_at, u64(block.size))
+    edit window = bytes[at..at + padding]
+    window.store_le64(0, u64.wrap(block.key ^ base_key))
+    window.store_le64(offset_at, u64(block.offset))
+    window.store_le64(size_at, u64(block.size))
     at += width
   }
 }
