@@ -12,6 +12,7 @@ pub data Packed { placed: List<Run> = [], left: List<Piece> = [] }
 // no hole holds one, its whole group is left out. The line has each group wholly or not at all.
 pub simd fn pack<R: Rooms>(line: [Piece], blocks: [Block], holes: [Span], edit space: R) -> Packed {
   var placed = List<Run>(), left = List<Piece>()
+  placed.reserve(min(pieces.request_count(line), line.size + 2 * holes.size))
 
   // The hole that's being filled. Its room is kept here until it's closed, and is -1 if there's
   // none.
@@ -32,20 +33,23 @@ pub simd fn pack<R: Rooms>(line: [Piece], blocks: [Block], holes: [Span], edit s
     while i < waiting.size {
       size = waiting[i].size
       if size > room {
-        if room >= 0 { space.set_room(hole, room) }
+        found = space.first_fit(size)
+        if room >= 0 { space.give_back(hole, room) }
         room = -1
-        hole = space.first_fit(size) else {
+        hole = found else {
           if piece.kind != :lone { break }
           leave_out(edit left, piece, i, size)
           i += 1
           continue
         }
 
-        (hole_end, room) = (holes[hole].end(), space.room_of(hole))
+        (hole_end, room) = (holes[hole].end(), space.take_room(hole))
+        holes.prefetch(hole + 32)
       }
 
       (first, offset) = (i, hole_end - room)
       while i < waiting.size and waiting[i].size <= room {
+        blocks.prefetch(i + 64)
         room -= waiting[i].size
         i += 1
       }
@@ -61,7 +65,7 @@ pub simd fn pack<R: Rooms>(line: [Piece], blocks: [Block], holes: [Span], edit s
     }
   }
 
-  if room >= 0 { space.set_room(hole, room) }
+  if room >= 0 { space.give_back(hole, room) }
   Packed { placed, left }
 }
 
@@ -83,6 +87,6 @@ fn leave_out(edit left: List<Piece>, piece: Piece, i: Size, size: Size) {
 fn take_back<R: Rooms>(latest: [Run], holes: [Span], edit space: R) {
   for run in reverse latest {
     hole = holes.partition_point(each => each.offset <= run.offset) - 1
-    space.set_room(hole, holes[hole].end() - run.offset)
+    space.give_back(hole, holes[hole].end() - run.offset)
   }
 }

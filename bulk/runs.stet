@@ -8,7 +8,7 @@ pub type Run { pub readonly offset: Size, packed: Int where it >= 0 }
 
 // `first` and `end` are positions in key order.
 pub inline fn Run.new(offset: Size, first: Size, end: Size) -> Run {
-  require 0 < end - first <= longest
+  require first < end <= first + longest
 
   Run { offset, packed: first * longest + (end - first - 1) }
 }

@@ -128,7 +128,7 @@ fn whole_group_chunks(line: [Piece]) -> List<Int> {
 // zones can hold go first. Otherwise small requests could be dealt the one large hole, while the
 // request that needs it was failing elsewhere.
 pub fn tiers(line: [Piece], blocks: [Block], zones: [Zone]) -> List<List<Piece>> {
-  peaks = zones.map(zone => zone.peak())
+  peaks = parallel.map(zones, zone => zone.peak())
   var found = List<List<Piece>>(), rest = hopeful(line, blocks, zones)
   while not rest.is_empty() {
     // The limit is at least the mean, so each tier has a request.
@@ -149,7 +149,6 @@ fn total_need(piece: Piece) -> Int {
 
 // Drops what no hole can hold, which keeps it from taking a share of a round.
 pub fn hopeful(line: [Piece], blocks: [Block], zones: [Zone]) -> List<Piece> {
-  var largest = 0
-  for zone in zones { largest = max(largest, zone.peak()) }
+  largest = parallel.reduce(zones, 0, (most, zone) => max(most, zone.peak()), (a, b) => max(a, b))
   pieces.needing(line, blocks, -1, largest)
 }
