@@ -10,7 +10,8 @@ import ./bulk/by_address { Buckets }
 import ./bulk/holes
 import ./bulk/key_index { KeyIndex }
 import ./bulk/ledger { Ledger, Marks }
-import ./bulk/lending
+import ./bulk/lending { Route }
+import ./bulk/offsets
 import ./bulk/placing
 import ./bulk/queue
 
@@ -44,11 +45,19 @@ pub type Plan {
   pub readonly tails: List<Span>,
   // The size of the region that the offsets are in.
   pub readonly capacity: Size,
-  // This follows from the keys above, so it makes no difference to `==`.
   index: KeyIndex,
+  route: Route,
 }
 
-Plan is Equal
+// The private fields only speed things up, and may differ between plans that say the same.
+pub Plan is Equal {
+  fn equals(self, other: Plan) -> Bool {
+    @placed == other.placed
+      and @deferred == other.deferred
+      and @tails == other.tails
+      and @capacity == other.capacity
+  }
+}
 
 // Returns the block for this key, or none if it was deferred or wasn't in the batch.
 pub inline fn Plan.block(self, key: Int) -> Block? { @index.find(@placed, key) }
@@ -59,7 +68,7 @@ pub inline fn Plan.block(self, key: Int) -> Block? { @index.find(@placed, key) }
 pub fn Plan.fill<E>(self, edit region: [u8], write: pure fn(Block, edit [u8]) fails E) fails E {
   require region.size == @capacity
 
-  lending.lend(@placed, edit region, write)
+  @route.lend(@placed, edit region, write)
 }
 
 pub type Allocator {
@@ -116,14 +125,20 @@ fn Allocator.plan_release(self, frees: [Block]) -> Release fails Rejection {
 }
 
 fn Allocator.allocate(edit self, take sorted: Batch) -> Plan {
-  layout = placing.place(@holes, queue.line_up(sorted.stretches), sorted.blocks)
-  placed_count = layout.write(edit sorted.blocks, @allocated.next_serial)
+  var layout = placing.place(@holes, queue.line_up(sorted.stretches), sorted.blocks)
+  written = offsets.write(edit sorted.blocks, layout.placed, @allocated.next_serial)
+  var route = Route.new(take written.empty, layout.placed.take())
   tails = layout.tails(@holes)
   @holes = layout.remaining(@holes)
 
   var deferred = List<Request>()
-  if placed_count < sorted.blocks.size { deferred = sorted.take_deferred(@allocated.next_serial) }
+  if written.count < sorted.blocks.size {
+    (requests, positions) = sorted.take_deferred(@allocated.next_serial)
+    route.close_gaps(positions)
+    deferred = requests
+  }
+
   @allocated.add(sorted.blocks)
   index = KeyIndex.new(sorted.blocks, sorted.scale)
-  Plan { placed: take sorted.blocks, deferred, tails, capacity: @capacity, index }
+  Plan { placed: take sorted.blocks, deferred, tails, capacity: @capacity, index, route }
 }

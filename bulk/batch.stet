@@ -82,18 +82,21 @@ fn draft(edit blocks: [Block], start: Size, order: [Int], requests: [Request]) -
   stretches
 }
 
-// Removes the blocks that weren't placed, and returns their requests. The rest are numbered again.
-pub fn Batch.take_deferred(edit self, first_serial: Int) -> List<Request> {
+// Removes the blocks that weren't placed, and returns their requests and their positions. The rest
+// are numbered again.
+pub fn Batch.take_deferred(edit self, first_serial: Int) -> (List<Request>, List<Int>) {
   chunks = @stretches.chunks(64).list()
-  deferred = parallel.map(chunks, chunk => {
-    var requests = List<Request>()
-    for Stretch { piece, group } in chunk {
-      for Block { key, size, serial, .. } in @blocks[piece.first..piece.end()] {
-        if serial == unplaced { requests.push(Request { key, size, group }) }
+  var deferred = List.filled(chunks.size, List<Request>())
+  var positions = List.filled(chunks.size, List<Int>())
+  parallel.each_index(chunks.size, k => {
+    for Stretch { piece, group } in chunks[k] {
+      for i in piece.first..piece.end() {
+        Block { key, size, serial, .. } = @blocks[i]
+        if serial != unplaced { continue }
+        deferred[k].push(Request { key, size, group })
+        positions[k].push(i)
       }
     }
-
-    requests
   })
 
   bounds = scan.bounds_of(List.filled_by(chunks.size, k => {
@@ -112,5 +115,5 @@ pub fn Batch.take_deferred(edit self, first_serial: Int) -> List<Request> {
   })
 
   @blocks = placed
-  scan.flatten(deferred, Request { key: 0, size: 0 })
+  (scan.flatten(deferred, Request { key: 0, size: 0 }), scan.flatten(positions, 0))
 }

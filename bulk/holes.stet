@@ -1,7 +1,7 @@
 // The free parts of a region. A list of holes is in address order, and none is empty or touches the
 // next.
 import parallel
-import ./by_address { Addressed, Buckets }
+import ./by_address { Buckets }
 import ./piles { Pile }
 import ./scan
 
@@ -10,20 +10,15 @@ pub data Span { offset: Size, size: Size }
 
 pub fn Span.end(self) -> Int { @offset + @size }
 
-pub Span is Addressed {
-  fn address(self) -> Size { @offset }
-}
-
 // Returns the holes once the freed spans have joined them. No span may be empty, or overlap a hole
 // or another span.
-pub fn with_freed(holes: [Span], buckets: Buckets, take freed: List<Pile<Span>>) -> List<Span> {
+pub fn with_freed(holes: [Span], buckets: Buckets, freed: [Pile<Span>]) -> List<Span> {
   var merged = parallel.filled_by(buckets.count, k => {
     start = holes.partition_point(hole => buckets.number_of(hole.offset) < k)
     end = holes.partition_point(hole => buckets.number_of(hole.offset) <= k)
     coalesce(by_address.sorted(freed, k, holes[start..end]))
   })
 
-  freed.clear()
   join_ends(edit merged)
   scan.flatten(merged, Span { offset: 0, size: 0 })
 }

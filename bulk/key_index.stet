@@ -11,7 +11,7 @@ data Cell { used: u64 = 0, first: Size = 0 }
 // How many cells a thread takes at a time.
 const chunk_size = 64
 
-pub type KeyIndex is Equal { scale: Scale, cells: List<Cell> }
+pub type KeyIndex { scale: Scale, cells: List<Cell> }
 
 // The scale has to be for keys that include all of the blocks'.
 pub fn KeyIndex.new(blocks: [Block], scale: Scale) -> KeyIndex {

@@ -10,6 +10,9 @@ import ./scan
 // a block that was freed can't be mistaken for a later one in the same place.
 pub data Block { key: Int, offset: Size, size: Size, serial: Int }
 
+// How far ahead a loop over a long list of blocks fetches them.
+pub const blocks_ahead = 64
+
 // Returns the offsets of a few hundred of the blocks, which show roughly where the rest are.
 pub fn sample_offsets(blocks: [Block]) -> List<Int> {
   var sample = List<Int>()

@@ -5,13 +5,15 @@ import ./pieces { Piece }
 import ./rooms { Rooms }
 import ./runs { Run }
 
+pub data Placement { run: Run, hole: Int }
+
 // The runs that were placed, and the requests that were left out, in order.
-pub data Packed { placed: List<Run> = [], left: List<Piece> = [] }
+pub data Packed { placed: List<Placement> = [], left: List<Piece> = [] }
 
 // Puts each request in the first hole that holds it, along with as many of the next as also fit. If
 // no hole holds one, its whole group is left out. The line has each group wholly or not at all.
 pub simd fn pack<R: Rooms>(line: [Piece], blocks: [Block], holes: [Span], edit space: R) -> Packed {
-  var placed = List<Run>(), left = List<Piece>()
+  var placed = List<Placement>(), left = List<Piece>()
   placed.reserve(min(pieces.request_count(line), line.size + 2 * holes.size))
 
   // The hole that's being filled. Its room is kept here until it's closed, and is -1 if there's
@@ -23,7 +25,7 @@ pub simd fn pack<R: Rooms>(line: [Piece], blocks: [Block], holes: [Span], edit s
     if piece.kind == :leading { (leader, runs_before_leader) = (next, placed.size) }
     next += 1
     if piece.bytes <= room {
-      placed.push(Run.new(hole_end - room, piece.first, piece.end()))
+      placed.push(Placement { run: Run.new(hole_end - room, piece.first, piece.end()), hole })
       room -= piece.bytes
       continue
     }
@@ -49,12 +51,12 @@ pub simd fn pack<R: Rooms>(line: [Piece], blocks: [Block], holes: [Span], edit s
 
       (first, offset) = (i, hole_end - room)
       while i < waiting.size and waiting[i].size <= room {
-        blocks.prefetch(i + 64)
+        blocks.prefetch(i + ledger.blocks_ahead)
         room -= waiting[i].size
         i += 1
       }
 
-      placed.push(Run.new(offset, first, i))
+      placed.push(Placement { run: Run.new(offset, first, i), hole })
     }
 
     if i < waiting.size {
@@ -84,9 +86,8 @@ fn leave_out(edit left: List<Piece>, piece: Piece, i: Size, size: Size) {
 }
 
 // Undoes the latest runs. They were the last to go in their holes, so no gaps are left.
-fn take_back<R: Rooms>(latest: [Run], holes: [Span], edit space: R) {
-  for run in reverse latest {
-    hole = holes.partition_point(each => each.offset <= run.offset) - 1
+fn take_back<R: Rooms>(latest: [Placement], holes: [Span], edit space: R) {
+  for Placement { run, hole } in reverse latest {
     space.give_back(hole, holes[hole].end() - run.offset)
   }
 }

@@ -43,6 +43,9 @@ pub inline fn Pile.new(
 
 pub inline fn Pile.bucket(self, number: Int) -> [T] { @items[@bounds[number]..@bounds[number + 1]] }
 
+// Returns every bucket's items in turn. Those of one bucket keep their order.
+pub fn Pile.into_list(take self) -> List<T> { take @items }
+
 // Starts to fetch a bucket's share, so that the waits for the shares of many piles overlap.
 pub inline fn Pile.prefetch(self, number: Int) {
   for i in 0..4 { @items.prefetch(Int(@bounds[number]) + 4 * i) }

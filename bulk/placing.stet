@@ -8,11 +8,9 @@
 import parallel
 import ./holes { Span }
 import ./ledger { Block }
-import ./packing
+import ./packing { Placement }
 import ./pieces { Piece }
-import ./piles { Pile }
 import ./rooms { Everywhere, Zone }
-import ./runs { Run }
 import ./scan
 import ./zones { Cut, Excess }
 
@@ -27,10 +25,8 @@ pub data Tuning {
 pub type Layout {
   tuning: Tuning,
   zones: List<Zone>,
-  // The runs that have been placed. A run's bucket is its first position, shifted by `shift`.
-  placed: List<Pile<Run>>,
-  shift: Int where 0 <= it < 63,
-  bucket_count: Int,
+  // Each zone's runs, in the order that they were placed. Holes are numbered within the zone.
+  pub placed: List<List<Placement>>,
 }
 
 // `queue` has pieces of `blocks`, whose sizes are all that's read.
@@ -49,7 +45,7 @@ pub fn place(
 }
 
 fn lay_out(holes: [Span], take queue: List<Piece>, blocks: [Block], tuning: Tuning) -> Layout {
-  var layout = Layout.new(holes, blocks.size, tuning)
+  var layout = Layout.new(holes, tuning)
   if holes.size <= tuning.holes_per_zone or blocks.size <= tuning.short_line {
     layout.sweep(queue, blocks, holes)
     return layout
@@ -74,11 +70,11 @@ fn lay_out(holes: [Span], take queue: List<Piece>, blocks: [Block], tuning: Tuni
   layout
 }
 
-fn Layout.new(holes: [Span], request_count: Int, tuning: Tuning) -> Layout {
+fn Layout.new(holes: [Span], tuning: Tuning) -> Layout {
   var all = List.filled(holes.size.ceil_div(tuning.holes_per_zone), Zone.new())
   all.parallel_each((k, edit zone) => zone.open(holes.chunk_up_to(k, tuning.holes_per_zone)))
-  shift = piles.shift_for(request_count, request_count / 8)
-  Layout { tuning, zones: all, placed: [], shift, bucket_count: (request_count >> shift) + 1 }
+  placed = List.filled(all.size, List<Placement>())
+  Layout { tuning, zones: all, placed }
 }
 
 // Returns what's still waiting afterward.
@@ -89,24 +85,21 @@ fn Layout.round(
   holes: [Span],
   excess: Excess,
 ) -> List<Piece> {
-  var all = @zones.take()
+  var all = @zones.take(), placed = @placed.take()
   cuts = zones.deal(line, blocks, all, excess)
-  var left = List.filled(all.size, List<Piece>()), placed = List<Pile<Run>?>.filled(all.size, none)
+  var left = List.filled(all.size, List<Piece>())
   parallel.each_index(all.size, k => {
     if cuts[k] != cuts[k + 1] {
       share = zones.between(line, blocks, cuts[k], cuts[k + 1])
       packed =
         packing.pack(share, blocks, holes.chunk_up_to(k, @tuning.holes_per_zone), edit all[k])
-      if not packed.placed.is_empty() { placed[k] = @pile(packed.placed) }
+      placed[k].reserve_exact(packed.placed.size)
+      placed[k].extend(packed.placed)
       left[k] = take packed.left
     }
   })
 
-  @zones = all
-  for each in take placed {
-    if take each is some(pile) { @placed.push(pile) }
-  }
-
+  (@zones, @placed) = (all, placed)
   left.push(zones.between(line, blocks, cuts[@zones.size], Cut { piece: line.size }))
   zones.hopeful(scan.flatten(left, Piece {}), blocks, @zones)
 }
@@ -117,49 +110,14 @@ fn Layout.sweep(edit self, line: [Piece], blocks: [Block], holes: [Span]) {
   var everywhere = Everywhere.new(@zones.take(), @tuning.holes_per_zone)
   placed = packing.pack(line, blocks, holes, edit everywhere).placed
   @zones = take everywhere.zones
-  @placed.append(scan.map_chunks(placed.size, (start, end) => @pile(placed[start..end])))
-}
-
-simd fn Layout.pile(self, placed: [Run]) -> Pile<Run> {
-  Pile<Run>.new(placed.size, @bucket_count, i => placed[i].first() >> @shift, i => placed[i])
-}
-
-// Gives each placed block its offset, which is its run's plus the running total within the run, and
-// a serial by its position. Returns how many there are.
-pub fn Layout.write(self, edit blocks: [Block], first_serial: Int) -> Int {
-  bounds = List.filled_by(@bucket_count + 1, k => min(k << @shift, blocks.size))
-  written = parallel.map_parts(edit blocks, bounds, (k, edit part) => {
-    var count = 0, overhang: Run? = none
-    for pile in @placed {
-      for run in pile.bucket(k) {
-        count += run.end() - run.first()
-        if run.end() <= bounds[k + 1] {
-          write_run(run, edit part, bounds[k], first_serial)
-        } else {
-          overhang = run
-        }
-      }
-    }
-
-    (count, overhang)
-  })
-
-  // A bucket's last run may reach into the next one's blocks, which another thread had.
-  for (_, overhang) in written {
-    if overhang is some(run) { write_run(run, edit blocks, 0, first_serial) }
+  if @zones.size == 1 {
+    @placed[0].append(placed)
+    return
   }
 
-  written.sum(each => each.0)
-}
-
-// `part` has the blocks from position `start` on.
-inline fn write_run(run: Run, edit part: [Block], start: Int, first_serial: Int) {
-  var offset = run.offset, serial = first_serial + run.first()
-  for edit block in part[run.first() - start..run.end() - start] {
-    block.offset = if block.size == 0 { 0 } else { offset }
-    block.serial = serial
-    offset += block.size
-    serial += 1
+  per_zone = @tuning.holes_per_zone
+  for Placement { run, hole } in placed {
+    @placed[hole / per_zone].push(Placement { run, hole: hole % per_zone })
   }
 }
 

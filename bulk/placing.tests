@@ -2,6 +2,7 @@
 // totals, trees or threads. The zones are tiny, so that small inputs go through rounds and tiers.
 import random
 import ./batch { Batch, Request, unplaced }
+import ./offsets { write }
 import ./queue
 import ../tests/plain { Unit }
 
@@ -28,7 +29,7 @@ fn compare(edit rng: random.Rng, hole_count: Int, unit_count: Int, tuning: Tunin
 
   var sorted = Batch.new(requests)
   found = place(holes, queue.line_up(sorted.stretches), sorted.blocks, tuning)
-  count = found.write(edit sorted.blocks, 0)
+  count = write(edit sorted.blocks, found.placed, 0).count
   expect count == sorted.blocks.count(block => block.serial != unplaced)
   layout = plain.Layout {
     offsets: sorted.blocks.map(block => if block.serial == unplaced {

@@ -10,7 +10,7 @@ const spare_bits = 2
 
 type Shift = Int where 0 <= it < 64
 
-pub type Scale is Equal {
+pub type Scale {
   origin: Int,
   below_gap: u64,
   gap_width: Shift,

@@ -1,0 +1,42 @@
+// Fills plans whose blocks come in scattered runs, among empty and deferred ones.
+import bulkalloc { Allocator, Request }
+import random
+import ./audit
+
+data Refused { key: Int }
+
+fn check_filling(count: Int, room: Int, seed: Int) {
+  var heap = Allocator.new(count * room), rng = random.new(seed)
+  first = heap.apply(List.filled_by(count / 2, key => Request { key, size: rng.below(40) }))
+  requests = List.filled_by(count, key => Request {
+    key,
+    size: rng.below(if rng.chance(0.1) { 2 } else { 40 }),
+  })
+
+  plan = heap.apply(requests, first.placed.filter(_ => rng.chance(0.7)))
+  audit.check_fill(plan)
+
+  var region = List.filled(heap.capacity, u8(0))
+  for smallest in [0, 1] {
+    from = rng.below(count + 1)
+    refused = plan.placed.filter(block => block.key >= from and block.size >= smallest)
+    lowest = refused.min_by(block => (block.offset + block.size, block.key)) else continue
+    var failed: Int? = none
+    plan.fill(edit region, (block, edit _bytes) => {
+      if block.key >= from and block.size >= smallest { fail Refused { key: block.key } }
+    }) catch refusal {
+      failed = refusal.key
+    }
+
+    expect failed == lowest.key
+  }
+}
+
+test "each block is lent once, and the lowest failure wins" (count: u8, room: u8, seed: u32) {
+  check_filling(8 * Int(count), room % 40, seed)
+}
+
+test "that holds with runs of the greatest length" {
+  set_time_limit(120s)
+  check_filling(70_000, each(18, 30), 1)
+}
