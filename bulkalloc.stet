@@ -7,6 +7,7 @@ pub module
 
 import ./bulk/batch { Batch }
 import ./bulk/by_address { Buckets }
+import ./bulk/gaps { Gaps }
 import ./bulk/holes
 import ./bulk/key_index { KeyIndex }
 import ./bulk/ledger { Ledger, Marks }
@@ -133,9 +134,10 @@ fn Allocator.allocate(edit self, take sorted: Batch) -> Plan {
 
   var deferred = List<Request>()
   if written.count < sorted.blocks.size {
-    (requests, positions) = sorted.take_deferred(@allocated.next_serial)
-    route.close_gaps(positions)
-    deferred = requests
+    missing = Gaps.new(sorted.blocks)
+    deferred = sorted.deferred(missing)
+    sorted.close_gaps(missing, @allocated.next_serial)
+    route.close_gaps(missing)
   }
 
   @allocated.add(sorted.blocks)

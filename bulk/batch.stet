@@ -1,6 +1,7 @@
 // Puts a batch's requests in key order, so that nothing depends on how they arrived.
 import parallel
 import ./by_key
+import ./gaps { Gaps }
 import ./ledger { Block }
 import ./pieces { Piece }
 import ./piles
@@ -82,31 +83,38 @@ fn draft(edit blocks: [Block], start: Size, order: [Int], requests: [Request]) -
   stretches
 }
 
-// Removes the blocks that weren't placed, and returns their requests and their positions. The rest
-// are numbered again.
-pub fn Batch.take_deferred(edit self, first_serial: Int) -> (List<Request>, List<Int>) {
+// Returns the requests whose blocks weren't placed.
+pub fn Batch.deferred(self, missing: Gaps) -> List<Request> {
+  var requests = List.filled(missing.before(@blocks.size), Request { key: 0, size: 0 })
   chunks = @stretches.chunks(64).list()
-  var deferred = List.filled(chunks.size, List<Request>())
-  var positions = List.filled(chunks.size, List<Int>())
-  parallel.each_index(chunks.size, k => {
+  var bounds = chunks.map(chunk => missing.before(chunk[0].piece.first))
+  bounds.push(requests.size)
+
+  parallel.parts(edit requests, bounds, (k, edit part) => {
+    var filled = 0
     for Stretch { piece, group } in chunks[k] {
-      for i in piece.first..piece.end() {
-        Block { key, size, serial, .. } = @blocks[i]
-        if serial != unplaced { continue }
-        deferred[k].push(Request { key, size, group })
-        positions[k].push(i)
+      // Every request is stored, and one that was placed is overwritten, which saves a branch.
+      for Block { key, size, serial, .. } in @blocks[piece.first..piece.end()] {
+        if filled == part.size { return }
+        part[filled] = Request { key, size, group }
+        filled += Int(serial == unplaced)
       }
     }
   })
 
-  bounds = scan.bounds_of(List.filled_by(chunks.size, k => {
-    chunks[k][chunks[k].size - 1].piece.end() - chunks[k][0].piece.first - deferred[k].size
-  }))
+  requests
+}
 
-  var placed = List.filled(bounds[chunks.size], Block { key: 0, offset: 0, size: 0, serial: 0 })
+// Removes the blocks that weren't placed, and numbers the rest again.
+pub fn Batch.close_gaps(edit self, missing: Gaps, first_serial: Int) {
+  bounds = List.filled_by(@blocks.size.ceil_div(scan.chunk_size) + 1, k => {
+    start = min(k * scan.chunk_size, @blocks.size)
+    start - missing.before(start)
+  })
+
+  var placed = List.filled(bounds[bounds.size - 1], Block { key: 0, offset: 0, size: 0, serial: 0 })
   parallel.parts(edit placed, bounds, (k, edit part) => {
-    // Every block is stored, and one that wasn't placed is overwritten, which saves a branch.
-    var filled = 0, i: Int = chunks[k][0].piece.first
+    var filled = 0, i = k * scan.chunk_size
     while filled < part.size {
       part[filled] = Block { ..@blocks[i], serial: first_serial + bounds[k] + filled }
       filled += Int(@blocks[i].serial != unplaced)
@@ -115,5 +123,5 @@ pub fn Batch.take_deferred(edit self, first_serial: Int) -> (List<Request>, List
   })
 
   @blocks = placed
-  (scan.flatten(deferred, Request { key: 0, size: 0 }), scan.flatten(positions, 0))
+  @stretches = []
 }

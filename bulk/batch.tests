@@ -10,7 +10,7 @@ test "a large batch comes out in key order, whether its keys have a slot each or
 
   var requests = copy sorted, rng = random.new(1)
   rng.shuffle(edit requests)
-  var found = Batch.new(requests)
-  expect found.take_deferred(0).0 == sorted
+  found = Batch.new(requests)
+  expect found.deferred(Gaps.new(found.blocks)) == sorted
   expect Batch.new([sorted[count - 5]] + requests + [sorted[77]]) fails by_key.Repeated { key: 77 }
 }

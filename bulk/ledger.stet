@@ -65,23 +65,31 @@ fn low_bits(count: Int) -> u64 {
 simd fn Page.remove(edit self, marks: [u64]) {
   @records = @records.without(marks)
   for w, edit word in @live {
-    var position = Int(@before[w]), rest = word
-    if word == u64.max_value() and position % 64 == 0 {
-      word = ~marks[position / 64]
-      continue
-    }
-
-    var freed: u64 = 0
-    while rest != 0 {
-      freed |= ((marks[position >> 6] >> (position & 63)) & 1) << rest.trailing_zeros()
-      position += 1
-      rest &= rest - 1
-    }
-
-    word &= ~freed
+    if word == 0 { continue }
+    word &= ~spread_over(word, bits_from(marks, @before[w]))
   }
 
   @recount()
+}
+
+// Returns the 64 bits from this position on. Any past the end are clear.
+inline fn bits_from(words: [u64], position: u16) -> u64 {
+  (w, shift) = (Int(position / 64), Int(position % 64))
+  low = words[w] >> shift
+  if shift == 0 or w + 1 == words.size { low } else { low | (words[w + 1] <<% (64 - shift)) }
+}
+
+// Moves the nth of `bits` to where the nth set bit of `places` is.
+inline fn spread_over(places: u64, bits: u64) -> u64 {
+  if places == u64.max_value() { return bits }
+
+  var spread: u64 = 0, rest = places, next = bits
+  while rest != 0 {
+    spread |= (next & 1) << rest.trailing_zeros()
+    (rest, next) = (rest & (rest - 1), next >> 1)
+  }
+
+  spread
 }
 
 fn Page.recount(edit self) {

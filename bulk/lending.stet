@@ -1,7 +1,8 @@
 // Lends blocks their bytes, in address order and on all threads.
 import parallel
+import ./gaps { Gaps }
 import ./ledger { Block }
-import ./packing { Placement }
+import ./packing { History, Placement }
 import ./piles { Pile }
 import ./rooms
 import ./runs { Run, longest }
@@ -10,10 +11,14 @@ import ./runs { Run, longest }
 pub type Route { empty: List<Int>, zones: List<List<Run>> }
 
 // A hole is filled from the front, so a zone's runs only have to be grouped by hole.
-pub fn Route.new(take empty: List<Int>, take placed: List<List<Placement>>) -> Route {
+pub fn Route.new(take empty: List<Int>, take placed: List<History>) -> Route {
   var zones = List.filled(placed.size, List<Run>())
-  parallel.each_index(placed.size, k => { zones[k] = by_hole(placed[k].take()) })
+  parallel.each_index(placed.size, k => { zones[k] = by_hole(joined(placed[k].lists.take())) })
   Route { empty, zones }
+}
+
+fn joined(take lists: List<List<Placement>>) -> List<Placement> {
+  if lists.size == 1 { lists.remove(0) } else { lists.flatten() }
 }
 
 fn by_hole(zone: [Placement]) -> List<Run> {
@@ -21,12 +26,12 @@ fn by_hole(zone: [Placement]) -> List<Run> {
   Pile<Run>.new(zone.size, rooms.zone_size, i => zone[i].hole, i => zone[i].run).into_list()
 }
 
-// Allows for the blocks at these positions having been removed. None of them is on the route.
-pub fn Route.close_gaps(edit self, removed: [Int]) {
-  for edit position in @empty { position -= removed.partition_point(each => each < position) }
+// Allows for the blocks that weren't placed having been removed.
+pub fn Route.close_gaps(edit self, missing: Gaps) {
+  for edit position in @empty { position -= missing.before(position) }
   @zones.parallel_each((_, edit runs) => {
     for edit run in runs {
-      shift = removed.partition_point(each => each < run.first())
+      shift = missing.before(run.first())
       run = Run.new(run.offset, run.first() - shift, run.end() - shift)
     }
   })

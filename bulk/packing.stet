@@ -7,6 +7,13 @@ import ./runs { Run }
 
 pub data Placement { run: Run, hole: Int }
 
+// What each round or sweep placed in one zone, oldest first. Holes are numbered within the zone.
+pub data History { lists: List<List<Placement>> = [] }
+
+pub fn History.add(edit self, take placed: List<Placement>) {
+  if not placed.is_empty() { @lists.push(placed) }
+}
+
 // The runs that were placed, and the requests that were left out, in order.
 pub data Packed { placed: List<Placement> = [], left: List<Piece> = [] }
 
@@ -14,7 +21,7 @@ pub data Packed { placed: List<Placement> = [], left: List<Piece> = [] }
 // no hole holds one, its whole group is left out. The line has each group wholly or not at all.
 pub simd fn pack<R: Rooms>(line: [Piece], blocks: [Block], holes: [Span], edit space: R) -> Packed {
   var placed = List<Placement>(), left = List<Piece>()
-  placed.reserve(min(pieces.request_count(line), line.size + 2 * holes.size))
+  placed.reserve_exact(min(pieces.request_count(line), line.size + 3 * holes.size / 2))
 
   // The hole that's being filled. Its room is kept here until it's closed, and is -1 if there's
   // none.
@@ -30,6 +37,8 @@ pub simd fn pack<R: Rooms>(line: [Piece], blocks: [Block], holes: [Span], edit s
       continue
     }
 
+    // A group's pieces can be anywhere.
+    for later in line[next..].first_items(4) { blocks.prefetch(later.first) }
     waiting = blocks[..piece.end()]
     var i = piece.first
     while i < waiting.size {

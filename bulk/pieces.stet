@@ -1,5 +1,6 @@
 // A *piece* sums up a few requests that are neighbors in key order. Most of planning only looks at
 // pieces, and opens one only where it has to be divided.
+import parallel
 import ./ledger { Block }
 import ./scan
 
@@ -29,26 +30,44 @@ pub fn lone(blocks: [Block], first: Int, end: Int) -> Piece {
   piece
 }
 
-pub fn request_count(line: [Piece]) -> Int { line.sum(piece => Int(piece.count)) }
+pub fn request_count(line: [Piece]) -> Int {
+  scan.map_chunks(line.size, (start, end) => line[start..end].sum(piece => Int(piece.count))).sum()
+}
 
 // How many pieces a thread takes at a time.
 pub const chunk_size = 512
 
-// Returns the requests whose needs are above `floor` and at most `ceiling`, in order.
-pub fn needing(line: [Piece], blocks: [Block], floor: Int, ceiling: Int) -> List<Piece> {
-  chunks = scan.map_chunks(line.size, (start, end) => {
-    var kept = List<Piece>()
-    for piece in line[start..end] {
-      if piece.need <= floor { continue }
-      if piece.need <= ceiling and (floor < 0 or piece.kind != :lone) {
-        kept.push(piece)
-      } else if piece.kind == :lone {
-        add_matching(edit kept, piece, blocks, size => floor < size <= ceiling)
-      }
-    }
+// Returns the requests whose needs are at most `limit`, in order.
+pub fn needing_at_most(take line: List<Piece>, blocks: [Block], limit: Int) -> List<Piece> {
+  if parallel.find_where(line, piece => piece.need > limit) is none { return line }
 
+  collect(line, (edit kept, piece) => {
+    if piece.need <= limit {
+      kept.push(piece)
+    } else if piece.kind == :lone {
+      add_matching(edit kept, piece, blocks, size => size <= limit)
+    }
+  })
+}
+
+// Returns the others.
+pub fn needing_more(line: [Piece], blocks: [Block], limit: Int) -> List<Piece> {
+  collect(line, (edit kept, piece) => {
+    if piece.need <= limit { return }
+    if piece.kind == :lone {
+      add_matching(edit kept, piece, blocks, size => size > limit)
+    } else {
+      kept.push(piece)
+    }
+  })
+}
+
+inline fn collect(line: [Piece], add: pure fn(edit List<Piece>, Piece)) -> List<Piece> {
+  chunks = parallel.map(line.chunks(chunk_size).list(), chunk => {
+    var kept = List<Piece>()
+    for piece in chunk { add(edit kept, piece) }
     kept
-  }, chunk_size)
+  })
 
   scan.flatten(chunks, Piece {})
 }

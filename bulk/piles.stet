@@ -8,9 +8,9 @@ pub const chunk_size = 16_384
 // More buckets than this would have too small a share of each pile.
 const most_bucket_bits = 9
 
-// Returns how far to shift numbers of up to `highest`, to get buckets of a thousand or so items.
+// Returns how far to shift numbers of up to `highest`, to get buckets of a few thousand items.
 pub fn shift_for(highest: Int, count: Int) -> Int {
-  bucket_bits = min(u64(count / 1024).bit_width(), most_bucket_bits)
+  bucket_bits = min(u64(count / 4096).bit_width(), most_bucket_bits)
   max(u64(highest).bit_width() - bucket_bits, 0)
 }
 

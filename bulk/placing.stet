@@ -8,7 +8,7 @@
 import parallel
 import ./holes { Span }
 import ./ledger { Block }
-import ./packing { Placement }
+import ./packing { History, Placement }
 import ./pieces { Piece }
 import ./rooms { Everywhere, Zone }
 import ./scan
@@ -22,12 +22,7 @@ pub data Tuning {
   max_rounds: Int = 8,
 }
 
-pub type Layout {
-  tuning: Tuning,
-  zones: List<Zone>,
-  // Each zone's runs, in the order that they were placed. Holes are numbered within the zone.
-  pub placed: List<List<Placement>>,
-}
+pub type Layout { tuning: Tuning, zones: List<Zone>, pub placed: List<History> }
 
 // `queue` has pieces of `blocks`, whose sizes are all that's read.
 pub fn place(
@@ -73,7 +68,7 @@ fn lay_out(holes: [Span], take queue: List<Piece>, blocks: [Block], tuning: Tuni
 fn Layout.new(holes: [Span], tuning: Tuning) -> Layout {
   var all = List.filled(holes.size.ceil_div(tuning.holes_per_zone), Zone.new())
   all.parallel_each((k, edit zone) => zone.open(holes.chunk_up_to(k, tuning.holes_per_zone)))
-  placed = List.filled(all.size, List<Placement>())
+  placed = List.filled(all.size, History {})
   Layout { tuning, zones: all, placed }
 }
 
@@ -93,8 +88,7 @@ fn Layout.round(
       share = zones.between(line, blocks, cuts[k], cuts[k + 1])
       packed =
         packing.pack(share, blocks, holes.chunk_up_to(k, @tuning.holes_per_zone), edit all[k])
-      placed[k].reserve_exact(packed.placed.size)
-      placed[k].extend(packed.placed)
+      placed[k].add(take packed.placed)
       left[k] = take packed.left
     }
   })
@@ -111,14 +105,17 @@ fn Layout.sweep(edit self, line: [Piece], blocks: [Block], holes: [Span]) {
   placed = packing.pack(line, blocks, holes, edit everywhere).placed
   @zones = take everywhere.zones
   if @zones.size == 1 {
-    @placed[0].append(placed)
+    @placed[0].add(placed)
     return
   }
 
   per_zone = @tuning.holes_per_zone
+  var by_zone = List.filled(@zones.size, List<Placement>())
   for Placement { run, hole } in placed {
-    @placed[hole / per_zone].push(Placement { run, hole: hole % per_zone })
+    by_zone[hole / per_zone].push(Placement { run, hole: hole % per_zone })
   }
+
+  for k, list in take by_zone { @placed[k].add(list) }
 }
 
 // Returns what's left of the holes.

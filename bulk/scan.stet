@@ -64,7 +64,7 @@ pub fn select(count: Int, test: pure fn(Int) -> Bool) -> List<Int> {
 }
 
 // Joins the lists on all threads. A list is quickest to make if `blank` is all zeros.
-pub fn flatten<T: Plain>(take lists: List<List<T>>, blank: T) -> List<T> {
+pub inline fn flatten<T: Plain>(take lists: List<List<T>>, blank: T) -> List<T> {
   if lists.size == 1 { return lists.remove(0) }
 
   bounds = bounds_of(lists.map(list => list.size))

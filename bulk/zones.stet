@@ -127,7 +127,7 @@ fn whole_group_chunks(line: [Piece]) -> List<Int> {
 // Splits the requests that aren't hopeless into tiers, to be placed in turn. Those that only some
 // zones can hold go first. Otherwise small requests could be dealt the one large hole, while the
 // request that needs it was failing elsewhere.
-pub fn tiers(line: [Piece], blocks: [Block], zones: [Zone]) -> List<List<Piece>> {
+pub fn tiers(take line: List<Piece>, blocks: [Block], zones: [Zone]) -> List<List<Piece>> {
   peaks = parallel.map(zones, zone => zone.peak())
   var found = List<List<Piece>>(), rest = hopeful(line, blocks, zones)
   while not rest.is_empty() {
@@ -135,8 +135,8 @@ pub fn tiers(line: [Piece], blocks: [Block], zones: [Zone]) -> List<List<Piece>>
     total = parallel.reduce(rest, i128(0), (sum, piece) => sum + total_need(piece), (a, b) => a + b)
     mean = Int(total / pieces.request_count(rest))
     limit = peaks.filter(peak => peak >= mean).min() else panic("no need is above the largest hole")
-    found.push(pieces.needing(rest, blocks, -1, limit))
-    rest = pieces.needing(rest, blocks, limit, Int.max_value())
+    larger = pieces.needing_more(rest, blocks, limit)
+    found.push(pieces.needing_at_most(replace(edit rest, larger), blocks, limit))
   }
 
   found.reverse()
@@ -148,7 +148,7 @@ fn total_need(piece: Piece) -> Int {
 }
 
 // Drops what no hole can hold, which keeps it from taking a share of a round.
-pub fn hopeful(line: [Piece], blocks: [Block], zones: [Zone]) -> List<Piece> {
+pub fn hopeful(take line: List<Piece>, blocks: [Block], zones: [Zone]) -> List<Piece> {
   largest = parallel.reduce(zones, 0, (most, zone) => max(most, zone.peak()), (a, b) => max(a, b))
-  pieces.needing(line, blocks, -1, largest)
+  pieces.needing_at_most(line, blocks, largest)
 }
