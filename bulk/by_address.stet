@@ -24,13 +24,16 @@ pub simd fn Buckets.pile(self, spans: [Span]) -> Pile<Span> {
   Pile<Span>.new(spans.size, @count, i => numbers[i], i => spans[i])
 }
 
-// Returns one bucket's spans from all the piles, and any others, in address order.
+// Returns one bucket's spans from all the piles, and any others, in address order. The others have
+// to be in order already.
 pub fn sorted(all: [Pile<Span>], bucket: Int, others: [Span] = []) -> List<Span> {
   var spans = List<Span>()
   for pile in all { pile.prefetch(bucket) }
   spans.reserve_exact(others.size + all.sum(pile => pile.bucket(bucket).size))
   spans.extend(others)
   for pile in all { spans.extend(pile.bucket(bucket)) }
+  if spans.size == others.size { return spans }
+
   if 64 <= spans.size <= 4 * piles.chunk_size {
     radix_sort(edit spans)
   } else {

@@ -1,6 +1,7 @@
 // Sorts requests by key, on all threads, by way of piles. Only their positions are moved about.
 import parallel
 import ./batch { Request }
+import ./ledger
 import ./piles { Pile }
 import ./scan
 import ./slots { Scale }
@@ -32,7 +33,12 @@ simd fn pile(requests: [Request], scale: Scale, shift: Int, bucket_count: Int) -
 
   // In a batch of many millions, neighboring slots are merged so that they fit an entry.
   slot_bits = min(shift, 16)
-  slots = requests.map(request => u32(scale.slot(request.key) >> (shift - slot_bits)))
+  var slots = List.filled(requests.size, u32(0))
+  for i, request in requests {
+    requests.prefetch(i + ledger.blocks_ahead)
+    slots[i] = u32(scale.slot(request.key) >> (shift - slot_bits))
+  }
+
   Pile<Entry>.new(
     slots.size,
     bucket_count,

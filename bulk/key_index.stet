@@ -1,6 +1,6 @@
 // Finds a block by its key, in a list that's in key order. That takes one step if the key has a
 // slot to itself, and otherwise a search of its neighbors.
-import hint
+import parallel
 import ./ledger { Block }
 import ./slots { Scale }
 
@@ -11,7 +11,12 @@ data Cell { used: u64 = 0, first: Size = 0 }
 // How many cells a thread takes at a time.
 const chunk_size = 64
 
-pub type KeyIndex { scale: Scale, cells: List<Cell> }
+// Clustered keys can crowd many blocks into one cell. If any has more than this, then the first key
+// of each stride of blocks is also kept in a list of *signposts*, which is quicker to search.
+const crowded = 256
+const stride = 8
+
+pub type KeyIndex { scale: Scale, cells: List<Cell>, signposts: List<Int> }
 
 // The scale has to be for keys that include all of the blocks'.
 pub fn KeyIndex.new(blocks: [Block], scale: Scale) -> KeyIndex {
@@ -22,6 +27,7 @@ pub fn KeyIndex.new(blocks: [Block], scale: Scale) -> KeyIndex {
       first = at
       var used: u64 = 0
       while at < blocks.size {
+        blocks.prefetch(at + ledger.blocks_ahead)
         slot = scale.slot(blocks[at].key)
         if (slot >> 6) != start + i { break }
         used |= u64(1) << (slot & 63)
@@ -32,7 +38,18 @@ pub fn KeyIndex.new(blocks: [Block], scale: Scale) -> KeyIndex {
     }
   })
 
-  KeyIndex { scale, cells }
+  var index = KeyIndex { scale, cells, signposts: [] }
+  var most = 0
+  for number, cell in index.cells { most = max(most, index.end_of(number, blocks) - cell.first) }
+  if most > crowded {
+    index.signposts = parallel.filled_by(blocks.size.ceil_div(stride), n => blocks[n * stride].key)
+  }
+
+  index
+}
+
+inline fn KeyIndex.end_of(self, cell: Int, blocks: [Block]) -> Int {
+  @cells.get(cell + 1)?.first else blocks.size
 }
 
 pub inline fn KeyIndex.find(self, blocks: [Block], key: Int) -> Block? {
@@ -42,11 +59,15 @@ pub inline fn KeyIndex.find(self, blocks: [Block], key: Int) -> Block? {
   earliest = cell.first + (cell.used & ((u64(1) << (slot & 63)) - 1)).count_ones()
   block = try blocks.get(earliest)
   if block.key == key { return block }
-  search(blocks[earliest..(@cells.get(number + 1)?.first else blocks.size)], key)
-}
 
-fn search(blocks: [Block], key: Int) -> Block? {
-  hint.no_inline()
-  block = try blocks.get(blocks.partition_point(each => each.key < key))
-  if block.key == key { block } else { none }
+  var start = earliest, end = @end_of(number, blocks)
+  if end - start > crowded {
+    first = start / stride
+    passed = @signposts[first + 1..end.ceil_div(stride)].partition_point(each => each <= key)
+    start = (first + passed) * stride
+    end = min(start + stride, end)
+  }
+
+  found = try blocks.get(start + blocks[start..end].partition_point(each => each.key < key))
+  if found.key == key { found } else { none }
 }

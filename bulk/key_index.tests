@@ -19,3 +19,9 @@ test "it does so over several chunks, and for keys that differ only in the gap" 
     grid.map(key => key + (1 << 20)) + grid,
   )
 }
+
+test "it does so for clusters of keys that crowd their cells" {
+  count = each(crowded, crowded + 1, 1003)
+  keys = [-(1 << 60), 12_345, 1 << 59].flat_map(start => List.filled_by(count, n => start + 2 * n))
+  compare(keys, [Int.max_value()], keys.flat_map(key => [key - 1, key + 1]))
+}

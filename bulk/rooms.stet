@@ -32,7 +32,7 @@ pub type Zone {
   best: [i16; row_count],
 }
 
-pub fn Zone.new() -> Zone {
+pub inline fn Zone.new() -> Zone {
   Zone { room: [0; zone_size], grades: [0; zone_size], best: [0; row_count] }
 }
 
