@@ -1,5 +1,4 @@
 // The record of which blocks are allocated, which every free is checked against.
-import hint
 import parallel
 import ./holes { Span }
 import ./piles
@@ -131,7 +130,6 @@ inline fn Ledger.find_page(self, serial: Int) -> Int? {
 }
 
 fn Ledger.search_pages(self, number: Int) -> Int? {
-  hint.no_inline()
   found = @pages.partition_point(page => page.number < number)
   if @pages.get(found)?.number == number { found } else { none }
 }

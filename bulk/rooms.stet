@@ -1,5 +1,4 @@
 // Tracks each hole's *room*, which is the free bytes at its end, and finds the first with enough.
-import hint
 import parallel
 import ./first_fit { Finder }
 import ./holes { Span }
@@ -102,7 +101,6 @@ pub Zone is Rooms {
 
 // This is for when a hole has the right grade, but is a little too small.
 simd fn Zone.search_after(self, hole: Int, size: Size) -> Int? {
-  hint.no_inline()
   hole + try @room[hole..].find_where(bytes => bytes >= size)
 }
 
