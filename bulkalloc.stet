@@ -9,14 +9,15 @@ import ./bulk/batch { Batch }
 import ./bulk/by_address { Buckets }
 import ./bulk/gaps { Gaps }
 import ./bulk/holes
-import ./bulk/key_index { KeyIndex }
+import ./bulk/key_index
 import ./bulk/ledger { Ledger, Marks }
-import ./bulk/lending { Route }
+import ./bulk/lending
 import ./bulk/offsets
 import ./bulk/placing
 import ./bulk/queue
 
 pub type Block = ledger.Block
+pub type KeyIndex = key_index.KeyIndex
 pub type Request = batch.Request
 pub type Span = holes.Span
 
@@ -46,22 +47,19 @@ pub type Plan {
   pub readonly tails: List<Span>,
   // The size of the region that the offsets are in.
   pub readonly capacity: Size,
-  index: KeyIndex,
-  route: Route,
 }
 
-// The private fields only speed things up, and may differ between plans that say the same.
-pub Plan is Equal {
-  fn equals(self, other: Plan) -> Bool {
-    @placed == other.placed
-      and @deferred == other.deferred
-      and @tails == other.tails
-      and @capacity == other.capacity
-  }
-}
+Plan is Equal
 
 // Returns the block for this key, or none if it was deferred or wasn't in the batch.
-pub inline fn Plan.block(self, key: Int) -> Block? { @index.find(@placed, key) }
+pub inline fn Plan.block(self, key: Int) -> Block? {
+  block = try @placed.get(@placed.partition_point(each => each.key < key))
+  if block.key == key { block } else { none }
+}
+
+// Returns an index whose `block` gives the same answers as the plan's, several times faster. It
+// takes a pass over the plan, so make one for all the workers to share.
+pub fn Plan.index(self) -> KeyIndex { key_index.index_of(@placed) }
 
 // Calls `write` once for each placed block, on all cores, and lends it just that block's bytes of
 // the region. If calls fail, this fails with the lowest block's failure, and some of the blocks
@@ -69,7 +67,7 @@ pub inline fn Plan.block(self, key: Int) -> Block? { @index.find(@placed, key) }
 pub fn Plan.fill<E>(self, edit region: [u8], write: pure fn(Block, edit [u8]) fails E) fails E {
   require region.size == @capacity
 
-  @route.lend(@placed, edit region, write)
+  lending.lend(@placed, edit region, write)
 }
 
 pub type Allocator {
@@ -127,20 +125,17 @@ fn Allocator.plan_release(self, frees: [Block]) -> Release fails Rejection {
 
 fn Allocator.allocate(edit self, take sorted: Batch) -> Plan {
   var layout = placing.place(@holes, queue.line_up(sorted.stretches), sorted.blocks)
-  written = offsets.write(edit sorted.blocks, layout.placed, @allocated.next_serial)
-  var route = Route.new(take written.empty, layout.placed.take())
+  placed_count = offsets.write(edit sorted.blocks, layout.placed.take(), @allocated.next_serial)
   tails = layout.tails(@holes)
   @holes = layout.remaining(@holes)
 
   var deferred = List<Request>()
-  if written.count < sorted.blocks.size {
+  if placed_count < sorted.blocks.size {
     missing = Gaps.new(sorted.blocks)
     deferred = sorted.deferred(missing)
     sorted.close_gaps(missing, @allocated.next_serial)
-    route.close_gaps(missing)
   }
 
   @allocated.add(sorted.blocks)
-  index = KeyIndex.new(sorted.blocks, sorted.scale)
-  Plan { placed: take sorted.blocks, deferred, tails, capacity: @capacity, index, route }
+  Plan { placed: take sorted.blocks, deferred, tails, capacity: @capacity }
 }

@@ -1,10 +1,12 @@
 // Surveys a seafloor of a million tiles, as a caller would. It prints a digest of each pass, and
-// logs where the time went. An argument sets the number of passes.
+// logs where the time went. With the argument "unindexed", workers ask the plan itself for their
+// blocks.
 import bulkalloc { Allocator, Block, Plan, Request }
 import random
 import ./digest
 
 const side = 1000
+const passes = 40
 const worker_count = 64
 const sounding_size = 12
 const resurveyed_share = 0.7
@@ -73,10 +75,19 @@ fn Worker.submit(edit self, edit batch: Batch) {
   }
 }
 
-fn Worker.collect(edit self, plan: Plan) {
+fn Worker.collect(edit self, block_for: fn(Int) -> Block?) {
   for i in @finished {
     edit tile = @tiles[i]
-    tile.block = plan.block(tile.key())
+    tile.block = block_for(tile.key())
+  }
+}
+
+fn collect_blocks(edit workers: [Worker], plan: Plan, is_indexed: Bool) {
+  if is_indexed {
+    index = plan.index()
+    workers.parallel_each((_, edit worker) => worker.collect(key => index.block(key)))
+  } else {
+    workers.parallel_each((_, edit worker) => worker.collect(key => plan.block(key)))
   }
 }
 
@@ -87,7 +98,7 @@ fn timed<T>(edit total: Duration, work: fn() -> T) -> T {
   answer
 }
 
-fn run(passes: Int) {
+fn run(is_indexed: Bool) {
   var rng = random.new(1), workers = hire_workers(edit rng), batch = Batch {}
   var heap = Allocator.new(capacity), region = List.filled(capacity, u8(0))
   var planning = 0s, looking_up = 0s, filling = 0s
@@ -103,7 +114,7 @@ fn run(passes: Int) {
       heap.apply(batch.requests, batch.frees) catch _ { panic("the batch is valid") }
     })
 
-    timed(edit looking_up, () => workers.parallel_each((_, edit worker) => worker.collect(plan)))
+    timed(edit looking_up, () => collect_blocks(edit workers, plan, is_indexed))
     timed(edit filling, () => {
       plan.fill(edit region, (block, edit bytes) => bytes.fill(u8.wrap(block.serial)))
     })
@@ -116,16 +127,12 @@ fn run(passes: Int) {
 }
 
 fn main() -> u8 {
-  passes: Int? = match Env.args() {
-    [] => 40
-    [count] => count.to_int()
-    else => none
+  args = Env.args()
+  if args.any(arg => arg != "unindexed") {
+    Log.line("usage: survey [unindexed]")
+    return 2
   }
 
-  run(passes else {
-    Log.line("usage: survey [PASSES]")
-    return 2
-  })
-
+  run(args.is_empty())
   0
 }

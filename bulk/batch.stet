@@ -20,7 +20,7 @@ pub const unplaced = -1
 pub data Stretch { piece: Piece = Piece {}, group: Int? = none }
 
 // Each request is kept as the block that it hopes for, so a plan needs no second list of them.
-pub data Batch { blocks: List<Block>, stretches: List<Stretch>, scale: Scale }
+pub data Batch { blocks: List<Block>, stretches: List<Stretch> }
 
 // Fails with the lowest key that's used twice.
 pub fn Batch.new(requests: [Request]) -> Batch fails by_key.Repeated {
@@ -32,7 +32,7 @@ pub fn Batch.new(requests: [Request]) -> Batch fails by_key.Repeated {
     draft_bucket(edit part, buckets.bounds[k], buckets.sorted(k, requests), requests)
   })
 
-  Batch { blocks, stretches: scan.flatten(stretches, Stretch {}), scale }
+  Batch { blocks, stretches: scan.flatten(stretches, Stretch {}) }
 }
 
 // Like `draft`, but shares a large bucket among the threads.

@@ -1,7 +1,7 @@
 // The free parts of a region. A list of holes is in address order, and none is empty or touches the
 // next.
 import parallel
-import ./by_address { Buckets }
+import ./by_address { Addressed, Buckets }
 import ./piles { Pile }
 import ./scan
 
@@ -9,6 +9,10 @@ import ./scan
 pub data Span { offset: Size, size: Size }
 
 pub fn Span.end(self) -> Int { @offset + @size }
+
+pub Span is Addressed {
+  fn address(self) -> Size { @offset }
+}
 
 // Returns the holes once the freed spans have joined them. No span may be empty, or overlap a hole
 // or another span.

@@ -16,10 +16,11 @@ const chunk_size = 64
 const crowded = 256
 const stride = 8
 
-pub type KeyIndex { scale: Scale, cells: List<Cell>, signposts: List<Int> }
+pub type KeyIndex { blocks: [Block], scale: Scale, cells: List<Cell>, signposts: List<Int> }
 
-// The scale has to be for keys that include all of the blocks'.
-pub fn KeyIndex.new(blocks: [Block], scale: Scale) -> KeyIndex {
+// The blocks have to be in key order.
+pub fn index_of(blocks: [Block]) -> KeyIndex {
+  scale = Scale.new(blocks.size, i => blocks[i].key)
   var cells = List.filled(scale.slot_count.ceil_div(64), Cell {})
   cells.parallel_chunks(chunk_size, (start, edit chunk) => {
     var at = blocks.partition_point(block => (scale.slot(block.key) >> 6) < start)
@@ -38,9 +39,9 @@ pub fn KeyIndex.new(blocks: [Block], scale: Scale) -> KeyIndex {
     }
   })
 
-  var index = KeyIndex { scale, cells, signposts: [] }
+  var index = KeyIndex { blocks, scale, cells, signposts: [] }
   var most = 0
-  for number, cell in index.cells { most = max(most, index.end_of(number, blocks) - cell.first) }
+  for number, cell in index.cells { most = max(most, index.end_of(number) - cell.first) }
   if most > crowded {
     index.signposts = parallel.filled_by(blocks.size.ceil_div(stride), n => blocks[n * stride].key)
   }
@@ -48,19 +49,18 @@ pub fn KeyIndex.new(blocks: [Block], scale: Scale) -> KeyIndex {
   index
 }
 
-inline fn KeyIndex.end_of(self, cell: Int, blocks: [Block]) -> Int {
-  @cells.get(cell + 1)?.first else blocks.size
-}
+inline fn KeyIndex.end_of(self, cell: Int) -> Int { @cells.get(cell + 1)?.first else @blocks.size }
 
-pub inline fn KeyIndex.find(self, blocks: [Block], key: Int) -> Block? {
+// Returns the block for this key, or none if it was deferred or wasn't in the batch.
+pub inline fn KeyIndex.block(self, key: Int) -> Block? {
   slot = @scale.slot(key)
   number = Int(slot >> 6)
   cell = try @cells.get(number)
   earliest = cell.first + (cell.used & ((u64(1) << (slot & 63)) - 1)).count_ones()
-  block = try blocks.get(earliest)
+  block = try @blocks.get(earliest)
   if block.key == key { return block }
 
-  var start = earliest, end = @end_of(number, blocks)
+  var start = earliest, end = @end_of(number)
   if end - start > crowded {
     first = start / stride
     passed = @signposts[first + 1..end.ceil_div(stride)].partition_point(each => each <= key)
@@ -68,6 +68,6 @@ pub inline fn KeyIndex.find(self, blocks: [Block], key: Int) -> Block? {
     end = min(start + stride, end)
   }
 
-  found = try blocks.get(start + blocks[start..end].partition_point(each => each.key < key))
+  found = try @blocks.get(start + @blocks[start..end].partition_point(each => each.key < key))
   if found.key == key { found } else { none }
 }

@@ -1,9 +1,9 @@
 fn compare(placed: [Int], deferred: [Int], others: [Int]) {
   batch = placed + deferred
   blocks = Set.of(placed).keys().sorted().map(key => Block { key, offset: 0, size: 0, serial: 0 })
-  index = KeyIndex.new(blocks, Scale.new(batch.size, i => batch[i]))
+  index = index_of(blocks)
   expected = Map.of(blocks, block => (block.key, block))
-  for key in batch + others { expect index.find(blocks, key) == expected.get(key) }
+  for key in batch + others { expect index.block(key) == expected.get(key) }
 }
 
 test "it finds what a Map would" (placed: List<Int>, deferred: List<Int>, others: List<Int>) {

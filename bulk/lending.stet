@@ -1,89 +1,26 @@
 // Lends blocks their bytes, in address order and on all threads.
 import parallel
-import ./gaps { Gaps }
+import ./by_address { Addressed, Buckets }
 import ./ledger { Block }
-import ./packing { History, Placement }
-import ./piles { Pile }
-import ./rooms
+import ./piles
 import ./runs { Run, longest }
-
-// A plan's blocks in address order: the positions of the empty ones, and then each zone's runs.
-pub type Route { empty: List<Int>, zones: List<List<Run>> }
-
-// A hole is filled from the front, so a zone's runs only have to be grouped by hole.
-pub fn Route.new(take empty: List<Int>, take placed: List<History>) -> Route {
-  var zones = List.filled(placed.size, List<Run>())
-  parallel.each_index(placed.size, k => { zones[k] = by_hole(joined(placed[k].lists.take())) })
-  Route { empty, zones }
-}
-
-fn joined(take lists: List<List<Placement>>) -> List<Placement> {
-  if lists.size == 1 { lists.remove(0) } else { lists.flatten() }
-}
-
-fn by_hole(zone: [Placement]) -> List<Run> {
-  if zone.is_sorted_by(each => each.hole) { return zone.map(each => each.run) }
-  Pile<Run>.new(zone.size, rooms.zone_size, i => zone[i].hole, i => zone[i].run).into_list()
-}
-
-// Allows for the blocks that weren't placed having been removed.
-pub fn Route.close_gaps(edit self, missing: Gaps) {
-  for edit position in @empty { position -= missing.before(position) }
-  @zones.parallel_each((_, edit runs) => {
-    for edit run in runs {
-      shift = missing.before(run.first())
-      run = Run.new(run.offset, run.first() - shift, run.end() - shift)
-    }
-  })
-}
+import ./scan
 
 // The work is cut into about this many parts, so that costly blocks are shared out evenly.
 const part_count = 1024
 
 // If calls fail, this fails with the lowest block's failure. Empty blocks count as the lowest.
-pub fn Route.lend<E>(
-  self,
-  blocks: [Block],
-  edit region: [u8],
-  write: pure fn(Block, edit [u8]) fails E,
-) fails E {
-  parallel.each_index(@empty.size, i => {
+pub fn lend<E>(blocks: [Block], edit region: [u8], write: pure fn(Block, edit [u8]) fails E)
+    fails E {
+  (empty, sorted) = in_address_order(blocks)
+  parallel.each_index(empty.size, i => {
     var nothing = List<u8>()
-    write(blocks[@empty[i]], edit nothing)
+    write(blocks[empty[i]], edit nothing)
   })
 
-  limit = blocks.size / part_count + 1
-  if limit < longest {
-    lend_zones(blocks, @zones.map(runs => shortened(runs, blocks, limit)), edit region, write)
-  } else {
-    lend_zones(blocks, @zones, edit region, write)
-  }
-}
-
-// Cuts the runs into ones of up to `limit` blocks.
-fn shortened(runs: [Run], blocks: [Block], limit: Int) -> List<Run> {
-  var short = List<Run>()
-  for run in runs {
-    var offset = run.offset
-    for first in run.first()..run.end() by limit {
-      end = min(first + limit, run.end())
-      short.push(Run.new(offset, first, end))
-      for block in blocks[first..end] { offset += block.size }
-    }
-  }
-
-  short
-}
-
-fn lend_zones<E>(
-  blocks: [Block],
-  zones: [List<Run>],
-  edit region: [u8],
-  write: pure fn(Block, edit [u8]) fails E,
-) fails E {
-  part_size = zones.sum(runs => runs.size) / part_count + 1
+  part_size = sorted.sum(runs => runs.size) / part_count + 1
   var parts = List<[Run]>(), bounds = List<Int>()
-  for runs in zones {
+  for runs in sorted {
     for part in runs.chunks(part_size) {
       parts.push(part)
       bounds.push(part[0].offset)
@@ -94,6 +31,54 @@ fn lend_zones<E>(
   parallel.parts(edit region, bounds, (k, edit bytes) => {
     lend_part(blocks, parts[k], bounds[k], edit bytes, write)
   })
+}
+
+// Returns the positions of the empty blocks, and runs of the others, which are far fewer to sort.
+fn in_address_order(blocks: [Block]) -> (List<Int>, List<List<Run>>) {
+  buckets = Buckets.new(ledger.sample_offsets(blocks), blocks.size)
+  limit = min(blocks.size / part_count + 1, longest)
+  var chunks = scan.map_chunks(blocks.size, (start, end) => {
+    (empty, runs) = runs_of(blocks[start..end], start, limit)
+    (empty, buckets.pile(runs))
+  }, size: piles.chunk_size)
+
+  var all_empty = List<Int>(), all = List<piles.Pile<Run>>()
+  for (empty, pile) in take chunks {
+    all_empty.append(empty)
+    all.push(pile)
+  }
+
+  (all_empty, parallel.filled_by(buckets.count, k => by_address.sorted(all, k)))
+}
+
+// `start` is the first block's position in the plan.
+fn runs_of(blocks: [Block], start: Size, limit: Int) -> (List<Int>, List<Run>) {
+  var empty = List<Int>(), firsts = List.filled(blocks.size + 1, u32(0))
+  var count = 0, end = -1, length = 0
+  for i, block in blocks {
+    blocks.prefetch(i + ledger.blocks_ahead)
+
+    // Every position is stored, and overwritten if it doesn't start a run, which saves a branch.
+    is_first = Int((block.offset != end) | (length == limit) | (block.size == 0) | (end == 0))
+    firsts[count] = u32(i)
+    count += is_first
+    length = (length & (is_first - 1)) + 1
+    end = block.offset + block.size
+  }
+
+  firsts[count] = u32(blocks.size)
+  var runs = List<Run>()
+  runs.reserve_exact(count)
+  for k in 0..count {
+    first = Int(firsts[k])
+    if blocks[first].size == 0 {
+      empty.push(start + first)
+    } else {
+      runs.push(Run.new(blocks[first].offset, start + first, start + firsts[k + 1]))
+    }
+  }
+
+  (empty, runs)
 }
 
 // Writing is bound by memory, and the processor can't guess where the next block is. So each
@@ -120,7 +105,6 @@ fn lend_part<E>(
     }
 
     for i in run.first()..run.end() {
-      if blocks[i].size == 0 { continue }
       start = blocks[i].offset - base
       end = start + min(blocks[i].size, most_prefetched)
       for at in start..end + cache_line - 1 by cache_line { bytes.prefetch(at) }

@@ -1,23 +1,17 @@
 // Gives each placed block its offset, which is its run's plus the running total within the run.
 import parallel
 import ./ledger { Block }
-import ./packing { History, Placement }
 import ./piles { Pile }
 import ./runs { Run }
 import ./scan
 
-// How many blocks were placed, and the positions of those that are empty, in order.
-pub data Written { count: Int = 0, empty: List<Int> = [] }
-
-// A placed block's serial is `first_serial` plus its position.
-pub fn write(edit blocks: [Block], zones: [History], first_serial: Int) -> Written {
+// Returns how many there are. A placed block's serial is `first_serial` plus its position.
+pub fn write(edit blocks: [Block], take placed: List<List<Run>>, first_serial: Int) -> Int {
   shift = piles.shift_for(blocks.size, blocks.size)
   bounds = List.filled_by((blocks.size >> shift) + 2, k => min(k << shift, blocks.size))
-  var chunks = List<[Placement]>()
-  for zone in zones {
-    for list in zone.lists {
-      for chunk in list.chunks(scan.chunk_size) { chunks.push(chunk) }
-    }
+  var chunks = List<[Run]>()
+  for list in placed {
+    for chunk in list.chunks(scan.chunk_size) { chunks.push(chunk) }
   }
 
   all = parallel.map(chunks, chunk => pile(chunk, shift, bounds.size - 1))
@@ -27,37 +21,35 @@ pub fn write(edit blocks: [Block], zones: [History], first_serial: Int) -> Writt
     for n, each in all {
       for Share { run, start, end } in each.bucket(k) {
         bucket.write(run, edit part)
-        for placement in chunks[n][start + 1..end] { bucket.write(placement.run, edit part) }
+        for later in chunks[n][start + 1..end] { bucket.write(later, edit part) }
       }
     }
 
-    bucket.empty.sort()
     bucket
   })
 
   var whole = Bucket { start: 0, first_serial }
   for bucket in buckets {
     whole.count += bucket.count
-    whole.empty.extend(bucket.empty)
     if bucket.overhang is some(run) { whole.write(run, edit blocks) }
   }
 
-  Written { count: whole.count, empty: take whole.empty }
+  whole.count
 }
 
 // Some of a chunk's runs, which all start in one bucket of the blocks. There's often only one if
 // groups are scattered, so the first is copied here, to save a trip to memory.
 data Share { run: Run, start: u16, end: u16 }
 
-fn pile(chunk: [Placement], shift: Int, bucket_count: Int) -> Pile<Share> {
+fn pile(chunk: [Run], shift: Int, bucket_count: Int) -> Pile<Share> {
   require 0 <= shift < 63
 
   var shares = List<Share>(), start = 0
   while start < chunk.size {
-    bucket = chunk[start].run.first() >> shift
+    bucket = chunk[start].first() >> shift
     var end = start + 1
-    while end < chunk.size and (chunk[end].run.first() >> shift) == bucket { end += 1 }
-    shares.push(Share { run: chunk[start].run, start: u16(start), end: u16(end) })
+    while end < chunk.size and (chunk[end].first() >> shift) == bucket { end += 1 }
+    shares.push(Share { run: chunk[start], start: u16(start), end: u16(end) })
     start = end
   }
 
@@ -69,7 +61,6 @@ type Bucket {
   start: Size,
   first_serial: Int,
   count: Int = 0,
-  empty: List<Int> = [],
   // The last run is left for later if it reaches into the next bucket, which another thread has.
   overhang: Run? = none,
 }
@@ -86,7 +77,7 @@ inline fn Bucket.write(edit self, run: Run, edit part: [Block]) {
     part.prefetch(i + ledger.blocks_ahead)
     edit block = part[i]
     block.serial = serial
-    if block.size == 0 { @empty.push(@start + i) } else { block.offset = offset }
+    block.offset = if block.size == 0 { 0 } else { offset }
     (offset, serial) = (offset + block.size, serial + 1)
   }
 

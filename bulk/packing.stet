@@ -5,22 +5,13 @@ import ./pieces { Piece }
 import ./rooms { Rooms }
 import ./runs { Run }
 
-pub data Placement { run: Run, hole: Int }
-
-// What each round or sweep placed in one zone, oldest first. Holes are numbered within the zone.
-pub data History { lists: List<List<Placement>> = [] }
-
-pub fn History.add(edit self, take placed: List<Placement>) {
-  if not placed.is_empty() { @lists.push(placed) }
-}
-
 // The runs that were placed, and the requests that were left out, in order.
-pub data Packed { placed: List<Placement> = [], left: List<Piece> = [] }
+pub data Packed { placed: List<Run> = [], left: List<Piece> = [] }
 
 // Puts each request in the first hole that holds it, along with as many of the next as also fit. If
 // no hole holds one, its whole group is left out. The line has each group wholly or not at all.
 pub simd fn pack<R: Rooms>(line: [Piece], blocks: [Block], holes: [Span], edit space: R) -> Packed {
-  var placed = List<Placement>(), left = List<Piece>()
+  var placed = List<Run>(), left = List<Piece>()
   placed.reserve_exact(min(pieces.request_count(line), line.size + 3 * holes.size / 2))
 
   // The hole that's being filled. Its room is kept here until it's closed, and is -1 if there's
@@ -32,7 +23,7 @@ pub simd fn pack<R: Rooms>(line: [Piece], blocks: [Block], holes: [Span], edit s
     if piece.kind == :leading { (leader, runs_before_leader) = (next, placed.size) }
     next += 1
     if piece.bytes <= room {
-      placed.push(Placement { run: Run.new(hole_end - room, piece.first, piece.end()), hole })
+      placed.push(Run.new(hole_end - room, piece.first, piece.end()))
       room -= piece.bytes
       continue
     }
@@ -65,7 +56,7 @@ pub simd fn pack<R: Rooms>(line: [Piece], blocks: [Block], holes: [Span], edit s
         i += 1
       }
 
-      placed.push(Placement { run: Run.new(offset, first, i), hole })
+      placed.push(Run.new(offset, first, i))
     }
 
     if i < waiting.size {
@@ -95,8 +86,9 @@ fn leave_out(edit left: List<Piece>, piece: Piece, i: Size, size: Size) {
 }
 
 // Undoes the latest runs. They were the last to go in their holes, so no gaps are left.
-fn take_back<R: Rooms>(latest: [Placement], holes: [Span], edit space: R) {
-  for Placement { run, hole } in reverse latest {
+fn take_back<R: Rooms>(latest: [Run], holes: [Span], edit space: R) {
+  for run in reverse latest {
+    hole = holes.partition_point(each => each.offset <= run.offset) - 1
     space.give_back(hole, holes[hole].end() - run.offset)
   }
 }

@@ -8,9 +8,10 @@
 import parallel
 import ./holes { Span }
 import ./ledger { Block }
-import ./packing { History, Placement }
+import ./packing
 import ./pieces { Piece }
 import ./rooms { Everywhere, Zone }
+import ./runs { Run }
 import ./scan
 import ./zones { Cut, Excess }
 
@@ -22,7 +23,8 @@ pub data Tuning {
   max_rounds: Int = 8,
 }
 
-pub type Layout { tuning: Tuning, zones: List<Zone>, pub placed: List<History> }
+// `placed` has the runs of each zone's rounds, and of each sweep.
+pub type Layout { tuning: Tuning, zones: List<Zone>, pub placed: List<List<Run>> }
 
 // `queue` has pieces of `blocks`, whose sizes are all that's read.
 pub fn place(
@@ -68,8 +70,7 @@ fn lay_out(holes: [Span], take queue: List<Piece>, blocks: [Block], tuning: Tuni
 fn Layout.new(holes: [Span], tuning: Tuning) -> Layout {
   var all = List.filled(holes.size.ceil_div(tuning.holes_per_zone), Zone.new())
   all.parallel_each((k, edit zone) => zone.open(holes.chunk_up_to(k, tuning.holes_per_zone)))
-  placed = List.filled(all.size, History {})
-  Layout { tuning, zones: all, placed }
+  Layout { tuning, zones: all, placed: [] }
 }
 
 // Returns what's still waiting afterward.
@@ -80,20 +81,21 @@ fn Layout.round(
   holes: [Span],
   excess: Excess,
 ) -> List<Piece> {
-  var all = @zones.take(), placed = @placed.take()
+  var all = @zones.take()
   cuts = zones.deal(line, blocks, all, excess)
-  var left = List.filled(all.size, List<Piece>())
+  var left = List.filled(all.size, List<Piece>()), placed = List.filled(all.size, List<Run>())
   parallel.each_index(all.size, k => {
     if cuts[k] != cuts[k + 1] {
       share = zones.between(line, blocks, cuts[k], cuts[k + 1])
       packed =
         packing.pack(share, blocks, holes.chunk_up_to(k, @tuning.holes_per_zone), edit all[k])
-      placed[k].add(take packed.placed)
+      placed[k] = take packed.placed
       left[k] = take packed.left
     }
   })
 
-  (@zones, @placed) = (all, placed)
+  @zones = all
+  @placed.append(placed.into_filtered(list => not list.is_empty()))
   left.push(zones.between(line, blocks, cuts[@zones.size], Cut { piece: line.size }))
   zones.hopeful(scan.flatten(left, Piece {}), blocks, @zones)
 }
@@ -102,20 +104,8 @@ fn Layout.sweep(edit self, line: [Piece], blocks: [Block], holes: [Span]) {
   if line.is_empty() { return }
 
   var everywhere = Everywhere.new(@zones.take(), @tuning.holes_per_zone)
-  placed = packing.pack(line, blocks, holes, edit everywhere).placed
+  @placed.push(packing.pack(line, blocks, holes, edit everywhere).placed)
   @zones = take everywhere.zones
-  if @zones.size == 1 {
-    @placed[0].add(placed)
-    return
-  }
-
-  per_zone = @tuning.holes_per_zone
-  var by_zone = List.filled(@zones.size, List<Placement>())
-  for Placement { run, hole } in placed {
-    by_zone[hole / per_zone].push(Placement { run, hole: hole % per_zone })
-  }
-
-  for k, list in take by_zone { @placed[k].add(list) }
 }
 
 // Returns what's left of the holes.

@@ -1,4 +1,5 @@
 // Blocks that are next to each other both in key order and in the region.
+import ./by_address { Addressed }
 
 pub const longest = 64
 
@@ -14,3 +15,7 @@ pub inline fn Run.new(offset: Size, first: Size, end: Size) -> Run {
 
 pub fn Run.first(self) -> Int { @packed / longest }
 pub fn Run.end(self) -> Int { @first() + @packed % longest + 1 }
+
+pub Run is Addressed {
+  fn address(self) -> Size { @offset }
+}

@@ -99,6 +99,8 @@ fn Load.compare(self, passes: Int, edit rng: Rng) {
     expect plan.tails == answer.tails and heap.holes == model.holes()
     expect plan.placed.all(block => plan.block(block.key) == block)
     expect plan.deferred.all(request => plan.block(request.key) is none)
+    index = plan.index()
+    expect requests.all(request => index.block(request.key) == plan.block(request.key))
     stale.extend(frees)
   }
 }
