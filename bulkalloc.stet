@@ -8,6 +8,7 @@ pub module
 import ./bulk/batch { Batch }
 import ./bulk/by_address { Buckets }
 import ./bulk/gaps { Gaps }
+import ./bulk/guessing
 import ./bulk/holes
 import ./bulk/key_index
 import ./bulk/ledger { Ledger, Marks }
@@ -52,10 +53,7 @@ pub type Plan {
 Plan is Equal
 
 // Returns the block for this key, or none if it was deferred or wasn't in the batch.
-pub inline fn Plan.block(self, key: Int) -> Block? {
-  block = try @placed.get(@placed.partition_point(each => each.key < key))
-  if block.key == key { block } else { none }
-}
+pub inline fn Plan.block(self, key: Int) -> Block? { guessing.find(@placed, key) }
 
 // Returns an index whose `block` gives the same answers as the plan's, several times faster. It
 // takes a pass over the plan, so make one for all the workers to share.

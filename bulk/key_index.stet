@@ -1,6 +1,7 @@
 // Finds a block by its key, in a list that's in key order. That takes one step if the key has a
 // slot to itself, and otherwise a search of its neighbors.
 import parallel
+import ./guessing
 import ./ledger { Block }
 import ./slots { Scale }
 
@@ -68,6 +69,5 @@ pub inline fn KeyIndex.block(self, key: Int) -> Block? {
     end = min(start + stride, end)
   }
 
-  found = try @blocks.get(start + @blocks[start..end].partition_point(each => each.key < key))
-  if found.key == key { found } else { none }
+  guessing.search(@blocks[start..end], key)
 }
