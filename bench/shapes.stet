@@ -77,10 +77,23 @@ fn run_small(size: Int, hole_count: Int, batches: Int) {
   Console.print("{size} requests, {hole_count} holes: {digest.of_plan(plan)}")
 }
 
+// This many keys have more slots than the sort's entries can tell apart.
+fn run_huge() {
+  var heap = Allocator.new(1 << 40), rng = random.new(1)
+  var requests = List.filled_by(9 * count, n => Request { key: 7 * n, size: rng.below(129) })
+  rng.shuffle(edit requests)
+
+  start = Clock.monotonic()
+  plan = heap.apply(requests)
+  Log.line("{requests.size} requests: apply {(Clock.monotonic() - start).ms()} ms")
+  Console.print("{requests.size} requests: {digest.of_plan(plan)}")
+}
+
 fn main() {
   run_small(3, 0, 20_000)
   run_small(100, 100, 5000)
   run_small(10_000, 10_000, 100)
   run_small(3, 500_000, 20)
   for shape in Shape.all { shape.run() }
+  run_huge()
 }

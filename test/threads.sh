@@ -8,6 +8,7 @@ stet build bench/main.stet -o "$work/bench"
 
 STET_CORES=4 "$work/bench" audit > "$work/audited"
 test -s "$work/audited"
+diff test/digests/main.txt "$work/audited"
 for cores in 1 2 3; do
   STET_CORES=$cores "$work/bench" > "$work/plans"
   diff "$work/audited" "$work/plans"

@@ -135,6 +135,7 @@ fn Layout.deal_round(edit self, round: Int, units: [Unit], holes: [Span], zone_l
   }
 }
 
+// allow(may-not-terminate): the limit is at least the mean, so each call has fewer units
 fn tiers_of(units: [Unit], peaks: [Int]) -> List<List<Unit>> {
   if units.is_empty() { return [] }
   mean = units.sum(unit => unit.largest() * unit.sizes.size) / units.sum(unit => unit.sizes.size)
