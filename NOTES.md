@@ -20,3 +20,4 @@
 - The allocator doesn't remember deferred requests. The caller submits them again.
 - A group's number affects no offset, and a deferred group's empty members are deferred with it.
 - A block isn't tied to its allocator, so one from another allocator is accepted if all its fields match a block that's allocated here.
+- If several of `fill`'s calls fail, the failure of the block at the lowest offset is the one reported. Empty blocks come before the rest, in key order.

@@ -18,11 +18,15 @@ fn main() {
     Request { key: 4, size: 300, group: 7 },
   ])
 
-  // Key 1 is at 0, and key 2 at 200. Each call is lent its own block, so none needs a lock.
+  // Workers find their blocks through one shared index. Key 1 is at 0, and key 2 at 200.
+  index = plan.index()
+  second = index.block(2) else panic("key 2 fits")
+
+  // Each call is lent its own block, so none needs a lock.
   plan.fill(edit region, (block, edit bytes) => bytes.fill(u8(block.key)))
 
   // Group 7 didn't fit as a whole. Try it again, and free key 2's block in the same batch.
-  next = heap.apply(plan.deferred, frees: plan.placed.filter(block => block.key == 2))
+  next = heap.apply(plan.deferred, frees: [second])
   for block in next.placed { Console.print("{block.key} is at {block.offset}") }  // 200 and 600
 }
 ```
@@ -35,6 +39,7 @@ For a longer example, `stet build demo/main.stet -o tmp/demo && tmp/demo`.
 | `Request { key, size, group }` | A key is any Int that's unique in its batch. Requests with the same `group` are indivisible, though they may land in different holes. Leave it out for a lone request |
 | `heap.apply(requests, frees)` | Frees blocks, places requests, and returns a Plan. Join all the workers' lists, in any order |
 | `plan.placed`, `plan.block(key)` | The Blocks in key order, or one of them. Keep a Block as it is, to free it later |
+| `plan.index()` | An index whose `block(key)` gives the same answers, about five times faster in a large plan. It takes one pass to make, and borrows the plan |
 | `plan.deferred` | The requests that there was no room for, ready for another batch |
 | `plan.tails` | The bytes left at the end of each hole that the batch partly filled |
 | `plan.fill(edit region, write)` | Lends each block's bytes to `write`, on all cores. The region's size has to be the capacity. Call it before you free any of the plan's blocks |
@@ -49,24 +54,39 @@ Requests line up in key order, with each group at its lowest key. The first goes
 A request or a group is deferred only if no single hole that's left could hold it. The packing is greedy, so another arrangement might have fitted more.
 
 ## Speed
-`stet build bench/main.stet -o tmp/bench && tmp/bench` times `apply` on a million requests. `STET_CORES` sets the number of threads. On a 4-core virtual machine:
+Run a benchmark by `stet build bench/NAME.stet -o tmp/NAME && tmp/NAME`. `STET_CORES` sets the number of threads. These are medians on a 4-core virtual machine, whose times drift by a fifth or so.
+
+bench/survey.stet maps a million tiles over 40 passes. Each pass after the first frees and requests about 700,000 of them, in no order, and fills 690 MB.
+
+| A pass of the survey | 1 thread | 4 threads |
+|-|-:|-:|
+| `apply` | 112 ms | 37 ms |
+| `plan.index()`, and a lookup for each request | 45 ms | 10 ms |
+| `fill`, which mostly waits for memory | 105 ms | 30 ms |
+
+The same lookups by `plan.block` take 59 ms on four threads. bench/main.stet times `apply` on other loads:
 
 | A million requests | 1 thread | 4 threads |
 |-|-:|-:|
-| In key order, into an empty region | 77 ms | 34 ms |
-| Shuffled, into an empty region | 112 ms | 37 ms |
-| Shuffled, with 750,000 scattered frees | 362 ms | 126 ms |
-| The same, in groups of about 16 | 581 ms | 176 ms |
-| With 430,000 frees, and room for only half | 312 ms | 102 ms |
+| Shuffled, into an empty region | 42 ms | 12 ms |
+| Shuffled, with 750,000 scattered frees | 163 ms | 54 ms |
+| The same, in groups of about 16 whose keys are far apart | 463 ms | 165 ms |
+| With 430,000 frees, and room for only half | 172 ms | 50 ms |
 
-Groups that each need more than a zone's 512 holes are packed on one thread, so a batch of those gains only about 1.6x on four. Every batch goes over all the holes, which takes 6 to 16 ms for a million of them, so this doesn't suit one request at a time.
+bench/shapes.stet times tiny and unusual batches.
+- Keys are quickest if they're counters, or two numbers packed together, such as a row and a column.
+- Groups are quickest if their members are neighbors in key order. Those that each need more than a zone's 512 holes are packed on one thread.
+- Every batch goes over all the holes, which takes about 4 ms for 500,000 of them, so this doesn't suit one request at a time.
+- `fill` fetches up to 16 KB of each block before it lends it, so it saves less than you'd expect to write only a block's start.
+
+On the survey, the allocator keeps about 13 bytes for each block and 16 for each hole. A plan takes 32 for each block and 16 for each tail.
 
 ## What's proved, and what's tested
 **Proved:** a rejected batch leaves the allocator exactly as it was.
 
 **Only tested:** everything else, including which batches are rejected.
-- After each of many generated batches, and of the benchmark's, tests/audit.stet checks that blocks are disjoint and inside the region, that groups are whole, that no request or byte is lost, that nothing waits while a hole could hold it, and that the tails are right.
-- Shuffled batches are compared with the originals, and placement with a plain sequential version.
-- test/threads.sh compares digests of the benchmark's plans on 1, 2, 3 and 4 threads.
+- After each of many generated batches, and of bench/main.stet's, tests/audit.stet checks that blocks are disjoint and inside the region, that groups are whole, that no request or byte is lost, that nothing waits while a hole could hold it, and that the tails are right.
+- Shuffled batches are compared with the originals. Plans, holes and rejections are compared with those of a plain sequential allocator, tests/plain.stet.
+- test/threads.sh compares digests of bench/main.stet's plans on 1, 2, 3 and 4 threads. The scripts in test/ also compare all three benchmarks' digests with those from before the allocator was tuned.
 
 **Checked at run time:** indexes, arithmetic, and the size of the region that `fill` is given.
