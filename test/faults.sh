@@ -1,0 +1,12 @@
+#!/bin/sh
+# Checks on real threads which rejection a faulty batch gets, and which failure `fill` reports.
+set -e
+
+work=$(mktemp -d)
+trap 'rm -rf "$work"' EXIT
+stet build tests/faults.stet -o "$work/faults"
+
+for cores in 1 2 3 4; do
+  STET_CORES=$cores "$work/faults" > "$work/report"
+  printf '%s: ok\n' counted hashed with_outlier | diff - "$work/report"
+done

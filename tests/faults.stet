@@ -1,0 +1,134 @@
+// Gives large faulty batches and failing writers to the allocator, for test/faults.sh to run on
+// real threads. Each case has several faults, far enough apart for different threads to find them.
+import bulkalloc { Allocator, Block, Plan, Rejection, Request }
+import random { Rng }
+
+const count = 200_000
+
+data Wrong { what: Text }
+
+Wrong is Shown {
+  fn text(self) -> Text { "wrong: {@what}" }
+}
+
+fn insist(holds: Bool, what: Str) {
+  if not holds { fail Wrong { what } }
+}
+
+// Counters get a slot each, and the other two make the allocator compare the keys themselves.
+type Keys = counted | hashed | with_outlier
+
+fn Keys.key(self, n: Int) -> Int {
+  match self {
+    :counted => n
+    :hashed => Int.wrap(u64(n) *% 0x9e37_79b9_7f4a_7c15)
+    :with_outlier => if n == 0 { Int.max_value() } else { n }
+  }
+}
+
+// A fragmented heap, and a valid batch for it. Each list is in order of age or of key.
+type Scene { heap: Allocator, requests: List<Request>, frees: List<Block>, stale: List<Block> }
+
+fn Scene.new(keys: Keys, edit rng: Rng) -> Scene {
+  var heap = Allocator.new(70 * count)
+  requests = List.filled_by(count, n => Request { key: keys.key(n), size: rng.below(100) })
+  blocks = heap.apply(requests).placed
+  stale = blocks.filter(block => block.serial % 3 == 0)
+  _ = heap.apply([], stale)
+  frees = blocks.filter(block => block.serial % 3 == 1)
+  Scene { heap, requests: requests.sorted_by(request => request.key), frees, stale }
+}
+
+// Returns a few of the items, in their order.
+fn some_of<T: Plain>(items: [T], edit rng: Rng) -> List<T> {
+  List.filled_by(8, n => items[n * (items.size / 8) + rng.below(items.size / 8)])
+}
+
+// Adds faults to the valid batch, and sends it in several orders.
+fn Scene.check_rejection(
+  self,
+  requests: [Request],
+  frees: [Block],
+  expected: Rejection,
+  edit rng: Rng,
+) {
+  var heap = copy @heap, all_requests = @requests + requests, all_frees = @frees + frees
+  for _ in 0..3 {
+    rng.shuffle(edit all_requests)
+    rng.shuffle(edit all_frees)
+    var found: Rejection? = none
+    _ = heap.apply(all_requests, all_frees) catch rejection { found = rejection }
+    insist(found == expected, "the rejection should be that {expected}")
+    insist(heap == @heap, "a rejected batch should change nothing")
+  }
+}
+
+fn Scene.check_rejections(self, edit rng: Rng) {
+  keys = some_of(@requests, edit rng)
+  twice = some_of(@frees, edit rng)
+  stale = some_of(@stale, edit rng)
+  @check_rejection(keys, [], :duplicate_key(keys[0].key), edit rng)
+  @check_rejection([], twice[7..], :duplicate_free(twice[7]), edit rng)
+  @check_rejection(keys, twice, :duplicate_free(twice[0]), edit rng)
+  @check_rejection([], stale[7..], :not_allocated(stale[7]), edit rng)
+  @check_rejection(keys, twice + stale[4..], :not_allocated(stale[4]), edit rng)
+
+  // Altered copies of one block are equally old, so their other fields decide.
+  altered = List.filled_by(8, n => Block { ..twice[0], size: twice[0].size + 1 + n })
+  @check_rejection(keys, altered + stale[4..], :not_allocated(altered[0]), edit rng)
+}
+
+data Refused { key: Int }
+
+// Keeps a thread busy for some milliseconds. The answer is only there so that the work is done.
+fn dawdle(seed: Int) -> Bool {
+  var state = u64.wrap(seed) | 1
+  for _ in 0..10_000_000 { state = state.rotate_left(23) *% 0x9e37_79b9_7f4a_7c15 }
+  state != 0
+}
+
+// The first of the refused blocks is slow to fail, so that on real threads the others fail earlier.
+fn check_failure(plan: Plan, refused: [Block]) {
+  keys = Set.of(refused.map(block => block.key))
+  first = refused[0]
+  var region = List.filled(plan.capacity, u8(0)), found: Int? = none
+  plan.fill(edit region, (block, edit bytes) => {
+    if keys.has(block.key) and (block != first or dawdle(block.key)) {
+      fail Refused { key: block.key }
+    }
+
+    bytes.fill(1)
+  }) catch refusal {
+    found = refusal.key
+  }
+
+  insist(found == first.key, "fill should report the failure of key {first.key}")
+
+  var expected = List.filled(first.offset, u8(0))
+  for block in plan.placed {
+    if block.offset < first.offset { expected[block.offset..][..block.size].fill(1) }
+  }
+
+  insist(region[..first.offset] == expected, "the blocks before the failure should be written")
+}
+
+fn Scene.check_failures(self, edit rng: Rng) {
+  var heap = copy @heap
+  plan = heap.apply(@requests, @frees)
+  empty = plan.placed.filter(block => block.size == 0)
+  others = plan.placed.filter(block => block.size > 0).sorted_by(block => block.offset)
+  check_failure(plan, some_of(others, edit rng))
+  check_failure(plan, others[others.size / 2..])
+  check_failure(plan, others.last_items(1))
+  check_failure(plan, some_of(empty, edit rng) + others)
+}
+
+fn main() {
+  var rng = random.new(1)
+  for keys in Keys.all {
+    scene = Scene.new(keys, edit rng)
+    scene.check_rejections(edit rng)
+    scene.check_failures(edit rng)
+    Console.print("{keys.name}: ok")
+  }
+}
