@@ -53,7 +53,12 @@ pub type Plan {
 Plan is Equal
 
 // Returns the block for this key, or none if it was deferred or wasn't in the batch.
-pub inline fn Plan.block(self, key: Int) -> Block? { guessing.find(@placed, key) }
+pub inline fn Plan.block(self, key: Int) -> Block? {
+  claim never panics
+  claim guessing.is_answer(@placed, key, result)
+
+  guessing.find(@placed, key)
+}
 
 // Returns an index whose `block` gives the same answers as the plan's, several times faster. It
 // takes a pass over the plan, so make one for all the workers to share.

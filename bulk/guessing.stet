@@ -12,7 +12,8 @@ const long_list = 16_384
 // their own. The slopes are fractions of 2^64.
 type Slopes { first_key: Int, low_bits: u64, overall: u64, local: u64 }
 
-inline fn Slopes.new(blocks: [Block]) -> Slopes {
+// Returns none if the keys are too close together to be distinct and in order, as a plan's are.
+inline fn Slopes.of(blocks: [Block]) -> Slopes? {
   require blocks.size >= long_list
 
   span = distance(blocks[0].key, blocks[blocks.size - 1].key)
@@ -22,6 +23,7 @@ inline fn Slopes.new(blocks: [Block]) -> Slopes {
     distance(blocks[2 * third].key, blocks[2 * third + 64].key),
   )
 
+  if span < blocks.size - 1 or local_span < 64 { return none }
   Slopes {
     first_key: blocks[0].key,
     low_bits: if span / 4 < blocks.size { 0 } else { (u64(1) << (span.bit_width() / 2)) - 1 },
@@ -33,10 +35,10 @@ inline fn Slopes.new(blocks: [Block]) -> Slopes {
 // Two Ints can be further apart than an Int holds, but this is exact as a u64.
 inline fn distance(from: Int, to: Int) -> u64 { u64.wrap(to -% from) }
 
-// The key has to be within the list's range.
-inline fn Slopes.estimate(self, key: Int) -> Int {
+// Nothing wraps if the key is within the list's range. If it isn't, any estimate will do.
+inline fn Slopes.estimate(self, key: Int) -> Size {
   by_row = distance(@first_key, key).mul_high(@overall)
-  Int(by_row + (u64.wrap(key) & @low_bits).mul_high(@local))
+  Int.wrap(by_row +% (u64.wrap(key) & @low_bits).mul_high(@local)) & (Size.largest() - 1)
 }
 
 const trial_length = 4000
@@ -55,11 +57,28 @@ const coarse_step = 257
 const near = 16
 const far = 128
 
+pub spec fn in_key_order(blocks: [Block]) -> Bool {
+  every j in 0..blocks.size {
+    every i in 0..j { blocks[i].key < blocks[j].key }
+  }
+}
+
+// Whatever was found is this key's own block. In an ordered list, no block is missed.
+pub spec fn is_answer(blocks: [Block], key: Int, found: Block?) -> Bool {
+  match found {
+    some(block) => block.key == key and blocks.has(block)
+    none => not in_key_order(blocks) or every block in blocks { block.key != key }
+  }
+}
+
 pub inline fn find(blocks: [Block], key: Int) -> Block? {
+  claim never panics
+  claim is_answer(blocks, key, result)
+
   if blocks.size < long_list { return search(blocks, key) }
   if not (blocks[0].key <= key <= blocks[blocks.size - 1].key) { return none }
 
-  slopes = Slopes.new(blocks)
+  slopes = Slopes.of(blocks) else return search(blocks, key)
   if not (slopes.fit(blocks, blocks.size / 4) and slopes.fit(blocks, blocks.size / 2)) {
     return search_by_eighths(blocks, key)
   }
@@ -83,7 +102,7 @@ pub inline fn find(blocks: [Block], key: Int) -> Block? {
 inline fn Slopes.guess(self, blocks: [Block], key: Int) -> Int {
   target = @estimate(key)
   (lowest, highest) = (far, blocks.size - far - 1)
-  var at = target
+  var at: Int = target
   for _ in 0..2 {
     at = (at + coarse_step / 2).clamp(lowest, highest) / coarse_step * coarse_step
     at += target - @estimate(blocks[at].key)
@@ -95,11 +114,21 @@ inline fn Slopes.guess(self, blocks: [Block], key: Int) -> Int {
 
 // Each step reads seven blocks at once, so it waits a third as often as a binary search.
 fn search_by_eighths(blocks: [Block], key: Int) -> Block? {
+  claim is_answer(blocks, key, result)
+
   var rest = blocks
+  spec var start = 0
   while rest.size > 8 {
+    invariant 0 <= start and start + rest.size <= blocks.size
+    invariant rest == blocks[start..start + rest.size]
+    invariant if in_key_order(blocks) {
+      every i, block in blocks { block.key != key or start <= i < start + rest.size }
+    }
+
     step = rest.size / 8
     var passed = 0
     for i in 1..8 { passed += Int(rest[i * step].key <= key) }
+    spec start += passed * step
     rest = rest[passed * step..][..rest.size - 7 * step]
   }
 
@@ -107,6 +136,8 @@ fn search_by_eighths(blocks: [Block], key: Int) -> Block? {
 }
 
 pub inline fn search(blocks: [Block], key: Int) -> Block? {
+  claim is_answer(blocks, key, result)
+
   block = try blocks.get(blocks.partition_point(each => each.key < key))
   if block.key == key { block } else { none }
 }
