@@ -29,7 +29,7 @@ pub fn Buckets.new(requests: [Request], scale: Scale) -> Buckets {
 }
 
 simd fn pile(requests: [Request], scale: Scale, shift: Int, bucket_count: Int) -> Pile<Entry> {
-  require 0 <= shift < 64
+  require 0 <= shift < 64, requests.size <= piles.chunk_size
 
   // In a batch of many millions, neighboring slots are merged so that they fit an entry.
   slot_bits = min(shift, 16)
