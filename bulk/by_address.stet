@@ -8,10 +8,14 @@ pub trait Addressed { address(self) -> Size }
 
 // Divides the region into buckets. The first and the last are open-ended, so a poor guess at where
 // the items are only costs time.
-pub type Buckets { lowest: Int, shift: Int where 0 <= it < 63, pub readonly count: Int }
+pub type Buckets {
+  lowest: Size,
+  shift: Int where 0 <= it < 63,
+  pub readonly count: Int where it > 0,
+}
 
 // `sample` has the addresses of a few of the items.
-pub fn Buckets.new(sample: [Int], item_count: Int) -> Buckets {
+pub fn Buckets.new(sample: [Size], item_count: Int) -> Buckets {
   lowest = sample.min() else 0
   width = (sample.max() else 0) - lowest
   shift = piles.shift_for(width, item_count)

@@ -24,7 +24,7 @@ pub fn Buckets.new(requests: [Request], scale: Scale) -> Buckets {
     pile(requests[start..end], scale, shift, count)
   }, piles.chunk_size)
 
-  sizes = parallel.filled_by(count, k => all.sum(each => each.bucket(k).size))
+  sizes: List<Size> = parallel.filled_by(count, k => all.sum(each => each.bucket(k).size))
   Buckets { all, slot_bits: min(shift, 16), bounds: scan.bounds_of(sizes) }
 }
 

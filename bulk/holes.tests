@@ -3,7 +3,7 @@ import random
 fn span(offset: Size, size: Size) -> Span { Span { offset, size } }
 
 fn merged(holes: [Span], freed: [Span]) -> List<Span> {
-  buckets = Buckets.new(freed.map(each => Int(each.offset)), holes.size + freed.size)
+  buckets = Buckets.new(freed.map(each => each.offset), holes.size + freed.size)
   with_freed(holes, buckets, freed.chunks(1000).map(chunk => buckets.pile(chunk)))
 }
 

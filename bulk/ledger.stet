@@ -13,8 +13,8 @@ pub data Block { key: Int, offset: Size, size: Size, serial: Int }
 pub const blocks_ahead = 64
 
 // Returns the offsets of a few hundred of the blocks, which show roughly where the rest are.
-pub fn sample_offsets(blocks: [Block]) -> List<Int> {
-  var sample = List<Int>()
+pub fn sample_offsets(blocks: [Block]) -> List<Size> {
+  var sample = List<Size>()
   for i in 0..blocks.size by blocks.size / 512 + 1 {
     if blocks[i].size > 0 { sample.push(blocks[i].offset) }
   }

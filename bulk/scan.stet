@@ -42,7 +42,7 @@ pub fn running_totals(count: Int, size_of: pure fn(Int) -> Int) -> List<i128> {
 
 // Returns the numbers in `0..count` that pass the test, in order.
 pub fn select(count: Int, test: pure fn(Int) -> Bool) -> List<Int> {
-  counts = map_chunks(count, (start, end) => {
+  counts: List<Size> = map_chunks(count, (start, end) => {
     var passed = 0
     for i in start..end { passed += Int(test(i)) }
     passed
@@ -63,19 +63,45 @@ pub fn select(count: Int, test: pure fn(Int) -> Bool) -> List<Int> {
   selected
 }
 
+pub spec fn joined<T: Exact>(lists: [List<T>]) -> [T] { lists.flat_map(list => list) }
+
 // Joins the lists on all threads. A list is quickest to make if `blank` is all zeros.
 pub inline fn flatten<T: Plain>(take lists: List<List<T>>, blank: T) -> List<T> {
+  claim result == joined(lists)
+
   if lists.size == 1 { return lists.remove(0) }
 
   bounds = bounds_of(lists.map(list => list.size))
   var all = List.filled(bounds[lists.size], blank)
-  parallel.parts(edit all, bounds, (k, edit part) => part.copy_from(lists[k]))
+  parallel.parts(edit all, bounds, (k, edit part) => {
+    invariant all.size == bounds[lists.size]
+    invariant 0 <= bounds[k] <= all.size and all[..bounds[k]] == joined(lists[..k])
+
+    part.copy_from(lists[k])
+  })
+
   all
 }
 
 // Lays parts of these sizes end to end, and returns where each starts and where the last ends.
-pub fn bounds_of(sizes: [Int]) -> List<Int> {
-  var bounds: List<Int> = [0]
+pub fn bounds_of(sizes: [Size]) -> List<Size> {
+  claim result.size == sizes.size + 1 and result[0] == 0
+  claim every k, size in sizes { result[k + 1] == result[k] + size }
+  claim every k in 0..result.size {
+    every j in 0..=k { result[j] <= result[k] }
+  }
+
+  var bounds: List<Size> = [0]
   for i, size in sizes { bounds.push(bounds[i] + size) }
   bounds
+}
+
+pub proof fn filter_is_slice<T: Exact>(items: [T], start: Int, end: Int, test: fn(T) -> Bool) {
+  require 0 <= start <= end <= items.size
+  require every i, item in items { test(item) == (start <= i < end) }
+  claim items.filter(test) == items[start..end]
+
+  prove items == items[..start] + items[start..end] + items[end..]
+  prove items[..start].filter(test) == [] and items[end..].filter(test) == []
+  prove items[start..end].filter(test) == items[start..end]
 }

@@ -40,7 +40,7 @@ pub fn deal(line: [Piece], blocks: [Block], zones: [Zone], excess: Excess) -> Li
 
   // Slivers aren't counted, or their zones would be dealt the same misfits in every round.
   mean = Int(demand / pieces.request_count(line))
-  shares = parallel.map(zones, zone => usable_room(zone, mean))
+  shares: List<Size> = parallel.map(zones, zone => usable_room(zone, mean))
 
   supply = shares.sum()
   is_scaled = excess == :spread and 0 < supply < demand

@@ -80,3 +80,8 @@ proof fn one_more_digit<T: Exact>(items: [T], digit: fn(T) -> Int, count: Int) {
     items.filter(item => digit(item) < count),
   )
 }
+
+pub proof fn buckets_rise(buckets: Buckets, low: Size, high: Size) {
+  claim if low <= high { buckets.bucket_of(low) <= buckets.bucket_of(high) }
+  claim if buckets.count > 0 { 0 <= buckets.bucket_of(low) < buckets.count }
+}

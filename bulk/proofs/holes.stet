@@ -1,0 +1,104 @@
+// Why merging each bucket by itself, and then joining their ends, gives a tidy list of holes.
+part of holes
+
+proof fn times_in_order(spans: [Span], others: [Span]) {
+  require is_permutation(spans, others)
+  claim every byte: Int { times(spans, byte) == times(others, byte) }
+}
+
+// Spans that are in order, and share no byte, each end before the next starts.
+proof fn sorted_spans_are_apart(spans: [Span], i: Int) {
+  require by_address.is_in_order(spans), 0 < i < spans.size
+  require every span in spans { span.size > 0 }
+  require times(spans, spans[i].offset) <= 1
+  claim spans[i - 1].offset + spans[i - 1].size <= spans[i].offset
+
+  prove spans == spans[..i] + spans[i..]
+  prove spans[i..][0].has(spans[i].offset)
+  prove times(spans[i..], spans[i].offset) >= 1
+  prove times(spans[..i], spans[i].offset) == 0
+  prove not spans[..i][i - 1].has(spans[i].offset)
+}
+
+proof fn piles_have_bucket(freed: [Pile<Span>], buckets: Buckets, k: Int) {
+  require 0 <= k < buckets.count, every pile in freed { buckets.has_piled(pile) }
+  decreases freed.size
+  claim freed.flat_map(pile => pile.share(k)) == buckets.select(spans_in(freed), k)
+
+  if freed.size > 0 { piles_have_bucket(freed[..freed.size - 1], buckets, k) }
+}
+
+proof fn buckets_share_bytes(spans: [Span], buckets: Buckets, j: Int, k: Int, byte: Int) {
+  claim times(buckets.select(spans, k), byte) <= times(spans, byte)
+  claim if j != k {
+    times(buckets.select(spans, j), byte) + times(buckets.select(spans, k), byte)
+      <= times(spans, byte)
+  }
+}
+
+spec fn is_merged(merged: [Span], spans: [Span], buckets: Buckets, k: Int) -> Bool {
+  are_tidy(merged)
+    and (every span in merged { buckets.bucket_of(span.offset) == k })
+    and every byte: Int { times(merged, byte) == times(buckets.select(spans, k), byte) }
+}
+
+proof fn one_more_bucket(spans: [Span], buckets: Buckets, k: Int, byte: Int) {
+  claim spans.count(span => span.has(byte) and buckets.bucket_of(span.offset) < k + 1)
+    == spans.count(span => span.has(byte) and buckets.bucket_of(span.offset) < k)
+      + times(buckets.select(spans, k), byte)
+}
+
+proof fn buckets_add_up(
+  merged: [List<Span>],
+  spans: [Span],
+  buckets: Buckets,
+  count: Int,
+  byte: Int,
+) {
+  require 0 <= count <= merged.size, buckets.count > 0
+  require every k, list in merged { times(list, byte) == times(buckets.select(spans, k), byte) }
+  decreases count
+  claim times(joined(merged[..count]), byte)
+    == spans.count(span => span.has(byte) and buckets.bucket_of(span.offset) < count)
+
+  if count > 0 {
+    buckets_add_up(merged, spans, buckets, count - 1, byte)
+    one_more_bucket(spans, buckets, count - 1, byte)
+    prove joined(merged[..count]) == joined(merged[..count - 1]) + merged[count - 1]
+  }
+}
+
+proof fn buckets_are_apart(
+  merged: [List<Span>],
+  spans: [Span],
+  buckets: Buckets,
+  j: Int,
+  k: Int,
+  a: Span,
+  b: Span,
+) {
+  require 0 <= j < k < merged.size, merged[j].has(a), merged[k].has(b)
+  require is_merged(merged[j], spans, buckets, j), is_merged(merged[k], spans, buckets, k)
+  require times(spans, b.offset) <= 1
+  claim a.offset + a.size <= b.offset
+
+  by_address.buckets_rise(buckets, b.offset, a.offset)
+  buckets_share_bytes(spans, buckets, j, k, b.offset)
+  prove b.has(b.offset) and times(merged[k], b.offset) >= 1
+  prove times(merged[j], b.offset) == 0
+  prove not a.has(b.offset)
+}
+
+proof fn joined_up_to(lists: [List<Span>], last: Int, end: Int) {
+  require 0 <= last < end <= lists.size, every k in last + 1..end { lists[k].size == 0 }
+  decreases end
+  claim joined(lists[..end]) == joined(lists[..last]) + lists[last]
+
+  if last + 1 < end { joined_up_to(lists, last, end - 1) }
+}
+
+proof fn tidy_join(front: [Span], back: [Span]) {
+  require are_tidy(front), are_tidy(back)
+  require front.size == 0 or back.size == 0 or front[front.size - 1].end() < back[0].offset
+  claim are_tidy(front + back)
+}
