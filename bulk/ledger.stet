@@ -1,8 +1,8 @@
 // The record of which blocks are allocated, which every free is checked against.
 import parallel
 import ./holes { Span }
+import ./pages { Page, page_bits, page_size }
 import ./piles
-import ./records { Records }
 import ./scan
 
 // Where a request was placed. An empty block's offset is 0. An allocator never repeats a serial, so
@@ -22,83 +22,6 @@ pub fn sample_offsets(blocks: [Block]) -> List<Size> {
   sample
 }
 
-// Page n has the blocks whose serials are from `n * page_size` up to the next page's.
-const page_bits = 12
-const page_size = 1 << page_bits
-const page_words = page_size / 64
-
-type Page {
-  number: Size,
-  // The page's allocated blocks, in order of serial.
-  records: Records = Records.new(),
-  // A bit for each serial that's allocated, and the number of those before each word.
-  live: [u64; page_words] = [0; page_words],
-  before: [u16; page_words] = [0; page_words],
-}
-
-// Returns the position in `records` of one of this page's serials, if it's allocated.
-inline fn Page.position_of(self, serial: Int) -> u16? {
-  w = (serial >> 6) & (page_words - 1)
-  bit = u64(1) << (serial & 63)
-  if (@live[w] & bit) == 0 { return none }
-  @before[w] + u16((@live[w] & (bit - 1)).count_ones())
-}
-
-// The blocks' serials have to count up from `first`, and be above any that the page has had.
-fn Page.add(edit self, first: Int, blocks: [Block]) {
-  @records.extend(blocks)
-  start = first % page_size
-  end = start + blocks.size
-  for w in start / 64..end.ceil_div(64) {
-    @live[w] |= low_bits(min(end - 64 * w, 64)) & ~low_bits(max(start - 64 * w, 0))
-  }
-
-  @recount()
-}
-
-fn low_bits(count: Int) -> u64 {
-  if count == 0 { 0 } else { u64.max_value() >> (64 - count) }
-}
-
-// `marks` has a bit for each record.
-simd fn Page.remove(edit self, marks: [u64]) {
-  @records = @records.without(marks)
-  for w, edit word in @live {
-    if word == 0 { continue }
-    word &= ~spread_over(word, bits_from(marks, @before[w]))
-  }
-
-  @recount()
-}
-
-// Returns the 64 bits from this position on. Any past the end are clear.
-inline fn bits_from(words: [u64], position: u16) -> u64 {
-  (w, shift) = (Int(position / 64), Int(position % 64))
-  low = words[w] >> shift
-  if shift == 0 or w + 1 == words.size { low } else { low | (words[w + 1] <<% (64 - shift)) }
-}
-
-// Moves the nth of `bits` to where the nth set bit of `places` is.
-inline fn spread_over(places: u64, bits: u64) -> u64 {
-  if places == u64.max_value() { return bits }
-
-  var spread: u64 = 0, rest = places, next = bits
-  while rest != 0 {
-    spread |= (next & 1) << rest.trailing_zeros()
-    (rest, next) = (rest & (rest - 1), next >> 1)
-  }
-
-  spread
-}
-
-fn Page.recount(edit self) {
-  var total: u16 = 0
-  for w, word in @live {
-    @before[w] = total
-    total += u16(word.count_ones())
-  }
-}
-
 // The pages are in order, and none is empty.
 pub type Ledger { pages: List<Page>, pub readonly next_serial: Int }
 
@@ -111,7 +34,7 @@ pub fn Ledger.add(edit self, blocks: [Block]) {
   (start, end) = (@next_serial, @next_serial + blocks.size)
   (first_page, last_page) = (start >> page_bits, (end - 1) >> page_bits)
   for number in first_page..=last_page {
-    if @pages.last()?.number != number { @pages.push(Page { number }) }
+    if @pages.last()?.number != number { @pages.push(Page.new(number)) }
   }
 
   @pages.last_items(last_page + 1 - first_page).parallel_each((_, edit page) => {

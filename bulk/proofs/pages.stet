@@ -1,0 +1,83 @@
+// How a page's bits, and their ranks, change as blocks come and go.
+part of pages
+
+proof fn bits_are_added(word: u64, low: Int, high: Int, after: u64) {
+  require 0 <= low <= 64, 0 <= high <= 64
+  require after == word | (bits.below(u64.max_value(), high) & ~bits.below(u64.max_value(), low))
+  claim every bit in 0..64 {
+    bits.has(after, bit) == (bits.has(word, bit) or low <= bit < high)
+  } by bits
+}
+
+proof fn ranks_after_adding(live: [u64], after: [u64], start: Int, end: Int) {
+  require 0 <= start <= end <= page_size,
+    every slot in start..page_size { not bits.is_set(live, slot) }
+  require every slot in 0..page_size {
+    bits.is_set(after, slot) == (bits.is_set(live, slot) or start <= slot < end)
+  }
+
+  claim every slot in 0..=start { bits.rank(after, slot) == bits.rank(live, slot) }
+  claim every slot in start..=end {
+    bits.rank(after, slot) == bits.rank(live, page_size) + slot - start
+  }
+
+  claim bits.rank(after, page_size) == bits.rank(live, page_size) + end - start
+
+  prove every slot in 0..=start { bits.rank(after, slot) == bits.rank(live, slot) } by {
+    bits.same_rank(after, live, slot)
+  }
+
+  bits.rank_over_run(live, start, page_size, false)
+  prove every slot in start..=end {
+    bits.rank(after, slot) == bits.rank(after, start) + slot - start
+  } by {
+    bits.rank_over_run(after, start, slot, true)
+  }
+
+  bits.rank_over_run(after, end, page_size, false)
+}
+
+// The slot is live, and its record isn't marked.
+spec fn survives(live: [u64], marks: [u64], slot: Int) -> Bool {
+  bits.is_set(live, slot) and not bits.is_set(marks, bits.rank(live, slot))
+}
+
+proof fn ranks_after_removing(live: [u64], after: [u64], marks: [u64], end: Int) {
+  require every slot in 0..end { bits.is_set(after, slot) == survives(live, marks, slot) }
+  decreases end
+  claim bits.rank(after, end) == bits.rank(live, end) - bits.rank(marks, bits.rank(live, end))
+
+  if end > 0 { ranks_after_removing(live, after, marks, end - 1) }
+}
+
+proof fn bits_are_removed(word: u64, removed: u64, bit: Int) {
+  require 0 <= bit < 64
+  claim bits.has(word & ~removed, bit)
+    == (bits.has(word, bit) and not bits.has(removed, bit)) by bits
+  claim bits.below(word, bit).count_ones() < 64 by { cases bit }
+}
+
+proof fn bits_are_joined(low: u64, high: u64, shift: Int) {
+  require 0 <= shift < 64
+  claim every bit in 0..64 { bits.has(low >> shift, bit) == bits.has(low, shift + bit) } by bits
+  claim if shift > 0 {
+    every bit in 0..64 {
+      bits.has((low >> shift) | (high <<% (64 - shift)), bit)
+        == (bits.has(low, shift + bit) or bits.has(high, shift + bit - 64))
+    }
+  } by bits
+}
+
+spec fn is_spread(places: u64, source: u64, bit: Int) -> Bool {
+  bits.has(places, bit) and bits.has(source, bits.below(places, bit).count_ones())
+}
+
+proof fn bit_is_moved(spread: u64, next: u64, to: Int) {
+  require 0 <= to < 64
+  claim every bit in 0..64 {
+    bits.has(spread | ((next & 1) <<% to), bit)
+      == (bits.has(spread, bit) or (bit == to and bits.has(next, 0)))
+  } by bits
+
+  claim every bit in 0..64 { bits.has(next >> 1, bit) == bits.has(next, bit + 1) } by bits
+}
