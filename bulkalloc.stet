@@ -122,7 +122,7 @@ fn Allocator.plan_release(self, frees: [Block]) -> Release fails Rejection {
   }
 
   buckets = Buckets.new(sample, frees.size + @holes.size)
-  freed = @allocated.map_spans(marks, spans => buckets.pile(spans))
+  freed = @allocated.pile_spans(marks, buckets)
   Release { marks, holes: holes.with_freed(@holes, buckets, freed) }
 }
 

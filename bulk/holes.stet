@@ -103,6 +103,14 @@ fn merge_bucket(holes: [Span], buckets: Buckets, freed: [Pile<Span>], k: Int) ->
   coalesce(sorted)
 }
 
+// `spans[..count]` are joined so far, and the last of them has this size and end.
+pub spec fn is_joining(spans: [Span], count: Int, size: Int, end: Int) -> Bool {
+  if count == 0 { return end == -1 }
+  0 < count <= spans.size
+    and spans[count - 1].size == size
+    and spans[count - 1].offset == end - size
+}
+
 // Joins each run of spans that touch into one.
 fn coalesce(take spans: List<Span>) -> List<Span> {
   proved require every span in spans { span.size > 0 }

@@ -1,13 +1,19 @@
 // The record of which blocks are allocated, which every free is checked against.
+part proofs/ledger
+
 import parallel
+import ./bits
+import ./by_address { Buckets }
 import ./holes { Span }
 import ./pages { Page, page_bits, page_size }
-import ./piles
+import ./piles { Pile }
 import ./scan
 
 // Where a request was placed. An empty block's offset is 0. An allocator never repeats a serial, so
 // a block that was freed can't be mistaken for a later one in the same place.
 pub data Block { key: Int, offset: Size, size: Size, serial: Int }
+
+pub spec fn Block.has(self, byte: Int) -> Bool { @offset <= byte < @offset + @size }
 
 // How far ahead a loop over a long list of blocks fetches them.
 pub const blocks_ahead = 64
@@ -22,37 +28,129 @@ pub fn sample_offsets(blocks: [Block]) -> List<Size> {
   sample
 }
 
-// The pages are in order, and none is empty.
-pub type Ledger { pages: List<Page>, pub readonly next_serial: Int }
+pub type Ledger { pages: List<Page>, pub readonly next_serial: Int where it >= 0 }
+  claim every k in 0..@pages.size {
+    every j in 0..k { @pages[j].number < @pages[k].number }
+  }
+  claim every page in @pages { is_before(page, @next_serial) }
 
-pub fn Ledger.new() -> Ledger { Ledger { pages: [], next_serial: 0 } }
+spec fn is_before(page: Page, end: Int) -> Bool {
+  page.number * page_size < end and every serial: Int { not page.is_live(serial) or serial < end }
+}
 
-// The blocks' serials have to count up from `next_serial`.
+// The block is allocated, exactly as given.
+pub spec fn Ledger.holds(self, block: Block) -> Bool {
+  any page in @pages { page.holds(block) }
+}
+
+pub spec fn Ledger.holds_all(self, blocks: [Block]) -> Bool {
+  every block in blocks { @holds(block) }
+}
+
+pub spec fn Ledger.can_free(self, frees: [Block]) -> Bool {
+  every block in frees { @holds(block) and frees.count_of(block) == 1 }
+}
+
+pub proof fn serials_are_unique(ledger: Ledger, block: Block, other: Block) {
+  require ledger.holds(block)
+  claim 0 <= block.serial < ledger.next_serial
+  claim if ledger.holds(other) and other.serial == block.serial { other == block }
+
+  prove every page in ledger.pages {
+    not page.is_live(block.serial) or page.number == block.serial >> page_bits
+  } by {
+    pages.live_serials(page, block.serial, block.serial)
+  }
+}
+
+pub fn Ledger.new() -> Ledger {
+  claim every block: Block { not result.holds(block) }
+
+  Ledger { pages: [], next_serial: 0 }
+}
+
 pub fn Ledger.add(edit self, blocks: [Block]) {
+  proved require every i, block in blocks { block.serial == @next_serial + i }
+  claim every block: Block {
+    @holds(block) == ((old self).holds(block) or blocks.has(block))
+  }
+
+  claim @next_serial == old @next_serial + blocks.size
+
   if blocks.is_empty() { return }
 
   (start, end) = (@next_serial, @next_serial + blocks.size)
   (first_page, last_page) = (start >> page_bits, (end - 1) >> page_bits)
-  for number in first_page..=last_page {
-    if @pages.last()?.number != number { @pages.push(Page.new(number)) }
+  kept = @pages.size - Int(@pages.last()?.number == first_page)
+  for number in first_page + @pages.size - kept..last_page + 1 {
+    invariant @pages.size == kept + number - first_page and @pages[..old @pages.size] == old @pages
+    invariant every k in kept..@pages.size { @pages[k].number == first_page + k - kept }
+    invariant every k in old @pages.size..@pages.size {
+      every serial: Int { not @pages[k].is_live(serial) }
+    }
+
+    @pages.push(Page.new(number))
   }
 
-  @pages.last_items(last_page + 1 - first_page).parallel_each((_, edit page) => {
-    first = max(page.number * page_size, start)
-    page.add(first, blocks[first - start..min((page.number + 1) * page_size, end) - start])
-  })
+  spec before = @pages[..]
+  prove every k in 0..old @pages.size { before[k] == (old @pages)[k] }
+  @pages[kept..].parallel_each((_, edit page) => add_share(edit page, start, blocks))
+  prove every k in 0..kept { @pages[k] == before[k] and before[k].number < first_page }
+  prove every k in kept..@pages.size { has_share(before[k], @pages[k], start, blocks) }
+  prove every i, block in blocks {
+    @pages[kept + ((start + i) >> page_bits) - first_page].holds(block)
+  }
+
+  prove every k, page in before {
+    every block: Block {
+      not page.holds(block) or (k < old @pages.size and @pages[k].holds(block))
+    }
+  }
 
   @next_serial = end
 }
 
+// `after` is the page once it has been given those of the blocks that are in its range.
+spec fn has_share(page: Page, after: Page, start: Int, blocks: [Block]) -> Bool {
+  after.number == page.number and is_before(after, start + blocks.size) and every block: Block {
+    after.holds(block)
+      == (page.holds(block) or (blocks.has(block) and block.serial >> page_bits == page.number))
+  }
+}
+
+fn add_share(edit page: Page, start: Int, blocks: [Block]) {
+  proved require 0 <= start, blocks.size > 0, every i, block in blocks { block.serial == start + i }
+  proved require start >> page_bits <= page.number <= (start + blocks.size - 1) >> page_bits
+  proved require every serial: Int { not page.is_live(serial) or serial < start }
+  claim has_share(old page, page, start, blocks)
+
+  first = max(page.number * page_size, start)
+  end = min((page.number + 1) * page_size, start + blocks.size)
+  own = blocks[first - start..end - start]
+  prove every i, block in blocks {
+    block.serial >> page_bits != page.number or own[start + i - first] == block
+  }
+
+  page.add(first, own)
+}
+
 // Recent pages are seldom missing, so counting back from the last usually saves the search.
 inline fn Ledger.find_page(self, serial: Int) -> Int? {
+  claim @is_page(serial >> page_bits, result)
+
   number = serial >> page_bits
   guess = @pages.size - 1 - ((try @pages.last()).number - number)
   if @pages.get(guess)?.number == number { guess } else { @search_pages(number) }
 }
 
+spec fn Ledger.is_page(self, number: Int, found: Int?) -> Bool {
+  (found is none or 0 <= (found else 0) < @pages.size)
+    and every k, page in @pages { (page.number == number) == (found == k) }
+}
+
 fn Ledger.search_pages(self, number: Int) -> Int? {
+  claim @is_page(number, result)
+
   found = @pages.partition_point(page => page.number < number)
   if @pages.get(found)?.number == number { found } else { none }
 }
@@ -60,20 +158,48 @@ fn Ledger.search_pages(self, number: Int) -> Int? {
 // A page's index, and a position in its records.
 data Place { page: Size, position: u16 }
 
+spec fn Ledger.is_place(self, serial: Int, place: Place) -> Bool {
+  place.page < @pages.size
+    and @pages[place.page].position(serial) == place.position
+    and every k, page in @pages { page.is_live(serial) == (k == place.page) }
+}
+
 inline fn Ledger.place_of(self, serial: Int) -> Place? {
+  claim if result is some(place) {
+    @is_place(serial, place)
+  } else {
+    every page in @pages { not page.is_live(serial) }
+  }
+
+  prove every page in @pages {
+    not page.is_live(serial) or page.number == serial >> page_bits
+  } by {
+    pages.live_serials(page, serial, serial)
+  }
+
   page = try @find_page(serial)
   Place { page, position: try @pages[page].position_of(serial) }
 }
 
-// Whether the block is in the ledger exactly as given.
 fn Ledger.has(self, block: Block) -> Bool {
+  claim result == @holds(block)
+
   Place { page, position } = @place_of(block.serial) else return false
   @pages[page].records.matches(position, block)
 }
 
 // A bit for each of a ledger's blocks, which is set if it's to be freed. Page k has the words from
 // `bounds[k]` up to `bounds[k + 1]`.
-pub type Marks { words: List<u64>, bounds: List<Int> }
+pub type Marks { words: List<u64>, bounds: List<Size>, pub readonly frees: ProofOnly<List<Block>> }
+
+// The marks were made for this ledger, and are exactly those of their frees.
+pub spec fn Ledger.is_marked(self, marks: Marks) -> Bool {
+  @has_bounds(marks.bounds)
+    and marks.words.size == marks.bounds[@pages.size]
+    and @can_free(marks.frees)
+    and @sets_only(marks.words, marks.bounds, marks.frees)
+    and @sets_all(marks.words, marks.bounds, marks.frees)
+}
 
 fn Marks.of_page(self, k: Int) -> [u64] { @words[@bounds[k]..@bounds[k + 1]] }
 
@@ -82,30 +208,69 @@ const most_parts = 16
 
 // Returns none if a block is unknown or repeated.
 pub fn Ledger.mark(self, frees: [Block]) -> Marks? {
+  claim (result is not none) == @can_free(frees)
+  claim if result is some(marks) { @is_marked(marks) and marks.frees == frees }
+
   bounds = scan.bounds_of(@pages.map(page => Int(page.records.count).ceil_div(64)))
   part_size = max(frees.size.ceil_div(most_parts), scan.chunk_size)
   parts =
     scan.map_chunks(frees.size, (start, end) => @mark_known(frees[start..end], bounds), part_size)
-  var words = List.filled(bounds[@pages.size], u64(0))
+  prove every n, part in parts {
+    0 <= n * part_size < frees.size
+      and @has_marked(part, bounds, frees[n * part_size..min((n + 1) * part_size, frees.size)])
+  }
+
+  words = union(parts, bounds[@pages.size])
+  proof parts_mark_all(self, parts, part_size, words, bounds, frees)
+  proof bits_count_frees(self, words, bounds, frees)
+  if words.sum(word => word.count_ones()) != frees.size { return none }
+  Marks { words, bounds, frees: proof_only(frees) }
+}
+
+fn union(parts: [List<u64>], size: Size) -> List<u64> {
+  claim result.size == size and every w, word in result { word == joined_word(parts, w) }
+
+  var words = List.filled(size, u64(0))
   words.parallel_chunks(1024, (start, edit chunk) => {
-    for part in parts {
-      for i, word in part[start..start + chunk.size] { chunk[i] |= word }
+    invariant every w in 0..size {
+      words[w] == if w < start { joined_word(parts, w) } else { 0 }
+    }
+
+    for n, part in parts {
+      invariant every i in 0..chunk.size { chunk[i] == joined_word(parts[..n], start + i) }
+
+      for i, word in part[start..start + chunk.size] {
+        invariant every j in 0..chunk.size {
+          chunk[j] == joined_word(parts[..n + Int(j < i)], start + j)
+        }
+
+        chunk[i] |= word
+      }
     }
   })
 
-  if words.sum(word => word.count_ones()) == frees.size { Marks { words, bounds } } else { none }
+  words
 }
 
 // Records are read at random, so this many are fetched before the first is compared.
 const lookahead = 64
 
 // Marks the blocks, unless one of them is unknown, in which case it marks fewer.
-simd fn Ledger.mark_known(self, frees: [Block], bounds: [Int]) -> List<u64> {
+simd fn Ledger.mark_known(self, frees: [Block], bounds: [Size]) -> List<u64> {
+  proved require @has_bounds(bounds)
+  claim @has_marked(result, bounds, frees)
+
   var words = List.filled(bounds[@pages.size], u64(0))
   var places = [Place { page: 0, position: 0 }; lookahead]
   for start in 0..frees.size by lookahead {
+    invariant words.size == bounds[@pages.size] and @sets_only(words, bounds, frees)
+    invariant @sets_all(words, bounds, frees[..min(start, frees.size)])
+
     blocks = frees[start..].first_items(lookahead)
     for i, block in blocks {
+      invariant every j in 0..i { @is_place(blocks[j].serial, places[j]) }
+
+      prove frees[start + i] == block
       frees.prefetch(start + i + lookahead)
       place = @place_of(block.serial) else return words
       @pages[place.page].records.prefetch(place.position)
@@ -113,10 +278,19 @@ simd fn Ledger.mark_known(self, frees: [Block], bounds: [Int]) -> List<u64> {
     }
 
     for i, block in blocks {
+      invariant words.size == bounds[@pages.size] and @sets_only(words, bounds, frees)
+      invariant @sets_all(words, bounds, frees[..start + i])
+
+      prove frees[start + i] == block
+      spec before = words
       Place { page, position } = places[i]
       if not @pages[page].records.matches(position, block) { return words }
       words[bounds[page] + Int(position >> 6)] |= u64(1) << (position & 63)
+      proof bit_is_on_page(self, bounds, page, block)
+      proof bit_is_added(before, bounds[page] + Int(position >> 6), position & 63, words)
     }
+
+    prove @sets_all(words, bounds, frees[..min(start + lookahead, frees.size)])
   }
 
   words
@@ -125,42 +299,119 @@ simd fn Ledger.mark_known(self, frees: [Block], bounds: [Int]) -> List<u64> {
 // Returns the oldest block that isn't in the ledger exactly as given. Blocks that a caller altered
 // can share a serial, so ties go by the other fields, and not by which arrived first.
 pub fn Ledger.unknown_block(self, frees: [Block]) -> Block? {
+  claim (result is none) == @holds_all(frees)
+  claim if result is some(block) {
+    frees.has(block)
+      and not @holds(block)
+      and every other in frees { @holds(other) or block.serial <= other.serial }
+  }
+
   unknown = parallel.filter(frees, block => not @has(block))
   unknown.min_by(block => (block.serial, block.key, block.offset, block.size))
 }
 
+pub spec fn times_listed(frees: [Block], serial: Int) -> Int {
+  frees.count(block => block.serial == serial)
+}
+
 // Returns the oldest block that's listed twice.
 pub fn repeated_block(frees: [Block]) -> Block? {
+  claim if result is some(block) { frees.has(block) and times_listed(frees, block.serial) > 1 }
+  claim every serial: Int {
+    times_listed(frees, serial) <= 1 or (result is some(block) and block.serial <= serial)
+  }
+
   var sorted = parallel.map(frees, block => block)
+  prove sorted == frees
   parallel.sort_by_int(edit sorted, block => block.serial)
+  prove every serial: Int { times_listed(sorted, serial) == times_listed(frees, serial) }
   for i in 1..sorted.size {
+    invariant every serial: Int { times_listed(sorted[..min(i, sorted.size)], serial) <= 1 }
+
+    proof next_in_order(sorted, i)
     if sorted[i - 1].serial == sorted[i].serial { return sorted[i] }
   }
 
   none
 }
 
-// Calls `f` on all threads, each time with the bytes of some of the marked blocks.
-pub fn Ledger.map_spans<T: Owned>(self, marks: Marks, f: pure fn([Span]) -> T) -> List<T> {
-  scan.map_chunks(marks.words.size, (start, end) => {
-    first_page = marks.bounds.partition_point(bound => bound < start)
-    end_page = marks.bounds.partition_point(bound => bound < end)
-    f(@spans_of(marks, first_page, end_page))
-  }, piles.chunk_size / 64)
+const words_per_pile = piles.chunk_size / 64
+
+// Returns the bytes of the marked blocks, in piles that are made on all threads.
+pub fn Ledger.pile_spans(self, marks: Marks, buckets: Buckets) -> List<Pile<Span>> {
+  proved require @is_marked(marks)
+  claim every pile in result { buckets.has_piled(pile) }
+  claim every span in holes.spans_in(result) { span.size > 0 }
+  claim every byte: Int {
+    holes.times(holes.spans_in(result), byte) == marks.frees.count(block => block.has(byte))
+  }
+
+  all = scan.map_chunks(marks.words.size, (start, end) => {
+    buckets.pile(@spans_of(marks, marks.page_from(start), marks.page_from(end)))
+  }, words_per_pile)
+
+  prove every n, pile in all {
+    every byte: Int {
+      holes.times(pile.source, byte)
+        == @freed_before(marks, marks.chunk_start(n + 1), byte)
+          - @freed_before(marks, marks.chunk_start(n), byte)
+    }
+  }
+
+  prove marks.chunk_start(0) == 0 and marks.chunk_start(all.size) == 64 * marks.words.size
+  prove every block in marks.frees { 0 <= @bit_for(marks.bounds, block) < 64 * marks.words.size }
+  prove every byte: Int {
+    holes.times(holes.spans_in(all), byte) == marks.frees.count(block => block.has(byte))
+  } by {
+    chunks_add_up(self, marks, all, byte)
+    prove @freed_before(marks, 0, byte) == 0
+    prove @freed_before(marks, 64 * marks.words.size, byte)
+      == marks.frees.count(block => block.has(byte))
+  }
+
+  all
 }
+
+// The first page that starts at this word or later.
+fn Marks.page_from(self, word: Int) -> Int { @bounds.partition_point(bound => bound < word) }
 
 // Blocks with consecutive serials often touch, and joining them here leaves fewer spans to sort.
 simd fn Ledger.spans_of(self, marks: Marks, first_page: Int, end_page: Int) -> List<Span> {
+  proved require @is_marked(marks), 0 <= first_page <= end_page <= @pages.size
+  spec from = 64 * marks.bounds[first_page]
+  claim @are_freed(marks, result, from, 64 * marks.bounds[end_page])
+
   marked =
     marks.words[marks.bounds[first_page]..marks.bounds[end_page]].sum(word => word.count_ones())
   var spans = List.filled(marked, Span { offset: 0, size: 0 }), count = 0, size = 0, end = -1
   for k in first_page..end_page {
+    invariant holes.is_joining(spans, count, size, end)
+    invariant @are_freed(marks, spans[..count], from, 64 * marks.bounds[k])
+
     records = @pages[k].records
     for w, word in marks.of_page(k) {
+      spec base = 64 * (marks.bounds[k] + w)
+
+      invariant holes.is_joining(spans, count, size, end)
+      invariant @are_freed(marks, spans[..count], from, base)
+
       var rest = word
+      prove every bit in base..base + 64 {
+        bits.is_set(marks.words, bit) == bits.has(word, bit - base)
+      }
+
+      proof bits.first_bit(word)
+      proof skip_clear_bits(self, marks, base, base + word.trailing_zeros())
       while rest != 0 {
+        invariant bits.is_rest(word, rest) and holes.is_joining(spans, count, size, end)
+        invariant @are_freed(marks, spans[..count], from, base + rest.trailing_zeros())
+
+        spec (bit, done) = (rest.trailing_zeros(), spans[..count])
+        proof bits.next_bit(word, rest)
         span = records.span(u16(64 * w + rest.trailing_zeros()))
         rest &= rest - 1
+        proof pass_set_bit(self, marks, k, 64 * w + bit, span)
+        proof skip_clear_bits(self, marks, base + bit + 1, base + rest.trailing_zeros())
         if span.size == 0 { continue }
 
         is_new = Int(span.offset != end)
@@ -168,6 +419,12 @@ simd fn Ledger.spans_of(self, marks: Marks, first_page: Int, end_page: Int) -> L
         size = (size & (is_new - 1)) + span.size
         end = span.end()
         spans[count - 1] = Span { offset: end - size, size }
+        prove spans[..count] == done[..count - 1] + [spans[count - 1]]
+        prove every byte: Int {
+          holes.times(spans[..count], byte) == holes.times(done, byte) + Int(span.has(byte))
+        } by {
+          cases is_new == 1
+        }
       }
     }
   }
@@ -177,9 +434,41 @@ simd fn Ledger.spans_of(self, marks: Marks, first_page: Int, end_page: Int) -> L
 }
 
 pub fn Ledger.remove(edit self, marks: Marks) {
-  @pages.parallel_each((k, edit page) => {
-    if marks.of_page(k).any(word => word != 0) { page.remove(marks.of_page(k)) }
-  })
+  proved require @is_marked(marks)
+  claim every block: Block {
+    @holds(block) == ((old self).holds(block) and not marks.frees.has(block))
+  }
+
+  claim @next_serial == old @next_serial
+
+  spec before = old self
+  prove every k, page in @pages {
+    every i in page.records.count..64 * (marks.bounds[k + 1] - marks.bounds[k]) {
+      not bits.is_set(marks.words[marks.bounds[k]..marks.bounds[k + 1]], i)
+    }
+  } by {
+    page_is_marked(before, marks, k, i)
+  }
+
+  @pages.parallel_each((k, edit page) => page.remove(marks.of_page(k)))
+
+  prove every k, page in @pages {
+    page.number == before.pages[k].number and is_before(page, @next_serial)
+  }
+
+  prove every k, page in @pages {
+    every block: Block {
+      page.holds(block) == (before.pages[k].holds(block) and not marks.frees.has(block))
+    }
+  } by {
+    if before.pages[k].holds(block) { block_is_marked(before, marks, k, block) }
+  }
+
+  prove every page in @pages {
+    every block: Block { not page.holds(block) or page.records.count > 0 }
+  } by {
+    pages.live_serials(page, block.serial, block.serial)
+  }
 
   @pages.retain(page => page.records.count > 0)
 }

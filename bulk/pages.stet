@@ -140,6 +140,8 @@ pub simd fn Page.remove(edit self, marks: [u64]) {
       == ((old self).holds(block) and not bits.is_set(marks, (old self).position(block.serial)))
   }
 
+  if marks.all(word => word == 0) { return }
+
   @records = @records.without(marks)
   for w in 0..page_words {
     invariant every later in w..page_words { @live[later] == (old @live)[later] }
