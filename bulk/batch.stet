@@ -7,7 +7,6 @@ import ./pieces { Piece }
 import ./piles
 import ./runs
 import ./scan
-import ./slots { Scale }
 
 // Asks for `size` bytes, which may be 0. No two requests in a batch may have the same key. Those
 // with the same `group` are indivisible: either all of them are placed, or all are deferred.
@@ -24,8 +23,7 @@ pub data Batch { blocks: List<Block>, stretches: List<Stretch> }
 
 // Fails with the lowest key that's used twice.
 pub fn Batch.new(requests: [Request]) -> Batch fails by_key.Repeated {
-  scale = Scale.new(requests.size, i => requests[i].key)
-  buckets = by_key.Buckets.new(requests, scale)
+  buckets = by_key.Buckets.new(requests)
   var blocks = List.filled(requests.size, Block { key: 0, offset: 0, size: 0, serial: 0 })
   stretches = parallel.map_parts(edit blocks, buckets.bounds, (k, edit part) => {
     if part.is_empty() { return List<Stretch>() }

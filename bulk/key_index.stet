@@ -21,7 +21,7 @@ pub type KeyIndex { blocks: [Block], scale: Scale, cells: List<Cell>, signposts:
 
 // The blocks have to be in key order.
 pub fn index_of(blocks: [Block]) -> KeyIndex {
-  scale = Scale.new(blocks.size, i => blocks[i].key)
+  scale = Scale.new(blocks, block => block.key)
   var cells = List.filled(scale.slot_count.ceil_div(64), Cell {})
   cells.parallel_chunks(chunk_size, (start, edit chunk) => {
     var at = blocks.partition_point(block => (scale.slot(block.key) >> 6) < start)

@@ -3,6 +3,8 @@
 // Keys are often counters, or two numbers packed together, such as a row and a column. So a key's
 // slot is its distance from the lowest, less the widest gap of bits that all the keys agree on.
 // Such keys get a slot each. Sparser ones lose their low bits too, and may then share a slot.
+part proofs/slots
+
 import ./scan
 
 // There are at most 8 slots for each key.
@@ -15,13 +17,20 @@ pub type Scale {
   below_gap: u64,
   gap_width: Shift,
   dropped_bits: Shift,
-  pub readonly slot_count: Int,
+  pub readonly slot_count: Size,
 }
 
 // `varying` has the bits that the keys don't all agree on.
 type Spread { lowest: Int, highest: Int, varying: Int }
 
-fn Spread.join(self, other: Spread) -> Spread {
+fn Spread.join(self, other: Spread, first: ProofOnly<Int>) -> Spread {
+  claim result.lowest == min(@lowest, other.lowest)
+  claim every key: Int {
+    not (@has(first, key) or other.has(first, key)) or result.has(first, key)
+  } by {
+    joining_keeps_keys(self, other, first, key)
+  }
+
   Spread {
     lowest: min(@lowest, other.lowest),
     highest: max(@highest, other.highest),
@@ -29,38 +38,96 @@ fn Spread.join(self, other: Spread) -> Spread {
   }
 }
 
-pub inline fn Scale.new(count: Int, key_of: pure fn(Int) -> Int) -> Scale {
-  first = if count > 0 { key_of(0) } else { 0 }
-  single = Spread { lowest: first, highest: first, varying: 0 }
-  chunks = scan.map_chunks(count, (start, end) => {
-    var spread = single
-    for i in start..end {
-      key = key_of(i)
-      spread = spread.join(Spread { lowest: key, highest: key, varying: key ^ first })
+pub inline fn Scale.new<T: Plain>(items: [T], key_of: pure fn(T) -> Int) -> Scale {
+  claim every a in items {
+    every b in items {
+      key_of(a) > key_of(b) or result.slot(key_of(a)) <= result.slot(key_of(b))
+    }
+  }
+
+  first = if items.is_empty() { 0 } else { key_of(items[0]) }
+  chunks = scan.map_chunks(items.size, (start, end) => spread_of(items[start..end], first, key_of))
+  var whole = Spread { lowest: first, highest: first, varying: 0 }
+  for n, spread in chunks {
+    invariant whole.has(first, whole.lowest)
+    invariant every i in 0..min(n * scan.chunk_size, items.size) {
+      whole.has(first, key_of(items[i]))
     }
 
-    spread
-  })
+    prove every i in n * scan.chunk_size..min((n + 1) * scan.chunk_size, items.size) {
+      spread.has(first, key_of(items[i]))
+    }
 
-  var whole = single
-  for spread in chunks { whole = whole.join(spread) }
-  whole.scale(u64(count).bit_width() + spare_bits)
+    whole = whole.join(spread, proof_only(first))
+  }
+
+  whole.scale(u64(items.size).bit_width() + spare_bits, proof_only(first))
 }
 
-fn Spread.scale(self, slot_bits: Int) -> Scale {
+inline fn spread_of<T: Plain>(items: [T], first: Int, key_of: pure fn(T) -> Int) -> Spread {
+  claim result.has(first, result.lowest) and every item in items { result.has(first, key_of(item)) }
+
+  var spread = Spread { lowest: first, highest: first, varying: 0 }
+  for i, item in items {
+    invariant spread.has(first, spread.lowest)
+      and every j in 0..i { spread.has(first, key_of(items[j])) }
+
+    key = key_of(item)
+    spread =
+      spread.join(Spread { lowest: key, highest: key, varying: key ^ first }, proof_only(first))
+  }
+
+  spread
+}
+
+fn Spread.scale(self, slot_bits: Int, first: ProofOnly<Int>) -> Scale {
+  proved require @has(first, @lowest)
+  claim every a: Int {
+    every b: Int {
+      not (@has(first, a) and @has(first, b) and a <= b) or result.slot(a) <= result.slot(b)
+    }
+  }
+
   (gap_start, gap_width) = widest_gap(u64.wrap(@varying))
   below_gap = (u64(1) << gap_start) - 1
   origin = @lowest & ~Int(below_gap)
   exact = Scale { origin, below_gap, gap_width, dropped_bits: 0, slot_count: 0 }
   last = exact.slot(@highest)
   dropped_bits = max(last.bit_width() - slot_bits, 0)
-  Scale { ..exact, dropped_bits, slot_count: Int(last >> dropped_bits) + 1 }
+  scale = Scale { ..exact, dropped_bits, slot_count: Int(last >> dropped_bits) + 1 }
+  prove every a: Int {
+    every b: Int {
+      not (@has(first, a) and @has(first, b) and a <= b) or scale.slot(a) <= scale.slot(b)
+    }
+  } by {
+    gap_is_clear(self, first, a, gap_start, gap_width)
+    gap_is_clear(self, first, b, gap_start, gap_width)
+    (low, high) = (u64.wrap(a -% origin), u64.wrap(b -% origin))
+    prove low == a - origin and high == b - origin
+    closing_keeps_order(low, high, gap_start, gap_width)
+    shifting_keeps_order(
+      closed_up(low, gap_start, gap_width),
+      closed_up(high, gap_start, gap_width),
+      dropped_bits,
+    )
+  }
+
+  scale
 }
 
 // Returns the start and the width of the longest run of zeros that has a one on each side.
 fn widest_gap(bits: u64) -> (Int, Int) {
+  claim 0 <= result.0 < 63 and 0 <= result.1 < 64
+  claim bits & gap_mask(result.0, result.1) == 0
+
   var widest = (0, 0), rest = bits
   while rest.count_ones() > 1 {
+    invariant 0 <= widest.0 < 63 and 0 <= widest.1 < 64
+    invariant bits & gap_mask(widest.0, widest.1) == 0
+    invariant rest == 0 or rest >> rest.trailing_zeros() == bits >> rest.trailing_zeros()
+
+    prove rest & (rest -% 1) != 0 by bits
+    proof gap_follows_bit(bits, rest)
     start = rest.trailing_zeros() + 1
     rest &= rest - 1
     width = rest.trailing_zeros() - start

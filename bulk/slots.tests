@@ -1,5 +1,5 @@
 fn slots_of(keys: [Int]) -> List<u64> {
-  scale = Scale.new(keys.size, i => keys[i])
+  scale = Scale.new(keys, key => key)
   slots = keys.map(key => scale.slot(key))
   expect slots.all(slot => slot < scale.slot_count) and scale.slot_count <= 8 * max(keys.size, 1)
   slots
