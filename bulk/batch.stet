@@ -1,4 +1,6 @@
 // Puts a batch's requests in key order, so that nothing depends on how they arrived.
+part proofs/batch
+
 import parallel
 import ./by_key
 import ./gaps { Gaps }
@@ -18,19 +20,172 @@ pub const unplaced = -1
 // A piece, and the group that its requests are in.
 pub data Stretch { piece: Piece = Piece {}, group: Int? = none }
 
+// A batch's requests in key order, which proofs describe everything else by. A request's index here
+// is its *position*.
+pub type Asked = ProofOnly<List<Request>>
+
 // Each request is kept as the block that it hopes for, so a plan needs no second list of them.
-pub data Batch { blocks: List<Block>, stretches: List<Stretch> }
+pub data Batch { blocks: List<Block>, stretches: List<Stretch>, asked: Asked }
+
+pub spec fn are_for(blocks: [Block], asked: [Request]) -> Bool {
+  blocks.size == asked.size
+    and every i, block in blocks { block.key == asked[i].key and block.size == asked[i].size }
+}
+
+pub spec fn are_unplaced(blocks: [Block]) -> Bool {
+  every block in blocks { block.serial == unplaced }
+}
+
+// `asked` has the requests from position `start` on.
+pub spec fn Stretch.sums_up(self, asked: [Request], start: Int) -> Bool {
+  (first, end) = (@piece.first - start, @piece.first + @piece.count - start)
+  0 <= first < end <= asked.size
+    and @piece.kind == :lone
+    and @piece.need <= @piece.bytes
+    and @piece.bytes == asked[first..end].sum(request => Int(request.size))
+    and every i in first..end { asked[i].group == @group }
+}
+
+// The stretches lie end to end, and sum up all of these requests.
+pub spec fn cover(stretches: [Stretch], asked: [Request], start: Int) -> Bool {
+  (every stretch in stretches { stretch.sums_up(asked, start) })
+    and (every i, stretch in stretches { stretch.piece.first == end_of(stretches, i, start) })
+    and end_of(stretches, stretches.size, start) == start + asked.size
+}
+
+// Where the first `count` stretches end.
+pub spec fn end_of(stretches: [Stretch], count: Int, start: Int) -> Int {
+  if 0 < count <= stretches.size {
+    stretches[count - 1].piece.first + stretches[count - 1].piece.count
+  } else {
+    start
+  }
+}
+
+pub spec fn have_distinct_keys(requests: [Request]) -> Bool {
+  every b in 0..requests.size {
+    every a in 0..b { requests[a].key != requests[b].key }
+  }
+}
+
+pub spec fn is_lowest_repeat(requests: [Request], key: Int) -> Bool {
+  by_key.is_repeated(requests, key) and every b in 0..requests.size {
+    every a in 0..b { requests[a].key != requests[b].key or key <= requests[a].key }
+  }
+}
+
+pub spec fn keys_rise(requests: [Request]) -> Bool {
+  every j in 0..requests.size {
+    every i in 0..j { requests[i].key < requests[j].key }
+  }
+}
+
+pub spec fn is_sorting(asked: [Request], requests: [Request]) -> Bool {
+  asked.size == requests.size
+    and keys_rise(asked)
+    and (every request in asked { requests.has(request) })
+    and every request in requests { asked.has(request) }
+}
 
 // Fails with the lowest key that's used twice.
 pub fn Batch.new(requests: [Request]) -> Batch fails by_key.Repeated {
-  buckets = by_key.Buckets.new(requests)
-  var blocks = List.filled(requests.size, Block { key: 0, offset: 0, size: 0, serial: 0 })
-  stretches = parallel.map_parts(edit blocks, buckets.bounds, (k, edit part) => {
-    if part.is_empty() { return List<Stretch>() }
-    draft_bucket(edit part, buckets.bounds[k], buckets.sorted(k, requests), requests)
-  })
+  claim succeeds == have_distinct_keys(requests)
+  claim if fails repeated { is_lowest_repeat(requests, repeated.key) }
+  claim if succeeds {
+    is_sorting(result.asked, requests)
+      and is_drafted(result.blocks, result.stretches, result.asked, 0)
+  }
 
-  Batch { blocks, stretches: scan.flatten(stretches, Stretch {}) }
+  buckets = by_key.Buckets.new(requests)
+  bounds = buckets.bounds
+  var blocks = List.filled(requests.size, Block { key: 0, offset: 0, size: 0, serial: 0 })
+  var drafts = parallel.map_parts(
+    edit blocks,
+    bounds,
+    (k, edit part) => sort_bucket(edit part, buckets, k, requests),
+  )
+  prove every k, each in drafts {
+    bounds[k + 1] <= blocks.size
+      and each.is_for(blocks[bounds[k]..bounds[k + 1]], buckets, k, requests)
+  }
+
+  spec all = drafts
+  var lists = List<List<Stretch>>(), order: ProofOnly<List<Int>> = proof_only([])
+  prove every position in 0..requests.size { buckets.number_of(position) >= 0 }
+  for k, each in take drafts {
+    invariant order.size == bounds[k] <= blocks.size
+      and is_order_before(buckets, order, k, requests)
+    invariant is_drafted(blocks[..bounds[k]], scan.joined(lists), in_order(order, requests), 0)
+
+    prove each == all[k]
+    if each.repeated is some(key) {
+      proof repeat_is_lowest(buckets, order, k, requests, key)
+      fail by_key.Repeated { key }
+    }
+
+    proof {
+      orders_join(buckets, order, each.order, k, requests)
+      cover_join(
+        scan.joined(lists),
+        each.stretches,
+        in_order(order, requests),
+        in_order(each.order, requests),
+        0,
+      )
+      prove in_order(order + each.order, requests)
+        == in_order(order, requests) + in_order(each.order, requests)
+      prove blocks[..bounds[k + 1]] == blocks[..bounds[k]] + blocks[bounds[k]..bounds[k + 1]]
+    }
+
+    order = proof_only(order + each.order)
+    lists.push(take each.stretches)
+  }
+
+  proof order_has_all(buckets, order, requests)
+  Batch {
+    blocks,
+    stretches: scan.flatten(lists, Stretch {}),
+    asked: proof_only(in_order(order, requests)),
+  }
+}
+
+// What came of one bucket. A repeat is returned, since proofs can't follow a parallel loop that
+// fails.
+type Draft {
+  stretches: List<Stretch> = [],
+  repeated: Int? = none,
+  order: ProofOnly<List<Int>> = proof_only([]),
+}
+
+spec fn Draft.is_for(
+  self,
+  blocks: [Block],
+  buckets: by_key.Buckets,
+  k: Int,
+  requests: [Request],
+) -> Bool {
+  if @repeated is some(key) { return buckets.is_lowest_repeat(key, k, requests) }
+  buckets.is_order(@order, k, requests)
+    and is_drafted(blocks, @stretches, in_order(@order, requests), buckets.bounds.get(k) else 0)
+}
+
+fn sort_bucket(
+  edit blocks: [Block],
+  buckets: by_key.Buckets,
+  k: Int,
+  requests: [Request],
+) -> Draft {
+  proved require buckets.is_for(requests), 0 <= k < buckets.bounds.size - 1
+  proved require every position in 0..requests.size {
+    buckets.number_of(position) != k or blocks.size > 0
+  }
+
+  claim result.is_for(blocks, buckets, k, requests)
+
+  if blocks.is_empty() { return Draft {} }
+  order = buckets.sorted(k, requests) catch repeated { return Draft { repeated: repeated.key } }
+  stretches = draft_bucket(edit blocks, buckets.bounds[k], order, requests)
+  Draft { stretches, order: proof_only(order) }
 }
 
 // Like `draft`, but shares a large bucket among the threads.
@@ -40,13 +195,31 @@ fn draft_bucket(
   order: [Int],
   requests: [Request],
 ) -> List<Stretch> {
+  require order.size == blocks.size
+  claim is_drafted(blocks, result, in_order(order, requests), start)
+
   if order.size <= piles.chunk_size { return draft(edit blocks, start, order, requests) }
 
-  bounds = scan.bounds_of(order.chunks(scan.chunk_size).map(chunk => chunk.size))
+  bounds = scan.chunk_bounds(order.size, scan.chunk_size)
   stretches = parallel.map_parts(edit blocks, bounds, (k, edit part) => {
     draft(edit part, start + bounds[k], order[bounds[k]..bounds[k + 1]], requests)
   })
 
+  prove every k, list in stretches {
+    is_drafted(
+      blocks[bounds[k]..bounds[k + 1]],
+      list,
+      in_order(order[bounds[k]..bounds[k + 1]], requests),
+      start + bounds[k],
+    )
+  }
+
+  prove every k in 0..stretches.size {
+    in_order(order[bounds[k]..bounds[k + 1]], requests)
+      == in_order(order, requests)[bounds[k]..bounds[k + 1]]
+  }
+
+  proof drafts_join(blocks, stretches, in_order(order, requests), bounds, start, stretches.size)
   scan.flatten(stretches, Stretch {})
 }
 
@@ -57,14 +230,34 @@ const lookahead = 24
 // is where these blocks are in the batch.
 fn draft(edit blocks: [Block], start: Size, order: [Int], requests: [Request]) -> List<Stretch> {
   require order.size == blocks.size
+  spec asked = in_order(order, requests)
+  claim is_drafted(blocks, result, asked, start)
 
   for position in order.first_items(lookahead) { requests.prefetch(position) }
   var stretches = List<Stretch>(), i = 0
   while i < blocks.size {
+    invariant 0 <= i <= blocks.size
+    invariant every j in 0..i {
+      blocks[j].key == asked[j].key
+        and blocks[j].size == asked[j].size
+        and blocks[j].serial == unplaced
+    }
+
+    invariant cover(stretches, asked[..i], start)
+
     first = i
     group = requests[order[first]].group
     var bytes = 0, need = 0
     for n in first..min(first + runs.longest, blocks.size) {
+      invariant i == n and need <= bytes and bytes == asked[first..n].sum(each => Int(each.size))
+      invariant every j in 0..n {
+        blocks[j].key == asked[j].key
+          and blocks[j].size == asked[j].size
+          and blocks[j].serial == unplaced
+      }
+
+      invariant every j in first..n { asked[j].group == group }
+
       if order.get(n + lookahead) is some(later) { requests.prefetch(later) }
       request = requests[order[n]]
       if request.group != group { break }
@@ -75,46 +268,130 @@ fn draft(edit blocks: [Block], start: Size, order: [Int], requests: [Request]) -
     }
 
     piece = Piece { first: start + first, count: u8(i - first), bytes, need }
+    prove asked[..i] == asked[..first] + asked[first..i]
+    proof cover_join(stretches, [Stretch { piece, group }], asked[..first], asked[first..i], start)
     stretches.push(Stretch { piece, group })
   }
 
   stretches
 }
 
+// The requests before `end` whose blocks weren't placed.
+pub spec fn waiting(blocks: [Block], asked: [Request], end: Int) -> [Request] {
+  require end <= blocks.size, blocks.size == asked.size
+  decreases end
+  claim result.size == gaps.count_before(blocks, end)
+
+  if end <= 0 { return [] }
+  earlier = waiting(blocks, asked, end - 1)
+  if blocks[end - 1].serial == unplaced { earlier + [asked[end - 1]] } else { earlier }
+}
+
 // Returns the requests whose blocks weren't placed.
 pub fn Batch.deferred(self, missing: Gaps) -> List<Request> {
+  proved require missing.are_in(@blocks), are_for(@blocks, @asked), cover(@stretches, @asked, 0)
+  claim result == waiting(@blocks, @asked, @blocks.size)
+
+  spec all = waiting(@blocks, @asked, @blocks.size)
   var requests = List.filled(missing.before(@blocks.size), Request { key: 0, size: 0 })
-  chunks = @stretches.chunks(64).list()
-  var bounds = chunks.map(chunk => missing.before(chunk[0].piece.first))
-  bounds.push(requests.size)
+  chunks = scan.chunk_bounds(@stretches.size, 64)
+  bounds = chunks.map(i => missing.before(@stretches.get(i)?.piece.first else @blocks.size))
+  prove every k, bound in bounds {
+    bound == gaps.count_before(@blocks, end_of(@stretches, chunks[k], 0))
+  }
 
   parallel.parts(edit requests, bounds, (k, edit part) => {
-    var filled = 0
-    for Stretch { piece, group } in chunks[k] {
-      // Every request is stored, and one that was placed is overwritten, which saves a branch.
-      for Block { key, size, serial, .. } in @blocks[piece.first..piece.end()] {
-        if filled == part.size { return }
-        part[filled] = Request { key, size, group }
-        filled += Int(serial == unplaced)
-      }
-    }
+    invariant requests.size == all.size
+      and every i in 0..min(bounds[k], all.size) { requests[i] == all[i] }
+
+    @copy_deferred(chunks[k], chunks[k + 1], edit part)
   })
 
   requests
 }
 
+// Copies those of the stretches from `start` up to `end`.
+inline fn Batch.copy_deferred(self, start: Int, end: Int, edit requests: [Request]) {
+  proved require are_for(@blocks, @asked),
+    cover(@stretches, @asked, 0),
+    0 <= start <= end <= @stretches.size
+  spec base = gaps.count_before(@blocks, end_of(@stretches, start, 0))
+  proved require base + requests.size == gaps.count_before(@blocks, end_of(@stretches, end, 0))
+  claim every i, request in requests {
+    waiting(@blocks, @asked, @blocks.size).get(base + i) == request
+  }
+
+  spec all = waiting(@blocks, @asked, @blocks.size)
+  var filled = 0
+  for n in start..end {
+    invariant 0 <= filled <= requests.size
+      and base + filled == gaps.count_before(@blocks, end_of(@stretches, n, 0))
+    invariant every i in 0..filled { all.get(base + i) == requests[i] }
+
+    Stretch { piece, group } = @stretches[n]
+
+    // Every request is stored, and one that was placed is overwritten, which saves a branch.
+    for j, block in @blocks[piece.first..piece.end()] {
+      invariant 0 <= filled <= requests.size
+        and base + filled == gaps.count_before(@blocks, piece.first + j)
+      invariant every i in 0..filled { all.get(base + i) == requests[i] }
+
+      if filled == requests.size { return }
+      proof if block.serial == unplaced {
+        waiting_is_at(@blocks, @asked, piece.first + j, @blocks.size)
+      }
+
+      requests[filled] = Request { key: block.key, size: block.size, group }
+      filled += Int(block.serial == unplaced)
+    }
+  }
+}
+
+pub spec fn placed_of(blocks: [Block]) -> [Block] {
+  blocks.filter(block => block.serial != unplaced)
+}
+
+// The blocks are the same but for their serials, which count up from `first_serial`.
+pub spec fn are_numbered(blocks: [Block], originals: [Block], first_serial: Int) -> Bool {
+  blocks.size == originals.size
+    and every i, block in blocks { is_numbered(block, originals[i], first_serial + i) }
+}
+
+pub spec fn is_numbered(block: Block, original: Block, serial: Int) -> Bool {
+  block.serial == serial
+    and block.key == original.key
+    and block.offset == original.offset
+    and block.size == original.size
+}
+
 // Removes the blocks that weren't placed, and numbers the rest again.
 pub fn Batch.close_gaps(edit self, missing: Gaps, first_serial: Int) {
-  bounds = List.filled_by(@blocks.size.ceil_div(scan.chunk_size) + 1, k => {
-    start = min(k * scan.chunk_size, @blocks.size)
-    start - missing.before(start)
-  })
+  proved require missing.are_in(@blocks)
+  claim are_numbered(@blocks, placed_of(old @blocks), first_serial)
 
+  spec kept = placed_of(@blocks)
+  proof placed_are_counted(@blocks, @blocks.size)
+  chunks = scan.chunk_bounds(@blocks.size, scan.chunk_size)
+  bounds = chunks.map(start => start - missing.before(start))
+  prove every k, bound in bounds { bound == chunks[k] - gaps.count_before(@blocks, chunks[k]) }
   var placed = List.filled(bounds[bounds.size - 1], Block { key: 0, offset: 0, size: 0, serial: 0 })
   parallel.parts(edit placed, bounds, (k, edit part) => {
-    var filled = 0, i = k * scan.chunk_size
+    invariant placed.size == kept.size
+    invariant every j in 0..min(bounds[k], kept.size) {
+      is_numbered(placed[j], kept[j], first_serial + j)
+    }
+
+    var filled = 0, i: Int = chunks[k]
     while filled < part.size {
+      invariant 0 <= i
+        and 0 <= filled <= part.size
+        and bounds[k] + filled == i - gaps.count_before(@blocks, i)
+      invariant every j in 0..filled {
+        is_numbered(part[j], kept[bounds[k] + j], first_serial + bounds[k] + j)
+      }
+
       part[filled] = Block { ..@blocks[i], serial: first_serial + bounds[k] + filled }
+      proof if @blocks[i].serial != unplaced { placed_is_at(@blocks, i) }
       filled += Int(@blocks[i].serial != unplaced)
       i += 1
     }

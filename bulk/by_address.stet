@@ -72,7 +72,7 @@ pub fn sorted<T: Plain + Addressed>(all: [Pile<T>], bucket: Int, others: [T] = [
 
   var items = List<T>()
   for pile in all { pile.prefetch(bucket) }
-  items.reserve_exact(others.size + all.sum(pile => pile.bucket(bucket).size))
+  items.reserve_exact(others.size + piles.bucket_size(all, bucket))
   items.extend(others)
   for n, pile in all {
     invariant items == others + all[..n].flat_map(each => each.share(bucket))

@@ -25,6 +25,10 @@ pub spec fn Buckets.number_of(self, position: Int) -> Int {
   (@slots.get(position) else 0) >> @slot_bits
 }
 
+pub spec fn Buckets.has_requests(self, k: Int) -> Bool {
+  0 <= k < @bounds.size - 1 and @bounds[k] < @bounds[k + 1]
+}
+
 pub spec fn Buckets.is_for(self, requests: [Request]) -> Bool {
   @slots.size == requests.size
     and @all.size == (requests.size + piles.chunk_size - 1) / piles.chunk_size
@@ -50,6 +54,7 @@ pub spec fn Buckets.is_for(self, requests: [Request]) -> Bool {
 
 pub fn Buckets.new(requests: [Request]) -> Buckets {
   claim result.is_for(requests) and result.bounds.size > 0 and result.bounds[0] == 0
+  claim every position in 0..requests.size { result.has_requests(result.number_of(position)) }
   claim every k in 0..result.bounds.size {
     every j in 0..=k { result.bounds[j] <= result.bounds[k] }
   }
@@ -100,7 +105,16 @@ pub fn Buckets.new(requests: [Request]) -> Buckets {
     shifting_keeps_order(scale.slot(requests[a].key), scale.slot(requests[b].key), merged_bits)
   }
 
-  sizes: List<Size> = parallel.filled_by(count, k => all.sum(each => each.bucket(k).size))
+  sizes: List<Size> = parallel.filled_by(count, k => piles.bucket_size(all, k))
+  prove every k, size in sizes {
+    every each in all { each.share(k).size <= size }
+  }
+
+  prove every i, slot in slots { sizes[slot >> slot_bits] > 0 } by {
+    prove i / piles.chunk_size < all.size
+    prove all[i / piles.chunk_size].share(slot >> slot_bits).size > 0
+  }
+
   Buckets { all, slot_bits, bounds: scan.bounds_of(sizes), slots: proof_only(slots) }
 }
 

@@ -110,6 +110,15 @@ pub inline fn Pile.bucket(self, number: Int) -> [T] {
   @items[@bounds[number]..@bounds[number + 1]]
 }
 
+// How many items a bucket has in all the piles.
+pub fn bucket_size<T: Plain>(all: [Pile<T>], number: Int) -> Size {
+  claim every pile in all { pile.share(number).size <= result }
+
+  var total: Size = 0
+  for pile in all { total += pile.bucket(number).size }
+  total
+}
+
 // Starts to fetch a bucket's share, so that the waits for the shares of many piles overlap.
 pub inline fn Pile.prefetch(self, number: Int) {
   for i in 0..4 { @items.prefetch(Int(@bounds[number]) + 4 * i) }

@@ -83,6 +83,18 @@ pub inline fn flatten<T: Plain>(take lists: List<List<T>>, blank: T) -> List<T> 
   all
 }
 
+// Returns where each chunk of `0..count` starts, and where the last ends.
+pub inline fn chunk_bounds(count: Size, size: Size) -> List<Size> {
+  require size > 0
+  claim result.size > 0 and result[0] == 0 and result[result.size - 1] == count
+  claim every k, bound in result { bound == min(k * size, count) }
+  claim every k in 0..result.size {
+    every j in 0..=k { result[j] <= result[k] <= count }
+  }
+
+  List.filled_by(count.ceil_div(size) + 1, k => min(k * size, count))
+}
+
 // Lays parts of these sizes end to end, and returns where each starts and where the last ends.
 pub fn bounds_of(sizes: [Size]) -> List<Size> {
   claim result.size == sizes.size + 1 and result[0] == 0

@@ -1,0 +1,188 @@
+// Why drafting each bucket by itself gives the whole batch in key order.
+part of batch
+
+spec fn in_order(order: [Int], requests: [Request]) -> [Request] {
+  order.map(position => requests.get(position) else Request { key: 0, size: 0 })
+}
+
+spec fn is_drafted(blocks: [Block], stretches: [Stretch], asked: [Request], start: Int) -> Bool {
+  are_for(blocks, asked) and are_unplaced(blocks) and cover(stretches, asked, start)
+}
+
+proof fn cover_join(
+  front: [Stretch],
+  back: [Stretch],
+  first: [Request],
+  second: [Request],
+  start: Int,
+) {
+  require cover(front, first, start), cover(back, second, start + first.size)
+  claim cover(front + back, first + second, start)
+
+  prove every stretch in front { stretch.sums_up(first + second, start) } by {
+    prove (first + second)[stretch.piece.first - start..stretch.piece.end() - start]
+      == first[stretch.piece.first - start..stretch.piece.end() - start]
+  }
+
+  prove every stretch in back { stretch.sums_up(first + second, start) } by {
+    prove (first + second)[stretch.piece.first - start..stretch.piece.end() - start]
+      == second[stretch.piece.first - start - first.size..stretch.piece.end() - start - first.size]
+  }
+}
+
+proof fn drafts_join(
+  blocks: [Block],
+  lists: [List<Stretch>],
+  asked: [Request],
+  bounds: [Int],
+  start: Int,
+  count: Int,
+) {
+  require 0 <= count <= lists.size,
+    bounds.size == lists.size + 1,
+    bounds[0] == 0,
+    blocks.size == asked.size
+  require every bound in bounds { 0 <= bound <= blocks.size }
+  require every k, list in lists {
+    bounds[k] <= bounds[k + 1]
+      and is_drafted(
+        blocks[bounds[k]..bounds[k + 1]],
+        list,
+        asked[bounds[k]..bounds[k + 1]],
+        start + bounds[k],
+      )
+  }
+
+  decreases count
+  claim is_drafted(
+    blocks[..bounds[count]],
+    scan.joined(lists[..count]),
+    asked[..bounds[count]],
+    start,
+  )
+
+  if count > 0 {
+    (middle, end) = (bounds[count - 1], bounds[count])
+    drafts_join(blocks, lists, asked, bounds, start, count - 1)
+    cover_join(
+      scan.joined(lists[..count - 1]),
+      lists[count - 1],
+      asked[..middle],
+      asked[middle..end],
+      start,
+    )
+    prove asked[..end] == asked[..middle] + asked[middle..end]
+      and blocks[..end] == blocks[..middle] + blocks[middle..end]
+  }
+}
+
+// These are the positions of the requests in the buckets before `end`, and their keys rise.
+spec fn is_order_before(
+  buckets: by_key.Buckets,
+  order: [Int],
+  end: Int,
+  requests: [Request],
+) -> Bool {
+  (every position in order {
+    0 <= position < requests.size and buckets.number_of(position) < end
+  })
+    and (every position in 0..requests.size {
+      buckets.number_of(position) >= end or order.has(position)
+    })
+    and every j in 0..order.size {
+      every i in 0..j { requests[order[i]].key < requests[order[j]].key }
+    }
+}
+
+proof fn orders_join(
+  buckets: by_key.Buckets,
+  front: [Int],
+  back: [Int],
+  k: Int,
+  requests: [Request],
+) {
+  require buckets.is_for(requests),
+    is_order_before(buckets, front, k, requests),
+    buckets.is_order(back, k, requests)
+  claim is_order_before(buckets, front + back, k + 1, requests)
+
+  prove every a in front {
+    every b in back { requests[a].key < requests[b].key }
+  } by {
+    by_key.buckets_are_in_order(buckets, requests, a, b)
+  }
+}
+
+proof fn repeat_is_lowest(
+  buckets: by_key.Buckets,
+  order: [Int],
+  k: Int,
+  requests: [Request],
+  key: Int,
+) {
+  require buckets.is_for(requests),
+    is_order_before(buckets, order, k, requests),
+    buckets.is_lowest_repeat(key, k, requests)
+  claim is_lowest_repeat(requests, key)
+
+  if range_list(0, requests.size)
+        .first_where(each => buckets.number_of(each) == k and requests.get(each)?.key == key)
+      is some(found) {
+    prove every b in 0..requests.size {
+      every a in 0..b { requests[a].key != requests[b].key or key <= requests[a].key }
+    } by {
+      by_key.buckets_are_in_order(buckets, requests, a, b)
+      by_key.buckets_are_in_order(buckets, requests, b, a)
+      by_key.buckets_are_in_order(buckets, requests, found, a)
+    }
+  }
+}
+
+proof fn order_has_all(buckets: by_key.Buckets, order: [Int], requests: [Request]) {
+  require buckets.is_for(requests),
+    is_order_before(buckets, order, buckets.bounds.size - 1, requests)
+  claim is_sorting(in_order(order, requests), requests) and have_distinct_keys(requests)
+
+  prove every position in 0..requests.size { order.has(position) } by {
+    by_key.buckets_are_in_order(buckets, requests, position, position)
+  }
+
+  prove order.all_distinct(position => position)
+
+  pigeonhole_in_range(order, position => position, 0, requests.size)
+  pigeonhole(range_list(0, requests.size), position => position, order)
+  prove every i, position in order { in_order(order, requests)[i] == requests[position] }
+  prove every position in 0..requests.size { in_order(order, requests).has(requests[position]) }
+}
+
+proof fn waiting_is_at(blocks: [Block], asked: [Request], position: Int, end: Int) {
+  require 0 <= position < end <= blocks.size,
+    blocks.size == asked.size,
+    blocks[position].serial == unplaced
+  decreases end
+
+  spec at = gaps.count_before(blocks, position)
+  claim at < waiting(blocks, asked, end).size and waiting(blocks, asked, end)[at] == asked[position]
+
+  if position + 1 < end { waiting_is_at(blocks, asked, position, end - 1) }
+}
+
+proof fn placed_is_at(blocks: [Block], position: Int) {
+  require 0 <= position < blocks.size, blocks[position].serial != unplaced
+
+  spec (at, kept) = (position - gaps.count_before(blocks, position), placed_of(blocks))
+  claim 0 <= at < kept.size and kept[at] == blocks[position]
+
+  prove blocks == blocks[..position] + [blocks[position]] + blocks[position + 1..]
+  prove placed_of(blocks)
+    == placed_of(blocks[..position]) + [blocks[position]] + placed_of(blocks[position + 1..])
+  placed_are_counted(blocks, position)
+}
+
+proof fn placed_are_counted(blocks: [Block], end: Int) {
+  require 0 <= end <= blocks.size
+  decreases end
+  claim placed_of(blocks[..end]).size == end - gaps.count_before(blocks, end)
+
+  if end > 0 { placed_are_counted(blocks, end - 1) }
+}
