@@ -32,6 +32,21 @@ pub spec fn are_for(blocks: [Block], asked: [Request]) -> Bool {
     and every i, block in blocks { block.key == asked[i].key and block.size == asked[i].size }
 }
 
+// The blocks as planning sees them, which only reads their sizes.
+pub type Wanted { pub readonly blocks: [Block], pub readonly asked: Asked }
+  claim are_for(@blocks, @asked)
+
+pub inline fn Batch.wanted(self) -> Wanted {
+  proved require are_for(@blocks, @asked)
+  claim result.asked == @asked
+
+  Wanted { blocks: @blocks, asked: @asked }
+}
+
+pub spec fn group_bytes(requests: [Request], group: Int) -> Int {
+  requests.sum(request => if request.group == group { Int(request.size) } else { 0 })
+}
+
 pub spec fn are_unplaced(blocks: [Block]) -> Bool {
   every block in blocks { block.serial == unplaced }
 }

@@ -19,6 +19,8 @@ pub data Piece {
 
 pub fn Piece.end(self) -> Int { @first + @count }
 
+pub spec fn Piece.has(self, position: Int) -> Bool { @first <= position < @first + @count }
+
 // Sums up the lone requests from `first` up to `end`.
 pub fn lone(blocks: [Block], first: Int, end: Int) -> Piece {
   var piece = Piece { first, count: u8(end - first) }

@@ -40,22 +40,85 @@ pub fn running_totals(count: Int, size_of: pure fn(Int) -> Int) -> List<i128> {
   totals
 }
 
-// Returns the numbers in `0..count` that pass the test, in order.
-pub fn select(count: Int, test: pure fn(Int) -> Bool) -> List<Int> {
-  counts: List<Size> = map_chunks(count, (start, end) => {
-    var passed = 0
-    for i in start..end { passed += Int(test(i)) }
-    passed
-  })
+// The indexes before `end` of the items that pass the test.
+pub spec fn passing<T: Exact>(items: [T], end: Int, test: fn(T) -> Bool) -> [Int] {
+  require end <= items.size
+  decreases end
+  claim every i in result { 0 <= i < end and test(items[i]) }
+  claim every j in 0..result.size {
+    every i in 0..j { result[i] < result[j] }
+  }
 
+  if end <= 0 { return [] }
+  earlier = passing(items, end - 1, test)
+  if test(items[end - 1]) { earlier + [end - 1] } else { earlier }
+}
+
+proof fn passing_is_at<T: Exact>(items: [T], i: Int, end: Int, test: fn(T) -> Bool) {
+  require 0 <= i < end <= items.size, test(items[i])
+  decreases end
+  claim passing(items, end, test).get(passing(items, i, test).size) == i
+
+  if i + 1 < end { passing_is_at(items, i, end - 1, test) }
+}
+
+inline fn count_passing<T: Plain>(
+  items: [T],
+  start: Int,
+  end: Int,
+  test: pure fn(T) -> Bool,
+) -> Size {
+  require 0 <= start <= end <= items.size
+  claim result == passing(items, end, test).size - passing(items, start, test).size
+
+  var passed = 0
+  for i in start..end {
+    invariant passed <= i - start
+    invariant passed == passing(items, i, test).size - passing(items, start, test).size
+
+    passed += Int(test(items[i]))
+  }
+
+  passed
+}
+
+// Returns the indexes of the items that pass the test, in order.
+pub fn select<T: Plain>(items: [T], test: pure fn(T) -> Bool) -> List<Int> {
+  claim result == passing(items, items.size, test)
+  claim every i, item in items { not test(item) or result.has(i) } by {
+    passing_is_at(items, i, items.size, test)
+  }
+
+  counts = map_chunks(items.size, (start, end) => count_passing(items, start, end, test))
   bounds = bounds_of(counts)
+  prove every k, count in counts {
+    count
+      == passing(items, min((k + 1) * chunk_size, items.size), test).size
+        - passing(items, min(k * chunk_size, items.size), test).size
+  }
+
+  prove every k in 0..bounds.size {
+    bounds[k] == passing(items, min(k * chunk_size, items.size), test).size
+  }
+
   var selected = List.filled(bounds[counts.size], 0)
   parallel.parts(edit selected, bounds, (chunk, edit part) => {
-    // Every number is stored, and one that fails is overwritten, which saves a branch.
+    invariant selected.size == passing(items, items.size, test).size
+    invariant every j in 0..bounds[chunk] { selected[j] == passing(items, items.size, test)[j] }
+
+    // Every index is stored, and one that fails is overwritten, which saves a branch.
     var filled = 0, i = chunk * chunk_size
     while filled < part.size {
+      invariant 0 <= i <= items.size
+        and 0 <= filled <= part.size
+        and bounds[chunk] + filled == passing(items, i, test).size
+      invariant every j in 0..filled {
+        part[j] == passing(items, items.size, test)[bounds[chunk] + j]
+      }
+
       part[filled] = i
-      filled += Int(test(i))
+      proof if i < items.size and test(items[i]) { passing_is_at(items, i, items.size, test) }
+      filled += Int(test(items[i]))
       i += 1
     }
   })

@@ -10,6 +10,6 @@ test "running totals carry from one chunk to the next" {
 test "a selection matches a plain filter" {
   count = each(0, 1, chunk_size, 3 * chunk_size + 7)
   step = each(1, 3, 2 * chunk_size + 1, 9 * chunk_size)
-  expected = List.filled_by(count, i => i).filter(i => (i + 1) % step == 0)
-  expect select(count, i => (i + 1) % step == 0) == expected
+  numbers = List.filled_by(count, i => i)
+  expect select(numbers, i => (i + 1) % step == 0) == numbers.filter(i => (i + 1) % step == 0)
 }

@@ -1,0 +1,182 @@
+// Why sorting the stretches by their leaders' ranks gives a line with every request.
+part of queue
+
+// The lowest rank in a stretch's group, or its own if it has no group.
+spec fn is_leader(sorted: [Stretch], rank: Int, leader: Int) -> Bool {
+  0 <= leader <= rank < sorted.size
+    and sorted[leader].group == sorted[rank].group
+    and if sorted[rank].group is none {
+      leader == rank
+    } else {
+      every earlier in 0..leader { sorted[earlier].group != sorted[rank].group }
+    }
+}
+
+spec fn has_rank(list: [Tagged], rank: Int) -> Bool {
+  any each in list { each.rank == rank }
+}
+
+spec fn ties_rise(list: [Tagged]) -> Bool {
+  every j in 0..list.size {
+    every i in 0..j { list[i].tag != list[j].tag or list[i].rank < list[j].rank }
+  }
+}
+
+spec fn tags_rise(list: [Tagged]) -> Bool {
+  every j in 0..list.size {
+    every i in 0..j { list[i].tag <= list[j].tag }
+  }
+}
+
+// Every stretch is there, tagged with its leader, and each group's are in key order.
+spec fn is_tagged(list: [Tagged], sorted: [Stretch]) -> Bool {
+  (every each in list { is_leader(sorted, each.rank, each.tag) })
+    and (every rank in 0..sorted.size { has_rank(list, rank) })
+    and ties_rise(list)
+}
+
+// The stretches of groups are there, tagged with their groups' numbers, in order of group and rank.
+spec fn is_by_group(list: [Tagged], sorted: [Stretch]) -> Bool {
+  (every each in list {
+    0 <= each.rank < sorted.size and sorted[each.rank].group == each.tag
+  })
+    and (every rank, stretch in sorted { stretch.group is none or has_rank(list, rank) })
+    and ties_rise(list)
+    and tags_rise(list)
+}
+
+proof fn first_is_leader(by_group: [Tagged], sorted: [Stretch], first: Int, i: Int) {
+  require is_by_group(by_group, sorted),
+    0 <= first <= i < by_group.size,
+    by_group[first].tag == by_group[i].tag
+  require first == 0 or by_group[first - 1].tag < by_group[first].tag
+  claim is_leader(sorted, by_group[i].rank, by_group[first].rank)
+
+  prove every earlier in 0..by_group[first].rank {
+    sorted[earlier].group != sorted[by_group[i].rank].group
+  } by {
+    prove has_rank(by_group, earlier)
+  }
+}
+
+proof fn stretches_are_apart(sorted: [Stretch], asked: [Request], i: Int, j: Int) {
+  require batch.cover(sorted, asked, 0), 0 <= i < j < sorted.size
+  decreases j
+  claim sorted[i].piece.first + sorted[i].piece.count <= sorted[j].piece.first
+
+  if i + 1 < j { stretches_are_apart(sorted, asked, i, j - 1) }
+}
+
+// The rank of the stretch that has a position.
+spec fn rank_at(sorted: [Stretch], position: Int, end: Int) -> Int {
+  decreases end
+
+  if 0 < end <= sorted.size and position < sorted[end - 1].piece.first {
+    rank_at(sorted, position, end - 1)
+  } else {
+    end - 1
+  }
+}
+
+proof fn stretch_has(sorted: [Stretch], asked: [Request], position: Int, end: Int) {
+  require batch.cover(sorted, asked, 0),
+    0 <= end <= sorted.size,
+    0 <= position < batch.end_of(sorted, end, 0)
+  decreases end
+
+  spec rank = rank_at(sorted, position, end)
+  claim 0 <= rank < end
+    and sorted[rank].piece.has(position)
+    and lines.group_at(asked, position) == sorted[rank].group
+
+  if end > 0 and position < sorted[end - 1].piece.first {
+    stretch_has(sorted, asked, position, end - 1)
+  }
+}
+
+spec fn is_piece_for(piece: Piece, each: Tagged, sorted: [Stretch]) -> Bool {
+  0 <= each.rank < sorted.size
+    and piece == Piece { ..sorted[each.rank].piece, kind: piece.kind }
+    and (piece.kind == :lone) == (sorted[each.rank].group is none)
+    and (piece.kind == :following) == (each.tag != each.rank)
+}
+
+proof fn piece_is_true(sorted: [Stretch], asked: [Request], each: Tagged, piece: Piece) {
+  require batch.cover(sorted, asked, 0),
+    is_leader(sorted, each.rank, each.tag),
+    is_piece_for(piece, each, sorted)
+  claim lines.is_true(piece, asked) and piece.need <= piece.bytes
+  claim lines.group_at(asked, piece.first) == sorted[each.rank].group
+
+  prove sorted[each.rank].sums_up(asked, 0)
+
+  lines.bytes_add_up(asked, piece.first, piece.first + piece.count)
+  if piece.kind == :leading {
+    prove every position in 0..piece.first {
+      not lines.are_mates(asked, position, piece.first)
+    } by {
+      stretch_has(sorted, asked, position, each.rank)
+    }
+  }
+}
+
+proof fn queue_is_line(sorted: [Stretch], asked: [Request], list: [Tagged], line: [Piece]) {
+  require batch.cover(sorted, asked, 0),
+    is_tagged(list, sorted),
+    tags_rise(list),
+    line.size == list.size
+  require every i, piece in line { is_piece_for(piece, list[i], sorted) }
+  claim is_queue(line, asked)
+
+  prove every i, piece in line {
+    lines.is_true(piece, asked)
+      and piece.need <= piece.bytes
+      and lines.group_at(asked, piece.first) == sorted[list[i].rank].group
+  } by {
+    piece_is_true(sorted, asked, list[i], piece)
+  }
+
+  prove every j, piece in line {
+    piece.kind != :following or (j > 0 and list[j - 1].tag == list[j].tag)
+  } by {
+    prove is_leader(sorted, list[j].rank, list[j].tag) and has_rank(list, list[j].tag)
+    if list.find_where(each => each.rank == list[j].tag) is some(i) {
+      prove is_leader(sorted, list[i].rank, list[i].tag)
+      prove list[i].tag == list[j].tag and i < j
+    }
+  }
+
+  prove lines.is_chained(line, asked)
+  prove every j in 0..line.size {
+    every i in 0..j { list[i].rank != list[j].rank }
+  } by {
+    prove is_leader(sorted, list[i].rank, list[i].tag)
+      and is_leader(sorted, list[j].rank, list[j].tag)
+  }
+
+  prove every position: Int {
+    lines.times(line, position) == Int(0 <= position < asked.size)
+  } by {
+    prove every j in 0..line.size {
+      every i in 0..j { not (line[i].has(position) and line[j].has(position)) }
+    } by {
+      stretches_are_apart(
+        sorted,
+        asked,
+        min(list[i].rank, list[j].rank),
+        max(list[i].rank, list[j].rank),
+      )
+    }
+
+    lines.at_most_once(line, position)
+    if 0 <= position < asked.size {
+      stretch_has(sorted, asked, position, sorted.size)
+      prove has_rank(list, rank_at(sorted, position, sorted.size))
+      if list.find_where(each => each.rank == rank_at(sorted, position, sorted.size)) is some(i) {
+        lines.pieces_are_counted(line, i, i, position)
+      }
+    } else {
+      prove every piece in line { not piece.has(position) }
+    }
+  }
+}
