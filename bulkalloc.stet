@@ -127,7 +127,7 @@ fn Allocator.plan_release(self, frees: [Block]) -> Release fails Rejection {
 }
 
 fn Allocator.allocate(edit self, take sorted: Batch) -> Plan {
-  var layout = placing.place(@holes, queue.line_up(sorted.stretches, sorted.asked), sorted.blocks)
+  var layout = placing.place(@holes, queue.line_up(sorted.stretches, sorted.asked), sorted.wanted())
   placed_count = offsets.write(edit sorted.blocks, layout.placed.take(), @allocated.next_serial)
   tails = layout.tails(@holes)
   @holes = layout.remaining(@holes)

@@ -1,6 +1,7 @@
 // Packs requests into holes, a run at a time. A piece whose total fits is never opened.
+import ./batch { Wanted }
 import ./holes { Span }
-import ./ledger { Block }
+import ./ledger
 import ./pieces { Piece }
 import ./rooms { Rooms }
 import ./runs { Run }
@@ -10,7 +11,7 @@ pub data Packed { placed: List<Run> = [], left: List<Piece> = [] }
 
 // Puts each request in the first hole that holds it, along with as many of the next as also fit. If
 // no hole holds one, its whole group is left out. The line has each group wholly or not at all.
-pub simd fn pack<R: Rooms>(line: [Piece], blocks: [Block], holes: [Span], edit space: R) -> Packed {
+pub simd fn pack<R: Rooms>(line: [Piece], wanted: Wanted, holes: [Span], edit space: R) -> Packed {
   var placed = List<Run>(), left = List<Piece>()
   placed.reserve_exact(min(pieces.request_count(line), line.size + 3 * holes.size / 2))
 
@@ -29,8 +30,8 @@ pub simd fn pack<R: Rooms>(line: [Piece], blocks: [Block], holes: [Span], edit s
     }
 
     // A group's pieces can be anywhere.
-    for later in line[next..].first_items(4) { blocks.prefetch(later.first) }
-    waiting = blocks[..piece.end()]
+    for later in line[next..].first_items(4) { wanted.blocks.prefetch(later.first) }
+    waiting = wanted.blocks[..piece.end()]
     var i = piece.first
     while i < waiting.size {
       size = waiting[i].size
@@ -51,7 +52,7 @@ pub simd fn pack<R: Rooms>(line: [Piece], blocks: [Block], holes: [Span], edit s
 
       (first, offset) = (i, hole_end - room)
       while i < waiting.size and waiting[i].size <= room {
-        blocks.prefetch(i + ledger.blocks_ahead)
+        wanted.blocks.prefetch(i + ledger.blocks_ahead)
         room -= waiting[i].size
         i += 1
       }

@@ -1,7 +1,10 @@
 // A *piece* sums up a few requests that are neighbors in key order. Most of planning only looks at
 // pieces, and opens one only where it has to be divided.
+part proofs/pieces
+
 import parallel
-import ./ledger { Block }
+import ./batch { Request, Wanted }
+import ./lines
 import ./scan
 
 // A piece has lone requests, or the first members of a group, or more of that group.
@@ -22,14 +25,21 @@ pub fn Piece.end(self) -> Int { @first + @count }
 pub spec fn Piece.has(self, position: Int) -> Bool { @first <= position < @first + @count }
 
 // Sums up the lone requests from `first` up to `end`.
-pub fn lone(blocks: [Block], first: Int, end: Int) -> Piece {
-  var piece = Piece { first, count: u8(end - first) }
-  for block in blocks[first..end] {
-    piece.bytes += block.size
-    piece.need = max(piece.need, block.size)
+pub fn lone(wanted: Wanted, first: Size, end: Size) -> Piece {
+  require first < end <= wanted.blocks.size, end - first < 256
+  proved require every position in first..end { lines.group_at(wanted.asked, position) is none }
+  claim result.first == first and result.end() == end and result.kind == :lone
+  claim lines.is_true(result, wanted.asked)
+
+  var bytes = 0, need = 0
+  for i in first..end {
+    invariant bytes == lines.bytes_before(wanted.asked, i) - lines.bytes_before(wanted.asked, first)
+
+    bytes += wanted.blocks[i].size
+    need = max(need, wanted.blocks[i].size)
   }
 
-  piece
+  Piece { first, count: u8(end - first), bytes, need }
 }
 
 pub fn request_count(line: [Piece]) -> Int {
@@ -39,46 +49,148 @@ pub fn request_count(line: [Piece]) -> Int {
 // How many pieces a thread takes at a time.
 pub const chunk_size = 512
 
-// Returns the requests whose needs are at most `limit`, in order.
-pub fn needing_at_most(take line: List<Piece>, blocks: [Block], limit: Int) -> List<Piece> {
-  if parallel.find_where(line, piece => piece.need > limit) is none { return line }
+// The need of one of the piece's requests.
+pub spec fn Piece.need_of(self, asked: [Request], position: Int) -> Int {
+  if @kind == :lone { min(@need, lines.size_at(asked, position)) } else { @need }
+}
 
-  collect(line, (edit kept, piece) => {
-    if piece.need <= limit {
-      kept.push(piece)
-    } else if piece.kind == :lone {
-      add_matching(edit kept, piece, blocks, size => size <= limit)
+pub spec fn need_at(line: [Piece], asked: [Request], position: Int) -> Int {
+  last = line.last() else return 0
+  if last.has(position) {
+    last.need_of(asked, position)
+  } else {
+    need_at(line[..line.size - 1], asked, position)
+  }
+}
+
+pub type Side = at_most | above
+
+// `kept` is a line of those requests whose needs are on one side of the limit.
+pub spec fn is_side(
+  kept: [Piece],
+  line: [Piece],
+  asked: [Request],
+  limit: Int,
+  side: Side,
+) -> Bool {
+  lines.is_line(kept, asked) and lines.is_drawn_from(kept, line) and every position: Int {
+    lines.times(kept, position)
+      == if (need_at(line, asked, position) > limit) == (side == :above) {
+        lines.times(line, position)
+      } else {
+        0
+      }
+  }
+}
+
+// Returns the requests whose needs are at most `limit`, in order.
+pub fn needing_at_most(take line: List<Piece>, wanted: Wanted, limit: Int) -> List<Piece> {
+  proved require lines.is_line(line, wanted.asked), lines.needs_agree(line, wanted.asked)
+  claim is_side(result, line, wanted.asked, limit, :at_most)
+
+  if parallel.find_where(line, piece => piece.need > limit) is none {
+    prove every position: Int {
+      lines.times(line, position) == 0 or need_at(line, wanted.asked, position) <= limit
+    } by {
+      need_is_a_piece_s(line, wanted.asked, position)
     }
-  })
+
+    return line
+  }
+
+  choose(line, wanted, limit, :at_most)
 }
 
 // Returns the others.
-pub fn needing_more(line: [Piece], blocks: [Block], limit: Int) -> List<Piece> {
-  collect(line, (edit kept, piece) => {
-    if piece.need <= limit { return }
-    if piece.kind == :lone {
-      add_matching(edit kept, piece, blocks, size => size > limit)
-    } else {
-      kept.push(piece)
-    }
-  })
+pub fn needing_more(line: [Piece], wanted: Wanted, limit: Int) -> List<Piece> {
+  proved require lines.is_line(line, wanted.asked), lines.needs_agree(line, wanted.asked)
+  claim is_side(result, line, wanted.asked, limit, :above)
+
+  choose(line, wanted, limit, :above)
 }
 
-inline fn collect(line: [Piece], add: pure fn(edit List<Piece>, Piece)) -> List<Piece> {
-  chunks = parallel.map(line.chunks(chunk_size).list(), chunk => {
-    var kept = List<Piece>()
-    for piece in chunk { add(edit kept, piece) }
-    kept
-  })
+inline fn choose(line: [Piece], wanted: Wanted, limit: Int, side: Side) -> List<Piece> {
+  proved require lines.is_line(line, wanted.asked), lines.needs_agree(line, wanted.asked)
+  claim is_side(result, line, wanted.asked, limit, side)
 
+  chunks = scan.map_chunks(
+    line.size,
+    (start, end) => choose_among(line, start, end, wanted, limit, side),
+    chunk_size,
+  )
+  proof chunks_are_chosen(chunks, line, wanted.asked, limit, side)
+  proof choice_is_line(scan.joined(chunks), line, wanted.asked, limit, side)
   scan.flatten(chunks, Piece {})
 }
 
-fn add_matching(edit kept: List<Piece>, piece: Piece, blocks: [Block], test: fn(Int) -> Bool) {
+inline fn choose_among(
+  line: [Piece],
+  start: Int,
+  end: Int,
+  wanted: Wanted,
+  limit: Int,
+  side: Side,
+) -> List<Piece> {
+  require 0 <= start <= end <= line.size
+  proved require lines.is_line(line, wanted.asked), lines.needs_agree(line, wanted.asked)
+  claim is_chosen(result, line, wanted.asked, start, end, limit, side)
+
+  var kept = List<Piece>()
+  for i in start..end {
+    invariant is_chosen(kept, line, wanted.asked, start, i, limit, side)
+
+    spec before = kept
+    add_chosen(edit kept, line[i], wanted, limit, side)
+    proof {
+      piece_is_chosen(kept[before.size..], line, wanted.asked, i, limit, side)
+      choices_join(before, kept[before.size..], line, wanted.asked, start, i, i + 1, limit, side)
+      prove kept == before + kept[before.size..]
+    }
+  }
+
+  kept
+}
+
+inline fn add_chosen(edit kept: List<Piece>, piece: Piece, wanted: Wanted, limit: Int, side: Side) {
+  proved require lines.is_true(piece, wanted.asked)
+  claim (old kept).is_prefix_of(kept)
+    and is_choice(kept[old kept.size..], piece, wanted.asked, limit, side)
+
+  if piece.kind == :lone and piece.need > limit {
+    add_divided(edit kept, piece, wanted, limit, side)
+  } else if (piece.need > limit) == (side == :above) {
+    kept.push(piece)
+    prove kept[old kept.size..] == [piece]
+  }
+}
+
+fn add_divided(edit kept: List<Piece>, piece: Piece, wanted: Wanted, limit: Int, side: Side) {
+  proved require lines.is_true(piece, wanted.asked), piece.kind == :lone, piece.need > limit
+  claim (old kept).is_prefix_of(kept)
+    and is_choice(kept[old kept.size..], piece, wanted.asked, limit, side)
+
+  spec var added = List<Piece>()
   var first: Int = piece.first
-  for i in piece.first..=piece.end() {
-    if i < piece.end() and test(blocks[i].size) { continue }
-    if first < i { kept.push(lone(blocks, first, i)) }
+  for i in piece.first..piece.end() + 1 {
+    invariant kept == old kept + added
+      and piece.first <= first <= i
+      and (i <= piece.end() or first == i)
+    invariant every each in added { lines.is_true(each, wanted.asked) and each.kind == :lone }
+    invariant every position in first..i { piece.offers(wanted.asked, position, limit, side) }
+    invariant every position: Int {
+      lines.times(added, position)
+        == Int(position < first and piece.offers(wanted.asked, position, limit, side))
+    }
+
+    if i < piece.end() and (wanted.blocks[i].size > limit) == (side == :above) { continue }
+    if first < i {
+      part = lone(wanted, first, i)
+      kept.push(part)
+      spec added = added + [part]
+    }
+
     first = i + 1
   }
+
+  prove kept[old kept.size..] == added
 }

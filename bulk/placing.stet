@@ -6,8 +6,8 @@
 // requests, and what doesn't fit waits for the next. Last comes a *sweep*, which packs into all the
 // holes as one zone, so that nothing is deferred just because it was dealt to the wrong one.
 import parallel
+import ./batch { Wanted }
 import ./holes { Span }
-import ./ledger { Block }
 import ./packing
 import ./pieces { Piece }
 import ./rooms { Everywhere, Zone }
@@ -26,42 +26,41 @@ pub data Tuning {
 // `placed` has the runs of each zone's rounds, and of each sweep.
 pub type Layout { tuning: Tuning, zones: List<Zone>, pub placed: List<List<Run>> }
 
-// `queue` has pieces of `blocks`, whose sizes are all that's read.
 pub fn place(
   holes: [Span],
   take queue: List<Piece>,
-  blocks: [Block],
+  wanted: Wanted,
   tuning: Tuning = Tuning {},
 ) -> Layout {
   // A request for no bytes has to succeed even in a full region, so it's given an empty hole.
   if holes.is_empty() {
-    lay_out([Span { offset: 0, size: 0 }], queue, blocks, tuning)
+    lay_out([Span { offset: 0, size: 0 }], queue, wanted, tuning)
   } else {
-    lay_out(holes, queue, blocks, tuning)
+    lay_out(holes, queue, wanted, tuning)
   }
 }
 
-fn lay_out(holes: [Span], take queue: List<Piece>, blocks: [Block], tuning: Tuning) -> Layout {
+fn lay_out(holes: [Span], take queue: List<Piece>, wanted: Wanted, tuning: Tuning) -> Layout {
   var layout = Layout.new(holes, tuning)
-  if holes.size <= tuning.holes_per_zone or blocks.size <= tuning.short_line {
-    layout.sweep(queue, blocks, holes)
+  if holes.size <= tuning.holes_per_zone or wanted.blocks.size <= tuning.short_line {
+    layout.sweep(queue, wanted, holes)
     return layout
   }
 
   free = parallel.reduce(holes, 0, (sum, hole) => sum + hole.size, (a, b) => a + b)
   zones.share_needs(edit queue, free)
-  for tier in take zones.tiers(queue, blocks, layout.zones) {
+  for tier in take zones.tiers(queue, wanted, layout.zones) {
     var line = tier, count = pieces.request_count(line)
     for round in 0..tuning.max_rounds {
       if count <= tuning.short_line { break }
-      line = layout.round(line, blocks, holes, if round == 0 { :held_back } else { :spread })
+      line = layout.round(line, wanted, holes, if round == 0 { :held_back } else { :spread })
       before = replace(edit count, pieces.request_count(line))
 
       // If spreading settles under a sixteenth of the line, doing so again deals much the same.
       if round > 0 and 16 * (before - count) < before { break }
     }
 
-    layout.sweep(line, blocks, holes)
+    layout.sweep(line, wanted, holes)
   }
 
   layout
@@ -77,18 +76,18 @@ fn Layout.new(holes: [Span], tuning: Tuning) -> Layout {
 fn Layout.round(
   edit self,
   line: [Piece],
-  blocks: [Block],
+  wanted: Wanted,
   holes: [Span],
   excess: Excess,
 ) -> List<Piece> {
   var all = @zones.take()
-  cuts = zones.deal(line, blocks, all, excess)
+  cuts = zones.deal(line, wanted, all, excess)
   var left = List.filled(all.size, List<Piece>()), placed = List.filled(all.size, List<Run>())
   parallel.each_index(all.size, k => {
     if cuts[k] != cuts[k + 1] {
-      share = zones.between(line, blocks, cuts[k], cuts[k + 1])
+      share = zones.between(line, wanted, cuts[k], cuts[k + 1])
       packed =
-        packing.pack(share, blocks, holes.chunk_up_to(k, @tuning.holes_per_zone), edit all[k])
+        packing.pack(share, wanted, holes.chunk_up_to(k, @tuning.holes_per_zone), edit all[k])
       placed[k] = take packed.placed
       left[k] = take packed.left
     }
@@ -96,15 +95,15 @@ fn Layout.round(
 
   @zones = all
   @placed.append(placed.into_filtered(list => not list.is_empty()))
-  left.push(zones.between(line, blocks, cuts[@zones.size], Cut { piece: line.size }))
-  zones.hopeful(scan.flatten(left, Piece {}), blocks, @zones)
+  left.push(zones.between(line, wanted, cuts[@zones.size], Cut { piece: line.size }))
+  zones.hopeful(scan.flatten(left, Piece {}), wanted, @zones)
 }
 
-fn Layout.sweep(edit self, line: [Piece], blocks: [Block], holes: [Span]) {
+fn Layout.sweep(edit self, line: [Piece], wanted: Wanted, holes: [Span]) {
   if line.is_empty() { return }
 
   var everywhere = Everywhere.new(@zones.take(), @tuning.holes_per_zone)
-  @placed.push(packing.pack(line, blocks, holes, edit everywhere).placed)
+  @placed.push(packing.pack(line, wanted, holes, edit everywhere).placed)
   @zones = take everywhere.zones
 }
 

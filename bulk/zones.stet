@@ -1,7 +1,7 @@
 // Decides which requests each zone of holes is offered. A *line* is some of the queue's pieces, in
 // order, and has each group wholly or not at all.
 import parallel
-import ./ledger { Block }
+import ./batch { Wanted }
 import ./pieces { Piece }
 import ./rooms { Zone }
 import ./scan
@@ -10,17 +10,17 @@ import ./scan
 pub data Cut { piece: Int, skip: Int = 0 }
 
 // Returns the part of the line between two cuts.
-pub fn between(line: [Piece], blocks: [Block], start: Cut, end: Cut) -> List<Piece> {
+pub fn between(line: [Piece], wanted: Wanted, start: Cut, end: Cut) -> List<Piece> {
   if start == end { return [] }
 
   var part = copy line[start.piece..end.piece]
   if end.skip > 0 {
     first = line[end.piece].first
-    part.push(pieces.lone(blocks, first, first + end.skip))
+    part.push(pieces.lone(wanted, first, first + end.skip))
   }
 
   if start.skip > 0 {
-    part[0] = pieces.lone(blocks, part[0].first + start.skip, part[0].end())
+    part[0] = pieces.lone(wanted, part[0].first + start.skip, part[0].end())
   }
 
   part
@@ -32,7 +32,7 @@ pub type Excess = held_back | spread
 
 // Lays the running totals of the zones' room beside those of the line, and deals each group or lone
 // request to the zone that it starts in. Returns the cuts between the zones' stretches.
-pub fn deal(line: [Piece], blocks: [Block], zones: [Zone], excess: Excess) -> List<Cut> {
+pub fn deal(line: [Piece], wanted: Wanted, zones: [Zone], excess: Excess) -> List<Cut> {
   require not line.is_empty()
 
   totals = scan.running_totals(line.size, i => line[i].bytes)
@@ -50,7 +50,7 @@ pub fn deal(line: [Piece], blocks: [Block], zones: [Zone], excess: Excess) -> Li
       start = start.mul_div(demand, supply, :down) else panic("it's at most the demand")
     }
 
-    first_from(line, blocks, totals, start)
+    first_from(line, wanted, totals, start)
   })
 
   var piece = 0
@@ -75,11 +75,11 @@ simd fn usable_room(zone: Zone, smallest: Int) -> Int {
 
 // Finds the first request whose running total is at least `start`. If that's inside a piece of a
 // group, it gives the piece's end.
-fn first_from(line: [Piece], blocks: [Block], totals: [i128], start: i128) -> Cut {
+fn first_from(line: [Piece], wanted: Wanted, totals: [i128], start: i128) -> Cut {
   next = totals[..line.size].partition_point(total => total < start)
   if line.get(next - 1) is some(piece) and piece.kind == :lone and start <= totals[next] {
     var total = totals[next - 1]
-    for skip, block in blocks[piece.first..piece.end()] {
+    for skip, block in wanted.blocks[piece.first..piece.end()] {
       if total >= start { return Cut { piece: next - 1, skip } }
       total += block.size
     }
@@ -127,16 +127,16 @@ fn whole_group_chunks(line: [Piece]) -> List<Int> {
 // Splits the requests that aren't hopeless into tiers, to be placed in turn. Those that only some
 // zones can hold go first. Otherwise small requests could be dealt the one large hole, while the
 // request that needs it was failing elsewhere.
-pub fn tiers(take line: List<Piece>, blocks: [Block], zones: [Zone]) -> List<List<Piece>> {
+pub fn tiers(take line: List<Piece>, wanted: Wanted, zones: [Zone]) -> List<List<Piece>> {
   peaks = parallel.map(zones, zone => zone.peak())
-  var found = List<List<Piece>>(), rest = hopeful(line, blocks, zones)
+  var found = List<List<Piece>>(), rest = hopeful(line, wanted, zones)
   while not rest.is_empty() {
     // The limit is at least the mean, so each tier has a request.
     total = parallel.reduce(rest, i128(0), (sum, piece) => sum + total_need(piece), (a, b) => a + b)
     mean = Int(total / pieces.request_count(rest))
     limit = peaks.filter(peak => peak >= mean).min() else panic("no need is above the largest hole")
-    larger = pieces.needing_more(rest, blocks, limit)
-    found.push(pieces.needing_at_most(replace(edit rest, larger), blocks, limit))
+    larger = pieces.needing_more(rest, wanted, limit)
+    found.push(pieces.needing_at_most(replace(edit rest, larger), wanted, limit))
   }
 
   found.reverse()
@@ -148,7 +148,7 @@ fn total_need(piece: Piece) -> Int {
 }
 
 // Drops what no hole can hold, which keeps it from taking a share of a round.
-pub fn hopeful(take line: List<Piece>, blocks: [Block], zones: [Zone]) -> List<Piece> {
+pub fn hopeful(take line: List<Piece>, wanted: Wanted, zones: [Zone]) -> List<Piece> {
   largest = parallel.reduce(zones, 0, (most, zone) => max(most, zone.peak()), (a, b) => max(a, b))
-  pieces.needing_at_most(line, blocks, largest)
+  pieces.needing_at_most(line, wanted, largest)
 }
