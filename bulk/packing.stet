@@ -17,7 +17,7 @@ pub simd fn pack<R: Rooms>(line: [Piece], wanted: Wanted, holes: [Span], edit sp
 
   // The hole that's being filled. Its room is kept here until it's closed, and is -1 if there's
   // none.
-  var hole = 0, hole_end = 0, room = -1
+  var hole: Size = 0, hole_end = 0, room = -1
   var next = 0, leader = 0, runs_before_leader = 0
   while next < line.size {
     piece = line[next]

@@ -17,7 +17,7 @@ import ./zones { Cut, Excess }
 
 // These decide offsets, so they must never depend on the machine. Tests pass smaller ones.
 pub data Tuning {
-  holes_per_zone: Int where 0 < it <= rooms.zone_size = 512,
+  holes_per_zone: rooms.HolesPerZone = 512,
   // A line of up to this many requests goes straight to the sweep.
   short_line: Int = 2048,
   max_rounds: Int = 8,
@@ -104,7 +104,7 @@ fn Layout.sweep(edit self, line: [Piece], wanted: Wanted, holes: [Span]) {
 
   var everywhere = Everywhere.new(@zones.take(), @tuning.holes_per_zone)
   @placed.push(packing.pack(line, wanted, holes, edit everywhere).placed)
-  @zones = take everywhere.zones
+  @zones = everywhere.into_zones()
 }
 
 // Returns what's left of the holes.
