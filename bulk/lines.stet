@@ -77,6 +77,11 @@ pub spec fn needs_agree(line: [Piece], asked: [Request]) -> Bool {
   }
 }
 
+pub proof fn drawn_needs_agree(line: [Piece], source: [Piece], asked: [Request]) {
+  require is_line(line, asked), is_drawn_from(line, source), needs_agree(source, asked)
+  claim needs_agree(line, asked)
+}
+
 pub proof fn bytes_add_up(asked: [Request], first: Int, end: Int) {
   require 0 <= first <= end <= asked.size
   decreases end

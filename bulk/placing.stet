@@ -48,7 +48,7 @@ fn lay_out(holes: [Span], take queue: List<Piece>, wanted: Wanted, tuning: Tunin
   }
 
   free = parallel.reduce(holes, 0, (sum, hole) => sum + hole.size, (a, b) => a + b)
-  zones.share_needs(edit queue, free)
+  zones.share_needs(edit queue, free, wanted.asked)
   for tier in take zones.tiers(queue, wanted, layout.zones) {
     var line = tier, count = pieces.request_count(line)
     for round in 0..tuning.max_rounds {

@@ -19,6 +19,9 @@ pub inline fn map_chunks<T>(
 // Returns `count + 1` totals, where total i is the sum of the sizes before i. A million sizes can
 // add up to more than an Int holds.
 pub fn running_totals(count: Int, size_of: pure fn(Int) -> Int) -> List<i128> {
+  require count >= 0
+  claim result.size == count + 1
+
   sums = map_chunks(count, (start, end) => {
     var sum: i128 = 0
     for i in start..end { sum += size_of(i) }

@@ -1,26 +1,76 @@
-// Decides which requests each zone of holes is offered. A *line* is some of the queue's pieces, in
-// order, and has each group wholly or not at all.
+// Decides which requests each zone of holes is offered.
+part proofs/zones
+
 import parallel
-import ./batch { Wanted }
+import ./batch { Asked, Request, Wanted }
+import ./lines
 import ./pieces { Piece }
 import ./rooms { Zone }
 import ./scan
 
 // A place where a line can be divided without splitting a group: after `skip` requests of a piece.
-pub data Cut { piece: Int, skip: Int = 0 }
+pub data Cut { piece: Size, skip: u8 = 0 }
+
+pub fn Cut.is_after(self, other: Cut) -> Bool {
+  @piece > other.piece or (@piece == other.piece and @skip > other.skip)
+}
+
+// It's between two pieces, or inside a lone one.
+pub spec fn Cut.is_on(self, line: [Piece]) -> Bool {
+  @piece <= line.size
+    and (@skip == 0
+      or (@piece < line.size and line[@piece].kind == :lone and @skip < line[@piece].count))
+}
+
+pub spec fn Cut.is_in(self, line: [Piece]) -> Bool {
+  @is_on(line) and lines.is_boundary(line, @piece)
+}
+
+// How many times the line has this request before the cut.
+pub spec fn dealt(line: [Piece], cut: Cut, position: Int) -> Int {
+  piece = line.get(cut.piece) else return lines.times(line, position)
+  lines.times(line[..cut.piece], position) + Int(piece.first <= position < piece.first + cut.skip)
+}
 
 // Returns the part of the line between two cuts.
 pub fn between(line: [Piece], wanted: Wanted, start: Cut, end: Cut) -> List<Piece> {
+  proved require lines.is_line(line, wanted.asked),
+    start.is_in(line),
+    end.is_in(line),
+    not start.is_after(end)
+  claim lines.is_line(result, wanted.asked) and lines.is_drawn_from(result, line)
+  claim every position: Int {
+    lines.times(result, position) == dealt(line, end, position) - dealt(line, start, position)
+  }
+
   if start == end { return [] }
 
   var part = copy line[start.piece..end.piece]
+  proof lines.slice_is_line(line, wanted.asked, start.piece, end.piece)
+  prove line[..line.size] == line
   if end.skip > 0 {
     first = line[end.piece].first
-    part.push(pieces.lone(wanted, first, first + end.skip))
+    prove lines.is_true(line[end.piece], wanted.asked)
+    last = pieces.lone(wanted, first, first + end.skip)
+    proof {
+      lone_piece_is_line(last, wanted.asked)
+      prove every position: Int {
+        lines.times(part, position) + lines.times([last], position) <= 1
+      } by {
+        dealt_is_within(line, end, position)
+      }
+
+      lines.lines_join(part, [last], wanted.asked)
+    }
+
+    part.push(last)
   }
 
   if start.skip > 0 {
-    part[0] = pieces.lone(wanted, part[0].first + start.skip, part[0].end())
+    prove lines.is_true(part[0], wanted.asked) and part[0].first == line[start.piece].first
+    trimmed = pieces.lone(wanted, part[0].first + start.skip, part[0].end())
+    proof first_is_trimmed(part, trimmed, wanted.asked)
+    part[0] = trimmed
   }
 
   part
@@ -34,6 +84,11 @@ pub type Excess = held_back | spread
 // request to the zone that it starts in. Returns the cuts between the zones' stretches.
 pub fn deal(line: [Piece], wanted: Wanted, zones: [Zone], excess: Excess) -> List<Cut> {
   require not line.is_empty()
+  proved require lines.is_boundary(line, 0)
+  claim result.size == zones.size + 1
+    and result[0] == Cut { piece: 0 }
+    and every cut in result { cut.is_in(line) }
+  claim every k in 1..result.size { not result[k - 1].is_after(result[k]) }
 
   totals = scan.running_totals(line.size, i => line[i].bytes)
   demand = totals[line.size]
@@ -53,11 +108,22 @@ pub fn deal(line: [Piece], wanted: Wanted, zones: [Zone], excess: Excess) -> Lis
     first_from(line, wanted, totals, start)
   })
 
-  var piece = 0
-  for edit cut in cuts {
-    piece = max(piece, cut.piece)
-    while piece < line.size and line[piece].kind == :following { piece += 1 }
-    cut.piece = piece
+  // A cut inside a group moves to the group's end, and takes along any that it passes.
+  var last = Cut { piece: 0 }
+  cuts[0] = last
+  for k in 1..cuts.size {
+    invariant last == cuts[k - 1] and cuts[0] == Cut { piece: 0 }
+    invariant every j, cut in cuts { cut.is_on(line) and (j >= k or cut.is_in(line)) }
+    invariant every j in 1..k { not cuts[j - 1].is_after(cuts[j]) }
+
+    if cuts[k].is_after(last) { last = cuts[k] }
+    while last.piece < line.size and line[last.piece].kind == :following {
+      invariant last.is_on(line) and not cuts[k - 1].is_after(last)
+
+      last.piece += 1
+    }
+
+    cuts[k] = last
   }
 
   cuts
@@ -76,11 +142,14 @@ simd fn usable_room(zone: Zone, smallest: Int) -> Int {
 // Finds the first request whose running total is at least `start`. If that's inside a piece of a
 // group, it gives the piece's end.
 fn first_from(line: [Piece], wanted: Wanted, totals: [i128], start: i128) -> Cut {
+  require totals.size == line.size + 1
+  claim result.is_on(line)
+
   next = totals[..line.size].partition_point(total => total < start)
   if line.get(next - 1) is some(piece) and piece.kind == :lone and start <= totals[next] {
     var total = totals[next - 1]
     for skip, block in wanted.blocks[piece.first..piece.end()] {
-      if total >= start { return Cut { piece: next - 1, skip } }
+      if total >= start { return Cut { piece: next - 1, skip: u8(skip) } }
       total += block.size
     }
   }
@@ -91,29 +160,80 @@ fn first_from(line: [Piece], wanted: Wanted, totals: [i128], start: i128) -> Cut
 // A request is hopeless unless some hole is as large as its *need*. This gives a group's pieces the
 // largest of their needs, so a test of needs never splits a group. If the group is larger than the
 // `free` bytes of all the holes together, they get a need that no hole meets.
-pub fn share_needs(edit line: [Piece], free: Int) {
-  parallel.parts(edit line, whole_group_chunks(line), (_, edit part) => {
-    var first = 0
-    for end in 1..=part.size {
-      if end < part.size and part[end].kind == :following { continue }
-      if part[first].kind == :leading {
-        var total: i128 = 0, need = 0
-        for piece in part[first..end] {
-          (total, need) = (total + piece.bytes, max(need, piece.need))
-        }
+pub fn share_needs(edit line: [Piece], free: Int, asked: Asked) {
+  proved require lines.is_line(line, asked),
+    asked.size <= 1 << 56,
+    every piece in line { piece.need <= piece.bytes }
+  claim lines.is_line(line, asked)
+    and lines.needs_agree(line, asked)
+    and every piece in line { is_fair(piece, asked, free) }
+  claim every position: Int {
+    lines.times(line, position) == lines.times(old line, position)
+  }
 
-        for edit piece in part[first..end] {
-          piece.need = if total > free { Int.max_value() } else { need }
-        }
+  bounds = whole_group_chunks(line)
+  parallel.parts(edit line, bounds, (k, edit part) => {
+    invariant differ_in_needs(line, old line) and line[bounds[k]..] == (old line)[bounds[k]..]
+    invariant every i in 0..bounds[k] { shares_need(line, i, asked, free) }
+
+    prove part == (old line)[bounds[k]..bounds[k + 1]]
+    proof lines.slice_is_line(old line, asked, bounds[k], bounds[k + 1])
+    share_needs_in(edit part, free, asked)
+  })
+
+  proof needs_are_shared(line, old line, asked, free)
+}
+
+fn share_needs_in(edit line: [Piece], free: Int, asked: Asked) {
+  proved require lines.is_line(line, asked),
+    asked.size <= 1 << 56,
+    every piece in line { piece.need <= piece.bytes }
+  claim differ_in_needs(line, old line)
+    and every i in 0..line.size { shares_need(line, i, asked, free) }
+
+  var first = 0
+  for end in 1..line.size + 1 {
+    invariant differ_in_needs(line, old line)
+      and 0 <= first < end
+      and line[first..] == (old line)[first..]
+    invariant lines.is_boundary(old line, first) and (end <= line.size or first == line.size)
+    invariant every i in first + 1..end { (old line)[i].kind == :following }
+    invariant every i in 0..first { shares_need(line, i, asked, free) }
+
+    if end < line.size and line[end].kind == :following { continue }
+    if line[first].kind == :leading {
+      spec group = (old line)[first..end]
+      proof lines.group_is_within_demand(old line, asked, first, end)
+      var total: i128 = 0, need = 0
+      for i in first..end {
+        invariant total == (old line)[first..i].sum(piece => piece.bytes) and need <= total
+
+        prove line[i] == group[i - first]
+        (total, need) = (total + line[i].bytes, max(need, line[i].need))
       }
 
-      first = end
+      prove every i in first..end { total <= lines.demand(asked, (old line)[i].first) } by {
+        prove lines.is_true((old line)[i], asked)
+        lines.pieces_are_counted(group, i - first, i - first, (old line)[i].first)
+      }
+
+      shared = if total > free { Int.max_value() } else { need }
+      for i in first..end { line[i].need = shared }
+    } else {
+      prove lines.is_true((old line)[first], asked) and end == first + 1
     }
-  })
+
+    first = end
+  }
 }
 
 // Returns the bounds of the line's chunks, each stretched to the end of its last group.
 fn whole_group_chunks(line: [Piece]) -> List<Int> {
+  proved require lines.is_boundary(line, 0)
+  claim result.size > 0 and result[0] == 0 and result[result.size - 1] == line.size
+  claim every at in result { lines.is_boundary(line, at) }
+  claim every k in 1..result.size { 0 <= result[k - 1] <= result[k] <= line.size }
+
   var parts: List<Int> = [0], at = 0
   while at < line.size {
     at = min(at + pieces.chunk_size, line.size)
@@ -124,17 +244,63 @@ fn whole_group_chunks(line: [Piece]) -> List<Int> {
   parts
 }
 
+// `count` is how many times the line has this request, unless no hole is as large as it needs.
+pub spec fn is_kept_if_hopeful(
+  count: Int,
+  line: [Piece],
+  asked: [Request],
+  zones: [Zone],
+  position: Int,
+) -> Bool {
+  count == lines.times(line, position)
+    or (count == 0 and every zone in zones {
+      every bytes in zone.room { bytes < pieces.need_at(line, asked, position) }
+    })
+}
+
+pub spec fn times_in(tiers: [List<Piece>], position: Int) -> Int {
+  tiers.sum(tier => lines.times(tier, position))
+}
+
 // Splits the requests that aren't hopeless into tiers, to be placed in turn. Those that only some
 // zones can hold go first. Otherwise small requests could be dealt the one large hole, while the
 // request that needs it was failing elsewhere.
 pub fn tiers(take line: List<Piece>, wanted: Wanted, zones: [Zone]) -> List<List<Piece>> {
+  proved require lines.is_line(line, wanted.asked), lines.needs_agree(line, wanted.asked)
+  claim every tier in result {
+    lines.is_line(tier, wanted.asked) and lines.is_drawn_from(tier, line)
+  }
+
+  claim every position: Int {
+    is_kept_if_hopeful(times_in(result, position), line, wanted.asked, zones, position)
+  }
+
+  spec given = line
   peaks = parallel.map(zones, zone => zone.peak())
-  var found = List<List<Piece>>(), rest = hopeful(line, wanted, zones)
+  var found = List<List<Piece>>(), rest = hopeful(line, wanted, zones), limit = -1
   while not rest.is_empty() {
-    // The limit is at least the mean, so each tier has a request.
+    invariant lines.is_line(rest, wanted.asked) and lines.is_drawn_from(rest, given)
+    invariant every tier in found {
+      lines.is_line(tier, wanted.asked) and lines.is_drawn_from(tier, given)
+    }
+
+    invariant every position: Int {
+      is_kept_if_hopeful(
+        times_in(found, position) + lines.times(rest, position),
+        given,
+        wanted.asked,
+        zones,
+        position,
+      )
+    }
+
+    decreases Size.largest() - limit
+
+    // The limit is at least the mean, so each tier has a request. What's left all needs more.
+    proof lines.drawn_needs_agree(rest, given, wanted.asked)
     total = parallel.reduce(rest, i128(0), (sum, piece) => sum + total_need(piece), (a, b) => a + b)
     mean = Int(total / pieces.request_count(rest))
-    limit = peaks.filter(peak => peak >= mean).min() else panic("no need is above the largest hole")
+    limit = lowest_from(peaks, max(mean, limit + 1)) else panic("no need is above the largest hole")
     larger = pieces.needing_more(rest, wanted, limit)
     found.push(pieces.needing_at_most(replace(edit rest, larger), wanted, limit))
   }
@@ -143,12 +309,29 @@ pub fn tiers(take line: List<Piece>, wanted: Wanted, zones: [Zone]) -> List<List
   found
 }
 
+inline fn lowest_from(peaks: [Size], least: Int) -> Size? {
+  claim if result is some(peak) { peak >= least }
+
+  peaks.filter(peak => peak >= least).min()
+}
+
 fn total_need(piece: Piece) -> Int {
   if piece.kind == :lone { piece.bytes } else { piece.need * piece.count }
 }
 
 // Drops what no hole can hold, which keeps it from taking a share of a round.
 pub fn hopeful(take line: List<Piece>, wanted: Wanted, zones: [Zone]) -> List<Piece> {
-  largest = parallel.reduce(zones, 0, (most, zone) => max(most, zone.peak()), (a, b) => max(a, b))
+  proved require lines.is_line(line, wanted.asked), lines.needs_agree(line, wanted.asked)
+  claim lines.is_line(result, wanted.asked) and lines.is_drawn_from(result, line)
+  claim every position: Int {
+    is_kept_if_hopeful(lines.times(result, position), line, wanted.asked, zones, position)
+  }
+
+  peaks = parallel.map(zones, zone => zone.peak())
+  largest = peaks.max() else 0
+  prove every k, zone in zones {
+    every bytes in zone.room { bytes <= peaks[k] <= largest }
+  }
+
   pieces.needing_at_most(line, wanted, largest)
 }
