@@ -128,7 +128,8 @@ fn Allocator.plan_release(self, frees: [Block]) -> Release fails Rejection {
 
 fn Allocator.allocate(edit self, take sorted: Batch) -> Plan {
   var layout = placing.place(@holes, queue.line_up(sorted.stretches, sorted.asked), sorted.wanted())
-  placed_count = offsets.write(edit sorted.blocks, layout.placed.take(), @allocated.next_serial)
+  placed_count =
+    offsets.write(edit sorted.blocks, layout.placed.take(), @allocated.next_serial, sorted.asked)
   tails = layout.ends(@holes, :tails)
   @holes = layout.ends(@holes, :remaining)
 

@@ -10,7 +10,9 @@ pub const chunk_size = 16_384
 const most_bucket_bits = 9
 
 // Returns how far to shift numbers of up to `highest`, to get buckets of a few thousand items.
-pub fn shift_for(highest: Int, count: Int) -> Int {
+pub fn shift_for(highest: Size, count: Size) -> Int {
+  claim 0 <= result <= 57
+
   bucket_bits = min(u64(count / 4096).bit_width(), most_bucket_bits)
   max(u64(highest).bit_width() - bucket_bits, 0)
 }
