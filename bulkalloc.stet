@@ -5,6 +5,8 @@
 
 pub module
 
+part bulk/proofs/allocator
+
 import ./bulk/batch { Batch }
 import ./bulk/by_address { Buckets }
 import ./bulk/gaps { Gaps }
@@ -13,9 +15,12 @@ import ./bulk/holes
 import ./bulk/key_index
 import ./bulk/ledger { Ledger, Marks }
 import ./bulk/lending
+import ./bulk/lines
 import ./bulk/offsets
 import ./bulk/placing
 import ./bulk/queue
+import ./bulk/runs
+import ./bulk/scan
 
 pub type Block = ledger.Block
 pub type KeyIndex = key_index.KeyIndex
@@ -49,13 +54,14 @@ pub type Plan {
   // The size of the region that the offsets are in.
   pub readonly capacity: Size,
 }
+  claim guessing.in_key_order(@placed) and batch.keys_rise(@deferred)
 
 Plan is Equal
 
 // Returns the block for this key, or none if it was deferred or wasn't in the batch.
 pub inline fn Plan.block(self, key: Int) -> Block? {
   claim never panics
-  claim guessing.is_answer(@placed, key, result)
+  claim result == @placed.first_where(block => block.key == key)
 
   guessing.find(@placed, key)
 }
@@ -73,15 +79,42 @@ pub fn Plan.fill<E>(self, edit region: [u8], write: pure fn(Block, edit [u8]) fa
   lending.lend(@placed, edit region, write)
 }
 
+// The two blocks have a byte in common.
+pub spec fn overlap(a: Block, b: Block) -> Bool {
+  max(a.offset, b.offset) < min(a.offset + a.size, b.offset + b.size)
+}
+
 pub type Allocator {
   pub readonly capacity: Size,
-  // The free bytes, in address order. No hole is empty or touches the next.
+  // The free bytes.
   pub readonly holes: List<Span>,
   allocated: Ledger,
 }
+  // The holes are in address order and inside the region. None is empty or touches another.
+  claim holes.are_tidy(@holes) and every hole in @holes { hole.offset + hole.size <= @capacity }
+  // No two allocated blocks share a byte.
+  claim every a: Block {
+    every b: Block {
+      not (@allocated.holds(a) and @allocated.holds(b) and overlap(a, b)) or a == b
+    }
+  }
+  // Every allocated block is inside the region, and an empty one is at 0.
+  claim every block: Block {
+    not @allocated.holds(block)
+      or (block.offset + block.size <= @capacity and (block.size > 0 or block.offset == 0))
+  }
+  // Each byte of the region is in one hole, or else in an allocated block.
+  claim every byte: Int {
+    holes.times(@holes, byte) + Int(is_owned(@allocated, byte)) == Int(0 <= byte < @capacity)
+  }
+
+// The block was placed, and hasn't been freed since. `new` and `apply` claim just that.
+pub spec fn Allocator.has(self, block: Block) -> Bool { @allocated.holds(block) }
 
 // Returns an allocator for a region of `capacity` bytes, all of which are free.
 pub fn Allocator.new(capacity: Size) -> Allocator {
+  claim result.capacity == capacity and every block: Block { not result.has(block) }
+
   var free = List<Span>()
   if capacity > 0 { free.push(Span { offset: 0, size: capacity }) }
   Allocator { capacity, holes: free, allocated: Ledger.new() }
@@ -93,8 +126,55 @@ pub fn Allocator.free_bytes(self) -> Int { @holes.sum(hole => Int(hole.size)) }
 // requests may be given the bytes that were just freed.
 pub fn Allocator.apply(edit self, requests: [Request], frees: [Block] = []) -> Plan
     fails Rejection {
+  spec before = old self
+
+  // A batch is rejected just when a free is repeated or isn't allocated, or a key is repeated.
+  claim succeeds == (before.can_free(frees) and batch.have_distinct_keys(requests))
+  claim if fails rejection { before.has_first_fault(requests, frees, rejection) }
+
   // A rejected batch changes nothing.
   claim if fails { identical(self, old self) }
+
+  // A block stays allocated from the batch that places it to the one that frees it.
+  claim if succeeds {
+    every block: Block {
+      @has(block) == ((before.has(block) and not frees.has(block)) or result.placed.has(block))
+    }
+  }
+
+  // No worker is given a byte that another was given, in this batch or in a block that's still
+  // held.
+  claim if succeeds {
+    every block in result.placed {
+      (every other in result.placed { other.key == block.key or not overlap(block, other) })
+        and every held: Block {
+          not before.has(held) or frees.has(held) or not overlap(block, held)
+        }
+    }
+  }
+
+  // Every block is inside the region, whose size never changes.
+  claim @capacity == old @capacity
+  claim if succeeds {
+    result.capacity == @capacity
+      and every block in result.placed { block.offset + block.size <= @capacity }
+  }
+
+  // No block is the same as an earlier one, so one that has been freed can never be freed again.
+  claim @serials_used() >= before.serials_used()
+  claim if succeeds {
+    every block in result.placed { before.serials_used() <= block.serial < @serials_used() }
+  }
+
+  // Each request gets a block of its size or else is deferred, and a group is never divided.
+  claim if succeeds {
+    result.answers(requests) and result.keeps_groups_whole(requests)
+  }
+
+  // Nobody waits while there's room.
+  claim if succeeds {
+    every request in result.deferred { has_no_room(request, requests, @holes) }
+  }
 
   release: Release? = if frees.is_empty() { none } else { @plan_release(frees) }
   sorted = Batch.new(requests) catch repeated { fail :duplicate_key(repeated.key) }
@@ -102,17 +182,107 @@ pub fn Allocator.apply(edit self, requests: [Request], frees: [Block] = []) -> P
   if take release is some(freed) {
     @allocated.remove(freed.marks)
     @holes = take freed.holes
+    proof freeing_is_sound(@capacity, old @holes, old @allocated, frees, @holes, @allocated)
+    proof holes_are_inside(@capacity, @holes, @allocated)
   }
 
-  @allocate(sorted)
+  spec (asked, kept) = (sorted.asked, @allocated)
+  plan = @allocate(sorted)
+  proof order_is_ignored(plan, asked, requests, @holes)
+  prove every block in plan.placed { @has(block) and not kept.holds(block) } by {
+    ledger.serials_are_unique(kept, block, block)
+  }
+
+  plan
+}
+
+pub spec fn Allocator.serials_used(self) -> Int { @allocated.next_serial }
+
+pub spec fn Allocator.can_free(self, frees: [Block]) -> Bool {
+  every block in frees { @has(block) and frees.count_of(block) == 1 }
+}
+
+// It's the oldest block that isn't allocated, or else the oldest that's freed twice, or else the
+// lowest key that's repeated.
+pub spec fn Allocator.has_first_fault(
+  self,
+  requests: [Request],
+  frees: [Block],
+  rejection: Rejection,
+) -> Bool {
+  match rejection {
+    :not_allocated(block) => frees.has(block)
+      and not @has(block)
+      and every other in frees { @has(other) or block.serial <= other.serial }
+    :duplicate_free(block) => frees.count_of(block) > 1 and every other in frees {
+      @has(other) and (frees.count_of(other) == 1 or block.serial <= other.serial)
+    }
+    :duplicate_key(key) => @can_free(frees) and batch.is_lowest_repeat(requests, key)
+  }
+}
+
+pub spec fn is_for(block: Block, request: Request) -> Bool {
+  block.key == request.key and block.size == request.size
+}
+
+// Each request is either placed or deferred, and the plan has nothing else.
+pub spec fn Plan.answers(self, requests: [Request]) -> Bool {
+  @placed.size + @deferred.size == requests.size
+    and (every request in requests {
+      @deferred.has(request) or any block in @placed { is_for(block, request) }
+    })
+    and (every block in @placed {
+      any request in requests { is_for(block, request) and not @deferred.has(request) }
+    })
+    and every request in @deferred { requests.has(request) }
+}
+
+pub spec fn Plan.keeps_groups_whole(self, requests: [Request]) -> Bool {
+  every a in requests {
+    every b in requests {
+      a.group is none or a.group != b.group or @deferred.has(a) == @deferred.has(b)
+    }
+  }
+}
+
+// The request, or the group that it's in, needs some bytes, and more than any one hole has.
+pub spec fn has_no_room(request: Request, requests: [Request], free: [Span]) -> Bool {
+  bytes = if request.group is some(group) {
+    batch.group_bytes(requests, group)
+  } else {
+    Int(request.size)
+  }
+
+  bytes > 0 and every hole in free { hole.size < bytes }
 }
 
 // The blocks that a batch frees, and the holes that there will then be.
 type Release { marks: Marks, holes: List<Span> }
 
 fn Allocator.plan_release(self, frees: [Block]) -> Release fails Rejection {
+  claim succeeds == @can_free(frees)
+  claim if fails rejection {
+    rejection is not :duplicate_key(_) and @has_first_fault([], frees, rejection)
+  }
+
+  claim if succeeds {
+    @allocated.is_marked(result.marks)
+      and result.marks.frees == frees
+      and holes.are_tidy(result.holes)
+      and every byte: Int {
+        holes.times(result.holes, byte)
+          == holes.times(@holes, byte) + frees.count(block => block.has(byte))
+      }
+  }
+
   marks = @allocated.mark(frees) else {
     if @allocated.unknown_block(frees) is some(block) { fail :not_allocated(block) }
+    prove every block in frees {
+      ledger.times_listed(frees, block.serial) == frees.count_of(block)
+    } by {
+      repeats_are_of_one_block(@allocated, frees, block)
+    }
+
     fail :duplicate_free(ledger.repeated_block(frees) else panic("a free is unknown or repeated"))
   }
 
@@ -123,23 +293,65 @@ fn Allocator.plan_release(self, frees: [Block]) -> Release fails Rejection {
 
   buckets = Buckets.new(sample, frees.size + @holes.size)
   freed = @allocated.pile_spans(marks, buckets)
+  prove every byte: Int { holes.times(@holes + holes.spans_in(freed), byte) <= 1 } by {
+    frees_are_disjoint(@capacity, @holes, @allocated, frees, byte)
+  }
+
   Release { marks, holes: holes.with_freed(@holes, buckets, freed) }
 }
 
 fn Allocator.allocate(edit self, take sorted: Batch) -> Plan {
+  proved require sorted.is_new()
+  claim @capacity == old @capacity
+    and result.capacity == @capacity
+    and result.settles(sorted.asked, @holes)
+  claim every block: Block {
+    @has(block) == ((old self).has(block) or result.placed.has(block))
+  }
+
+  claim @serials_used() == (old self).serials_used() + result.placed.size
+  claim every i, block in result.placed { block.serial == (old self).serials_used() + i }
+
+  first_serial = @allocated.next_serial
   var layout = placing.place(@holes, queue.line_up(sorted.stretches, sorted.asked), sorted.wanted())
-  placed_count =
-    offsets.write(edit sorted.blocks, layout.placed.take(), @allocated.next_serial, sorted.asked)
+  spec (asked, rooms) = (sorted.asked, layout.rooms(@holes.size))
+  spec goal = offsets.Goal { runs: scan.joined(layout.placed), asked, first_serial }
   tails = layout.ends(@holes, :tails)
-  @holes = layout.ends(@holes, :remaining)
+  remaining = layout.ends(@holes, :remaining)
+  placed_count = offsets.write(edit sorted.blocks, layout.placed.take(), first_serial, sorted.asked)
+  spec written = sorted.blocks
+  prove every i, block in written {
+    (block.serial == batch.unplaced) == (runs.times(goal.runs, i) == 0)
+  }
 
   var deferred = List<Request>()
+  proof split_keeps_order(written, asked, written.size)
+  prove written[..written.size] == written
   if placed_count < sorted.blocks.size {
     missing = Gaps.new(sorted.blocks)
     deferred = sorted.deferred(missing)
-    sorted.close_gaps(missing, @allocated.next_serial)
+    sorted.close_gaps(missing, first_serial)
+  } else {
+    prove batch.placed_of(written) == written
   }
 
+  prove batch.are_numbered(sorted.blocks, batch.placed_of(written), first_serial)
+  proof placing.remaining_is_spare(@holes, rooms, @holes.size)
+  prove @holes[..@holes.size] == @holes and rooms[..@holes.size] == rooms
+  prove every byte: Int {
+    holes.times(remaining, byte) + sorted.blocks.count(block => block.has(byte))
+      == holes.times(@holes, byte)
+  } by {
+    numbering_keeps_bytes(sorted.blocks, batch.placed_of(written), first_serial, byte)
+    offsets.blocks_have_runs_bytes(goal, written, byte)
+    placing.all_is_spare(@holes, byte)
+  }
+
+  @holes = remaining
   @allocated.add(sorted.blocks)
-  Plan { placed: take sorted.blocks, deferred, tails, capacity: @capacity }
+  proof placing_is_sound(@capacity, old @holes, old @allocated, sorted.blocks, @holes, @allocated)
+  proof holes_are_inside(@capacity, @holes, @allocated)
+  plan = Plan { placed: take sorted.blocks, deferred, tails, capacity: @capacity }
+  proof plan_settles(plan, written, asked, first_serial, @holes)
+  plan
 }

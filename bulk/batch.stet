@@ -102,14 +102,15 @@ pub spec fn is_sorting(asked: [Request], requests: [Request]) -> Bool {
     and every request in requests { asked.has(request) }
 }
 
+pub spec fn Batch.is_new(self) -> Bool {
+  keys_rise(@asked) and is_drafted(@blocks, @stretches, @asked, 0)
+}
+
 // Fails with the lowest key that's used twice.
 pub fn Batch.new(requests: [Request]) -> Batch fails by_key.Repeated {
   claim succeeds == have_distinct_keys(requests)
   claim if fails repeated { is_lowest_repeat(requests, repeated.key) }
-  claim if succeeds {
-    is_sorting(result.asked, requests)
-      and is_drafted(result.blocks, result.stretches, result.asked, 0)
-  }
+  claim if succeeds { is_sorting(result.asked, requests) and result.is_new() }
 
   buckets = by_key.Buckets.new(requests)
   bounds = buckets.bounds
@@ -383,6 +384,7 @@ pub spec fn is_numbered(block: Block, original: Block, serial: Int) -> Bool {
 pub fn Batch.close_gaps(edit self, missing: Gaps, first_serial: Int) {
   proved require missing.are_in(@blocks)
   claim are_numbered(@blocks, placed_of(old @blocks), first_serial)
+  claim @asked == old @asked
 
   spec kept = placed_of(@blocks)
   proof placed_are_counted(@blocks, @blocks.size)

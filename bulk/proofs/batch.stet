@@ -186,3 +186,21 @@ proof fn placed_are_counted(blocks: [Block], end: Int) {
 
   if end > 0 { placed_are_counted(blocks, end - 1) }
 }
+
+proof fn distinct_is_once(requests: [Request], request: Request) {
+  require have_distinct_keys(requests)
+  decreases requests.size
+  claim requests.count_of(request) == Int(requests.has(request))
+
+  if requests.size > 0 { distinct_is_once(requests[..requests.size - 1], request) }
+}
+
+pub proof fn sorting_is_permutation(asked: [Request], requests: [Request]) {
+  require is_sorting(asked, requests), have_distinct_keys(requests)
+  claim is_permutation(asked, requests)
+
+  prove every request: Request { asked.count_of(request) == requests.count_of(request) } by {
+    distinct_is_once(asked, request)
+    distinct_is_once(requests, request)
+  }
+}
