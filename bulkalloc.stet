@@ -9,6 +9,7 @@ part bulk/proofs/allocator
 
 import ./bulk/batch { Batch }
 import ./bulk/by_address { Buckets }
+import ./bulk/by_key
 import ./bulk/gaps { Gaps }
 import ./bulk/guessing
 import ./bulk/holes
@@ -176,6 +177,13 @@ pub fn Allocator.apply(edit self, requests: [Request], frees: [Block] = []) -> P
     every request in result.deferred { has_no_room(request, requests, @holes) }
   }
 
+  // The plan follows from the holes and the sorted batch. See `order_is_ignored`.
+  claim if succeeds {
+    before.outcome(requests, frees) returns outcome
+      and result == outcome.plan
+      and @holes == outcome.holes
+  }
+
   release: Release? = if frees.is_empty() { none } else { @plan_release(frees) }
   sorted = Batch.new(requests) catch repeated { fail :duplicate_key(repeated.key) }
 
@@ -188,12 +196,47 @@ pub fn Allocator.apply(edit self, requests: [Request], frees: [Block] = []) -> P
 
   spec (asked, kept) = (sorted.asked, @allocated)
   plan = @allocate(sorted)
-  proof order_is_ignored(plan, asked, requests, @holes)
+  proof settling_ignores_order(plan, asked, requests, @holes)
   prove every block in plan.placed { @has(block) and not kept.holds(block) } by {
     ledger.serials_are_unique(kept, block, block)
   }
 
   plan
+}
+
+// The same heap and the same batch give the same plan and the same holes, or else the same
+// rejection, whatever order the requests and the frees arrive in.
+pub proof fn order_is_ignored(
+  heap: Allocator,
+  requests: [Request],
+  frees: [Block],
+  shuffled_requests: [Request],
+  shuffled_frees: [Block],
+) {
+  require is_permutation(requests, shuffled_requests), is_permutation(frees, shuffled_frees)
+  claim if heap.answer(requests, frees) returns a
+      and heap.answer(shuffled_requests, shuffled_frees) returns b {
+    a == b
+  }
+
+  faults_agree(heap, requests, frees, shuffled_requests, shuffled_frees)
+  outcomes_agree(heap, requests, frees, shuffled_requests, shuffled_frees)
+}
+
+type Answer = accepted(Outcome) | rejected(Rejection)
+
+// Applies the batch to a copy, since a claim can't call what edits its argument.
+fn Allocator.answer(self, requests: [Request], frees: [Block]) -> Answer {
+  claim (result is :accepted(_)) == (@can_free(frees) and batch.have_distinct_keys(requests))
+  claim if result is :accepted(found) {
+    @outcome(requests, frees) returns outcome and found == outcome
+  }
+
+  claim if result is :rejected(rejection) { @has_first_fault(requests, frees, rejection) }
+
+  var heap = copy self
+  plan = heap.apply(requests, frees) catch rejection { return :rejected(rejection) }
+  :accepted(Outcome { plan, holes: heap.holes })
 }
 
 pub spec fn Allocator.serials_used(self) -> Int { @allocated.next_serial }
@@ -213,7 +256,7 @@ pub spec fn Allocator.has_first_fault(
   match rejection {
     :not_allocated(block) => frees.has(block)
       and not @has(block)
-      and every other in frees { @has(other) or block.serial <= other.serial }
+      and every other in frees { @has(other) or ledger.age_of(block) <= ledger.age_of(other) }
     :duplicate_free(block) => frees.count_of(block) > 1 and every other in frees {
       @has(other) and (frees.count_of(other) == 1 or block.serial <= other.serial)
     }
@@ -302,6 +345,8 @@ fn Allocator.plan_release(self, frees: [Block]) -> Release fails Rejection {
 
 fn Allocator.allocate(edit self, take sorted: Batch) -> Plan {
   proved require sorted.is_new()
+  spec outcome = settle(old @holes, old sorted, old @allocated.next_serial, old @capacity)
+  claim result == outcome.plan and @holes == outcome.holes
   claim @capacity == old @capacity
     and result.capacity == @capacity
     and result.settles(sorted.asked, @holes)
@@ -312,12 +357,39 @@ fn Allocator.allocate(edit self, take sorted: Batch) -> Plan {
   claim @serials_used() == (old self).serials_used() + result.placed.size
   claim every i, block in result.placed { block.serial == (old self).serials_used() + i }
 
-  first_serial = @allocated.next_serial
-  var layout = placing.place(@holes, queue.line_up(sorted.stretches, sorted.asked), sorted.wanted())
-  spec (asked, rooms) = (sorted.asked, layout.rooms(@holes.size))
+  Outcome { plan, holes: remaining } = settle(@holes, sorted, @allocated.next_serial, @capacity)
+  @holes = remaining
+  @allocated.add(plan.placed)
+  proof placing_is_sound(@capacity, old @holes, old @allocated, plan.placed, @holes, @allocated)
+  proof holes_are_inside(@capacity, @holes, @allocated)
+  plan
+}
+
+// A plan, and the holes that it leaves.
+type Outcome { plan: Plan, holes: List<Span> }
+
+fn settle(free: [Span], take sorted: Batch, first_serial: Int, capacity: Size) -> Outcome {
+  proved require sorted.is_new(),
+    first_serial >= 0,
+    holes.are_tidy(free),
+    every hole in free { hole.offset + hole.size <= capacity }
+  claim result.plan.capacity == capacity
+    and result.plan.settles(sorted.asked, result.holes)
+    and holes.are_tidy(result.holes)
+  claim every i, block in result.plan.placed {
+    block.serial == first_serial + i and (block.size > 0 or block.offset == 0)
+  }
+
+  claim every byte: Int {
+    holes.times(result.holes, byte) + result.plan.placed.count(block => block.has(byte))
+      == holes.times(free, byte)
+  }
+
+  var layout = placing.place(free, queue.line_up(sorted.stretches, sorted.asked), sorted.wanted())
+  spec (asked, rooms) = (sorted.asked, layout.rooms(free.size))
   spec goal = offsets.Goal { runs: scan.joined(layout.placed), asked, first_serial }
-  tails = layout.ends(@holes, :tails)
-  remaining = layout.ends(@holes, :remaining)
+  tails = layout.ends(free, :tails)
+  remaining = layout.ends(free, :remaining)
   placed_count = offsets.write(edit sorted.blocks, layout.placed.take(), first_serial, sorted.asked)
   spec written = sorted.blocks
   prove every i, block in written {
@@ -336,22 +408,18 @@ fn Allocator.allocate(edit self, take sorted: Batch) -> Plan {
   }
 
   prove batch.are_numbered(sorted.blocks, batch.placed_of(written), first_serial)
-  proof placing.remaining_is_spare(@holes, rooms, @holes.size)
-  prove @holes[..@holes.size] == @holes and rooms[..@holes.size] == rooms
+  proof placing.remaining_is_spare(free, rooms, free.size)
+  prove free[..free.size] == free and rooms[..free.size] == rooms
   prove every byte: Int {
     holes.times(remaining, byte) + sorted.blocks.count(block => block.has(byte))
-      == holes.times(@holes, byte)
+      == holes.times(free, byte)
   } by {
     numbering_keeps_bytes(sorted.blocks, batch.placed_of(written), first_serial, byte)
     offsets.blocks_have_runs_bytes(goal, written, byte)
-    placing.all_is_spare(@holes, byte)
+    placing.all_is_spare(free, byte)
   }
 
-  @holes = remaining
-  @allocated.add(sorted.blocks)
-  proof placing_is_sound(@capacity, old @holes, old @allocated, sorted.blocks, @holes, @allocated)
-  proof holes_are_inside(@capacity, @holes, @allocated)
-  plan = Plan { placed: take sorted.blocks, deferred, tails, capacity: @capacity }
-  proof plan_settles(plan, written, asked, first_serial, @holes)
-  plan
+  plan = Plan { placed: take sorted.blocks, deferred, tails, capacity }
+  proof plan_settles(plan, written, asked, first_serial, remaining)
+  Outcome { plan, holes: remaining }
 }

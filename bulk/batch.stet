@@ -17,7 +17,8 @@ pub data Request { key: Int, size: Size, group: Int? = none }
 // The serial of a block that hasn't been placed.
 pub const unplaced = -1
 
-// A piece, and the group that its requests are in.
+// A piece, and the group that its requests are in. One starts at every multiple of `runs.longest`,
+// and wherever the group changes.
 pub data Stretch { piece: Piece = Piece {}, group: Int? = none }
 
 // A batch's requests in key order, which proofs describe everything else by. A request's index here
@@ -48,7 +49,12 @@ pub spec fn group_bytes(requests: [Request], group: Int) -> Int {
 }
 
 pub spec fn are_unplaced(blocks: [Block]) -> Bool {
-  every block in blocks { block.serial == unplaced }
+  every block in blocks { block.serial == unplaced and block.offset == 0 }
+}
+
+pub spec fn is_largest(size: Int, requests: [Request]) -> Bool {
+  (every request in requests { request.size <= size })
+    and any request in requests { request.size == size }
 }
 
 // `asked` has the requests from position `start` on.
@@ -56,7 +62,9 @@ pub spec fn Stretch.sums_up(self, asked: [Request], start: Int) -> Bool {
   (first, end) = (@piece.first - start, @piece.first + @piece.count - start)
   0 <= first < end <= asked.size
     and @piece.kind == :lone
+    and @piece.first % runs.longest + @piece.count <= runs.longest
     and @piece.need <= @piece.bytes
+    and is_largest(@piece.need, asked[first..end])
     and @piece.bytes == asked[first..end].sum(request => Int(request.size))
     and every i in first..end { asked[i].group == @group }
 }
@@ -103,7 +111,7 @@ pub spec fn is_sorting(asked: [Request], requests: [Request]) -> Bool {
 }
 
 pub spec fn Batch.is_new(self) -> Bool {
-  keys_rise(@asked) and is_drafted(@blocks, @stretches, @asked, 0)
+  keys_rise(@asked) and are_mended(@stretches) and is_drafted(@blocks, @stretches, @asked, 0)
 }
 
 // Fails with the lowest key that's used twice.
@@ -158,11 +166,52 @@ pub fn Batch.new(requests: [Request]) -> Batch fails by_key.Repeated {
   }
 
   proof order_has_all(buckets, order, requests)
-  Batch {
-    blocks,
-    stretches: scan.flatten(lists, Stretch {}),
-    asked: proof_only(in_order(order, requests)),
+  asked: Asked = proof_only(in_order(order, requests))
+  var stretches = scan.flatten(lists, Stretch {})
+  mend(edit stretches, asked)
+  Batch { blocks, stretches, asked }
+}
+
+// The two could be one stretch.
+inline fn Stretch.continues(self, earlier: Stretch) -> Bool {
+  @group == earlier.group and @piece.first % runs.longest != 0
+}
+
+spec fn are_mended(stretches: [Stretch]) -> Bool {
+  every i in 1..stretches.size { not stretches[i].continues(stretches[i - 1]) }
+}
+
+// Joins the stretches that were only divided by the end of a bucket. What's left depends on nothing
+// but the requests in key order, so the rest of planning can't depend on how they were sorted.
+fn mend(edit stretches: List<Stretch>, asked: Asked) {
+  proved require cover(stretches, asked, 0)
+  claim cover(stretches, asked, 0) and are_mended(stretches)
+
+  var count = 0
+  for i in 0..stretches.size {
+    invariant stretches.size == old stretches.size
+      and 0 <= count <= i
+      and stretches[i..] == (old stretches)[i..]
+    invariant every j in 0..count {
+      stretches[j].sums_up(asked, 0) and stretches[j].piece.first == end_of(stretches, j, 0)
+    }
+
+    invariant end_of(stretches, count, 0) == end_of(old stretches, i, 0)
+    invariant every j in 1..count { not stretches[j].continues(stretches[j - 1]) }
+
+    next = stretches[i]
+    prove next == (old stretches)[i] and next.sums_up(asked, 0)
+    if count > 0 and next.continues(stretches[count - 1]) {
+      spec earlier = stretches[count - 1]
+      stretches[count - 1].piece.absorb(next.piece)
+      proof stretches_join(earlier, next, stretches[count - 1], asked)
+    } else {
+      if count < i { stretches[count] = next }
+      count += 1
+    }
   }
+
+  stretches.truncate(count)
 }
 
 // What came of one bucket. A repeat is returned, since proofs can't follow a parallel loop that
@@ -257,6 +306,7 @@ fn draft(edit blocks: [Block], start: Size, order: [Int], requests: [Request]) -
       blocks[j].key == asked[j].key
         and blocks[j].size == asked[j].size
         and blocks[j].serial == unplaced
+        and blocks[j].offset == 0
     }
 
     invariant cover(stretches, asked[..i], start)
@@ -264,12 +314,14 @@ fn draft(edit blocks: [Block], start: Size, order: [Int], requests: [Request]) -
     first = i
     group = requests[order[first]].group
     var bytes = 0, need = 0
-    for n in first..min(first + runs.longest, blocks.size) {
+    for n in first..min(first + runs.longest - (start + first) % runs.longest, blocks.size) {
+      invariant if n == first { need == 0 } else { is_largest(need, asked[first..n]) }
       invariant i == n and need <= bytes and bytes == asked[first..n].sum(each => Int(each.size))
       invariant every j in 0..n {
         blocks[j].key == asked[j].key
           and blocks[j].size == asked[j].size
           and blocks[j].serial == unplaced
+          and blocks[j].offset == 0
       }
 
       invariant every j in first..n { asked[j].group == group }
@@ -278,6 +330,7 @@ fn draft(edit blocks: [Block], start: Size, order: [Int], requests: [Request]) -
       request = requests[order[n]]
       if request.group != group { break }
       blocks[n] = Block { key: request.key, offset: 0, size: request.size, serial: unplaced }
+      prove asked[first..n + 1] == asked[first..n] + [request]
       bytes += request.size
       need = max(need, request.size)
       i += 1

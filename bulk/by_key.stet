@@ -207,11 +207,9 @@ fn Buckets.sorted_by_slot(self, k: Int, _requests: [Request]) -> List<Int>? {
   var table = List.filled(1 << @slot_bits, -1)
   for each in @all { each.prefetch(k) }
   for chunk, each in @all {
-    spec start = chunk * piles.chunk_size
-    spec entries = each.share(k)
-
     invariant @is_table(table, k, chunk * piles.chunk_size)
 
+    spec (start, entries) = (chunk * piles.chunk_size, each.share(k))
     for i, entry in each.bucket(k) {
       invariant @is_table(table, k, start)
       invariant every j in 0..i { table.get(entries[j].slot) == start + entries[j].position }

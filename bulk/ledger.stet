@@ -296,18 +296,23 @@ simd fn Ledger.mark_known(self, frees: [Block], bounds: [Size]) -> List<u64> {
   words
 }
 
-// Returns the oldest block that isn't in the ledger exactly as given. Blocks that a caller altered
-// can share a serial, so ties go by the other fields, and not by which arrived first.
+// Orders blocks from the oldest. Blocks that a caller altered can share a serial, so ties go by the
+// other fields, and not by which arrived first.
+pub fn age_of(block: Block) -> (Int, Int, Int, Int) {
+  (block.serial, block.key, block.offset, block.size)
+}
+
+// Returns the oldest block that isn't in the ledger exactly as given.
 pub fn Ledger.unknown_block(self, frees: [Block]) -> Block? {
   claim (result is none) == @holds_all(frees)
   claim if result is some(block) {
     frees.has(block)
       and not @holds(block)
-      and every other in frees { @holds(other) or block.serial <= other.serial }
+      and every other in frees { @holds(other) or age_of(block) <= age_of(other) }
   }
 
   unknown = parallel.filter(frees, block => not @has(block))
-  unknown.min_by(block => (block.serial, block.key, block.offset, block.size))
+  unknown.min_by(block => age_of(block))
 }
 
 pub spec fn times_listed(frees: [Block], serial: Int) -> Int {

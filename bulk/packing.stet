@@ -193,15 +193,11 @@ fn leave_out(
   proved require size == lines.size_at(asked, i)
   claim has_left_out(old left, left, line, asked, i)
 
+  request = Piece { first: i, count: 1, bytes: size, need: size }
   if i > piece.first and edit left.last() is some(last) and last.end() == i {
-    last = Piece {
-      ..last,
-      count: last.count + 1,
-      bytes: last.bytes + size,
-      need: max(last.need, size),
-    }
+    last.absorb(request)
   } else {
-    left.push(Piece { first: i, count: 1, bytes: size, need: size })
+    left.push(request)
   }
 
   prove every other: Int {

@@ -22,6 +22,11 @@ pub data Piece {
 
 pub fn Piece.end(self) -> Int { @first + @count }
 
+// Adds the requests of the piece that comes next in key order.
+pub inline fn Piece.absorb(edit self, next: Piece) {
+  (@count, @bytes, @need) = (@count + next.count, @bytes + next.bytes, max(@need, next.need))
+}
+
 pub spec fn Piece.has(self, position: Int) -> Bool { @first <= position < @first + @count }
 
 // Sums up the lone requests from `first` up to `end`.

@@ -246,7 +246,7 @@ proof fn plan_settles(
   }
 }
 
-proof fn order_is_ignored(plan: Plan, asked: [Request], requests: [Request], free: [Span]) {
+proof fn settling_ignores_order(plan: Plan, asked: [Request], requests: [Request], free: [Span]) {
   require batch.is_sorting(asked, requests),
     batch.have_distinct_keys(requests),
     plan.settles(asked, free)
@@ -265,4 +265,78 @@ proof fn repeats_are_of_one_block(allocated: Ledger, frees: [Block], block: Bloc
   prove every other in frees { (other.serial == block.serial) == (other == block) } by {
     ledger.serials_are_unique(allocated, block, other)
   }
+}
+
+// What `apply` would do. It's only called by claims, which can't call what edits its argument.
+fn Allocator.outcome(self, requests: [Request], frees: [Block]) -> Outcome fails Rejection {
+  free = if frees.is_empty() { copy @holes } else { @plan_release(frees).holes }
+  sorted = Batch.new(requests) catch repeated { fail :duplicate_key(repeated.key) }
+  settle(free, sorted, @allocated.next_serial, @capacity)
+}
+
+proof fn outcomes_agree(
+  heap: Allocator,
+  requests: [Request],
+  frees: [Block],
+  other_requests: [Request],
+  other_frees: [Block],
+) {
+  require is_permutation(requests, other_requests), is_permutation(frees, other_frees)
+  claim if heap.outcome(requests, frees) returns a
+      and heap.outcome(other_requests, other_frees) returns b {
+    a == b
+  }
+
+  if Batch.new(requests) returns a and Batch.new(other_requests) returns b {
+    batch.sorting_is_permutation(a.asked, requests)
+    batch.sorting_is_permutation(b.asked, other_requests)
+    batch.batches_agree(a, b)
+  }
+
+  if heap.plan_release(frees) returns a and heap.plan_release(other_frees) returns b {
+    prove every byte: Int {
+      frees.count(block => block.has(byte)) == other_frees.count(block => block.has(byte))
+    }
+
+    holes.tidy_holes_agree(a.holes, b.holes)
+  }
+}
+
+proof fn faults_agree(
+  heap: Allocator,
+  requests: [Request],
+  frees: [Block],
+  other_requests: [Request],
+  other_frees: [Block],
+) {
+  require is_permutation(requests, other_requests), is_permutation(frees, other_frees)
+  claim heap.can_free(frees) == heap.can_free(other_frees)
+  claim batch.have_distinct_keys(requests) == batch.have_distinct_keys(other_requests)
+  claim every a: Rejection {
+    every b: Rejection {
+      not (heap.has_first_fault(requests, frees, a)
+          and heap.has_first_fault(other_requests, other_frees, b))
+        or a == b
+    }
+  } by {
+    if a is :duplicate_free(block) and b is :duplicate_free(other) {
+      ledger.serials_are_unique(heap.allocated, block, other)
+    }
+
+    if a is :duplicate_key(key) and b is :duplicate_key(other) {
+      repeat_is_kept(requests, other_requests, key)
+      repeat_is_kept(other_requests, requests, other)
+    }
+  }
+
+  permutation_distinct(requests, other_requests, request => request.key)
+  permutation_has_same_items(frees, other_frees)
+  prove every block: Block { frees.count_of(block) == other_frees.count_of(block) }
+}
+
+proof fn repeat_is_kept(requests: [Request], others: [Request], key: Int) {
+  require is_permutation(requests, others)
+  claim if by_key.is_repeated(requests, key) { by_key.is_repeated(others, key) }
+
+  permutation_all_pairs(others, requests, (a, b) => a.key != key or b.key != key)
 }

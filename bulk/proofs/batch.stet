@@ -204,3 +204,67 @@ pub proof fn sorting_is_permutation(asked: [Request], requests: [Request]) {
     distinct_is_once(requests, request)
   }
 }
+
+proof fn stretches_join(a: Stretch, b: Stretch, both: Stretch, asked: [Request]) {
+  require a.sums_up(asked, 0), b.sums_up(asked, 0), b.continues(a), b.piece.first == a.piece.end()
+  require both.group == a.group,
+    both.piece.first == a.piece.first,
+    both.piece.kind == :lone,
+    both.piece.end() == b.piece.end()
+  require both.piece.bytes == a.piece.bytes + b.piece.bytes,
+    both.piece.need == max(a.piece.need, b.piece.need)
+  claim both.sums_up(asked, 0)
+
+  (front, back) = (asked[a.piece.first..a.piece.end()], asked[b.piece.first..b.piece.end()])
+  prove asked[a.piece.first..b.piece.end()] == front + back
+  prove a.piece.bytes >= 0 and b.piece.bytes >= 0
+  prove is_largest(both.piece.need, front + back)
+}
+
+proof fn stretch_is_longest(a: [Stretch], other: Stretch, asked: [Request], i: Int) {
+  require cover(a, asked, 0),
+    are_mended(a),
+    0 <= i < a.size,
+    other.sums_up(asked, 0),
+    other.piece.first == a[i].piece.first
+  claim other.piece.count <= a[i].piece.count and other.group == a[i].group
+
+  prove a[i].sums_up(asked, 0) and asked[other.piece.first].group == other.group
+
+  if i + 1 < a.size {
+    prove a[i + 1].sums_up(asked, 0) and asked[a[i + 1].piece.first].group == a[i + 1].group
+    prove not a[i + 1].continues(a[i]) and a[i + 1].piece.first == a[i].piece.end()
+  }
+}
+
+proof fn stretches_agree(a: [Stretch], b: [Stretch], asked: [Request], count: Int) {
+  require cover(a, asked, 0),
+    are_mended(a),
+    cover(b, asked, 0),
+    are_mended(b),
+    0 <= count <= min(a.size, b.size)
+  decreases count
+  claim a[..count] == b[..count] and end_of(a, count, 0) == end_of(b, count, 0)
+
+  if count > 0 {
+    i = count - 1
+    stretches_agree(a, b, asked, i)
+    prove a[i].sums_up(asked, 0) and b[i].sums_up(asked, 0)
+    stretch_is_longest(a, b[i], asked, i)
+    stretch_is_longest(b, a[i], asked, i)
+    prove a[i] == b[i]
+  }
+}
+
+// The same requests make the same batch, whatever order they arrive in.
+pub proof fn batches_agree(a: Batch, b: Batch) {
+  require a.is_new(), b.is_new(), is_permutation(a.asked, b.asked)
+  claim a == b
+
+  permutation_sorted(a.asked, b.asked, (x, y) => x.key < y.key)
+  count = min(a.stretches.size, b.stretches.size)
+  stretches_agree(a.stretches, b.stretches, a.asked, count)
+  prove count == a.stretches.size or a.stretches[count].sums_up(a.asked, 0)
+  prove count == b.stretches.size or b.stretches[count].sums_up(a.asked, 0)
+  prove a.stretches == b.stretches and a.blocks == b.blocks
+}

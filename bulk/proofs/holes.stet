@@ -102,3 +102,30 @@ proof fn tidy_join(front: [Span], back: [Span]) {
   require front.size == 0 or back.size == 0 or front[front.size - 1].end() < back[0].offset
   claim are_tidy(front + back)
 }
+
+proof fn last_hole_is_shared(a: [Span], b: [Span]) {
+  require are_tidy(a), are_tidy(b), a.size > 0, every byte: Int { times(a, byte) == times(b, byte) }
+  claim b.size > 0 and a[a.size - 1].end() <= b[b.size - 1].end()
+  claim a[a.size - 1].end() < b[b.size - 1].end() or a[a.size - 1].offset >= b[b.size - 1].offset
+
+  last = a[a.size - 1]
+  prove last.has(last.end() - 1) and times(b, last.end() - 1) > 0
+  before = b[b.size - 1].offset - 1
+  prove every hole in b { not hole.has(before) }
+  prove times(a, before) == 0 and not last.has(before)
+}
+
+// Tidy holes are fixed by their bytes.
+pub proof fn tidy_holes_agree(a: [Span], b: [Span]) {
+  require are_tidy(a), are_tidy(b), every byte: Int { times(a, byte) == times(b, byte) }
+  decreases a.size
+  claim a == b
+
+  if b.size > 0 { last_hole_is_shared(b, a) }
+  if a.size > 0 {
+    last_hole_is_shared(a, b)
+    last = a[a.size - 1]
+    prove a == a[..a.size - 1] + [last] and b == b[..b.size - 1] + [last]
+    tidy_holes_agree(a[..a.size - 1], b[..b.size - 1])
+  }
+}
