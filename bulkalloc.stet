@@ -69,7 +69,11 @@ pub inline fn Plan.block(self, key: Int) -> Block? {
 
 // Returns an index whose `block` gives the same answers as the plan's, several times faster. It
 // takes a pass over the plan, so make one for all the workers to share.
-pub fn Plan.index(self) -> KeyIndex { key_index.index_of(@placed) }
+pub fn Plan.index(self) -> KeyIndex {
+  claim result.blocks == @placed
+
+  key_index.index_of(@placed)
+}
 
 // Calls `write` once for each placed block, on all cores, and lends it just that block's bytes of
 // the region. If calls fail, this fails with the lowest block's failure, and some of the blocks
@@ -312,6 +316,7 @@ fn Allocator.plan_release(self, frees: [Block]) -> Release fails Rejection {
     @allocated.is_marked(result.marks)
       and result.marks.frees == frees
       and holes.are_tidy(result.holes)
+      and (every hole in result.holes { hole.offset + hole.size <= @capacity })
       and every byte: Int {
         holes.times(result.holes, byte)
           == holes.times(@holes, byte) + frees.count(block => block.has(byte))
@@ -340,7 +345,9 @@ fn Allocator.plan_release(self, frees: [Block]) -> Release fails Rejection {
     frees_are_disjoint(@capacity, @holes, @allocated, frees, byte)
   }
 
-  Release { marks, holes: holes.with_freed(@holes, buckets, freed) }
+  free = holes.with_freed(@holes, buckets, freed)
+  proof freed_holes_are_inside(@capacity, @holes, @allocated, frees, free)
+  Release { marks, holes: free }
 }
 
 fn Allocator.allocate(edit self, take sorted: Batch) -> Plan {

@@ -11,13 +11,13 @@ pub trait Addressed { address(self) -> Size }
 pub type Buckets {
   lowest: Size,
   shift: Int where 0 <= it < 63,
-  pub readonly count: Int where it > 0,
+  pub readonly count: Int where 0 < it <= piles.most_buckets,
 }
 
 // `sample` has the addresses of a few of the items.
-pub fn Buckets.new(sample: [Size], item_count: Int) -> Buckets {
+pub fn Buckets.new(sample: [Size], item_count: Size) -> Buckets {
   lowest = sample.min() else 0
-  width = (sample.max() else 0) - lowest
+  width = max(sample.max() else 0, lowest) - lowest
   shift = piles.shift_for(width, item_count)
   Buckets { lowest, shift, count: (width >> shift) + 1 }
 }
@@ -66,7 +66,7 @@ pub spec fn is_in_order<T: Plain + Addressed>(items: [T]) -> Bool {
 
 // Returns one bucket's items from all the piles, and any others, in address order. The others have
 // to be in order already.
-pub fn sorted<T: Plain + Addressed>(all: [Pile<T>], bucket: Int, others: [T] = []) -> List<T> {
+pub fn sorted<T: Plain + Addressed>(all: [Pile<T>], bucket: Size, others: [T] = []) -> List<T> {
   claim is_permutation(result, others + all.flat_map(pile => pile.share(bucket)))
   claim if is_in_order(others) { is_in_order(result) }
 

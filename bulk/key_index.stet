@@ -17,10 +17,17 @@ const chunk_size = 64
 const crowded = 256
 const stride = 8
 
-pub type KeyIndex { blocks: [Block], scale: Scale, cells: List<Cell>, signposts: List<Int> }
+pub type KeyIndex {
+  pub readonly blocks: [Block],
+  scale: Scale,
+  cells: List<Cell>,
+  signposts: List<Int>,
+}
 
 // The blocks have to be in key order.
 pub fn index_of(blocks: [Block]) -> KeyIndex {
+  claim result.blocks == blocks
+
   scale = Scale.new(blocks, block => block.key)
   var cells = List.filled(scale.slot_count.ceil_div(64), Cell {})
   cells.parallel_chunks(chunk_size, (start, edit chunk) => {
@@ -54,6 +61,9 @@ inline fn KeyIndex.end_of(self, cell: Int) -> Int { @cells.get(cell + 1)?.first 
 
 // Returns the block for this key, or none if it was deferred or wasn't in the batch.
 pub inline fn KeyIndex.block(self, key: Int) -> Block? {
+  // No worker is given another's block.
+  claim if result is some(block) { block.key == key and @blocks.has(block) }
+
   slot = @scale.slot(key)
   number = Int(slot >> 6)
   cell = try @cells.get(number)

@@ -19,7 +19,7 @@ pub fn lend<E>(blocks: [Block], edit region: [u8], write: pure fn(Block, edit [u
   })
 
   part_size = sorted.sum(runs => runs.size) / part_count + 1
-  var parts = List<[Run]>(), bounds = List<Int>()
+  var parts = List<[Run]>(), bounds = List<Size>()
   for runs in sorted {
     for part in runs.chunks(part_size) {
       parts.push(part)
@@ -53,6 +53,8 @@ fn in_address_order(blocks: [Block]) -> (List<Int>, List<List<Run>>) {
 
 // `start` is the first block's position in the plan.
 fn runs_of(blocks: [Block], start: Size, limit: Int) -> (List<Int>, List<Run>) {
+  require blocks.size <= piles.chunk_size
+
   var empty = List<Int>(), firsts = List.filled(blocks.size + 1, u32(0))
   var count = 0, end = -1, length = 0
   for i, block in blocks {

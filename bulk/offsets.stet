@@ -56,7 +56,7 @@ pub fn write(
 
   goal: ProofOnly<Goal> = proof_only(Goal { runs: scan.joined(placed), asked, first_serial })
   shift = piles.shift_for(blocks.size, blocks.size)
-  bounds = List.filled_by((blocks.size >> shift) + 2, k => min(k << shift, blocks.size))
+  bounds: List<Size> = List.filled_by((blocks.size >> shift) + 2, k => min(k << shift, blocks.size))
   prove bounds[0] == 0 and bounds[bounds.size - 1] == blocks.size by { cases shift }
   prove every run in goal.runs {
     k = run.first() >> shift
@@ -116,7 +116,7 @@ pub fn write(
 // Bucket k has the blocks from `bounds[k]` up to `bounds[k + 1]`.
 fn write_buckets(
   edit blocks: [Block],
-  bounds: [Int],
+  bounds: [Size],
   shift: Int,
   chunks: [[Run]],
   first_serial: Int,

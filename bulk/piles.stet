@@ -8,10 +8,11 @@ pub const chunk_size = 16_384
 
 // More buckets than this would have too small a share of each pile.
 const most_bucket_bits = 9
+pub const most_buckets = 1 << most_bucket_bits
 
 // Returns how far to shift numbers of up to `highest`, to get buckets of a few thousand items.
 pub fn shift_for(highest: Size, count: Size) -> Int {
-  claim 0 <= result <= 57
+  claim 0 <= result <= 57 and highest >> result < most_buckets
 
   bucket_bits = min(u64(count / 4096).bit_width(), most_bucket_bits)
   max(u64(highest).bit_width() - bucket_bits, 0)

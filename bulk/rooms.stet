@@ -289,6 +289,7 @@ pub Everywhere is Rooms {
 
   inline fn first_fit(edit self, size: Size) -> Size? {
     claim @holes_per_zone == old @holes_per_zone and @zones.size == old @zones.size
+    claim terminates
 
     loop {
       invariant @zones == old @zones and @holes_per_zone == old @holes_per_zone

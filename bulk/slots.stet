@@ -17,7 +17,7 @@ pub type Scale {
   below_gap: u64,
   gap_width: Shift,
   dropped_bits: Shift,
-  pub readonly slot_count: Size,
+  pub readonly slot_count: Size where it > 0,
 }
 
 // `varying` has the bits that the keys don't all agree on.
@@ -91,7 +91,7 @@ fn Spread.scale(self, slot_bits: Int, first: ProofOnly<Int>) -> Scale {
   (gap_start, gap_width) = widest_gap(u64.wrap(@varying))
   below_gap = (u64(1) << gap_start) - 1
   origin = @lowest & ~Int(below_gap)
-  exact = Scale { origin, below_gap, gap_width, dropped_bits: 0, slot_count: 0 }
+  exact = Scale { origin, below_gap, gap_width, dropped_bits: 0, slot_count: 1 }
   last = exact.slot(@highest)
   dropped_bits = max(last.bit_width() - slot_bits, 0)
   scale = Scale { ..exact, dropped_bits, slot_count: Int(last >> dropped_bits) + 1 }

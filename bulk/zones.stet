@@ -276,8 +276,8 @@ pub fn tiers(take line: List<Piece>, wanted: Wanted, zones: [Zone]) -> List<List
   }
 
   spec given = line
-  peaks = parallel.map(zones, zone => zone.peak())
-  var found = List<List<Piece>>(), rest = hopeful(line, wanted, zones), limit = -1
+  peaks = parallel.map(zones, zone => zone.peak()).sorted()
+  var found = List<List<Piece>>(), rest = hopeful(line, wanted, zones), higher = peaks[..]
   while not rest.is_empty() {
     invariant lines.is_line(rest, wanted.asked) and lines.is_drawn_from(rest, given)
     invariant every tier in found {
@@ -294,25 +294,22 @@ pub fn tiers(take line: List<Piece>, wanted: Wanted, zones: [Zone]) -> List<List
       )
     }
 
-    decreases Size.largest() - limit
+    decreases higher.size
 
     // The limit is at least the mean, so each tier has a request. What's left all needs more.
     proof lines.drawn_needs_agree(rest, given, wanted.asked)
     total = parallel.reduce(rest, i128(0), (sum, piece) => sum + total_need(piece), (a, b) => a + b)
     mean = Int(total / pieces.request_count(rest))
-    limit = lowest_from(peaks, max(mean, limit + 1)) else panic("no need is above the largest hole")
+    at = higher.partition_point(peak => peak < mean)
+    if at == higher.size { panic("no need is above the largest hole") }
+    limit = higher[at]
+    higher = higher[at + 1..]
     larger = pieces.needing_more(rest, wanted, limit)
     found.push(pieces.needing_at_most(replace(edit rest, larger), wanted, limit))
   }
 
   found.reverse()
   found
-}
-
-inline fn lowest_from(peaks: [Size], least: Int) -> Size? {
-  claim if result is some(peak) { peak >= least }
-
-  peaks.filter(peak => peak >= least).min()
 }
 
 fn total_need(piece: Piece) -> Int {

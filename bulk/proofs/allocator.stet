@@ -54,6 +54,25 @@ proof fn frees_are_disjoint(
   }
 }
 
+proof fn freed_holes_are_inside(
+  capacity: Int,
+  free: [Span],
+  allocated: Ledger,
+  frees: [Block],
+  new_free: [Span],
+) {
+  require is_sound(capacity, free, allocated), allocated.can_free(frees), holes.are_tidy(new_free)
+  require every byte: Int {
+    holes.times(new_free, byte) == holes.times(free, byte) + frees.count(block => block.has(byte))
+  }
+
+  claim every hole in new_free { hole.offset + hole.size <= capacity } by {
+    last = hole.offset + hole.size - 1
+    prove hole.has(last) and holes.times(new_free, last) > 0
+    frees_are_disjoint(capacity, free, allocated, frees, last)
+  }
+}
+
 proof fn freeing_is_sound(
   capacity: Int,
   free: [Span],
