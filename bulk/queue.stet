@@ -75,13 +75,23 @@ fn Tagged.is_before(self, other: Tagged) -> Bool {
 fn is_in_order(list: [Tagged]) -> Bool {
   claim if result { ties_rise(list) }
 
+  chunks = scan.map_chunks(list.size, (start, end) => neighbors_rise(list, start, end))
+  if chunks.has(false) { return false }
+  prove every i in 1..list.size { list[i - 1].is_before(list[i]) } by {
+    prove chunks[i / scan.chunk_size]
+  }
+
+  proof all_rise(list, list.size)
+  true
+}
+
+inline fn neighbors_rise(list: [Tagged], start: Size, end: Size) -> Bool {
+  require end <= list.size
+  claim result == every i in max(start, 1)..end { list[i - 1].is_before(list[i]) }
+
   var is_rising = true
-  for i in 1..list.size {
-    invariant if is_rising {
-      every k in 0..min(i, list.size) {
-        every j in 0..k { list[j].is_before(list[k]) }
-      }
-    }
+  for i in max(start, 1)..end {
+    invariant is_rising == every k in max(start, 1)..i { list[k - 1].is_before(list[k]) }
 
     (a, b) = (list[i - 1], list[i])
     is_rising &= (a.tag < b.tag) | ((a.tag == b.tag) & (a.rank < b.rank))

@@ -22,6 +22,19 @@ spec fn ties_rise(list: [Tagged]) -> Bool {
   }
 }
 
+proof fn all_rise(list: [Tagged], end: Int) {
+  require 0 <= end <= list.size, every i in 1..list.size { list[i - 1].is_before(list[i]) }
+  decreases end
+  claim every k in 0..end {
+    every j in 0..k { list[j].is_before(list[k]) }
+  }
+
+  if end > 1 {
+    all_rise(list, end - 1)
+    prove list[end - 2].is_before(list[end - 1])
+  }
+}
+
 spec fn tags_rise(list: [Tagged]) -> Bool {
   every j in 0..list.size {
     every i in 0..j { list[i].tag <= list[j].tag }
