@@ -140,6 +140,7 @@ pub fn Batch.new(requests: [Request]) -> Batch fails by_key.Repeated {
     invariant order.size == bounds[k] <= blocks.size
       and is_order_before(buckets, order, k, requests)
     invariant is_drafted(blocks[..bounds[k]], scan.joined(lists), in_order(order, requests), 0)
+    invariant every list in lists { are_mended(list) }
 
     prove each == all[k]
     if each.repeated is some(key) {
@@ -167,9 +168,7 @@ pub fn Batch.new(requests: [Request]) -> Batch fails by_key.Repeated {
 
   proof order_has_all(buckets, order, requests)
   asked: Asked = proof_only(in_order(order, requests))
-  var stretches = scan.flatten(lists, Stretch {})
-  mend(edit stretches, asked)
-  Batch { blocks, stretches, asked }
+  Batch { blocks, stretches: join(lists, asked, 0), asked }
 }
 
 // The two could be one stretch.
@@ -181,37 +180,63 @@ spec fn are_mended(stretches: [Stretch]) -> Bool {
   every i in 1..stretches.size { not stretches[i].continues(stretches[i - 1]) }
 }
 
-// Joins the stretches that were only divided by the end of a bucket. What's left depends on nothing
-// but the requests in key order, so the rest of planning can't depend on how they were sorted.
-fn mend(edit stretches: List<Stretch>, asked: Asked) {
-  proved require cover(stretches, asked, 0)
-  claim cover(stretches, asked, 0) and are_mended(stretches)
+// Joins the lists, and any two stretches that only the end of a list divided. What's left depends
+// on nothing but the requests in key order, so planning can't depend on how they were sorted.
+fn join(take lists: List<List<Stretch>>, asked: Asked, start: Int) -> List<Stretch> {
+  proved require cover(scan.joined(lists), asked, start), every list in lists { are_mended(list) }
+  claim cover(result, asked, start) and are_mended(result)
 
-  var count = 0
-  for i in 0..stretches.size {
-    invariant stretches.size == old stretches.size
-      and 0 <= count <= i
-      and stretches[i..] == (old stretches)[i..]
-    invariant every j in 0..count {
-      stretches[j].sums_up(asked, 0) and stretches[j].piece.first == end_of(stretches, j, 0)
-    }
+  spec all = lists
+  var mended = List<List<Stretch>>()
+  for k, next in take lists {
+    invariant cover(scan.joined(mended) + scan.joined(all[k..]), asked, start)
+    invariant are_mended(scan.joined(mended))
+    invariant mended.is_empty() or not mended[mended.size - 1].is_empty()
 
-    invariant end_of(stretches, count, 0) == end_of(old stretches, i, 0)
-    invariant every j in 1..count { not stretches[j].continues(stretches[j - 1]) }
-
-    next = stretches[i]
-    prove next == (old stretches)[i] and next.sums_up(asked, 0)
-    if count > 0 and next.continues(stretches[count - 1]) {
-      spec earlier = stretches[count - 1]
-      stretches[count - 1].piece.absorb(next.piece)
-      proof stretches_join(earlier, next, stretches[count - 1], asked)
-    } else {
-      if count < i { stretches[count] = next }
-      count += 1
-    }
+    prove next == all[k] and all[k..] == [all[k]] + all[k + 1..]
+    prove scan.joined(all[k..]) == next + scan.joined(all[k + 1..])
+    if next.is_empty() { continue }
+    spec (earlier, given) = (scan.joined(mended), next)
+    var list = next
+    append(edit mended, list)
+    proof mending_covers(
+      earlier,
+      given,
+      scan.joined(mended),
+      scan.joined(all[k + 1..]),
+      asked,
+      start,
+    )
   }
 
-  stretches.truncate(count)
+  scan.flatten(mended, Stretch {})
+}
+
+// A stretch that the next list continues moves into that list, so no others have to move.
+fn append(edit lists: List<List<Stretch>>, take next: List<Stretch>) {
+  require not next.is_empty(), lists.is_empty() or not lists[lists.size - 1].is_empty()
+  claim is_mending(old scan.joined(lists), old next, scan.joined(lists))
+  claim not lists.is_empty() and not lists[lists.size - 1].is_empty()
+
+  if lists.is_empty() { return lists.push(next) }
+  var last = lists.remove(lists.size - 1)
+  prove old lists == lists + [last]
+  spec (before, ending, given) = (scan.joined(lists), last, next)
+  prove old scan.joined(lists) == before + ending
+  if next[0].continues(last[last.size - 1]) {
+    var both = last.remove(last.size - 1)
+    both.piece.absorb(next[0].piece)
+    next[0] = both
+    prove (before + ending)[..before.size + ending.size - 1] == before + last
+    prove next == [both] + given[1..]
+  }
+
+  spec kept = last
+  lists.push(last)
+  prove scan.joined(lists) == before + kept
+  spec added = next
+  lists.push(next)
+  prove scan.joined(lists) == before + kept + added
 }
 
 // What came of one bucket. A repeat is returned, since proofs can't follow a parallel loop that
@@ -231,6 +256,7 @@ spec fn Draft.is_for(
 ) -> Bool {
   if @repeated is some(key) { return buckets.is_lowest_repeat(key, k, requests) }
   buckets.is_order(@order, k, requests)
+    and are_mended(@stretches)
     and is_drafted(blocks, @stretches, in_order(@order, requests), buckets.bounds.get(k) else 0)
 }
 
@@ -261,7 +287,7 @@ fn draft_bucket(
   requests: [Request],
 ) -> List<Stretch> {
   require order.size == blocks.size
-  claim is_drafted(blocks, result, in_order(order, requests), start)
+  claim is_drafted(blocks, result, in_order(order, requests), start) and are_mended(result)
 
   if order.size <= piles.chunk_size { return draft(edit blocks, start, order, requests) }
 
@@ -285,7 +311,7 @@ fn draft_bucket(
   }
 
   proof drafts_join(blocks, stretches, in_order(order, requests), bounds, start, stretches.size)
-  scan.flatten(stretches, Stretch {})
+  join(stretches, proof_only(in_order(order, requests)), start)
 }
 
 // Requests are read at random, so each is fetched this many turns early.
@@ -296,7 +322,7 @@ const lookahead = 24
 fn draft(edit blocks: [Block], start: Size, order: [Int], requests: [Request]) -> List<Stretch> {
   require order.size == blocks.size
   spec asked = in_order(order, requests)
-  claim is_drafted(blocks, result, asked, start)
+  claim is_drafted(blocks, result, asked, start) and are_mended(result)
 
   for position in order.first_items(lookahead) { requests.prefetch(position) }
   var stretches = List<Stretch>(), i = 0
@@ -309,7 +335,11 @@ fn draft(edit blocks: [Block], start: Size, order: [Int], requests: [Request]) -
         and blocks[j].offset == 0
     }
 
-    invariant cover(stretches, asked[..i], start)
+    invariant cover(stretches, asked[..i], start) and are_mended(stretches)
+    invariant stretches.is_empty()
+      or i == blocks.size
+      or (start + i) % runs.longest == 0
+      or asked[i].group != stretches[stretches.size - 1].group
 
     first = i
     group = requests[order[first]].group

@@ -205,18 +205,62 @@ pub proof fn sorting_is_permutation(asked: [Request], requests: [Request]) {
   }
 }
 
-proof fn stretches_join(a: Stretch, b: Stretch, both: Stretch, asked: [Request]) {
-  require a.sums_up(asked, 0), b.sums_up(asked, 0), b.continues(a), b.piece.first == a.piece.end()
-  require both.group == a.group,
-    both.piece.first == a.piece.first,
-    both.piece.kind == :lone,
-    both.piece.end() == b.piece.end()
-  require both.piece.bytes == a.piece.bytes + b.piece.bytes,
-    both.piece.need == max(a.piece.need, b.piece.need)
-  claim both.sums_up(asked, 0)
+spec fn is_both(both: Stretch, a: Stretch, b: Stretch) -> Bool {
+  both.group == a.group
+    and both.piece.first == a.piece.first
+    and both.piece.kind == a.piece.kind
+    and both.piece.count == Int(a.piece.count) + b.piece.count
+    and both.piece.bytes == a.piece.bytes + b.piece.bytes
+    and both.piece.need == max(a.piece.need, b.piece.need)
+}
 
-  (front, back) = (asked[a.piece.first..a.piece.end()], asked[b.piece.first..b.piece.end()])
-  prove asked[a.piece.first..b.piece.end()] == front + back
+// `whole` is the two lists end to end, with the stretches at the seam made one if they can be.
+spec fn is_mending(front: [Stretch], back: [Stretch], whole: [Stretch]) -> Bool {
+  seam = front.size - 1
+  if front.is_empty() or back.is_empty() or not back[0].continues(front[seam]) {
+    return whole == front + back
+  }
+
+  seam < whole.size
+    and whole == front[..seam] + [whole[seam]] + back[1..]
+    and is_both(whole[seam], front[seam], back[0])
+}
+
+proof fn mending_covers(
+  front: [Stretch],
+  back: [Stretch],
+  whole: [Stretch],
+  rest: [Stretch],
+  asked: [Request],
+  start: Int,
+) {
+  require is_mending(front, back, whole), are_mended(front), are_mended(back)
+  require cover(front + (back + rest), asked, start)
+  claim cover(whole + rest, asked, start) and are_mended(whole)
+
+  (seam, before, after) = (front.size - 1, front + (back + rest), whole + rest)
+  if not front.is_empty() and not back.is_empty() and back[0].continues(front[seam]) {
+    prove before[seam] == front[seam] and before[seam + 1] == back[0]
+    stretches_join(front[seam], back[0], whole[seam], asked, start)
+    prove every i, stretch in after {
+      i == seam or stretch == before[if i < seam { i } else { i + 1 }]
+    }
+
+    prove every i, stretch in after { stretch.sums_up(asked, start) }
+    prove every i, stretch in after { stretch.piece.first == end_of(after, i, start) }
+  } else {
+    prove after == before
+  }
+}
+
+proof fn stretches_join(a: Stretch, b: Stretch, both: Stretch, asked: [Request], start: Int) {
+  require a.sums_up(asked, start), b.sums_up(asked, start), b.piece.first == a.piece.end()
+  require b.continues(a), is_both(both, a, b)
+  claim both.sums_up(asked, start)
+
+  (first, seam, end) = (a.piece.first - start, b.piece.first - start, b.piece.end() - start)
+  (front, back) = (asked[first..seam], asked[seam..end])
+  prove asked[first..end] == front + back
   prove a.piece.bytes >= 0 and b.piece.bytes >= 0
   prove is_largest(both.piece.need, front + back)
 }
