@@ -97,7 +97,7 @@ pub fn needing_at_most(take line: List<Piece>, wanted: Wanted, limit: Int) -> Li
     prove every position: Int {
       lines.times(line, position) == 0 or need_at(line, wanted.asked, position) <= limit
     } by {
-      need_is_a_piece_s(line, wanted.asked, position)
+      need_is_from_a_piece(line, wanted.asked, position)
     }
 
     return line

@@ -54,7 +54,7 @@ proof fn bit_is_own(ledger: Ledger, bounds: [Int], block: Block, other: Block) {
   }
 }
 
-// The bits that are set are those of the frees, or at least of the ones before `end`.
+// Every bit that is set is the bit of one of the frees.
 spec fn Ledger.sets_only(self, words: [u64], bounds: [Int], frees: [Block]) -> Bool {
   every bit: Int {
     not bits.is_set(words, bit) or any block in frees { @bit_for(bounds, block) == bit }

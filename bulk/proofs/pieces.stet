@@ -142,7 +142,7 @@ proof fn need_decides(line: [Piece], asked: [Request], position: Int, limit: Int
   }
 }
 
-pub proof fn need_is_a_piece_s(line: [Piece], asked: [Request], position: Int) {
+pub proof fn need_is_from_a_piece(line: [Piece], asked: [Request], position: Int) {
   require lines.times(line, position) > 0
   decreases line.size
   claim any piece in line {
@@ -150,7 +150,7 @@ pub proof fn need_is_a_piece_s(line: [Piece], asked: [Request], position: Int) {
   }
 
   if line.last() is some(last) and not last.has(position) {
-    need_is_a_piece_s(line[..line.size - 1], asked, position)
+    need_is_from_a_piece(line[..line.size - 1], asked, position)
   }
 }
 
@@ -178,8 +178,8 @@ proof fn choice_is_line(kept: [Piece], line: [Piece], asked: [Request], limit: I
     }
   } by {
     if lines.times(line, a) > 0 {
-      need_is_a_piece_s(line, asked, a)
-      need_is_a_piece_s(line, asked, b)
+      need_is_from_a_piece(line, asked, a)
+      need_is_from_a_piece(line, asked, b)
       prove need_at(line, asked, a) == need_at(line, asked, b)
     }
   }

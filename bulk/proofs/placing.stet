@@ -119,7 +119,7 @@ proof fn hopeless_outgrows(
     count != lines.times(line, position)
   claim count == 0 and spending.outgrows(lines.demand(asked, position), layout.rooms(holes.size))
 
-  pieces.need_is_a_piece_s(line, asked, position)
+  pieces.need_is_from_a_piece(line, asked, position)
   need = pieces.need_at(line, asked, position)
   prove every hole in 0..holes.size { layout.rooms(holes.size)[hole] < need } by {
     prove hole / layout.tuning.holes_per_zone < layout.zones.size

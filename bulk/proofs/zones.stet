@@ -64,12 +64,12 @@ proof fn times_ignore_needs(line: [Piece], original: [Piece], position: Int) {
   }
 }
 
-proof fn need_is_leader_s(line: [Piece], asked: [Request], free: Int, at: Int) {
+proof fn need_is_from_leader(line: [Piece], asked: [Request], free: Int, at: Int) {
   require 0 <= at < line.size, every i in 0..line.size { shares_need(line, i, asked, free) }
   decreases at
   claim line.get(lines.leader_of(line, at))?.need == line[at].need
 
-  if at > 0 { need_is_leader_s(line, asked, free, at - 1) }
+  if at > 0 { need_is_from_leader(line, asked, free, at - 1) }
 }
 
 proof fn needs_are_shared(line: [Piece], original: [Piece], asked: [Request], free: Int) {
@@ -99,7 +99,7 @@ proof fn needs_are_shared(line: [Piece], original: [Piece], asked: [Request], fr
     }
   } by {
     lines.mates_share_leader(line, asked, i, j)
-    need_is_leader_s(line, asked, free, i)
-    need_is_leader_s(line, asked, free, j)
+    need_is_from_leader(line, asked, free, i)
+    need_is_from_leader(line, asked, free, j)
   }
 }
