@@ -195,15 +195,12 @@ pub fn Allocator.apply(edit self, requests: [Request], frees: [Block] = []) -> P
     @allocated.remove(freed.marks)
     @holes = take freed.holes
     proof freeing_is_sound(@capacity, old @holes, old @allocated, frees, @holes, @allocated)
-    proof holes_are_inside(@capacity, @holes, @allocated)
   }
 
   spec (asked, kept) = (sorted.asked, @allocated)
   plan = @allocate(sorted)
   proof settling_ignores_order(plan, asked, requests, @holes)
-  prove every block in plan.placed { @has(block) and not kept.holds(block) } by {
-    ledger.serials_are_unique(kept, block, block)
-  }
+  prove every block in plan.placed { @has(block) and not kept.holds(block) }
 
   plan
 }
@@ -399,13 +396,9 @@ fn settle(free: [Span], take sorted: Batch, first_serial: Int, capacity: Size) -
   remaining = layout.ends(free, :remaining)
   placed_count = offsets.write(edit sorted.blocks, layout.placed.take(), first_serial, sorted.asked)
   spec written = sorted.blocks
-  prove every i, block in written {
-    (block.serial == batch.unplaced) == (runs.times(goal.runs, i) == 0)
-  }
 
   var deferred = List<Request>()
   proof split_keeps_order(written, asked, written.size)
-  prove written[..written.size] == written
   if placed_count < sorted.blocks.size {
     missing = Gaps.new(sorted.blocks)
     deferred = sorted.deferred(missing)

@@ -133,16 +133,13 @@ pub fn Batch.new(requests: [Request]) -> Batch fails by_key.Repeated {
       and each.is_for(blocks[bounds[k]..bounds[k + 1]], buckets, k, requests)
   }
 
-  spec all = drafts
   var lists = List<List<Stretch>>(), order: ProofOnly<List<Int>> = proof_only([])
-  prove every position in 0..requests.size { buckets.number_of(position) >= 0 }
   for k, each in take drafts {
+    // The buckets so far, end to end, have their requests in key order.
     invariant order.size == bounds[k] <= blocks.size
       and is_order_before(buckets, order, k, requests)
     invariant is_drafted(blocks[..bounds[k]], scan.joined(lists), in_order(order, requests), 0)
-    invariant every list in lists { are_mended(list) }
 
-    prove each == all[k]
     if each.repeated is some(key) {
       proof repeat_is_lowest(buckets, order, k, requests, key)
       fail by_key.Repeated { key }
@@ -159,7 +156,6 @@ pub fn Batch.new(requests: [Request]) -> Batch fails by_key.Repeated {
       )
       prove in_order(order + each.order, requests)
         == in_order(order, requests) + in_order(each.order, requests)
-      prove blocks[..bounds[k + 1]] == blocks[..bounds[k]] + blocks[bounds[k]..bounds[k + 1]]
     }
 
     order = proof_only(order + each.order)
@@ -221,22 +217,14 @@ fn append(edit lists: List<List<Stretch>>, take next: List<Stretch>) {
   if lists.is_empty() { return lists.push(next) }
   var last = lists.remove(lists.size - 1)
   prove old lists == lists + [last]
-  spec (before, ending, given) = (scan.joined(lists), last, next)
-  prove old scan.joined(lists) == before + ending
   if next[0].continues(last[last.size - 1]) {
     var both = last.remove(last.size - 1)
     both.piece.absorb(next[0].piece)
     next[0] = both
-    prove (before + ending)[..before.size + ending.size - 1] == before + last
-    prove next == [both] + given[1..]
   }
 
-  spec kept = last
   lists.push(last)
-  prove scan.joined(lists) == before + kept
-  spec added = next
   lists.push(next)
-  prove scan.joined(lists) == before + kept + added
 }
 
 // What came of one bucket. A repeat is returned, since proofs can't follow a parallel loop that
@@ -327,7 +315,6 @@ fn draft(edit blocks: [Block], start: Size, order: [Int], requests: [Request]) -
   for position in order.first_items(lookahead) { requests.prefetch(position) }
   var stretches = List<Stretch>(), i = 0
   while i < blocks.size {
-    invariant 0 <= i <= blocks.size
     invariant every j in 0..i {
       blocks[j].key == asked[j].key
         and blocks[j].size == asked[j].size
@@ -347,12 +334,6 @@ fn draft(edit blocks: [Block], start: Size, order: [Int], requests: [Request]) -
     for n in first..min(first + runs.longest - (start + first) % runs.longest, blocks.size) {
       invariant if n == first { need == 0 } else { is_largest(need, asked[first..n]) }
       invariant i == n and need <= bytes and bytes == asked[first..n].sum(each => Int(each.size))
-      invariant every j in 0..n {
-        blocks[j].key == asked[j].key
-          and blocks[j].size == asked[j].size
-          and blocks[j].serial == unplaced
-          and blocks[j].offset == 0
-      }
 
       invariant every j in first..n { asked[j].group == group }
 
@@ -360,15 +341,12 @@ fn draft(edit blocks: [Block], start: Size, order: [Int], requests: [Request]) -
       request = requests[order[n]]
       if request.group != group { break }
       blocks[n] = Block { key: request.key, offset: 0, size: request.size, serial: unplaced }
-      prove asked[first..n + 1] == asked[first..n] + [request]
       bytes += request.size
       need = max(need, request.size)
       i += 1
     }
 
     piece = Piece { first: start + first, count: u8(i - first), bytes, need }
-    prove asked[..i] == asked[..first] + asked[first..i]
-    proof cover_join(stretches, [Stretch { piece, group }], asked[..first], asked[first..i], start)
     stretches.push(Stretch { piece, group })
   }
 
@@ -391,18 +369,11 @@ pub fn Batch.deferred(self, missing: Gaps) -> List<Request> {
   proved require missing.are_in(@blocks), are_for(@blocks, @asked), cover(@stretches, @asked, 0)
   claim result == waiting(@blocks, @asked, @blocks.size)
 
-  spec all = waiting(@blocks, @asked, @blocks.size)
   var requests = List.filled(missing.before(@blocks.size), Request { key: 0, size: 0 })
   chunks = scan.chunk_bounds(@stretches.size, 64)
   bounds = chunks.map(i => missing.before(@stretches.get(i)?.piece.first else @blocks.size))
-  prove every k, bound in bounds {
-    bound == gaps.count_before(@blocks, end_of(@stretches, chunks[k], 0))
-  }
 
   parallel.parts(edit requests, bounds, (k, edit part) => {
-    invariant requests.size == all.size
-      and every i in 0..min(bounds[k], all.size) { requests[i] == all[i] }
-
     @copy_deferred(chunks[k], chunks[k + 1], edit part)
   })
 
@@ -433,7 +404,6 @@ inline fn Batch.copy_deferred(self, start: Int, end: Int, edit requests: [Reques
     for j, block in @blocks[piece.first..piece.end()] {
       invariant 0 <= filled <= requests.size
         and base + filled == gaps.count_before(@blocks, piece.first + j)
-      invariant every i in 0..filled { all.get(base + i) == requests[i] }
 
       if filled == requests.size { return }
       proof if block.serial == unplaced {
@@ -473,10 +443,8 @@ pub fn Batch.close_gaps(edit self, missing: Gaps, first_serial: Int) {
   proof placed_are_counted(@blocks, @blocks.size)
   chunks = scan.chunk_bounds(@blocks.size, scan.chunk_size)
   bounds = chunks.map(start => start - missing.before(start))
-  prove every k, bound in bounds { bound == chunks[k] - gaps.count_before(@blocks, chunks[k]) }
   var placed = List.filled(bounds[bounds.size - 1], Block { key: 0, offset: 0, size: 0, serial: 0 })
   parallel.parts(edit placed, bounds, (k, edit part) => {
-    invariant placed.size == kept.size
     invariant every j in 0..min(bounds[k], kept.size) {
       is_numbered(placed[j], kept[j], first_serial + j)
     }
@@ -486,9 +454,6 @@ pub fn Batch.close_gaps(edit self, missing: Gaps, first_serial: Int) {
       invariant 0 <= i
         and 0 <= filled <= part.size
         and bounds[k] + filled == i - gaps.count_before(@blocks, i)
-      invariant every j in 0..filled {
-        is_numbered(part[j], kept[bounds[k] + j], first_serial + bounds[k] + j)
-      }
 
       part[filled] = Block { ..@blocks[i], serial: first_serial + bounds[k] + filled }
       proof if @blocks[i].serial != unplaced { placed_is_at(@blocks, i) }

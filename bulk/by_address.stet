@@ -46,7 +46,6 @@ pub simd fn Buckets.pile<T: Plain + Addressed>(self, items: [T]) -> Pile<T> {
 
   numbers = items.map(item => u16(@number_of(item.address())))
   made = Pile<T>.new(items.size, @count, i => numbers[i], i => items[i])
-  prove made.source == items
   prove every k in 0..@count { made.share(k) == @select(items, k) } by {
     piles.picked_is_filter(
       made.numbers,
@@ -111,7 +110,8 @@ simd fn radix_sort<T: Plain + Addressed>(edit items: List<T>) {
   var spare = copy items
   for pass in 0..passes {
     invariant is_permutation(items, old items) and spare.size == items.size
-    invariant every item in items { lowest <= item.address() <= highest }
+
+    // Each pass is stable, so the items are in order of all the digits so far.
     invariant rises_by(items, item => low_part(item.address() - lowest, pass * width))
 
     sort_by_digit(items, edit spare, lowest, pass * width, width)
@@ -143,21 +143,12 @@ inline fn sort_by_digit<T: Plain + Addressed>(
   prove every digit in digits { 0 <= digit < 1 << width }
   mask = (1 << width) - 1
   var next = [u32(0); 1 << most_digit_bits]
-  for i, item in from {
-    invariant every k in 0..1 << most_digit_bits { next[k] == digits[..i].count_of(k) }
+  for item in from { next[((item.address() - lowest) >> shift) & mask] += 1 }
 
-    next[((item.address() - lowest) >> shift) & mask] += 1
-  }
-
-  spec counts = next[..1 << width]
   piles.counts_to_starts(edit next[..1 << width])
-  prove every k in 0..1 << width { next[k] == piles.start_of(digits, k) } by {
-    piles.counts_give_starts(digits, counts, k)
-  }
+  prove every k in 0..1 << width { next[k] == piles.start_of(digits, k) }
 
   for i, item in from {
-    invariant piles.is_scattered(digits, from, i, next[..1 << width], to)
-
     spec (next_before, to_before) = (next[..1 << width], to[..])
     digit = ((item.address() - lowest) >> shift) & mask
     at = next[digit]
@@ -173,7 +164,6 @@ inline fn sort_by_digit<T: Plain + Addressed>(
           == from.filter(item => digit_of(item.address() - lowest, shift, width) == k)
     } by {
       piles.starts_are_totals(digits, k)
-      prove next[..1 << width][k] == piles.start_of(digits, k + 1)
       piles.picked_is_filter(
         digits,
         from,
@@ -192,8 +182,6 @@ inline fn sort_by_digit<T: Plain + Addressed>(
       item => low_part(item.address() - lowest, shift),
     )
     prove piles.start_of(digits, 1 << width) == to.size
-    prove from.filter(item => digit_of(item.address() - lowest, shift, width) < 1 << width) == from
-    prove is_permutation(to, from)
     prove every item in to { lowest <= item.address() }
     prove every j in 0..to.size {
       every i in 0..j {

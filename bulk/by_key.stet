@@ -95,23 +95,12 @@ pub fn Buckets.new(requests: [Request]) -> Buckets {
   }
 
   prove every i, slot in slots { 0 <= slot < 1 << 32 and slot >> slot_bits < count } by {
-    prove i / piles.chunk_size < all.size
     prove all[i / piles.chunk_size].numbers[i % piles.chunk_size] == slot >> slot_bits
   }
 
-  prove every a in 0..requests.size {
-    every b in 0..requests.size { requests[a].key > requests[b].key or slots[a] <= slots[b] }
-  } by {
-    shifting_keeps_order(scale.slot(requests[a].key), scale.slot(requests[b].key), merged_bits)
-  }
-
   sizes: List<Size> = parallel.filled_by(count, k => piles.bucket_size(all, k))
-  prove every k, size in sizes {
-    every each in all { each.share(k).size <= size }
-  }
 
   prove every i, slot in slots { sizes[slot >> slot_bits] > 0 } by {
-    prove i / piles.chunk_size < all.size
     prove all[i / piles.chunk_size].share(slot >> slot_bits).size > 0
   }
 
@@ -224,9 +213,6 @@ fn Buckets.sorted_by_slot(self, k: Int, _requests: [Request]) -> List<Int>? {
   for slot in 0..table.size {
     invariant table.size == by_slot.size and 0 <= count <= slot and table[slot..] == by_slot[slot..]
     invariant every i in 0..count { @is_in(k, table[i]) and @slot_in_bucket(table[i]) < slot }
-    invariant every j in 0..count {
-      every i in 0..j { @slot_in_bucket(table[i]) < @slot_in_bucket(table[j]) }
-    }
 
     invariant table[..count] == by_slot[..slot].filter(position => position >= 0)
 
@@ -312,9 +298,5 @@ inline fn Buckets.read_keys(self, k: Int, chunk: Int, requests: [Request], edit 
   for i, entry in entries {
     position = chunk * piles.chunk_size + entry.position
     keyed[i] = Keyed { key: requests[position].key, position }
-  }
-
-  prove every i, entry in entries {
-    keyed[i].position == chunk * piles.chunk_size + entry.position
   }
 }

@@ -51,7 +51,6 @@ pub fn Finder.new(room: [Int]) -> Finder {
   }
 
   for node in reverse 1..first_leaf {
-    invariant every hole, bytes in room { bytes <= most_room[first_leaf + hole / leaf_size] }
     invariant every done in node..first_leaf { is_above_children(most_room, done) }
 
     most_room[node] = max(most_room[2 * node], most_room[2 * node + 1])
@@ -90,7 +89,6 @@ pub fn Finder.update(edit self, room: [Int], hole: Int) {
 
   var node = @first_leaf + hole / leaf_size, most = most_in_leaf(room, hole / leaf_size)
   while node > 0 {
-    invariant 0 <= node < 2 * @first_leaf and @most_room.size == 2 * @first_leaf
     invariant every other in 1..@first_leaf {
       other == node or is_above_children(@most_room, other)
     }
@@ -107,7 +105,6 @@ pub fn Finder.update(edit self, room: [Int], hole: Int) {
         }
     }
 
-    prove node ^ 1 == if node % 2 == 0 { node + 1 } else { node - 1 }
     @most_room[node] = most
     most = max(most, @most_room[node ^ 1])
     node >>= 1

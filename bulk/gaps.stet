@@ -38,12 +38,6 @@ pub fn Gaps.new(blocks: [Block]) -> Gaps {
 
   prove every position, block in blocks {
     bits.is_set(words, position) == (block.serial == unplaced)
-  } by {
-    prove blocks[64 * (position / 64)..].first_items(64)[position % 64] == block
-  }
-
-  prove every position in 0..=blocks.size {
-    bits.rank(words, position) == count_before(blocks, position)
   }
 
   Gaps { words, counts }
@@ -54,14 +48,7 @@ inline fn word_for(blocks: [Block]) -> u64 {
   claim every i, block in blocks { bits.has(result, i) == (block.serial == unplaced) }
 
   var word: u64 = 0
-  for i, block in blocks {
-    invariant every bit in 0..64 {
-      bits.has(word, bit) == (bit < i and blocks[bit].serial == unplaced)
-    }
-
-    proof bits.bit_is_set_if(word, i, block.serial == unplaced)
-    word |= u64(block.serial == unplaced) << i
-  }
+  for i, block in blocks { word |= u64(block.serial == unplaced) << i }
 
   word
 }

@@ -119,7 +119,6 @@ fn search_by_eighths(blocks: [Block], key: Int) -> Block? {
   var rest = blocks
   spec var start = 0
   while rest.size > 8 {
-    invariant 0 <= start and start + rest.size <= blocks.size
     invariant rest == blocks[start..start + rest.size]
     invariant if in_key_order(blocks) {
       every i, block in blocks { block.key != key or start <= i < start + rest.size }

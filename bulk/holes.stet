@@ -44,12 +44,9 @@ pub fn with_freed(holes: [Span], buckets: Buckets, freed: [Pile<Span>]) -> List<
   claim every byte: Int { times(result, byte) == times(spans, byte) }
 
   var merged = parallel.filled_by(buckets.count, k => merge_bucket(holes, buckets, freed, k))
-  prove every k, list in merged { is_merged(list, spans, buckets, k) }
   prove every byte: Int { times(joined(merged), byte) == times(spans, byte) } by {
     buckets_add_up(merged, spans, buckets, merged.size, byte)
-    prove every span in spans { buckets.bucket_of(span.offset) < merged.size } by {
-      by_address.buckets_rise(buckets, span.offset, span.offset)
-    }
+    prove every span in spans { buckets.bucket_of(span.offset) < merged.size }
   }
 
   prove every k in 0..merged.size {
@@ -138,10 +135,9 @@ fn coalesce(take spans: List<Span>) -> List<Span> {
     }
 
     invariant are_tidy(spans[..count])
+
+    // Joining spans neither loses a byte nor adds one.
     invariant every byte: Int { times(spans[..count], byte) == times(given[..i], byte) }
-    invariant every hole in spans[..count] {
-      any span in given { span.offset == hole.offset }
-    }
 
     spec done = spans[..count]
     span = spans[i]
@@ -154,8 +150,6 @@ fn coalesce(take spans: List<Span>) -> List<Span> {
     prove spans[..count] == done[..count - 1] + [spans[count - 1]]
     prove every byte: Int {
       times(spans[..count], byte) == times(done, byte) + Int(span.has(byte))
-    } by {
-      cases is_new == 1
     }
   }
 

@@ -55,12 +55,6 @@ pub proof fn serials_are_unique(ledger: Ledger, block: Block, other: Block) {
   require ledger.holds(block)
   claim 0 <= block.serial < ledger.next_serial
   claim if ledger.holds(other) and other.serial == block.serial { other == block }
-
-  prove every page in ledger.pages {
-    not page.is_live(block.serial) or page.number == block.serial >> page_bits
-  } by {
-    pages.live_serials(page, block.serial, block.serial)
-  }
 }
 
 pub fn Ledger.new() -> Ledger {
@@ -171,12 +165,6 @@ inline fn Ledger.place_of(self, serial: Int) -> Place? {
     every page in @pages { not page.is_live(serial) }
   }
 
-  prove every page in @pages {
-    not page.is_live(serial) or page.number == serial >> page_bits
-  } by {
-    pages.live_serials(page, serial, serial)
-  }
-
   page = try @find_page(serial)
   Place { page, position: try @pages[page].position_of(serial) }
 }
@@ -215,10 +203,6 @@ pub fn Ledger.mark(self, frees: [Block]) -> Marks? {
   part_size = max(frees.size.ceil_div(most_parts), scan.chunk_size)
   parts =
     scan.map_chunks(frees.size, (start, end) => @mark_known(frees[start..end], bounds), part_size)
-  prove every n, part in parts {
-    0 <= n * part_size < frees.size
-      and @has_marked(part, bounds, frees[n * part_size..min((n + 1) * part_size, frees.size)])
-  }
 
   words = union(parts, bounds[@pages.size])
   proof parts_mark_all(self, parts, part_size, words, bounds, frees)
@@ -239,13 +223,7 @@ fn union(parts: [List<u64>], size: Size) -> List<u64> {
     for n, part in parts {
       invariant every i in 0..chunk.size { chunk[i] == joined_word(parts[..n], start + i) }
 
-      for i, word in part[start..start + chunk.size] {
-        invariant every j in 0..chunk.size {
-          chunk[j] == joined_word(parts[..n + Int(j < i)], start + j)
-        }
-
-        chunk[i] |= word
-      }
+      for i, word in part[start..start + chunk.size] { chunk[i] |= word }
     }
   })
 
@@ -264,13 +242,11 @@ simd fn Ledger.mark_known(self, frees: [Block], bounds: [Size]) -> List<u64> {
   var places = [Place { page: 0, position: 0 }; lookahead]
   for start in 0..frees.size by lookahead {
     invariant words.size == bounds[@pages.size] and @sets_only(words, bounds, frees)
-    invariant @sets_all(words, bounds, frees[..min(start, frees.size)])
 
     blocks = frees[start..].first_items(lookahead)
     for i, block in blocks {
       invariant every j in 0..i { @is_place(blocks[j].serial, places[j]) }
 
-      prove frees[start + i] == block
       frees.prefetch(start + i + lookahead)
       place = @place_of(block.serial) else return words
       @pages[place.page].records.prefetch(place.position)
@@ -278,10 +254,8 @@ simd fn Ledger.mark_known(self, frees: [Block], bounds: [Size]) -> List<u64> {
     }
 
     for i, block in blocks {
-      invariant words.size == bounds[@pages.size] and @sets_only(words, bounds, frees)
       invariant @sets_all(words, bounds, frees[..start + i])
 
-      prove frees[start + i] == block
       spec before = words
       Place { page, position } = places[i]
       if not @pages[page].records.matches(position, block) { return words }
@@ -289,8 +263,6 @@ simd fn Ledger.mark_known(self, frees: [Block], bounds: [Size]) -> List<u64> {
       proof bit_is_on_page(self, bounds, page, block)
       proof bit_is_added(before, bounds[page] + Int(position >> 6), position & 63, words)
     }
-
-    prove @sets_all(words, bounds, frees[..min(start + lookahead, frees.size)])
   }
 
   words
@@ -329,7 +301,6 @@ pub fn repeated_block(frees: [Block]) -> Block? {
   var sorted = parallel.map(frees, block => block)
   prove sorted == frees
   parallel.sort_by_int(edit sorted, block => block.serial)
-  prove every serial: Int { times_listed(sorted, serial) == times_listed(frees, serial) }
   for i in 1..sorted.size {
     invariant every serial: Int { times_listed(sorted[..min(i, sorted.size)], serial) <= 1 }
 
@@ -390,14 +361,10 @@ simd fn Ledger.spans_of(self, marks: Marks, first_page: Int, end_page: Int) -> L
     marks.words[marks.bounds[first_page]..marks.bounds[end_page]].sum(word => word.count_ones())
   var spans = List.filled(marked, Span { offset: 0, size: 0 }), count = 0, size = 0, end = -1
   for k in first_page..end_page {
-    invariant holes.is_joining(spans, count, size, end)
-    invariant @are_freed(marks, spans[..count], from, 64 * marks.bounds[k])
-
     records = @pages[k].records
     for w, word in marks.of_page(k) {
       spec base = 64 * (marks.bounds[k] + w)
 
-      invariant holes.is_joining(spans, count, size, end)
       invariant @are_freed(marks, spans[..count], from, base)
 
       var rest = word
@@ -456,10 +423,6 @@ pub fn Ledger.remove(edit self, marks: Marks) {
   }
 
   @pages.parallel_each((k, edit page) => page.remove(marks.of_page(k)))
-
-  prove every k, page in @pages {
-    page.number == before.pages[k].number and is_before(page, @next_serial)
-  }
 
   prove every k, page in @pages {
     every block: Block {

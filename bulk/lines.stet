@@ -102,18 +102,11 @@ pub proof fn bytes_rise(asked: [Request], first: Int, end: Int) {
 pub proof fn mates_demand_alike(asked: [Request], a: Int, b: Int) {
   claim if are_mates(asked, a, b) { demand(asked, a) == demand(asked, b) }
   claim if group_at(asked, a) is none { demand(asked, a) == size_at(asked, a) }
-
-  unfold demand(asked, a)
-  unfold demand(asked, b)
 }
 
 pub proof fn pieces_are_counted(line: [Piece], i: Int, j: Int, position: Int) {
   require 0 <= i <= j < line.size, line[i].has(position), line[j].has(position)
   claim times(line, position) >= 1 + Int(i < j)
-
-  prove line == line[..j] + line[j..] and line[j..][0] == line[j]
-
-  if i < j { prove line[..j][i] == line[i] }
 }
 
 pub proof fn at_most_once(line: [Piece], position: Int) {
@@ -152,14 +145,12 @@ pub proof fn mates_share_leader(line: [Piece], asked: [Request], i: Int, j: Int)
     are_mates(asked, line[i].first, line[j].first)
   claim leader_of(line, i) == leader_of(line, j)
 
-  leader_leads(line, asked, i)
-  leader_leads(line, asked, j)
+  // Both leaders start at the group's lowest position, and only one piece has that.
   (a, b) = (leader_of(line, i), leader_of(line, j))
-  prove is_true(line[a], asked) and is_true(line[b], asked)
-  prove are_mates(asked, line[a].first, line[b].first)
-    and are_mates(asked, line[b].first, line[a].first)
-  prove line[a].first == line[b].first
-  pieces_are_counted(line, min(a, b), max(a, b), line[a].first)
+  prove line[a].first == line[b].first by {
+    leader_leads(line, asked, i)
+    leader_leads(line, asked, j)
+  }
 }
 
 proof fn mate_is_on_same_side(line: [Piece], asked: [Request], at: Int, a: Int, b: Int) {
@@ -171,7 +162,6 @@ proof fn mate_is_on_same_side(line: [Piece], asked: [Request], at: Int, a: Int, 
 
   if line[..at].find_where(piece => piece.has(a)) is some(i)
       and line[at..].find_where(piece => piece.has(b)) is some(j) {
-    prove is_true(line[i], asked) and is_true(line[at + j], asked)
     mates_share_leader(line, asked, i, at + j)
     leader_leads(line, asked, i)
     leader_leads(line, asked, at + j)
@@ -187,9 +177,6 @@ pub proof fn prefix_is_whole(line: [Piece], asked: [Request], at: Int) {
       not are_mates(asked, a, b) or times(line[..at], a) == times(line[..at], b)
     }
   } by {
-    prove line == line[..at] + line[at..]
-    prove times(line, a) == times(line[..at], a) + times(line[at..], a)
-    prove times(line, b) == times(line[..at], b) + times(line[at..], b)
     if times(line[..at], a) > 0 { mate_is_on_same_side(line, asked, at, a, b) }
     if times(line[..at], b) > 0 { mate_is_on_same_side(line, asked, at, b, a) }
   }
@@ -204,13 +191,6 @@ pub proof fn slice_is_line(line: [Piece], asked: [Request], start: Int, end: Int
   }
 
   prefix_is_whole(line, asked, start)
-  prefix_is_whole(line, asked, end)
-  prove every position: Int {
-    times(line[..end], position)
-      == times(line[..start], position) + times(line[start..end], position)
-  }
-
-  prove every position: Int { times(line[..end], position) <= times(line, position) }
 }
 
 pub proof fn lines_join(front: [Piece], back: [Piece], asked: [Request]) {
@@ -241,10 +221,7 @@ proof fn piece_adds_bytes(line: [Piece], piece: Piece, asked: [Request], end: In
       + bytes_before(asked, min(end, piece.first + piece.count))
       - bytes_before(asked, min(end, piece.first))
 
-  if end > 0 {
-    piece_adds_bytes(line, piece, asked, end - 1)
-    prove times(line + [piece], end - 1) == times(line, end - 1) + Int(piece.has(end - 1))
-  }
+  if end > 0 { piece_adds_bytes(line, piece, asked, end - 1) }
 }
 
 proof fn pieces_add_up(line: [Piece], asked: [Request]) {
@@ -255,11 +232,8 @@ proof fn pieces_add_up(line: [Piece], asked: [Request]) {
 
   if line.last() is some(last) {
     front = line[..line.size - 1]
-    prove line == front + [last]
     pieces_add_up(front, asked)
     piece_adds_bytes(front, last, asked, asked.size)
-  } else {
-    prove every end in 0..=asked.size { bytes_in(line, asked, end) == 0 }
   }
 }
 
@@ -292,9 +266,7 @@ pub proof fn group_is_within_demand(line: [Piece], asked: [Request], start: Int,
   }
 
   own = line[start..end]
-  slice_is_line(line, asked, start, end)
   leader_leads(line, asked, end - 1)
-  prove leader_of(line, end - 1) == start
   prove every piece in own { piece.bytes >= 0 } by {
     bytes_rise(asked, piece.first, piece.first + piece.count)
   }
@@ -306,11 +278,5 @@ pub proof fn group_is_within_demand(line: [Piece], asked: [Request], start: Int,
   pieces_add_up(own, asked)
   if group_at(asked, line[start].first) is some(group) {
     members_add_up(own, asked, group, asked.size)
-  }
-
-  prove every position: Int {
-    times(own, position) == 0 or own.sum(piece => piece.bytes) <= demand(asked, position)
-  } by {
-    unfold demand(asked, position)
   }
 }

@@ -57,7 +57,7 @@ pub fn write(
   goal: ProofOnly<Goal> = proof_only(Goal { runs: scan.joined(placed), asked, first_serial })
   shift = piles.shift_for(blocks.size, blocks.size)
   bounds: List<Size> = List.filled_by((blocks.size >> shift) + 2, k => min(k << shift, blocks.size))
-  prove bounds[0] == 0 and bounds[bounds.size - 1] == blocks.size by { cases shift }
+  prove bounds[0] == 0 and bounds[bounds.size - 1] == blocks.size
   prove every run in goal.runs {
     k = run.first() >> shift
     0 <= k < bounds.size - 1
@@ -65,18 +65,10 @@ pub fn write(
       and run.end() <= blocks.size
   } by {
     run_is_only_one(goal.runs, run, run.end() - 1)
-    buckets_hold_positions(run.first(), shift, blocks.size)
-  }
-
-  prove every k in 0..bounds.size {
-    every j in 0..=k { 0 <= bounds[j] <= bounds[k] <= blocks.size }
-  } by {
-    cases shift
   }
 
   buckets = write_buckets(edit blocks, bounds, shift, chunks_of(placed), first_serial, goal)
   prove every position, block in blocks { goal.allows(block, position) } by {
-    buckets_hold_positions(position, shift, blocks.size)
     k = position >> shift
     prove buckets[k].is_for(blocks[bounds[k]..bounds[k + 1]])
       and blocks[bounds[k]..bounds[k + 1]][position - bounds[k]] == block
@@ -84,9 +76,6 @@ pub fn write(
 
   prove every run in goal.runs {
     buckets[run.first() >> shift].overhang == run or is_placed(blocks, 0, run)
-  } by {
-    k = run.first() >> shift
-    prove buckets[k].has_done(blocks[bounds[k]..bounds[k + 1]], run)
   }
 
   proof counts_add_up(blocks, buckets, bounds, buckets.size)
@@ -141,26 +130,15 @@ fn write_buckets(
   }
 
   all = parallel.map(chunks, chunk => pile(chunk, shift, bounds.size - 1))
-  prove every n, each in all {
-    every k in 0..bounds.size - 1 { are_shares(each.share(k), chunks[n], shift, k) }
-  }
 
-  spec original = blocks[..]
   spec var done = List<Bucket>()
   buckets = parallel.map_parts(edit blocks, bounds, (k, edit part) => {
-    invariant blocks.size == original.size
-      and every i in bounds[k]..blocks.size { blocks[i] == original[i] }
-    invariant done.size == k and every j, bucket in done {
-      bucket.is_done(blocks[bounds[j]..bounds[j + 1]], j, bounds[j], shift, goal)
-    }
-
     var bucket = Bucket { start: bounds[k], first_serial, goal }
     bucket.write_all(k, chunks, all, shift, edit part)
     spec done = done + [bucket]
     bucket
   })
 
-  prove buckets == done
   buckets
 }
 
@@ -171,11 +149,9 @@ fn chunks_of(placed: [List<Run>]) -> List<[Run]> {
   var chunks = List<[Run]>()
   for n, list in placed {
     invariant every chunk in chunks { chunk.size <= scan.chunk_size }
-    invariant chunks.flat_map(chunk => chunk) == scan.joined(placed[..n])
 
     var start = 0
     while start < list.size {
-      invariant 0 <= start <= list.size and every chunk in chunks { chunk.size <= scan.chunk_size }
       invariant chunks.flat_map(chunk => chunk) == scan.joined(placed[..n]) + list[..start]
 
       end = min(start + scan.chunk_size, list.size)
@@ -205,12 +181,7 @@ fn pile(chunk: [Run], shift: Int, bucket_count: Size) -> Pile<Share> {
 
     bucket = chunk[start].first() >> shift
     var end = start + 1
-    while end < chunk.size and (chunk[end].first() >> shift) == bucket {
-      invariant start < end <= chunk.size
-        and every i in start..end { chunk[i].first() >> shift == bucket }
-
-      end += 1
-    }
+    while end < chunk.size and (chunk[end].first() >> shift) == bucket { end += 1 }
 
     shares.push(Share { run: chunk[start], start: u16(start), end: u16(end) })
     start = end
@@ -227,7 +198,6 @@ fn pile(chunk: [Run], shift: Int, bucket_count: Size) -> Pile<Share> {
       k,
       share => share.run.first() >> max(min(shift, 62), 0) == k,
     )
-    prove every share in shares { share.run.first() >> shift != k or made.share(k).has(share) }
   }
 
   made
@@ -284,25 +254,8 @@ inline fn Bucket.write_all(
     }
 
     for s, share in each.bucket(k) {
-      invariant @start == old @start
-        and @goal == old @goal
-        and @is_for(part)
-        and @count == placed_count(part)
-      invariant every earlier in 0..n {
-        every run in chunks[earlier] { run.first() >> shift != k or @has_done(part, run) }
-      }
-
-      invariant every t in 0..s {
-        every i in each.share(k)[t].start..each.share(k)[t].end { @has_done(part, chunks[n][i]) }
-      }
-
-      prove is_share(share, chunks[n], shift, k)
       @write(share.run, edit part)
       for later in Int(share.start) + 1..share.end {
-        invariant @start == old @start
-          and @goal == old @goal
-          and @is_for(part)
-          and @count == placed_count(part)
         invariant every earlier in 0..n {
           every run in chunks[earlier] { run.first() >> shift != k or @has_done(part, run) }
         }
@@ -310,8 +263,6 @@ inline fn Bucket.write_all(
         invariant every t in 0..s {
           every i in each.share(k)[t].start..each.share(k)[t].end { @has_done(part, chunks[n][i]) }
         }
-
-        invariant every i in share.start..later { @has_done(part, chunks[n][i]) }
 
         @write(chunks[n][later], edit part)
       }
@@ -335,7 +286,6 @@ inline fn Bucket.write(edit self, run: Run, edit part: [Block]) {
   (first, end) = (run.first() - @start, run.end() - @start)
   if end > part.size {
     proof run_is_only_one(@goal.runs, run, @start + part.size)
-    proof if @overhang is some(other) { run_is_only_one(@goal.runs, other, @start + part.size) }
     @overhang = run
     return
   }
@@ -349,12 +299,10 @@ inline fn Bucket.write(edit self, run: Run, edit part: [Block]) {
       == run.offset
         + lines.bytes_before(@goal.asked, @start + i)
         - lines.bytes_before(@goal.asked, run.first())
-    invariant every j, block in part { @goal.allows(block, @start + j) }
     invariant every j, block in part {
       block.serial != unplaced or (not first <= j < i and (old part)[j].serial == unplaced)
     }
 
-    proof run_is_only_one(@goal.runs, run, @start + i)
     part.prefetch(i + ledger.blocks_ahead)
     edit block = part[i]
     count += Int(block.serial == unplaced)

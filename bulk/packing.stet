@@ -70,7 +70,6 @@ pub simd fn pack<R: Rooms>(line: [Piece], wanted: Wanted, holes: [Span], edit sp
     next += 1
     prove lines.is_true(piece, job.asked)
     proof lines.bytes_rise(job.asked, piece.first, piece.end())
-    prove piece.kind != :lone or lines.is_boundary(line, next)
     prove piece.kind == :lone
       or (is_in_group(line, leader, next)
         and job.can_undo(work, saved, leader, spent)
@@ -80,9 +79,6 @@ pub simd fn pack<R: Rooms>(line: [Piece], wanted: Wanted, holes: [Span], edit sp
       placed.push(run)
       room -= piece.bytes
       proof run_is_placed(job, work, run, hole, at, piece.first)
-      proof if piece.kind != :lone {
-        run_can_be_undone(job, work, saved, run, hole, leader, spent)
-      }
 
       spec work = work.with_run(run, hole, job.asked)
       proof piece_is_done(job, work, at)
@@ -216,8 +212,6 @@ fn take_back<R: Rooms>(latest: [Run], holes: [Span], edit space: R) {
 
     spec before = rooms_of(space, holes.size)
     hole = holes.partition_point(each => each.offset <= run.offset) - 1
-    prove latest[..n + 1].last() == run and latest[..n + 1][..n] == latest[..n]
-    prove holes.find_where(each => each.offset <= run.offset <= each.offset + each.size) == hole
     space.give_back(hole, holes[hole].end() - run.offset)
     prove rooms_of(space, holes.size) == before.with_item_at(hole, holes[hole].end() - run.offset)
   }

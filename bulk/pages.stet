@@ -53,9 +53,6 @@ pub proof fn live_serials(page: Page, serial: Int, other: Int) {
 
   (slot, other_slot) = (serial - page.number * page_size, other - page.number * page_size)
   bits.rank_rises(page.live, slot, page_size)
-  if page.is_live(other) {
-    bits.rank_rises(page.live, min(slot, other_slot), max(slot, other_slot))
-  }
 }
 
 // Returns the position in `records` of one of this page's serials, if it's allocated.
@@ -181,7 +178,6 @@ inline fn bits_from(words: [u64], position: u16) -> u64 {
 
   (w, shift) = (Int(position / 64), Int(position % 64))
   low = words[w] >> shift
-  proof bits_are_joined(words[w], words.get(w + 1) else 0, shift)
   if shift == 0 or w + 1 == words.size { low } else { low | (words[w + 1] <<% (64 - shift)) }
 }
 
@@ -218,9 +214,7 @@ fn counts_before(live: [u64; page_words]) -> [u16; page_words] {
 
   var before = [u16(0); page_words], total: u16 = 0
   for w, word in live {
-    invariant total <= 64 * w
     invariant total == bits.rank(live, 64 * w)
-    invariant every earlier in 0..w { before[earlier] == bits.rank(live, 64 * earlier) }
 
     proof bits.rank_in_word(live, w, 64)
     before[w] = total

@@ -38,8 +38,6 @@ pub fn lone(wanted: Wanted, first: Size, end: Size) -> Piece {
 
   var bytes = 0, need = 0
   for i in first..end {
-    invariant bytes == lines.bytes_before(wanted.asked, i) - lines.bytes_before(wanted.asked, first)
-
     bytes += wanted.blocks[i].size
     need = max(need, wanted.blocks[i].size)
   }
@@ -141,17 +139,7 @@ inline fn choose_among(
   claim is_chosen(result, line, wanted.asked, start, end, limit, side)
 
   var kept = List<Piece>()
-  for i in start..end {
-    invariant is_chosen(kept, line, wanted.asked, start, i, limit, side)
-
-    spec before = kept
-    add_chosen(edit kept, line[i], wanted, limit, side)
-    proof {
-      piece_is_chosen(kept[before.size..], line, wanted.asked, i, limit, side)
-      choices_join(before, kept[before.size..], line, wanted.asked, start, i, i + 1, limit, side)
-      prove kept == before + kept[before.size..]
-    }
-  }
+  for i in start..end { add_chosen(edit kept, line[i], wanted, limit, side) }
 
   kept
 }
@@ -165,7 +153,6 @@ inline fn add_chosen(edit kept: List<Piece>, piece: Piece, wanted: Wanted, limit
     add_divided(edit kept, piece, wanted, limit, side)
   } else if (piece.need > limit) == (side == :above) {
     kept.push(piece)
-    prove kept[old kept.size..] == [piece]
   }
 }
 
@@ -180,7 +167,6 @@ fn add_divided(edit kept: List<Piece>, piece: Piece, wanted: Wanted, limit: Int,
     invariant kept == old kept + added
       and piece.first <= first <= i
       and (i <= piece.end() or first == i)
-    invariant every each in added { lines.is_true(each, wanted.asked) and each.kind == :lone }
     invariant every position in first..i { piece.offers(wanted.asked, position, limit, side) }
     invariant every position: Int {
       lines.times(added, position)
@@ -196,6 +182,4 @@ fn add_divided(edit kept: List<Piece>, piece: Piece, wanted: Wanted, limit: Int,
 
     first = i + 1
   }
-
-  prove kept[old kept.size..] == added
 }

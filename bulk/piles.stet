@@ -101,9 +101,7 @@ pub inline fn Pile.new(
     starts_are_totals(numbers, k)
   }
 
-  prove every k in 0..bucket_count { bounds[k + 1] == next[k] }
   prove bounds[0] == 0 and start_of(numbers, 0) == 0
-  prove every k in 0..bucket_count { bounds[k] == start_of(numbers, k) } by { cases k == 0 }
   Pile { items, bounds, source, numbers }
 }
 
@@ -132,9 +130,5 @@ pub fn counts_to_starts(edit counts: [u32]) {
   claim every k, start in counts { start == (old counts)[..k].sum() }
 
   var total: u32 = 0
-  for k, edit count in counts {
-    invariant total == (old counts)[..k].sum()
-
-    (count, total) = (total, total + count)
-  }
+  for edit count in counts { (count, total) = (total, total + count) }
 }

@@ -77,9 +77,7 @@ pub fn place(
 
   // A request for no bytes has to succeed even in a full region, so it's given an empty hole.
   empty = [Span { offset: 0, size: 0 }]
-  layout = lay_out(empty, queue, wanted, tuning)
-  prove layout.rooms(1) == [0] and sizes_of(empty) == [0]
-  layout
+  lay_out(empty, queue, wanted, tuning)
 }
 
 fn lay_out(holes: [Span], take queue: List<Piece>, wanted: Wanted, tuning: Tuning) -> Layout {
@@ -88,12 +86,8 @@ fn lay_out(holes: [Span], take queue: List<Piece>, wanted: Wanted, tuning: Tunin
   claim result.is_finished(holes, wanted.asked)
 
   var layout = Layout.new(holes, tuning)
-  prove layout.is_open(holes, wanted.asked)
-    and layout.accounts_for(queue, [], holes.size, wanted.asked)
   if holes.size <= tuning.holes_per_zone or wanted.blocks.size <= tuning.short_line {
-    spec before = layout
     layout.sweep(queue, wanted, holes)
-    proof settling_keeps_account(before, layout, queue, [], [], holes.size, wanted.asked)
   } else {
     layout.place_by_tiers(queue, wanted, holes)
   }
@@ -113,15 +107,8 @@ fn Layout.new(holes: [Span], tuning: Tuning) -> Layout {
   per_zone = tuning.holes_per_zone
   var all = List.filled(holes.size.ceil_div(per_zone), Zone.new())
   all.parallel_each((k, edit zone) => zone.open(holes_of(holes, k, per_zone)))
-  prove every k, zone in all {
-    every i in 0..min(per_zone, holes.size - k * per_zone) {
-      zone.room[i] == holes[k * per_zone + i].size
-    }
-  }
 
-  prove every i, hole in holes { rooms.room_in(all, per_zone, i) == hole.size } by {
-    prove i / per_zone < all.size and i == i / per_zone * per_zone + i % per_zone
-  }
+  prove every i, hole in holes { rooms.room_in(all, per_zone, i) == hole.size }
 
   Layout { tuning, zones: all, placed: [] }
 }
@@ -142,9 +129,7 @@ fn Layout.place_by_tiers(edit self, take queue: List<Piece>, wanted: Wanted, hol
   zones.share_needs(edit queue, free, wanted.asked)
   spec shared = queue
   var tiers = zones.tiers(queue, wanted, @zones)
-  prove every tier in tiers { has_needs(tier, wanted.asked, free) } by {
-    drawn_line_has_needs(tier, shared, wanted.asked, free)
-  }
+  prove every tier in tiers { has_needs(tier, wanted.asked, free) }
 
   prove every position: Int {
     zones.times_in(tiers, position) == lines.times(shared, position)
@@ -167,11 +152,9 @@ fn Layout.place_by_tiers(edit self, take queue: List<Piece>, wanted: Wanted, hol
     invariant @is_open(holes, wanted.asked)
       and @accounts_for([], all[n..], holes.size, wanted.asked)
 
-    prove all[n..] == [tier] + all[n + 1..]
-    prove @accounts_for(tier, all[n + 1..], holes.size, wanted.asked)
     var line = tier, count = pieces.request_count(line)
     for round in 0..@tuning.max_rounds {
-      invariant @is_open(holes, wanted.asked) and has_needs(line, wanted.asked, free)
+      // Each request is placed, is known not to fit, or is in this line or a later tier.
       invariant @accounts_for(line, all[n + 1..], holes.size, wanted.asked)
 
       if count <= @tuning.short_line { break }
@@ -230,10 +213,8 @@ fn Layout.round(
   claim @has_settled(old self, line, result, holes.size, asked)
 
   left = @pack_zones(line, wanted, holes, excess)
-  proof drawn_line_has_needs(left, line, wanted.asked, free)
   spec unplaced = left
   rest = zones.hopeful(left, wanted, @zones)
-  proof drawn_line_has_needs(rest, unplaced, wanted.asked, free)
   prove every position: Int {
     lines.times(rest, position) == lines.times(unplaced, position)
       or (lines.times(rest, position) == 0
@@ -375,7 +356,6 @@ fn Layout.sweep(edit self, line: [Piece], wanted: Wanted, holes: [Span]) {
   if line.is_empty() { return }
 
   var everywhere = Everywhere.new(@zones.take(), @tuning.holes_per_zone)
-  prove packing.rooms_of(everywhere, holes.size) == (old self).rooms(holes.size)
   packed = packing.pack(line, wanted, holes, edit everywhere)
   spec (added, left, after) = (packed.placed, packed.left, packing.rooms_of(everywhere, holes.size))
   @placed.push(take packed.placed)
@@ -424,9 +404,7 @@ pub inline fn Layout.ends(self, holes: [Span], kind: End) -> List<Span> {
     spec start = zone_start(k, per_zone, holes.size)
     var filled = 0, i = 0
     while filled < part.size {
-      invariant 0 <= i <= own.size and 0 <= filled <= part.size
       invariant bounds[k] + filled == ends_of(holes, left, kind, start + i).size
-      invariant every j in 0..filled { part[j] == all[bounds[k] + j] }
 
       part[filled] = Span { offset: own[i].end() - room[i], size: room[i] }
       proof rooms.hole_is_in_zone(start + i, per_zone, k, i)
@@ -455,13 +433,10 @@ inline fn Layout.count_ends(self, holes: [Span], k: Size, kind: End) -> Size {
   spec (rooms_left, first) = (@rooms(holes.size), zone_start(k, @tuning.holes_per_zone, holes.size))
   var count = 0
   for i, hole in holes_of(holes, k, @tuning.holes_per_zone) {
-    invariant count <= i
     invariant count
       == ends_of(holes, rooms_left, kind, first + i).size
         - ends_of(holes, rooms_left, kind, first).size
 
-    proof rooms.hole_is_in_zone(first + i, @tuning.holes_per_zone, k, i)
-    prove hole == holes[first + i] and @zones[k].room[i] == rooms_left[first + i]
     count += Int(kind.includes(@zones[k].room[i], hole.size))
   }
 

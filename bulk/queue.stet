@@ -29,7 +29,6 @@ pub fn line_up(sorted: [Stretch], asked: Asked) -> List<Piece> {
     in_key_order = sorted.map(stretch => stretch.piece)
     proof {
       list = range_list(0, sorted.size).map(rank => Tagged { tag: rank, rank })
-      prove every rank, stretch in sorted { stretch.group is none and list[rank].rank == rank }
       queue_is_line(sorted, asked, list, in_key_order)
     }
 
@@ -65,7 +64,6 @@ fn sort_by_tag(edit list: [Tagged]) {
 
   // std says that its sort is stable, but has no claim for that, so the proof relies on this test.
   if not is_in_order(list) { parallel.sort_with(edit list, (a, b) => a.is_before(b)) }
-  proof permutation_distinct(old list, list, each => (each.tag, each.rank))
 }
 
 fn Tagged.is_before(self, other: Tagged) -> Bool {
@@ -81,7 +79,6 @@ fn is_in_order(list: [Tagged]) -> Bool {
     prove chunks[i / scan.chunk_size]
   }
 
-  proof all_rise(list, list.size)
   true
 }
 
@@ -91,8 +88,6 @@ inline fn neighbors_rise(list: [Tagged], start: Size, end: Size) -> Bool {
 
   var is_rising = true
   for i in max(start, 1)..end {
-    invariant is_rising == every k in max(start, 1)..i { list[k - 1].is_before(list[k]) }
-
     (a, b) = (list[i - 1], list[i])
     is_rising &= (a.tag < b.tag) | ((a.tag == b.tag) & (a.rank < b.rank))
   }
@@ -117,10 +112,6 @@ fn tagged_with_leaders(sorted: [Stretch], members: [Int]) -> List<Tagged> {
     Tagged { tag: sorted[rank].group else panic("a member has a group"), rank }
   })
 
-  prove every i, rank in members {
-    by_group[i].rank == rank and sorted[rank].group == by_group[i].tag
-  }
-
   sort_by_tag(edit by_group)
   prove is_by_group(by_group, sorted)
   loners = scan.select(sorted, stretch => stretch.group is none)
@@ -128,10 +119,6 @@ fn tagged_with_leaders(sorted: [Stretch], members: [Int]) -> List<Tagged> {
   count = by_group.size
   var tagged = List.filled(count + loners.size, Tagged { tag: 0, rank: 0 })
   tagged[..count].parallel_chunks(scan.chunk_size, (start, edit chunk) => {
-    invariant every i in 0..min(start, count) {
-      tagged[i].rank == by_group[i].rank and is_leader(sorted, tagged[i].rank, tagged[i].tag)
-    }
-
     tag_members(by_group, start, edit chunk, sorted)
   })
 
@@ -144,11 +131,7 @@ fn tagged_with_leaders(sorted: [Stretch], members: [Int]) -> List<Tagged> {
   }
 
   prove every i, rank in loners { tagged[count + i] == Tagged { tag: rank, rank } }
-  prove every i in count..tagged.size {
-    tagged[i].rank == loners[i - count] and tagged[i].tag == tagged[i].rank
-  }
 
-  prove every each in tagged { is_leader(sorted, each.rank, each.tag) }
   tagged
 }
 
@@ -166,17 +149,12 @@ inline fn tag_members(by_group: [Tagged], start: Int, edit tagged: [Tagged], sor
     invariant 0 <= first <= max(start + i - 1, start) and leader == by_group[first]
     invariant leader.tag == by_group[max(start + i - 1, start)].tag
       and (first == 0 or by_group[first - 1].tag < leader.tag)
-    invariant every j in 0..i {
-      tagged[j].rank == by_group[start + j].rank
-        and is_leader(sorted, tagged[j].rank, tagged[j].tag)
-    }
 
     if member.tag != leader.tag {
       leader = member
       spec first = start + i
     }
 
-    proof first_is_leader(by_group, sorted, first, start + i)
     tagged[i] = Tagged { tag: leader.rank, rank: member.rank }
   }
 }

@@ -171,9 +171,6 @@ fn Records.write(edit self, blocks: [Block]) {
   proof records_stay(old @bytes, bytes, width, first)
   for n, block in blocks {
     invariant at == (first + n) * width
-    invariant every i in 0..first {
-      record_in(bytes, width, i) == record_in(old @bytes, width, i)
-    }
 
     invariant every i in 0..n {
       format.decode(record_in(bytes, width, first + i)) == entry_for(blocks[i])
@@ -183,7 +180,6 @@ fn Records.write(edit self, blocks: [Block]) {
     format.store(block, edit bytes[at..at + padding])
     proof records_stay(before, bytes, width, first + n)
     proof record_is_at(bytes, width, first + n)
-    prove record_in(bytes, width, first + n) == bytes[at..at + padding][..width]
     at += width
   }
 }
@@ -199,12 +195,8 @@ inline fn Format.store(self, block: Block, edit window: [u8]) {
   spec key = window[..@offset_at]
   window.store_le64(@offset_at, u64(block.offset))
   proof masked_load(window, @offset_at, @size_at - @offset_at)
-  spec offset = window[@offset_at..@size_at]
   window.store_le64(@size_at, u64(block.size))
-  proof masked_load(window, @size_at, @width - @size_at)
   proof key_reads_back(block.key, @base_key, number_in(key))
-  prove window[..@width][..@offset_at] == key and window[..@width][@offset_at..@size_at] == offset
-  prove window[..@width][@size_at..] == window[@size_at..@width]
 }
 
 // Returns the records whose bit in `marks` is clear. They're in a new list, so that a few lasting
@@ -245,7 +237,6 @@ pub simd fn Records.without(self, marks: [u64]) -> Records {
     }
 
     while kept != 0 {
-      invariant bits.is_rest(all, kept)
       invariant @is_copied(marks, min(64 * w + kept.trailing_zeros(), @count), bytes, to)
 
       spec (i, before) = (64 * w + kept.trailing_zeros(), bytes[..])

@@ -54,13 +54,7 @@ pub type Zone {
 pub inline fn Zone.new() -> Zone {
   claim every bytes in result.room { bytes == 0 }
 
-  zone = Zone { room: [0; zone_size], grades: [0; zone_size], best: [0; row_count] }
-  proof grades_rise(0, 0)
-  prove every row in 0..row_count { is_best(zone.grades, row, 0) } by {
-    prove zone.grades[row * row_size] == 0
-  }
-
-  zone
+  Zone { room: [0; zone_size], grades: [0; zone_size], best: [0; row_count] }
 }
 
 pub simd fn Zone.open(edit self, holes: [Span]) {
@@ -68,29 +62,10 @@ pub simd fn Zone.open(edit self, holes: [Span]) {
   claim every i, hole in holes { @room[i] == hole.size }
   claim every i in holes.size..zone_size { @room[i] == (old @room)[i] }
 
-  for i, hole in holes {
-    invariant every j in 0..zone_size {
-      @room[j] == if j < i { holes[j].size } else { (old @room)[j] }
-    }
+  for i, hole in holes { (@room[i], @grades[i]) = (hole.size, grade_of(hole.size)) }
 
-    invariant every j in 0..zone_size { @grades[j] == grade(@room[j]) }
-
-    (@room[i], @grades[i]) = (hole.size, grade_of(hole.size))
-  }
-
-  prove every i in holes.size..zone_size { @grades[i] == (old @grades)[i] }
-  prove every i in 0..zone_size { @grades[i] >= 0 } by { grades_rise(@room[i], 0) }
-  for row in 0..holes.size.ceil_div(row_size) {
-    invariant every each in 0..row_count {
-      if each < row {
-        is_best(@grades, each, @best[each])
-      } else {
-        @best[each] == (old @best)[each]
-      }
-    }
-
-    @best[row] = best_in(@grades, row)
-  }
+  prove every i in 0..zone_size { @grades[i] >= 0 }
+  for row in 0..holes.size.ceil_div(row_size) { @best[row] = best_in(@grades, row) }
 }
 
 inline fn best_in(all: [i16; zone_size], row: Int) -> i16 {
@@ -101,14 +76,12 @@ inline fn best_in(all: [i16; zone_size], row: Int) -> i16 {
   grades = all.chunk(row, row_size)
   var best: i16 = 0
   for k in 0..row_size {
-    invariant every i in row * row_size..row * row_size + k { all[i] <= best }
     invariant if k == 0 {
       best == 0
     } else {
       any i in row * row_size..row * row_size + k { all[i] == best }
     }
 
-    prove grades[k] == all[row * row_size + k]
     best = max(best, grades[k])
   }
 
@@ -120,26 +93,18 @@ pub simd fn Zone.peak(self) -> Size {
   claim (every bytes in @room { bytes <= result }) and (result == 0 or @room.has(result))
 
   var top: i16 = 0, peak: Size = 0
-  for row, best in @best {
-    invariant (every j in 0..row { @best[j] <= top })
-      and (top == 0 or any j in 0..row { @best[j] == top })
-
-    top = max(top, best)
-  }
+  for best in @best { top = max(top, best) }
 
   var rows = reaching(@best, top)
   while rows != 0 {
-    invariant peak == 0 or @room.has(peak)
     invariant every i in 0..zone_size {
       @best[i / row_size] < top or has_bit(rows, i / row_size) or @room[i] <= peak
     }
 
-    proof lowest_bit(rows)
     peak = max(peak, @peak_in(rows.trailing_zeros()))
     rows &= rows - 1
   }
 
-  proof lowest_bit(rows)
   proof peak_is_in_best_rows(self, top, peak)
   peak
 }
@@ -150,12 +115,7 @@ inline fn Zone.peak_in(self, row: Int) -> Size {
     and (result == 0 or @room.has(result))
 
   var peak: Size = 0
-  for k in 0..row_size {
-    invariant (every i in row * row_size..row * row_size + k { @room[i] <= peak })
-      and (peak == 0 or @room.has(peak))
-
-    peak = max(peak, @room[row * row_size + k])
-  }
+  for k in 0..row_size { peak = max(peak, @room[row * row_size + k]) }
 
   peak
 }
@@ -170,11 +130,9 @@ inline fn reaching(grades: [i16], wanted: i16) -> u32 {
   for k in 0..grades.size {
     invariant every j in 0..32 { has_bit(lower, j) == (j < k and grades[j] < wanted) }
 
-    proof bit_is_added(lower, k, grades[k] < wanted)
     lower |= if grades[k] < wanted { u32(1) << k } else { 0 }
   }
 
-  proof lowest_bit(lower)
   ~lower
 }
 
@@ -188,7 +146,6 @@ pub Zone is Rooms {
     }
 
     rows = reaching(@best, wanted)
-    proof lowest_bit(rows)
     prove every i in 0..rows.trailing_zeros() * row_size { @room[i] < size } by {
       prove is_best(@grades, i / row_size, @best[i / row_size]) and not has_bit(rows, i / row_size)
     }
@@ -201,20 +158,15 @@ pub Zone is Rooms {
     row = rows.trailing_zeros()
     columns = reaching(@grades.chunk(row, row_size), wanted)
     hole = row * row_size + columns.trailing_zeros()
-    proof lowest_bit(columns)
     prove has_bit(columns, row_size)
-    prove every i in row * row_size..hole { @room[i] < size } by {
-      prove not has_bit(columns, i - row * row_size)
-        and @grades.chunk(row, row_size)[i - row * row_size] == @grades[i]
-    }
+    prove every i in row * row_size..hole { @room[i] < size }
 
     if @room[hole] >= size { hole } else { @search_after(hole, size) }
   }
 
   inline fn take_room(edit self, hole: Size) -> Size {
     @grades[hole] = 0
-    proof grades_rise(0, 0)
-    prove every i in 0..zone_size { @grades[i] >= 0 } by { grades_rise(@room[i], 0) }
+    prove every i in 0..zone_size { @grades[i] >= 0 }
     @best[hole / row_size] = best_in(@grades, hole / row_size)
     replace(edit @room[hole], 0)
   }
@@ -279,7 +231,6 @@ inline fn Everywhere.set_peak(edit self, zone: Size, peak: Int) {
     and @holes_per_zone == old @holes_per_zone
     and @peaks == (old @peaks).with_item_at(zone, peak)
 
-  prove @finder.allows(@peaks.size - 1, @peaks[@peaks.size - 1])
   @peaks[zone] = peak
   @finder.update(@peaks, zone)
 }
@@ -292,18 +243,11 @@ pub Everywhere is Rooms {
     claim terminates
 
     loop {
-      invariant @zones == old @zones and @holes_per_zone == old @holes_per_zone
       decreases @peaks.count(peak => peak >= size)
 
-      k = @finder.find(@peaks, size) else {
-        prove @zones[0].room[0] < size
-        return none
-      }
+      k = @finder.find(@peaks, size) else return none
 
       if @zones[k].first_fit(size) is some(hole) { return k * @holes_per_zone + hole }
-      prove every i, bytes in @zones[k].room { bytes < size } by {
-        prove @zones[k].room_of(i) < size
-      }
 
       @set_peak(k, @zones[k].peak())
     }

@@ -75,12 +75,7 @@ inline fn count_passing<T: Plain>(
   claim result == passing(items, end, test).size - passing(items, start, test).size
 
   var passed = 0
-  for i in start..end {
-    invariant passed <= i - start
-    invariant passed == passing(items, i, test).size - passing(items, start, test).size
-
-    passed += Int(test(items[i]))
-  }
+  for i in start..end { passed += Int(test(items[i])) }
 
   passed
 }
@@ -94,11 +89,6 @@ pub fn select<T: Plain>(items: [T], test: pure fn(T) -> Bool) -> List<Int> {
 
   counts = map_chunks(items.size, (start, end) => count_passing(items, start, end, test))
   bounds = bounds_of(counts)
-  prove every k, count in counts {
-    count
-      == passing(items, min((k + 1) * chunk_size, items.size), test).size
-        - passing(items, min(k * chunk_size, items.size), test).size
-  }
 
   prove every k in 0..bounds.size {
     bounds[k] == passing(items, min(k * chunk_size, items.size), test).size
@@ -106,7 +96,6 @@ pub fn select<T: Plain>(items: [T], test: pure fn(T) -> Bool) -> List<Int> {
 
   var selected = List.filled(bounds[counts.size], 0)
   parallel.parts(edit selected, bounds, (chunk, edit part) => {
-    invariant selected.size == passing(items, items.size, test).size
     invariant every j in 0..bounds[chunk] { selected[j] == passing(items, items.size, test)[j] }
 
     // Every index is stored, and one that fails is overwritten, which saves a branch.
@@ -115,9 +104,6 @@ pub fn select<T: Plain>(items: [T], test: pure fn(T) -> Bool) -> List<Int> {
       invariant 0 <= i <= items.size
         and 0 <= filled <= part.size
         and bounds[chunk] + filled == passing(items, i, test).size
-      invariant every j in 0..filled {
-        part[j] == passing(items, items.size, test)[bounds[chunk] + j]
-      }
 
       part[filled] = i
       proof if i < items.size and test(items[i]) { passing_is_at(items, i, items.size, test) }
@@ -140,7 +126,6 @@ pub inline fn flatten<T: Plain>(take lists: List<List<T>>, blank: T) -> List<T> 
   bounds = bounds_of(lists.map(list => list.size))
   var all = List.filled(bounds[lists.size], blank)
   parallel.parts(edit all, bounds, (k, edit part) => {
-    invariant all.size == bounds[lists.size]
     invariant 0 <= bounds[k] <= all.size and all[..bounds[k]] == joined(lists[..k])
 
     part.copy_from(lists[k])
@@ -179,7 +164,6 @@ pub proof fn filter_is_slice<T: Exact>(items: [T], start: Int, end: Int, test: f
   require every i, item in items { test(item) == (start <= i < end) }
   claim items.filter(test) == items[start..end]
 
-  prove items == items[..start] + items[start..end] + items[end..]
   prove items[..start].filter(test) == [] and items[end..].filter(test) == []
   prove items[start..end].filter(test) == items[start..end]
 }

@@ -27,8 +27,6 @@ fn Spread.join(self, other: Spread, first: ProofOnly<Int>) -> Spread {
   claim result.lowest == min(@lowest, other.lowest)
   claim every key: Int {
     not (@has(first, key) or other.has(first, key)) or result.has(first, key)
-  } by {
-    joining_keeps_keys(self, other, first, key)
   }
 
   Spread {
@@ -49,13 +47,8 @@ pub inline fn Scale.new<T: Plain>(items: [T], key_of: pure fn(T) -> Int) -> Scal
   chunks = scan.map_chunks(items.size, (start, end) => spread_of(items[start..end], first, key_of))
   var whole = Spread { lowest: first, highest: first, varying: 0 }
   for n, spread in chunks {
-    invariant whole.has(first, whole.lowest)
     invariant every i in 0..min(n * scan.chunk_size, items.size) {
       whole.has(first, key_of(items[i]))
-    }
-
-    prove every i in n * scan.chunk_size..min((n + 1) * scan.chunk_size, items.size) {
-      spread.has(first, key_of(items[i]))
     }
 
     whole = whole.join(spread, proof_only(first))
@@ -105,11 +98,6 @@ fn Spread.scale(self, slot_bits: Int, first: ProofOnly<Int>) -> Scale {
     (low, high) = (u64.wrap(a -% origin), u64.wrap(b -% origin))
     prove low == a - origin and high == b - origin
     closing_keeps_order(low, high, gap_start, gap_width)
-    shifting_keeps_order(
-      closed_up(low, gap_start, gap_width),
-      closed_up(high, gap_start, gap_width),
-      dropped_bits,
-    )
   }
 
   scale
@@ -122,8 +110,6 @@ fn widest_gap(bits: u64) -> (Int, Int) {
 
   var widest = (0, 0), rest = bits
   while rest.count_ones() > 1 {
-    invariant 0 <= widest.0 < 63 and 0 <= widest.1 < 64
-    invariant bits & gap_mask(widest.0, widest.1) == 0
     invariant rest == 0 or rest >> rest.trailing_zeros() == bits >> rest.trailing_zeros()
 
     prove rest & (rest -% 1) != 0 by bits

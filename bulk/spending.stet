@@ -59,9 +59,6 @@ pub proof fn spare_changes(holes: [Span], rooms: [Int], hole: Int, room: Int, by
   last = holes.size - 1
   if hole < last {
     spare_changes(holes[..last], rooms[..last], hole, room, byte)
-    prove rooms.with_item_at(hole, room)[..last] == rooms[..last].with_item_at(hole, room)
-  } else {
-    prove rooms.with_item_at(hole, room)[..last] == rooms[..last]
   }
 }
 

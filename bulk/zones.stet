@@ -47,27 +47,15 @@ pub fn between(line: [Piece], wanted: Wanted, start: Cut, end: Cut) -> List<Piec
 
   var part = copy line[start.piece..end.piece]
   proof lines.slice_is_line(line, wanted.asked, start.piece, end.piece)
-  prove line[..line.size] == line
   if end.skip > 0 {
     first = line[end.piece].first
-    prove lines.is_true(line[end.piece], wanted.asked)
     last = pieces.lone(wanted, first, first + end.skip)
-    proof {
-      lone_piece_is_line(last, wanted.asked)
-      prove every position: Int {
-        lines.times(part, position) + lines.times([last], position) <= 1
-      } by {
-        dealt_is_within(line, end, position)
-      }
-
-      lines.lines_join(part, [last], wanted.asked)
-    }
+    proof lines.lines_join(part, [last], wanted.asked)
 
     part.push(last)
   }
 
   if start.skip > 0 {
-    prove lines.is_true(part[0], wanted.asked) and part[0].first == line[start.piece].first
     trimmed = pieces.lone(wanted, part[0].first + start.skip, part[0].end())
     proof first_is_trimmed(part, trimmed, wanted.asked)
     part[0] = trimmed
@@ -113,8 +101,6 @@ pub fn deal(line: [Piece], wanted: Wanted, zones: [Zone], excess: Excess) -> Lis
   cuts[0] = last
   for k in 1..cuts.size {
     invariant last == cuts[k - 1] and cuts[0] == Cut { piece: 0 }
-    invariant every j, cut in cuts { cut.is_on(line) and (j >= k or cut.is_in(line)) }
-    invariant every j in 1..k { not cuts[j - 1].is_after(cuts[j]) }
 
     if cuts[k].is_after(last) { last = cuts[k] }
     while last.piece < line.size and line[last.piece].kind == :following {
@@ -173,9 +159,6 @@ pub fn share_needs(edit line: [Piece], free: Int, asked: Asked) {
 
   bounds = whole_group_chunks(line)
   parallel.parts(edit line, bounds, (k, edit part) => {
-    invariant differ_in_needs(line, old line) and line[bounds[k]..] == (old line)[bounds[k]..]
-    invariant every i in 0..bounds[k] { shares_need(line, i, asked, free) }
-
     prove part == (old line)[bounds[k]..bounds[k + 1]]
     proof lines.slice_is_line(old line, asked, bounds[k], bounds[k + 1])
     share_needs_in(edit part, free, asked)
@@ -202,25 +185,16 @@ fn share_needs_in(edit line: [Piece], free: Int, asked: Asked) {
 
     if end < line.size and line[end].kind == :following { continue }
     if line[first].kind == :leading {
-      spec group = (old line)[first..end]
       proof lines.group_is_within_demand(old line, asked, first, end)
       var total: i128 = 0, need = 0
       for i in first..end {
         invariant total == (old line)[first..i].sum(piece => piece.bytes) and need <= total
 
-        prove line[i] == group[i - first]
         (total, need) = (total + line[i].bytes, max(need, line[i].need))
-      }
-
-      prove every i in first..end { total <= lines.demand(asked, (old line)[i].first) } by {
-        prove lines.is_true((old line)[i], asked)
-        lines.pieces_are_counted(group, i - first, i - first, (old line)[i].first)
       }
 
       shared = if total > free { Int.max_value() } else { need }
       for i in first..end { line[i].need = shared }
-    } else {
-      prove lines.is_true((old line)[first], asked) and end == first + 1
     }
 
     first = end
@@ -279,7 +253,6 @@ pub fn tiers(take line: List<Piece>, wanted: Wanted, zones: [Zone]) -> List<List
   peaks = parallel.map(zones, zone => zone.peak()).sorted()
   var found = List<List<Piece>>(), rest = hopeful(line, wanted, zones), higher = peaks[..]
   while not rest.is_empty() {
-    invariant lines.is_line(rest, wanted.asked) and lines.is_drawn_from(rest, given)
     invariant every tier in found {
       lines.is_line(tier, wanted.asked) and lines.is_drawn_from(tier, given)
     }
@@ -326,9 +299,6 @@ pub fn hopeful(take line: List<Piece>, wanted: Wanted, zones: [Zone]) -> List<Pi
 
   peaks = parallel.map(zones, zone => zone.peak())
   largest = peaks.max() else 0
-  prove every k, zone in zones {
-    every bytes in zone.room { bytes <= peaks[k] <= largest }
-  }
 
   pieces.needing_at_most(line, wanted, largest)
 }

@@ -50,7 +50,6 @@ proof fn frees_are_disjoint(
 
   if frees.first_where(block => block.has(byte)) is some(found) {
     prove every block in frees { block.has(byte) == (block == found) }
-    prove frees.count(block => block.has(byte)) == frees.count_of(found)
   }
 }
 
@@ -68,7 +67,6 @@ proof fn freed_holes_are_inside(
 
   claim every hole in new_free { hole.offset + hole.size <= capacity } by {
     last = hole.offset + hole.size - 1
-    prove hole.has(last) and holes.times(new_free, last) > 0
     frees_are_disjoint(capacity, free, allocated, frees, last)
   }
 }
@@ -106,10 +104,6 @@ proof fn freeing_is_sound(
 proof fn two_blocks_are_counted(blocks: [Block], i: Int, j: Int, byte: Int) {
   require 0 <= i < j < blocks.size, blocks[i].has(byte), blocks[j].has(byte)
   claim blocks.count(block => block.has(byte)) >= 2
-
-  prove blocks == blocks[..j] + blocks[j..]
-    and blocks[j..][0] == blocks[j]
-    and blocks[..j][i] == blocks[i]
 }
 
 proof fn placing_is_sound(
@@ -151,10 +145,6 @@ proof fn placing_is_sound(
   prove every byte: Int {
     Int(is_owned(after, byte))
       == Int(is_owned(allocated, byte)) + placed.count(block => block.has(byte))
-  } by {
-    if placed.first_where(block => block.has(byte)) is some(found) {
-      prove after.holds(found) and is_owned(after, byte)
-    }
   }
 }
 
@@ -194,12 +184,7 @@ proof fn split_keeps_order(blocks: [Block], asked: [Request], end: Int) {
     if blocks[i].serial == batch.unplaced { deferred.has(asked[i]) } else { placed.has(blocks[i]) }
   }
 
-  if end > 0 {
-    split_keeps_order(blocks, asked, end - 1)
-    prove blocks[..end] == blocks[..end - 1] + [blocks[end - 1]]
-    prove batch.placed_of(blocks[..end])
-      == batch.placed_of(blocks[..end - 1]) + batch.placed_of([blocks[end - 1]])
-  }
+  if end > 0 { split_keeps_order(blocks, asked, end - 1) }
 }
 
 // What `allocate` owes for requests that are in key order. `free` is the holes that are left.
@@ -234,18 +219,9 @@ proof fn plan_settles(
   claim plan.settles(asked, free)
 
   split_keeps_order(blocks, asked, blocks.size)
-  prove blocks[..blocks.size] == blocks
   kept = batch.placed_of(blocks)
   prove every i, request in asked {
     plan.deferred.has(request) == (blocks[i].serial == batch.unplaced)
-  }
-
-  prove every i, block in plan.placed {
-    any request in asked { is_for(block, request) and not plan.deferred.has(request) }
-  } by {
-    if blocks.find_where(each => each == kept[i]) is some(at) {
-      prove is_for(block, asked[at]) and not plan.deferred.has(asked[at])
-    }
   }
 
   prove every i, request in asked {
@@ -254,14 +230,6 @@ proof fn plan_settles(
     if kept.find_where(each => each == blocks[i]) is some(at) {
       prove is_for(plan.placed[at], request)
     }
-  }
-
-  prove plan.answers(asked)
-  prove plan.keeps_groups_whole(asked)
-  prove every i, request in asked {
-    not plan.deferred.has(request) or has_no_room(request, asked, free)
-  } by {
-    unfold lines.demand(asked, i)
   }
 }
 
@@ -272,18 +240,13 @@ proof fn settling_ignores_order(plan: Plan, asked: [Request], requests: [Request
   claim plan.settles(requests, free)
 
   batch.sorting_is_permutation(asked, requests)
-  prove every group: Int {
-    batch.group_bytes(asked, group) == batch.group_bytes(requests, group)
-  }
 }
 
 proof fn repeats_are_of_one_block(allocated: Ledger, frees: [Block], block: Block) {
   require allocated.holds_all(frees), frees.has(block)
   claim ledger.times_listed(frees, block.serial) == frees.count_of(block)
 
-  prove every other in frees { (other.serial == block.serial) == (other == block) } by {
-    ledger.serials_are_unique(allocated, block, other)
-  }
+  prove every other in frees { (other.serial == block.serial) == (other == block) }
 }
 
 // What `apply` would do. It's only called by claims, which can't call what edits its argument.
@@ -313,10 +276,6 @@ proof fn outcomes_agree(
   }
 
   if heap.plan_release(frees) returns a and heap.plan_release(other_frees) returns b {
-    prove every byte: Int {
-      frees.count(block => block.has(byte)) == other_frees.count(block => block.has(byte))
-    }
-
     holes.tidy_holes_agree(a.holes, b.holes)
   }
 }
@@ -348,7 +307,6 @@ proof fn faults_agree(
     }
   }
 
-  permutation_distinct(requests, other_requests, request => request.key)
   permutation_has_same_items(frees, other_frees)
   prove every block: Block { frees.count_of(block) == other_frees.count_of(block) }
 }
@@ -356,6 +314,4 @@ proof fn faults_agree(
 proof fn repeat_is_kept(requests: [Request], others: [Request], key: Int) {
   require is_permutation(requests, others)
   claim if by_key.is_repeated(requests, key) { by_key.is_repeated(others, key) }
-
-  permutation_all_pairs(others, requests, (a, b) => a.key != key or b.key != key)
 }

@@ -18,16 +18,6 @@ proof fn cover_join(
 ) {
   require cover(front, first, start), cover(back, second, start + first.size)
   claim cover(front + back, first + second, start)
-
-  prove every stretch in front { stretch.sums_up(first + second, start) } by {
-    prove (first + second)[stretch.piece.first - start..stretch.piece.end() - start]
-      == first[stretch.piece.first - start..stretch.piece.end() - start]
-  }
-
-  prove every stretch in back { stretch.sums_up(first + second, start) } by {
-    prove (first + second)[stretch.piece.first - start..stretch.piece.end() - start]
-      == second[stretch.piece.first - start - first.size..stretch.piece.end() - start - first.size]
-  }
 }
 
 proof fn drafts_join(
@@ -71,8 +61,6 @@ proof fn drafts_join(
       asked[middle..end],
       start,
     )
-    prove asked[..end] == asked[..middle] + asked[middle..end]
-      and blocks[..end] == blocks[..middle] + blocks[middle..end]
   }
 }
 
@@ -105,12 +93,6 @@ proof fn orders_join(
     is_order_before(buckets, front, k, requests),
     buckets.is_order(back, k, requests)
   claim is_order_before(buckets, front + back, k + 1, requests)
-
-  prove every a in front {
-    every b in back { requests[a].key < requests[b].key }
-  } by {
-    by_key.buckets_are_in_order(buckets, requests, a, b)
-  }
 }
 
 proof fn repeat_is_lowest(
@@ -124,18 +106,6 @@ proof fn repeat_is_lowest(
     is_order_before(buckets, order, k, requests),
     buckets.is_lowest_repeat(key, k, requests)
   claim is_lowest_repeat(requests, key)
-
-  if range_list(0, requests.size)
-        .first_where(each => buckets.number_of(each) == k and requests.get(each)?.key == key)
-      is some(found) {
-    prove every b in 0..requests.size {
-      every a in 0..b { requests[a].key != requests[b].key or key <= requests[a].key }
-    } by {
-      by_key.buckets_are_in_order(buckets, requests, a, b)
-      by_key.buckets_are_in_order(buckets, requests, b, a)
-      by_key.buckets_are_in_order(buckets, requests, found, a)
-    }
-  }
 }
 
 proof fn order_has_all(buckets: by_key.Buckets, order: [Int], requests: [Request]) {
@@ -143,16 +113,8 @@ proof fn order_has_all(buckets: by_key.Buckets, order: [Int], requests: [Request
     is_order_before(buckets, order, buckets.bounds.size - 1, requests)
   claim is_sorting(in_order(order, requests), requests) and have_distinct_keys(requests)
 
-  prove every position in 0..requests.size { order.has(position) } by {
-    by_key.buckets_are_in_order(buckets, requests, position, position)
-  }
-
-  prove order.all_distinct(position => position)
-
   pigeonhole_in_range(order, position => position, 0, requests.size)
   pigeonhole(range_list(0, requests.size), position => position, order)
-  prove every i, position in order { in_order(order, requests)[i] == requests[position] }
-  prove every position in 0..requests.size { in_order(order, requests).has(requests[position]) }
 }
 
 proof fn waiting_is_at(blocks: [Block], asked: [Request], position: Int, end: Int) {
@@ -174,8 +136,6 @@ proof fn placed_is_at(blocks: [Block], position: Int) {
   claim 0 <= at < kept.size and kept[at] == blocks[position]
 
   prove blocks == blocks[..position] + [blocks[position]] + blocks[position + 1..]
-  prove placed_of(blocks)
-    == placed_of(blocks[..position]) + [blocks[position]] + placed_of(blocks[position + 1..])
   placed_are_counted(blocks, position)
 }
 
@@ -187,22 +147,11 @@ proof fn placed_are_counted(blocks: [Block], end: Int) {
   if end > 0 { placed_are_counted(blocks, end - 1) }
 }
 
-proof fn distinct_is_once(requests: [Request], request: Request) {
-  require have_distinct_keys(requests)
-  decreases requests.size
-  claim requests.count_of(request) == Int(requests.has(request))
-
-  if requests.size > 0 { distinct_is_once(requests[..requests.size - 1], request) }
-}
-
 pub proof fn sorting_is_permutation(asked: [Request], requests: [Request]) {
   require is_sorting(asked, requests), have_distinct_keys(requests)
   claim is_permutation(asked, requests)
 
-  prove every request: Request { asked.count_of(request) == requests.count_of(request) } by {
-    distinct_is_once(asked, request)
-    distinct_is_once(requests, request)
-  }
+  prove every request: Request { asked.count_of(request) == requests.count_of(request) }
 }
 
 spec fn is_both(both: Stretch, a: Stretch, b: Stretch) -> Bool {
@@ -248,8 +197,6 @@ proof fn mending_covers(
 
     prove every i, stretch in after { stretch.sums_up(asked, start) }
     prove every i, stretch in after { stretch.piece.first == end_of(after, i, start) }
-  } else {
-    prove after == before
   }
 }
 
@@ -257,12 +204,6 @@ proof fn stretches_join(a: Stretch, b: Stretch, both: Stretch, asked: [Request],
   require a.sums_up(asked, start), b.sums_up(asked, start), b.piece.first == a.piece.end()
   require b.continues(a), is_both(both, a, b)
   claim both.sums_up(asked, start)
-
-  (first, seam, end) = (a.piece.first - start, b.piece.first - start, b.piece.end() - start)
-  (front, back) = (asked[first..seam], asked[seam..end])
-  prove asked[first..end] == front + back
-  prove a.piece.bytes >= 0 and b.piece.bytes >= 0
-  prove is_largest(both.piece.need, front + back)
 }
 
 proof fn stretch_is_longest(a: [Stretch], other: Stretch, asked: [Request], i: Int) {
@@ -272,13 +213,6 @@ proof fn stretch_is_longest(a: [Stretch], other: Stretch, asked: [Request], i: I
     other.sums_up(asked, 0),
     other.piece.first == a[i].piece.first
   claim other.piece.count <= a[i].piece.count and other.group == a[i].group
-
-  prove a[i].sums_up(asked, 0) and asked[other.piece.first].group == other.group
-
-  if i + 1 < a.size {
-    prove a[i + 1].sums_up(asked, 0) and asked[a[i + 1].piece.first].group == a[i + 1].group
-    prove not a[i + 1].continues(a[i]) and a[i + 1].piece.first == a[i].piece.end()
-  }
 }
 
 proof fn stretches_agree(a: [Stretch], b: [Stretch], asked: [Request], count: Int) {
@@ -293,10 +227,8 @@ proof fn stretches_agree(a: [Stretch], b: [Stretch], asked: [Request], count: In
   if count > 0 {
     i = count - 1
     stretches_agree(a, b, asked, i)
-    prove a[i].sums_up(asked, 0) and b[i].sums_up(asked, 0)
     stretch_is_longest(a, b[i], asked, i)
     stretch_is_longest(b, a[i], asked, i)
-    prove a[i] == b[i]
   }
 }
 
@@ -308,7 +240,4 @@ pub proof fn batches_agree(a: Batch, b: Batch) {
   permutation_sorted(a.asked, b.asked, (x, y) => x.key < y.key)
   count = min(a.stretches.size, b.stretches.size)
   stretches_agree(a.stretches, b.stretches, a.asked, count)
-  prove count == a.stretches.size or a.stretches[count].sums_up(a.asked, 0)
-  prove count == b.stretches.size or b.stretches[count].sums_up(a.asked, 0)
-  prove a.stretches == b.stretches and a.blocks == b.blocks
 }

@@ -67,18 +67,7 @@ proof fn groups_are_sorted<T: Exact>(
     group = from.filter(item => digit(item) == count - 1)
     filter_rises(from, key, item => digit(item) == count - 1)
     prove to[..end] == to[..start] + group
-    prove every i in start..end { to[i] == group[i - start] and digit(to[i]) == count - 1 }
-    one_more_digit(from, digit, count)
-  } else {
-    prove end == 0
   }
-}
-
-proof fn one_more_digit<T: Exact>(items: [T], digit: fn(T) -> Int, count: Int) {
-  claim is_permutation(
-    items.filter(item => digit(item) < count - 1) + items.filter(item => digit(item) == count - 1),
-    items.filter(item => digit(item) < count),
-  )
 }
 
 pub proof fn buckets_rise(buckets: Buckets, low: Size, high: Size) {

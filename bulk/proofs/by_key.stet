@@ -55,13 +55,7 @@ proof fn picked_entries(
     k,
   )
 
-  if count > 0 {
-    picked_entries(pile, slots, slot_bits, start, count - 1, k)
-    earlier = piles.picked(pile.numbers, pile.source, count - 1, k)
-    now = piles.picked(pile.numbers, pile.source, count, k)
-    prove every i, entry in earlier { now[i] == entry }
-    prove pile.numbers[count - 1] != k or now[earlier.size].position == count - 1
-  }
+  if count > 0 { picked_entries(pile, slots, slot_bits, start, count - 1, k) }
 }
 
 proof fn slot_has_parts(a: Int, b: Int, slot_bits: Int) {
@@ -77,8 +71,6 @@ pub proof fn buckets_are_in_order(buckets: Buckets, requests: [Request], a: Int,
   require buckets.is_for(requests), 0 <= a < requests.size, 0 <= b < requests.size
   claim 0 <= buckets.number_of(a) < buckets.bounds.size - 1
   claim if buckets.number_of(a) < buckets.number_of(b) { requests[a].key < requests[b].key }
-
-  slot_has_parts(buckets.slots[a], buckets.slots[b], buckets.slot_bits)
 }
 
 spec fn Buckets.is_in(self, k: Int, position: Int) -> Bool {
@@ -134,7 +126,4 @@ proof fn keyed_join(
   require buckets.are_keyed(front, requests, k, 0, middle),
     buckets.are_keyed(back, requests, k, middle, end)
   claim buckets.are_keyed(front + back, requests, k, 0, end)
-
-  prove every i, each in front { (front + back)[i] == each }
-  prove every i, each in back { (front + back)[front.size + i] == each }
 }

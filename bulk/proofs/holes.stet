@@ -12,12 +12,6 @@ proof fn sorted_spans_are_apart(spans: [Span], i: Int) {
   require every span in spans { span.size > 0 }
   require times(spans, spans[i].offset) <= 1
   claim spans[i - 1].offset + spans[i - 1].size <= spans[i].offset
-
-  prove spans == spans[..i] + spans[i..]
-  prove spans[i..][0].has(spans[i].offset)
-  prove times(spans[i..], spans[i].offset) >= 1
-  prove times(spans[..i], spans[i].offset) == 0
-  prove not spans[..i][i - 1].has(spans[i].offset)
 }
 
 proof fn piles_have_bucket(freed: [Pile<Span>], buckets: Buckets, k: Int) {
@@ -64,7 +58,6 @@ proof fn buckets_add_up(
   if count > 0 {
     buckets_add_up(merged, spans, buckets, count - 1, byte)
     one_more_bucket(spans, buckets, count - 1, byte)
-    prove joined(merged[..count]) == joined(merged[..count - 1]) + merged[count - 1]
   }
 }
 
@@ -82,11 +75,8 @@ proof fn buckets_are_apart(
   require times(spans, b.offset) <= 1
   claim a.offset + a.size <= b.offset
 
-  by_address.buckets_rise(buckets, b.offset, a.offset)
   buckets_share_bytes(spans, buckets, j, k, b.offset)
-  prove b.has(b.offset) and times(merged[k], b.offset) >= 1
   prove times(merged[j], b.offset) == 0
-  prove not a.has(b.offset)
 }
 
 proof fn joined_up_to(lists: [List<Span>], last: Int, end: Int) {
@@ -124,8 +114,6 @@ pub proof fn tidy_holes_agree(a: [Span], b: [Span]) {
   if b.size > 0 { last_hole_is_shared(b, a) }
   if a.size > 0 {
     last_hole_is_shared(a, b)
-    last = a[a.size - 1]
-    prove a == a[..a.size - 1] + [last] and b == b[..b.size - 1] + [last]
     tidy_holes_agree(a[..a.size - 1], b[..b.size - 1])
   }
 }

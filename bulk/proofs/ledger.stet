@@ -30,11 +30,8 @@ proof fn bit_is_on_page(ledger: Ledger, bounds: [Int], k: Int, block: Block) {
     bit == 64 * bounds[k] + page.position(block.serial) < 64 * bounds[k] + page.records.count
   }
 
-  unfold ledger.bit_for(bounds, block)
   if ledger.pages.find_where(each => each.holds(block)) is some(j) {
     pages.live_serials(ledger.pages[j], block.serial, block.serial)
-    prove bounds[j + 1] <= bounds[k] or j == k or bounds[k + 1] <= bounds[j]
-    if page.holds(block) { pages.live_serials(page, block.serial, block.serial) }
   }
 }
 
@@ -46,11 +43,8 @@ proof fn bit_is_own(ledger: Ledger, bounds: [Int], block: Block, other: Block) {
   claim if bit >= 0 and ledger.bit_for(bounds, other) == bit { other == block }
 
   if ledger.pages.find_where(page => page.holds(block)) is some(k) {
-    bit_is_on_page(ledger, bounds, k, block)
     bit_is_on_page(ledger, bounds, k, other)
     pages.live_serials(ledger.pages[k], block.serial, other.serial)
-  } else {
-    unfold ledger.bit_for(bounds, block)
   }
 }
 
@@ -72,10 +66,6 @@ proof fn bit_is_added(words: [u64], w: Int, bit: Int, after: [u64]) {
   claim every position: Int {
     bits.is_set(after, position) == (bits.is_set(words, position) or position == 64 * w + bit)
   }
-
-  prove every other in 0..64 {
-    bits.has(words[w] | (u64(1) <<% bit), other) == (bits.has(words[w], other) or other == bit)
-  } by bits
 }
 
 proof fn repeats_share_bits(ledger: Ledger, bounds: [Int], frees: [Block], block: Block) {
@@ -100,29 +90,19 @@ proof fn bits_count_frees(ledger: Ledger, words: [u64], bounds: [Int], frees: [B
 
   marked = frees.map(each => ledger.bit_for(bounds, each))
   end = 64 * words.size
-  prove every position in 0..end { not bits.is_set(words, position) or marked.has(position) } by {
-    if frees.find_where(each => ledger.bit_for(bounds, each) == position) is some(i) {
-      prove marked[i] == position
-    }
-  }
 
   bits.rank_of_words(words, words.size)
   bits.rank_counts_marks(words, marked, end)
   if bits.rank(words, end) == frees.size {
     prove every bit in marked { bits.is_set(words, bit) }
     prove every i, block in frees { ledger.holds(block) and frees.count_of(block) == 1 } by {
-      prove bits.is_set(words, marked[i])
       bit_is_own(ledger, bounds, block, block)
       repeats_share_bits(ledger, bounds, frees, block)
     }
   }
 
   if ledger.can_free(frees) {
-    prove every position in 0..end { marked.count_of(position) <= 1 } by {
-      if marked.find_where(bit => bit == position) is some(i) {
-        repeats_share_bits(ledger, bounds, frees, frees[i])
-      }
-    }
+    prove every position in 0..end { marked.count_of(position) <= 1 }
 
     prove every bit in marked { bit < end and bits.is_set(words, bit) }
   }
@@ -180,10 +160,6 @@ proof fn skip_clear_bits(ledger: Ledger, marks: Marks, start: Int, end: Int) {
     every bit in start..end { not bits.is_set(marks.words, bit) }
   claim every byte: Int {
     ledger.freed_before(marks, end, byte) == ledger.freed_before(marks, start, byte)
-  }
-
-  prove every block in marks.frees {
-    (ledger.bit_for(marks.bounds, block) < end) == (ledger.bit_for(marks.bounds, block) < start)
   }
 }
 
@@ -276,15 +252,7 @@ proof fn joined_word_has(parts: [List<u64>], position: Int) {
   claim bits.has(joined_word(parts, position / 64), position % 64)
     == any part in parts { bits.is_set(part, position) }
 
-  if parts.last() is some(last) {
-    joined_word_has(parts[..parts.size - 1], position)
-    (a, b, bit) = (
-      joined_word(parts[..parts.size - 1], position / 64),
-      last.get(position / 64) else 0,
-      position % 64,
-    )
-    prove bits.has(a | b, bit) == (bits.has(a, bit) or bits.has(b, bit)) by bits
-  }
+  if parts.last() is some(last) { joined_word_has(parts[..parts.size - 1], position) }
 }
 
 proof fn parts_mark_all(
@@ -319,9 +287,6 @@ proof fn parts_mark_all(
   if ledger.holds_all(frees) {
     prove every i, block in frees { bits.is_set(words, ledger.bit_for(bounds, block)) } by {
       n = i / part_size
-      prove 0 <= n < parts.size and n * part_size <= i < (n + 1) * part_size
-      own = frees[n * part_size..min((n + 1) * part_size, frees.size)]
-      prove own[i - n * part_size] == block and ledger.holds_all(own)
       prove bits.is_set(parts[n], ledger.bit_for(bounds, block))
     }
   }
@@ -339,8 +304,4 @@ proof fn next_in_order(sorted: [Block], i: Int) {
   claim every lower: Int {
     lower >= serial or times_listed(sorted, lower) == times_listed(sorted[..i], lower)
   }
-
-  prove sorted == sorted[..i] + sorted[i..]
-  prove sorted[..i][i - 1] == sorted[i - 1] and sorted[i..][0] == sorted[i]
-  prove every lower: Int { lower >= serial or times_listed(sorted[i..], lower) == 0 }
 }

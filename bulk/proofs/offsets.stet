@@ -23,7 +23,6 @@ proof fn run_is_only_one(all: [Run], run: Run, position: Int) {
   claim runs.times(all, position) == 1 and run_at(all, position) == run
 
   front = all[..all.size - 1]
-  prove all == front + [all[all.size - 1]]
   if front.has(run) { run_is_only_one(front, run, position) }
 }
 
@@ -72,13 +71,6 @@ spec fn is_placed(part: [Block], start: Int, run: Run) -> Bool {
     and every i in run.first() - start..run.end() - start { part[i].serial != unplaced }
 }
 
-proof fn buckets_hold_positions(position: Int, shift: Int, count: Int) {
-  require 0 <= shift < 63, 0 <= position < count <= 1 << 56
-
-  spec k = position >> shift
-  claim 0 <= k <= count >> shift and k << shift <= position < (k + 1) << shift by { cases shift }
-}
-
 proof fn counts_add_up(blocks: [Block], buckets: [Bucket], bounds: [Int], count: Int) {
   require 0 <= count <= buckets.size, bounds.size == buckets.size + 1, bounds[0] == 0
   require every bound in bounds { 0 <= bound <= blocks.size }
@@ -89,11 +81,7 @@ proof fn counts_add_up(blocks: [Block], buckets: [Bucket], bounds: [Int], count:
   decreases count
   claim buckets[..count].sum(bucket => bucket.count) == placed_count(blocks[..bounds[count]])
 
-  if count > 0 {
-    counts_add_up(blocks, buckets, bounds, count - 1)
-    prove blocks[..bounds[count]]
-      == blocks[..bounds[count - 1]] + blocks[bounds[count - 1]..bounds[count]]
-  }
+  if count > 0 { counts_add_up(blocks, buckets, bounds, count - 1) }
 }
 
 // How many of the blocks before `end` are in these runs and have this byte.
@@ -127,10 +115,7 @@ proof fn run_has_its_blocks(
   claim blocks_with(blocks, front + [run], end, byte)
     == blocks_with(blocks, front, end, byte) + Int(run.offset <= byte < run.offset + bytes)
 
-  if end > 0 {
-    run_has_its_blocks(blocks, asked, front, run, end - 1, byte)
-    prove runs.times(front + [run], end - 1) == runs.times(front, end - 1) + Int(run.has(end - 1))
-  }
+  if end > 0 { run_has_its_blocks(blocks, asked, front, run, end - 1, byte) }
 }
 
 proof fn runs_have_their_blocks(goal: Goal, blocks: [Block], count: Int, byte: Int) {
@@ -142,17 +127,9 @@ proof fn runs_have_their_blocks(goal: Goal, blocks: [Block], count: Int, byte: I
   if count > 0 {
     run = goal.runs[count - 1]
     runs_have_their_blocks(goal, blocks, count - 1, byte)
-    prove every position in 0..blocks.size {
-      not run.has(position) or is_in_run(blocks[position], position, run, goal.asked)
-    } by {
-      run_is_only_one(goal.runs, run, position)
-    }
 
     run_is_only_one(goal.runs, run, run.end() - 1)
     run_has_its_blocks(blocks, goal.asked, goal.runs[..count - 1], run, blocks.size, byte)
-    prove goal.runs[..count] == goal.runs[..count - 1] + [run]
-  } else {
-    prove every end in 0..=blocks.size { blocks_with(blocks, [], end, byte) == 0 }
   }
 }
 
@@ -173,5 +150,4 @@ pub proof fn blocks_have_runs_bytes(goal: Goal, blocks: [Block], byte: Int) {
 
   runs_have_their_blocks(goal, blocks, goal.runs.size, byte)
   placed_blocks_are_counted(goal, blocks, blocks.size, byte)
-  prove goal.runs[..goal.runs.size] == goal.runs and blocks[..blocks.size] == blocks
 }

@@ -104,12 +104,6 @@ proof fn run_can_be_undone(
     leader,
     spent + run.bytes(job.asked),
   )
-
-  lines.bytes_rise(job.asked, run.first(), run.end())
-  after = work.with_run(run, hole, job.asked)
-  prove job.holes.find_where(each => each.offset <= run.offset <= each.offset + each.size) == hole
-  prove after.rooms.with_item_at(hole, work.rooms[hole]) == work.rooms
-  prove after.placed[saved.placed.size..] == work.placed[saved.placed.size..] + [run]
 }
 
 proof fn piece_is_done(job: Job, work: Work, count: Int) {
@@ -121,8 +115,6 @@ proof fn piece_is_done(job: Job, work: Work, count: Int) {
     job.line[count].first + job.line[count].count,
   )
   claim job.has_done(work, count + 1, 0, 0)
-
-  prove job.line[..count + 1] == job.line[..count] + [job.line[count]]
 }
 
 // `left` has gained just the lone request at this position.
@@ -151,8 +143,6 @@ proof fn request_is_left(
   require lines.group_at(job.asked, position) is none,
     outgrows(lines.size_at(job.asked, position), work.rooms)
   claim job.has_done(Work { ..work, left }, count, first, position + 1)
-
-  lines.mates_demand_alike(job.asked, position, position)
 }
 
 // The group from `leader` up to `end` got as far as this position, in the piece at `at`.
@@ -180,19 +170,11 @@ proof fn group_is_left(
   (line, own) = (job.line, job.line[leader..end])
   lines.slice_is_line(line, job.asked, leader, end)
   lines.group_is_within_demand(line, job.asked, leader, end)
-  prove lines.is_true(line[at], job.asked)
   lines.bytes_rise(job.asked, position + 1, line[at].first + line[at].count)
-  prove own == line[leader..at] + [line[at]] + line[at + 1..end]
-  prove every piece in line[at + 1..end] { piece.bytes >= 0 }
   prove line[at + 1..end].sum(piece => piece.bytes) >= 0
-  prove own.sum(piece => piece.bytes)
-    >= bytes_of(line, leader, at) + in_piece + lines.size_at(job.asked, position)
-  prove outgrows(own.sum(piece => piece.bytes), saved.rooms)
   prove every other: Int {
     lines.times(saved.left + own, other) == lines.times(saved.left, other) + lines.times(own, other)
   }
-
-  prove is_left(saved.left + own, line, job.asked)
 }
 
 spec fn bytes_of(line: [Piece], start: Int, end: Int) -> Int {

@@ -23,17 +23,6 @@ proof fn ranks_after_adding(live: [u64], after: [u64], start: Int, end: Int) {
 
   claim bits.rank(after, page_size) == bits.rank(live, page_size) + end - start
 
-  prove every slot in 0..=start { bits.rank(after, slot) == bits.rank(live, slot) } by {
-    bits.same_rank(after, live, slot)
-  }
-
-  bits.rank_over_run(live, start, page_size, false)
-  prove every slot in start..=end {
-    bits.rank(after, slot) == bits.rank(after, start) + slot - start
-  } by {
-    bits.rank_over_run(after, start, slot, true)
-  }
-
   bits.rank_over_run(after, end, page_size, false)
 }
 
@@ -54,18 +43,7 @@ proof fn bits_are_removed(word: u64, removed: u64, bit: Int) {
   require 0 <= bit < 64
   claim bits.has(word & ~removed, bit)
     == (bits.has(word, bit) and not bits.has(removed, bit)) by bits
-  claim bits.below(word, bit).count_ones() < 64 by { cases bit }
-}
-
-proof fn bits_are_joined(low: u64, high: u64, shift: Int) {
-  require 0 <= shift < 64
-  claim every bit in 0..64 { bits.has(low >> shift, bit) == bits.has(low, shift + bit) } by bits
-  claim if shift > 0 {
-    every bit in 0..64 {
-      bits.has((low >> shift) | (high <<% (64 - shift)), bit)
-        == (bits.has(low, shift + bit) or bits.has(high, shift + bit - 64))
-    }
-  } by bits
+  claim bits.below(word, bit).count_ones() < 64
 }
 
 spec fn is_spread(places: u64, source: u64, bit: Int) -> Bool {

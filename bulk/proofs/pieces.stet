@@ -57,24 +57,6 @@ proof fn choices_join(
   require is_chosen(front, line, asked, start, middle, limit, side),
     is_chosen(back, line, asked, middle, end, limit, side)
   claim is_chosen(front + back, line, asked, start, end, limit, side)
-
-  prove line[start..end] == line[start..middle] + line[middle..end]
-}
-
-proof fn piece_is_chosen(
-  kept: [Piece],
-  line: [Piece],
-  asked: [Request],
-  i: Int,
-  limit: Int,
-  side: Side,
-) {
-  require lines.is_line(line, asked), lines.needs_agree(line, asked), 0 <= i < line.size
-  require is_choice(kept, line[i], asked, limit, side)
-  claim is_chosen(kept, line, asked, i, i + 1, limit, side)
-
-  prove line[i..i + 1] == [line[i]]
-  prove lines.is_true(line[i], asked) and (i == 0 or lines.is_true(line[i - 1], asked))
 }
 
 spec fn is_choice(kept: [Piece], piece: Piece, asked: [Request], limit: Int, side: Side) -> Bool {
@@ -160,7 +142,6 @@ proof fn choice_is_line(kept: [Piece], line: [Piece], asked: [Request], limit: I
     is_chosen(kept, line, asked, 0, line.size, limit, side)
   claim is_side(kept, line, asked, limit, side)
 
-  prove line[0..line.size] == line
   prove every position: Int {
     lines.times(kept, position)
       == if (need_at(line, asked, position) > limit) == (side == :above) {

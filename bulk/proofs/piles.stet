@@ -21,10 +21,7 @@ pub proof fn counts_give_starts(numbers: [Int], counts: [u32], bucket: Int) {
   decreases bucket
   claim counts[..bucket].sum() == start_of(numbers, bucket)
 
-  if bucket > 0 {
-    counts_give_starts(numbers, counts, bucket - 1)
-    starts_are_totals(numbers, bucket - 1)
-  }
+  if bucket > 0 { counts_give_starts(numbers, counts, bucket - 1) }
 }
 
 // The first `done` items of `from` are in their buckets in `to`, and `next` is where each one ends.
@@ -79,12 +76,6 @@ pub proof fn scatter_one<T: Exact>(
     starts_are_totals(numbers, bucket)
     if k < bucket { starts_rise(numbers, k + 1, bucket) }
     if k > bucket { starts_rise(numbers, bucket + 1, k) }
-    if k == bucket {
-      prove written[start_of(numbers, k)..after[k]]
-        == to[start_of(numbers, k)..next[k]] + [from[done]]
-    } else {
-      prove written[start_of(numbers, k)..after[k]] == to[start_of(numbers, k)..next[k]]
-    }
   }
 }
 

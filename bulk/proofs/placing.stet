@@ -23,12 +23,6 @@ proof fn zone_has_rooms(zones: [Zone], per_zone: HolesPerZone, count: Int, k: In
   spec (start, end) = (zone_start(k, per_zone, count), zone_start(k + 1, per_zone, count))
   claim start <= end
     and rooms_in(zones, per_zone, count)[start..end] == packing.rooms_of(zones[k], end - start)
-
-  prove every i in 0..end - start {
-    rooms.room_in(zones, per_zone, start + i) == zones[k].room[i]
-  } by {
-    rooms.hole_is_in_zone(start + i, per_zone, k, i)
-  }
 }
 
 // The layout is being made for these holes.
@@ -83,8 +77,6 @@ proof fn settling_keeps_account(
   require before.accounts_for(line, later, count, asked),
     after.has_settled(before, line, rest, count, asked)
   claim after.accounts_for(rest, later, count, asked)
-
-  prove every position: Int { zones.times_in(later, position) >= 0 }
 }
 
 // The line's groups each have one need, which is fair for holes of at most `free` bytes.
@@ -92,15 +84,6 @@ spec fn has_needs(line: [Piece], asked: [Request], free: Int) -> Bool {
   lines.is_line(line, asked)
     and lines.needs_agree(line, asked)
     and every piece in line { zones.is_fair(piece, asked, free) }
-}
-
-proof fn drawn_line_has_needs(line: [Piece], source: [Piece], asked: [Request], free: Int) {
-  require lines.is_line(line, asked),
-    lines.is_drawn_from(line, source),
-    has_needs(source, asked, free)
-  claim has_needs(line, asked, free)
-
-  lines.drawn_needs_agree(line, source, asked)
 }
 
 proof fn hopeless_outgrows(
@@ -121,13 +104,9 @@ proof fn hopeless_outgrows(
 
   pieces.need_is_from_a_piece(line, asked, position)
   need = pieces.need_at(line, asked, position)
-  prove every hole in 0..holes.size { layout.rooms(holes.size)[hole] < need } by {
-    prove hole / layout.tuning.holes_per_zone < layout.zones.size
-  }
 
   if line.first_where(piece => piece.has(position) and piece.need_of(asked, position) == need)
       is some(piece) {
-    prove lines.is_true(piece, asked)
     lines.mates_demand_alike(asked, position, piece.first)
   }
 }
@@ -192,7 +171,6 @@ proof fn shares_add_up(
       lines.times(joined(left[..k]), position) + lines.times(left[k], position) <= 1
     } by {
       zones.dealt_is_within(line, cuts[count], position)
-      zones.dealt_is_within(line, cuts[0], position)
     }
 
     lines.lines_join(joined(left[..k]), left[k], asked)
@@ -251,15 +229,6 @@ proof fn spending_adds_up(
     (middle, end) =
       (zone_start(count - 1, per_zone, holes.size), zone_start(count, per_zone, holes.size))
     spending_adds_up(holes, before, after, placed, asked, per_zone, count - 1)
-    prove is_spent_in(holes, before, after, placed[count - 1], asked, middle, end)
-    prove joined(placed[..count]) == joined(placed[..count - 1]) + placed[count - 1]
-    prove every hole in 0..end { 0 <= after[hole] <= before[hole] } by {
-      if hole < middle {
-        prove after[0..middle][hole] == after[hole]
-      } else {
-        prove after[middle..end][hole - middle] == after[hole]
-      }
-    }
 
     prove every byte: Int {
       runs.byte_times(joined(placed[..count]), asked, byte)
@@ -334,8 +303,5 @@ pub proof fn all_is_spare(holes: [Span], byte: Int) {
   decreases holes.size
   claim spending.spare(holes, sizes_of(holes), byte) == spans.times(holes, byte)
 
-  if holes.size > 0 {
-    all_is_spare(holes[..holes.size - 1], byte)
-    prove sizes_of(holes)[..holes.size - 1] == sizes_of(holes[..holes.size - 1])
-  }
+  if holes.size > 0 { all_is_spare(holes[..holes.size - 1], byte) }
 }

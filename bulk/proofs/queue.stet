@@ -22,19 +22,6 @@ spec fn ties_rise(list: [Tagged]) -> Bool {
   }
 }
 
-proof fn all_rise(list: [Tagged], end: Int) {
-  require 0 <= end <= list.size, every i in 1..list.size { list[i - 1].is_before(list[i]) }
-  decreases end
-  claim every k in 0..end {
-    every j in 0..k { list[j].is_before(list[k]) }
-  }
-
-  if end > 1 {
-    all_rise(list, end - 1)
-    prove list[end - 2].is_before(list[end - 1])
-  }
-}
-
 spec fn tags_rise(list: [Tagged]) -> Bool {
   every j in 0..list.size {
     every i in 0..j { list[i].tag <= list[j].tag }
@@ -56,20 +43,6 @@ spec fn is_by_group(list: [Tagged], sorted: [Stretch]) -> Bool {
     and (every rank, stretch in sorted { stretch.group is none or has_rank(list, rank) })
     and ties_rise(list)
     and tags_rise(list)
-}
-
-proof fn first_is_leader(by_group: [Tagged], sorted: [Stretch], first: Int, i: Int) {
-  require is_by_group(by_group, sorted),
-    0 <= first <= i < by_group.size,
-    by_group[first].tag == by_group[i].tag
-  require first == 0 or by_group[first - 1].tag < by_group[first].tag
-  claim is_leader(sorted, by_group[i].rank, by_group[first].rank)
-
-  prove every earlier in 0..by_group[first].rank {
-    sorted[earlier].group != sorted[by_group[i].rank].group
-  } by {
-    prove has_rank(by_group, earlier)
-  }
 }
 
 proof fn stretches_are_apart(sorted: [Stretch], asked: [Request], i: Int, j: Int) {
@@ -121,9 +94,6 @@ proof fn piece_is_true(sorted: [Stretch], asked: [Request], each: Tagged, piece:
   claim lines.is_true(piece, asked) and piece.need <= piece.bytes
   claim lines.group_at(asked, piece.first) == sorted[each.rank].group
 
-  prove sorted[each.rank].sums_up(asked, 0)
-
-  lines.bytes_add_up(asked, piece.first, piece.first + piece.count)
   if piece.kind == :leading {
     prove every position in 0..piece.first {
       not lines.are_mates(asked, position, piece.first)
@@ -153,18 +123,10 @@ proof fn queue_is_line(sorted: [Stretch], asked: [Request], list: [Tagged], line
     piece.kind != :following or (j > 0 and list[j - 1].tag == list[j].tag)
   } by {
     prove is_leader(sorted, list[j].rank, list[j].tag) and has_rank(list, list[j].tag)
-    if list.find_where(each => each.rank == list[j].tag) is some(i) {
-      prove is_leader(sorted, list[i].rank, list[i].tag)
-      prove list[i].tag == list[j].tag and i < j
-    }
   }
 
-  prove lines.is_chained(line, asked)
   prove every j in 0..line.size {
     every i in 0..j { list[i].rank != list[j].rank }
-  } by {
-    prove is_leader(sorted, list[i].rank, list[i].tag)
-      and is_leader(sorted, list[j].rank, list[j].tag)
   }
 
   prove every position: Int {
@@ -181,15 +143,6 @@ proof fn queue_is_line(sorted: [Stretch], asked: [Request], list: [Tagged], line
       )
     }
 
-    lines.at_most_once(line, position)
-    if 0 <= position < asked.size {
-      stretch_has(sorted, asked, position, sorted.size)
-      prove has_rank(list, rank_at(sorted, position, sorted.size))
-      if list.find_where(each => each.rank == rank_at(sorted, position, sorted.size)) is some(i) {
-        lines.pieces_are_counted(line, i, i, position)
-      }
-    } else {
-      prove every piece in line { not piece.has(position) }
-    }
+    if 0 <= position < asked.size { stretch_has(sorted, asked, position, sorted.size) }
   }
 }

@@ -10,7 +10,7 @@ spec fn mask_of(byte_count: Int) -> u64 {
 
 proof fn masked_load(bytes: [u8], at: Int, count: Int) {
   require 0 <= at, at + 8 <= bytes.size, 0 <= count <= 8
-  claim bytes.load_le64(at) & mask_of(count) == number_in(bytes[at..at + count]) by { cases count }
+  claim bytes.load_le64(at) & mask_of(count) == number_in(bytes[at..at + count])
 }
 
 spec fn Format.decode(self, record: [u8]) -> Entry {
@@ -60,11 +60,7 @@ proof fn record_is_at(bytes: [u8], width: Int, i: Int) {
 proof fn records_stay(bytes: [u8], later: [u8], width: Int, count: Int) {
   require 0 <= width, 0 <= count, count * width <= bytes.size, count * width <= later.size
   require bytes[..count * width] == later[..count * width]
-  claim every i in 0..count { record_in(later, width, i) == record_in(bytes, width, i) } by {
-    prove 0 <= i * width and i * width + width <= count * width
-    record_is_at(bytes, width, i)
-    record_is_at(later, width, i)
-  }
+  claim every i in 0..count { record_in(later, width, i) == record_in(bytes, width, i) }
 }
 
 proof fn window_has_entry(records: Records, i: Int, window: [u8]) {
@@ -83,8 +79,6 @@ proof fn window_has_entry(records: Records, i: Int, window: [u8]) {
   masked_load(window, format.offset_at, format.size_at - format.offset_at)
   masked_load(window, format.size_at, format.width - format.size_at)
   prove record[..format.offset_at] == window[..format.offset_at]
-  prove record[format.offset_at..format.size_at] == window[format.offset_at..format.size_at]
-  prove record[format.size_at..] == window[format.size_at..format.width]
 }
 
 // How many of the records before this one aren't marked.
@@ -110,8 +104,6 @@ proof fn skip_marked(records: Records, marks: [u64], start: Int, end: Int, bytes
   require 0 <= start <= end, records.is_copied(marks, start, bytes, to)
   require every i in start..end { bits.is_set(marks, i) }
   claim records.is_copied(marks, end, bytes, to)
-
-  bits.rank_over_run(marks, start, end, true)
 }
 
 proof fn copy_one(records: Records, marks: [u64], i: Int, before: [u8], bytes: [u8], to: Int) {
@@ -127,11 +119,6 @@ proof fn copy_one(records: Records, marks: [u64], i: Int, before: [u8], bytes: [
 
   claim records.is_copied(marks, i + 1, bytes, to + width)
 
-  records_stay(before, bytes, width, kept_before(marks, i))
-  record_is_at(bytes, width, kept_before(marks, i))
-  record_is_at(records.bytes, width, i)
-  prove bytes[to..to + width] == records.bytes[from..from + width]
-  prove kept_before(marks, i + 1) == kept_before(marks, i) + 1
   prove every j in 0..i {
     bits.is_set(marks, j) or 0 <= kept_before(marks, j) < kept_before(marks, i)
   } by {

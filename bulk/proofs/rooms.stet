@@ -16,37 +16,15 @@ proof fn ten_bits_are_kept(bytes: Size) {
 
 proof fn grades_rise(a: Size, b: Size) {
   claim if a <= b { grade(a) <= grade(b) } by {
-    unfold grade(a)
-    unfold grade(b)
     ten_bits_are_kept(a)
     ten_bits_are_kept(b)
     prove dropped_from(a) <= dropped_from(b) by bits
-    shift = dropped_from(a)
-    prove a >> shift <= b >> shift by { cases shift }
   }
 
   claim 0 == grade(0) <= grade(a)
 }
 
 spec fn has_bit(mask: u32, k: Int) -> Bool { 0 <= k < 32 and (mask >> k) & 1 == 1 }
-
-proof fn bit_is_added(mask: u32, k: Int, is_added: Bool) {
-  require 0 <= k < 32
-  claim every j in 0..32 {
-    has_bit(mask | if is_added { u32(1) <<% k } else { 0 }, j)
-      == (has_bit(mask, j) or (is_added and j == k))
-  } by bits
-}
-
-proof fn lowest_bit(mask: u32) {
-  claim every k in 0..32 { has_bit(~mask, k) != has_bit(mask, k) } by bits
-  claim every k in 0..32 { k >= mask.trailing_zeros() or not has_bit(mask, k) } by bits
-  claim every k in 0..32 {
-    has_bit(mask & (mask -% 1), k) == (has_bit(mask, k) and k != mask.trailing_zeros())
-  } by bits
-
-  claim (mask == 0) == (mask.trailing_zeros() == 32) and mask.trailing_zeros() <= 32 by bits
-}
 
 spec fn is_best(grades: [i16], row: Int, best: Int) -> Bool {
   0 <= row
@@ -66,13 +44,7 @@ proof fn peak_is_in_best_rows(zone: Zone, top: Int, peak: Int) {
   require every i in 0..zone_size { zone.best[i / row_size] < top or zone.room[i] <= peak }
   claim every i in 0..zone_size { zone.room[i] <= peak }
 
-  prove every i in 0..zone_size { 0 <= zone.grades[i] <= zone.best[i / row_size] } by {
-    grades_rise(zone.room[i], 0)
-    prove is_best(zone.grades, i / row_size, zone.best[i / row_size])
-  }
-
   if top > 0 {
-    prove zone.grades.has(i16(top))
     if zone.grades.find_where(each => each == top) is some(highest) {
       prove every i in 0..zone_size { zone.room[i] <= peak } by {
         grades_rise(zone.room[highest], zone.room[i])

@@ -14,13 +14,6 @@ spec fn agrees(key: Int, first: Int, varying: Int) -> Bool {
   (key ^ first) & varying == key ^ first
 }
 
-proof fn joining_keeps_keys(a: Spread, b: Spread, first: Int, key: Int) {
-  require Int.min_value() <= first <= Int.max_value(), Int.min_value() <= key <= Int.max_value()
-  claim if agrees(key, first, a.varying) or agrees(key, first, b.varying) {
-    agrees(key, first, a.varying | b.varying)
-  } by bits
-}
-
 spec fn closed_up(distance: u64, start: Int, width: Int) -> u64 {
   require 0 <= start < 64, 0 <= width < 64
 
@@ -42,7 +35,7 @@ proof fn gap_is_clear(spread: Spread, first: Int, key: Int, start: Int, width: I
 proof fn closing_keeps_order(a: u64, b: u64, start: Int, width: Int) {
   require 0 <= start < 64, 0 <= width < 64, a <= b
   require a & gap_mask(start, width) == 0, b & gap_mask(start, width) == 0
-  claim closed_up(a, start, width) <= closed_up(b, start, width) by { cases start }
+  claim closed_up(a, start, width) <= closed_up(b, start, width)
 }
 
 pub proof fn shifting_keeps_order(a: u64, b: u64, shift: Int) {

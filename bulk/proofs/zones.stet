@@ -1,11 +1,6 @@
 // Why cutting a line, and sharing needs within its groups, keeps it a line.
 part of zones
 
-proof fn lone_piece_is_line(piece: Piece, asked: [Request]) {
-  require lines.is_true(piece, asked), piece.kind == :lone
-  claim lines.is_line([piece], asked)
-}
-
 proof fn first_is_trimmed(part: [Piece], trimmed: Piece, asked: [Request]) {
   require lines.is_line(part, asked), part.size > 0, part[0].kind == :lone, trimmed.kind == :lone
   require lines.is_true(trimmed, asked),
@@ -19,21 +14,11 @@ proof fn first_is_trimmed(part: [Piece], trimmed: Piece, asked: [Request]) {
   }
 
   claim lines.is_line(after, asked)
-
-  prove lines.is_true(part[0], asked)
-  prove every position: Int {
-    lines.times(after, position)
-      == lines.times(part, position) - Int(part[0].first <= position < trimmed.first)
-  }
 }
 
 pub proof fn dealt_is_within(line: [Piece], cut: Cut, position: Int) {
   require cut.is_in(line)
   claim 0 <= dealt(line, cut, position) <= lines.times(line, position)
-
-  prove line == line[..cut.piece] + line[cut.piece..]
-
-  if cut.skip > 0 { prove line[cut.piece..][0] == line[cut.piece] }
 }
 
 spec fn differ_in_needs(line: [Piece], original: [Piece]) -> Bool {
@@ -52,16 +37,6 @@ spec fn shares_need(line: [Piece], i: Int, asked: [Request], free: Int) -> Bool 
   0 <= i < line.size
     and is_fair(line[i], asked, free)
     and (line[i].kind != :following or (i > 0 and line[i - 1].need == line[i].need))
-}
-
-proof fn times_ignore_needs(line: [Piece], original: [Piece], position: Int) {
-  require differ_in_needs(line, original)
-  decreases line.size
-  claim lines.times(line, position) == lines.times(original, position)
-
-  if line.size > 0 {
-    times_ignore_needs(line[..line.size - 1], original[..line.size - 1], position)
-  }
 }
 
 proof fn need_is_from_leader(line: [Piece], asked: [Request], free: Int, at: Int) {
@@ -84,15 +59,8 @@ proof fn needs_are_shared(line: [Piece], original: [Piece], asked: [Request], fr
 
   prove every position: Int {
     lines.times(line, position) == lines.times(original, position)
-  } by {
-    times_ignore_needs(line, original, position)
   }
 
-  prove every i, piece in line { lines.is_true(piece, asked) } by {
-    prove lines.is_true(original[i], asked)
-  }
-
-  prove lines.is_line(line, asked)
   prove every i, a in line {
     every j, b in line {
       not lines.are_mates(asked, a.first, b.first) or a.need == b.need
