@@ -82,11 +82,32 @@ bench/shapes.stet times tiny and unusual batches.
 On the survey, the allocator keeps about 13 bytes for each block and 16 for each hole. A plan takes 32 for each block and 16 for each tail.
 
 ## What's proved, and what's tested
-**Proved:** a rejected batch leaves the allocator exactly as it was.
+### Proved
+These hold for every heap and every batch. The claims are in bulkalloc.stet, apart from the index's, in bulk/key_index.stet.
+- **No two workers get the same byte.** A placed block overlaps no other in its plan, and none that's still allocated. It's inside the region, and is just as large as was asked.
+- **Arrival order changes nothing.** The same heap gives the same plan and the same holes, or the same rejection, for any order of the requests and the frees.
+- **A group is placed wholly or deferred wholly.**
+- **A batch is rejected just when it's faulty:** when a block is freed twice or isn't allocated, or two requests share a key. The fault that's reported is the one that NOTES.md names, and a rejected batch leaves the allocator exactly as it was. A block that has been freed never counts as allocated again.
+- **Nothing is lost.** Each request is either placed or deferred, and the plan has nothing else. A block stays allocated until it's freed, and each byte is in just one hole or one allocated block.
+- **Nobody waits while there's room.** A deferred request or group needs more than any one hole that's left has.
+- **The holes are tidy:** in address order and inside the region, and none is empty or touches another.
+- **A lookup gives no one another's block.** `plan.block(key)` finds the key's block whenever there is one, and never panics. Any block that an index returns is that key's block in the plan.
 
-**Only tested:** everything else, including which batches are rejected.
-- After each of many generated batches, and of bench/main.stet's, tests/audit.stet checks that blocks are disjoint and inside the region, that groups are whole, that no request or byte is lost, that nothing waits while a hole could hold it, and that the tails are right.
-- Shuffled batches are compared with the originals. Plans, holes and rejections are compared with those of a plain sequential allocator, tests/plain.stet.
-- test/threads.sh compares digests of bench/main.stet's plans on 1, 2, 3 and 4 threads. The scripts in test/ also compare all three benchmarks' digests with those from before the allocator was tuned.
+The lemmas behind them are in bulk/proofs/, and proofs/found/ saves the prover from repeating its longer searches.
 
-**Checked at run time:** indexes, arithmetic, and the size of the region that `fill` is given.
+### Where the proofs stop
+- They're about calls that return. It isn't proved that `apply` as a whole ends, or that it never panics. The one loop that `stet add` doubts, in `Everywhere.first_fit`, is proved to end.
+- They treat a parallel loop as its calls made one after another. That the number of threads then changes nothing rests on Stet, whose parallel loops take only pure code. The proofs also rely on std's claims.
+- They end at the plan. `fill` has no claims, though Stet itself never lends two threads the same byte.
+
+### Only tested
+- That `fill` lends each block its own bytes, once, and which failure it reports.
+- That an index misses no block, and that `plan.tails` and `free_bytes()` are right.
+- Which hole each request gets. Plans, holes and rejections are compared with those of a plain sequential allocator, tests/plain.stet. The scripts in test/ compare all three benchmarks' digests with those from before the allocator was tuned.
+- That no batch makes `apply` panic or hang. tests/audit.stet also checks the rules after each of many generated batches, and of bench/main.stet's.
+- Real threads. On 1, 2, 3 and 4 of them, test/threads.sh compares digests of plans, and test/faults.sh checks which rejection a batch with several faults gets, and which failure `fill` reports.
+
+### Checked at run time
+- The size of the region that `fill` is given.
+- The indexes and arithmetic that aren't proved safe, which `stet add` counts, and four cases that shouldn't arise. One that failed would panic, and not give a wrong plan.
+- That std's parallel sort kept each group's members in key order, since it has no claim for that. If it hadn't, they'd be sorted again.
