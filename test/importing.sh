@@ -1,5 +1,5 @@
 #!/bin/sh
-# Adds the package to a new project, as a user would, and releases README.md's example there.
+# Adds the package to a new project, as a user would, and releases programs that use it there.
 set -e
 
 package=$(pwd)
@@ -10,7 +10,21 @@ mkdir src
 cp "$package/package.stet" .
 stet add "$package" local/bulkalloc
 
+# These programs claim nothing, so their releases shouldn't spend minutes on the package's proofs.
+release() {
+  stet release > report 2>&1 || { cat report; exit 1; }
+  if grep '^Proved' report; then
+    echo "the release proved the package again: does a pub function have a \`proved require\`?"
+    exit 1
+  fi
+
+  out/main > printed
+}
+
 awk '/^```/ { is_code = /stet/; next } is_code' "$package/README.md" > src/main.stet
-stet release
-out/main > printed
+release
 printf '%s\n' '3 is at 200' '4 is at 600' | diff - printed
+
+sed 's|^import bulkalloc|import local/bulkalloc|' "$package/demo/main.stet" > src/main.stet
+release
+grep -q '^Rejected: the block for key 1 at offset 0 was already freed' printed
