@@ -83,7 +83,7 @@ On the survey, the allocator keeps about 13 bytes for each block and 16 for each
 
 ## What's proved, and what's tested
 ### Proved
-These hold for every heap and every batch. The claims are in bulkalloc.stet, apart from the index's, in bulk/key_index.stet.
+These hold for every heap and every batch. The claims are in bulk/allocator.stet, apart from the index's, in bulk/key_index.stet.
 - **No two workers get the same byte.** A placed block overlaps no other in its plan, and none that's still allocated. It's inside the region, and is just as large as was asked.
 - **Arrival order changes nothing.** The same heap gives the same plan and the same holes, or the same rejection, for any order of the requests and the frees.
 - **A group is placed wholly or deferred wholly.**

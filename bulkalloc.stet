@@ -5,288 +5,31 @@
 
 pub module
 
-part bulk/proofs/allocator
-
-import ./bulk/batch { Batch }
-import ./bulk/by_address { Buckets }
-import ./bulk/by_key
-import ./bulk/gaps { Gaps }
-import ./bulk/guessing
+import ./bulk/allocator
+import ./bulk/batch
 import ./bulk/holes
 import ./bulk/key_index
-import ./bulk/ledger { Ledger, Marks }
-import ./bulk/lending
-import ./bulk/lines
-import ./bulk/offsets
-import ./bulk/placing
-import ./bulk/queue
-import ./bulk/runs
-import ./bulk/scan
+import ./bulk/ledger
 
+// The code is all in bulk/, so that its functions with a `proved require` can be `internal`. If one
+// were `pub`, every program that imports this would have to prove the whole allocator again.
+pub type Allocator = allocator.Allocator
 pub type Block = ledger.Block
 pub type KeyIndex = key_index.KeyIndex
+pub type Plan = allocator.Plan
+pub type Rejection = allocator.Rejection
 pub type Request = batch.Request
 pub type Span = holes.Span
 
-// Why a batch was rejected. A block is `not_allocated` if an earlier batch freed it, or if it isn't
-// one that this allocator returned.
-pub type Rejection = not_allocated(Block) | duplicate_free(Block) | duplicate_key(Int)
-
-Rejection is Shown {
-  fn text(self) -> Text {
-    match self {
-      :not_allocated(block) => "{describe(block)} was already freed, or was never allocated"
-      :duplicate_free(block) => "{describe(block)} is freed twice in this batch"
-      :duplicate_key(key) => "two requests have the key {key}"
-    }
-  }
-}
-
-fn describe(block: Block) -> Text { "the block for key {block.key} at offset {block.offset}" }
-
-// What became of a batch.
-pub type Plan {
-  // A block for each request that was placed, in key order.
-  pub readonly placed: List<Block>,
-  // The requests that there was no room for, in key order. They can go in a later batch.
-  pub readonly deferred: List<Request>,
-  // The bytes left at the end of each hole that this batch partly filled, in address order.
-  pub readonly tails: List<Span>,
-  // The size of the region that the offsets are in.
-  pub readonly capacity: Size,
-}
-  claim guessing.in_key_order(@placed) and batch.keys_rise(@deferred)
-
-Plan is Equal
-
-// Returns the block for this key, or none if it was deferred or wasn't in the batch.
-pub inline fn Plan.block(self, key: Int) -> Block? {
-  claim never panics
-  claim result == @placed.first_where(block => block.key == key)
-
-  guessing.find(@placed, key)
-}
-
-// Returns an index whose `block` gives the same answers as the plan's, several times faster. It
-// takes a pass over the plan, so make one for all the workers to share.
-pub fn Plan.index(self) -> KeyIndex {
-  claim result.blocks == @placed
-
-  key_index.index_of(@placed)
-}
-
-// Calls `write` once for each placed block, on all cores, and lends it just that block's bytes of
-// the region. If calls fail, this fails with the lowest block's failure, and some of the blocks
-// after that one may have been written.
-pub fn Plan.fill<E>(self, edit region: [u8], write: pure fn(Block, edit [u8]) fails E) fails E {
-  require region.size == @capacity
-
-  lending.lend(@placed, edit region, write)
-}
+// The allocator's claims use these terms, and yours can too.
 
 // The two blocks have a byte in common.
 pub spec fn overlap(a: Block, b: Block) -> Bool {
   max(a.offset, b.offset) < min(a.offset + a.size, b.offset + b.size)
 }
 
-pub type Allocator {
-  pub readonly capacity: Size,
-  // The free bytes.
-  pub readonly holes: List<Span>,
-  allocated: Ledger,
-}
-  // The holes are in address order and inside the region. None is empty or touches another.
-  claim holes.are_tidy(@holes) and every hole in @holes { hole.offset + hole.size <= @capacity }
-  // No two allocated blocks share a byte.
-  claim every a: Block {
-    every b: Block {
-      not (@allocated.holds(a) and @allocated.holds(b) and overlap(a, b)) or a == b
-    }
-  }
-  // Every allocated block is inside the region, and an empty one is at 0.
-  claim every block: Block {
-    not @allocated.holds(block)
-      or (block.offset + block.size <= @capacity and (block.size > 0 or block.offset == 0))
-  }
-  // Each byte of the region is in one hole, or else in an allocated block.
-  claim every byte: Int {
-    holes.times(@holes, byte) + Int(is_owned(@allocated, byte)) == Int(0 <= byte < @capacity)
-  }
-
-// The block was placed, and hasn't been freed since. `new` and `apply` claim just that.
-pub spec fn Allocator.has(self, block: Block) -> Bool { @allocated.holds(block) }
-
-// Returns an allocator for a region of `capacity` bytes, all of which are free.
-pub fn Allocator.new(capacity: Size) -> Allocator {
-  claim result.capacity == capacity and every block: Block { not result.has(block) }
-
-  var free = List<Span>()
-  if capacity > 0 { free.push(Span { offset: 0, size: capacity }) }
-  Allocator { capacity, holes: free, allocated: Ledger.new() }
-}
-
-pub fn Allocator.free_bytes(self) -> Int { @holes.sum(hole => Int(hole.size)) }
-
-// Frees the blocks, and then places the requests that there's room for and defers the rest. The
-// requests may be given the bytes that were just freed.
-pub fn Allocator.apply(edit self, requests: [Request], frees: [Block] = []) -> Plan
-    fails Rejection {
-  spec before = old self
-
-  // A batch is rejected just when a free is repeated or isn't allocated, or a key is repeated.
-  claim succeeds == (before.can_free(frees) and batch.have_distinct_keys(requests))
-  claim if fails rejection { before.has_first_fault(requests, frees, rejection) }
-
-  // A rejected batch changes nothing.
-  claim if fails { identical(self, old self) }
-
-  // A block stays allocated from the batch that places it to the one that frees it.
-  claim if succeeds {
-    every block: Block {
-      @has(block) == ((before.has(block) and not frees.has(block)) or result.placed.has(block))
-    }
-  }
-
-  // No worker is given a byte that another was given, in this batch or in a block that's still
-  // held.
-  claim if succeeds {
-    every block in result.placed {
-      (every other in result.placed { other.key == block.key or not overlap(block, other) })
-        and every held: Block {
-          not before.has(held) or frees.has(held) or not overlap(block, held)
-        }
-    }
-  }
-
-  // Every block is inside the region, whose size never changes.
-  claim @capacity == old @capacity
-  claim if succeeds {
-    result.capacity == @capacity
-      and every block in result.placed { block.offset + block.size <= @capacity }
-  }
-
-  // No block is the same as an earlier one, so one that has been freed can never be freed again.
-  claim @serials_used() >= before.serials_used()
-  claim if succeeds {
-    every block in result.placed { before.serials_used() <= block.serial < @serials_used() }
-  }
-
-  // Each request gets a block of its size or else is deferred, and a group is never divided.
-  claim if succeeds {
-    result.answers(requests) and result.keeps_groups_whole(requests)
-  }
-
-  // Nobody waits while there's room.
-  claim if succeeds {
-    every request in result.deferred { has_no_room(request, requests, @holes) }
-  }
-
-  // The plan follows from the holes and the sorted batch. See `order_is_ignored`.
-  claim if succeeds {
-    before.outcome(requests, frees) returns outcome
-      and result == outcome.plan
-      and @holes == outcome.holes
-  }
-
-  release: Release? = if frees.is_empty() { none } else { @plan_release(frees) }
-  sorted = Batch.new(requests) catch repeated { fail :duplicate_key(repeated.key) }
-
-  if take release is some(freed) {
-    @allocated.remove(freed.marks)
-    @holes = take freed.holes
-    proof freeing_is_sound(@capacity, old @holes, old @allocated, frees, @holes, @allocated)
-  }
-
-  spec (asked, kept) = (sorted.asked, @allocated)
-  plan = @allocate(sorted)
-  proof settling_ignores_order(plan, asked, requests, @holes)
-  prove every block in plan.placed { @has(block) and not kept.holds(block) }
-
-  plan
-}
-
-// The same heap and the same batch give the same plan and the same holes, or else the same
-// rejection, whatever order the requests and the frees arrive in.
-pub proof fn order_is_ignored(
-  heap: Allocator,
-  requests: [Request],
-  frees: [Block],
-  shuffled_requests: [Request],
-  shuffled_frees: [Block],
-) {
-  require is_permutation(requests, shuffled_requests), is_permutation(frees, shuffled_frees)
-  claim if heap.answer(requests, frees) returns a
-      and heap.answer(shuffled_requests, shuffled_frees) returns b {
-    a == b
-  }
-
-  faults_agree(heap, requests, frees, shuffled_requests, shuffled_frees)
-  outcomes_agree(heap, requests, frees, shuffled_requests, shuffled_frees)
-}
-
-type Answer = accepted(Outcome) | rejected(Rejection)
-
-// Applies the batch to a copy, since a claim can't call what edits its argument.
-fn Allocator.answer(self, requests: [Request], frees: [Block]) -> Answer {
-  claim (result is :accepted(_)) == (@can_free(frees) and batch.have_distinct_keys(requests))
-  claim if result is :accepted(found) {
-    @outcome(requests, frees) returns outcome and found == outcome
-  }
-
-  claim if result is :rejected(rejection) { @has_first_fault(requests, frees, rejection) }
-
-  var heap = copy self
-  plan = heap.apply(requests, frees) catch rejection { return :rejected(rejection) }
-  :accepted(Outcome { plan, holes: heap.holes })
-}
-
-pub spec fn Allocator.serials_used(self) -> Int { @allocated.next_serial }
-
-pub spec fn Allocator.can_free(self, frees: [Block]) -> Bool {
-  every block in frees { @has(block) and frees.count_of(block) == 1 }
-}
-
-// It's the oldest block that isn't allocated, or else the oldest that's freed twice, or else the
-// lowest key that's repeated.
-pub spec fn Allocator.has_first_fault(
-  self,
-  requests: [Request],
-  frees: [Block],
-  rejection: Rejection,
-) -> Bool {
-  match rejection {
-    :not_allocated(block) => frees.has(block)
-      and not @has(block)
-      and every other in frees { @has(other) or ledger.age_of(block) <= ledger.age_of(other) }
-    :duplicate_free(block) => frees.count_of(block) > 1 and every other in frees {
-      @has(other) and (frees.count_of(other) == 1 or block.serial <= other.serial)
-    }
-    :duplicate_key(key) => @can_free(frees) and batch.is_lowest_repeat(requests, key)
-  }
-}
-
 pub spec fn is_for(block: Block, request: Request) -> Bool {
   block.key == request.key and block.size == request.size
-}
-
-// Each request is either placed or deferred, and the plan has nothing else.
-pub spec fn Plan.answers(self, requests: [Request]) -> Bool {
-  @placed.size + @deferred.size == requests.size
-    and (every request in requests {
-      @deferred.has(request) or any block in @placed { is_for(block, request) }
-    })
-    and (every block in @placed {
-      any request in requests { is_for(block, request) and not @deferred.has(request) }
-    })
-    and every request in @deferred { requests.has(request) }
-}
-
-pub spec fn Plan.keeps_groups_whole(self, requests: [Request]) -> Bool {
-  every a in requests {
-    every b in requests {
-      a.group is none or a.group != b.group or @deferred.has(a) == @deferred.has(b)
-    }
-  }
 }
 
 // The request, or the group that it's in, needs some bytes, and more than any one hole has.
@@ -298,128 +41,4 @@ pub spec fn has_no_room(request: Request, requests: [Request], free: [Span]) -> 
   }
 
   bytes > 0 and every hole in free { hole.size < bytes }
-}
-
-// The blocks that a batch frees, and the holes that there will then be.
-type Release { marks: Marks, holes: List<Span> }
-
-fn Allocator.plan_release(self, frees: [Block]) -> Release fails Rejection {
-  claim succeeds == @can_free(frees)
-  claim if fails rejection {
-    rejection is not :duplicate_key(_) and @has_first_fault([], frees, rejection)
-  }
-
-  claim if succeeds {
-    @allocated.is_marked(result.marks)
-      and result.marks.frees == frees
-      and holes.are_tidy(result.holes)
-      and (every hole in result.holes { hole.offset + hole.size <= @capacity })
-      and every byte: Int {
-        holes.times(result.holes, byte)
-          == holes.times(@holes, byte) + frees.count(block => block.has(byte))
-      }
-  }
-
-  marks = @allocated.mark(frees) else {
-    if @allocated.unknown_block(frees) is some(block) { fail :not_allocated(block) }
-    prove every block in frees {
-      ledger.times_listed(frees, block.serial) == frees.count_of(block)
-    } by {
-      repeats_are_of_one_block(@allocated, frees, block)
-    }
-
-    fail :duplicate_free(ledger.repeated_block(frees) else panic("a free is unknown or repeated"))
-  }
-
-  var sample = ledger.sample_offsets(frees)
-  if @holes.size > frees.size {
-    sample.extend([@holes[0].offset, @holes[@holes.size - 1].offset])
-  }
-
-  buckets = Buckets.new(sample, frees.size + @holes.size)
-  freed = @allocated.pile_spans(marks, buckets)
-  prove every byte: Int { holes.times(@holes + holes.spans_in(freed), byte) <= 1 } by {
-    frees_are_disjoint(@capacity, @holes, @allocated, frees, byte)
-  }
-
-  free = holes.with_freed(@holes, buckets, freed)
-  proof freed_holes_are_inside(@capacity, @holes, @allocated, frees, free)
-  Release { marks, holes: free }
-}
-
-fn Allocator.allocate(edit self, take sorted: Batch) -> Plan {
-  proved require sorted.is_new()
-  spec outcome = settle(old @holes, old sorted, old @allocated.next_serial, old @capacity)
-  claim result == outcome.plan and @holes == outcome.holes
-  claim @capacity == old @capacity
-    and result.capacity == @capacity
-    and result.settles(sorted.asked, @holes)
-  claim every block: Block {
-    @has(block) == ((old self).has(block) or result.placed.has(block))
-  }
-
-  claim @serials_used() == (old self).serials_used() + result.placed.size
-  claim every i, block in result.placed { block.serial == (old self).serials_used() + i }
-
-  Outcome { plan, holes: remaining } = settle(@holes, sorted, @allocated.next_serial, @capacity)
-  @holes = remaining
-  @allocated.add(plan.placed)
-  proof placing_is_sound(@capacity, old @holes, old @allocated, plan.placed, @holes, @allocated)
-  proof holes_are_inside(@capacity, @holes, @allocated)
-  plan
-}
-
-// A plan, and the holes that it leaves.
-type Outcome { plan: Plan, holes: List<Span> }
-
-fn settle(free: [Span], take sorted: Batch, first_serial: Int, capacity: Size) -> Outcome {
-  proved require sorted.is_new(),
-    first_serial >= 0,
-    holes.are_tidy(free),
-    every hole in free { hole.offset + hole.size <= capacity }
-  claim result.plan.capacity == capacity
-    and result.plan.settles(sorted.asked, result.holes)
-    and holes.are_tidy(result.holes)
-  claim every i, block in result.plan.placed {
-    block.serial == first_serial + i and (block.size > 0 or block.offset == 0)
-  }
-
-  claim every byte: Int {
-    holes.times(result.holes, byte) + result.plan.placed.count(block => block.has(byte))
-      == holes.times(free, byte)
-  }
-
-  var layout = placing.place(free, queue.line_up(sorted.stretches, sorted.asked), sorted.wanted())
-  spec (asked, rooms) = (sorted.asked, layout.rooms(free.size))
-  spec goal = offsets.Goal { runs: scan.joined(layout.placed), asked, first_serial }
-  tails = layout.ends(free, :tails)
-  remaining = layout.ends(free, :remaining)
-  placed_count = offsets.write(edit sorted.blocks, layout.placed.take(), first_serial, sorted.asked)
-  spec written = sorted.blocks
-
-  var deferred = List<Request>()
-  proof split_keeps_order(written, asked, written.size)
-  if placed_count < sorted.blocks.size {
-    missing = Gaps.new(sorted.blocks)
-    deferred = sorted.deferred(missing)
-    sorted.close_gaps(missing, first_serial)
-  } else {
-    prove batch.placed_of(written) == written
-  }
-
-  prove batch.are_numbered(sorted.blocks, batch.placed_of(written), first_serial)
-  proof placing.remaining_is_spare(free, rooms, free.size)
-  prove free[..free.size] == free and rooms[..free.size] == rooms
-  prove every byte: Int {
-    holes.times(remaining, byte) + sorted.blocks.count(block => block.has(byte))
-      == holes.times(free, byte)
-  } by {
-    numbering_keeps_bytes(sorted.blocks, batch.placed_of(written), first_serial, byte)
-    offsets.blocks_have_runs_bytes(goal, written, byte)
-    placing.all_is_spare(free, byte)
-  }
-
-  plan = Plan { placed: take sorted.blocks, deferred, tails, capacity }
-  proof plan_settles(plan, written, asked, first_serial, remaining)
-  Outcome { plan, holes: remaining }
 }

@@ -37,7 +37,7 @@ pub spec fn are_for(blocks: [Block], asked: [Request]) -> Bool {
 pub type Wanted { pub readonly blocks: [Block], pub readonly asked: Asked }
   claim are_for(@blocks, @asked)
 
-pub inline fn Batch.wanted(self) -> Wanted {
+internal inline fn Batch.wanted(self) -> Wanted {
   proved require are_for(@blocks, @asked)
   claim result.asked == @asked
 
@@ -365,7 +365,7 @@ pub spec fn waiting(blocks: [Block], asked: [Request], end: Int) -> [Request] {
 }
 
 // Returns the requests whose blocks weren't placed.
-pub fn Batch.deferred(self, missing: Gaps) -> List<Request> {
+internal fn Batch.deferred(self, missing: Gaps) -> List<Request> {
   proved require missing.are_in(@blocks), are_for(@blocks, @asked), cover(@stretches, @asked, 0)
   claim result == waiting(@blocks, @asked, @blocks.size)
 
@@ -434,7 +434,7 @@ pub spec fn is_numbered(block: Block, original: Block, serial: Int) -> Bool {
 }
 
 // Removes the blocks that weren't placed, and numbers the rest again.
-pub fn Batch.close_gaps(edit self, missing: Gaps, first_serial: Int) {
+internal fn Batch.close_gaps(edit self, missing: Gaps, first_serial: Int) {
   proved require missing.are_in(@blocks)
   claim are_numbered(@blocks, placed_of(old @blocks), first_serial)
   claim @asked == old @asked

@@ -180,7 +180,7 @@ pub spec fn Buckets.is_lowest_repeat(self, key: Int, k: Int, requests: [Request]
 }
 
 // Returns the positions of a bucket's requests, in key order. It fails with their lowest repeat.
-pub fn Buckets.sorted(self, k: Int, requests: [Request]) -> List<Int> fails Repeated {
+internal fn Buckets.sorted(self, k: Int, requests: [Request]) -> List<Int> fails Repeated {
   proved require @is_for(requests), 0 <= k < @bounds.size - 1
   claim if succeeds { @is_order(result, k, requests) }
   claim if fails repeated { @is_lowest_repeat(repeated.key, k, requests) }

@@ -59,7 +59,7 @@ pub fn Finder.new(room: [Int]) -> Finder {
   Finder { most_room, first_leaf }
 }
 
-pub fn Finder.find(self, room: [Int], size: Int) -> Size? {
+internal fn Finder.find(self, room: [Int], size: Int) -> Size? {
   proved require @is_for(room)
   claim if result is some(hole) {
     hole < room.size and room[hole] >= size
@@ -81,7 +81,7 @@ pub fn Finder.find(self, room: [Int], size: Int) -> Size? {
 }
 
 // Call this whenever a hole's room has changed.
-pub fn Finder.update(edit self, room: [Int], hole: Int) {
+internal fn Finder.update(edit self, room: [Int], hole: Int) {
   require 0 <= hole < room.size
   proved require room.size <= @first_leaf * leaf_size,
     every other, bytes in room { other == hole or @allows(other, bytes) }

@@ -35,7 +35,7 @@ pub spec fn are_disjoint(spans: [Span]) -> Bool {
 pub spec fn spans_in(all: [Pile<Span>]) -> [Span] { all.flat_map(pile => pile.source) }
 
 // Returns the holes once the freed spans have joined them.
-pub fn with_freed(holes: [Span], buckets: Buckets, freed: [Pile<Span>]) -> List<Span> {
+internal fn with_freed(holes: [Span], buckets: Buckets, freed: [Pile<Span>]) -> List<Span> {
   spec spans = holes + spans_in(freed)
   proved require are_tidy(holes),
     are_disjoint(spans),

@@ -63,7 +63,7 @@ pub fn Ledger.new() -> Ledger {
   Ledger { pages: [], next_serial: 0 }
 }
 
-pub fn Ledger.add(edit self, blocks: [Block]) {
+internal fn Ledger.add(edit self, blocks: [Block]) {
   proved require every i, block in blocks { block.serial == @next_serial + i }
   claim every block: Block {
     @holds(block) == ((old self).holds(block) or blocks.has(block))
@@ -314,7 +314,7 @@ pub fn repeated_block(frees: [Block]) -> Block? {
 const words_per_pile = piles.chunk_size / 64
 
 // Returns the bytes of the marked blocks, in piles that are made on all threads.
-pub fn Ledger.pile_spans(self, marks: Marks, buckets: Buckets) -> List<Pile<Span>> {
+internal fn Ledger.pile_spans(self, marks: Marks, buckets: Buckets) -> List<Pile<Span>> {
   proved require @is_marked(marks)
   claim every pile in result { buckets.has_piled(pile) }
   claim every span in holes.spans_in(result) { span.size > 0 }
@@ -405,7 +405,7 @@ simd fn Ledger.spans_of(self, marks: Marks, first_page: Int, end_page: Int) -> L
   spans
 }
 
-pub fn Ledger.remove(edit self, marks: Marks) {
+internal fn Ledger.remove(edit self, marks: Marks) {
   proved require @is_marked(marks)
   claim every block: Block {
     @holds(block) == ((old self).holds(block) and not marks.frees.has(block))

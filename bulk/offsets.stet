@@ -41,7 +41,7 @@ pub spec fn Goal.is_met(self, blocks: [Block]) -> Bool {
 }
 
 // Returns how many there are. A placed block's serial is `first_serial` plus its position.
-pub fn write(
+internal fn write(
   edit blocks: [Block],
   take placed: List<List<Run>>,
   first_serial: Int,

@@ -26,7 +26,12 @@ pub spec fn rooms_of<R: Rooms>(space: R, count: Int) -> [Int] {
 
 // Puts each request in the first hole that holds it, along with as many of the next as also fit. If
 // no hole holds one, its whole group is left out.
-pub simd fn pack<R: Rooms>(line: [Piece], wanted: Wanted, holes: [Span], edit space: R) -> Packed {
+internal simd fn pack<R: Rooms>(
+  line: [Piece],
+  wanted: Wanted,
+  holes: [Span],
+  edit space: R,
+) -> Packed {
   spec asked = wanted.asked
   spec start = rooms_of(old space, holes.size)
   proved require lines.is_line(line, asked), are_apart(holes), room_fits(holes, start)

@@ -56,7 +56,7 @@ pub proof fn live_serials(page: Page, serial: Int, other: Int) {
 }
 
 // Returns the position in `records` of one of this page's serials, if it's allocated.
-pub inline fn Page.position_of(self, serial: Int) -> u16? {
+internal inline fn Page.position_of(self, serial: Int) -> u16? {
   proved require serial >> page_bits == @number
   claim (result is not none) == @is_live(serial)
   claim if result is some(position) { position == @position(serial) }
@@ -70,7 +70,7 @@ pub inline fn Page.position_of(self, serial: Int) -> u16? {
 }
 
 // The blocks' serials count up from `first`, and are above any that the page has.
-pub fn Page.add(edit self, first: Int, blocks: [Block]) {
+internal fn Page.add(edit self, first: Int, blocks: [Block]) {
   require 0 <= first, first % page_size + blocks.size <= page_size
   proved require first / page_size == @number,
     every i, block in blocks { block.serial == first + i }
@@ -127,7 +127,7 @@ fn low_bits(count: Int) -> u64 {
 }
 
 // `marks` has a bit for each record.
-pub simd fn Page.remove(edit self, marks: [u64]) {
+internal simd fn Page.remove(edit self, marks: [u64]) {
   proved require @records.count <= 64 * marks.size
   proved require every i in @records.count..64 * marks.size { not bits.is_set(marks, i) }
   claim @number == old @number

@@ -30,7 +30,7 @@ pub inline fn Piece.absorb(edit self, next: Piece) {
 pub spec fn Piece.has(self, position: Int) -> Bool { @first <= position < @first + @count }
 
 // Sums up the lone requests from `first` up to `end`.
-pub fn lone(wanted: Wanted, first: Size, end: Size) -> Piece {
+internal fn lone(wanted: Wanted, first: Size, end: Size) -> Piece {
   require first < end <= wanted.blocks.size, end - first < 256
   proved require every position in first..end { lines.group_at(wanted.asked, position) is none }
   claim result.first == first and result.end() == end and result.kind == :lone
@@ -87,7 +87,7 @@ pub spec fn is_side(
 }
 
 // Returns the requests whose needs are at most `limit`, in order.
-pub fn needing_at_most(take line: List<Piece>, wanted: Wanted, limit: Int) -> List<Piece> {
+internal fn needing_at_most(take line: List<Piece>, wanted: Wanted, limit: Int) -> List<Piece> {
   proved require lines.is_line(line, wanted.asked), lines.needs_agree(line, wanted.asked)
   claim is_side(result, line, wanted.asked, limit, :at_most)
 
@@ -105,7 +105,7 @@ pub fn needing_at_most(take line: List<Piece>, wanted: Wanted, limit: Int) -> Li
 }
 
 // Returns the others.
-pub fn needing_more(line: [Piece], wanted: Wanted, limit: Int) -> List<Piece> {
+internal fn needing_more(line: [Piece], wanted: Wanted, limit: Int) -> List<Piece> {
   proved require lines.is_line(line, wanted.asked), lines.needs_agree(line, wanted.asked)
   claim is_side(result, line, wanted.asked, limit, :above)
 

@@ -64,7 +64,7 @@ pub spec fn Layout.is_finished(self, holes: [Span], asked: [Request]) -> Bool {
   }
 }
 
-pub fn place(
+internal fn place(
   holes: [Span],
   take queue: List<Piece>,
   wanted: Wanted,
@@ -382,7 +382,7 @@ pub spec fn ends_of(holes: [Span], rooms: [Int], kind: End, end: Int) -> [Span] 
   earlier + [Span { offset: min(hole.offset + hole.size - room, Size.largest()), size: room }]
 }
 
-pub inline fn Layout.ends(self, holes: [Span], kind: End) -> List<Span> {
+internal inline fn Layout.ends(self, holes: [Span], kind: End) -> List<Span> {
   proved require @has_rooms_for(holes)
   claim result == ends_of(holes, @rooms(holes.size), kind, holes.size)
 

@@ -20,7 +20,7 @@ pub spec fn is_queue(line: [Piece], asked: [Request]) -> Bool {
     }
 }
 
-pub fn line_up(sorted: [Stretch], asked: Asked) -> List<Piece> {
+internal fn line_up(sorted: [Stretch], asked: Asked) -> List<Piece> {
   proved require batch.cover(sorted, asked, 0)
   claim is_queue(result, asked)
 

@@ -201,7 +201,7 @@ inline fn Format.store(self, block: Block, edit window: [u8]) {
 
 // Returns the records whose bit in `marks` is clear. They're in a new list, so that a few lasting
 // blocks don't keep the memory of many.
-pub simd fn Records.without(self, marks: [u64]) -> Records {
+internal simd fn Records.without(self, marks: [u64]) -> Records {
   proved require @count <= 64 * marks.size
   proved require every i in @count..64 * marks.size { not bits.is_set(marks, i) }
   claim result.count == @count - bits.rank(marks, @count)

@@ -7,7 +7,7 @@ import ./holes { Span }
 
 // A packer takes all of a hole's room while it fills that hole, and gives back what's left. So the
 // costly half of an update overlaps the filling, and the next search doesn't wait for the other.
-pub trait Rooms {
+internal trait Rooms {
   spec room_of(self, hole: Int) -> Size
 
   first_fit(edit self, size: Size) -> Size?

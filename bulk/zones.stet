@@ -33,7 +33,7 @@ pub spec fn dealt(line: [Piece], cut: Cut, position: Int) -> Int {
 }
 
 // Returns the part of the line between two cuts.
-pub fn between(line: [Piece], wanted: Wanted, start: Cut, end: Cut) -> List<Piece> {
+internal fn between(line: [Piece], wanted: Wanted, start: Cut, end: Cut) -> List<Piece> {
   proved require lines.is_line(line, wanted.asked),
     start.is_in(line),
     end.is_in(line),
@@ -70,7 +70,7 @@ pub type Excess = held_back | spread
 
 // Lays the running totals of the zones' room beside those of the line, and deals each group or lone
 // request to the zone that it starts in. Returns the cuts between the zones' stretches.
-pub fn deal(line: [Piece], wanted: Wanted, zones: [Zone], excess: Excess) -> List<Cut> {
+internal fn deal(line: [Piece], wanted: Wanted, zones: [Zone], excess: Excess) -> List<Cut> {
   require not line.is_empty()
   proved require lines.is_boundary(line, 0)
   claim result.size == zones.size + 1
@@ -146,7 +146,7 @@ fn first_from(line: [Piece], wanted: Wanted, totals: [i128], start: i128) -> Cut
 // A request is hopeless unless some hole is as large as its *need*. This gives a group's pieces the
 // largest of their needs, so a test of needs never splits a group. If the group is larger than the
 // `free` bytes of all the holes together, they get a need that no hole meets.
-pub fn share_needs(edit line: [Piece], free: Int, asked: Asked) {
+internal fn share_needs(edit line: [Piece], free: Int, asked: Asked) {
   proved require lines.is_line(line, asked),
     asked.size <= 1 << 56,
     every piece in line { piece.need <= piece.bytes }
@@ -239,7 +239,7 @@ pub spec fn times_in(tiers: [List<Piece>], position: Int) -> Int {
 // Splits the requests that aren't hopeless into tiers, to be placed in turn. Those that only some
 // zones can hold go first. Otherwise small requests could be dealt the one large hole, while the
 // request that needs it was failing elsewhere.
-pub fn tiers(take line: List<Piece>, wanted: Wanted, zones: [Zone]) -> List<List<Piece>> {
+internal fn tiers(take line: List<Piece>, wanted: Wanted, zones: [Zone]) -> List<List<Piece>> {
   proved require lines.is_line(line, wanted.asked), lines.needs_agree(line, wanted.asked)
   claim every tier in result {
     lines.is_line(tier, wanted.asked) and lines.is_drawn_from(tier, line)
@@ -290,7 +290,7 @@ fn total_need(piece: Piece) -> Int {
 }
 
 // Drops what no hole can hold, which keeps it from taking a share of a round.
-pub fn hopeful(take line: List<Piece>, wanted: Wanted, zones: [Zone]) -> List<Piece> {
+internal fn hopeful(take line: List<Piece>, wanted: Wanted, zones: [Zone]) -> List<Piece> {
   proved require lines.is_line(line, wanted.asked), lines.needs_agree(line, wanted.asked)
   claim lines.is_line(result, wanted.asked) and lines.is_drawn_from(result, line)
   claim every position: Int {

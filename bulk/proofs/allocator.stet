@@ -1,5 +1,5 @@
 // Why freeing and then placing keeps each byte in one hole or one block, and answers each request.
-part of bulkalloc
+part of allocator
 
 spec fn is_owned(allocated: Ledger, byte: Int) -> Bool {
   any block: Block { allocated.holds(block) and block.has(byte) }

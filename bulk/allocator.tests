@@ -1,5 +1,3 @@
-import ./bulk/scan
-
 fn ask(key: Int, size: Size) -> Request { Request { key, size } }
 fn span(offset: Size, size: Size) -> Span { Span { offset, size } }
 fn Plan.offsets(self) -> List<(Int, Int)> { @placed.map(block => (block.key, Int(block.offset))) }
