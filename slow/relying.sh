@@ -1,5 +1,5 @@
 #!/bin/sh
-# Releases a program whose own claim relies on the package's, so that they're all proved again in
+# Releases a program that relies on the claims of each public call, so that they're proved again in
 # its project. `stet add` leaves proofs/found/ behind, and the prover's long searches can end
 # differently there. This takes several minutes. Run it from the top, after any change to a proof.
 set -e
@@ -13,21 +13,39 @@ cp "$package/package.stet" .
 stet add "$package" local/bulkalloc
 
 cat > src/main.stet <<'END'
-import local/bulkalloc { Allocator, Block, Request }
+import local/bulkalloc { Allocator, Block, Plan, Request, has_no_room, overlap }
 
-fn place(edit heap: Allocator, requests: [Request], frees: [Block]) -> List<Block> {
+fn place(edit heap: Allocator, requests: [Request], frees: [Block]) -> Plan {
+  claim succeeds or identical(heap, old heap)
   claim if succeeds {
-    every a in result {
-      every b in result { a.key == b.key or not bulkalloc.overlap(a, b) }
-    }
+    (every a in result.placed {
+      every b in result.placed { a.key == b.key or not overlap(a, b) }
+    })
+      and result.answers(requests)
+      and result.keeps_groups_whole(requests)
+      and every request in result.deferred { has_no_room(request, requests, heap.holes) }
   }
 
-  heap.apply(requests, frees).placed
+  heap.apply(requests, frees)
+}
+
+fn empty_heap() -> Allocator {
+  claim result.capacity == 100 and every block: Block { not result.has(block) }
+
+  Allocator.new(100)
+}
+
+fn look_up(plan: Plan, key: Int) -> Block? {
+  claim (result is none) == every block in plan.placed { block.key != key }
+  claim if result is some(block) { block.key == key }
+
+  plan.index().block(key) else plan.block(key)
 }
 
 fn main() {
-  var heap = Allocator.new(100)
-  Console.print("{place(edit heap, [Request { key: 1, size: 10 }], []).size}")
+  var heap = empty_heap()
+  plan = place(edit heap, [Request { key: 1, size: 10 }], [])
+  Console.print("{look_up(plan, 1) is none}")
 }
 END
 
