@@ -86,6 +86,10 @@ proof fn bits_count_frees(ledger: Ledger, words: [u64], bounds: [Int], frees: [B
     words.size == bounds[ledger.pages.size],
     ledger.sets_only(words, bounds, frees)
   require not ledger.holds_all(frees) or ledger.sets_all(words, bounds, frees)
+
+  // `sets_only` is about the bits that an Int can number. An importer's proof needs telling that
+  // there are no others.
+  require words.size <= Size.largest()
   claim (words.sum(word => word.count_ones()) == frees.size) == ledger.can_free(frees)
 
   marked = frees.map(each => ledger.bit_for(bounds, each))
