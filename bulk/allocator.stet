@@ -232,7 +232,7 @@ pub spec fn Allocator.can_free(self, frees: [Block]) -> Bool {
 }
 
 // It's the oldest block that isn't allocated, or else the oldest that's freed twice, or else the
-// lowest key that's repeated.
+// lowest key that's repeated. The code uses `age_of` too, so here it only breaks ties.
 pub spec fn Allocator.has_first_fault(
   self,
   requests: [Request],
@@ -240,9 +240,9 @@ pub spec fn Allocator.has_first_fault(
   rejection: Rejection,
 ) -> Bool {
   match rejection {
-    :not_allocated(block) => frees.has(block)
-      and not @has(block)
-      and every other in frees { @has(other) or ledger.age_of(block) <= ledger.age_of(other) }
+    :not_allocated(block) => frees.has(block) and not @has(block) and every other in frees {
+      @has(other) or (block.serial <= other.serial and ledger.age_of(block) <= ledger.age_of(other))
+    }
     :duplicate_free(block) => frees.count_of(block) > 1 and every other in frees {
       @has(other) and (frees.count_of(other) == 1 or block.serial <= other.serial)
     }
