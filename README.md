@@ -91,6 +91,7 @@ These hold for every heap and every batch. The claims are in bulk/allocator.stet
 - **Nothing is lost.** Each request is either placed or deferred, and the plan has nothing else. A block stays allocated until it's freed, and each byte is in just one hole or one allocated block.
 - **Nobody waits while there's room.** A deferred request or group needs more than any one hole that's left has.
 - **The holes are tidy:** in address order and inside the region, and none is empty or touches another.
+- **The tails are right.** They're just the holes that come right after one of the plan's blocks.
 - **A lookup gives no one another's block.** `plan.block(key)` finds the key's block whenever there is one, and never panics. Any block that an index returns is that key's block in the plan.
 
 The lemmas behind them are in bulk/proofs/, and proofs/found/ saves the prover from repeating its longer searches.
@@ -102,7 +103,7 @@ The lemmas behind them are in bulk/proofs/, and proofs/found/ saves the prover f
 
 ### Only tested
 - That `fill` lends each block its own bytes, once, and which failure it reports.
-- That an index misses no block, and that `plan.tails` and `free_bytes()` are right.
+- That an index misses no block, and that `free_bytes()` is right.
 - Which hole each request gets. Plans, holes and rejections are compared with those of a plain sequential allocator, tests/plain.stet. The scripts in test/ compare all three benchmarks' digests with those from before the allocator was tuned.
 - That no batch makes `apply` panic or hang. tests/audit.stet also checks the rules after each of many generated batches, and of bench/main.stet's.
 - Real threads. On 1, 2, 3 and 4 of them, test/threads.sh compares digests of plans, and test/faults.sh checks which rejection a batch with several faults gets, and which failure `fill` reports.

@@ -166,6 +166,9 @@ pub fn Allocator.apply(edit self, requests: [Request], frees: [Block] = []) -> P
     every request in result.deferred { has_no_room(request, requests, @holes) }
   }
 
+  // The tails are just what's left of the holes that this batch used.
+  claim if succeeds { result.lists_tails(@holes) }
+
   // The plan follows from the holes and the sorted batch. See `order_is_ignored`.
   claim if succeeds {
     before.outcome(requests, frees) returns outcome
@@ -270,6 +273,11 @@ pub spec fn Plan.keeps_groups_whole(self, requests: [Request]) -> Bool {
   }
 }
 
+// Its tails are those of the holes that come right after one of its blocks.
+pub spec fn Plan.lists_tails(self, free: [Span]) -> Bool {
+  @tails == free.filter(hole => @placed.any(block => block.has(hole.offset - 1)))
+}
+
 // The blocks that a batch frees, and the holes that there will then be.
 type Release { marks: Marks, holes: List<Span> }
 
@@ -321,6 +329,7 @@ fn Allocator.allocate(edit self, take sorted: Batch) -> Plan {
   proved require sorted.is_new()
   spec outcome = settle(old @holes, old sorted, old @allocated.next_serial, old @capacity)
   claim result == outcome.plan and @holes == outcome.holes
+  claim result.lists_tails(@holes)
   claim @capacity == old @capacity
     and result.capacity == @capacity
     and result.settles(sorted.asked, @holes)
@@ -350,6 +359,7 @@ fn settle(free: [Span], take sorted: Batch, first_serial: Int, capacity: Size) -
   claim result.plan.capacity == capacity
     and result.plan.settles(sorted.asked, result.holes)
     and holes.are_tidy(result.holes)
+  claim result.plan.lists_tails(result.holes)
   claim every i, block in result.plan.placed {
     block.serial == first_serial + i and (block.size > 0 or block.offset == 0)
   }
@@ -391,5 +401,7 @@ fn settle(free: [Span], take sorted: Batch, first_serial: Int, capacity: Size) -
 
   plan = Plan { placed: take sorted.blocks, deferred, tails, capacity }
   proof plan_settles(plan, written, asked, first_serial, remaining)
+  proof placing.tails_follow_free_bytes(free, rooms, free.size)
+  proof tails_follow_blocks(plan, free, remaining)
   Outcome { plan, holes: remaining }
 }

@@ -233,6 +233,23 @@ proof fn plan_settles(
   }
 }
 
+// Holes don't touch, so if the byte before one used to be free, then a block has taken it.
+proof fn tails_follow_blocks(plan: Plan, free: [Span], remaining: [Span]) {
+  require holes.are_tidy(remaining),
+    plan.tails == remaining.filter(hole => holes.times(free, hole.offset - 1) > 0)
+  require every byte: Int {
+    holes.times(remaining, byte) + plan.placed.count(block => block.has(byte))
+      == holes.times(free, byte)
+  }
+
+  claim plan.lists_tails(remaining)
+
+  prove every hole in remaining { holes.times(remaining, hole.offset - 1) == 0 }
+  prove every hole in remaining {
+    (holes.times(free, hole.offset - 1) > 0) == plan.placed.any(block => block.has(hole.offset - 1))
+  }
+}
+
 proof fn settling_ignores_order(plan: Plan, asked: [Request], requests: [Request], free: [Span]) {
   require batch.is_sorting(asked, requests),
     batch.have_distinct_keys(requests),

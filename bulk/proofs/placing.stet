@@ -299,6 +299,23 @@ pub proof fn remaining_is_spare(holes: [Span], rooms: [Int], end: Int) {
   if end > 0 { remaining_is_spare(holes, rooms, end - 1) }
 }
 
+// The end of a hole is a tail just when the byte before it was free too.
+pub proof fn tails_follow_free_bytes(holes: [Span], rooms: [Int], end: Int) {
+  require spending.room_fits(holes, rooms), are_tidy(holes), 0 <= end <= holes.size
+  require every hole in holes { hole.offset + hole.size <= Size.largest() }
+  decreases end
+
+  spec left = ends_of(holes, rooms, :remaining, end)
+  claim ends_of(holes, rooms, :tails, end)
+    == left.filter(span => spans.times(holes, span.offset - 1) > 0)
+
+  if end > 0 {
+    tails_follow_free_bytes(holes, rooms, end - 1)
+    (hole, room) = (holes[end - 1], rooms[end - 1])
+    prove (spans.times(holes, hole.offset + hole.size - room - 1) > 0) == (room < hole.size)
+  }
+}
+
 pub proof fn all_is_spare(holes: [Span], byte: Int) {
   decreases holes.size
   claim spending.spare(holes, sizes_of(holes), byte) == spans.times(holes, byte)
