@@ -19,6 +19,8 @@ pub fn check_batch(heap: Allocator, kept: [Block], requests: [Request], plan: Pl
 
   after = gaps(kept + plan.placed, heap.capacity)
   insist(heap.holes == after, "the holes are the bytes that no block has")
+  owned = (kept + plan.placed).sum(block => Int(block.size))
+  insist(heap.free_bytes() == heap.capacity - owned, "the free bytes are those that no block has")
   check_deferrals(plan.deferred, after)
 
   before = Map.of(gaps(kept, heap.capacity), hole => (hole.offset + hole.size, hole.size))

@@ -1,6 +1,8 @@
 // Fills plans whose blocks come in scattered runs, among empty and deferred ones.
 import bulkalloc { Allocator, Request }
 import random
+import sim
+import tasks
 import ./audit
 
 data Refused { key: Int }
@@ -39,4 +41,20 @@ test "each block is lent once, and the lowest failure wins" (count: u8, room: u8
 test "that holds with runs of the greatest length" {
   set_time_limit(120s)
   check_filling(70_000, each(18, 30), 1)
+}
+
+test "a block is lent whole, though only its start is fetched early" {
+  var heap = Allocator.new(200_000)
+  sizes: List<Size> = [16_383, 16_384, 16_385, 0, 100_000, 1]
+  audit.check_fill(heap.apply(List.filled_by(sizes.size, key => Request { key, size: sizes[key] })))
+}
+
+test "a region of the wrong size is refused, even if the blocks would fit" {
+  sim.allow_panics(1)
+  var heap = Allocator.new(10)
+  (plan, size) = (heap.apply([Request { key: 1, size: 4 }]), each(9, 11))
+  expect tasks.isolated(() => {
+    var region = List.filled(size, u8(0))
+    plan.fill(edit region, (_, edit bytes) => bytes.fill(1))
+  }) fails tasks.StopReport { .. }
 }
