@@ -244,7 +244,6 @@ proof fn tails_follow_blocks(plan: Plan, free: [Span], remaining: [Span]) {
 
   claim plan.lists_tails(remaining)
 
-  prove every hole in remaining { holes.times(remaining, hole.offset - 1) == 0 }
   prove every hole in remaining {
     (holes.times(free, hole.offset - 1) > 0) == plan.placed.any(block => block.has(hole.offset - 1))
   }

@@ -309,11 +309,7 @@ pub proof fn tails_follow_free_bytes(holes: [Span], rooms: [Int], end: Int) {
   claim ends_of(holes, rooms, :tails, end)
     == left.filter(span => spans.times(holes, span.offset - 1) > 0)
 
-  if end > 0 {
-    tails_follow_free_bytes(holes, rooms, end - 1)
-    (hole, room) = (holes[end - 1], rooms[end - 1])
-    prove (spans.times(holes, hole.offset + hole.size - room - 1) > 0) == (room < hole.size)
-  }
+  if end > 0 { tails_follow_free_bytes(holes, rooms, end - 1) }
 }
 
 pub proof fn all_is_spare(holes: [Span], byte: Int) {
