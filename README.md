@@ -42,16 +42,16 @@ For a longer example, `stet build demo/main.stet -o tmp/demo && tmp/demo`.
 | `plan.index()` | An index whose `block(key)` gives the same answers, about five times faster in a large plan. It takes one pass to make, and borrows the plan |
 | `plan.deferred` | The requests that there was no room for, ready for another batch |
 | `plan.tails` | The bytes left at the end of each hole that the batch partly filled |
-| `plan.fill(edit region, write)` | Lends each block's bytes to `write`, on all cores. The region's size has to be the capacity. Call it before you free any of the plan's blocks |
+| `plan.fill(edit region, write)` | Lends each block's bytes to `write`, on all cores. The region's size has to be the capacity. Call it before you free any of the plan's blocks, or it will overwrite their next owners' bytes |
 
-`apply` fails with `:duplicate_free` if a block is listed twice, `:not_allocated` if it was freed earlier or has been altered, and `:duplicate_key` if two requests share a key.
+`apply` fails with `:duplicate_free` if a block is listed twice, `:not_allocated` if it was freed earlier or has been altered, and `:duplicate_key` if two requests share a key. Free a block only in the allocator that placed it, since another may take it for one of its own.
 
 A request for 0 bytes needs no room, and gets an empty block at offset 0, which is freed like any other. Nothing is padded, so if every size is a multiple of 16, say, then so is every offset.
 
 ## How requests are placed
 Requests line up in key order, with each group at its lowest key. The first goes in the lowest hole that holds it, along with as many of the next as their running totals say will fit, and so on. With more than 512 holes and 2,048 requests, the holes are split into fixed zones that are packed at the same time, and requests that only some zones can hold go first (bulk/placing.stet).
 
-A request or a group is deferred only if no single hole that's left could hold it. The packing is greedy, so another arrangement might have fitted more.
+A request or a group is deferred only if no single hole that's left could hold it. The packing is greedy, so another arrangement might have fitted more. Given 200,000 holes and a request of just the size of each, it deferred 7% of them, or 24% in groups of 16.
 
 ## Speed
 Run a benchmark by `stet build bench/NAME.stet -o tmp/NAME && tmp/NAME`. `STET_CORES` sets the number of threads. These are medians on a 4-core virtual machine, whose times drift by a fifth or so.
@@ -89,12 +89,12 @@ These hold for every heap and every batch. The claims are in bulk/allocator.stet
 - **A group is placed wholly or deferred wholly.**
 - **A batch is rejected just when it's faulty:** when a block is freed twice or isn't allocated, or two requests share a key. The fault that's reported is the one that NOTES.md names, and a rejected batch leaves the allocator exactly as it was. A block that has been freed never counts as allocated again.
 - **Nothing is lost.** Each request is either placed or deferred, and the plan has nothing else. A block stays allocated until it's freed, and each byte is in just one hole or one allocated block.
-- **Nobody waits while there's room.** A deferred request or group needs more than any one hole that's left has.
+- **Nothing waits that one hole could hold.** A deferred request or group needs more than any one hole that's left has. A group may still wait when several holes could have held it between them.
 - **The holes are tidy:** in address order and inside the region, and none is empty or touches another.
 - **The tails are right.** They're just the holes that come right after one of the plan's blocks.
 - **A lookup gives no one another's block.** `plan.block(key)` finds the key's block whenever there is one, and never panics. Any block that an index returns is that key's block in the plan.
 
-The lemmas behind them are in bulk/proofs/, and proofs/found/ saves the prover from repeating its longer searches.
+The lemmas behind them are in bulk/proofs/, and proofs/found/ saves the prover from repeating its longer searches. Your own claims can rely on these. Your first release then proves them all again, which takes several minutes.
 
 ### Where the proofs stop
 - They're about calls that return. It isn't proved that `apply` as a whole ends, or that it never panics. The one loop that `stet add` doubts, in `Everywhere.first_fit`, is proved to end.
@@ -104,9 +104,10 @@ The lemmas behind them are in bulk/proofs/, and proofs/found/ saves the prover f
 ### Only tested
 - That `fill` lends each block its own bytes, once, and which failure it reports.
 - That an index misses no block, and that `free_bytes()` is right.
-- Which hole each request gets. Plans, holes and rejections are compared with those of a plain sequential allocator, tests/plain.stet. The scripts in test/ compare all three benchmarks' digests with those from before the allocator was tuned.
+- Which hole each request gets, and that a group's number makes no difference to it. Plans, holes and rejections are compared with those of a plain sequential allocator, tests/plain.stet. The scripts in test/ compare all three benchmarks' digests with those from before the allocator was tuned.
 - That no batch makes `apply` panic or hang. tests/audit.stet also checks the rules after each of many generated batches, and of bench/main.stet's.
 - Real threads. On 1, 2, 3 and 4 of them, test/threads.sh compares digests of plans, and test/faults.sh checks which rejection a batch with several faults gets, and which failure `fill` reports.
+- That a program which imports the package can be released. test/importing.sh tries two that claim nothing, and slow/relying.sh, which the gate doesn't run, one that relies on the claims.
 
 ### Checked at run time
 - The size of the region that `fill` is given.
