@@ -23,7 +23,7 @@ fn main() {
   second = index.block(2) else panic("key 2 fits")
 
   // Each call is lent its own block, so none needs a lock.
-  plan.fill(edit region, (block, edit bytes) => bytes.fill(u8(block.key)))
+  plan.fill(heap, edit region, (block, edit bytes) => bytes.fill(u8(block.key)))
 
   // Group 7 didn't fit as a whole. Try it again, and free key 2's block in the same batch.
   next = heap.apply(plan.deferred, frees: [second])
@@ -42,7 +42,7 @@ For a longer example, `stet build demo/main.stet -o tmp/demo && tmp/demo`.
 | `plan.index()` | An index whose `block(key)` gives the same answers, about five times faster in a large plan. It takes one pass to make, and borrows the plan |
 | `plan.deferred` | The requests that there was no room for, ready for another batch |
 | `plan.tails` | The bytes left at the end of each hole that the batch partly filled |
-| `plan.fill(edit region, write)` | Lends each block's bytes to `write`, on all cores. The region's size has to be the capacity. Call it before you free any of the plan's blocks, or it will overwrite their next owners' bytes |
+| `plan.fill(heap, edit region, write)` | Lends each block's bytes to `write`, on all cores. The region's size has to be the capacity. Call it before you free any of the plan's blocks, or it will overwrite their next owners' bytes |
 
 `apply` fails with `:duplicate_free` if a block is listed twice, `:not_allocated` if it was freed earlier or has been altered, and `:duplicate_key` if two requests share a key. Free a block only in the allocator that placed it, since another may take it for one of its own.
 

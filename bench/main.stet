@@ -47,7 +47,7 @@ fn Load.run(self, is_audited: Bool) {
 
     if is_audited {
       audit.check_batch(heap, kept, requests, plan)
-      audit.check_fill(plan)
+      audit.check_fill(heap, plan)
     }
 
     live = kept + plan.placed

@@ -52,7 +52,7 @@ fn Shape.run(self) {
       (a, b) => a + b,
     )
     looked_up = Clock.monotonic()
-    plan.fill(edit region, (block, edit bytes) => bytes.fill(u8.wrap(block.serial)))
+    plan.fill(heap, edit region, (block, edit bytes) => bytes.fill(u8.wrap(block.serial)))
     filling = Clock.monotonic() - looked_up
 
     frees = plan.placed.filter(_ => rng.chance(0.7))

@@ -116,7 +116,7 @@ fn run(is_indexed: Bool) {
 
     timed(edit looking_up, () => collect_blocks(edit workers, plan, is_indexed))
     timed(edit filling, () => {
-      plan.fill(edit region, (block, edit bytes) => bytes.fill(u8.wrap(block.serial)))
+      plan.fill(heap, edit region, (block, edit bytes) => bytes.fill(u8.wrap(block.serial)))
     })
 
     Console.print("pass {pass}: {digest.of_plan(plan)}, {heap.holes.size} holes")

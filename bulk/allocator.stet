@@ -68,7 +68,12 @@ pub fn Plan.index(self) -> KeyIndex {
 // Calls `write` once for each placed block, on all cores, and lends it just that block's bytes of
 // the region. If calls fail, this fails with the lowest block's failure, and some of the blocks
 // after that one may have been written.
-pub fn Plan.fill<E>(self, edit region: [u8], write: pure fn(Block, edit [u8]) fails E) fails E {
+pub fn Plan.fill<E>(
+  self,
+  _heap: Allocator,
+  edit region: [u8],
+  write: pure fn(Block, edit [u8]) fails E,
+) fails E {
   require region.size == @capacity
 
   lending.lend(@placed, edit region, write)

@@ -169,9 +169,9 @@ test "groups that span many chunks stay whole" {
 test "filling writes each block's own bytes, and no others" {
   var heap = Allocator.new(10), region = List.filled(10, u8(0))
   first = heap.apply([ask(1, 2), ask(2, 3)])
-  first.fill(edit region, (block, edit bytes) => bytes.fill(u8(block.key)))
+  first.fill(heap, edit region, (block, edit bytes) => bytes.fill(u8(block.key)))
   second = heap.apply([ask(3, 5), ask(4, 1), ask(5, 0), ask(6, 9)], [first.placed[0]])
-  second.fill(edit region, (block, edit bytes) => bytes.fill(u8(block.key)))
+  second.fill(heap, edit region, (block, edit bytes) => bytes.fill(u8(block.key)))
   expect region == [4, 1, 2, 2, 2, 3, 3, 3, 3, 3]
 }
 
@@ -180,7 +180,7 @@ data BadTile { key: Int }
 test "filling reaches empty blocks too, and passes on a worker's failure" {
   var heap = Allocator.new(10), region = List.filled(10, u8(0))
   plan = heap.apply([ask(1, 2), ask(2, each(0, 3)), ask(3, 1)])
-  expect plan.fill(edit region, (block, edit _bytes) => {
+  expect plan.fill(heap, edit region, (block, edit _bytes) => {
     if block.key > 1 { fail BadTile { key: block.key } }
   }) fails BadTile { key: 2 }
 }

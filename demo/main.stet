@@ -22,7 +22,7 @@ fn run_pass(
 ) -> Plan {
   Console.print(title)
   plan = heap.apply(tiles, frees)
-  plan.fill(edit region, record_soundings)
+  plan.fill(heap, edit region, record_soundings)
 
   for block in plan.placed {
     Console.print("  tile {block.key}: {block.size} bytes at {block.offset}")

@@ -31,9 +31,9 @@ pub fn check_batch(heap: Allocator, kept: [Block], requests: [Request], plan: Pl
 
 // Has each block add its own mark to its bytes, so that a second visit shows as well as a stray
 // one.
-pub fn check_fill(plan: Plan) {
+pub fn check_fill(heap: Allocator, plan: Plan) {
   var region = List.filled(plan.capacity, u8(0)), expected = List.filled(plan.capacity, u8(0))
-  plan.fill(edit region, (block, edit bytes) => {
+  plan.fill(heap, edit region, (block, edit bytes) => {
     for edit byte in bytes { byte += mark(block) }
   })
 

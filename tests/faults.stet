@@ -88,11 +88,11 @@ fn dawdle(seed: Int) -> Bool {
 }
 
 // The first of the refused blocks is slow to fail, so that on real threads the others fail earlier.
-fn check_failure(plan: Plan, refused: [Block]) {
+fn check_failure(heap: Allocator, plan: Plan, refused: [Block]) {
   keys = Set.of(refused.map(block => block.key))
   first = refused[0]
   var region = List.filled(plan.capacity, u8(0)), found: Int? = none
-  plan.fill(edit region, (block, edit bytes) => {
+  plan.fill(heap, edit region, (block, edit bytes) => {
     if keys.has(block.key) and (block != first or dawdle(block.key)) {
       fail Refused { key: block.key }
     }
@@ -117,10 +117,10 @@ fn Scene.check_failures(self, edit rng: Rng) {
   plan = heap.apply(@requests, @frees)
   empty = plan.placed.filter(block => block.size == 0)
   others = plan.placed.filter(block => block.size > 0).sorted_by(block => block.offset)
-  check_failure(plan, some_of(others, edit rng))
-  check_failure(plan, others[others.size / 2..])
-  check_failure(plan, others.last_items(1))
-  check_failure(plan, some_of(empty, edit rng) + others)
+  check_failure(heap, plan, some_of(others, edit rng))
+  check_failure(heap, plan, others[others.size / 2..])
+  check_failure(heap, plan, others.last_items(1))
+  check_failure(heap, plan, some_of(empty, edit rng) + others)
 }
 
 fn main() {

@@ -16,7 +16,7 @@ fn check_filling(count: Int, room: Int, seed: Int) {
   })
 
   plan = heap.apply(requests, first.placed.filter(_ => rng.chance(0.7)))
-  audit.check_fill(plan)
+  audit.check_fill(heap, plan)
 
   var region = List.filled(heap.capacity, u8(0))
   for smallest in [0, 1] {
@@ -24,7 +24,7 @@ fn check_filling(count: Int, room: Int, seed: Int) {
     refused = plan.placed.filter(block => block.key >= from and block.size >= smallest)
     lowest = refused.min_by(block => (block.offset + block.size, block.key)) else continue
     var failed: Int? = none
-    plan.fill(edit region, (block, edit _bytes) => {
+    plan.fill(heap, edit region, (block, edit _bytes) => {
       if block.key >= from and block.size >= smallest { fail Refused { key: block.key } }
     }) catch refusal {
       failed = refusal.key
@@ -46,7 +46,8 @@ test "that holds with runs of the greatest length" {
 test "a block is lent whole, though only its start is fetched early" {
   var heap = Allocator.new(200_000)
   sizes: List<Size> = [16_383, 16_384, 16_385, 0, 100_000, 1]
-  audit.check_fill(heap.apply(List.filled_by(sizes.size, key => Request { key, size: sizes[key] })))
+  plan = heap.apply(List.filled_by(sizes.size, key => Request { key, size: sizes[key] }))
+  audit.check_fill(heap, plan)
 }
 
 test "a region of the wrong size is refused, even if the blocks would fit" {
@@ -55,6 +56,6 @@ test "a region of the wrong size is refused, even if the blocks would fit" {
   (plan, size) = (heap.apply([Request { key: 1, size: 4 }]), each(9, 11))
   expect tasks.isolated(() => {
     var region = List.filled(size, u8(0))
-    plan.fill(edit region, (_, edit bytes) => bytes.fill(1))
+    plan.fill(heap, edit region, (_, edit bytes) => bytes.fill(1))
   }) fails tasks.StopReport { .. }
 }

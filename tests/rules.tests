@@ -27,7 +27,7 @@ fn apply_and_check(
 
   plan = heap.apply(requests, frees)
   audit.check_batch(heap, kept, requests, plan)
-  audit.check_fill(plan)
+  audit.check_fill(heap, plan)
   expect twin.apply(shuffled_requests, shuffled_frees) == plan and twin.holes == heap.holes
   if freed is some(block) {
     expect heap.apply(requests, kept + [block]) fails :not_allocated(_)

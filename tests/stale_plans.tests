@@ -8,8 +8,8 @@ test "an old plan doesn't overwrite the block that has taken its bytes" {
   var heap = Allocator.new(8), region = List.filled(8, u8(0))
   first = heap.apply([ask(1, 4), ask(2, 4)])
   second = heap.apply([ask(3, 4)], [first.placed[0]])
-  second.fill(edit region, write_key)
+  second.fill(heap, edit region, write_key)
   expect region == [3, 3, 3, 3, 0, 0, 0, 0]
-  first.fill(edit region, write_key)
+  first.fill(heap, edit region, write_key)
   expect region == [3, 3, 3, 3, 0, 0, 0, 0]
 }
