@@ -20,6 +20,7 @@ pub type Plan = allocator.Plan
 pub type Rejection = allocator.Rejection
 pub type Request = batch.Request
 pub type Span = holes.Span
+pub type StalePlan = allocator.StalePlan
 
 // The allocator's claims use these terms, and yours can too.
 

@@ -91,6 +91,8 @@ fn collect_blocks(edit workers: [Worker], plan: Plan, is_indexed: Bool) {
   }
 }
 
+fn write_tile(block: Block, edit bytes: [u8]) { bytes.fill(u8.wrap(block.serial)) }
+
 fn timed<T>(edit total: Duration, work: fn() -> T) -> T {
   start = Clock.monotonic()
   answer = work()
@@ -116,7 +118,7 @@ fn run(is_indexed: Bool) {
 
     timed(edit looking_up, () => collect_blocks(edit workers, plan, is_indexed))
     timed(edit filling, () => {
-      plan.fill(heap, edit region, (block, edit bytes) => bytes.fill(u8.wrap(block.serial)))
+      plan.fill(heap, edit region, write_tile) catch _ { panic("the plan is new") }
     })
 
     Console.print("pass {pass}: {digest.of_plan(plan)}, {heap.holes.size} holes")

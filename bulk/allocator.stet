@@ -32,6 +32,16 @@ Rejection is Shown {
   }
 }
 
+// Why a fill was refused. `block` is the lowest-keyed of the plan's blocks that aren't allocated.
+// Only `fill` can make one, so that it can't be mistaken for a writer's own failure.
+pub type StalePlan { pub readonly block: Block }
+
+StalePlan is Shown {
+  fn text(self) -> Text {
+    "the plan can't be filled, as {describe(@block)} isn't allocated"
+  }
+}
+
 fn describe(block: Block) -> Text { "the block for key {block.key} at offset {block.offset}" }
 
 // What became of a batch.
@@ -70,13 +80,25 @@ pub fn Plan.index(self) -> KeyIndex {
 // after that one may have been written.
 pub fn Plan.fill<E>(
   self,
-  _heap: Allocator,
+  heap: Allocator,
   edit region: [u8],
   write: pure fn(Block, edit [u8]) fails E,
-) fails E {
+) fails StalePlan | E {
   require region.size == @capacity
+  spec is_stale = any block in @placed { not heap.has(block) }
 
-  lending.lend(@placed, edit region, write)
+  // A fill is refused just when one of its blocks isn't allocated, and names the lowest-keyed.
+  claim (fails StalePlan) == is_stale
+  claim if fails StalePlan(stale) {
+    @placed.has(stale.block)
+      and not heap.has(stale.block)
+      and every other in @placed { heap.has(other) or stale.block.key <= other.key }
+  }
+
+  // A refused fill changes nothing.
+  claim if is_stale { region == old region }
+
+  lending.lend(@placed, proof_only(heap.allocated), edit region, write)
 }
 
 pub type Allocator {

@@ -1,7 +1,7 @@
 // Lends blocks their bytes, in address order and on all threads.
 import parallel
 import ./by_address { Addressed, Buckets }
-import ./ledger { Block }
+import ./ledger { Block, Ledger }
 import ./piles
 import ./runs { Run, longest }
 import ./scan
@@ -10,8 +10,15 @@ import ./scan
 const part_count = 1024
 
 // If calls fail, this fails with the lowest block's failure. Empty blocks count as the lowest.
-pub fn lend<E>(blocks: [Block], edit region: [u8], write: pure fn(Block, edit [u8]) fails E)
-    fails E {
+internal fn lend<E>(
+  blocks: [Block],
+  allocated: ProofOnly<Ledger>,
+  edit region: [u8],
+  write: pure fn(Block, edit [u8]) fails E,
+) fails E {
+  // The bytes of a block that has been freed may be another's by now.
+  proved require allocated.holds_all(blocks)
+
   (empty, sorted) = in_address_order(blocks)
   parallel.each_index(empty.size, i => {
     var nothing = List<u8>()

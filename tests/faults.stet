@@ -98,7 +98,7 @@ fn check_failure(heap: Allocator, plan: Plan, refused: [Block]) {
     }
 
     bytes.fill(1)
-  }) catch refusal {
+  }) catch Refused(refusal) {
     found = refusal.key
   }
 

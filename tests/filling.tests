@@ -26,7 +26,7 @@ fn check_filling(count: Int, room: Int, seed: Int) {
     var failed: Int? = none
     plan.fill(heap, edit region, (block, edit _bytes) => {
       if block.key >= from and block.size >= smallest { fail Refused { key: block.key } }
-    }) catch refusal {
+    }) catch Refused(refusal) {
       failed = refusal.key
     }
 
