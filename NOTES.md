@@ -3,7 +3,6 @@
 ## Open questions about the spec
 - **Should a group wait when another arrangement would fit it?** Packing is greedy, and never goes back. With a hole of 1,000 bytes followed by a thousand of 100, a group of 100 and then 1,000 bytes is deferred until the heap changes, since its first member takes the large hole. Trying a deferred group again, largest member first, would place more, but would take longer and change offsets.
 - **Should a block be tied to its allocator?** It isn't, so one from another allocator is accepted if all its fields match a block that's allocated here, and frees that block from under its owner. Two allocators that got the same batches have matching blocks. Refusing them would take an id from the caller, kept in every block.
-- **Should `fill` refuse a plan whose blocks have been freed?** It can't tell, and overwrites their new owners' bytes. To check, it would have to be given the allocator, and look up every block.
 - **Must an indivisible group be contiguous?** The spec only says "placed wholly or deferred wholly", so its members may land in different holes. A caller who needs one stretch of bytes makes one request.
 - **Is a free of a block that an earlier batch freed a "duplicate free"?** It's rejected too, as `:not_allocated`, even if those bytes have been handed out again since.
 - **What if two requests have the same key?** Only their arrival order could tell them apart, so the batch is rejected.
@@ -17,6 +16,8 @@
 5. Nothing is lost: every request is either placed or deferred, and every byte is in one block or one hole.
 6. A request or a group is deferred only if no single hole that's left could hold it.
 7. A program that imports the package can be released, and only proves the package again if its own claims rely on it.
+8. A fill only ever writes bytes of blocks that are allocated at that moment, and lends each to its own block's writer alone, anywhere in the region.
+9. A refused fill changes nothing.
 
 ## Other rules
 - A batch with several faults reports the same one in any order: the oldest block that isn't allocated, or else the oldest that's freed twice, or else the lowest repeated key.
@@ -24,3 +25,4 @@
 - The allocator doesn't remember deferred requests. The caller submits them again.
 - A group's number affects no offset, and a deferred group's empty members are deferred with it.
 - If several of `fill`'s calls fail, the failure of the block at the lowest offset is the one reported. Empty blocks come before the rest, in key order.
+- A region whose size isn't the plan's capacity stops the program, even if the plan would have been refused. The capacity of the allocator that `fill` is given doesn't matter.

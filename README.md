@@ -42,9 +42,13 @@ For a longer example, `stet build demo/main.stet -o tmp/demo && tmp/demo`.
 | `plan.index()` | An index whose `block(key)` gives the same answers, about five times faster in a large plan. It takes one pass to make, and borrows the plan |
 | `plan.deferred` | The requests that there was no room for, ready for another batch |
 | `plan.tails` | The bytes left at the end of each hole that the batch partly filled |
-| `plan.fill(heap, edit region, write)` | Lends each block's bytes to `write`, on all cores. The region's size has to be the capacity. Call it before you free any of the plan's blocks, or it will overwrite their next owners' bytes |
+| `plan.fill(heap, edit region, write)` | Lends each block's bytes to `write`, on all cores. The region's size has to be the capacity. A plan can be filled any number of times, until one of its blocks is freed |
 
-`apply` fails with `:duplicate_free` if a block is listed twice, `:not_allocated` if it was freed earlier or has been altered, and `:duplicate_key` if two requests share a key. Free a block only in the allocator that placed it, since another may take it for one of its own.
+`apply` fails with `:duplicate_free` if a block is listed twice, `:not_allocated` if it was freed earlier or has been altered, and `:duplicate_key` if two requests share a key.
+
+`fill` fails with `StalePlan` if any of the plan's blocks is no longer allocated, even an empty one. It then calls no writer and changes no byte, and the failure's `block` is the one with the lowest key. To handle that apart from your writer's own failures, write `catch StalePlan(stale) { … }`.
+
+Free a block, or fill its plan, only with the allocator that placed it, since another may take it for one of its own.
 
 A request for 0 bytes needs no room, and gets an empty block at offset 0, which is freed like any other. Nothing is padded, so if every size is a multiple of 16, say, then so is every offset.
 
@@ -83,7 +87,7 @@ On the survey, the allocator keeps about 13 bytes for each block and 16 for each
 
 ## What's proved, and what's tested
 ### Proved
-These hold for every heap and every batch. The claims are in bulk/allocator.stet, apart from the index's, in bulk/key_index.stet.
+These hold for every heap and every batch. The claims are in bulk/allocator.stet, apart from the index's, in bulk/key_index.stet, and the condition for lending, in bulk/lending.stet.
 - **No two workers get the same byte.** A placed block overlaps no other in its plan, and none that's still allocated. It's inside the region, and is just as large as was asked.
 - **Arrival order changes nothing.** The same heap gives the same plan and the same holes, or the same rejection, for any order of the requests and the frees.
 - **A group is placed wholly or deferred wholly.**
@@ -93,20 +97,21 @@ These hold for every heap and every batch. The claims are in bulk/allocator.stet
 - **The holes are tidy:** in address order and inside the region, and none is empty or touches another.
 - **The tails are right.** They're just the holes that come right after one of the plan's blocks.
 - **A lookup gives no one another's block.** `plan.block(key)` finds the key's block whenever there is one, and never panics. Any block that an index returns is that key's block in the plan.
+- **A plan is refused just when one of its blocks isn't allocated.** The refusal names the lowest-keyed such block, and comes before any lending, so the region stays as it was.
 
 The lemmas behind them are in bulk/proofs/, and proofs/found/ saves the prover from repeating its longer searches. Your own claims can rely on these. Your first release then proves them all again, which takes several minutes.
 
 ### Where the proofs stop
 - They're about calls that return. It isn't proved that `apply` as a whole ends, or that it never panics. The one loop that `stet add` doubts, in `Everywhere.first_fit`, is proved to end.
 - They treat a parallel loop as its calls made one after another. That the number of threads then changes nothing rests on Stet, whose parallel loops take only pure code. The proofs also rely on std's claims.
-- They end at the plan. `fill` has no claims, though Stet itself never lends two threads the same byte.
+- They end where `fill` starts to lend, though Stet itself never lends two threads the same byte. `fill` is generic, so it's proved for the writers that a program passes.
 
 ### Only tested
-- That `fill` lends each block its own bytes, once, and which failure it reports.
+- That `fill` lends each block its own bytes, once, and which writer's failure it reports.
 - That an index misses no block, and that `free_bytes()` is right.
 - Which hole each request gets, and that a group's number makes no difference to it. Plans, holes and rejections are compared with those of a plain sequential allocator, tests/plain.stet. The scripts in test/ compare all three benchmarks' digests with those from before the allocator was tuned.
 - That no batch makes `apply` panic or hang. tests/audit.stet also checks the rules after each of many generated batches, and of bench/main.stet's.
-- Real threads. On 1, 2, 3 and 4 of them, test/threads.sh compares digests of plans, and test/faults.sh checks which rejection a batch with several faults gets, and which failure `fill` reports.
+- Real threads. On 1, 2, 3 and 4 of them, test/threads.sh compares digests of plans, and test/faults.sh checks which rejection a batch with several faults gets, and which failure or refusal `fill` reports.
 - That a program which imports the package can be released. test/importing.sh tries two that claim nothing, and slow/relying.sh, which the gate doesn't run, one that relies on the claims.
 
 ### Checked at run time

@@ -77,7 +77,8 @@ pub fn Plan.index(self) -> KeyIndex {
 
 // Calls `write` once for each placed block, on all cores, and lends it just that block's bytes of
 // the region. If calls fail, this fails with the lowest block's failure, and some of the blocks
-// after that one may have been written.
+// after that one may have been written. If one of the blocks isn't allocated in `heap`, this fails
+// with StalePlan, and makes no calls.
 pub fn Plan.fill<E>(
   self,
   heap: Allocator,
@@ -98,6 +99,7 @@ pub fn Plan.fill<E>(
   // A refused fill changes nothing.
   claim if is_stale { region == old region }
 
+  if heap.allocated.first_unknown(@placed) is some(block) { fail StalePlan { block } }
   lending.lend(@placed, proof_only(heap.allocated), edit region, write)
 }
 

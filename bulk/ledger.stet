@@ -287,6 +287,13 @@ pub fn Ledger.unknown_block(self, frees: [Block]) -> Block? {
   unknown.min_by(block => age_of(block))
 }
 
+// Returns the first of the blocks that isn't in the ledger exactly as given.
+pub fn Ledger.first_unknown(self, blocks: [Block]) -> Block? {
+  claim result == blocks.first_where(block => not @holds(block))
+
+  parallel.filter(blocks, block => not @has(block)).first()
+}
+
 pub spec fn times_listed(frees: [Block], serial: Int) -> Int {
   frees.count(block => block.serial == serial)
 }

@@ -1,5 +1,5 @@
 #!/bin/sh
-# Checks on real threads which rejection a faulty batch gets, and which failure `fill` reports.
+# Checks on real threads which rejection a faulty batch gets, and how `fill` fails.
 set -e
 
 work=$(mktemp -d)
@@ -8,5 +8,5 @@ stet build tests/faults.stet -o "$work/faults"
 
 for cores in 1 2 3 4; do
   STET_CORES=$cores "$work/faults" > "$work/report"
-  printf '%s: ok\n' counted hashed with_outlier | diff - "$work/report"
+  printf '%s: ok\n' counted hashed with_outlier stale | diff - "$work/report"
 done

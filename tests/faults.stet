@@ -1,5 +1,6 @@
-// Gives large faulty batches and failing writers to the allocator, for test/faults.sh to run on
-// real threads. Each case has several faults, far enough apart for different threads to find them.
+// Gives large faulty batches, failing writers and stale plans to the allocator, for test/faults.sh
+// to run on real threads. Each case has several faults, far enough apart for different threads to
+// find them.
 import bulkalloc { Allocator, Block, Plan, Rejection, Request }
 import random { Rng }
 
@@ -123,6 +124,20 @@ fn Scene.check_failures(self, edit rng: Rng) {
   check_failure(heap, plan, some_of(empty, edit rng) + others)
 }
 
+// Frees these keys' blocks, of which the lowest comes last, and then tries to fill their plan.
+fn check_refusal(keys: [Int]) {
+  var heap = Allocator.new(1_000_000), region = List.filled(1_000_000, u8(0)), found: Block? = none
+  plan = heap.apply(List.filled_by(1_000_000, key => Request { key, size: 1 }))
+  frees = keys.map(key => plan.placed[key])
+  _ = heap.apply([], frees)
+  plan.fill(heap, edit region, (_, edit bytes) => bytes.fill(1)) catch stale { found = stale.block }
+  insist(
+    found == frees[frees.size - 1],
+    "fill should be refused for the lowest of {keys.size} keys",
+  )
+  insist(region.all(byte => byte == 0), "a refused fill should change nothing")
+}
+
 fn main() {
   var rng = random.new(1)
   for keys in Keys.all {
@@ -131,4 +146,9 @@ fn main() {
     scene.check_failures(edit rng)
     Console.print("{keys.name}: ok")
   }
+
+  check_refusal([999_999, 500_000])
+  check_refusal([999_999])
+  check_refusal(List.filled_by(700_000, n => 999_999 - n))
+  Console.print("stale: ok")
 }

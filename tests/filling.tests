@@ -54,6 +54,7 @@ test "a region of the wrong size is refused, even if the blocks would fit" {
   sim.allow_panics(1)
   var heap = Allocator.new(10)
   (plan, size) = (heap.apply([Request { key: 1, size: 4 }]), each(9, 11))
+  if each(false, true) { _ = heap.apply([], plan.placed) }
   expect tasks.isolated(() => {
     var region = List.filled(size, u8(0))
     plan.fill(heap, edit region, (_, edit bytes) => bytes.fill(1))
