@@ -107,7 +107,7 @@ The lemmas behind them are in bulk/proofs/, and proofs/found/ saves the prover f
 - They end where `fill` starts to lend, though Stet itself never lends two threads the same byte. `fill` is generic, so it's proved for the writers that a program passes.
 
 ### Only tested
-- That `fill` lends each block its own bytes, once, and which writer's failure it reports.
+- That `fill` lends each block its own bytes, once, and which writer's failure it reports. test/far_blocks.sh tries blocks past 4 GiB, and blocks larger than that.
 - That an index misses no block, and that `free_bytes()` is right.
 - Which hole each request gets, and that a group's number makes no difference to it. Plans, holes and rejections are compared with those of a plain sequential allocator, tests/plain.stet. The scripts in test/ compare all three benchmarks' digests with those from before the allocator was tuned.
 - That no batch makes `apply` panic or hang. tests/audit.stet also checks the rules after each of many generated batches, and of bench/main.stet's.

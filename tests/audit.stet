@@ -8,7 +8,7 @@ Broken is Shown {
   fn text(self) -> Text { "broken rule: {@rule}" }
 }
 
-fn insist(holds: Bool, rule: Str) {
+pub fn insist(holds: Bool, rule: Str) {
   if not holds { fail Broken { rule } }
 }
 

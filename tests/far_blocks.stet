@@ -1,0 +1,85 @@
+// Fills blocks on both sides of 4 GiB, for test/far_blocks.sh. Only the ends of a region are ever
+// touched, so this takes little memory.
+import bulkalloc { Allocator, Block, Plan, Request }
+import random
+import ./audit { insist }
+
+const four_gib = 1 << 32
+
+fn check_last_bytes() {
+  var heap = Allocator.new(four_gib + 8), region = List.filled(four_gib + 8, u8(0))
+  _ = heap.apply([Request { key: 1, size: four_gib }])
+  plan = heap.apply([Request { key: 2, size: 4 }, Request { key: 3, size: 4 }])
+  plan.fill(heap, edit region, (block, edit bytes) => bytes.fill(u8(block.key)))
+  insist(region[four_gib..] == [2, 2, 2, 2, 3, 3, 3, 3], "blocks past 4 GiB get their own bytes")
+  insist(region[..8].all(byte => byte == 0), "a fill writes nothing else")
+}
+
+// Every block starts and ends within this many bytes of one end of the region.
+const edge = 1 << 20
+const capacity = four_gib + edge / 2
+
+fn mark(block: Block) -> u8 { u8(1 + block.key % 100) }
+
+// Has each block add its mark to its first and last bytes, so that a second visit shows too.
+fn check_ends(heap: Allocator, plan: Plan) {
+  var region = List.filled(capacity, u8(0)), expected = List.filled(capacity, u8(0))
+  plan.fill(heap, edit region, (block, edit bytes) => {
+    insist(bytes.size == block.size, "a block is lent whole")
+    if bytes.is_empty() { return }
+    for at in [0, bytes.size - 1] { bytes[at] += mark(block) }
+  })
+
+  for block in plan.placed {
+    if block.size == 0 { continue }
+    for at in [0, block.size - 1] { expected[block.offset + at] += mark(block) }
+  }
+
+  insist(
+    region[..edge] == expected[..edge] and region[capacity - edge..] == expected[capacity - edge..],
+    "filling writes each block once, and nothing else",
+  )
+}
+
+// A huge block has small ones on each side. Later plans leave it out, and scatter theirs among the
+// holes that are freed around it.
+fn check_around(huge: Size, count: Int) {
+  var heap = Allocator.new(capacity), rng = random.new(count)
+  var plan = heap.apply(List.filled_by(count, key => Request {
+    key,
+    size: if key == count / 2 { huge } else { rng.below(9) },
+  }))
+
+  insist(plan.placed.size == count, "the region holds the first batch")
+  check_ends(heap, plan)
+  for _ in 0..3 {
+    frees = plan.placed.filter(block => block.size != huge and rng.chance(0.7))
+    plan = heap.apply(List.filled_by(count, key => Request { key, size: rng.below(9) }), frees)
+    check_ends(heap, plan)
+  }
+}
+
+// Three blocks that would be neighbors if offsets had only 32 bits. The empty ones after them make
+// the plan long enough to have runs.
+fn check_false_neighbors() {
+  var heap = Allocator.new(capacity)
+  sizes: List<Size> = [4, 4, 2, four_gib - 6, 4, capacity - four_gib - 8]
+  first = heap.apply(List.filled_by(sizes.size, key => Request { key, size: sizes[key] }))
+  requests = List.filled_by(3000, key => Request { key, size: [4, 4, 2].get(key) else 0 })
+  plan = heap.apply(requests, first.placed.filter(block => block.key % 2 == 0))
+  offsets = plan.placed[..3].map(block => Int(block.offset))
+  insist(offsets == [0, four_gib + 4, 8], "each request goes in the lowest hole that holds it")
+  check_ends(heap, plan)
+}
+
+fn main() {
+  check_last_bytes()
+  check_false_neighbors()
+
+  // In a plan of thousands, blocks are joined into runs, and runs into parts.
+  for count in [4, 3000, 3500, 20_000] {
+    for huge in [four_gib - 3 * count, four_gib, four_gib + 1] { check_around(huge, count) }
+  }
+
+  Console.print("ok")
+}
