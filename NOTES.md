@@ -1,12 +1,7 @@
 # Notes
 
 ## Open questions about the spec
-- **Should a group wait when another arrangement would fit it?** Packing is greedy, and never goes back. With a hole of 1,000 bytes followed by a thousand of 100, a group of 100 and then 1,000 bytes is deferred until the heap changes, since its first member takes the large hole. Trying a deferred group again, largest member first, would place more, but would take longer and change offsets.
-- **Should a block be tied to its allocator?** It isn't, so one from another allocator is accepted if all its fields match a block that's allocated here, and frees that block from under its owner. Two allocators that got the same batches have matching blocks. Refusing them would take an id from the caller, kept in every block.
-- **Must an indivisible group be contiguous?** The spec only says "placed wholly or deferred wholly", so its members may land in different holes. A caller who needs one stretch of bytes makes one request.
-- **Is a free of a block that an earlier batch freed a "duplicate free"?** It's rejected too, as `:not_allocated`, even if those bytes have been handed out again since.
-- **What if two requests have the same key?** Only their arrival order could tell them apart, so the batch is rejected.
-- **Who wins when there isn't room for everyone?** The spec names no priority, and none is promised, except that the outcome is always the same.
+None.
 
 ## Rules that must always hold
 1. No two workers get the same byte, and every block is inside the region and as large as was asked.
@@ -20,6 +15,12 @@
 9. A refused fill changes nothing.
 
 ## Other rules
+- A deferred group isn't tried in another order, even if that would fit it.
+- A group may span holes. A caller who needs one stretch of bytes makes one request.
+- No request has priority when room is short.
+- Blocks aren't tied to their allocator. One that matches an allocated block in every field is that block, for a fill as for a free.
+- A free of a block that was freed earlier rejects the batch, even if its bytes have been handed out again, and so does a repeated key.
+- A plan gets no private fields just to speed up its lookups.
 - A batch with several faults reports the same one in any order: the oldest block that isn't allocated, or else the oldest that's freed twice, or else the lowest repeated key.
 - Keys and group numbers only mean something within their batch. A later batch may reuse a key while its earlier block is still allocated.
 - The allocator doesn't remember deferred requests. The caller submits them again.
