@@ -87,7 +87,7 @@ On the survey, the allocator keeps about 13 bytes for each block and 16 for each
 
 ## What's proved, and what's tested
 ### Proved
-These hold for every heap and every batch. The claims are in bulk/allocator.stet, apart from the index's, in bulk/key_index.stet, and the condition for lending, in bulk/lending.stet.
+These hold for every heap and every batch. The claims are in bulk/allocator.stet, apart from the index's in bulk/key_index.stet, the condition for lending in bulk/lending.stet, and `order_is_ignored` in bulkalloc.stet.
 - **No two workers get the same byte.** A placed block overlaps no other in its plan, and none that's still allocated. It's inside the region, and is just as large as was asked.
 - **Arrival order changes nothing.** The same heap gives the same plan and the same holes, or the same rejection, for any order of the requests and the frees.
 - **A group is placed wholly or deferred wholly.**
@@ -99,7 +99,7 @@ These hold for every heap and every batch. The claims are in bulk/allocator.stet
 - **A lookup gives no one another's block.** `plan.block(key)` finds the key's block whenever there is one, and never panics. Any block that an index returns is that key's block in the plan.
 - **A plan is refused just when one of its blocks isn't allocated.** The refusal names the lowest-keyed such block, and comes before any lending, so the region stays as it was.
 
-The lemmas behind them are in bulk/proofs/, and proofs/found/ saves the prover from repeating its longer searches. Your own claims can rely on these. Your first release then proves them all again, which takes several minutes.
+The lemmas behind them are in bulk/proofs/, and proofs/found/ saves the prover from repeating its longer searches. Your own claims can rely on these, and for arrival order they cite the lemma `order_is_ignored`, as slow/relying.sh does. Your first release then proves them all again, which takes several minutes.
 
 ### Where the proofs stop
 - They're about calls that return. It isn't proved that `apply` as a whole ends, or that it never panics. The one loop that `stet add` doubts, in `Everywhere.first_fit`, is proved to end.
@@ -112,7 +112,7 @@ The lemmas behind them are in bulk/proofs/, and proofs/found/ saves the prover f
 - Which hole each request gets, and that a group's number makes no difference to it. Plans, holes and rejections are compared with those of a plain sequential allocator, tests/plain.stet. The scripts in test/ compare all three benchmarks' digests with those from before the allocator was tuned.
 - That no batch makes `apply` panic or hang. tests/audit.stet also checks the rules after each of many generated batches, and of bench/main.stet's.
 - Real threads. On 1, 2, 3 and 4 of them, test/threads.sh compares digests of plans, and test/faults.sh checks which rejection a batch with several faults gets, and which failure or refusal `fill` reports.
-- That a program which imports the package can be released. test/importing.sh tries two that claim nothing, and slow/relying.sh, which the gate doesn't run, one that relies on the claims.
+- That a program which imports the package can be released. test/importing.sh releases two that claim nothing, and slow/relying.sh, which the gate doesn't run, releases one that relies on the claims.
 
 ### Checked at run time
 - The size of the region that `fill` is given.

@@ -22,6 +22,24 @@ pub type Request = batch.Request
 pub type Span = holes.Span
 pub type StalePlan = allocator.StalePlan
 
+// The same heap and the same batch give the same plan and the same holes, or else the same
+// rejection, whatever order the requests and the frees arrive in.
+pub proof fn order_is_ignored(
+  heap: Allocator,
+  requests: [Request],
+  frees: [Block],
+  shuffled_requests: [Request],
+  shuffled_frees: [Block],
+) {
+  require is_permutation(requests, shuffled_requests), is_permutation(frees, shuffled_frees)
+
+  // Every list that code can hold meets this, but an importer's proof needs it said.
+  require requests.size <= Size.max_items(), frees.size <= Size.max_items()
+  claim heap.answers_alike(requests, frees, shuffled_requests, shuffled_frees)
+
+  allocator.answers_agree(heap, requests, frees, shuffled_requests, shuffled_frees)
+}
+
 // The allocator's claims use these terms, and yours can too.
 
 // The two blocks have a byte in common.

@@ -198,7 +198,7 @@ pub fn Allocator.apply(edit self, requests: [Request], frees: [Block] = []) -> P
   // The tails are just what's left of the holes that this batch used.
   claim if succeeds { result.lists_tails(@holes) }
 
-  // The plan follows from the holes and the sorted batch. See `order_is_ignored`.
+  // The plan follows from the holes and the sorted batch. See `bulkalloc.order_is_ignored`.
   claim if succeeds {
     before.outcome(requests, frees) returns outcome
       and result == outcome.plan
@@ -222,23 +222,17 @@ pub fn Allocator.apply(edit self, requests: [Request], frees: [Block] = []) -> P
   plan
 }
 
-// The same heap and the same batch give the same plan and the same holes, or else the same
-// rejection, whatever order the requests and the frees arrive in.
-pub proof fn order_is_ignored(
-  heap: Allocator,
+// The two batches would get the same plan and leave the same holes, or else get the same rejection.
+pub spec fn Allocator.answers_alike(
+  self,
   requests: [Request],
   frees: [Block],
-  shuffled_requests: [Request],
-  shuffled_frees: [Block],
-) {
-  require is_permutation(requests, shuffled_requests), is_permutation(frees, shuffled_frees)
-  claim if heap.answer(requests, frees) returns a
-      and heap.answer(shuffled_requests, shuffled_frees) returns b {
+  other_requests: [Request],
+  other_frees: [Block],
+) -> Bool {
+  if @answer(requests, frees) returns a and @answer(other_requests, other_frees) returns b {
     a == b
   }
-
-  faults_agree(heap, requests, frees, shuffled_requests, shuffled_frees)
-  outcomes_agree(heap, requests, frees, shuffled_requests, shuffled_frees)
 }
 
 type Answer = accepted(Outcome) | rejected(Rejection)

@@ -13,7 +13,7 @@ cp "$package/package.stet" .
 stet add "$package" local/bulkalloc
 
 cat > src/main.stet <<'END'
-import local/bulkalloc { Allocator, Block, Plan, Request, has_no_room, overlap }
+import local/bulkalloc { Allocator, Block, Plan, Request, has_no_room, order_is_ignored, overlap }
 
 fn place(edit heap: Allocator, requests: [Request], frees: [Block]) -> Plan {
   claim succeeds or identical(heap, old heap)
@@ -42,10 +42,28 @@ fn look_up(plan: Plan, key: Int) -> Block? {
   plan.index().block(key) else plan.block(key)
 }
 
+fn replicas_agree(heap: Allocator, requests: [Request], shuffled: [Request], frees: [Block]) -> Bool {
+  proved require is_permutation(requests, shuffled)
+  claim if succeeds { result }
+
+  proof order_is_ignored(heap, requests, frees, shuffled, frees)
+  var one = copy heap, other = copy heap
+  one.apply(requests, frees) == other.apply(shuffled, frees) and one.holes == other.holes
+}
+
+fn refill(plan: Plan, heap: Allocator, edit region: [u8]) {
+  require region.size == plan.capacity
+  claim succeeds == every block in plan.placed { heap.has(block) }
+  claim succeeds or region == old region
+
+  plan.fill(heap, edit region, (_, edit bytes) => bytes.fill(1))
+}
+
 fn main() {
-  var heap = empty_heap()
+  var heap = empty_heap(), region = List.filled(100, u8(0))
   plan = place(edit heap, [Request { key: 1, size: 10 }], [])
-  Console.print("{look_up(plan, 1) is none}")
+  refill(plan, heap, edit region)
+  Console.print("{look_up(plan, 1) is none} {replicas_agree(heap, [], [], plan.placed)}")
 }
 END
 

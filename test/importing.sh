@@ -28,3 +28,15 @@ printf '%s\n' '3 is at 200' '4 is at 600' | diff - printed
 sed 's|^import bulkalloc|import local/bulkalloc|' "$package/demo/main.stet" > src/main.stet
 release
 grep -q '^Rejected: the block for key 1 at offset 0 was already freed' printed
+
+# A user's proof can name the lemma. slow/relying.sh proves a claim by it, which takes minutes.
+cat > src/main.stet <<'END'
+import local/bulkalloc { Allocator, order_is_ignored }
+
+fn main() {
+  spec heap = Allocator.new(8)
+  proof order_is_ignored(heap, [], [], [], [])
+}
+END
+
+stet check

@@ -272,6 +272,21 @@ fn Allocator.outcome(self, requests: [Request], frees: [Block]) -> Outcome fails
   settle(free, sorted, @allocated.next_serial, @capacity)
 }
 
+pub proof fn answers_agree(
+  heap: Allocator,
+  requests: [Request],
+  frees: [Block],
+  other_requests: [Request],
+  other_frees: [Block],
+) {
+  require is_permutation(requests, other_requests), is_permutation(frees, other_frees)
+  require requests.size <= Size.max_items(), frees.size <= Size.max_items()
+  claim heap.answers_alike(requests, frees, other_requests, other_frees)
+
+  faults_agree(heap, requests, frees, other_requests, other_frees)
+  outcomes_agree(heap, requests, frees, other_requests, other_frees)
+}
+
 proof fn outcomes_agree(
   heap: Allocator,
   requests: [Request],
@@ -280,6 +295,7 @@ proof fn outcomes_agree(
   other_frees: [Block],
 ) {
   require is_permutation(requests, other_requests), is_permutation(frees, other_frees)
+  require requests.size <= Size.max_items(), frees.size <= Size.max_items()
   claim if heap.outcome(requests, frees) returns a
       and heap.outcome(other_requests, other_frees) returns b {
     a == b
