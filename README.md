@@ -66,7 +66,7 @@ bench/survey.stet maps a million tiles over 40 passes. Each pass after the first
 |-|-:|-:|
 | `apply` | 112 ms | 37 ms |
 | `plan.index()`, and a lookup for each request | 45 ms | 10 ms |
-| `fill`, which mostly waits for memory | 105 ms | 30 ms |
+| `fill`'s lending, which mostly waits for memory | 105 ms | 30 ms |
 
 The same lookups by `plan.block` take 59 ms on four threads. bench/main.stet times `apply` on other loads:
 
@@ -81,6 +81,7 @@ bench/shapes.stet times tiny and unusual batches.
 - Keys are quickest if they're counters, or two numbers packed together, such as a row and a column.
 - Groups are quickest if their members are neighbors in key order. Those that each need more than a zone's 512 holes are packed on one thread.
 - Every batch goes over all the holes, which takes about 4 ms for 500,000 of them, so this doesn't suit one request at a time.
+- `fill` first looks up every block in the allocator. That adds about 7% to the survey's filling, and a third or more where blocks average 64 bytes.
 - `fill` fetches up to 16 KB of each block before it lends it, so it saves less than you'd expect to write only a block's start.
 
 On the survey, the allocator keeps about 13 bytes for each block and 16 for each hole. A plan takes 32 for each block and 16 for each tail.
@@ -97,7 +98,7 @@ These hold for every heap and every batch. The claims are in bulk/allocator.stet
 - **The holes are tidy:** in address order and inside the region, and none is empty or touches another.
 - **The tails are right.** They're just the holes that come right after one of the plan's blocks.
 - **A lookup gives no one another's block.** `plan.block(key)` finds the key's block whenever there is one, and never panics. Any block that an index returns is that key's block in the plan.
-- **A plan is refused just when one of its blocks isn't allocated.** The refusal names the lowest-keyed such block, and comes before any lending, so the region stays as it was.
+- **A fill is refused just when one of the plan's blocks isn't allocated.** The refusal names the lowest-keyed such block, and leaves the region as it was.
 
 The lemmas behind them are in bulk/proofs/, and proofs/found/ saves the prover from repeating its longer searches. Your own claims can rely on these, and for arrival order they cite the lemma `order_is_ignored`, as slow/relying.sh does. Your first release then proves them all again, which takes several minutes.
 
@@ -108,6 +109,7 @@ The lemmas behind them are in bulk/proofs/, and proofs/found/ saves the prover f
 
 ### Only tested
 - That `fill` lends each block its own bytes, once, and which writer's failure it reports. test/far_blocks.sh tries blocks past 4 GiB, and blocks larger than that.
+- That a refused fill calls no writer.
 - That an index misses no block, and that `free_bytes()` is right.
 - Which hole each request gets, and that a group's number makes no difference to it. Plans, holes and rejections are compared with those of a plain sequential allocator, tests/plain.stet. The scripts in test/ compare all three benchmarks' digests with those from before the allocator was tuned.
 - That no batch makes `apply` panic or hang. tests/audit.stet also checks the rules after each of many generated batches, and of bench/main.stet's.
