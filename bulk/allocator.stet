@@ -141,6 +141,17 @@ pub fn Allocator.new(capacity: Size) -> Allocator {
 
 pub fn Allocator.free_bytes(self) -> Int { @holes.sum(hole => Int(hole.size)) }
 
+// Returns the allocated block that has this one's key, size and serial, whatever its offset, or
+// none if there isn't one. Any number of workers can ask at once.
+pub fn Allocator.locate(self, block: Block) -> Block? {
+  claim if result is some(found) { @has(found) and found.is_copy_of(block) }
+  claim every held: Block {
+    not (@has(held) and held.is_copy_of(block)) or result == held
+  }
+
+  @allocated.locate(block)
+}
+
 // Frees the blocks, and then places the requests that there's room for and defers the rest. The
 // requests may be given the bytes that were just freed.
 pub fn Allocator.apply(edit self, requests: [Request], frees: [Block] = []) -> Plan

@@ -176,6 +176,22 @@ fn Ledger.has(self, block: Block) -> Bool {
   @pages[page].records.matches(position, block)
 }
 
+// The two differ in nothing but their offsets, if at all.
+pub spec fn Block.is_copy_of(self, other: Block) -> Bool {
+  @key == other.key and @size == other.size and @serial == other.serial
+}
+
+pub fn Ledger.locate(self, block: Block) -> Block? {
+  claim if result is some(found) { @holds(found) and found.is_copy_of(block) }
+  claim every held: Block {
+    not (@holds(held) and held.is_copy_of(block)) or result == held
+  }
+
+  Place { page, position } = try @place_of(block.serial)
+  found = Block { ..block, offset: @pages[page].records.span(position).offset }
+  if @pages[page].records.matches(position, found) { found } else { none }
+}
+
 // A bit for each of a ledger's blocks, which is set if it's to be freed. Page k has the words from
 // `bounds[k]` up to `bounds[k + 1]`.
 pub type Marks { words: List<u64>, bounds: List<Size>, pub readonly frees: ProofOnly<List<Block>> }
