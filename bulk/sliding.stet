@@ -1,0 +1,80 @@
+// Slides the bytes between some holes down to the start of the first, in place and on all threads.
+import ./holes { Span }
+
+// The bytes between two holes, which go from one offset to another.
+pub data Segment { from: Size, to: Size, size: Size }
+
+// The segments are in address order. Afterward they fill `start..end`, and `end..limit` is free.
+pub type Slide {
+  pub readonly segments: List<Segment>,
+  pub readonly start: Size,
+  pub readonly end: Size,
+  pub readonly limit: Size,
+}
+
+internal fn Slide.new(free: [Span]) -> Slide {
+  require not free.is_empty()
+
+  var segments = List<Segment>(), end = free[0].offset
+  for k in 1..free.size {
+    from = free[k - 1].end()
+    segments.push(Segment { from, to: end, size: free[k].offset - from })
+    end += free[k].offset - from
+  }
+
+  Slide { segments, start: free[0].offset, end, limit: free[free.size - 1].end() }
+}
+
+// A thread writes one *part* at a time, and a *round* is the parts that are written together. No
+// result depends on these.
+const default_part_size = 1 << 17
+const parts_per_round = 64
+
+// A part's last bytes come from beyond it, where another thread may be writing. So each round first
+// saves just those, in a buffer that's never larger than the round.
+pub fn Slide.move_bytes(self, edit region: [u8], part_size: Size = default_part_size) {
+  require part_size > 0, @limit <= region.size
+
+  round_size = part_size * parts_per_round
+  var buffer = List.filled(min(round_size, @end - @start), u8(0))
+  for start in @start..@end by round_size {
+    size = min(round_size, @end - start)
+    buffer[..size].parallel_chunks(part_size, (at, edit saved) => {
+      @save_part(start + at, region, edit saved)
+    })
+
+    region[start..start + size].parallel_chunks(part_size, (at, edit part) => {
+      @write_part(start + at, buffer[at..at + part.size], edit part)
+    })
+  }
+}
+
+// The segments that land on any of these bytes.
+fn Slide.landing_in(self, start: Int, end: Int) -> [Segment] {
+  first = @segments.partition_point(segment => segment.to + segment.size <= start)
+  @segments[first..@segments.partition_point(segment => segment.to < end)]
+}
+
+// A segment lands on `low..high` of a part. Of those bytes, `cut..high` come from beyond the part.
+data Share { low: Int, cut: Int, high: Int, drop: Int }
+
+fn Segment.share_of(self, start: Int, size: Int) -> Share {
+  (low, high) = (max(@to - start, 0), min(@to + @size - start, size))
+  drop = @from - @to
+  Share { low, cut: min(max(size - drop, low), high), high, drop }
+}
+
+fn Slide.save_part(self, start: Int, region: [u8], edit saved: [u8]) {
+  for segment in @landing_in(start, start + saved.size) {
+    Share { cut, high, drop, .. } = segment.share_of(start, saved.size)
+    saved[cut..high].copy_from(region[start + cut + drop..start + high + drop])
+  }
+}
+
+fn Slide.write_part(self, start: Int, saved: [u8], edit part: [u8]) {
+  for segment in @landing_in(start, start + part.size) {
+    Share { low, cut, high, drop } = segment.share_of(start, part.size)
+    if low < cut { part.copy_items(low + drop, low, cut - low) }
+    part[cut..high].copy_from(saved[cut..high])
+  }
+}
