@@ -16,7 +16,9 @@ import ./bulk/ledger
 pub type Allocator = allocator.Allocator
 pub type Block = ledger.Block
 pub type KeyIndex = key_index.KeyIndex
+pub type Move = allocator.Move
 pub type Plan = allocator.Plan
+pub type Refusal = allocator.Refusal
 pub type Rejection = allocator.Rejection
 pub type Request = batch.Request
 pub type Span = holes.Span

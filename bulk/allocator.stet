@@ -1,10 +1,12 @@
 // The allocator and its plans, with the claims that users rely on.
 part proofs/allocator
 
+import parallel
 import ../bulkalloc { has_no_room, is_for, overlap }
 import ./batch { Batch, Request }
 import ./by_address { Buckets }
 import ./by_key
+import ./choosing { Stretch }
 import ./gaps { Gaps }
 import ./guessing
 import ./holes { Span }
@@ -17,9 +19,10 @@ import ./placing
 import ./queue
 import ./runs
 import ./scan
+import ./sliding { Slide }
 
-// Why a batch was rejected. A block is `not_allocated` if an earlier batch freed it, or if it isn't
-// one that this allocator returned.
+// Why a batch was rejected. A block is `not_allocated` if an earlier batch freed it, if it's a
+// copy from before a move, or if it isn't one that this allocator returned.
 pub type Rejection = not_allocated(Block) | duplicate_free(Block) | duplicate_key(Int)
 
 Rejection is Shown {
@@ -41,6 +44,21 @@ StalePlan is Shown {
     "the plan can't be filled, as {describe(@block)} isn't allocated"
   }
 }
+
+// Why room wasn't made. `too_large` has the largest size that would have succeeded with those pins.
+pub type Refusal = pin_not_allocated(Block) | too_large(Size)
+
+Refusal is Shown {
+  fn text(self) -> Text {
+    match self {
+      :pin_not_allocated(block) => "{describe(block)} can't be pinned, as it isn't allocated"
+      :too_large(largest) => "room can only be made for a size of up to {largest}"
+    }
+  }
+}
+
+// A block that was moved. The two differ only in their offsets.
+pub data Move { was: Block, now: Block }
 
 fn describe(block: Block) -> Text { "the block for key {block.key} at offset {block.offset}" }
 
@@ -127,7 +145,8 @@ pub type Allocator {
     holes.times(@holes, byte) + Int(is_owned(@allocated, byte)) == Int(0 <= byte < @capacity)
   }
 
-// The block was placed, and hasn't been freed since. `new` and `apply` claim just that.
+// The block was placed or moved here, and hasn't been freed or moved since. `new`, `apply` and
+// `make_room` claim just that.
 pub spec fn Allocator.has(self, block: Block) -> Bool { @allocated.holds(block) }
 
 // Returns an allocator for a region of `capacity` bytes, all of which are free.
@@ -231,6 +250,34 @@ pub fn Allocator.apply(edit self, requests: [Request], frees: [Block] = []) -> P
   prove every block in plan.placed { @has(block) and not kept.holds(block) }
 
   plan
+}
+
+// Leaves a hole of at least `size` bytes, by sliding down the blocks between some of the holes,
+// along with their bytes in the region. It moves as few bytes as that allows, and none of the
+// pinned blocks. Returns the moves in address order.
+pub fn Allocator.make_room(
+  edit self,
+  size: Int,
+  edit region: [u8],
+  pinned: [Block] = [],
+) -> List<Move> fails Refusal {
+  require size >= 0, region.size == @capacity
+
+  if @allocated.unknown_block(pinned) is some(block) { fail :pin_not_allocated(block) }
+  if size == 0 { return [] }
+  Stretch { first, last } = choosing.cheapest(@holes, pinned, size) catch none_enough {
+    fail :too_large(none_enough.largest)
+  }
+
+  if first == last { return [] }
+
+  slide = Slide.new(@holes[first..last + 1])
+  moves = parallel.map(@allocated.moved_by(slide), was => Move { was, now: slide.moved(was) })
+  slide.move_bytes(edit region)
+  @allocated.slide(slide)
+  @holes.remove_range(first, last)
+  @holes[first] = Span { offset: slide.end, size: slide.limit - slide.end }
+  moves
 }
 
 // The two batches would get the same plan and leave the same holes, or else get the same rejection.

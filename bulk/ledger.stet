@@ -8,6 +8,7 @@ import ./holes { Span }
 import ./pages { Page, page_bits, page_size }
 import ./piles { Pile }
 import ./scan
+import ./sliding { Slide }
 
 // Where a request was placed. An empty block's offset is 0. An allocator never repeats a serial, so
 // a block that was freed can't be mistaken for a later one in the same place.
@@ -462,4 +463,16 @@ internal fn Ledger.remove(edit self, marks: Marks) {
   }
 
   @pages.retain(page => page.records.count > 0)
+}
+
+// Returns the blocks that the slide moves, as they are now and in address order.
+pub fn Ledger.moved_by(self, slide: Slide) -> List<Block> {
+  lists = parallel.map(@pages, page => page.blocks().filter(block => slide.moves(block)))
+  var blocks = scan.flatten(lists, Block { key: 0, offset: 0, size: 0, serial: 0 })
+  parallel.sort_by_int(edit blocks, block => block.offset)
+  blocks
+}
+
+pub fn Ledger.slide(edit self, slide: Slide) {
+  @pages.parallel_each((_, edit page) => page.slide(slide))
 }

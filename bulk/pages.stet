@@ -4,6 +4,7 @@ part proofs/pages
 import ./bits
 import ./ledger { Block }
 import ./records { Records }
+import ./sliding { Slide }
 
 // Page n has the blocks whose serials are from `n * page_size` up to the next page's.
 pub const page_bits = 12
@@ -68,6 +69,24 @@ internal inline fn Page.position_of(self, serial: Int) -> u16? {
   if (@live[w] & bit) == 0 { return none }
   @before[w] + u16((@live[w] & (bit - 1)).count_ones())
 }
+
+// Returns the page's blocks, oldest first.
+pub fn Page.blocks(self) -> List<Block> {
+  var found = List<Block>()
+  found.reserve_exact(@records.count)
+  for w, word in @live {
+    var rest = word
+    while rest != 0 {
+      serial = @number * page_size + 64 * w + rest.trailing_zeros()
+      found.push(@records.block(u16(found.size), serial))
+      rest &= rest - 1
+    }
+  }
+
+  found
+}
+
+pub fn Page.slide(edit self, slide: Slide) { @records.slide(slide) }
 
 // The blocks' serials count up from `first`, and are above any that the page has.
 internal fn Page.add(edit self, first: Int, blocks: [Block]) {

@@ -5,6 +5,7 @@ part proofs/records
 import ./bits
 import ./holes { Span }
 import ./ledger { Block }
+import ./sliding { Slide }
 
 // Fields are read and written a word at a time, so the list has this many bytes to spare.
 const padding = 24
@@ -111,13 +112,13 @@ pub inline fn Records.span(self, i: u16) -> Span {
   }
 }
 
-fn Records.block(self, i: u16) -> Block {
-  claim entry_for(result) == @entry(i) and @format.holds(result)
+pub fn Records.block(self, i: u16, serial: Int = 0) -> Block {
+  claim entry_for(result) == @entry(i) and result.serial == serial and @format.holds(result)
 
   Span { offset, size } = @span(i)
   spec window = @window(i)
   proof key_reads_back(@entry(i).key, @format.base_key, window.load_le64(0) & @format.key_mask)
-  Block { key: @key(i), offset, size, serial: 0 }
+  Block { key: @key(i), offset, size, serial }
 }
 
 // Whether the record has the block's key, offset and size.
@@ -153,6 +154,14 @@ pub fn Records.extend(edit self, blocks: [Block]) {
   }
 
   @write(blocks)
+}
+
+pub fn Records.slide(edit self, slide: Slide) {
+  blocks = List.filled_by(@count, i => @block(u16(i)))
+  if not blocks.any(block => slide.moves(block)) { return }
+
+  self = Records.new()
+  @extend(blocks.map(block => slide.moved(block)))
 }
 
 fn Records.write(edit self, blocks: [Block]) {

@@ -1,5 +1,6 @@
 // Slides the bytes between some holes down to the start of the first, in place and on all threads.
 import ./holes { Span }
+import ./ledger { Block }
 
 // The bytes between two holes, which go from one offset to another.
 pub data Segment { from: Size, to: Size, size: Size }
@@ -23,6 +24,17 @@ internal fn Slide.new(free: [Span]) -> Slide {
   }
 
   Slide { segments, start: free[0].offset, end, limit: free[free.size - 1].end() }
+}
+
+// Whether an allocated block is between the holes. An empty one is at 0, so it never is.
+pub fn Slide.moves(self, block: Block) -> Bool { @start < block.offset < @limit }
+
+// Returns an allocated block as it will be afterward.
+pub fn Slide.moved(self, block: Block) -> Block {
+  if not @moves(block) { return block }
+
+  segment = @segments[@segments.partition_point(each => each.from + each.size <= block.offset)]
+  Block { ..block, offset: block.offset - segment.from + segment.to }
 }
 
 // A thread writes one *part* at a time, and a *round* is the parts that are written together. No
