@@ -1,6 +1,6 @@
 // The plain version of the allocator, whose every answer the real one has to match. It takes one
 // request at a time, and has no running totals, trees or threads. Only public types are shared.
-import bulkalloc { Block, Rejection, Request, Span }
+import bulkalloc { Block, Move, Refusal, Rejection, Request, Span }
 
 pub data Heap { capacity: Size, live: List<Block> = [], next_serial: Int = 0 }
 pub data Answer { placed: List<Block>, deferred: List<Request>, tails: List<Span> }
@@ -76,6 +76,41 @@ pub fn Heap.apply(edit self, requests: [Request], frees: [Block]) -> Answer {
 
   @live.extend(answer.placed)
   answer
+}
+
+// Tries every stretch, and moves one byte at a time.
+pub fn Heap.make_room(edit self, size: Int, edit region: [u8], pinned: [Block]) -> List<Move> {
+  if @rejection([], Set.of(pinned).keys()) is some(:not_allocated(block)) {
+    fail Refusal.pin_not_allocated(block)
+  }
+
+  if size == 0 { return [] }
+  holes = @holes()
+  var best: (Int, Int, Int)? = none, largest = 0
+  for i, first in holes {
+    pins = pinned.filter(pin => pin.size > 0 and pin.offset > first.offset)
+    var free = 0
+    for last in holes[i..] {
+      if pins.any(pin => pin.offset < last.offset) { break }
+      free += last.size
+      largest = max(largest, free)
+      stretch = (last.end() - first.offset - free, Int(first.offset), last.end())
+      if free >= size and stretch <= (best else stretch) { best = stretch }
+    }
+  }
+
+  (_, start, end) = best else fail Refusal.too_large(largest)
+  var moves = List<Move>(), offset = start
+  for was in @live.sorted_by(block => block.offset) {
+    if was.size == 0 or not (start <= was.offset < end) { continue }
+    for i in 0..was.size { region[offset + i] = region[was.offset + i] }
+    moves.push(Move { was, now: Block { ..was, offset } })
+    offset += was.size
+  }
+
+  moved = Map.of(moves, move => (move.was, move.now))
+  @live = @live.map(block => moved.get(block) else block)
+  moves
 }
 
 fn unit_name(request: Request) -> (Bool, Int) {
