@@ -1,5 +1,5 @@
 // Digests that tell whether two builds, or two thread counts, gave the same answers.
-import bulkalloc { Plan }
+import bulkalloc { Move, Plan }
 
 pub fn of_plan(plan: Plan) -> Text {
   var digest: u64 = 0
@@ -7,6 +7,15 @@ pub fn of_plan(plan: Plan) -> Text {
   for request in plan.deferred { mix(edit digest, [request.key]) }
   for tail in plan.tails { mix(edit digest, [tail.offset, tail.size]) }
   "{plan.placed.size} placed, {plan.deferred.size} deferred, {plan.tails.size} tails, {digest}"
+}
+
+pub fn of_moves(moves: [Move]) -> Text {
+  var digest: u64 = 0
+  for move in moves {
+    mix(edit digest, [move.was.serial, move.was.offset, move.now.offset])
+  }
+
+  "{moves.size} moved, {digest}"
 }
 
 pub fn of_bytes(bytes: [u8]) -> u64 {

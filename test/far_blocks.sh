@@ -1,5 +1,5 @@
 #!/bin/sh
-# Checks on real threads that `fill` lends each block its own bytes in a region of over 4 GiB.
+# Checks on real threads that fills and moves reach the right bytes in a region of over 4 GiB.
 set -e
 
 work=$(mktemp -d)

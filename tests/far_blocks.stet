@@ -1,6 +1,6 @@
-// Fills blocks on both sides of 4 GiB, for test/far_blocks.sh. Only the ends of a region are ever
-// touched, so this takes little memory.
-import bulkalloc { Allocator, Block, Plan, Request }
+// Fills and moves blocks on both sides of 4 GiB, for test/far_blocks.sh. Only the ends of a region
+// are ever touched, so this takes little memory.
+import bulkalloc { Allocator, Block, Move, Plan, Request }
 import random
 import ./audit { insist }
 
@@ -72,9 +72,40 @@ fn check_false_neighbors() {
   check_ends(heap, plan)
 }
 
+fn check_far_moves() {
+  var heap = Allocator.new(four_gib + 12), region = List.filled(four_gib + 12, u8(0))
+  plan =
+    heap.apply([1, 2, 3, 4].map(key => Request { key, size: if key == 1 { four_gib } else { 4 } }))
+  for i in 0..12 { region[four_gib + i] = u8(i + 1) }
+  _ = heap.apply([], [plan.placed[1], plan.placed[3]])
+  was = plan.placed[2]
+  now = Block { ..was, offset: four_gib }
+  insist(heap.make_room(8, edit region) == [Move { was, now }], "only key 3 moves")
+  last_bytes: List<u8> = [5, 6, 7, 8, 5, 6, 7, 8, 9, 10, 11, 12]
+  insist(region[four_gib..] == last_bytes, "a block past 4 GiB takes its bytes along")
+  insist(region[..12].all(byte => byte == 0), "a move writes nothing else")
+
+  _ = heap.apply([], plan.placed[..1])
+  lowest = Block { ..was, offset: 0 }
+  moves = heap.make_room(four_gib + 8, edit region)
+  insist(moves == [Move { was: now, now: lowest }] and heap.locate(was) == lowest, "it drops 4 GiB")
+  insist(region[..6] == [5, 6, 7, 8, 0, 0] and region[four_gib..] == last_bytes, "so do its bytes")
+}
+
+// If costs had only 32 bits, the huge block would look the cheapest to move.
+fn check_dear_stretch() {
+  var heap = Allocator.new(four_gib + 9), region = List.filled(four_gib + 9, u8(0))
+  sizes: List<Size> = [1, four_gib + 1, 1, 5, 1]
+  plan = heap.apply(List.filled_by(sizes.size, key => Request { key, size: sizes[key] }))
+  _ = heap.apply([], plan.placed.filter(block => block.key % 2 == 0))
+  insist(heap.make_room(2, edit region).map(move => move.was.key) == [3], "the fewest bytes move")
+}
+
 fn main() {
   check_last_bytes()
   check_false_neighbors()
+  check_far_moves()
+  check_dear_stretch()
 
   // In a plan of thousands, blocks are joined into runs, and runs into parts.
   for count in [4, 3000, 3500, 20_000] {
