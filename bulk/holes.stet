@@ -20,6 +20,8 @@ pub spec fn Span.has(self, byte: Int) -> Bool { @offset <= byte < @offset + @siz
 // How many of the spans have this byte.
 pub spec fn times(spans: [Span], byte: Int) -> Int { spans.count(span => span.has(byte)) }
 
+pub spec fn total(spans: [Span]) -> Int { spans.sum(span => Int(span.size)) }
+
 // The holes are in address order, and none is empty or touches another.
 pub spec fn are_tidy(holes: [Span]) -> Bool {
   (every hole in holes { hole.size > 0 }) and every j in 0..holes.size {
