@@ -1,4 +1,6 @@
 // Slides the bytes between some holes down to the start of the first, in place and on all threads.
+part proofs/sliding
+
 import ./holes { Span }
 import ./ledger { Block }
 
@@ -12,12 +14,20 @@ pub type Slide {
   pub readonly end: Size,
   pub readonly limit: Size,
 }
+  claim @start <= @end < @limit and are_packed(@segments, @start, @end, @limit)
 
 internal fn Slide.new(free: [Span]) -> Slide {
   require not free.is_empty()
+  proved require holes.are_tidy(free)
+  claim result.closes(free)
 
   var segments = List<Segment>(), end = free[0].offset
   for k in 1..free.size {
+    invariant segments.size == k - 1 and are_between(segments, free)
+    invariant free[0].offset <= end and end + holes.total(free[..k]) == free[k - 1].end()
+    invariant end <= free[k - 1].offset
+    invariant are_packed(segments, free[0].offset, end, free[k - 1].end())
+
     from = free[k - 1].end()
     segments.push(Segment { from, to: end, size: free[k].offset - from })
     end += free[k].offset - from
@@ -31,6 +41,8 @@ pub fn Slide.moves(self, block: Block) -> Bool { @start < block.offset < @limit 
 
 // Returns an allocated block as it will be afterward.
 pub fn Slide.moved(self, block: Block) -> Block {
+  claim @takes(block, result)
+
   if not @moves(block) { return block }
 
   segment = @segments[@segments.partition_point(each => each.from + each.size <= block.offset)]
@@ -46,16 +58,24 @@ const parts_per_round = 64
 // saves just those, in a buffer that's never larger than the round.
 pub fn Slide.move_bytes(self, edit region: [u8], part_size: Size = default_part_size) {
   require part_size > 0, @limit <= region.size
+  claim @has_moved(old region, region, @end)
 
   round_size = part_size * parts_per_round
   var buffer = List.filled(min(round_size, @end - @start), u8(0))
   for start in @start..@end by round_size {
+    invariant @has_moved(old region, region, start)
+
+    spec before = region[..]
     size = min(round_size, @end - start)
     buffer[..size].parallel_chunks(part_size, (at, edit saved) => {
+      invariant every i in 0..min(at, size) { @is_saved(start, i, part_size, size, before, buffer) }
+
       @save_part(start + at, region, edit saved)
     })
 
     region[start..start + size].parallel_chunks(part_size, (at, edit part) => {
+      invariant @has_moved(old region, region, start + min(at, size))
+
       @write_part(start + at, buffer[at..at + part.size], edit part)
     })
   }
@@ -63,6 +83,9 @@ pub fn Slide.move_bytes(self, edit region: [u8], part_size: Size = default_part_
 
 // The segments that land on any of these bytes.
 fn Slide.landing_in(self, start: Int, end: Int) -> [Segment] {
+  proved require @start <= start < end <= @end
+  claim @is_tiled(result, start, end)
+
   first = @segments.partition_point(segment => segment.to + segment.size <= start)
   @segments[first..@segments.partition_point(segment => segment.to < end)]
 }
@@ -77,14 +100,40 @@ fn Segment.share_of(self, start: Int, size: Int) -> Share {
 }
 
 fn Slide.save_part(self, start: Int, region: [u8], edit saved: [u8]) {
-  for segment in @landing_in(start, start + saved.size) {
+  proved require @start <= start < start + saved.size <= @end
+  claim every i in 0..saved.size {
+    @source(start + i) < start + saved.size or saved[i] == region.get(@source(start + i))
+  }
+
+  segments = @landing_in(start, start + saved.size)
+  for n, segment in segments {
+    invariant every i in 0..written(segments, n, start, saved.size) {
+      @source(start + i) < start + saved.size or saved[i] == region.get(@source(start + i))
+    }
+
+    proof source_is_in(self, segment)
     Share { cut, high, drop, .. } = segment.share_of(start, saved.size)
     saved[cut..high].copy_from(region[start + cut + drop..start + high + drop])
   }
 }
 
 fn Slide.write_part(self, start: Int, saved: [u8], edit part: [u8]) {
-  for segment in @landing_in(start, start + part.size) {
+  proved require @start <= start < start + part.size <= @end, saved.size == part.size
+  claim every i in 0..part.size {
+    part[i] == ((old part).get(@source(start + i) - start) else saved[i])
+  }
+
+  segments = @landing_in(start, start + part.size)
+  for n, segment in segments {
+    spec done = written(segments, n, start, part.size)
+
+    invariant every i in 0..done {
+      part[i] == ((old part).get(@source(start + i) - start) else saved[i])
+    }
+
+    invariant every i in done..part.size { part[i] == (old part)[i] }
+
+    proof source_is_in(self, segment)
     Share { low, cut, high, drop } = segment.share_of(start, part.size)
     if low < cut { part.copy_items(low + drop, low, cut - low) }
     part[cut..high].copy_from(saved[cut..high])
