@@ -467,12 +467,36 @@ internal fn Ledger.remove(edit self, marks: Marks) {
 
 // Returns the blocks that the slide moves, as they are now and in address order.
 pub fn Ledger.moved_by(self, slide: Slide) -> List<Block> {
+  claim every block: Block {
+    result.count_of(block) == Int(@holds(block) and slide.moves(block))
+  }
+
+  claim every j in 0..result.size {
+    every i in 0..j { result[i].offset <= result[j].offset }
+  }
+
   lists = parallel.map(@pages, page => page.blocks().filter(block => slide.moves(block)))
+  prove every block: Block {
+    scan.joined(lists).count_of(block) == Int(@holds(block) and slide.moves(block))
+  } by {
+    pages_add_up(self, lists, slide, lists.size, block)
+  }
+
   var blocks = scan.flatten(lists, Block { key: 0, offset: 0, size: 0, serial: 0 })
   parallel.sort_by_int(edit blocks, block => block.offset)
   blocks
 }
 
+// Each block is where the slide takes it, and there are no others.
+pub spec fn Ledger.has_slid(self, before: Ledger, slide: Slide) -> Bool {
+  every now: Block {
+    @holds(now) == any was: Block { before.holds(was) and slide.takes(was, now) }
+  }
+}
+
 pub fn Ledger.slide(edit self, slide: Slide) {
+  claim @has_slid(old self, slide) and @next_serial == old @next_serial
+
   @pages.parallel_each((_, edit page) => page.slide(slide))
+  prove every k, page in @pages { page.has_slid((old @pages)[k], slide) }
 }

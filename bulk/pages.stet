@@ -72,21 +72,46 @@ internal inline fn Page.position_of(self, serial: Int) -> u16? {
 
 // Returns the page's blocks, oldest first.
 pub fn Page.blocks(self) -> List<Block> {
+  claim every block: Block { result.count_of(block) == Int(@holds(block)) }
+
   var found = List<Block>()
   found.reserve_exact(@records.count)
   for w, word in @live {
+    invariant @lists(found, 64 * w)
+
     var rest = word
+    proof bits.first_bit(word)
+    proof skip_unused(self, found, 64 * w, 64 * w + word.trailing_zeros())
     while rest != 0 {
+      invariant bits.is_rest(word, rest) and @lists(found, 64 * w + rest.trailing_zeros())
+
+      spec (slot, earlier) = (64 * w + rest.trailing_zeros(), found[..])
+      proof bits.next_bit(word, rest)
       serial = @number * page_size + 64 * w + rest.trailing_zeros()
       found.push(@records.block(u16(found.size), serial))
+      proof list_one_more(self, earlier, slot, found[found.size - 1])
       rest &= rest - 1
+      proof skip_unused(self, found, slot + 1, 64 * w + rest.trailing_zeros())
     }
   }
 
   found
 }
 
-pub fn Page.slide(edit self, slide: Slide) { @records.slide(slide) }
+pub fn Page.slide(edit self, slide: Slide) {
+  claim @has_slid(old self, slide)
+
+  @records.slide(slide)
+  prove every now: Block {
+    @holds(now) == any was: Block { (old self).holds(was) and slide.takes(was, now) }
+  } by {
+    if @is_live(now.serial) {
+      live_serials(self, now.serial, now.serial)
+      was = Block { ..now, offset: (old @records).entry(@position(now.serial)).offset }
+      prove @holds(now) == ((old self).holds(was) and slide.takes(was, now))
+    }
+  }
+}
 
 // The blocks' serials count up from `first`, and are above any that the page has.
 internal fn Page.add(edit self, first: Int, blocks: [Block]) {

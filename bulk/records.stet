@@ -157,6 +157,12 @@ pub fn Records.extend(edit self, blocks: [Block]) {
 }
 
 pub fn Records.slide(edit self, slide: Slide) {
+  claim @count == old @count and every i in 0..@count {
+    was = (old self).entry(i)
+    0 <= was.offset <= Size.largest()
+      and @entry(i) == Entry { ..was, offset: slide.destination(was.offset) }
+  }
+
   blocks = List.filled_by(@count, i => @block(u16(i)))
   if not blocks.any(block => slide.moves(block)) { return }
 

@@ -59,3 +59,32 @@ proof fn bit_is_moved(spread: u64, next: u64, to: Int) {
 
   claim every bit in 0..64 { bits.has(next >> 1, bit) == bits.has(next, bit + 1) } by bits
 }
+
+// `found` has each block whose slot is before `end`, once.
+spec fn Page.lists(self, found: [Block], end: Int) -> Bool {
+  found.size == bits.rank(@live, end) and every block: Block {
+    found.count_of(block) == Int(@holds(block) and block.serial < @number * page_size + end)
+  }
+}
+
+proof fn skip_unused(page: Page, found: [Block], start: Int, end: Int) {
+  require 0 <= start <= end, page.lists(found, start)
+  require every slot in start..end { not bits.is_set(page.live, slot) }
+  claim page.lists(found, end)
+
+  bits.rank_over_run(page.live, start, end, false)
+}
+
+proof fn list_one_more(page: Page, found: [Block], slot: Int, block: Block) {
+  require page.lists(found, slot), page.holds(block), block.serial == page.number * page_size + slot
+  claim page.lists(found + [block], slot + 1)
+}
+
+// It has the same serials as before, and each block is where the slide takes it.
+pub spec fn Page.has_slid(self, before: Page, slide: Slide) -> Bool {
+  @number == before.number
+    and (every serial: Int { @is_live(serial) == before.is_live(serial) })
+    and every now: Block {
+      @holds(now) == any was: Block { before.holds(was) and slide.takes(was, now) }
+    }
+}
