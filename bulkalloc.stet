@@ -7,6 +7,7 @@ pub module
 
 import ./bulk/allocator
 import ./bulk/batch
+import ./bulk/choosing
 import ./bulk/holes
 import ./bulk/key_index
 import ./bulk/ledger
@@ -43,6 +44,9 @@ pub proof fn order_is_ignored(
 }
 
 // The allocator's claims use these terms, and yours can too.
+
+// Some consecutive holes, which `make_room` might join.
+pub type Stretch = choosing.Stretch
 
 // The two blocks have a byte in common.
 pub spec fn overlap(a: Block, b: Block) -> Bool {
