@@ -1,5 +1,5 @@
 // The allocator and its plans, with the claims that users rely on.
-part proofs/allocator, proofs/making_room
+part proofs/allocator, proofs/making_room, proofs/retrying
 
 import parallel
 import ../bulkalloc { has_no_room, is_for, overlap }
@@ -225,6 +225,11 @@ pub fn Allocator.apply(edit self, requests: [Request], frees: [Block] = []) -> P
     every request in result.deferred { has_no_room(request, requests, @holes) }
   }
 
+  // So once room has been made for their total, none of them waits.
+  claim if succeeds and frees.is_empty() and has_room(before.holes, total_size(requests)) {
+    result.deferred.is_empty()
+  }
+
   // The tails are just what's left of the holes that this batch used.
   claim if succeeds { result.lists_tails(@holes) }
 
@@ -247,6 +252,7 @@ pub fn Allocator.apply(edit self, requests: [Request], frees: [Block] = []) -> P
   spec (asked, kept) = (sorted.asked, @allocated)
   plan = @allocate(sorted)
   proof settling_ignores_order(plan, asked, requests, @holes)
+  proof total_ignores_order(asked, requests)
   prove every block in plan.placed { @has(block) and not kept.holds(block) }
 
   plan
@@ -281,7 +287,7 @@ pub fn Allocator.make_room(
   // No soundings are lost or mixed, there's room, and the pinned blocks are where they were.
   claim @keeps_soundings(before, old region, region)
   claim if succeeds {
-    (size == 0 or any hole in @holes { hole.size >= size }) and every pin in pinned { @has(pin) }
+    has_room(@holes, size) and every pin in pinned { @has(pin) }
   }
 
   // The answer is just what moved, and no other byte has changed.
@@ -310,6 +316,12 @@ pub fn Allocator.make_room(
   prove @holes[stretch.first].size >= size
   moves
 }
+
+pub spec fn has_room(free: [Span], size: Int) -> Bool {
+  size == 0 or any hole in free { hole.size >= size }
+}
+
+pub spec fn total_size(requests: [Request]) -> Int { requests.sum(request => Int(request.size)) }
 
 // Every block of `before` is still allocated somewhere, and holds the bytes that it did.
 pub spec fn Allocator.keeps_soundings(
@@ -529,6 +541,7 @@ fn Allocator.allocate(edit self, take sorted: Batch) -> Plan {
   spec outcome = settle(old @holes, old sorted, old @allocated.next_serial, old @capacity)
   claim result == outcome.plan and @holes == outcome.holes
   claim result.lists_tails(@holes)
+  claim if has_room(old @holes, total_size(sorted.asked)) { result.deferred.is_empty() }
   claim @capacity == old @capacity
     and result.capacity == @capacity
     and result.settles(sorted.asked, @holes)
@@ -559,6 +572,7 @@ fn settle(free: [Span], take sorted: Batch, first_serial: Int, capacity: Size) -
     and result.plan.settles(sorted.asked, result.holes)
     and holes.are_tidy(result.holes)
   claim result.plan.lists_tails(result.holes)
+  claim if has_room(free, total_size(sorted.asked)) { result.plan.deferred.is_empty() }
   claim every i, block in result.plan.placed {
     block.serial == first_serial + i and (block.size > 0 or block.offset == 0)
   }
@@ -602,5 +616,6 @@ fn settle(free: [Span], take sorted: Batch, first_serial: Int, capacity: Size) -
   proof plan_settles(plan, written, asked, first_serial, remaining)
   proof placing.tails_follow_free_bytes(free, rooms, free.size)
   proof tails_follow_blocks(plan, free, remaining)
+  proof one_hole_takes_all(plan, written, asked, first_serial, free, remaining)
   Outcome { plan, holes: remaining }
 }
