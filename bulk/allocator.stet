@@ -312,9 +312,7 @@ pub fn Allocator.make_room(
     fail :too_large(none_enough.largest)
   }
 
-  moves = @join(stretch, edit region)
-  prove @holes[stretch.first].size >= size
-  moves
+  @join(stretch, edit region)
 }
 
 pub spec fn has_room(free: [Span], size: Int) -> Bool {

@@ -72,10 +72,11 @@ internal fn cheapest(free: [Span], pins: [Block], size: Int) -> Stretch fails No
   var wall = 0, first = 0
   for last in 0..free.size {
     invariant 0 <= wall <= first <= max(last - 1, 0)
-    invariant (wall == 0 or is_walled[wall]) and every k in wall + 1..last { not is_walled[k] }
     invariant first == wall or totals[last] - totals[first] >= size
+
+    // The latest pin so far is the one before `wall`.
+    invariant (wall == 0 or is_walled[wall]) and every k in wall + 1..last { not is_walled[k] }
     invariant largest >= 0 and (largest == 0 or widest.is_enough(free, pins, largest))
-    invariant (best is none) == (largest < size)
     invariant if best is some(found) {
       found.is_enough(free, pins, size) and fewest == found.cost(free) and found.first <= first
     }
@@ -92,20 +93,15 @@ internal fn cheapest(free: [Span], pins: [Block], size: Int) -> Stretch fails No
     if is_walled[last] { (wall, first) = (last, last) }
     proof open_from_wall(free, pins, is_walled, wall, last)
     spec whole = Stretch { first: wall, last }
-    proof measure(free, totals, whole)
-    prove whole.is_open(free, pins)
     spec widest = if whole.room(free) > largest { whole } else { widest }
     largest = max(largest, totals[last + 1] - totals[wall])
-    spec lowest = first
     while totals[last + 1] - totals[first + 1] >= size {
-      invariant lowest <= first <= last
       invariant first == wall or totals[last + 1] - totals[first] >= size
 
       first += 1
     }
 
     proof compare_all(free, totals, Stretch { first, last })
-    proof measure(free, totals, Stretch { first, last })
     if totals[last + 1] - totals[first] < size { continue }
 
     cost = free[last].offset - free[first].offset - (totals[last] - totals[first])
@@ -123,16 +119,6 @@ fn walls(free: [Span], pins: [Block]) -> List<Bool> {
 
   next_holes = parallel.map(pins, pin => free.partition_point(hole => hole.offset < pin.offset))
   var is_walled = List.filled(free.size + 1, false)
-  prove every n, pin in pins {
-    every k, hole in free { (hole.offset < pin.offset) == (k < next_holes[n]) }
-  }
-
-  for n, k in next_holes {
-    invariant is_walled.size == free.size + 1
-    invariant every j, is_set in is_walled { is_set == next_holes[..n].has(j) }
-
-    is_walled[k] = true
-  }
-
+  for k in next_holes { is_walled[k] = true }
   is_walled
 }

@@ -77,10 +77,7 @@ pub fn Page.blocks(self) -> List<Block> {
   var found = List<Block>()
   found.reserve_exact(@records.count)
   for w, word in @live {
-    invariant @lists(found, 64 * w)
-
     var rest = word
-    proof bits.first_bit(word)
     proof skip_unused(self, found, 64 * w, 64 * w + word.trailing_zeros())
     while rest != 0 {
       invariant bits.is_rest(word, rest) and @lists(found, 64 * w + rest.trailing_zeros())

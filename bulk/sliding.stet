@@ -74,6 +74,7 @@ pub fn Slide.move_bytes(self, edit region: [u8], part_size: Size = default_part_
     })
 
     region[start..start + size].parallel_chunks(part_size, (at, edit part) => {
+      // Each part only reads its own bytes and the buffer, so it doesn't matter which goes first.
       invariant @has_moved(old region, region, start + min(at, size))
 
       @write_part(start + at, buffer[at..at + part.size], edit part)

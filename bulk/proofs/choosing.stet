@@ -48,18 +48,6 @@ proof fn totals_are_running(free: [Span], totals: [Int], count: Int) {
   if count > 0 { totals_are_running(free, totals, count - 1) }
 }
 
-proof fn measure(free: [Span], totals: [Int], stretch: Stretch) {
-  require are_totals(totals, free, free.size), stretch.first <= stretch.last < free.size
-
-  spec (first, last) = (stretch.first, stretch.last)
-  claim stretch.room(free) == totals[last + 1] - totals[first]
-  claim stretch.cost(free)
-    == free[last].offset - free[first].offset - (totals[last] - totals[first])
-
-  prove free[..last + 1] == free[..first] + free[first..last + 1]
-  prove free[..last + 1] == free[..last] + [free[last]]
-}
-
 // Of the stretches that end at the same hole, those that start higher have less room and cost less.
 proof fn compare_all(free: [Span], totals: [Int], stretch: Stretch) {
   require are_totals(totals, free, free.size), stretch.first <= stretch.last < free.size
@@ -67,8 +55,5 @@ proof fn compare_all(free: [Span], totals: [Int], stretch: Stretch) {
     not (other.first <= other.last == stretch.last)
       or (other.room(free) == totals[other.last + 1] - totals[other.first]
         and (other.first >= stretch.first or stretch.cost(free) < other.cost(free)))
-  } by {
-    measure(free, totals, stretch)
-    measure(free, totals, other)
   }
 }

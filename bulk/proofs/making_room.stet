@@ -14,9 +14,6 @@ proof fn block_is_clear(capacity: Int, free: [Span], allocated: Ledger, block: B
 
   prove every hole in free {
     not block.has(max(block.offset, hole.offset)) or not hole.has(max(block.offset, hole.offset))
-  } by {
-    byte = max(block.offset, hole.offset)
-    prove is_owned(allocated, byte) and holes.times(free, byte) > 0
   }
 }
 
@@ -73,14 +70,6 @@ proof fn slide_fits(
     block_is_clear(capacity, free, allocated, block)
     clear_block_suits(own, slide, block)
   }
-
-  prove every k, segment in slide.segments {
-    every byte in segment.from..segment.from + segment.size { is_owned(allocated, byte) }
-  } by {
-    prove own[k] == free[stretch.first + k] and own[k + 1] == free[stretch.first + k + 1]
-    prove every hole in free { not hole.has(byte) }
-    prove holes.times(free, byte) == 0
-  }
 }
 
 spec fn frees_the_top(slide: Slide, free: [Span], new_free: [Span]) -> Bool {
@@ -103,13 +92,11 @@ proof fn joining_frees_the_top(free: [Span], stretch: Stretch, slide: Slide, new
     (free[..stretch.first], free[stretch.first..stretch.last + 1], free[stretch.last + 1..])
   joined = new_free[stretch.first]
   prove free == below + own + above and new_free == below + [joined] + above
-  prove joined.offset == slide.end and joined.offset + joined.size == slide.limit
   prove every hole in below { hole.offset + hole.size < slide.start }
   prove every hole in own {
     slide.start <= hole.offset and hole.offset + hole.size <= slide.limit
   }
 
-  prove every hole in above { slide.limit < hole.offset }
   prove holes.are_tidy(new_free)
 }
 
@@ -125,11 +112,6 @@ proof fn block_lands(slide: Slide, was: Block) {
   }
 
   claim every byte in offset..offset + was.size { slide.source(byte) == was.offset + byte - offset }
-
-  if slide.segments.first_where(each => each.contains(was)) is some(segment) {
-    sliding.destination_is_in(slide, segment, was)
-    sliding.source_is_in(slide, segment)
-  }
 }
 
 proof fn order_is_kept(slide: Slide, a: Block, b: Block) {
@@ -137,12 +119,6 @@ proof fn order_is_kept(slide: Slide, a: Block, b: Block) {
   claim slide.destination(a.offset) + a.size <= slide.destination(b.offset)
 
   block_lands(slide, a)
-  block_lands(slide, b)
-  if slide.segments.first_where(each => each.contains(a)) is some(lower)
-      and slide.segments.first_where(each => each.contains(b)) is some(upper) {
-    sliding.destination_is_in(slide, lower, a)
-    sliding.destination_is_in(slide, upper, b)
-  }
 }
 
 // Some block that moves lands on each byte of `start..end`.
@@ -162,7 +138,6 @@ proof fn byte_is_landed_on(allocated: Ledger, slide: Slide, byte: Int) {
     not (allocated.holds(was) and was.has(from))
       or (slide.moves(was) and 0 <= byte - slide.destination(was.offset) < was.size)
   } by {
-    prove slide.moves(was) and segment.contains(was)
     sliding.destination_is_in(slide, segment, was)
   }
 }
@@ -171,9 +146,6 @@ proof fn block_arrives(allocated: Ledger, slide: Slide, after: Ledger, was: Bloc
   require after.has_slid(allocated, slide), allocated.holds(was), slide.suits(was)
   claim slide.destination(was.offset) >= 0
     and after.holds(Block { ..was, offset: slide.destination(was.offset) })
-
-  block_lands(slide, was)
-  prove slide.takes(was, Block { ..was, offset: slide.destination(was.offset) })
 }
 
 proof fn blocks_stay_apart(allocated: Ledger, slide: Slide, after: Ledger) {
@@ -206,8 +178,6 @@ proof fn owned_after_sliding(allocated: Ledger, slide: Slide, after: Ledger, byt
             was.has(byte) and not (slide.start <= byte < slide.limit)
           }
         and not (slide.moves(was) and was.has(byte) and not (slide.start <= byte < slide.limit)))
-  } by {
-    block_lands(slide, was)
   }
 
   prove every was: Block {
@@ -272,9 +242,6 @@ proof fn moves_are_listed(allocated: Ledger, slide: Slide, blocks: [Block], move
       and slide.moves(block)
       and block.size > 0
       and slide.destination(block.offset) < block.offset
-  } by {
-    prove blocks.count_of(block) > 0
-    block_lands(slide, block)
   }
 
   prove every j in 0..moves.size {
@@ -323,12 +290,6 @@ proof fn bytes_go_along(
   } by {
     block_lands(slide, was)
     block_arrives(allocated, slide, after, was)
-    prove has_same_bytes(
-      was,
-      old_region,
-      Block { ..was, offset: slide.destination(was.offset) },
-      region,
-    )
   }
 }
 

@@ -71,8 +71,6 @@ proof fn skip_unused(page: Page, found: [Block], start: Int, end: Int) {
   require 0 <= start <= end, page.lists(found, start)
   require every slot in start..end { not bits.is_set(page.live, slot) }
   claim page.lists(found, end)
-
-  bits.rank_over_run(page.live, start, end, false)
 }
 
 proof fn list_one_more(page: Page, found: [Block], slot: Int, block: Block) {

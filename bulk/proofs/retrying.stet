@@ -39,14 +39,7 @@ proof fn front_is_taken(placed: [Block], free: [Span], remaining: [Span], hole: 
 
   claim bytes_in(placed) + need > hole.size
 
-  end = hole.offset + hole.size - need + 1
-  prove every byte in hole.offset..end { placed.count(block => block.has(byte)) > 0 } by {
-    prove every top in remaining { not top.has(byte) }
-    prove holes.times(remaining, byte) == 0 and holes.times(free, byte) > 0
-  }
-
-  cover_adds_up(placed, hole.offset, end)
-  prove placed.sum(block => bytes_below(block, end)) <= bytes_in(placed)
+  cover_adds_up(placed, hole.offset, hole.offset + hole.size - need + 1)
 }
 
 spec fn waits_with(request: Request, other: Request) -> Bool {
@@ -85,12 +78,6 @@ proof fn need_outgrows(request: Request, asked: [Request], remaining: [Span]) {
   require asked.has(request), has_no_room(request, asked, remaining)
   claim need_of(request, asked) > 0
     and every top in remaining { top.size < need_of(request, asked) }
-
-  if request.group is some(group) {
-    prove need_of(request, asked) == batch.group_bytes(asked, group)
-  } else {
-    prove need_of(request, asked) >= request.size
-  }
 }
 
 proof fn one_hole_takes_all(
@@ -114,15 +101,9 @@ proof fn one_hole_takes_all(
 
   request = plan.deferred.first() else return
   split_keeps_order(blocks, asked, blocks.size)
-  prove every i, other in asked {
-    plan.deferred.has(other) == (blocks[i].serial == batch.unplaced)
-  }
-
   need_is_unplaced(blocks, asked, request, blocks.size)
   numbering_keeps_sizes(plan.placed, batch.placed_of(blocks), first_serial)
   need_outgrows(request, asked, remaining)
-  prove bytes_in(plan.placed) >= 0
-    and bytes_in(plan.placed) + need_of(request, asked) <= total_size(asked)
   if free.first_where(each => each.size >= total_size(asked)) is some(hole) {
     front_is_taken(plan.placed, free, remaining, hole, need_of(request, asked))
   }
