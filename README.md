@@ -1,6 +1,6 @@
 # bulkalloc
 
-A bulk allocator for Stet. It takes a batch of requests and frees, merges the frees into the region's holes, and divides the requests among the holes by parallel prefix sums. The same heap and batch give the same offsets, on any number of threads and in any arrival order.
+A bulk allocator for Stet. It takes a batch of requests and frees, merges the frees into the region's holes, and divides the requests among the holes by parallel prefix sums. The same heap and batch give the same offsets, on any number of threads and in any arrival order. When the holes are too small for the requests that are waiting, it can make room by sliding blocks together.
 
 Add it with `stet add DIR local/bulkalloc`, where DIR is this folder.
 
@@ -42,15 +42,68 @@ For a longer example, `stet build demo/main.stet -o tmp/demo && tmp/demo`.
 | `plan.index()` | An index whose `block(key)` gives the same answers, about five times faster in a large plan. It takes one pass to make, and borrows the plan |
 | `plan.deferred` | The requests that there was no room for, ready for another batch |
 | `plan.tails` | The bytes left at the end of each hole that the batch partly filled |
-| `plan.fill(heap, edit region, write)` | Lends each block's bytes to `write`, on all cores. The region's size has to be the capacity. A plan can be filled any number of times, until one of its blocks is freed |
+| `plan.fill(heap, edit region, write)` | Lends each block's bytes to `write`, on all cores. The region's size has to be the capacity. A plan can be filled any number of times, until one of its blocks is freed or moved |
+| `heap.make_room(size, edit region, pinned)` | Leaves a hole of at least `size` bytes, by moving blocks and their bytes. Returns a `Move { was, now }` for each, in address order. `pinned` is optional, and lists blocks that have to stay. The region's size has to be the capacity |
+| `heap.locate(block)` | The allocated block with that key, size and serial, wherever it is now, or none. Any number of workers can ask at once |
 
-`apply` fails with `:duplicate_free` if a block is listed twice, `:not_allocated` if it was freed earlier or has been altered, and `:duplicate_key` if two requests share a key.
+`apply` fails with `:duplicate_free` if a block is listed twice, `:not_allocated` if it was freed earlier, has moved or has been altered, and `:duplicate_key` if two requests share a key.
 
 `fill` fails with `StalePlan` if any of the plan's blocks is no longer allocated, even an empty one. It then calls no writer and changes no byte, and the failure's `block` is the one with the lowest key. To handle that apart from your writer's own failures, write `catch StalePlan(stale) { … }`.
 
-Free a block, or fill its plan, only with the allocator that placed it, since another may take it for one of its own.
+Free, pin or locate a block, or fill its plan, only with the allocator that placed it, since another may take it for one of its own.
 
 A request for 0 bytes needs no room, and gets an empty block at offset 0, which is freed like any other. Nothing is padded, so if every size is a multiple of 16, say, then so is every offset.
+
+## Making room
+Large requests can starve while plenty is free, if it's all in small holes. Make room for their total, and a batch of just those requests then defers none.
+
+```stet
+import parallel
+import local/bulkalloc { Allocator, Block, Request }
+
+fn write_tile(block: Block, edit bytes: [u8]) { bytes.fill(u8(block.key)) }
+
+fn main() {
+  var heap = Allocator.new(1000), region = List.filled(1000, u8(0))
+  first = heap.apply([1, 2, 3, 4].map(key => Request { key, size: 250 }))
+  first.fill(heap, edit region, write_tile)
+
+  // Place and fill. Freeing keys 1 and 3 leaves 500 bytes, but no hole that holds key 5.
+  requests = [Request { key: 5, size: 400 }, Request { key: 6, size: 50 }]
+  plan = heap.apply(requests, frees: [first.placed[0], first.placed[2]])
+  plan.fill(heap, edit region, write_tile)
+  var held = plan.placed + [first.placed[1], first.placed[3]]
+
+  // Make room for the deferred total.
+  total = plan.deferred.sum(request => Int(request.size))
+  moves = heap.make_room(total, edit region) catch refusal {
+    Console.print("the tiles have to wait: {refusal}")
+    return
+  }
+
+  for move in moves {
+    Console.print("{move.was.key} moved from {move.was.offset} to {move.now.offset}")
+  }
+
+  // Catch up. This works from any earlier copy of a block, however many moves it has missed.
+  held = parallel.map(held, block => heap.locate(block) else panic("it hasn't been freed"))
+
+  // Retry and fill.
+  retry = heap.apply(plan.deferred)
+  retry.fill(heap, edit region, write_tile)
+  for block in held + retry.placed {
+    Console.print("{block.key} is at {block.offset}, and holds {region[block.offset]}")
+  }
+}
+```
+
+A *stretch* is one or more consecutive holes with no pinned block between them. Of those whose holes total at least the size, `make_room` takes the one with the fewest allocated bytes between its holes, or the lowest if they tie. Those blocks slide down, in order and with no gaps, so that its holes become one. Nothing moves if one hole is already enough, or if the size is 0. Empty blocks never move, and pinning one holds nothing back.
+
+It fails with a `Refusal`, and changes nothing, in two cases:
+- `:pin_not_allocated(block)` names the oldest pinned block that isn't allocated. This comes first.
+- `:too_large(largest)` gives the largest size that would have succeeded with those pins.
+
+A moved block keeps its key, size and serial, but its earlier copy is no longer allocated, so that can't be freed or pinned. The plan that placed it still has that copy, and can't be filled again. So fill a plan before you make room, or else pin its blocks.
 
 ## How requests are placed
 Requests line up in key order, with each group at its lowest key. The first goes in the lowest hole that holds it, along with as many of the next as their running totals say will fit, and so on. With more than 512 holes and 2,048 requests, the holes are split into fixed zones that are packed at the same time, and requests that only some zones can hold go first (bulk/placing.stet).
@@ -77,6 +130,16 @@ The same lookups by `plan.block` take 59 ms on four threads. bench/main.stet tim
 | The same, in groups of about 16 whose keys are far apart | 463 ms | 165 ms |
 | With 430,000 frees, and room for only half | 172 ms | 50 ms |
 
+bench/room.stet times `make_room` among a million blocks in 1 GB:
+
+| Making room | 1 thread | 4 threads |
+|-|-:|-:|
+| Closing 50,000 evenly spaced holes | 155 ms | 74 ms |
+| Closing 530,000 scattered holes | 236 ms | 82 ms |
+| For a megabyte, which moves 2,800 blocks | 12 ms | 7 ms |
+
+A call that moves anything goes over all the blocks. It copies bytes through a buffer of at most 8 MB, and takes about 100 bytes for each moved block, of which 64 are its answer.
+
 bench/shapes.stet times tiny and unusual batches.
 - Keys are quickest if they're counters, or two numbers packed together, such as a row and a column.
 - Groups are quickest if their members are neighbors in key order. Those that each need more than a zone's 512 holes are packed on one thread.
@@ -88,22 +151,27 @@ On the survey, the allocator keeps about 13 bytes for each block and 16 for each
 
 ## What's proved, and what's tested
 ### Proved
-These hold for every heap and every batch. The claims are in bulk/allocator.stet, apart from the index's in bulk/key_index.stet, the condition for lending in bulk/lending.stet, and `order_is_ignored` in bulkalloc.stet.
+These hold for every heap, every batch and every request for room. The claims are in bulk/allocator.stet, apart from the index's in bulk/key_index.stet, the condition for lending in bulk/lending.stet, and `order_is_ignored` in bulkalloc.stet.
 - **No two workers get the same byte.** A placed block overlaps no other in its plan, and none that's still allocated. It's inside the region, and is just as large as was asked.
 - **Arrival order changes nothing.** The same heap gives the same plan and the same holes, or the same rejection, for any order of the requests and the frees.
 - **A group is placed wholly or deferred wholly.**
 - **A batch is rejected just when it's faulty:** when a block is freed twice or isn't allocated, or two requests share a key. The fault that's reported is the one that NOTES.md names, and a rejected batch leaves the allocator exactly as it was. A block that has been freed never counts as allocated again.
-- **Nothing is lost.** Each request is either placed or deferred, and the plan has nothing else. A block stays allocated until it's freed, and each byte is in just one hole or one allocated block.
+- **Nothing is lost.** Each request is either placed or deferred, and the plan has nothing else. A block stays allocated until it's freed or moved, and each byte is in just one hole or one allocated block.
 - **Nothing waits that one hole could hold.** A deferred request or group needs more than any one hole that's left has. A group may still wait when several holes could have held it between them.
 - **The holes are tidy:** in address order and inside the region, and none is empty or touches another.
 - **The tails are right.** They're just the holes that come right after one of the plan's blocks.
 - **A lookup gives no one another's block.** `plan.block(key)` finds the key's block whenever there is one, and never panics. Any block that an index returns is that key's block in the plan.
 - **A fill is refused just when one of the plan's blocks isn't allocated.** The refusal names the lowest-keyed such block, and leaves the region as it was.
+- **Making room never loses or mixes soundings.** Every allocated block is still allocated, with its key, size and serial, and holds the same bytes. It's inside the region, and overlaps no other. No byte changes outside the moved blocks' new places.
+- **Just the right blocks move:** those in the cheapest stretch, or the lowest on a tie, and never a pinned or an empty one. They keep their order, the stretch's holes become one, and the other holes stay as they were. The answer lists just those blocks, in address order, and their earlier copies are no longer allocated.
+- **Once room has been made for some requests' total, a batch of just those defers none.**
+- **Making room is refused just when a pin isn't allocated, or no stretch is enough.** The refusal names the oldest such pin, or else the largest size that would have succeeded, and leaves the allocator and the region as they were.
+- **`locate` finds a block just when one with its key, size and serial is allocated,** and gives that one.
 
 The lemmas behind them are in bulk/proofs/, and proofs/found/ saves the prover from repeating its longer searches. Your own claims can rely on these, and for arrival order they cite the lemma `order_is_ignored`, as slow/relying.sh does. Your first release then proves them all again, which takes several minutes.
 
 ### Where the proofs stop
-- They're about calls that return. It isn't proved that `apply` as a whole ends, or that it never panics. The one loop that `stet add` doubts, in `Everywhere.first_fit`, is proved to end.
+- They're about calls that return. It isn't proved that `apply`, `make_room` or `locate` as a whole ends, or that it never panics. The one loop that `stet add` doubts, in `Everywhere.first_fit`, is proved to end.
 - They treat a parallel loop as its calls made one after another. That the number of threads then changes nothing rests on Stet, whose parallel loops take only pure code. The proofs also rely on std's claims.
 - They end where `fill` starts to lend, though Stet itself never lends two threads the same byte. `fill` is generic, so it's proved for the writers that a program passes.
 
@@ -113,10 +181,11 @@ The lemmas behind them are in bulk/proofs/, and proofs/found/ saves the prover f
 - That an index misses no block, and that `free_bytes()` is right.
 - Which hole each request gets, and that a group's number makes no difference to it. Plans, holes and rejections are compared with those of a plain sequential allocator, tests/plain.stet. The scripts in test/ compare all three benchmarks' digests with those from before the allocator was tuned.
 - That no batch makes `apply` panic or hang. tests/audit.stet also checks the rules after each of many generated batches, and of bench/main.stet's.
-- Real threads. On 1, 2, 3 and 4 of them, test/threads.sh compares digests of plans, and test/faults.sh checks which rejection a batch with several faults gets, and which failure or refusal `fill` reports.
-- That a program which imports the package can be released. test/importing.sh releases two that claim nothing, and slow/relying.sh, which the gate doesn't run, releases one that relies on the claims.
+- That `make_room` and `locate` don't panic or hang, and that the order of the pins changes nothing. tests/same_moves.tests compares moves, bytes and refusals with tests/plain.stet's, and test/far_blocks.sh moves blocks past 4 GiB.
+- Real threads. On 1, 2, 3 and 4 of them, test/threads.sh compares digests of plans, and test/faults.sh checks which rejection a batch with several faults gets, and which failure or refusal `fill` reports. On 1, 3 and 4, test/room.sh compares the moves and bytes in 1 GB, and has all threads locate blocks at once.
+- That a program which imports the package can be released. test/importing.sh releases three that claim nothing, and slow/relying.sh, which the gate doesn't run, releases one that relies on the claims.
 
 ### Checked at run time
-- The size of the region that `fill` is given.
+- The size of the region that `fill` or `make_room` is given, and that the room asked for isn't negative.
 - The indexes and arithmetic that aren't proved safe, which `stet add` counts, and four cases that shouldn't arise. One that failed would panic, and not give a wrong plan.
 - That std's parallel sort kept each group's members in key order, since it has no claim for that. If it hadn't, they'd be sorted again.

@@ -21,9 +21,18 @@ release() {
   out/main > printed
 }
 
-awk '/^```/ { is_code = /stet/; next } is_code' "$package/README.md" > src/main.stet
+readme_example() {
+  awk -v n="$1" '/^```/ { is_code = /stet/ && ++seen == n; next } is_code' "$package/README.md"
+}
+
+readme_example 1 > src/main.stet
 release
 printf '%s\n' '3 is at 200' '4 is at 600' | diff - printed
+
+readme_example 2 > src/main.stet
+release
+printf '%s\n' '2 moved from 250 to 50' '6 is at 0, and holds 6' '2 is at 50, and holds 2' \
+  '4 is at 750, and holds 4' '5 is at 300, and holds 5' | diff - printed
 
 sed 's|^import bulkalloc|import local/bulkalloc|' "$package/demo/main.stet" > src/main.stet
 release
