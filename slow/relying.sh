@@ -59,10 +59,32 @@ fn refill(plan: Plan, heap: Allocator, edit region: [u8]) {
   plan.fill(heap, edit region, (_, edit bytes) => bytes.fill(1))
 }
 
+fn retry(edit heap: Allocator, edit region: [u8], waiting: [Request]) -> Plan {
+  require region.size == heap.capacity
+  claim if succeeds { result.deferred.is_empty() }
+
+  _ = heap.make_room(waiting.sum(request => Int(request.size)), edit region)
+  heap.apply(waiting)
+}
+
+fn catch_up(edit heap: Allocator, edit region: [u8], size: Size, kept: Block) -> Block? {
+  require region.size == heap.capacity
+  claim if succeeds and (old heap).has(kept) {
+    result is some(now) and every i in 0..kept.size {
+      region.get(now.offset + i) == (old region).get(kept.offset + i)
+    }
+  }
+
+  _ = heap.make_room(size, edit region)
+  heap.locate(kept)
+}
+
 fn main() {
   var heap = empty_heap(), region = List.filled(100, u8(0))
   plan = place(edit heap, [Request { key: 1, size: 10 }], [])
   refill(plan, heap, edit region)
+  _ = retry(edit heap, edit region, plan.deferred)
+  _ = catch_up(edit heap, edit region, 50, plan.placed[0])
   Console.print("{look_up(plan, 1) is none} {replicas_agree(heap, [], [], plan.placed)}")
 }
 END
