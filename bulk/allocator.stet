@@ -21,8 +21,8 @@ import ./runs
 import ./scan
 import ./sliding { Slide }
 
-// Why a batch was rejected. A block is `not_allocated` if an earlier batch freed it, if it's a
-// copy from before a move, or if it isn't one that this allocator returned.
+// Why a batch was rejected. A free is `not_allocated` if no allocated block has its key, size and
+// serial, and is named as it was given. A `duplicate_free` names the block where it is now.
 pub type Rejection = not_allocated(Block) | duplicate_free(Block) | duplicate_key(Int)
 
 Rejection is Shown {
@@ -172,7 +172,8 @@ pub fn Allocator.locate(self, block: Block) -> Block? {
 }
 
 // Frees the blocks, and then places the requests that there's room for and defers the rest. The
-// requests may be given the bytes that were just freed.
+// requests may be given the bytes that were just freed. A free's offset is ignored, so any copy of
+// a block will do, however many moves it has missed.
 pub fn Allocator.apply(edit self, requests: [Request], frees: [Block] = []) -> Plan
     fails Rejection {
   spec before = old self
@@ -508,14 +509,16 @@ fn Allocator.plan_release(self, frees: [Block]) -> Release fails Rejection {
   }
 
   marks = @allocated.mark(frees) else {
-    if @allocated.unknown_block(frees) is some(block) { fail :not_allocated(block) }
+    if @allocated.unknown_free(frees) is some(block) { fail :not_allocated(block) }
     prove every block in frees {
       ledger.times_listed(frees, block.serial) == frees.count_of(block)
     } by {
       repeats_are_of_one_block(@allocated, frees, block)
     }
 
-    fail :duplicate_free(ledger.repeated_block(frees) else panic("a free is unknown or repeated"))
+    // The copies may differ in their offsets, and which of them came first mustn't matter.
+    repeated = ledger.repeated_block(frees) else panic("a free is unknown or repeated")
+    fail :duplicate_free(@locate(repeated) else panic("every free is known"))
   }
 
   var sample = ledger.sample_offsets(frees)

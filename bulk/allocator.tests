@@ -93,12 +93,11 @@ test "a stale free can't take a block from its new owner" {
   expect heap.holes == []
 }
 
-test "a block that was altered can't be freed" {
+test "a block whose key, size or serial was altered can't be freed" {
   var heap = Allocator.new(100)
   block = heap.apply([ask(1, 10), ask(2, 10)]).placed[0]
   altered = each(
     Block { ..block, key: 2 },
-    Block { ..block, offset: 10 },
     Block { ..block, size: 20 },
     Block { ..block, serial: -1 },
     Block { ..block, serial: 1 },

@@ -189,8 +189,7 @@ pub fn Ledger.locate(self, block: Block) -> Block? {
   }
 
   Place { page, position } = try @place_of(block.serial)
-  found = Block { ..block, offset: @pages[page].records.span(position).offset }
-  if @pages[page].records.matches(position, found) { found } else { none }
+  @pages[page].records.locate(position, block)
 }
 
 // A bit for each of a ledger's blocks, which is set if it's to be freed. Page k has the words from
@@ -211,7 +210,7 @@ fn Marks.of_page(self, k: Int) -> [u64] { @words[@bounds[k]..@bounds[k + 1]] }
 // Each part of the frees is marked in a copy of its own, so more parts take more memory.
 const most_parts = 16
 
-// Returns none if a block is unknown or repeated.
+// Returns none if a block is unknown or repeated. The frees' offsets are ignored.
 pub fn Ledger.mark(self, frees: [Block]) -> Marks? {
   claim (result is not none) == @can_free(frees)
   claim if result is some(marks) { @is_marked(marks) and marks.frees == frees }
@@ -275,7 +274,7 @@ simd fn Ledger.mark_known(self, frees: [Block], bounds: [Size]) -> List<u64> {
 
       spec before = words
       Place { page, position } = places[i]
-      if not @pages[page].records.matches(position, block) { return words }
+      if @pages[page].records.locate(position, block) is none { return words }
       words[bounds[page] + Int(position >> 6)] |= u64(1) << (position & 63)
       proof bit_is_on_page(self, bounds, page, block)
       proof bit_is_added(before, bounds[page] + Int(position >> 6), position & 63, words)
@@ -292,15 +291,21 @@ pub fn age_of(block: Block) -> (Int, Int, Int, Int) {
 }
 
 // Returns the oldest block that isn't in the ledger exactly as given.
-pub fn Ledger.unknown_block(self, frees: [Block]) -> Block? {
-  claim (result is none) == @holds_all(frees)
+pub fn Ledger.unknown_block(self, blocks: [Block]) -> Block? {
+  claim (result is none) == @holds_all(blocks)
   claim if result is some(block) {
-    frees.has(block)
+    blocks.has(block)
       and not @holds(block)
-      and every other in frees { @holds(other) or age_of(block) <= age_of(other) }
+      and every other in blocks { @holds(other) or age_of(block) <= age_of(other) }
   }
 
-  unknown = parallel.filter(frees, block => not @has(block))
+  unknown = parallel.filter(blocks, block => not @has(block))
+  unknown.min_by(block => age_of(block))
+}
+
+// Returns the oldest free that isn't in the ledger at any offset.
+pub fn Ledger.unknown_free(self, frees: [Block]) -> Block? {
+  unknown = parallel.filter(frees, block => @locate(block) is none)
   unknown.min_by(block => age_of(block))
 }
 

@@ -132,6 +132,12 @@ pub inline fn Records.matches(self, i: u16, block: Block) -> Bool {
     and (window.load_le64(@format.size_at) & @format.size_mask) == u64(block.size)
 }
 
+// Returns the block at the record's offset, if the record has its key and size.
+pub inline fn Records.locate(self, i: u16, block: Block) -> Block? {
+  found = Block { ..block, offset: @span(i).offset }
+  if @matches(i, found) { found } else { none }
+}
+
 pub inline fn Records.prefetch(self, i: u16) {
   @bytes.prefetch(Int(i) * @format.width)
   @bytes.prefetch(Int(i) * @format.width + @format.size_at + 7)

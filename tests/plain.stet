@@ -16,12 +16,15 @@ pub fn Heap.holes(self) -> List<Span> {
   holes.filter(hole => hole.size > 0)
 }
 
+fn oldest(blocks: [Block]) -> Block? {
+  blocks.min_by(block => (block.serial, block.key, block.offset, block.size))
+}
+
 pub fn Heap.rejection(self, requests: [Request], frees: [Block]) -> Rejection? {
   live = Map.of(@live, block => (block.serial, block))
-  unknown = frees.filter(block => live.get(block.serial) != block)
-  if unknown.min_by(each => (each.serial, each.key, each.offset, each.size)) is some(block) {
-    return :not_allocated(block)
-  }
+  known = Set.of(@live.map(block => (block.key, block.size, block.serial)))
+  unknown = frees.filter(block => not known.has((block.key, block.size, block.serial)))
+  if oldest(unknown) is some(block) { return :not_allocated(block) }
 
   if lowest_repeat(frees.map(block => block.serial)) is some(serial) {
     return :duplicate_free(live.get(serial) else panic("every free is known"))
@@ -80,7 +83,8 @@ pub fn Heap.apply(edit self, requests: [Request], frees: [Block]) -> Answer {
 
 // Tries every stretch, and moves one byte at a time.
 pub fn Heap.make_room(edit self, size: Int, edit region: [u8], pinned: [Block]) -> List<Move> {
-  if @rejection([], Set.of(pinned).keys()) is some(:not_allocated(block)) {
+  live = Set.of(@live)
+  if oldest(pinned.filter(pin => not live.has(pin))) is some(block) {
     fail Refusal.pin_not_allocated(block)
   }
 
