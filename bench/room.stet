@@ -1,6 +1,6 @@
-// Makes room in regions of 1 GB, checks every block's bytes, and logs how long the call took. What
-// it prints is the same on any number of threads.
-import bulkalloc { Allocator, Block, Move, Request }
+// Makes room in regions of 1 GB, checks every block's bytes, and frees blocks that have moved. It
+// logs how long the calls took. What it prints is the same on any number of threads.
+import bulkalloc { Allocator, Block, Move, Request, Span }
 import parallel
 import random
 import ../tests/audit { insist }
@@ -57,6 +57,25 @@ fn Scene.make_room(edit self, title: Str, size: Int, pinned: [Block] = []) -> Li
   moves
 }
 
+// The frees get the same answer as they're given, once they've caught up, and at a made-up offset.
+fn Scene.free_copies(self, title: Str, frees: [Block]) -> Allocator {
+  caught_up = frees.map(block => @heap.locate(block) else panic("it hasn't been freed"))
+  heap = @freed("{title}, first copies", frees)
+  insist(@freed("{title}, caught up", caught_up) == heap, "catching up makes no difference")
+  at_zero = frees.map(block => Block { ..block, offset: 0 })
+  insist(@freed("{title}, all at 0", at_zero) == heap, "any offset will do")
+  Console.print("{title}: {heap.free_bytes()} bytes free in {heap.holes.size} holes")
+  heap
+}
+
+fn Scene.freed(self, title: Str, frees: [Block]) -> Allocator {
+  var heap = copy @heap
+  start = Clock.monotonic()
+  _ = heap.apply([], frees)
+  Log.line("{title}: {(Clock.monotonic() - start).ms()} ms")
+  heap
+}
+
 fn equal_tiles() -> Scene {
   var scene = Scene.new()
   scene.place(List.filled_by(count, key => Request { key, size: 1000 }))
@@ -69,6 +88,11 @@ fn every_twentieth() {
   moves = scene.make_room("every twentieth", 50_000_000)
   insist(moves.size == 949_981, "the blocks between the first and last holes move")
   insist(scene.heap.holes.map(hole => Int(hole.offset)) == [949_981_000], "one hole is left")
+
+  var odd = scene.kept.filter(block => block.key % 2 == 1), rng = random.new(3)
+  rng.shuffle(edit odd)
+  largest = scene.free_copies("freeing the odd keys", odd).holes.max_by(hole => hole.size)
+  insist(largest == Span { offset: 949_980_000, size: 50_002_000 }, "two blocks join the hole")
 }
 
 // Each block's new place overlaps its neighbor's old one, all the way up.
@@ -111,4 +135,5 @@ fn main() {
   var scene = scattered()
   _ = scene.make_room("scattered, a megabyte", 1_000_000)
   _ = scene.make_room("scattered, every hole", scene.heap.free_bytes())
+  _ = scene.free_copies("freeing every block", scene.kept)
 }

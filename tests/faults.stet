@@ -74,6 +74,11 @@ fn Scene.check_rejections(self, edit rng: Rng) {
   @check_rejection([], stale[7..], :not_allocated(stale[7]), edit rng)
   @check_rejection(keys, twice + stale[4..], :not_allocated(stale[4]), edit rng)
 
+  // Whichever copy a thread finds first, the block is named where it is.
+  misplaced = twice.map(block => Block { ..block, offset: rng.below(Size.largest()) })
+  @check_rejection(keys, misplaced, :duplicate_free(twice[0]), edit rng)
+  @check_rejection(keys, misplaced + stale[4..], :not_allocated(stale[4]), edit rng)
+
   // Altered copies of one block are equally old, so their other fields decide.
   altered = List.filled_by(8, n => Block { ..twice[0], size: twice[0].size + 1 + n })
   @check_rejection(keys, altered + stale[4..], :not_allocated(altered[0]), edit rng)

@@ -67,6 +67,13 @@ fn with_bit_flipped(block: Block, edit rng: Rng) -> Block {
   }
 }
 
+// Half of the copies get an offset that could be anywhere, which mustn't matter to a free.
+fn misplaced(blocks: [Block], edit rng: Rng) -> List<Block> {
+  blocks.map(block => {
+    if rng.chance(0.5) { block } else { Block { ..block, offset: rng.below(1 << rng.below(57)) } }
+  })
+}
+
 fn add_fault(edit requests: List<Request>, edit frees: List<Block>, stale: [Block], edit rng: Rng) {
   match rng.below(4) {
     0 => requests.push(rng.choice(requests) else return)
@@ -89,11 +96,16 @@ fn Load.compare(self, passes: Int, edit rng: Rng) {
       add_fault(edit bad_requests, edit bad_frees, stale, edit rng)
     }
 
-    if model.rejection(bad_requests, bad_frees) is some(rejection) {
-      expect rejection_of(edit heap, bad_requests, bad_frees) == rejection
+    for given in [bad_frees[..], misplaced(bad_frees, edit rng)[..]] {
+      var twin = copy heap
+      rejection = model.rejection(bad_requests, given)
+      expect rejection_of(edit twin, bad_requests, given) == rejection
+      expect rejection is none or twin == heap
     }
 
+    var twin = copy heap
     plan = heap.apply(requests, frees)
+    expect twin.apply(requests, misplaced(frees, edit rng)) == plan and twin == heap
     answer = model.apply(requests, frees)
     expect plan.placed == answer.placed and plan.deferred == answer.deferred
     expect plan.tails == answer.tails and heap.holes == model.holes()

@@ -16,10 +16,30 @@ fn Survey.new(capacity: Size) -> Survey {
 
 fn sounding(block: Block, i: Int) -> u8 { u8((block.serial * 31 + i * 7) % 251) }
 
+// Returns a copy of each block, which may have missed any number of its moves.
+fn Survey.any_copies(self, blocks: [Block], edit rng: Rng) -> List<Block> {
+  by_serial = @copies.group_by(block => block.serial)
+  blocks.map(block => {
+    copies = by_serial.get(block.serial) else panic("every block has been placed")
+    copies[rng.below(copies.size)]
+  })
+}
+
 // Returns the requests that were deferred.
-fn Survey.place(edit self, requests: [Request], frees: [Block]) -> List<Request> {
-  plan = @heap.apply(requests, frees)
-  expect plan.placed == @model.apply(requests, frees).placed
+fn Survey.place(edit self, requests: [Request], frees: [Block], edit rng: Rng) -> List<Request> {
+  copies = @any_copies(frees, edit rng)
+
+  // One more copy is of a block that has been freed, or is freed twice, or is just another free.
+  if rng.choice(@copies) is some(extra) {
+    if @model.rejection(requests, copies + [extra]) is some(expected) {
+      expect @heap.apply(requests, copies + [extra]) fails rejection and rejection == expected
+    }
+  }
+
+  var caught_up = copy @heap
+  plan = @heap.apply(requests, copies)
+  expect caught_up.apply(requests, frees) == plan and caught_up == @heap
+  expect plan.placed == @model.apply(requests, copies).placed and @heap.holes == @model.holes()
   plan.fill(@heap, edit @region, (block, edit bytes) => {
     for i in 0..bytes.size { bytes[i] = sounding(block, i) }
   })
@@ -74,12 +94,12 @@ fn Survey.run(edit self, passes: Int, count: Int, edit rng: Rng) -> Int {
       group: if rng.chance(0.3) { rng.below(count / 4 + 1) } else { none },
     })
 
-    deferred = @place(requests, @model.live.filter(_ => rng.chance(0.4)))
+    deferred = @place(requests, @model.live.filter(_ => rng.chance(0.4)), edit rng)
     waiting = within_budget(deferred, rng.below(@heap.free_bytes() + 2))
     pool = if rng.chance(0.2) { @copies[..] } else { @model.live[..] }
     pinned = List.filled_by(rng.below(4), _ => rng.choice(pool)).filter_map(pin => pin)
     if @make_room(waiting.sum(request => Int(request.size)), pinned) {
-      expect @place(waiting, []) == []
+      expect @place(waiting, [], edit rng) == []
       rescued += waiting.size
     }
 
