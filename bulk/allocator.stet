@@ -521,7 +521,7 @@ fn Allocator.plan_release(self, frees: [Block]) -> Release fails Rejection {
     fail :duplicate_free(@locate(repeated) else panic("every free is known"))
   }
 
-  var sample = ledger.sample_offsets(frees)
+  var sample = @allocated.sample_frees(frees)
   if @holes.size > frees.size {
     sample.extend([@holes[0].offset, @holes[@holes.size - 1].offset])
   }

@@ -192,6 +192,17 @@ pub fn Ledger.locate(self, block: Block) -> Block? {
   @pages[page].records.locate(position, block)
 }
 
+// Like `sample_offsets`, but a free's own offset could be anywhere. Each is looked up, so a small
+// batch has only a few sampled.
+pub fn Ledger.sample_frees(self, frees: [Block]) -> List<Size> {
+  var sample = List<Size>()
+  for i in 0..frees.size by frees.size / 512 + 16 {
+    if @locate(frees[i]) is some(block) and block.size > 0 { sample.push(block.offset) }
+  }
+
+  sample
+}
+
 // A bit for each of a ledger's blocks, which is set if it's to be freed. Page k has the words from
 // `bounds[k]` up to `bounds[k + 1]`.
 pub type Marks { words: List<u64>, bounds: List<Size>, pub readonly frees: ProofOnly<List<Block>> }
