@@ -43,6 +43,21 @@ pub proof fn order_is_ignored(
   allocator.answers_agree(heap, requests, frees, shuffled_requests, shuffled_frees)
 }
 
+// A batch gets the same plan and the same holes, or else the same rejection, whichever copies of
+// the allocated blocks it frees. So a worker that has missed some moves needn't catch up.
+pub proof fn offsets_are_ignored(
+  heap: Allocator,
+  requests: [Request],
+  frees: [Block],
+  other_copies: [Block],
+) {
+  require heap.are_copies(frees, other_copies)
+  require requests.size <= Size.max_items(), frees.size <= Size.max_items()
+  claim heap.answers_alike(requests, frees, requests, other_copies)
+
+  allocator.copies_agree(heap, requests, frees, other_copies)
+}
+
 // The allocator's claims use these terms, and yours can too.
 
 // Some consecutive holes, which `make_room` might join.

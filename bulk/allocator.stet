@@ -149,6 +149,10 @@ pub type Allocator {
 // `make_room` claim just that.
 pub spec fn Allocator.has(self, block: Block) -> Bool { @allocated.holds(block) }
 
+// The frees as they'd be if every worker had caught up. Each copy of an allocated block is replaced
+// by that block, and any other is left as it was given.
+pub spec fn Allocator.caught_up(self, frees: [Block]) -> [Block] { @allocated.caught_up(frees) }
+
 // Returns an allocator for a region of `capacity` bytes, all of which are free.
 pub fn Allocator.new(capacity: Size) -> Allocator {
   claim result.capacity == capacity and every block: Block { not result.has(block) }
@@ -177,6 +181,7 @@ pub fn Allocator.locate(self, block: Block) -> Block? {
 pub fn Allocator.apply(edit self, requests: [Request], frees: [Block] = []) -> Plan
     fails Rejection {
   spec before = old self
+  spec freed = before.caught_up(frees)
 
   // A batch is rejected just when a free is repeated or isn't allocated, or a key is repeated.
   claim succeeds == (before.can_free(frees) and batch.have_distinct_keys(requests))
@@ -185,11 +190,17 @@ pub fn Allocator.apply(edit self, requests: [Request], frees: [Block] = []) -> P
   // A rejected batch changes nothing.
   claim if fails { identical(self, old self) }
 
-  // A block stays allocated from the batch that places it to the one that frees it.
+  // A block stays allocated from the batch that places it to the one that frees a copy of it.
   claim if succeeds {
     every block: Block {
-      @has(block) == ((before.has(block) and not frees.has(block)) or result.placed.has(block))
+      @has(block)
+        == ((before.has(block) and not is_freed(block, frees)) or result.placed.has(block))
     }
+  }
+
+  // A free releases just the bytes that its block has now, whatever has been put where it was.
+  claim if succeeds {
+    releases_only(before.allocated, frees, result.placed, @holes)
   }
 
   // No worker is given a byte that another was given, in this batch or in a block that's still
@@ -198,7 +209,7 @@ pub fn Allocator.apply(edit self, requests: [Request], frees: [Block] = []) -> P
     every block in result.placed {
       (every other in result.placed { other.key == block.key or not overlap(block, other) })
         and every held: Block {
-          not before.has(held) or frees.has(held) or not overlap(block, held)
+          not before.has(held) or is_freed(held, frees) or not overlap(block, held)
         }
     }
   }
@@ -244,10 +255,11 @@ pub fn Allocator.apply(edit self, requests: [Request], frees: [Block] = []) -> P
   release: Release? = if frees.is_empty() { none } else { @plan_release(frees) }
   sorted = Batch.new(requests) catch repeated { fail :duplicate_key(repeated.key) }
 
-  if take release is some(freed) {
-    @allocated.remove(freed.marks)
-    @holes = take freed.holes
-    proof freeing_is_sound(@capacity, old @holes, old @allocated, frees, @holes, @allocated)
+  proof copies_are_freed(before.allocated, frees)
+  if take release is some(planned) {
+    @allocated.remove(planned.marks)
+    @holes = take planned.holes
+    proof freeing_is_sound(@capacity, old @holes, old @allocated, freed, @holes, @allocated)
   }
 
   spec (asked, kept) = (sorted.asked, @allocated)
@@ -255,8 +267,27 @@ pub fn Allocator.apply(edit self, requests: [Request], frees: [Block] = []) -> P
   proof settling_ignores_order(plan, asked, requests, @holes)
   proof total_ignores_order(asked, requests)
   prove every block in plan.placed { @has(block) and not kept.holds(block) }
+  proof only_frees_are_released(
+    @capacity, before.holes, before.allocated, frees, plan.placed, @holes, @allocated,
+  )
 
   plan
+}
+
+// One of the frees has the block's key, size and serial.
+pub spec fn is_freed(block: Block, frees: [Block]) -> Bool {
+  any free in frees { free.is_copy_of(block) }
+}
+
+// A block's bytes are all in the holes or the new blocks if it was freed, and otherwise none is.
+spec fn releases_only(before: Ledger, frees: [Block], placed: [Block], free: [Span]) -> Bool {
+  every held: Block {
+    every byte: Int {
+      not (before.holds(held) and held.has(byte))
+        or is_freed(held, frees)
+          == (holes.times(free, byte) > 0 or any block in placed { block.has(byte) })
+    }
+  }
 }
 
 // Leaves a hole of at least `size` bytes, by sliding down the blocks between some of the holes,
@@ -275,7 +306,7 @@ pub fn Allocator.make_room(
   claim succeeds
     == ((every pin in pinned { before.has(pin) })
       and (size == 0 or any stretch: Stretch { stretch.is_enough(before.holes, pinned, size) }))
-  claim if fails :pin_not_allocated(pin) { before.has_first_fault([], pinned, :not_allocated(pin)) }
+  claim if fails :pin_not_allocated(pin) { before.is_oldest_unknown(pin, pinned) }
   claim if fails :too_large(largest) {
     (every pin in pinned { before.has(pin) })
       and choosing.is_most_room(largest, before.holes, pinned)
@@ -422,6 +453,15 @@ pub spec fn Allocator.answers_alike(
   }
 }
 
+// Each free is the same as the other list's, or else both are copies of one allocated block.
+pub spec fn Allocator.are_copies(self, frees: [Block], others: [Block]) -> Bool {
+  frees.size == others.size and every i, free in frees {
+    free == others[i] or any held: Block {
+      @has(held) and held.is_copy_of(free) and held.is_copy_of(others[i])
+    }
+  }
+}
+
 type Answer = accepted(Outcome) | rejected(Rejection)
 
 // Applies the batch to a copy, since a claim can't call what edits its argument.
@@ -440,24 +480,32 @@ fn Allocator.answer(self, requests: [Request], frees: [Block]) -> Answer {
 
 pub spec fn Allocator.serials_used(self) -> Int { @allocated.next_serial }
 
+// Each free is a copy of an allocated block, and no two are copies of the same one.
 pub spec fn Allocator.can_free(self, frees: [Block]) -> Bool {
-  every block in frees { @has(block) and frees.count_of(block) == 1 }
+  freed = @caught_up(frees)
+  every block in freed { @has(block) and freed.count_of(block) == 1 }
 }
 
-// It's the oldest block that isn't allocated, or else the oldest that's freed twice, or else the
-// lowest key that's repeated. The code uses `age_of` too, so here it only breaks ties.
+// The code uses `age_of` too, so here it only breaks ties.
+pub spec fn Allocator.is_oldest_unknown(self, block: Block, blocks: [Block]) -> Bool {
+  blocks.has(block) and not @has(block) and every other in blocks {
+    @has(other) or (block.serial <= other.serial and ledger.age_of(block) <= ledger.age_of(other))
+  }
+}
+
+// It's the oldest free that isn't allocated, as it was given, or else the oldest block that's freed
+// twice, as it is now, or else the lowest key that's repeated.
 pub spec fn Allocator.has_first_fault(
   self,
   requests: [Request],
   frees: [Block],
   rejection: Rejection,
 ) -> Bool {
+  freed = @caught_up(frees)
   match rejection {
-    :not_allocated(block) => frees.has(block) and not @has(block) and every other in frees {
-      @has(other) or (block.serial <= other.serial and ledger.age_of(block) <= ledger.age_of(other))
-    }
-    :duplicate_free(block) => frees.count_of(block) > 1 and every other in frees {
-      @has(other) and (frees.count_of(other) == 1 or block.serial <= other.serial)
+    :not_allocated(block) => frees.has(block) and @is_oldest_unknown(block, freed)
+    :duplicate_free(block) => freed.count_of(block) > 1 and every other in freed {
+      @has(other) and (freed.count_of(other) == 1 or block.serial <= other.serial)
     }
     :duplicate_key(key) => @can_free(frees) and batch.is_lowest_repeat(requests, key)
   }
@@ -492,6 +540,7 @@ pub spec fn Plan.lists_tails(self, free: [Span]) -> Bool {
 type Release { marks: Marks, holes: List<Span> }
 
 fn Allocator.plan_release(self, frees: [Block]) -> Release fails Rejection {
+  spec freed = @caught_up(frees)
   claim succeeds == @can_free(frees)
   claim if fails rejection {
     rejection is not :duplicate_key(_) and @has_first_fault([], frees, rejection)
@@ -499,19 +548,19 @@ fn Allocator.plan_release(self, frees: [Block]) -> Release fails Rejection {
 
   claim if succeeds {
     @allocated.is_marked(result.marks)
-      and result.marks.frees == frees
+      and result.marks.frees == freed
       and holes.are_tidy(result.holes)
       and (every hole in result.holes { hole.offset + hole.size <= @capacity })
       and every byte: Int {
         holes.times(result.holes, byte)
-          == holes.times(@holes, byte) + frees.count(block => block.has(byte))
+          == holes.times(@holes, byte) + freed.count(block => block.has(byte))
       }
   }
 
   marks = @allocated.mark(frees) else {
     if @allocated.unknown_free(frees) is some(block) { fail :not_allocated(block) }
-    prove every block in frees {
-      ledger.times_listed(frees, block.serial) == frees.count_of(block)
+    prove every block in freed {
+      ledger.times_listed(frees, block.serial) == freed.count_of(block)
     } by {
       repeats_are_of_one_block(@allocated, frees, block)
     }
@@ -527,13 +576,13 @@ fn Allocator.plan_release(self, frees: [Block]) -> Release fails Rejection {
   }
 
   buckets = Buckets.new(sample, frees.size + @holes.size)
-  freed = @allocated.pile_spans(marks, buckets)
-  prove every byte: Int { holes.times(@holes + holes.spans_in(freed), byte) <= 1 } by {
-    frees_are_disjoint(@capacity, @holes, @allocated, frees, byte)
+  spans = @allocated.pile_spans(marks, buckets)
+  prove every byte: Int { holes.times(@holes + holes.spans_in(spans), byte) <= 1 } by {
+    frees_are_disjoint(@capacity, @holes, @allocated, freed, byte)
   }
 
-  free = holes.with_freed(@holes, buckets, freed)
-  proof freed_holes_are_inside(@capacity, @holes, @allocated, frees, free)
+  free = holes.with_freed(@holes, buckets, spans)
+  proof freed_holes_are_inside(@capacity, @holes, @allocated, freed, free)
   Release { marks, holes: free }
 }
 

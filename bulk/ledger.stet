@@ -182,6 +182,26 @@ pub spec fn Block.is_copy_of(self, other: Block) -> Bool {
   @key == other.key and @size == other.size and @serial == other.serial
 }
 
+// The allocated block that this one is a copy of, or else the block as it was given.
+pub spec fn Ledger.present(self, block: Block) -> Block {
+  opaque
+
+  claim result.is_copy_of(block) and (@holds(result) or result == block)
+  claim every held: Block {
+    not (@holds(held) and held.is_copy_of(block)) or result == held
+  }
+
+  page = @pages.first_where(each => each.is_live(block.serial)) else return block
+  offset = page.records.entry(page.position(block.serial)).offset
+  if offset < 0 or offset > Size.largest() { return block }
+  if @holds(Block { ..block, offset }) { Block { ..block, offset } } else { block }
+}
+
+// The frees as they'd be if every worker had caught up.
+pub spec fn Ledger.caught_up(self, frees: [Block]) -> [Block] {
+  frees.map(block => @present(block))
+}
+
 pub fn Ledger.locate(self, block: Block) -> Block? {
   claim if result is some(found) { @holds(found) and found.is_copy_of(block) }
   claim every held: Block {
@@ -190,6 +210,12 @@ pub fn Ledger.locate(self, block: Block) -> Block? {
 
   Place { page, position } = try @place_of(block.serial)
   @pages[page].records.locate(position, block)
+}
+
+fn Ledger.has_copy(self, block: Block) -> Bool {
+  claim result == @holds(@present(block))
+
+  @locate(block) is not none
 }
 
 // Like `sample_offsets`, but a free's own offset could be anywhere. Each is looked up, so a small
@@ -223,8 +249,9 @@ const most_parts = 16
 
 // Returns none if a block is unknown or repeated. The frees' offsets are ignored.
 pub fn Ledger.mark(self, frees: [Block]) -> Marks? {
-  claim (result is not none) == @can_free(frees)
-  claim if result is some(marks) { @is_marked(marks) and marks.frees == frees }
+  spec freed = @caught_up(frees)
+  claim (result is not none) == @can_free(freed)
+  claim if result is some(marks) { @is_marked(marks) and marks.frees == freed }
 
   bounds = scan.bounds_of(@pages.map(page => Int(page.records.count).ceil_div(64)))
   part_size = max(frees.size.ceil_div(most_parts), scan.chunk_size)
@@ -232,10 +259,15 @@ pub fn Ledger.mark(self, frees: [Block]) -> Marks? {
     scan.map_chunks(frees.size, (start, end) => @mark_known(frees[start..end], bounds), part_size)
 
   words = union(parts, bounds[@pages.size])
-  proof parts_mark_all(self, parts, part_size, words, bounds, frees)
-  proof bits_count_frees(self, words, bounds, frees)
+  prove every n in 0..parts.size {
+    (start, end) = (n * part_size, min((n + 1) * part_size, frees.size))
+    0 <= start < frees.size and @caught_up(frees[start..end]) == freed[start..end]
+  }
+
+  proof parts_mark_all(self, parts, part_size, words, bounds, freed)
+  proof bits_count_frees(self, words, bounds, freed)
   if words.sum(word => word.count_ones()) != frees.size { return none }
-  Marks { words, bounds, frees: proof_only(frees) }
+  Marks { words, bounds, frees: proof_only(freed) }
 }
 
 fn union(parts: [List<u64>], size: Size) -> List<u64> {
@@ -263,12 +295,13 @@ const lookahead = 64
 // Marks the blocks, unless one of them is unknown, in which case it marks fewer.
 simd fn Ledger.mark_known(self, frees: [Block], bounds: [Size]) -> List<u64> {
   proved require @has_bounds(bounds)
-  claim @has_marked(result, bounds, frees)
+  spec freed = @caught_up(frees)
+  claim @has_marked(result, bounds, freed)
 
   var words = List.filled(bounds[@pages.size], u64(0))
   var places = [Place { page: 0, position: 0 }; lookahead]
   for start in 0..frees.size by lookahead {
-    invariant words.size == bounds[@pages.size] and @sets_only(words, bounds, frees)
+    invariant words.size == bounds[@pages.size] and @sets_only(words, bounds, freed)
 
     blocks = frees[start..].first_items(lookahead)
     for i, block in blocks {
@@ -281,13 +314,14 @@ simd fn Ledger.mark_known(self, frees: [Block], bounds: [Size]) -> List<u64> {
     }
 
     for i, block in blocks {
-      invariant @sets_all(words, bounds, frees[..start + i])
+      invariant @sets_all(words, bounds, freed[..start + i])
 
       spec before = words
       Place { page, position } = places[i]
       if @pages[page].records.locate(position, block) is none { return words }
+      prove @pages[page].holds(freed[start + i]) and freed[start + i].serial == block.serial
       words[bounds[page] + Int(position >> 6)] |= u64(1) << (position & 63)
-      proof bit_is_on_page(self, bounds, page, block)
+      proof bit_is_on_page(self, bounds, page, freed[start + i])
       proof bit_is_added(before, bounds[page] + Int(position >> 6), position & 63, words)
     }
   }
@@ -316,7 +350,14 @@ pub fn Ledger.unknown_block(self, blocks: [Block]) -> Block? {
 
 // Returns the oldest free that isn't in the ledger at any offset.
 pub fn Ledger.unknown_free(self, frees: [Block]) -> Block? {
-  unknown = parallel.filter(frees, block => @locate(block) is none)
+  claim (result is none) == every block in frees { @holds(@present(block)) }
+  claim if result is some(block) {
+    frees.has(block)
+      and not @holds(@present(block))
+      and every other in frees { @holds(@present(other)) or age_of(block) <= age_of(other) }
+  }
+
+  unknown = parallel.filter(frees, block => not @has_copy(block))
   unknown.min_by(block => age_of(block))
 }
 

@@ -134,6 +134,9 @@ pub inline fn Records.matches(self, i: u16, block: Block) -> Bool {
 
 // Returns the block at the record's offset, if the record has its key and size.
 pub inline fn Records.locate(self, i: u16, block: Block) -> Block? {
+  claim (result is not none) == (@entry(i).key == block.key and @entry(i).size == block.size)
+  claim if result is some(found) { found.is_copy_of(block) and entry_for(found) == @entry(i) }
+
   found = Block { ..block, offset: @span(i).offset }
   if @matches(i, found) { found } else { none }
 }

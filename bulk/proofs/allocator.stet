@@ -259,10 +259,61 @@ proof fn settling_ignores_order(plan: Plan, asked: [Request], requests: [Request
 }
 
 proof fn repeats_are_of_one_block(allocated: Ledger, frees: [Block], block: Block) {
-  require allocated.holds_all(frees), frees.has(block)
-  claim ledger.times_listed(frees, block.serial) == frees.count_of(block)
+  spec freed = allocated.caught_up(frees)
 
-  prove every other in frees { (other.serial == block.serial) == (other == block) }
+  require allocated.holds_all(freed), freed.has(block)
+
+  claim ledger.times_listed(frees, block.serial) == freed.count_of(block)
+
+  prove every other in frees {
+    (other.serial == block.serial) == (allocated.present(other) == block)
+  }
+}
+
+proof fn copies_are_freed(allocated: Ledger, frees: [Block]) {
+  claim every block: Block {
+    not allocated.holds(block) or allocated.caught_up(frees).has(block) == is_freed(block, frees)
+  }
+}
+
+proof fn only_frees_are_released(
+  capacity: Int,
+  free: [Span],
+  allocated: Ledger,
+  frees: [Block],
+  placed: [Block],
+  new_free: [Span],
+  after: Ledger,
+) {
+  require is_sound(capacity, free, allocated), is_sound(capacity, new_free, after)
+  require every block in placed { not allocated.holds(block) }
+  require every block: Block {
+    after.holds(block)
+      == ((allocated.holds(block) and not is_freed(block, frees)) or placed.has(block))
+  }
+
+  claim releases_only(allocated, frees, placed, new_free)
+
+  prove every held: Block {
+    every byte: Int {
+      not (allocated.holds(held) and held.has(byte))
+        or is_freed(held, frees)
+          == (holes.times(new_free, byte) > 0 or any block in placed { block.has(byte) })
+    }
+  } by {
+    if allocated.holds(held) and held.has(byte) {
+      prove is_owned(allocated, byte) and 0 <= byte < capacity
+      prove every other: Block {
+        not (allocated.holds(other) and other.has(byte)) or other == held
+      }
+
+      prove every other: Block {
+        not (after.holds(other) and other.has(byte)) or not after.holds(held) or other == held
+      }
+
+      cases is_freed(held, frees)
+    }
+  }
 }
 
 // What `apply` would do. It's only called by claims, which can't call what edits its argument.
@@ -283,8 +334,20 @@ pub proof fn answers_agree(
   require requests.size <= Size.max_items(), frees.size <= Size.max_items()
   claim heap.answers_alike(requests, frees, other_requests, other_frees)
 
+  permutation_map(frees, other_frees, block => heap.allocated.present(block))
   faults_agree(heap, requests, frees, other_requests, other_frees)
   outcomes_agree(heap, requests, frees, other_requests, other_frees)
+}
+
+pub proof fn copies_agree(heap: Allocator, requests: [Request], frees: [Block], others: [Block]) {
+  require heap.are_copies(frees, others)
+  require requests.size <= Size.max_items(), frees.size <= Size.max_items()
+  claim heap.answers_alike(requests, frees, requests, others)
+
+  prove heap.caught_up(frees) == heap.caught_up(others)
+
+  faults_agree(heap, requests, frees, requests, others)
+  outcomes_agree(heap, requests, frees, requests, others)
 }
 
 proof fn outcomes_agree(
@@ -294,7 +357,8 @@ proof fn outcomes_agree(
   other_requests: [Request],
   other_frees: [Block],
 ) {
-  require is_permutation(requests, other_requests), is_permutation(frees, other_frees)
+  require is_permutation(requests, other_requests)
+  require is_permutation(heap.caught_up(frees), heap.caught_up(other_frees))
   require requests.size <= Size.max_items(), frees.size <= Size.max_items()
   claim if heap.outcome(requests, frees) returns a
       and heap.outcome(other_requests, other_frees) returns b {
@@ -319,7 +383,10 @@ proof fn faults_agree(
   other_requests: [Request],
   other_frees: [Block],
 ) {
-  require is_permutation(requests, other_requests), is_permutation(frees, other_frees)
+  spec (freed, other_freed) = (heap.caught_up(frees), heap.caught_up(other_frees))
+
+  require is_permutation(requests, other_requests), is_permutation(freed, other_freed)
+
   claim heap.can_free(frees) == heap.can_free(other_frees)
   claim batch.have_distinct_keys(requests) == batch.have_distinct_keys(other_requests)
   claim every a: Rejection {
@@ -339,8 +406,8 @@ proof fn faults_agree(
     }
   }
 
-  permutation_has_same_items(frees, other_frees)
-  prove every block: Block { frees.count_of(block) == other_frees.count_of(block) }
+  permutation_has_same_items(freed, other_freed)
+  prove every block: Block { freed.count_of(block) == other_freed.count_of(block) }
 }
 
 proof fn repeat_is_kept(requests: [Request], others: [Request], key: Int) {
