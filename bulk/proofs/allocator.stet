@@ -310,8 +310,6 @@ proof fn only_frees_are_released(
       prove every other: Block {
         not (after.holds(other) and other.has(byte)) or not after.holds(held) or other == held
       }
-
-      cases is_freed(held, frees)
     }
   }
 }
