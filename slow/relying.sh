@@ -13,7 +13,9 @@ cp "$package/package.stet" .
 stet add "$package" local/bulkalloc
 
 cat > src/main.stet <<'END'
-import local/bulkalloc { Allocator, Block, Plan, Request, has_no_room, order_is_ignored, overlap }
+import local/bulkalloc {
+  Allocator, Block, Plan, Request, has_no_room, offsets_are_ignored, order_is_ignored, overlap,
+}
 
 fn place(edit heap: Allocator, requests: [Request], frees: [Block]) -> Plan {
   claim succeeds or identical(heap, old heap)
@@ -79,6 +81,25 @@ fn catch_up(edit heap: Allocator, edit region: [u8], size: Size, kept: Block) ->
   heap.locate(kept)
 }
 
+fn finish(edit heap: Allocator, kept: Block) {
+  claim every held: Block {
+    if (old heap).has(held) and held.is_copy_of(kept) { succeeds and not heap.has(held) }
+  }
+
+  claim every held: Block { if (old heap).has(held) and not held.is_copy_of(kept) { heap.has(held) } }
+
+  _ = heap.apply([], [kept])
+}
+
+fn lagging_agrees(heap: Allocator, requests: [Request], kept: Block) -> Bool {
+  claim if succeeds { result }
+
+  now = heap.locate(kept) else kept
+  proof offsets_are_ignored(heap, requests, [kept], [now])
+  var one = copy heap, other = copy heap
+  one.apply(requests, [kept]) == other.apply(requests, [now]) and one.holes == other.holes
+}
+
 fn main() {
   var heap = empty_heap(), region = List.filled(100, u8(0))
   plan = place(edit heap, [Request { key: 1, size: 10 }], [])
@@ -86,6 +107,8 @@ fn main() {
   _ = retry(edit heap, edit region, plan.deferred)
   _ = catch_up(edit heap, edit region, 50, plan.placed[0])
   Console.print("{look_up(plan, 1) is none} {replicas_agree(heap, [], [], plan.placed)}")
+  Console.print("{lagging_agrees(heap, [], plan.placed[0])}")
+  finish(edit heap, plan.placed[0])
 }
 END
 
