@@ -37,8 +37,8 @@ For a longer example, `stet build demo/main.stet -o tmp/demo && tmp/demo`.
 |-|-|
 | `Allocator.new(capacity)` | An empty region. `holes` and `free_bytes()` say what's free |
 | `Request { key, size, group }` | A key is any Int that's unique in its batch. Requests with the same `group` are indivisible, though they may land in different holes. Leave it out for a lone request |
-| `heap.apply(requests, frees)` | Frees blocks, places requests, and returns a Plan. Join all the workers' lists, in any order |
-| `plan.placed`, `plan.block(key)` | The Blocks in key order, or one of them. Keep a Block as it is, to free it later |
+| `heap.apply(requests, frees)` | Frees blocks, places requests, and returns a Plan. Join all the workers' lists, in any order. A free's offset is ignored |
+| `plan.placed`, `plan.block(key)` | The Blocks in key order, or one of them. Keep a Block to free it later, even if it moves |
 | `plan.index()` | An index whose `block(key)` gives the same answers, about five times faster in a large plan. It takes one pass to make, and borrows the plan |
 | `plan.deferred` | The requests that there was no room for, ready for another batch |
 | `plan.tails` | The bytes left at the end of each hole that the batch partly filled |
@@ -46,7 +46,12 @@ For a longer example, `stet build demo/main.stet -o tmp/demo && tmp/demo`.
 | `heap.make_room(size, edit region, pinned)` | Leaves a hole of at least `size` bytes, by moving blocks and their bytes. Returns a `Move { was, now }` for each, in address order. `pinned` is optional, and lists blocks that have to stay. The region's size has to be the capacity |
 | `heap.locate(block)` | The allocated block with that key, size and serial, wherever it is now, or none. Any number of workers can ask at once |
 
-`apply` fails with `:duplicate_free` if a block is listed twice, `:not_allocated` if it was freed earlier, has moved or has been altered, and `:duplicate_key` if two requests share a key.
+A free that has an allocated block's key, size and serial frees that block, wherever it is now. So a worker that's finished with a block needn't catch up first, and any offset will do.
+
+`apply` fails in three cases:
+- `:not_allocated` names a free that matches no allocated block in key, size and serial, as it was given.
+- `:duplicate_free` names a block that's listed twice, even with different offsets, where it is now.
+- `:duplicate_key` names a key that two requests share.
 
 `fill` fails with `StalePlan` if any of the plan's blocks is no longer allocated, even an empty one. It then calls no writer and changes no byte, and the failure's `block` is the one with the lowest key. To handle that apart from your writer's own failures, write `catch StalePlan(stale) { … }`.
 
@@ -85,7 +90,8 @@ fn main() {
     Console.print("{move.was.key} moved from {move.was.offset} to {move.now.offset}")
   }
 
-  // Catch up. This works from any earlier copy of a block, however many moves it has missed.
+  // Catch up, to read the blocks. This works from any earlier copy, however many moves it has
+  // missed. A block that's only to be freed needs no catching up.
   held = parallel.map(held, block => heap.locate(block) else panic("it hasn't been freed"))
 
   // Retry and fill.
@@ -103,7 +109,7 @@ It fails with a `Refusal`, and changes nothing, in two cases:
 - `:pin_not_allocated(block)` names the oldest pinned block that isn't allocated. This comes first.
 - `:too_large(largest)` gives the largest size that would have succeeded with those pins.
 
-A moved block keeps its key, size and serial, but its earlier copy is no longer allocated, so that can't be freed or pinned. The plan that placed it still has that copy, and can't be filled again. So fill a plan before you make room, or else pin its blocks.
+A moved block keeps its key, size and serial, so any earlier copy can still free it or locate it. Pins and fills depend on the place, so for those an earlier copy isn't allocated, and it can't be pinned. The plan that placed it still has that copy, and can't be filled again. So fill a plan before you make room, or else pin its blocks.
 
 ## How requests are placed
 Requests line up in key order, with each group at its lowest key. The first goes in the lowest hole that holds it, along with as many of the next as their running totals say will fit, and so on. With more than 512 holes and 2,048 requests, the holes are split into fixed zones that are packed at the same time, and requests that only some zones can hold go first (bulk/placing.stet).
@@ -140,6 +146,8 @@ bench/room.stet times `make_room` among a million blocks in 1 GB:
 
 A call that moves anything goes over all the blocks. It copies bytes through a buffer of at most 8 MB, and takes about 100 bytes for each moved block, of which 64 are its answer.
 
+Freeing 500,000 moved blocks then takes about 14 ms on 1 thread and 6 ms on 4, whether or not their workers have caught up.
+
 bench/shapes.stet times tiny and unusual batches.
 - Keys are quickest if they're counters, or two numbers packed together, such as a row and a column.
 - Groups are quickest if their members are neighbors in key order. Those that each need more than a zone's 512 holes are packed on one thread.
@@ -151,11 +159,13 @@ On the survey, the allocator keeps about 13 bytes for each block and 16 for each
 
 ## What's proved, and what's tested
 ### Proved
-These hold for every heap, every batch and every request for room. The claims are in bulk/allocator.stet, apart from the index's in bulk/key_index.stet, the condition for lending in bulk/lending.stet, and `order_is_ignored` in bulkalloc.stet.
+These hold for every heap, every batch and every request for room. The claims are in bulk/allocator.stet, apart from the index's in bulk/key_index.stet, the condition for lending in bulk/lending.stet, and `order_is_ignored` and `offsets_are_ignored` in bulkalloc.stet.
 - **No two workers get the same byte.** A placed block overlaps no other in its plan, and none that's still allocated. It's inside the region, and is just as large as was asked.
 - **Arrival order changes nothing.** The same heap gives the same plan and the same holes, or the same rejection, for any order of the requests and the frees.
+- **A worker needn't catch up to free its block.** Whichever copies of the allocated blocks a batch frees, at whatever offsets, it gets the same plan and the same holes, or the same rejection.
+- **A free releases just the bytes that its block has now.** They all go to the holes or to the batch's new blocks. Every block that isn't freed stays allocated where it is, and loses no byte to either.
 - **A group is placed wholly or deferred wholly.**
-- **A batch is rejected just when it's faulty:** when a block is freed twice or isn't allocated, or two requests share a key. The fault that's reported is the one that NOTES.md names, and a rejected batch leaves the allocator exactly as it was. A block that has been freed never counts as allocated again.
+- **A batch is rejected just when it's faulty:** when a free matches no allocated block in key, size and serial, two frees match the same block, or two requests share a key. The fault that's reported is the one that NOTES.md names, and a rejected batch leaves the allocator exactly as it was. A block that has been freed never counts as allocated again.
 - **Nothing is lost.** Each request is either placed or deferred, and the plan has nothing else. A block stays allocated until it's freed or moved, and each byte is in just one hole or one allocated block.
 - **Nothing waits that one hole could hold.** A deferred request or group needs more than any one hole that's left has. A group may still wait when several holes could have held it between them.
 - **The holes are tidy:** in address order and inside the region, and none is empty or touches another.
@@ -168,7 +178,7 @@ These hold for every heap, every batch and every request for room. The claims ar
 - **Making room is refused just when a pin isn't allocated, or no stretch is enough.** The refusal names the oldest such pin, or else the largest size that would have succeeded, and leaves the allocator and the region as they were.
 - **`locate` finds a block just when one with its key, size and serial is allocated,** and gives that one.
 
-The lemmas behind them are in bulk/proofs/, and proofs/found/ saves the prover from repeating its longer searches. Your own claims can rely on these, and for arrival order they cite the lemma `order_is_ignored`, as slow/relying.sh does. Your first release then proves them all again, which takes several minutes.
+The lemmas behind them are in bulk/proofs/, and proofs/found/ saves the prover from repeating its longer searches. Your own claims can rely on these, and they cite the lemma `order_is_ignored` for arrival order, or `offsets_are_ignored` for earlier copies, as slow/relying.sh does. Your first release then proves them all again, which takes several minutes.
 
 ### Where the proofs stop
 - They're about calls that return. It isn't proved that `apply`, `make_room` or `locate` as a whole ends, or that it never panics. The one loop that `stet add` doubts, in `Everywhere.first_fit`, is proved to end.
@@ -181,11 +191,11 @@ The lemmas behind them are in bulk/proofs/, and proofs/found/ saves the prover f
 - That an index misses no block, and that `free_bytes()` is right.
 - Which hole each request gets, and that a group's number makes no difference to it. Plans, holes and rejections are compared with those of a plain sequential allocator, tests/plain.stet. The scripts in test/ compare all three benchmarks' digests with those from before the allocator was tuned.
 - That no batch makes `apply` panic or hang. tests/audit.stet also checks the rules after each of many generated batches, and of bench/main.stet's.
-- That `make_room` and `locate` don't panic or hang, and that the order of the pins changes nothing. tests/same_moves.tests compares moves, bytes and refusals with tests/plain.stet's, and test/far_blocks.sh moves blocks past 4 GiB.
-- Real threads. On 1, 2, 3 and 4 of them, test/threads.sh compares digests of plans, and test/faults.sh checks which rejection a batch with several faults gets, and which failure or refusal `fill` reports. On 1, 3 and 4, test/room.sh compares the moves and bytes in 1 GB, and has all threads locate blocks at once.
+- That `make_room` and `locate` don't panic or hang, and that the order of the pins changes nothing. tests/same_moves.tests compares moves, bytes, refusals and the frees of earlier copies with tests/plain.stet's, and test/far_blocks.sh moves blocks past 4 GiB.
+- Real threads. On 1, 2, 3 and 4 of them, test/threads.sh compares digests of plans, and test/faults.sh checks which rejection a batch with several faults gets, and which failure or refusal `fill` reports. On 1, 3 and 4, test/room.sh compares the moves and bytes in 1 GB, has all threads locate blocks at once, and frees up to a million earlier copies.
 - That a program which imports the package can be released. test/importing.sh releases three that claim nothing, and slow/relying.sh, which the gate doesn't run, releases one that relies on the claims.
 
 ### Checked at run time
 - The size of the region that `fill` or `make_room` is given, and that the room asked for isn't negative.
-- The indexes and arithmetic that aren't proved safe, which `stet add` counts, and four cases that shouldn't arise. One that failed would panic, and not give a wrong plan.
+- The indexes and arithmetic that aren't proved safe, which `stet add` counts, and five cases that shouldn't arise. One that failed would panic, and not give a wrong plan.
 - That std's parallel sort kept each group's members in key order, since it has no claim for that. If it hadn't, they'd be sorted again.
