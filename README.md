@@ -159,31 +159,45 @@ On the survey, the allocator keeps about 13 bytes for each block and 16 for each
 
 ## What's proved, and what's tested
 ### Proved
-These hold for every heap, every batch and every request for room. The claims are in bulk/allocator.stet, apart from the index's in bulk/key_index.stet, the condition for lending in bulk/lending.stet, and `order_is_ignored` and `offsets_are_ignored` in bulkalloc.stet.
+These hold for every heap, every batch and every request for room.
+
+Placing:
 - **No two workers get the same byte.** A placed block overlaps no other in its plan, and none that's still allocated. It's inside the region, and is just as large as was asked.
 - **Arrival order changes nothing.** The same heap gives the same plan and the same holes, or the same rejection, for any order of the requests and the frees.
-- **A worker needn't catch up to free its block.** Whichever copies of the allocated blocks a batch frees, at whatever offsets, it gets the same plan and the same holes, or the same rejection.
-- **A free releases just the bytes that its block has now.** They all go to the holes or to the batch's new blocks. Every block that isn't freed stays allocated where it is, and loses no byte to either.
 - **A group is placed wholly or deferred wholly.**
-- **A batch is rejected just when it's faulty:** when a free matches no allocated block in key, size and serial, two frees match the same block, or two requests share a key. The fault that's reported is the one that NOTES.md names, and a rejected batch leaves the allocator exactly as it was. A block that has been freed never counts as allocated again.
-- **Nothing is lost.** Each request is either placed or deferred, and the plan has nothing else. A block stays allocated until it's freed or moved, and each byte is in just one hole or one allocated block.
-- **Nothing waits that one hole could hold.** A deferred request or group needs more than any one hole that's left has. A group may still wait when several holes could have held it between them.
+- **Nothing is lost.** Each request is either placed or deferred, and the plan has nothing else. A block stays allocated until it's freed, and each byte is in just one hole or one allocated block.
+- **A request or a group is deferred only if no single hole that's left could hold it.** A group may still wait when several holes could have held it between them.
 - **The holes are tidy:** in address order and inside the region, and none is empty or touches another.
 - **The tails are right.** They're just the holes that come right after one of the plan's blocks.
-- **A lookup gives no one another's block.** `plan.block(key)` finds the key's block whenever there is one, and never panics. Any block that an index returns is that key's block in the plan.
-- **A fill is refused just when one of the plan's blocks isn't allocated.** The refusal names the lowest-keyed such block, and leaves the region as it was.
-- **Making room never loses or mixes soundings.** Every allocated block is still allocated, with its key, size and serial, and holds the same bytes. It's inside the region, and overlaps no other. No byte changes outside the moved blocks' new places.
-- **Just the right blocks move:** those in the cheapest stretch, or the lowest on a tie, and never a pinned or an empty one. They keep their order, the stretch's holes become one, and the other holes stay as they were. The answer lists just those blocks, in address order, and their earlier copies are no longer allocated.
-- **Once room has been made for some requests' total, a batch of just those defers none.**
-- **Making room is refused just when a pin isn't allocated, or no stretch is enough.** The refusal names the oldest such pin, or else the largest size that would have succeeded, and leaves the allocator and the region as they were.
-- **`locate` finds a block just when one with its key, size and serial is allocated,** and gives that one.
 
-The lemmas behind them are in bulk/proofs/, and proofs/found/ saves the prover from repeating its longer searches. Your own claims can rely on these, and they cite the lemma `order_is_ignored` for arrival order, or `offsets_are_ignored` for earlier copies, as slow/relying.sh does. Your first release then proves them all again, which takes several minutes.
+Freeing:
+- **A worker needn't catch up to free its block.** Whatever offsets a batch gives for the allocated blocks that it frees, it gets the same plan and the same holes, or the same rejection.
+- **A free releases just the bytes that its block has now.** They all go to the holes or to the batch's new blocks. Every other block stays where it is, and loses no byte. A freed block never counts as allocated again.
+- **A batch is rejected just when it has one of these faults, and then changes nothing.** The first that applies is reported, and names the block with the lowest serial, or the lowest key.
+  1. A free matches no allocated block in key, size and serial.
+  2. Two frees match the same block.
+  3. Two requests share a key.
+
+Finding and filling:
+- **A lookup never returns another key's block.** `plan.block(key)` finds the key's block whenever the plan has one, and never panics. Any block that an index returns is that same block. Both give the offset where it was placed, even if it has since been moved or freed.
+- **`locate` says where a block is now.** It finds one just when a block with that key, size and serial is allocated.
+- **A fill is refused just when one of the plan's blocks has been freed or moved.** The refusal names the one with the lowest key, and leaves the region as it was.
+
+Making room:
+- **Making room never loses or mixes soundings.** Every allocated block is still allocated, with its key, size and serial, and holds the same bytes. It's inside the region, and overlaps no other. No byte changes outside the moved blocks' new places.
+- **Just the blocks in the cheapest stretch move,** or in the lowest if several tie, and never a pinned or an empty one. They keep their order, the stretch's holes become one, and the other holes stay as they were. The answer lists just those blocks, in address order.
+- **Once room has been made for some requests' total, none of them is deferred,** if the next batch has just those requests and no frees.
+- **Making room is refused just when a pin is out of date, or no stretch is enough.** A pin has to match an allocated block in every field, including its present offset. The refusal names the bad pin with the lowest serial, or else the largest size that would have succeeded. It leaves the allocator and the region as they were.
+
+The claims are in bulk/allocator.stet, apart from the index's in bulk/key_index.stet, the condition for lending in bulk/lending.stet, and `order_is_ignored` and `offsets_are_ignored` in bulkalloc.stet. The lemmas behind them are in bulk/proofs/, and proofs/found/ saves the prover from repeating its longer searches.
+
+Your own claims can rely on these. Cite `order_is_ignored` for arrival order, or `offsets_are_ignored` for earlier copies, as slow/relying.sh does. Your first release then proves them again, which takes several minutes.
 
 ### Where the proofs stop
-- They're about calls that return. It isn't proved that `apply`, `make_room` or `locate` as a whole ends, or that it never panics. The one loop that `stet add` doubts, in `Everywhere.first_fit`, is proved to end.
-- They treat a parallel loop as its calls made one after another. That the number of threads then changes nothing rests on Stet, whose parallel loops take only pure code. The proofs also rely on std's claims.
-- They end where `fill` starts to lend, though Stet itself never lends two threads the same byte. `fill` is generic, so it's proved for the writers that a program passes.
+- **Getting the same offsets on any number of threads is tested, not proved.** The proofs treat a parallel loop as its calls made one after another. That threads change nothing rests on Stet, whose parallel loops take only pure code. The proofs also rely on the claims of Stet's standard library.
+- **The rules are about one allocator and its own region.** A block from another allocator, an old copy of the allocator, or another buffer of the same size may be accepted, and soundings can then be lost with no warning. Nor does anything stop you from reading or writing the region yourself at a block's old offset.
+- **They're about calls that return.** It isn't proved that `apply`, `fill`, `make_room`, `locate` or an index always finishes, or never panics. The one loop that `stet add` says may not end, in `Everywhere.first_fit`, is proved to end.
+- **Which bytes `fill` lends to each writer is only tested,** though Stet itself never lends two threads the same byte. `fill` is generic, so its rule on refusals is only proved for your own writer if your release proves the claims again.
 
 ### Only tested
 - That `fill` lends each block its own bytes, once, and which writer's failure it reports. test/far_blocks.sh tries blocks past 4 GiB, and blocks larger than that.
