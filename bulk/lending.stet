@@ -22,7 +22,7 @@ internal fn lend<E>(
   (empty, sorted) = in_address_order(blocks)
   parallel.each_index(empty.size, i => {
     var nothing = List<u8>()
-    write(blocks[empty[i]], edit nothing)
+    lend_empty(blocks[empty[i]], edit nothing, write)
   })
 
   part_size = sorted.sum(runs => runs.size) / part_count + 1
@@ -38,6 +38,12 @@ internal fn lend<E>(
   parallel.parts(edit region, bounds, (k, edit bytes) => {
     lend_part(blocks, parts[k], bounds[k], edit bytes, write)
   })
+}
+
+// This mustn't be inline. If Stet could see that `bytes` is empty where `write` is called, it would
+// refuse to build a writer that indexes them, even in a program that has no empty blocks.
+fn lend_empty<E>(block: Block, edit bytes: [u8], write: pure fn(Block, edit [u8]) fails E) fails E {
+  lend_block(block, 0, edit bytes, write)
 }
 
 // Returns the positions of the empty blocks, and runs of the others, which are far fewer to sort.
