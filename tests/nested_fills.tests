@@ -1,0 +1,64 @@
+// Fills plans whose writers divide their tiles with allocators of their own.
+import bulkalloc { Allocator, Block, Plan, Request, StalePlan }
+import runtime
+import sim
+import tasks
+
+const passed_on = "a writer passed on another fill's StalePlan, and bytes may have been written"
+
+data BadTile { key: Int }
+
+fn write_key(block: Block, edit bytes: [u8]) { bytes.fill(u8(block.key)) }
+
+// Places key 99 in a tile, and fills that plan, which is refused if the block is freed first.
+fn divide(edit bytes: [u8], is_freed: Bool) {
+  var inner = Allocator.new(bytes.size)
+  plan = inner.apply([Request { key: 99, size: 1 }])
+  if is_freed { _ = inner.apply([], plan.placed) }
+  plan.fill(inner, edit bytes, write_key)
+}
+
+fn two_tiles(edit heap: Allocator) -> Plan {
+  heap.apply([Request { key: 1, size: 2 }, Request { key: 2, size: 2 }])
+}
+
+fn fill_passing_on(edit region: [u8], is_freed: Bool) {
+  var heap = Allocator.new(4)
+  two_tiles(edit heap).fill(heap, edit region, (block, edit bytes) => {
+    if block.key == 1 { bytes.fill(1) } else { divide(edit bytes, is_freed) }
+  })
+}
+
+fn fill_catching(edit region: [u8], is_freed: Bool) {
+  var heap = Allocator.new(4)
+  two_tiles(edit heap).fill(heap, edit region, (block, edit bytes) => {
+    if block.key == 1 { return bytes.fill(1) }
+    divide(edit bytes, is_freed) catch StalePlan(_) { fail BadTile { key: block.key } }
+  })
+}
+
+test "an inner fill's refusal stops the program, and isn't caught as the outer fill's" {
+  sim.allow_panics(1)
+  expect tasks.isolated(() => {
+    var region = List.filled(4, u8(0))
+    fill_passing_on(edit region, true) catch StalePlan(_) {}
+  }) fails tasks.StopReport { .. }
+
+  expect runtime.last_stop()?.message == passed_on
+}
+
+test "a writer can catch an inner fill's refusal, and fail in its own way" {
+  var region = List.filled(4, u8(0))
+  expect fill_catching(edit region, true) fails BadTile { key: 2 }
+}
+
+test "an inner fill that isn't refused writes its tile, whether or not the writer has a catch" {
+  var region = List.filled(4, u8(0))
+  if each(true, false) {
+    fill_catching(edit region, false)
+  } else {
+    fill_passing_on(edit region, false)
+  }
+
+  expect region == [1, 1, 99, 0]
+}
