@@ -12,7 +12,7 @@ None.
 6. A request or a group is deferred only if no single hole that's left could hold it.
 7. A program that imports the package can be released, and a writer that stays inside its blocks doesn't stop that. If it has no claim or `proved require` of its own to prove, its release doesn't prove the package again.
 8. A fill only ever writes bytes of blocks that are allocated at that moment, and lends each to its own block's writer alone, anywhere in the region.
-9. A refused fill changes nothing, and nor does a refusal to make room.
+9. A fill's refusal names one of that plan's blocks, and means that no byte has changed. A writer's failure never arrives as one, however the call is wrapped. A refusal to make room changes nothing either.
 10. Making room never loses or mixes soundings. Every allocated block holds the same bytes afterwards, inside the region, and shares none with another.
 11. Only making room moves a block. It never moves a pinned or an empty one, and writes no byte outside the moved blocks' new places.
 12. Once room has been made for the total of some requests, a batch of just those defers none.
