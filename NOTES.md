@@ -32,7 +32,7 @@ None.
 - Keys and group numbers only mean something within their batch. A later batch may reuse a key while its earlier block is still allocated.
 - The allocator doesn't remember deferred requests. The caller submits them again.
 - A group's number affects no offset, and a deferred group's empty members are deferred with it.
-- If several of `fill`'s calls fail, the failure of the block at the lowest offset is the one reported. Empty blocks come before the rest, in key order.
+- If several of `fill`'s calls fail, the failure of the block at the lowest offset is the one reported. Empty blocks come before the rest, in key order. A `StalePlan` that a writer passes on only stops the program if it's that failure.
 - A region whose size isn't the plan's capacity stops the program, even if the plan would have been refused. The capacity of the allocator that `fill` is given doesn't matter.
 - A pin only lasts for the call that it's given to.
 - Pins that aren't allocated are refused first, even for a size of 0, and the oldest is named, as for frees.

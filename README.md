@@ -55,6 +55,8 @@ A free that has an allocated block's key, size and serial frees that block, wher
 
 `fill` fails with `StalePlan` if any of the plan's blocks is no longer allocated, even an empty one. It then calls no writer and changes no byte, and the failure's `block` is the one with the lowest key. To handle that apart from your writer's own failures, write `catch StalePlan(stale) { … }`.
 
+**A writer that passes on a `StalePlan` stops the program,** with a message that says so, since it would otherwise look like the outer fill's refusal. So if a writer has a fill of its own that may be refused, catch that in the writer, and fail with a type of your own. A function of yours that takes the writer and is generic in its failures should say `fails StalePlan | E` of it, as `fill` does. With just `fails E`, `fill` couldn't see a `StalePlan` there, so a writer that can fail with one doesn't build.
+
 Free, pin or locate a block, or fill its plan, only with the allocator that placed it, since another may take it for one of its own.
 
 A request for 0 bytes needs no room, and gets an empty block at offset 0, which is freed like any other. Nothing is padded, so if every size is a multiple of 16, say, then so is every offset.

@@ -9,6 +9,7 @@ import ./by_key
 import ./choosing { Stretch }
 import ./gaps { Gaps }
 import ./guessing
+import ./hidden_refusals
 import ./holes { Span }
 import ./key_index { KeyIndex }
 import ./ledger { Block, Ledger, Marks }
@@ -36,7 +37,7 @@ Rejection is Shown {
 }
 
 // Why a fill was refused. `block` is the lowest-keyed of the plan's blocks that aren't allocated.
-// Only `fill` can make one, so that it can't be mistaken for a writer's own failure.
+// Only `fill` can make one, and a writer can't pass one on, so it's never a writer's failure.
 pub type StalePlan { pub readonly block: Block }
 
 StalePlan is Shown {
@@ -96,12 +97,12 @@ pub fn Plan.index(self) -> KeyIndex {
 // Calls `write` once for each placed block, on all cores, and lends it just that block's bytes of
 // the region. If calls fail, this fails with the lowest block's failure, and some of the blocks
 // after that one may have been written. If one of the blocks isn't allocated in `heap`, this fails
-// with StalePlan, and makes no calls.
+// with StalePlan, and makes no calls. A writer that passes on a StalePlan stops the program.
 pub fn Plan.fill<E>(
   self,
   heap: Allocator,
   edit region: [u8],
-  write: pure fn(Block, edit [u8]) fails E,
+  write: pure fn(Block, edit [u8]) fails StalePlan | E,
 ) fails StalePlan | E {
   require region.size == @capacity
   spec is_stale = any block in @placed { not heap.has(block) }
@@ -117,8 +118,11 @@ pub fn Plan.fill<E>(
   // A refused fill changes nothing.
   claim if is_stale { region == old region }
 
+  hidden_refusals.forbid<E>(write)
   if heap.allocated.first_unknown(@placed) is some(block) { fail StalePlan { block } }
-  lending.lend(@placed, proof_only(heap.allocated), edit region, write)
+  lending.lend(@placed, proof_only(heap.allocated), edit region, write) catch StalePlan(_) {
+    panic("a writer passed on another fill's StalePlan, and bytes may have been written")
+  }
 }
 
 pub type Allocator {
