@@ -20,9 +20,10 @@ internal fn lend<E>(
   proved require allocated.holds_all(blocks)
 
   (empty, sorted) = in_address_order(blocks)
-  parallel.each_index(empty.size, i => {
+  empty_parts = empty.chunks(empty.size / part_count + 1).list()
+  parallel.each_index(empty_parts.size, k => {
     var nothing = List<u8>()
-    lend_empty(blocks[empty[i]], edit nothing, write)
+    lend_empty(blocks, empty_parts[k], edit nothing, write)
   })
 
   part_size = sorted.sum(runs => runs.size) / part_count + 1
@@ -42,8 +43,13 @@ internal fn lend<E>(
 
 // This mustn't be inline. If Stet could see that `bytes` is empty where `write` is called, it would
 // refuse to build a writer that indexes them, even in a program that has no empty blocks.
-fn lend_empty<E>(block: Block, edit bytes: [u8], write: pure fn(Block, edit [u8]) fails E) fails E {
-  lend_block(block, 0, edit bytes, write)
+fn lend_empty<E>(
+  blocks: [Block],
+  positions: [Int],
+  edit bytes: [u8],
+  write: pure fn(Block, edit [u8]) fails E,
+) fails E {
+  for i in positions { lend_block(blocks[i], 0, edit bytes, write) }
 }
 
 // Returns the positions of the empty blocks, and runs of the others, which are far fewer to sort.
