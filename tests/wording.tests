@@ -1,0 +1,39 @@
+// People act on what a refusal says. One who's told that a moved block is gone will request it
+// again, and leak the first.
+import bulkalloc { Allocator, Block, Plan, Request }
+
+fn ask(key: Int, size: Size) -> Request { Request { key, size } }
+
+// Each of these returns what the caller is told, or none if the call succeeds.
+
+fn on_filling(heap: Allocator, plan: Plan) -> Text? {
+  var region = List.filled(plan.capacity, u8(0))
+  plan.fill(heap, edit region, (_, edit bytes) => bytes.fill(1)) catch stale { return "{stale}" }
+  none
+}
+
+fn on_pinning(take heap: Allocator, block: Block) -> Text? {
+  var region = List.filled(heap.capacity, u8(0))
+  _ = heap.make_room(0, edit region, [block]) catch refusal { return "{refusal}" }
+  none
+}
+
+test "a moved block is refused in the same words as one that was freed or never placed" {
+  var heap = Allocator.new(8), region = List.filled(8, u8(0))
+  first = heap.apply([ask(1, 2), ask(2, 2)])
+  second = heap.apply([ask(3, 2)])
+  _ = heap.apply([], [first.placed[1]])
+  moves = heap.make_room(4, edit region)
+  expect moves.map(move => (move.was.key, move.was.offset, move.now.offset)) == [(3, 4, 2)]
+
+  why = "was freed or moved, or was never allocated"
+  for refusing in [heap, Allocator.new(8)] {
+    expect on_filling(refusing, second)
+      == "the plan can't be filled, as the block for key 3 at offset 4 {why}"
+    expect on_pinning(refusing, second.placed[0])
+      == "the block for key 3 at offset 4 can't be pinned, as it {why}"
+  }
+
+  expect on_filling(heap, first)
+    == "the plan can't be filled, as the block for key 2 at offset 2 {why}"
+}
