@@ -1,6 +1,7 @@
 // People act on what a refusal says. One who's told that a moved block is gone will request it
 // again, and leak the first.
 import bulkalloc { Allocator, Block, Plan, Request }
+import random
 
 fn ask(key: Int, size: Size) -> Request { Request { key, size } }
 
@@ -15,6 +16,11 @@ fn on_filling(heap: Allocator, plan: Plan) -> Text? {
 fn on_pinning(take heap: Allocator, block: Block) -> Text? {
   var region = List.filled(heap.capacity, u8(0))
   _ = heap.make_room(0, edit region, [block]) catch refusal { return "{refusal}" }
+  none
+}
+
+fn on_freeing(take heap: Allocator, block: Block) -> Text? {
+  _ = heap.apply([], [block]) catch rejection { return "{rejection}" }
   none
 }
 
@@ -36,4 +42,38 @@ test "a moved block is refused in the same words as one that was freed or never 
 
   expect on_filling(heap, first)
     == "the plan can't be filled, as the block for key 2 at offset 2 {why}"
+}
+
+// Each plan has one block, so every message is about that one.
+test "whatever became of a block, each refusal of it has that among its reasons" (
+  sizes: List<u8>,
+  seed: u32,
+) {
+  var heap = Allocator.new(sizes.sum(size => Int(size))), rng = random.new(seed)
+  var region = List.filled(heap.capacity, u8(0))
+  var other = Allocator.new(heap.capacity)
+  plans = List.filled_by(sizes.size, key => {
+    request = ask(key, sizes[key])
+    if rng.chance(0.1) { (other.apply([request]), false) } else { (heap.apply([request]), true) }
+  })
+
+  for (plan, is_ours) in plans {
+    if is_ours and rng.chance(0.4) { _ = heap.apply([], plan.placed) }
+  }
+
+  _ = heap.make_room(rng.below(heap.free_bytes() + 1), edit region)
+  for (plan, is_ours) in plans {
+    block = plan.placed[0]
+    truth = if not is_ours {
+      "never allocated"
+    } else if heap.locate(block) is none {
+      "freed"
+    } else {
+      "moved"
+    }
+
+    for told in [on_filling(heap, plan), on_pinning(heap, block), on_freeing(heap, block)] {
+      if told is some(words) { expect words.contains(truth) }
+    }
+  }
 }
