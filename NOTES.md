@@ -35,6 +35,6 @@ None.
 - If several of `fill`'s calls fail, the failure of the block at the lowest offset is the one reported. Empty blocks come before the rest, in key order. A `StalePlan` that a writer passes on only stops the program if it's that failure.
 - A region whose size isn't the plan's capacity stops the program, even if the plan would have been refused. The capacity of the allocator that `fill` is given doesn't matter.
 - A pin only lasts for the call that it's given to.
-- Pins that aren't allocated are refused first, even for a size of 0, and the oldest is named, as for frees.
+- Pins that were freed, moved or never placed are refused first, even for a size of 0, and the oldest is named, as for frees.
 - A region whose size isn't the allocator's capacity stops the program, even if making room would have been refused. So does a negative size. A size that no region could hold is only refused.
-- A moved block's earlier copy is refused for a pin or a fill in the same words as a block that was freed.
+- A refused pin or fill says that its block "was freed or moved, or was never allocated", whichever of those happened.

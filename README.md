@@ -53,7 +53,7 @@ A free that has an allocated block's key, size and serial frees that block, wher
 - `:duplicate_free` names a block that's listed twice, even with different offsets, where it is now.
 - `:duplicate_key` names a key that two requests share.
 
-`fill` fails with `StalePlan` if any of the plan's blocks is no longer allocated, even an empty one. It then calls no writer and changes no byte, and the failure's `block` is the one with the lowest key. To handle that apart from your writer's own failures, write `catch StalePlan(stale) { … }`.
+`fill` fails with `StalePlan` if any of the plan's blocks has been freed or moved, even an empty one, or was never placed by that allocator. It then calls no writer and changes no byte, and the failure's `block` is the one with the lowest key. To handle that apart from your writer's own failures, write `catch StalePlan(stale) { … }`.
 
 **A writer that passes on a `StalePlan` stops the program,** with a message that says so, since it would otherwise look like the outer fill's refusal. So if a writer has a fill of its own that may be refused, catch that in the writer, and fail with a type of your own. A function of yours that takes the writer and is generic in its failures should say `fails StalePlan | E` of it, as `fill` does. With just `fails E`, `fill` couldn't see a `StalePlan` there, so a writer that can fail with one doesn't build.
 
@@ -108,10 +108,10 @@ fn main() {
 A *stretch* is one or more consecutive holes with no pinned block between them. Of those whose holes total at least the size, `make_room` takes the one with the fewest allocated bytes between its holes, or the lowest if they tie. Those blocks slide down, in order and with no gaps, so that its holes become one. Nothing moves if one hole is already enough, or if the size is 0. Empty blocks never move, and pinning one holds nothing back.
 
 It fails with a `Refusal`, and changes nothing, in two cases:
-- `:pin_not_allocated(block)` names the oldest pinned block that isn't allocated. This comes first.
+- `:pin_not_allocated(block)` names the oldest pinned block that was freed or moved, or was never allocated. This comes first.
 - `:too_large(largest)` gives the largest size that would have succeeded with those pins.
 
-A moved block keeps its key, size and serial, so any earlier copy can still free it or locate it. Pins and fills depend on the place, so for those an earlier copy isn't allocated, and it can't be pinned. The plan that placed it still has that copy, and can't be filled again. So fill a plan before you make room, or else pin its blocks.
+A moved block keeps its key, size and serial, so any earlier copy can still free it or locate it. Pins and fills depend on the place, so an earlier copy can't be pinned, though its block is still allocated. The plan that placed it still has that copy, and can't be filled again. So fill a plan before you make room, or else pin its blocks.
 
 ## How requests are placed
 Requests line up in key order, with each group at its lowest key. The first goes in the lowest hole that holds it, along with as many of the next as their running totals say will fit, and so on. With more than 512 holes and 2,048 requests, the holes are split into fixed zones that are packed at the same time, and requests that only some zones can hold go first (bulk/placing.stet).

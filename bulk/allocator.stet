@@ -36,13 +36,14 @@ Rejection is Shown {
   }
 }
 
-// Why a fill was refused. `block` is the lowest-keyed of the plan's blocks that aren't allocated.
-// Only `fill` can make one, and a writer can't pass one on, so it's never a writer's failure.
+// Why a fill was refused. `block` is the lowest-keyed of the plan's blocks that were freed or
+// moved. Only `fill` can make one, and a writer can't pass one on, so it's never a writer's
+// failure.
 pub type StalePlan { pub readonly block: Block }
 
 StalePlan is Shown {
   fn text(self) -> Text {
-    "the plan can't be filled, as {describe(@block)} isn't allocated"
+    "the plan can't be filled, as {describe(@block)} {not_in_place}"
   }
 }
 
@@ -52,7 +53,7 @@ pub type Refusal = pin_not_allocated(Block) | too_large(Size)
 Refusal is Shown {
   fn text(self) -> Text {
     match self {
-      :pin_not_allocated(block) => "{describe(block)} can't be pinned, as it isn't allocated"
+      :pin_not_allocated(block) => "{describe(block)} can't be pinned, as it {not_in_place}"
       :too_large(largest) => "room can only be made for a size of up to {largest}"
     }
   }
@@ -62,6 +63,9 @@ Refusal is Shown {
 pub data Move { was: Block, now: Block }
 
 fn describe(block: Block) -> Text { "the block for key {block.key} at offset {block.offset}" }
+
+// A fill or a pin needs a block's present offset, so one that's refused may still be allocated.
+const not_in_place = "was freed or moved, or was never allocated"
 
 // What became of a batch.
 pub type Plan {
@@ -96,8 +100,9 @@ pub fn Plan.index(self) -> KeyIndex {
 
 // Calls `write` once for each placed block, on all cores, and lends it just that block's bytes of
 // the region. If calls fail, this fails with the lowest block's failure, and some of the blocks
-// after that one may have been written. If one of the blocks isn't allocated in `heap`, this fails
-// with StalePlan, and makes no calls. A writer that passes on a StalePlan stops the program.
+// after that one may have been written. If `heap` has freed or moved one of the blocks, or never
+// placed it, this fails with StalePlan, and makes no calls. A writer that passes on a StalePlan
+// stops the program.
 pub fn Plan.fill<E>(
   self,
   heap: Allocator,

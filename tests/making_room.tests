@@ -121,7 +121,8 @@ test "a region of the wrong size stops the program, even if the call would have 
 test "a refusal says what's wrong" {
   expect "{Refusal.too_large(8)}" == "room can only be made for a size of up to 8"
   expect "{Refusal.pin_not_allocated(Scene.new().block(3))}"
-    == "the block for key 3 at offset 6 can't be pinned, as it isn't allocated"
+    == "the block for key 3 at offset 6 can't be pinned, as it was freed or moved, "
+      + "or was never allocated"
 }
 
 test "a copy from before a move frees the block" {

@@ -65,7 +65,9 @@ test "a freed empty block counts, and a refusal isn't the writer's failure" {
     fail Rejection.not_allocated(block)
   }) fails StalePlan(stale)
     and stale.block == plan.placed[1]
-    and "{stale}" == "the plan can't be filled, as the block for key 2 at offset 0 isn't allocated"
+    and "{stale}"
+      == "the plan can't be filled, as the block for key 2 at offset 0 was freed or moved, "
+        + "or was never allocated"
 }
 
 test "another allocator refuses a plan, unless it has blocks that match in every field" {
