@@ -39,7 +39,7 @@ For a longer example, `stet build demo/main.stet -o tmp/demo && tmp/demo`.
 | `Request { key, size, group }` | A key is any Int that's unique in its batch. Requests with the same `group` are indivisible, though they may land in different holes. Leave it out for a lone request |
 | `heap.apply(requests, frees)` | Frees blocks, places requests, and returns a Plan. Join all the workers' lists, in any order. A free's offset is ignored |
 | `plan.placed`, `plan.block(key)` | The Blocks in key order, or one of them. Keep a Block to free it later, even if it moves |
-| `plan.index()` | An index whose `block(key)` gives the same answers, about five times faster in a large plan. It takes one pass to make, and borrows the plan |
+| `plan.index()` | An index whose `block(key)` gives the same answers. In a large plan it's about five times faster for counters and some other keys, but it can be slower (see [Speed](#speed)). It takes one pass to make, and borrows the plan |
 | `plan.deferred` | The requests that there was no room for, ready for another batch |
 | `plan.tails` | The bytes left at the end of each hole that the batch partly filled |
 | `plan.fill(heap, edit region, write)` | Lends each block's bytes to `write`, on all cores. The region's size has to be the capacity. A plan can be filled any number of times, until one of its blocks is freed or moved |
@@ -129,7 +129,21 @@ bench/survey.stet maps a million tiles over 40 passes. Each pass after the first
 | `plan.index()`, and a lookup for each request | 45 ms | 10 ms |
 | `fill`'s lending, which mostly waits for memory | 105 ms | 30 ms |
 
-The same lookups by `plan.block` take 59 ms on four threads. bench/main.stet times `apply` on other loads:
+The same lookups by `plan.block` take 59 ms on four threads. What the index gains depends on the keys, as bench/lookups.stet shows. These times are on 4 threads, and count making the index:
+
+| Looking up a million keys | By the index | By the plan |
+|-|-:|-:|
+| A counter | 5 ms | 32 ms |
+| Row times 2^32, plus column | 5 ms | 36 ms |
+| Hashes | 6 ms | 31 ms |
+| Row times 1,000,000, plus column | 37 ms | 82 ms |
+| Three numbers, packed into 21 bits each | 34 ms | 85 ms |
+| A counter, and one key of 1,000,000,000,000 | 47 ms | 37 ms |
+| Row times 2^32, plus column, and one key of -1 | 38 ms | 36 ms |
+
+So it's five times faster for keys that are spread evenly, such as counters and hashes, and for two counters that are packed together by a power of two. Keys that come in other clusters are about twice as fast. With even one key that's far from the rest, it gains nothing and may be slower, so use `plan.block`.
+
+bench/main.stet times `apply` on other loads:
 
 | A million requests | 1 thread | 4 threads |
 |-|-:|-:|
@@ -151,7 +165,7 @@ A call that moves anything goes over all the blocks. It copies bytes through a b
 Freeing 500,000 moved blocks then takes about 14 ms on 1 thread and 6 ms on 4, whether or not their workers have caught up.
 
 bench/shapes.stet times tiny and unusual batches.
-- Keys are quickest if they're counters, or two numbers packed together, such as a row and a column.
+- Keys are quickest if they're counters, or two numbers packed together by a power of two, such as a row and a column.
 - Groups are quickest if their members are neighbors in key order. Those that each need more than a zone's 512 holes are packed on one thread.
 - Every batch goes over all the holes, which takes about 4 ms for 500,000 of them, so this doesn't suit one request at a time.
 - `fill` first looks up every block in the allocator. That adds about 7% to the survey's filling, and a third or more where blocks average 64 bytes.

@@ -90,8 +90,9 @@ pub inline fn Plan.block(self, key: Int) -> Block? {
   guessing.find(@placed, key)
 }
 
-// Returns an index whose `block` gives the same answers as the plan's, several times faster. It
-// takes a pass over the plan, so make one for all the workers to share.
+// Returns an index whose `block` gives the same answers as the plan's. It's several times faster
+// for evenly spread keys, but can be slower if one is far from the rest. It takes a pass over the
+// plan, so make one for all the workers to share.
 pub fn Plan.index(self) -> KeyIndex {
   claim result.blocks == @placed
 
