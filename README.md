@@ -4,6 +4,8 @@ A bulk allocator for Stet. It takes a batch of requests and frees, merges the fr
 
 Add it with `stet add DIR local/bulkalloc`, where DIR is this folder.
 
+**Any claim in your program, even one that has nothing to do with this package, makes `stet release` or `stet prove` prove the package again.** That takes 2 to 3 minutes on 4 cores, where a release with no claim takes seconds. Stet caches the proofs, so you pay once on each machine, and later releases take seconds again, even after you edit your code or your claims. You pay again whenever that cache is empty, as on every run of a CI that doesn't keep it, even if you commit proofs/found/. Expect to after an upgrade of the package or of Stet, too. `stet check` and `stet build` never pay it.
+
 ```stet
 import local/bulkalloc { Allocator, Request }
 
@@ -207,7 +209,7 @@ Making room:
 
 The claims are in bulk/allocator.stet, apart from the index's in bulk/key_index.stet, the condition for lending in bulk/lending.stet, and `order_is_ignored` and `offsets_are_ignored` in bulkalloc.stet. The lemmas behind them are in bulk/proofs/, and proofs/found/ saves the prover from repeating its longer searches.
 
-Your own claims can rely on these. Cite `order_is_ignored` for arrival order, or `offsets_are_ignored` for earlier copies, as slow/relying.sh does. Your first release then proves them again, which takes several minutes.
+Your own claims can rely on these. Cite `order_is_ignored` for arrival order, or `offsets_are_ignored` for earlier copies, as slow/relying.sh does. As with any claim of yours, your first release on each machine then proves them again, which takes minutes.
 
 ### Where the proofs stop
 - **Getting the same offsets on any number of threads is tested, not proved.** The proofs treat a parallel loop as its calls made one after another. That threads change nothing rests on Stet, whose parallel loops take only pure code. The proofs also rely on the claims of Stet's standard library.
