@@ -10,7 +10,7 @@ None.
 4. A batch with a duplicate free is rejected, even if the two copies have different offsets, and a rejected batch changes nothing.
 5. Nothing is lost: every request is either placed or deferred, and every byte is in one block or one hole.
 6. A request or a group is deferred only if no single hole that's left could hold it.
-7. A program that imports the package can be released, and a writer that stays inside its blocks doesn't stop that. If it has no claim or `proved require` of its own to prove, its release doesn't prove the package again.
+7. A program that imports the package can be released, and a writer that stays inside its blocks doesn't stop that, unless rule 9 could be kept in no other way (see README.md on generic functions). If the program has no claim or `proved require` of its own to prove, its release doesn't prove the package again.
 8. A fill only ever writes bytes of blocks that are allocated at that moment, and lends each to its own block's writer alone, anywhere in the region.
 9. A fill's refusal names one of that plan's blocks, and means that no byte has changed. A writer's failure never arrives as one, however the call is wrapped. A refusal to make room changes nothing either.
 10. Making room never loses or mixes soundings. Every allocated block holds the same bytes afterwards, inside the region, and shares none with another.

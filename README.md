@@ -220,14 +220,16 @@ Your own claims can rely on these. Cite `order_is_ignored` for arrival order, or
 ### Only tested
 - That `fill` lends each block its own bytes, once, and which writer's failure it reports. test/far_blocks.sh tries blocks past 4 GiB, and blocks larger than that.
 - That a refused fill calls no writer.
+- That a writer's failure never arrives as a refusal. tests/nested_fills.tests tries generated writers, and test/passing_on.sh wraps the call in several ways.
 - That an index misses no block, and that `free_bytes()` is right.
 - Which hole each request gets, and that a group's number makes no difference to it. Plans, holes and rejections are compared with those of a plain sequential allocator, tests/plain.stet. The scripts in test/ compare all three benchmarks' digests with those from before the allocator was tuned.
 - That no batch makes `apply` panic or hang. tests/audit.stet also checks the rules after each of many generated batches, and of bench/main.stet's.
 - That `make_room` and `locate` don't panic or hang, and that the order of the pins changes nothing. tests/same_moves.tests compares moves, bytes, refusals and the frees of earlier copies with tests/plain.stet's, and test/far_blocks.sh moves blocks past 4 GiB.
 - Real threads. On 1, 2, 3 and 4 of them, test/threads.sh compares digests of plans, and test/faults.sh checks which rejection a batch with several faults gets, and which failure or refusal `fill` reports. On 1, 3 and 4, test/room.sh compares the moves and bytes in 1 GB, has all threads locate blocks at once, and frees up to a million earlier copies.
-- That a program which imports the package can be released. test/importing.sh releases three that claim nothing, and slow/relying.sh, which the gate doesn't run, releases one that relies on the claims.
+- That a program which imports the package can be released. test/importing.sh releases three that claim nothing, and slow/relying.sh, which the gate doesn't run, releases one that relies on the claims. test/writers.sh releases many writers that stay inside their blocks, and one that doesn't, which stops when it runs.
 
 ### Checked at run time
 - The size of the region that `fill` or `make_room` is given, and that the room asked for isn't negative.
+- That a writer stays inside its block, and doesn't pass on a `StalePlan`.
 - The indexes and arithmetic that aren't proved safe, which `stet add` counts, and five cases that shouldn't arise. One that failed would panic, and not give a wrong plan.
 - That std's parallel sort kept each group's members in key order, since it has no claim for that. If it hadn't, they'd be sorted again.
