@@ -1,5 +1,5 @@
-fn ask(key: Int, size: Size) -> Request { Request { key, size } }
-fn span(offset: Size, size: Size) -> Span { Span { offset, size } }
+import ../tests/helpers { BadTile, ask, member, span, write_key }
+
 fn Plan.offsets(self) -> List<(Int, Int)> { @placed.map(block => (block.key, Int(block.offset))) }
 
 test "in an empty region, offsets are the running totals in key order" {
@@ -133,8 +133,6 @@ test "a rejection says what was wrong" {
     == "the block for key 7 at offset 16 was already freed, or was never allocated"
 }
 
-fn member(key: Int, size: Size, group: Int) -> Request { Request { key, size, group } }
-
 test "a group takes its turn at its lowest key, whatever it's called" {
   (a, b) = each((1, 2), (2, 1), (Int.max_value(), Int.min_value()))
   var heap = Allocator.new(100)
@@ -168,13 +166,11 @@ test "groups that span many chunks stay whole" {
 test "filling writes each block's own bytes, and no others" {
   var heap = Allocator.new(10), region = List.filled(10, u8(0))
   first = heap.apply([ask(1, 2), ask(2, 3)])
-  first.fill(heap, edit region, (block, edit bytes) => bytes.fill(u8(block.key)))
+  first.fill(heap, edit region, write_key)
   second = heap.apply([ask(3, 5), ask(4, 1), ask(5, 0), ask(6, 9)], [first.placed[0]])
-  second.fill(heap, edit region, (block, edit bytes) => bytes.fill(u8(block.key)))
+  second.fill(heap, edit region, write_key)
   expect region == [4, 1, 2, 2, 2, 3, 3, 3, 3, 3]
 }
-
-data BadTile { key: Int }
 
 test "filling reaches empty blocks too, and passes on a worker's failure" {
   var heap = Allocator.new(10), region = List.filled(10, u8(0))

@@ -1,6 +1,5 @@
 import random
-
-fn span(offset: Size, size: Size) -> Span { Span { offset, size } }
+import ../tests/helpers { span }
 
 fn merged(holes: [Span], freed: [Span]) -> List<Span> {
   buckets = Buckets.new(freed.map(each => each.offset), holes.size + freed.size)

@@ -3,6 +3,7 @@
 import bulkalloc { Allocator, Block, Move, Plan, Request }
 import random
 import ./audit { insist }
+import ./helpers { write_key }
 
 const four_gib = 1 << 32
 
@@ -10,7 +11,7 @@ fn check_last_bytes() {
   var heap = Allocator.new(four_gib + 8), region = List.filled(four_gib + 8, u8(0))
   _ = heap.apply([Request { key: 1, size: four_gib }])
   plan = heap.apply([Request { key: 2, size: 4 }, Request { key: 3, size: 4 }])
-  plan.fill(heap, edit region, (block, edit bytes) => bytes.fill(u8(block.key)))
+  plan.fill(heap, edit region, write_key)
   insist(region[four_gib..] == [2, 2, 2, 2, 3, 3, 3, 3], "blocks past 4 GiB get their own bytes")
   insist(region[..8].all(byte => byte == 0), "a fill writes nothing else")
 }

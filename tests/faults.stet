@@ -3,18 +3,10 @@
 // find them.
 import bulkalloc { Allocator, Block, Plan, Rejection, Request }
 import random { Rng }
+import ./audit { insist }
+import ./helpers { BadTile }
 
 const count = 200_000
-
-data Wrong { what: Text }
-
-Wrong is Shown {
-  fn text(self) -> Text { "wrong: {@what}" }
-}
-
-fn insist(holds: Bool, what: Str) {
-  if not holds { fail Wrong { what } }
-}
 
 // Counters get a slot each, and the other two make the allocator compare the keys themselves.
 type Keys = counted | hashed | with_outlier
@@ -84,8 +76,6 @@ fn Scene.check_rejections(self, edit rng: Rng) {
   @check_rejection(keys, altered + stale[4..], :not_allocated(altered[0]), edit rng)
 }
 
-data Refused { key: Int }
-
 // Keeps a thread busy for some milliseconds. The answer is only there so that the work is done.
 fn dawdle(seed: Int) -> Bool {
   var state = u64.wrap(seed) | 1
@@ -93,19 +83,19 @@ fn dawdle(seed: Int) -> Bool {
   state != 0
 }
 
-// The first of the refused blocks is slow to fail, so that on real threads the others fail earlier.
-fn check_failure(heap: Allocator, plan: Plan, refused: [Block]) {
-  keys = Set.of(refused.map(block => block.key))
-  first = refused[0]
+// The first of the failing blocks is slow, so that on real threads the others fail earlier.
+fn check_failure(heap: Allocator, plan: Plan, failing: [Block]) {
+  keys = Set.of(failing.map(block => block.key))
+  first = failing[0]
   var region = List.filled(plan.capacity, u8(0)), found: Int? = none
   plan.fill(heap, edit region, (block, edit bytes) => {
     if keys.has(block.key) and (block != first or dawdle(block.key)) {
-      fail Refused { key: block.key }
+      fail BadTile { key: block.key }
     }
 
     bytes.fill(1)
-  }) catch Refused(refusal) {
-    found = refusal.key
+  }) catch BadTile(bad) {
+    found = bad.key
   }
 
   insist(found == first.key, "fill should report the failure of key {first.key}")

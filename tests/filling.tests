@@ -4,8 +4,7 @@ import random
 import sim
 import tasks
 import ./audit
-
-data Refused { key: Int }
+import ./helpers { BadTile }
 
 fn check_filling(count: Int, room: Int, seed: Int) {
   var heap = Allocator.new(count * room), rng = random.new(seed)
@@ -21,13 +20,13 @@ fn check_filling(count: Int, room: Int, seed: Int) {
   var region = List.filled(heap.capacity, u8(0))
   for smallest in [0, 1] {
     from = rng.below(count + 1)
-    refused = plan.placed.filter(block => block.key >= from and block.size >= smallest)
-    lowest = refused.min_by(block => (block.offset + block.size, block.key)) else continue
+    failing = plan.placed.filter(block => block.key >= from and block.size >= smallest)
+    lowest = failing.min_by(block => (block.offset + block.size, block.key)) else continue
     var failed: Int? = none
     plan.fill(heap, edit region, (block, edit _bytes) => {
-      if block.key >= from and block.size >= smallest { fail Refused { key: block.key } }
-    }) catch Refused(refusal) {
-      failed = refusal.key
+      if block.key >= from and block.size >= smallest { fail BadTile { key: block.key } }
+    }) catch BadTile(bad) {
+      failed = bad.key
     }
 
     expect failed == lowest.key
@@ -50,7 +49,7 @@ test "a block is lent whole, though only its start is fetched early" {
   audit.check_fill(heap, plan)
 }
 
-test "a region of the wrong size is refused, even if the blocks would fit" {
+test "a region of the wrong size stops the program, even if the blocks would fit" {
   sim.allow_panics(1)
   var heap = Allocator.new(10)
   (plan, size) = (heap.apply([Request { key: 1, size: 4 }]), each(9, 11))

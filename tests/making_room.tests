@@ -2,9 +2,8 @@
 import bulkalloc { Allocator, Block, Move, Refusal, Request, Span, StalePlan }
 import sim
 import tasks
+import ./helpers { ask, span }
 
-fn ask(key: Int, size: Size) -> Request { Request { key, size } }
-fn span(offset: Size, size: Size) -> Span { Span { offset, size } }
 fn move(was: Block, offset: Size) -> Move { Move { was, now: Block { ..was, offset } } }
 fn counting(size: Size) -> List<u8> { List.filled_by(size, offset => u8(offset)) }
 

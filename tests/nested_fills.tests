@@ -3,12 +3,9 @@ import bulkalloc { Allocator, Block, Plan, Request, StalePlan }
 import runtime
 import sim
 import tasks
+import ./helpers { BadTile, write_key }
 
 const passed_on = "a writer passed on another fill's StalePlan, and bytes may have been written"
-
-data BadTile { key: Int }
-
-fn write_key(block: Block, edit bytes: [u8]) { bytes.fill(u8(block.key)) }
 
 // Places key 99 in a tile, and fills that plan, which is refused if the block is freed first.
 fn divide(edit bytes: [u8], is_freed: Bool) {

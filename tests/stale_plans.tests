@@ -2,9 +2,7 @@
 import bulkalloc { Allocator, Block, Plan, Rejection, Request, StalePlan }
 import random
 import ./audit
-
-fn ask(key: Int, size: Size) -> Request { Request { key, size } }
-fn write_key(block: Block, edit bytes: [u8]) { bytes.fill(u8(block.key)) }
+import ./helpers { ask, write_key }
 
 // Fills the plan, and returns the block that it was refused for, if any.
 fn refusal(plan: Plan, heap: Allocator, edit region: [u8]) -> Block? {

@@ -2,8 +2,7 @@
 // again, and leak the first.
 import bulkalloc { Allocator, Block, Plan, Request }
 import random
-
-fn ask(key: Int, size: Size) -> Request { Request { key, size } }
+import ./helpers { ask }
 
 // Each of these returns what the caller is told, or none if the call succeeds.
 
