@@ -3,6 +3,7 @@
 import bulkalloc { Allocator, Block, Request }
 import parallel
 import random
+import ../tests/key_shapes { KeyShape }
 import ./digest
 
 const count = 1_000_000
@@ -18,14 +19,11 @@ type Shape =
 
 fn Shape.request(self, n: Int, edit rng: random.Rng) -> Request {
   (row, column) = (n / 1000, n % 1000)
-  usual = Request { key: (row << 32) + column, size: rng.below(129) }
+  usual = Request { key: KeyShape.grid.key(n), size: rng.below(129) }
   match self {
-    :hashed_keys => Request { ..usual, key: Int.wrap(u64(n) *% 0x9e37_79b9_7f4a_7c15) }
-    :one_outlying_key => Request { ..usual, key: if n == 0 { Int.max_value() } else { n } }
-    :cube_of_keys => Request {
-      ..usual,
-      key: ((n / 10_000) << 42) + ((n / 100 % 100) << 21) + n % 100,
-    }
+    :hashed_keys => Request { ..usual, key: KeyShape.hashed.key(n) }
+    :one_outlying_key => Request { ..usual, key: KeyShape.counter_with_max.key(n) }
+    :cube_of_keys => Request { ..usual, key: KeyShape.cube.key(n) }
     :square_swaths => Request { ..usual, group: row / 8 * 1000 + column / 8 }
     :one_group => Request { ..usual, group: 0 }
     :equal_sizes => Request { ..usual, size: 64 }

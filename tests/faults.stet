@@ -5,24 +5,14 @@ import bulkalloc { Allocator, Block, Plan, Rejection, Request }
 import random { Rng }
 import ./audit { insist }
 import ./helpers { BadTile }
+import ./key_shapes { KeyShape }
 
 const count = 200_000
-
-// Counters get a slot each, and the other two make the allocator compare the keys themselves.
-type Keys = counted | hashed | with_outlier
-
-fn Keys.key(self, n: Int) -> Int {
-  match self {
-    :counted => n
-    :hashed => Int.wrap(u64(n) *% 0x9e37_79b9_7f4a_7c15)
-    :with_outlier => if n == 0 { Int.max_value() } else { n }
-  }
-}
 
 // A fragmented heap, and a valid batch for it. Each list is in order of age or of key.
 type Scene { heap: Allocator, requests: List<Request>, frees: List<Block>, stale: List<Block> }
 
-fn Scene.new(keys: Keys, edit rng: Rng) -> Scene {
+fn Scene.new(keys: KeyShape, edit rng: Rng) -> Scene {
   var heap = Allocator.new(70 * count)
   requests = List.filled_by(count, n => Request { key: keys.key(n), size: rng.below(100) })
   blocks = heap.apply(requests).placed
@@ -135,7 +125,9 @@ fn check_refusal(keys: [Int]) {
 
 fn main() {
   var rng = random.new(1)
-  for keys in Keys.all {
+
+  // Counters get a slot each, and the other two make the allocator compare the keys themselves.
+  for keys in [KeyShape.counter, :hashed, :counter_with_max] {
     scene = Scene.new(keys, edit rng)
     scene.check_rejections(edit rng)
     scene.check_failures(edit rng)

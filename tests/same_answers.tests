@@ -1,22 +1,13 @@
 // Runs series of batches through the allocator and its plain version, and compares every answer.
 import bulkalloc { Allocator, Block, Rejection, Request }
 import random { Rng }
+import ./key_shapes { KeyShape }
 import ./plain
 
-type KeyShape = counted | around_zero | grid | cube | strided | hashed | with_outliers
-
-// Different numbers get different keys.
-fn KeyShape.key(self, n: Int) -> Int {
-  match self {
-    :counted => n + 1000
-    :around_zero => n - 50
-    :grid => ((n / 100) << 32) + n % 100
-    :cube => ((n / 100 - 3) << 42) + ((n / 10 % 10) << 21) + n % 10
-    :strided => n * 48_000
-    :hashed => Int.wrap(u64(n) *% 0x9e37_79b9_7f4a_7c15)
-    :with_outliers => [Int.min_value(), Int.max_value()].get(n) else n
-  }
-}
+// The shapes that a batch of a few hundred keys can show.
+type SmallShape = KeyShape
+  where it is :counter_from_1000 | :counter_around_zero | :small_grid | :small_cube | :strided
+    | :hashed | :counter_with_min_and_max
 
 type GroupShape = lone | stretches | patches | scattered | one_large
 
@@ -119,7 +110,7 @@ fn Load.compare(self, passes: Int, edit rng: Rng) {
 
 test "small batches get the plain version's answers" (
   count: u8,
-  keys: KeyShape,
+  keys: SmallShape,
   groups: GroupShape,
   seed: u32,
 ) {
@@ -131,11 +122,11 @@ test "small batches get the plain version's answers" (
 test "batches that need zones and several chunks get the plain version's answers" {
   set_time_limit(120s)
   load = each(
-    Load { count: 24_000, keys: :grid, groups: :stretches, scale: 12, room: 65 },
-    Load { count: 9000, keys: :grid, groups: :patches, scale: 1, room: 50 },
+    Load { count: 24_000, keys: :small_grid, groups: :stretches, scale: 12, room: 65 },
+    Load { count: 9000, keys: :small_grid, groups: :patches, scale: 1, room: 50 },
     Load { count: 9000, keys: :hashed, groups: :scattered, scale: 1 << 36, room: 45 },
-    Load { count: 9000, keys: :with_outliers, groups: :lone, scale: 1000, room: 30 },
-    Load { count: 9000, keys: :cube, groups: :one_large, scale: 3, room: 70 },
+    Load { count: 9000, keys: :counter_with_min_and_max, groups: :lone, scale: 1000, room: 30 },
+    Load { count: 9000, keys: :small_cube, groups: :one_large, scale: 3, room: 70 },
   )
 
   var rng = random.new(load.room)
