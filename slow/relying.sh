@@ -4,13 +4,7 @@
 # differently there. This takes several minutes. Run it from the top, after any change to a proof.
 set -e
 
-package=$(pwd)
-work=$(mktemp -d)
-trap 'rm -rf "$work"' EXIT
-cd "$work"
-mkdir src
-cp "$package/package.stet" .
-stet add "$package" local/bulkalloc
+. test/setup/importer.sh
 
 cat > src/main.stet <<'END'
 import local/bulkalloc {

@@ -2,13 +2,7 @@
 # Adds the package to a new project, as a user would, and releases programs that use it there.
 set -e
 
-package=$(pwd)
-work=$(mktemp -d)
-trap 'rm -rf "$work"' EXIT
-cd "$work"
-mkdir src
-cp "$package/package.stet" .
-stet add "$package" local/bulkalloc
+. test/setup/importer.sh
 
 # These programs claim nothing, so their releases shouldn't spend minutes on the package's proofs.
 release() {

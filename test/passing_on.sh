@@ -3,13 +3,7 @@
 # inner fill's refusal. That must never reach the program's `catch StalePlan`.
 set -e
 
-package=$(pwd)
-work=$(mktemp -d)
-trap 'rm -rf "$work"' EXIT
-cd "$work"
-mkdir src
-cp "$package/package.stet" .
-stet add "$package" local/bulkalloc > /dev/null 2>&1
+. test/setup/importer.sh
 
 cat > common <<'END'
 import local/bulkalloc { Allocator, Block, Plan, Request, StalePlan }

@@ -4,13 +4,7 @@
 # what it finds.
 set -e
 
-package=$(pwd)
-work=$(mktemp -d)
-trap 'rm -rf "$work"' EXIT
-cd "$work"
-mkdir src
-cp "$package/package.stet" .
-stet add "$package" local/bulkalloc > /dev/null 2>&1
+. test/setup/importer.sh
 
 # Ships the program on standard input, as out/main.
 ship() {
