@@ -124,15 +124,6 @@ test "frees are checked across the ledger's pages, and freeing everything leaves
   expect heap.holes == [span(0, 3 * count)]
 }
 
-test "a rejection says what was wrong" {
-  block = Block { key: 7, offset: 16, size: 8, serial: 0 }
-  expect "{Rejection.duplicate_key(7)}" == "two requests have the key 7"
-  expect "{Rejection.duplicate_free(block)}"
-    == "the block for key 7 at offset 16 is freed twice in this batch"
-  expect "{Rejection.not_allocated(block)}"
-    == "the block for key 7 at offset 16 was already freed, or was never allocated"
-}
-
 test "a group takes its turn at its lowest key, whatever it's called" {
   (a, b) = each((1, 2), (2, 1), (Int.max_value(), Int.min_value()))
   var heap = Allocator.new(100)

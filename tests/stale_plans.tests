@@ -61,11 +61,7 @@ test "a freed empty block counts, and a refusal isn't the writer's failure" {
   // The writer's failure is of the package's other type, and still can't be taken for a refusal.
   expect plan.fill(heap, edit region, (block, edit _bytes) => {
     fail Rejection.not_allocated(block)
-  }) fails StalePlan(stale)
-    and stale.block == plan.placed[1]
-    and "{stale}"
-      == "the plan can't be filled, as the block for key 2 at offset 0 was freed or moved, "
-        + "or was never allocated"
+  }) fails StalePlan(stale) and stale.block == plan.placed[1]
 }
 
 test "another allocator refuses a plan, unless it has blocks that match in every field" {

@@ -1,6 +1,6 @@
-// People act on what a refusal says. One who's told that a moved block is gone will request it
-// again, and leak the first.
-import bulkalloc { Allocator, Block, Plan, Request }
+// The words of every failure. People act on them, and one who's told that a moved block is gone
+// will request it again, and leak the first.
+import bulkalloc { Allocator, Block, Plan, Refusal, Rejection }
 import random
 import ./helpers { ask }
 
@@ -21,6 +21,32 @@ fn on_pinning(take heap: Allocator, block: Block) -> Text? {
 fn on_freeing(take heap: Allocator, block: Block) -> Text? {
   _ = heap.apply([], [block]) catch rejection { return "{rejection}" }
   none
+}
+
+test "a rejection says what was wrong" {
+  block = Block { key: 7, offset: 16, size: 8, serial: 0 }
+  expect "{Rejection.duplicate_key(7)}" == "two requests have the key 7"
+  expect "{Rejection.duplicate_free(block)}"
+    == "the block for key 7 at offset 16 is freed twice in this batch"
+  expect "{Rejection.not_allocated(block)}"
+    == "the block for key 7 at offset 16 was already freed, or was never allocated"
+}
+
+test "a refusal says what's wrong" {
+  block = Block { key: 3, offset: 6, size: 2, serial: 2 }
+  expect "{Refusal.too_large(8)}" == "room can only be made for a size of up to 8"
+  expect "{Refusal.pin_not_allocated(block)}"
+    == "the block for key 3 at offset 6 can't be pinned, as it was freed or moved, "
+      + "or was never allocated"
+}
+
+test "a refused fill names its block, even an empty one" {
+  var heap = Allocator.new(8)
+  plan = heap.apply([ask(1, 4), ask(2, 0)])
+  _ = heap.apply([], [plan.placed[1]])
+  expect on_filling(heap, plan)
+    == "the plan can't be filled, as the block for key 2 at offset 0 was freed or moved, "
+      + "or was never allocated"
 }
 
 test "a moved block is refused in the same words as one that was freed or never placed" {
