@@ -1,11 +1,29 @@
-// Fills plans whose blocks come in scattered runs, among empty and deferred ones.
+// Fills plans, and checks which bytes each writer is lent and whose failure is reported.
 import bulkalloc { Allocator, Request }
 import random
 import sim
 import tasks
 import ./audit
-import ./helpers { BadTile }
+import ./helpers { BadTile, ask, write_key }
 
+test "filling writes each block's own bytes, and no others" {
+  var heap = Allocator.new(10), region = List.filled(10, u8(0))
+  first = heap.apply([ask(1, 2), ask(2, 3)])
+  first.fill(heap, edit region, write_key)
+  second = heap.apply([ask(3, 5), ask(4, 1), ask(5, 0), ask(6, 9)], [first.placed[0]])
+  second.fill(heap, edit region, write_key)
+  expect region == [4, 1, 2, 2, 2, 3, 3, 3, 3, 3]
+}
+
+test "filling reaches empty blocks too, and passes on a worker's failure" {
+  var heap = Allocator.new(10), region = List.filled(10, u8(0))
+  plan = heap.apply([ask(1, 2), ask(2, each(0, 3)), ask(3, 1)])
+  expect plan.fill(heap, edit region, (block, edit _bytes) => {
+    if block.key > 1 { fail BadTile { key: block.key } }
+  }) fails BadTile { key: 2 }
+}
+
+// Fills a plan whose blocks come in scattered runs, among empty and deferred ones.
 fn check_filling(count: Int, room: Int, seed: Int) {
   var heap = Allocator.new(count * room), rng = random.new(seed)
   first = heap.apply(List.filled_by(count / 2, key => Request { key, size: rng.below(40) }))
