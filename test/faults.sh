@@ -8,5 +8,5 @@ stet build tests/faults.stet -o "$work/faults"
 
 for cores in 1 2 3 4; do
   STET_CORES=$cores "$work/faults" > "$work/report"
-  printf '%s: ok\n' counter hashed counter_with_max stale | diff - "$work/report"
+  printf '%s: ok\n' counter hashed counter_with_max empty stale | diff - "$work/report"
 done

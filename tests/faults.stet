@@ -4,7 +4,7 @@
 import bulkalloc { Allocator, Block, Plan, Rejection, Request }
 import random { Rng }
 import ./audit { insist }
-import ./helpers { BadTile }
+import ./helpers { BadTile, ask }
 import ./key_shapes { KeyShape }
 
 const count = 200_000
@@ -109,6 +109,14 @@ fn Scene.check_failures(self, edit rng: Rng) {
   check_failure(heap, plan, some_of(empty, edit rng) + others)
 }
 
+// Key 0 has the whole region, and the other blocks are empty, so their failures come before its.
+fn check_empty_failures() {
+  var heap = Allocator.new(4)
+  plan = heap.apply(List.filled_by(300_000, key => ask(key, if key == 0 { 4 } else { 0 })))
+  check_failure(heap, plan, plan.placed[1..] + plan.placed[..1])
+  check_failure(heap, plan, plan.placed[150_001..])
+}
+
 // Frees these keys' blocks, of which the lowest comes last, and then tries to fill their plan.
 fn check_refusal(keys: [Int]) {
   var heap = Allocator.new(1_000_000), region = List.filled(1_000_000, u8(0)), found: Block? = none
@@ -133,6 +141,9 @@ fn main() {
     scene.check_failures(edit rng)
     Console.print("{keys.name}: ok")
   }
+
+  check_empty_failures()
+  Console.print("empty: ok")
 
   check_refusal([999_999, 500_000])
   check_refusal([999_999])

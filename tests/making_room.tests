@@ -2,7 +2,7 @@
 import bulkalloc { Allocator, Block, StalePlan }
 import sim
 import tasks
-import ./helpers { ask, counting, move, span }
+import ./helpers { ask, counting, member, move, offsets, span }
 import ./scene { Scene }
 
 test "the fewest bytes move, and a deferred request then fits" {
@@ -12,6 +12,21 @@ test "the fewest bytes move, and a deferred request then fits" {
   expect scene.heap.holes == [span(0, 2), span(7, 4), span(14, 2)]
   expect scene.region == [0, 1, 2, 3, 4, 5, 8, 7, 8, 9, 10, 11, 12, 13, 14, 15]
   expect scene.heap.apply([ask(8, 4)]).block(8)?.offset == 7
+}
+
+test "a deferred group then fits too, and the first plan still says where blocks were placed" {
+  var heap = Allocator.new(1101), region = List.filled(1101, u8(0))
+  first = heap.apply([ask(1, 1000), ask(2, 1), ask(3, 100)])
+  (freed, was) = (first.placed[0], first.placed[1])
+  _ = heap.apply([], [freed, first.placed[2]])
+  waiting = heap.apply([member(4, 100, 0), member(5, 1000, 0)]).deferred
+  expect heap.make_room(1100, edit region) == [move(was, 0)]
+
+  retry = heap.apply(waiting)
+  expect offsets(retry) == [(4, 1), (5, 101)] and retry.tails == [] and heap.holes == []
+  expect first.block(2)?.offset == 1000 and first.index().block(2)?.offset == 1000
+  expect heap.locate(was)?.offset == 0
+  expect first.block(1) == freed and heap.locate(freed) is none
 }
 
 test "nothing moves if a hole is enough, and everything does if all the holes are needed" {
@@ -33,6 +48,18 @@ test "pins have to be allocated, and stay where they are" {
   expect scene == Scene.new()
   expect scene.make_room(4, [4, 4]) == [move(scene.block(6), 9)]
   expect scene.region == [0, 1, 2, 3, 4, 5, 6, 7, 8, 11, 12, 13, 12, 13, 14, 15]
+}
+
+test "a pin only lasts for the call that it's given to" {
+  var heap = Allocator.new(6), region = counting(6)
+  placed = heap.apply([ask(1, 1), ask(2, 2), ask(3, 1), ask(4, 1), ask(5, 1)]).placed
+  _ = heap.apply([], placed.filter(block => block.key % 2 == 1))
+  (second, fourth) = (placed[1], placed[3])
+  expect (second.offset, fourth.offset) == (1, 4)
+  expect heap.make_room(2, edit region, [second]) == [move(fourth, 3)]
+  expect region == [0, 1, 2, 4, 4, 5]
+  expect heap.make_room(3, edit region) == [move(second, 0), move(Block { ..fourth, offset: 3 }, 2)]
+  expect region == [1, 2, 4, 4, 4, 5] and heap.holes == [span(3, 3)]
 }
 
 test "a copy from before a move can't be pinned, but finds the block after any number of moves" {
@@ -94,5 +121,14 @@ test "a region of the wrong size stops the program, even if the call would have 
   expect tasks.isolated(() => {
     var scene = Scene { ..Scene.new(), region: counting(region_size) }
     _ = scene.make_room(size, [pinned_key])
+  }) fails tasks.StopReport { .. }
+}
+
+test "a negative size stops the program, and isn't a refusal" {
+  sim.allow_panics(1)
+  size = "-1".to_int() else panic("it's a number")
+  expect tasks.isolated(() => {
+    var heap = Allocator.new(4), region = counting(4)
+    _ = heap.make_room(size, edit region) catch _ {}
   }) fails tasks.StopReport { .. }
 }

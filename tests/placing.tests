@@ -27,6 +27,13 @@ test "a request for no bytes succeeds even in a full region" {
   expect offsets(heap.apply([ask(1, 1), ask(2, 0)])) == [(2, 0)]
 }
 
+test "a request for no bytes uses no hole, and so leaves no tail" {
+  var heap = Allocator.new(10)
+  plan = heap.apply([ask(1, 0), ask(2, 11)])
+  expect offsets(plan) == [(1, 0)] and plan.deferred == [ask(2, 11)]
+  expect plan.tails == [] and heap.holes == [span(0, 10)]
+}
+
 test "sizes may add up to more than an Int holds" {
   var heap = Allocator.new(Size.largest())
   plan = heap.apply(List.filled_by(300, key => ask(key, Size.largest() - 1)) + [ask(300, 1)])
@@ -87,6 +94,17 @@ test "a group that only partly fits is deferred wholly, and others get its room"
   plan = heap.apply([ask(1, 10), ask(5, 50), ask(7, 55)] + group)
   expect plan.deferred == group
   expect offsets(plan) == [(1, 0), (5, 10), (7, 100)] and plan.tails == [span(155, 5)]
+}
+
+test "a group isn't tried in another order, even if that would fit it" {
+  var heap = Allocator.new(1101)
+  first = heap.apply([ask(1, 1000), ask(2, 1), ask(3, 100)])
+  _ = heap.apply([], [first.placed[0], first.placed[2]])
+  group = [member(4, 100, 0), member(5, 1000, 0)]
+  plan = heap.apply(group)
+  expect plan.deferred == group and plan.tails == []
+  expect heap.holes == [span(0, 1000), span(1001, 100)]
+  expect offsets(heap.apply([member(4, 1000, 0), member(5, 100, 0)])) == [(4, 0), (5, 1001)]
 }
 
 test "groups that span many chunks stay whole" {
