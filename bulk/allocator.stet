@@ -1,4 +1,5 @@
 // The allocator and its plans, with the claims that users rely on.
+part allocator/failures, allocator/filling, allocator/plan
 part proofs/allocator, proofs/making_room, proofs/retrying
 
 import parallel
@@ -21,115 +22,6 @@ import ./queue
 import ./runs
 import ./scan
 import ./sliding { Slide }
-
-// Why a batch was rejected. A free is `not_allocated` if no allocated block has its key, size and
-// serial, and is named as it was given. A `duplicate_free` names the block where it is now.
-pub type Rejection = not_allocated(Block) | duplicate_free(Block) | duplicate_key(Int)
-
-Rejection is Shown {
-  fn text(self) -> Text {
-    match self {
-      :not_allocated(block) => "{describe(block)} was already freed, or was never allocated"
-      :duplicate_free(block) => "{describe(block)} is freed twice in this batch"
-      :duplicate_key(key) => "two requests have the key {key}"
-    }
-  }
-}
-
-// Why a fill was refused. `block` is the lowest-keyed of the plan's blocks that were freed or
-// moved. Only `fill` can make one, and a writer can't pass one on, so it's never a writer's
-// failure.
-pub type StalePlan { pub readonly block: Block }
-
-StalePlan is Shown {
-  fn text(self) -> Text {
-    "the plan can't be filled, as {describe(@block)} {not_in_place}"
-  }
-}
-
-// Why room wasn't made. `too_large` has the largest size that would have succeeded with those pins.
-pub type Refusal = pin_not_allocated(Block) | too_large(Size)
-
-Refusal is Shown {
-  fn text(self) -> Text {
-    match self {
-      :pin_not_allocated(block) => "{describe(block)} can't be pinned, as it {not_in_place}"
-      :too_large(largest) => "room can only be made for a size of up to {largest}"
-    }
-  }
-}
-
-// A block that was moved. The two differ only in their offsets.
-pub data Move { was: Block, now: Block }
-
-fn describe(block: Block) -> Text { "the block for key {block.key} at offset {block.offset}" }
-
-// A fill or a pin needs a block's present offset, so one that's refused may still be allocated.
-const not_in_place = "was freed or moved, or was never allocated"
-
-// What became of a batch.
-pub type Plan {
-  // A block for each request that was placed, in key order.
-  pub readonly placed: List<Block>,
-  // The requests that there was no room for, in key order. They can go in a later batch.
-  pub readonly deferred: List<Request>,
-  // The bytes left at the end of each hole that this batch partly filled, in address order.
-  pub readonly tails: List<Span>,
-  // The size of the region that the offsets are in.
-  pub readonly capacity: Size,
-}
-  claim guessing.in_key_order(@placed) and batch.keys_rise(@deferred)
-
-Plan is Equal
-
-// Returns the block for this key, or none if it was deferred or wasn't in the batch.
-pub inline fn Plan.block(self, key: Int) -> Block? {
-  claim never panics
-  claim result == @placed.first_where(block => block.key == key)
-
-  guessing.find(@placed, key)
-}
-
-// Returns an index whose `block` gives the same answers as the plan's. It's several times faster
-// for evenly spread keys, but can be slower if one is far from the rest. It takes a pass over the
-// plan, so make one for all the workers to share.
-pub fn Plan.index(self) -> KeyIndex {
-  claim result.blocks == @placed
-
-  key_index.index_of(@placed)
-}
-
-// Calls `write` once for each placed block, on all cores, and lends it just that block's bytes of
-// the region. If calls fail, this fails with the lowest block's failure, and some of the blocks
-// after that one may have been written. If `heap` has freed or moved one of the blocks, or never
-// placed it, this fails with StalePlan, and makes no calls. A writer that passes on a StalePlan
-// stops the program.
-pub fn Plan.fill<E>(
-  self,
-  heap: Allocator,
-  edit region: [u8],
-  write: pure fn(Block, edit [u8]) fails StalePlan | E,
-) fails StalePlan | E {
-  require region.size == @capacity
-  spec is_stale = any block in @placed { not heap.has(block) }
-
-  // A fill is refused just when one of its blocks isn't allocated, and names the lowest-keyed.
-  claim (fails StalePlan) == is_stale
-  claim if fails StalePlan(stale) {
-    @placed.has(stale.block)
-      and not heap.has(stale.block)
-      and every other in @placed { heap.has(other) or stale.block.key <= other.key }
-  }
-
-  // A refused fill changes nothing.
-  claim if is_stale { region == old region }
-
-  hidden_refusals.forbid<E>(write)
-  if heap.allocated.first_unknown(@placed) is some(block) { fail StalePlan { block } }
-  lending.lend(@placed, proof_only(heap.allocated), edit region, write) catch StalePlan(_) {
-    panic("a writer passed on another fill's StalePlan, and bytes may have been written")
-  }
-}
 
 pub type Allocator {
   pub readonly capacity: Size,
@@ -299,6 +191,9 @@ spec fn releases_only(before: Ledger, frees: [Block], placed: [Block], free: [Sp
     }
   }
 }
+
+// A block that was moved. The two differ only in their offsets.
+pub data Move { was: Block, now: Block }
 
 // Leaves a hole of at least `size` bytes, by sliding down the blocks between some of the holes,
 // along with their bytes in the region. It moves as few bytes as that allows, and none of the
