@@ -17,17 +17,6 @@ proof fn block_is_clear(capacity: Int, free: [Span], allocated: Ledger, block: B
   }
 }
 
-// The holes are the same as before, but for the stretch's, which are one hole at its top.
-pub spec fn is_joined(free: [Span], before: [Span], stretch: Stretch) -> Bool {
-  (first, last) = (stretch.first, stretch.last)
-  first <= last < before.size
-    and free.size == before.size - (last - first)
-    and free[..first] == before[..first]
-    and free[first + 1..] == before[last + 1..]
-    and free[first].size == stretch.room(before)
-    and free[first].offset + free[first].size == before[last].offset + before[last].size
-}
-
 spec fn are_apart(allocated: Ledger) -> Bool {
   every a: Block {
     every b: Block {
