@@ -1,6 +1,6 @@
 // The allocator and its plans, with the claims that users rely on.
 part allocator/failures, allocator/filling, allocator/making_room, allocator/plan
-part proofs/allocator, proofs/making_room, proofs/retrying
+part proofs/allocator, proofs/making_room, proofs/retrying, proofs/same_answers
 
 import parallel
 import ../bulkalloc { has_no_room, is_for, overlap }
@@ -218,22 +218,6 @@ pub spec fn Allocator.are_copies(self, frees: [Block], others: [Block]) -> Bool 
       @has(held) and held.is_copy_of(free) and held.is_copy_of(others[i])
     }
   }
-}
-
-type Answer = accepted(Outcome) | rejected(Rejection)
-
-// Applies the batch to a copy, since a claim can't call what edits its argument.
-fn Allocator.answer(self, requests: [Request], frees: [Block]) -> Answer {
-  claim (result is :accepted(_)) == (@can_free(frees) and batch.have_distinct_keys(requests))
-  claim if result is :accepted(found) {
-    @outcome(requests, frees) returns outcome and found == outcome
-  }
-
-  claim if result is :rejected(rejection) { @has_first_fault(requests, frees, rejection) }
-
-  var heap = copy self
-  plan = heap.apply(requests, frees) catch rejection { return :rejected(rejection) }
-  :accepted(Outcome { plan, holes: heap.holes })
 }
 
 pub spec fn Allocator.serials_used(self) -> Int { @allocated.next_serial }
