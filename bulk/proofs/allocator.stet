@@ -1,10 +1,6 @@
 // Why freeing and then placing keeps each byte in one hole or one block, and answers each request.
 part of allocator
 
-spec fn is_owned(allocated: Ledger, byte: Int) -> Bool {
-  any block: Block { allocated.holds(block) and block.has(byte) }
-}
-
 // The allocator's claims, a byte at a time.
 spec fn is_sound(capacity: Int, free: [Span], allocated: Ledger) -> Bool {
   holes.are_tidy(free)
