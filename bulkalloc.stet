@@ -14,6 +14,9 @@ import ./bulk/ledger
 
 // The code is all in bulk/, so that its functions with a `proved require` can be `internal`. If one
 // were `pub`, every program that imports this would have to prove the whole allocator again.
+//
+// Each of these types has to stay in its module, though it may move to another part. A program that
+// saves one has recorded its module, and couldn't be released until it ran `stet accept` again.
 pub type Allocator = allocator.Allocator
 pub type Block = ledger.Block
 pub type KeyIndex = key_index.KeyIndex

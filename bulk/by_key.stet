@@ -3,7 +3,6 @@ part proofs/by_key
 
 import parallel
 import ./batch { Request }
-import ./ledger
 import ./piles { Pile }
 import ./scan
 import ./slots as slotting { Scale, shifting_keeps_order }
@@ -130,7 +129,7 @@ simd fn pile(
 
   var slots = List.filled(requests.size, u32(0))
   for i, request in requests {
-    requests.prefetch(i + ledger.blocks_ahead)
+    requests.prefetch(i + scan.prefetch_distance)
     slots[i] = u32(scale.slot(request.key) >> merged_bits)
   }
 

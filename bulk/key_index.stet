@@ -3,6 +3,7 @@
 import parallel
 import ./guessing
 import ./ledger { Block }
+import ./scan
 import ./slots { Scale }
 
 // Covers 64 slots. `used` has a bit for each that has a block, and `first` counts the blocks
@@ -36,7 +37,7 @@ pub fn index_of(blocks: [Block]) -> KeyIndex {
       first = at
       var used: u64 = 0
       while at < blocks.size {
-        blocks.prefetch(at + ledger.blocks_ahead)
+        blocks.prefetch(at + scan.prefetch_distance)
         slot = scale.slot(blocks[at].key)
         if (slot >> 6) != start + i { break }
         used |= u64(1) << (slot & 63)

@@ -1,4 +1,5 @@
 // The record of which blocks are allocated, which every free is checked against.
+part ledger/blocks
 part proofs/ledger
 
 import parallel
@@ -9,25 +10,6 @@ import ./pages { Page, page_bits, page_size }
 import ./piles { Pile }
 import ./scan
 import ./sliding { Slide }
-
-// Where a request was placed. An empty block's offset is 0. An allocator never repeats a serial, so
-// a block that was freed can't be mistaken for a later one in the same place.
-pub data Block { key: Int, offset: Size, size: Size, serial: Int }
-
-pub spec fn Block.has(self, byte: Int) -> Bool { @offset <= byte < @offset + @size }
-
-// How far ahead a loop over a long list of blocks fetches them.
-pub const blocks_ahead = 64
-
-// Returns the offsets of a few hundred of the blocks, which show roughly where the rest are.
-pub fn sample_offsets(blocks: [Block]) -> List<Size> {
-  var sample = List<Size>()
-  for i in 0..blocks.size by blocks.size / 512 + 1 {
-    if blocks[i].size > 0 { sample.push(blocks[i].offset) }
-  }
-
-  sample
-}
 
 pub type Ledger { pages: List<Page>, pub readonly next_serial: Int where it >= 0 }
   claim every k in 0..@pages.size {
@@ -177,11 +159,6 @@ fn Ledger.has(self, block: Block) -> Bool {
   @pages[page].records.matches(position, block)
 }
 
-// The two differ in nothing but their offsets, if at all.
-pub spec fn Block.is_copy_of(self, other: Block) -> Bool {
-  @key == other.key and @size == other.size and @serial == other.serial
-}
-
 // The allocated block that this one is a copy of, or else the block as it was given.
 pub spec fn Ledger.present(self, block: Block) -> Block {
   opaque
@@ -329,12 +306,6 @@ simd fn Ledger.mark_known(self, frees: [Block], bounds: [Size]) -> List<u64> {
   words
 }
 
-// Orders blocks from the oldest. Blocks that a caller altered can share a serial, so ties go by the
-// other fields, and not by which arrived first.
-pub fn age_of(block: Block) -> (Int, Int, Int, Int) {
-  (block.serial, block.key, block.offset, block.size)
-}
-
 // Returns the oldest block that isn't in the ledger exactly as given.
 pub fn Ledger.unknown_block(self, blocks: [Block]) -> Block? {
   claim (result is none) == @holds_all(blocks)
@@ -366,30 +337,6 @@ pub fn Ledger.first_unknown(self, blocks: [Block]) -> Block? {
   claim result == blocks.first_where(block => not @holds(block))
 
   parallel.filter(blocks, block => not @has(block)).first()
-}
-
-pub spec fn times_listed(frees: [Block], serial: Int) -> Int {
-  frees.count(block => block.serial == serial)
-}
-
-// Returns the oldest block that's listed twice.
-pub fn repeated_block(frees: [Block]) -> Block? {
-  claim if result is some(block) { frees.has(block) and times_listed(frees, block.serial) > 1 }
-  claim every serial: Int {
-    times_listed(frees, serial) <= 1 or (result is some(block) and block.serial <= serial)
-  }
-
-  var sorted = parallel.map(frees, block => block)
-  prove sorted == frees
-  parallel.sort_by_int(edit sorted, block => block.serial)
-  for i in 1..sorted.size {
-    invariant every serial: Int { times_listed(sorted[..min(i, sorted.size)], serial) <= 1 }
-
-    proof next_in_order(sorted, i)
-    if sorted[i - 1].serial == sorted[i].serial { return sorted[i] }
-  }
-
-  none
 }
 
 const words_per_pile = piles.chunk_size / 64

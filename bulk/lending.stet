@@ -77,7 +77,7 @@ fn runs_of(blocks: [Block], start: Size, limit: Int) -> (List<Int>, List<Run>) {
   var empty = List<Int>(), firsts = List.filled(blocks.size + 1, u32(0))
   var count = 0, end = -1, length = 0
   for i, block in blocks {
-    blocks.prefetch(i + ledger.blocks_ahead)
+    blocks.prefetch(i + scan.prefetch_distance)
 
     // Every position is stored, and overwritten if it doesn't start a run, which saves a branch.
     is_first = Int((block.offset != end) | (length == limit) | (block.size == 0) | (end == 0))

@@ -303,7 +303,7 @@ inline fn Bucket.write(edit self, run: Run, edit part: [Block]) {
       block.serial != unplaced or (not first <= j < i and (old part)[j].serial == unplaced)
     }
 
-    part.prefetch(i + ledger.blocks_ahead)
+    part.prefetch(i + scan.prefetch_distance)
     edit block = part[i]
     count += Int(block.serial == unplaced)
     block.serial = serial

@@ -3,11 +3,11 @@ part proofs/packing
 
 import ./batch { Asked, Request, Wanted }
 import ./holes { Span }
-import ./ledger
 import ./lines
 import ./pieces { Piece }
 import ./rooms { Rooms }
 import ./runs { Run }
+import ./scan
 import ./spending { are_apart, is_spent, outgrows, room_fits, spare, spare_changes }
 
 // The runs that were placed, and the requests that were left out, in order.
@@ -131,7 +131,7 @@ internal simd fn pack<R: Rooms>(
           == work.rooms[hole]
             - (lines.bytes_before(job.asked, i) - lines.bytes_before(job.asked, first))
 
-        blocks.prefetch(i + ledger.blocks_ahead)
+        blocks.prefetch(i + scan.prefetch_distance)
         room -= waiting[i].size
         i += 1
       }

@@ -7,6 +7,9 @@ import parallel
 // How many items a thread takes at a time. No result depends on it.
 pub const chunk_size = 4096
 
+// How many items ahead a pass over a long list of blocks or requests fetches them.
+pub const prefetch_distance = 64
+
 // Returns `f(start, end)` for each chunk of `0..count`, in order.
 pub inline fn map_chunks<T>(
   count: Int,
