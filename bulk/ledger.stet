@@ -1,4 +1,8 @@
-// The record of which blocks are allocated, which every free is checked against.
+// The record of which blocks are allocated, which every free, pin and fill is checked against.
+//
+// A caller's copy of a block is *allocated* if an allocated block has its key, size and serial,
+// which is all that a free needs. It's *in place* if the offset matches too, as a pin or a fill
+// needs. In claims, the ledger `holds` just the blocks that are in place.
 part ledger/blocks, ledger/marking
 part proofs/ledger, proofs/marking
 
@@ -30,8 +34,28 @@ pub spec fn Ledger.holds_all(self, blocks: [Block]) -> Bool {
   every block in blocks { @holds(block) }
 }
 
-pub spec fn Ledger.can_free(self, frees: [Block]) -> Bool {
-  every block in frees { @holds(block) and frees.count_of(block) == 1 }
+pub spec fn Ledger.holds_each_once(self, blocks: [Block]) -> Bool {
+  every block in blocks { @holds(block) and blocks.count_of(block) == 1 }
+}
+
+// The allocated block that this one is a copy of, or else the block as it was given.
+pub spec fn Ledger.present(self, block: Block) -> Block {
+  opaque
+
+  claim result.is_copy_of(block) and (@holds(result) or result == block)
+  claim every held: Block {
+    not (@holds(held) and held.is_copy_of(block)) or result == held
+  }
+
+  page = @pages.first_where(each => each.is_live(block.serial)) else return block
+  offset = page.records.entry(page.position(block.serial)).offset
+  if offset < 0 or offset > Size.largest() { return block }
+  if @holds(Block { ..block, offset }) { Block { ..block, offset } } else { block }
+}
+
+// The frees as they'd be if every worker had caught up.
+pub spec fn Ledger.caught_up(self, frees: [Block]) -> [Block] {
+  frees.map(block => @present(block))
 }
 
 pub proof fn serials_are_unique(ledger: Ledger, block: Block, other: Block) {
@@ -152,33 +176,7 @@ inline fn Ledger.place_of(self, serial: Int) -> Place? {
   Place { page, position: try @pages[page].position_of(serial) }
 }
 
-fn Ledger.has(self, block: Block) -> Bool {
-  claim result == @holds(block)
-
-  Place { page, position } = @place_of(block.serial) else return false
-  @pages[page].records.matches(position, block)
-}
-
-// The allocated block that this one is a copy of, or else the block as it was given.
-pub spec fn Ledger.present(self, block: Block) -> Block {
-  opaque
-
-  claim result.is_copy_of(block) and (@holds(result) or result == block)
-  claim every held: Block {
-    not (@holds(held) and held.is_copy_of(block)) or result == held
-  }
-
-  page = @pages.first_where(each => each.is_live(block.serial)) else return block
-  offset = page.records.entry(page.position(block.serial)).offset
-  if offset < 0 or offset > Size.largest() { return block }
-  if @holds(Block { ..block, offset }) { Block { ..block, offset } } else { block }
-}
-
-// The frees as they'd be if every worker had caught up.
-pub spec fn Ledger.caught_up(self, frees: [Block]) -> [Block] {
-  frees.map(block => @present(block))
-}
-
+// Returns the allocated block that this one is a copy of, if there is one.
 pub fn Ledger.locate(self, block: Block) -> Block? {
   claim if result is some(found) { @holds(found) and found.is_copy_of(block) }
   claim every held: Block {
@@ -189,43 +187,34 @@ pub fn Ledger.locate(self, block: Block) -> Block? {
   @pages[page].records.locate(position, block)
 }
 
-fn Ledger.has_copy(self, block: Block) -> Bool {
+// Returns those of the blocks that were freed or never placed, in the order that they were given.
+pub fn Ledger.not_allocated(self, blocks: [Block]) -> List<Block> {
+  claim every block in result { blocks.has(block) and not @holds(@present(block)) }
+  claim every block in blocks { @holds(@present(block)) or result.has(block) }
+
+  parallel.filter(blocks, block => not @is_allocated(block))
+}
+
+fn Ledger.is_allocated(self, block: Block) -> Bool {
   claim result == @holds(@present(block))
 
   @locate(block) is not none
 }
 
-// Returns the oldest block that isn't in the ledger exactly as given.
-pub fn Ledger.unknown_block(self, blocks: [Block]) -> Block? {
-  claim (result is none) == @holds_all(blocks)
-  claim if result is some(block) {
-    blocks.has(block)
-      and not @holds(block)
-      and every other in blocks { @holds(other) or age_of(block) <= age_of(other) }
-  }
+// Like `not_allocated`, but also returns the copies whose offsets are out of date.
+pub fn Ledger.not_in_place(self, blocks: [Block]) -> List<Block> {
+  claim every block in result { blocks.has(block) and not @holds(block) }
+  claim every block in blocks { @holds(block) or result.has(block) }
+  claim result.first() == blocks.first_where(block => not @holds(block))
 
-  unknown = parallel.filter(blocks, block => not @has(block))
-  unknown.min_by(block => age_of(block))
+  parallel.filter(blocks, block => not @is_in_place(block))
 }
 
-// Returns the oldest free that isn't in the ledger at any offset.
-pub fn Ledger.unknown_free(self, frees: [Block]) -> Block? {
-  claim (result is none) == every block in frees { @holds(@present(block)) }
-  claim if result is some(block) {
-    frees.has(block)
-      and not @holds(@present(block))
-      and every other in frees { @holds(@present(other)) or age_of(block) <= age_of(other) }
-  }
+fn Ledger.is_in_place(self, block: Block) -> Bool {
+  claim result == @holds(block)
 
-  unknown = parallel.filter(frees, block => not @has_copy(block))
-  unknown.min_by(block => age_of(block))
-}
-
-// Returns the first of the blocks that isn't in the ledger exactly as given.
-pub fn Ledger.first_unknown(self, blocks: [Block]) -> Block? {
-  claim result == blocks.first_where(block => not @holds(block))
-
-  parallel.filter(blocks, block => not @has(block)).first()
+  Place { page, position } = @place_of(block.serial) else return false
+  @pages[page].records.matches(position, block)
 }
 
 // Returns the blocks that the slide moves, as they are now and in address order.

@@ -125,7 +125,7 @@ fn Allocator.plan_release(self, frees: [Block]) -> Release fails Rejection {
   }
 
   marks = @allocated.mark(frees) else {
-    if @allocated.unknown_free(frees) is some(block) { fail :not_allocated(block) }
+    if ledger.oldest(@allocated.not_allocated(frees)) is some(block) { fail :not_allocated(block) }
     prove every block in freed {
       ledger.times_listed(frees, block.serial) == freed.count_of(block)
     } by {

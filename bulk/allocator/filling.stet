@@ -27,7 +27,7 @@ pub fn Plan.fill<E>(
   claim if is_stale { region == old region }
 
   hidden_refusals.forbid<E>(write)
-  if heap.allocated.first_unknown(@placed) is some(block) { fail StalePlan { block } }
+  if heap.allocated.not_in_place(@placed).first() is some(block) { fail StalePlan { block } }
   lending.lend(@placed, proof_only(heap.allocated), edit region, write) catch StalePlan(_) {
     panic("a writer passed on another fill's StalePlan, and bytes may have been written")
   }

@@ -48,7 +48,10 @@ pub fn Allocator.make_room(
     }
   }
 
-  if @allocated.unknown_block(pinned) is some(block) { fail :pin_not_allocated(block) }
+  if ledger.oldest(@allocated.not_in_place(pinned)) is some(block) {
+    fail :pin_not_allocated(block)
+  }
+
   if size == 0 { return [] }
   prove every pin in pinned { is_clear(pin, @holes) } by {
     block_is_clear(@capacity, @holes, @allocated, pin)

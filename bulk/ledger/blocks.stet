@@ -18,6 +18,15 @@ pub fn age_of(block: Block) -> (Int, Int, Int, Int) {
   (block.serial, block.key, block.offset, block.size)
 }
 
+pub fn oldest(blocks: [Block]) -> Block? {
+  claim (result is none) == blocks.is_empty()
+  claim if result is some(block) {
+    blocks.has(block) and every other in blocks { age_of(block) <= age_of(other) }
+  }
+
+  blocks.min_by(block => age_of(block))
+}
+
 // Returns the offsets of a few hundred of the blocks, which show roughly where the rest are.
 pub fn sample_offsets(blocks: [Block]) -> List<Size> {
   var sample = List<Size>()

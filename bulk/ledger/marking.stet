@@ -11,7 +11,7 @@ pub type Marks { words: List<u64>, bounds: List<Size>, pub readonly frees: Proof
 pub spec fn Ledger.is_marked(self, marks: Marks) -> Bool {
   @has_bounds(marks.bounds)
     and marks.words.size == marks.bounds[@pages.size]
-    and @can_free(marks.frees)
+    and @holds_each_once(marks.frees)
     and @sets_only(marks.words, marks.bounds, marks.frees)
     and @sets_all(marks.words, marks.bounds, marks.frees)
 }
@@ -24,7 +24,7 @@ const most_parts = 16
 // Returns none if a block is unknown or repeated. The frees' offsets are ignored.
 pub fn Ledger.mark(self, frees: [Block]) -> Marks? {
   spec freed = @caught_up(frees)
-  claim (result is not none) == @can_free(freed)
+  claim (result is not none) == @holds_each_once(freed)
   claim if result is some(marks) { @is_marked(marks) and marks.frees == freed }
 
   bounds = scan.bounds_of(@pages.map(page => Int(page.records.count).ceil_div(64)))

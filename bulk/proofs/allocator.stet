@@ -41,7 +41,7 @@ proof fn frees_are_disjoint(
   frees: [Block],
   byte: Int,
 ) {
-  require is_sound(capacity, free, allocated), allocated.can_free(frees)
+  require is_sound(capacity, free, allocated), allocated.holds_each_once(frees)
   claim frees.count(block => block.has(byte)) <= Int(is_owned(allocated, byte))
 
   if frees.first_where(block => block.has(byte)) is some(found) {
@@ -56,7 +56,9 @@ proof fn freed_holes_are_inside(
   frees: [Block],
   new_free: [Span],
 ) {
-  require is_sound(capacity, free, allocated), allocated.can_free(frees), holes.are_tidy(new_free)
+  require is_sound(capacity, free, allocated),
+    allocated.holds_each_once(frees),
+    holes.are_tidy(new_free)
   require every byte: Int {
     holes.times(new_free, byte) == holes.times(free, byte) + frees.count(block => block.has(byte))
   }
@@ -75,7 +77,9 @@ proof fn freeing_is_sound(
   new_free: [Span],
   after: Ledger,
 ) {
-  require is_sound(capacity, free, allocated), allocated.can_free(frees), holes.are_tidy(new_free)
+  require is_sound(capacity, free, allocated),
+    allocated.holds_each_once(frees),
+    holes.are_tidy(new_free)
   require every byte: Int {
     holes.times(new_free, byte) == holes.times(free, byte) + frees.count(block => block.has(byte))
   }

@@ -90,7 +90,7 @@ proof fn bits_count_frees(ledger: Ledger, words: [u64], bounds: [Int], frees: [B
   // `sets_only` is about the bits that an Int can number. An importer's proof needs telling that
   // there are no others.
   require words.size <= Size.largest()
-  claim (words.sum(word => word.count_ones()) == frees.size) == ledger.can_free(frees)
+  claim (words.sum(word => word.count_ones()) == frees.size) == ledger.holds_each_once(frees)
 
   marked = frees.map(each => ledger.bit_for(bounds, each))
   end = 64 * words.size
@@ -105,7 +105,7 @@ proof fn bits_count_frees(ledger: Ledger, words: [u64], bounds: [Int], frees: [B
     }
   }
 
-  if ledger.can_free(frees) {
+  if ledger.holds_each_once(frees) {
     prove every position in 0..end { marked.count_of(position) <= 1 }
 
     prove every bit in marked { bit < end and bits.is_set(words, bit) }
