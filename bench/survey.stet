@@ -20,7 +20,7 @@ fn tile_size(edit rng: random.Rng) -> Size {
   sounding_size * ((median_soundings * rng.normal().exp()).to_int() else panic("it's finite"))
 }
 
-// Returns each tile's swath. A swath is a stretch of tiles along the rows, and averages 136 of
+// Returns each tile's swath. A swath is a strip of tiles along the rows, and averages 136 of
 // them, so gaps of three times that put a quarter of the tiles in one.
 fn lay_swaths(edit rng: random.Rng) -> List<u16?> {
   var swaths = List<u16?>(), number: u16 = 0

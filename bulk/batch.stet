@@ -17,16 +17,16 @@ pub data Request { key: Int, size: Size, group: Int? = none }
 // The serial of a block that hasn't been placed.
 pub const unplaced = -1
 
-// A piece, and the group that its requests are in. One starts at every multiple of `runs.longest`,
-// and wherever the group changes.
-pub data Stretch { piece: Piece = Piece {}, group: Int? = none }
+// Some requests that are neighbors in key order, as a piece and the group that they're all in. One
+// starts at every multiple of `runs.longest`, and wherever the group changes.
+pub data Section { piece: Piece = Piece {}, group: Int? = none }
 
 // A batch's requests in key order, which proofs describe everything else by. A request's index here
 // is its *position*.
 pub type Asked = ProofOnly<List<Request>>
 
 // Each request is kept as the block that it hopes for, so a plan needs no second list of them.
-pub data Batch { blocks: List<Block>, stretches: List<Stretch>, asked: Asked }
+pub data Batch { blocks: List<Block>, sections: List<Section>, asked: Asked }
 
 pub spec fn are_for(blocks: [Block], asked: [Request]) -> Bool {
   blocks.size == asked.size
@@ -58,7 +58,7 @@ pub spec fn is_largest(size: Int, requests: [Request]) -> Bool {
 }
 
 // `asked` has the requests from position `start` on.
-pub spec fn Stretch.sums_up(self, asked: [Request], start: Int) -> Bool {
+pub spec fn Section.sums_up(self, asked: [Request], start: Int) -> Bool {
   (first, end) = (@piece.first - start, @piece.first + @piece.count - start)
   0 <= first < end <= asked.size
     and @piece.kind == :lone
@@ -69,17 +69,17 @@ pub spec fn Stretch.sums_up(self, asked: [Request], start: Int) -> Bool {
     and every i in first..end { asked[i].group == @group }
 }
 
-// The stretches lie end to end, and sum up all of these requests.
-pub spec fn cover(stretches: [Stretch], asked: [Request], start: Int) -> Bool {
-  (every stretch in stretches { stretch.sums_up(asked, start) })
-    and (every i, stretch in stretches { stretch.piece.first == end_of(stretches, i, start) })
-    and end_of(stretches, stretches.size, start) == start + asked.size
+// The sections lie end to end, and sum up all of these requests.
+pub spec fn cover(sections: [Section], asked: [Request], start: Int) -> Bool {
+  (every section in sections { section.sums_up(asked, start) })
+    and (every i, section in sections { section.piece.first == end_of(sections, i, start) })
+    and end_of(sections, sections.size, start) == start + asked.size
 }
 
-// Where the first `count` stretches end.
-pub spec fn end_of(stretches: [Stretch], count: Int, start: Int) -> Int {
-  if 0 < count <= stretches.size {
-    stretches[count - 1].piece.first + stretches[count - 1].piece.count
+// Where the first `count` sections end.
+pub spec fn end_of(sections: [Section], count: Int, start: Int) -> Int {
+  if 0 < count <= sections.size {
+    sections[count - 1].piece.first + sections[count - 1].piece.count
   } else {
     start
   }
@@ -111,7 +111,7 @@ pub spec fn is_sorting(asked: [Request], requests: [Request]) -> Bool {
 }
 
 pub spec fn Batch.is_new(self) -> Bool {
-  keys_rise(@asked) and are_mended(@stretches) and is_drafted(@blocks, @stretches, @asked, 0)
+  keys_rise(@asked) and are_mended(@sections) and is_drafted(@blocks, @sections, @asked, 0)
 }
 
 // Fails with the lowest key that's used twice.
@@ -133,7 +133,7 @@ pub fn Batch.new(requests: [Request]) -> Batch fails by_key.Repeated {
       and each.is_for(blocks[bounds[k]..bounds[k + 1]], buckets, k, requests)
   }
 
-  var lists = List<List<Stretch>>(), order: ProofOnly<List<Int>> = proof_only([])
+  var lists = List<List<Section>>(), order: ProofOnly<List<Int>> = proof_only([])
   for k, each in take drafts {
     // The buckets so far, end to end, have their requests in key order.
     invariant order.size == bounds[k] <= blocks.size
@@ -149,7 +149,7 @@ pub fn Batch.new(requests: [Request]) -> Batch fails by_key.Repeated {
       orders_join(buckets, order, each.order, k, requests)
       cover_join(
         scan.joined(lists),
-        each.stretches,
+        each.sections,
         in_order(order, requests),
         in_order(each.order, requests),
         0,
@@ -159,31 +159,31 @@ pub fn Batch.new(requests: [Request]) -> Batch fails by_key.Repeated {
     }
 
     order = proof_only(order + each.order)
-    lists.push(take each.stretches)
+    lists.push(take each.sections)
   }
 
   proof order_has_all(buckets, order, requests)
   asked: Asked = proof_only(in_order(order, requests))
-  Batch { blocks, stretches: join(lists, asked, 0), asked }
+  Batch { blocks, sections: join(lists, asked, 0), asked }
 }
 
-// The two could be one stretch.
-inline fn Stretch.continues(self, earlier: Stretch) -> Bool {
+// The two could be one section.
+inline fn Section.continues(self, earlier: Section) -> Bool {
   @group == earlier.group and @piece.first % runs.longest != 0
 }
 
-spec fn are_mended(stretches: [Stretch]) -> Bool {
-  every i in 1..stretches.size { not stretches[i].continues(stretches[i - 1]) }
+spec fn are_mended(sections: [Section]) -> Bool {
+  every i in 1..sections.size { not sections[i].continues(sections[i - 1]) }
 }
 
-// Joins the lists, and any two stretches that only the end of a list divided. What's left depends
+// Joins the lists, and any two sections that only the end of a list divided. What's left depends
 // on nothing but the requests in key order, so planning can't depend on how they were sorted.
-fn join(take lists: List<List<Stretch>>, asked: Asked, start: Int) -> List<Stretch> {
+fn join(take lists: List<List<Section>>, asked: Asked, start: Int) -> List<Section> {
   proved require cover(scan.joined(lists), asked, start), every list in lists { are_mended(list) }
   claim cover(result, asked, start) and are_mended(result)
 
   spec all = lists
-  var mended = List<List<Stretch>>()
+  var mended = List<List<Section>>()
   for k, next in take lists {
     invariant cover(scan.joined(mended) + scan.joined(all[k..]), asked, start)
     invariant are_mended(scan.joined(mended))
@@ -205,11 +205,11 @@ fn join(take lists: List<List<Stretch>>, asked: Asked, start: Int) -> List<Stret
     )
   }
 
-  scan.flatten(mended, Stretch {})
+  scan.flatten(mended, Section {})
 }
 
-// A stretch that the next list continues moves into that list, so no others have to move.
-fn append(edit lists: List<List<Stretch>>, take next: List<Stretch>) {
+// A section that the next list continues moves into that list, so no others have to move.
+fn append(edit lists: List<List<Section>>, take next: List<Section>) {
   require not next.is_empty(), lists.is_empty() or not lists[lists.size - 1].is_empty()
   claim is_mending(old scan.joined(lists), old next, scan.joined(lists))
   claim not lists.is_empty() and not lists[lists.size - 1].is_empty()
@@ -230,7 +230,7 @@ fn append(edit lists: List<List<Stretch>>, take next: List<Stretch>) {
 // What came of one bucket. A repeat is returned, since proofs can't follow a parallel loop that
 // fails.
 type Draft {
-  stretches: List<Stretch> = [],
+  sections: List<Section> = [],
   repeated: Int? = none,
   order: ProofOnly<List<Int>> = proof_only([]),
 }
@@ -244,8 +244,8 @@ spec fn Draft.is_for(
 ) -> Bool {
   if @repeated is some(key) { return buckets.is_lowest_repeat(key, k, requests) }
   buckets.is_order(@order, k, requests)
-    and are_mended(@stretches)
-    and is_drafted(blocks, @stretches, in_order(@order, requests), buckets.bounds.get(k) else 0)
+    and are_mended(@sections)
+    and is_drafted(blocks, @sections, in_order(@order, requests), buckets.bounds.get(k) else 0)
 }
 
 fn sort_bucket(
@@ -263,8 +263,8 @@ fn sort_bucket(
 
   if blocks.is_empty() { return Draft {} }
   order = buckets.sorted(k, requests) catch repeated { return Draft { repeated: repeated.key } }
-  stretches = draft_bucket(edit blocks, buckets.bounds[k], order, requests)
-  Draft { stretches, order: proof_only(order) }
+  sections = draft_bucket(edit blocks, buckets.bounds[k], order, requests)
+  Draft { sections, order: proof_only(order) }
 }
 
 // Like `draft`, but shares a large bucket among the threads.
@@ -273,18 +273,18 @@ fn draft_bucket(
   start: Size,
   order: [Int],
   requests: [Request],
-) -> List<Stretch> {
+) -> List<Section> {
   require order.size == blocks.size
   claim is_drafted(blocks, result, in_order(order, requests), start) and are_mended(result)
 
   if order.size <= piles.chunk_size { return draft(edit blocks, start, order, requests) }
 
   bounds = scan.chunk_bounds(order.size, scan.chunk_size)
-  stretches = parallel.map_parts(edit blocks, bounds, (k, edit part) => {
+  sections = parallel.map_parts(edit blocks, bounds, (k, edit part) => {
     draft(edit part, start + bounds[k], order[bounds[k]..bounds[k + 1]], requests)
   })
 
-  prove every k, list in stretches {
+  prove every k, list in sections {
     is_drafted(
       blocks[bounds[k]..bounds[k + 1]],
       list,
@@ -293,27 +293,27 @@ fn draft_bucket(
     )
   }
 
-  prove every k in 0..stretches.size {
+  prove every k in 0..sections.size {
     in_order(order[bounds[k]..bounds[k + 1]], requests)
       == in_order(order, requests)[bounds[k]..bounds[k + 1]]
   }
 
-  proof drafts_join(blocks, stretches, in_order(order, requests), bounds, start, stretches.size)
-  join(stretches, proof_only(in_order(order, requests)), start)
+  proof drafts_join(blocks, sections, in_order(order, requests), bounds, start, sections.size)
+  join(sections, proof_only(in_order(order, requests)), start)
 }
 
 // Requests are read at random, so each is fetched this many turns early.
 const lookahead = 24
 
-// Writes a block for the request at each position in `order`, and returns their stretches. `start`
+// Writes a block for the request at each position in `order`, and returns their sections. `start`
 // is where these blocks are in the batch.
-fn draft(edit blocks: [Block], start: Size, order: [Int], requests: [Request]) -> List<Stretch> {
+fn draft(edit blocks: [Block], start: Size, order: [Int], requests: [Request]) -> List<Section> {
   require order.size == blocks.size
   spec asked = in_order(order, requests)
   claim is_drafted(blocks, result, asked, start) and are_mended(result)
 
   for position in order.first_items(lookahead) { requests.prefetch(position) }
-  var stretches = List<Stretch>(), i = 0
+  var sections = List<Section>(), i = 0
   while i < blocks.size {
     invariant every j in 0..i {
       blocks[j].key == asked[j].key
@@ -322,11 +322,11 @@ fn draft(edit blocks: [Block], start: Size, order: [Int], requests: [Request]) -
         and blocks[j].offset == 0
     }
 
-    invariant cover(stretches, asked[..i], start) and are_mended(stretches)
-    invariant stretches.is_empty()
+    invariant cover(sections, asked[..i], start) and are_mended(sections)
+    invariant sections.is_empty()
       or i == blocks.size
       or (start + i) % runs.longest == 0
-      or asked[i].group != stretches[stretches.size - 1].group
+      or asked[i].group != sections[sections.size - 1].group
 
     first = i
     group = requests[order[first]].group
@@ -347,10 +347,10 @@ fn draft(edit blocks: [Block], start: Size, order: [Int], requests: [Request]) -
     }
 
     piece = Piece { first: start + first, count: u8(i - first), bytes, need }
-    stretches.push(Stretch { piece, group })
+    sections.push(Section { piece, group })
   }
 
-  stretches
+  sections
 }
 
 // The requests before `end` whose blocks weren't placed.
@@ -366,12 +366,12 @@ pub spec fn waiting(blocks: [Block], asked: [Request], end: Int) -> [Request] {
 
 // Returns the requests whose blocks weren't placed.
 internal fn Batch.deferred(self, missing: Gaps) -> List<Request> {
-  proved require missing.are_in(@blocks), are_for(@blocks, @asked), cover(@stretches, @asked, 0)
+  proved require missing.are_in(@blocks), are_for(@blocks, @asked), cover(@sections, @asked, 0)
   claim result == waiting(@blocks, @asked, @blocks.size)
 
   var requests = List.filled(missing.before(@blocks.size), Request { key: 0, size: 0 })
-  chunks = scan.chunk_bounds(@stretches.size, 64)
-  bounds = chunks.map(i => missing.before(@stretches.get(i)?.piece.first else @blocks.size))
+  chunks = scan.chunk_bounds(@sections.size, 64)
+  bounds = chunks.map(i => missing.before(@sections.get(i)?.piece.first else @blocks.size))
 
   parallel.parts(edit requests, bounds, (k, edit part) => {
     @copy_deferred(chunks[k], chunks[k + 1], edit part)
@@ -380,13 +380,13 @@ internal fn Batch.deferred(self, missing: Gaps) -> List<Request> {
   requests
 }
 
-// Copies those of the stretches from `start` up to `end`.
+// Copies those of the sections from `start` up to `end`.
 inline fn Batch.copy_deferred(self, start: Int, end: Int, edit requests: [Request]) {
   proved require are_for(@blocks, @asked),
-    cover(@stretches, @asked, 0),
-    0 <= start <= end <= @stretches.size
-  spec base = gaps.count_before(@blocks, end_of(@stretches, start, 0))
-  proved require base + requests.size == gaps.count_before(@blocks, end_of(@stretches, end, 0))
+    cover(@sections, @asked, 0),
+    0 <= start <= end <= @sections.size
+  spec base = gaps.count_before(@blocks, end_of(@sections, start, 0))
+  proved require base + requests.size == gaps.count_before(@blocks, end_of(@sections, end, 0))
   claim every i, request in requests {
     waiting(@blocks, @asked, @blocks.size).get(base + i) == request
   }
@@ -395,10 +395,10 @@ inline fn Batch.copy_deferred(self, start: Int, end: Int, edit requests: [Reques
   var filled = 0
   for n in start..end {
     invariant 0 <= filled <= requests.size
-      and base + filled == gaps.count_before(@blocks, end_of(@stretches, n, 0))
+      and base + filled == gaps.count_before(@blocks, end_of(@sections, n, 0))
     invariant every i in 0..filled { all.get(base + i) == requests[i] }
 
-    Stretch { piece, group } = @stretches[n]
+    Section { piece, group } = @sections[n]
 
     // Every request is stored, and one that was placed is overwritten, which saves a branch.
     for j, block in @blocks[piece.first..piece.end()] {
@@ -463,5 +463,5 @@ internal fn Batch.close_gaps(edit self, missing: Gaps, first_serial: Int) {
   })
 
   @blocks = placed
-  @stretches = []
+  @sections = []
 }

@@ -43,7 +43,7 @@ inline fn Slopes.estimate(self, key: Int) -> Size {
 
 const trial_length = 4000
 
-// Whether the slopes roughly predict the length of a stretch of the list.
+// Whether the slopes roughly predict the length of a part of the list.
 inline fn Slopes.fit(self, blocks: [Block], start: Int) -> Bool {
   length = @estimate(blocks[start + trial_length].key) - @estimate(blocks[start].key)
   (length - trial_length).abs() < trial_length / 3

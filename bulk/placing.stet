@@ -2,7 +2,7 @@
 //
 // Packing is sequential, and costs a step for each run. That's next to nothing with a few large
 // holes, but a fragmented heap has about as many runs as requests. So its holes are split into
-// *zones*, which are packed at the same time. A *round* deals each zone a stretch of the waiting
+// *zones*, which are packed at the same time. A *round* deals each zone a portion of the waiting
 // requests, and what doesn't fit waits for the next. Last comes a *sweep*, which packs into all the
 // holes as one zone, so that nothing is deferred just because it was dealt to the wrong one.
 part proofs/placing

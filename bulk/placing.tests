@@ -28,7 +28,7 @@ fn compare(edit rng: random.Rng, hole_count: Int, unit_count: Int, tuning: Tunin
   }
 
   var sorted = Batch.new(requests)
-  found = place(holes, queue.line_up(sorted.stretches, sorted.asked), sorted.wanted(), tuning)
+  found = place(holes, queue.line_up(sorted.sections, sorted.asked), sorted.wanted(), tuning)
   count = write(edit sorted.blocks, found.placed, 0, sorted.asked)
   expect count == sorted.blocks.count(block => block.serial != unplaced)
   layout = plain.Layout {

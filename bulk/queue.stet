@@ -3,12 +3,12 @@
 part proofs/queue
 
 import parallel
-import ./batch { Asked, Request, Stretch }
+import ./batch { Asked, Request, Section }
 import ./lines
 import ./pieces { Kind, Piece }
 import ./scan
 
-// A stretch's rank, which is its position in key order, and a number that it's sorted by.
+// A section's rank, which is its position in key order, and a number that it's sorted by.
 type Tagged { tag: Int, rank: Int }
 
 // A line that has every request.
@@ -20,13 +20,13 @@ pub spec fn is_queue(line: [Piece], asked: [Request]) -> Bool {
     }
 }
 
-internal fn line_up(sorted: [Stretch], asked: Asked) -> List<Piece> {
+internal fn line_up(sorted: [Section], asked: Asked) -> List<Piece> {
   proved require batch.cover(sorted, asked, 0)
   claim is_queue(result, asked)
 
-  members = scan.select(sorted, stretch => stretch.group is not none)
+  members = scan.select(sorted, section => section.group is not none)
   if members.is_empty() {
-    in_key_order = sorted.map(stretch => stretch.piece)
+    in_key_order = sorted.map(section => section.piece)
     proof {
       list = range_list(0, sorted.size).map(rank => Tagged { tag: rank, rank })
       queue_is_line(sorted, asked, list, in_key_order)
@@ -38,7 +38,7 @@ internal fn line_up(sorted: [Stretch], asked: Asked) -> List<Piece> {
   var list = tagged_with_leaders(sorted, members)
   sort_by_tag(edit list)
   line = parallel.map(list, each => {
-    Stretch { piece, group } = sorted[each.rank]
+    Section { piece, group } = sorted[each.rank]
     kind: Kind = if group is none {
       :lone
     } else if each.tag == each.rank {
@@ -95,13 +95,13 @@ inline fn neighbors_rise(list: [Tagged], start: Size, end: Size) -> Bool {
   is_rising
 }
 
-// Tags every stretch with the lowest rank in its group, or with its own if it has no group.
-fn tagged_with_leaders(sorted: [Stretch], members: [Int]) -> List<Tagged> {
+// Tags every section with the lowest rank in its group, or with its own if it has no group.
+fn tagged_with_leaders(sorted: [Section], members: [Int]) -> List<Tagged> {
   proved require every rank in members {
     0 <= rank < sorted.size and sorted[rank].group is not none
   }
 
-  proved require every rank, stretch in sorted { stretch.group is none or members.has(rank) }
+  proved require every rank, section in sorted { section.group is none or members.has(rank) }
   proved require every j in 0..members.size {
     every i in 0..j { members[i] < members[j] }
   }
@@ -114,7 +114,7 @@ fn tagged_with_leaders(sorted: [Stretch], members: [Int]) -> List<Tagged> {
 
   sort_by_tag(edit by_group)
   prove is_by_group(by_group, sorted)
-  loners = scan.select(sorted, stretch => stretch.group is none)
+  loners = scan.select(sorted, section => section.group is none)
 
   count = by_group.size
   var tagged = List.filled(count + loners.size, Tagged { tag: 0, rank: 0 })
@@ -136,7 +136,7 @@ fn tagged_with_leaders(sorted: [Stretch], members: [Int]) -> List<Tagged> {
 }
 
 // Tags the members from `start` on.
-inline fn tag_members(by_group: [Tagged], start: Int, edit tagged: [Tagged], sorted: [Stretch]) {
+inline fn tag_members(by_group: [Tagged], start: Int, edit tagged: [Tagged], sorted: [Section]) {
   proved require is_by_group(by_group, sorted), 0 <= start < by_group.size
   claim every i, each in tagged {
     each.rank == by_group.get(start + i)?.rank and is_leader(sorted, each.rank, each.tag)

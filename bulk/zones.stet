@@ -69,7 +69,7 @@ internal fn between(line: [Piece], wanted: Wanted, start: Cut, end: Cut) -> List
 pub type Excess = held_back | spread
 
 // Lays the running totals of the zones' room beside those of the line, and deals each group or lone
-// request to the zone that it starts in. Returns the cuts between the zones' stretches.
+// request to the zone that it starts in. Returns the cuts between the zones' portions.
 internal fn deal(line: [Piece], wanted: Wanted, zones: [Zone], excess: Excess) -> List<Cut> {
   require not line.is_empty()
   proved require lines.is_boundary(line, 0)
@@ -201,7 +201,7 @@ fn share_needs_in(edit line: [Piece], free: Int, asked: Asked) {
   }
 }
 
-// Returns the bounds of the line's chunks, each stretched to the end of its last group.
+// Returns the bounds of the line's chunks, each extended to the end of its last group.
 fn whole_group_chunks(line: [Piece]) -> List<Int> {
   proved require lines.is_boundary(line, 0)
   claim result.size > 0 and result[0] == 0 and result[result.size - 1] == line.size

@@ -9,12 +9,12 @@ type SmallShape = KeyShape
   where it is :counter_from_1000 | :counter_around_zero | :small_grid | :small_cube | :strided
     | :hashed | :counter_with_min_and_max
 
-type GroupShape = lone | stretches | patches | scattered | one_large
+type GroupShape = lone | neighbors | patches | scattered | one_large
 
 fn GroupShape.group(self, n: Int) -> Int? {
   match self {
     :lone => none
-    :stretches => if n / 90 % 3 == 0 { n / 70 } else { none }
+    :neighbors => if n / 90 % 3 == 0 { n / 70 } else { none }
     :patches => if n % 100 < 30 { n % 100 / 6 - n / 500 * 5 } else { none }
     :scattered => if n % 5 == 0 { none } else { n * 7919 % 613 }
     :one_large => if n % 1000 < 900 { 0 } else { none }
@@ -122,7 +122,7 @@ test "small batches get the plain version's answers" (
 test "batches that need zones and several chunks get the plain version's answers" {
   set_time_limit(120s)
   load = each(
-    Load { count: 24_000, keys: :small_grid, groups: :stretches, scale: 12, room: 65 },
+    Load { count: 24_000, keys: :small_grid, groups: :neighbors, scale: 12, room: 65 },
     Load { count: 9000, keys: :small_grid, groups: :patches, scale: 1, room: 50 },
     Load { count: 9000, keys: :hashed, groups: :scattered, scale: 1 << 36, room: 45 },
     Load { count: 9000, keys: :counter_with_min_and_max, groups: :lone, scale: 1000, room: 30 },

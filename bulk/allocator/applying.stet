@@ -201,7 +201,7 @@ fn settle(free: [Span], take sorted: Batch, first_serial: Int, capacity: Size) -
       == holes.times(free, byte)
   }
 
-  var layout = placing.place(free, queue.line_up(sorted.stretches, sorted.asked), sorted.wanted())
+  var layout = placing.place(free, queue.line_up(sorted.sections, sorted.asked), sorted.wanted())
   spec (asked, rooms) = (sorted.asked, layout.rooms(free.size))
   spec goal = offsets.Goal { runs: scan.joined(layout.placed), asked, first_serial }
   tails = layout.ends(free, :tails)

@@ -5,13 +5,13 @@ spec fn in_order(order: [Int], requests: [Request]) -> [Request] {
   order.map(position => requests.get(position) else Request { key: 0, size: 0 })
 }
 
-spec fn is_drafted(blocks: [Block], stretches: [Stretch], asked: [Request], start: Int) -> Bool {
-  are_for(blocks, asked) and are_unplaced(blocks) and cover(stretches, asked, start)
+spec fn is_drafted(blocks: [Block], sections: [Section], asked: [Request], start: Int) -> Bool {
+  are_for(blocks, asked) and are_unplaced(blocks) and cover(sections, asked, start)
 }
 
 proof fn cover_join(
-  front: [Stretch],
-  back: [Stretch],
+  front: [Section],
+  back: [Section],
   first: [Request],
   second: [Request],
   start: Int,
@@ -22,7 +22,7 @@ proof fn cover_join(
 
 proof fn drafts_join(
   blocks: [Block],
-  lists: [List<Stretch>],
+  lists: [List<Section>],
   asked: [Request],
   bounds: [Int],
   start: Int,
@@ -154,7 +154,7 @@ pub proof fn sorting_is_permutation(asked: [Request], requests: [Request]) {
   prove every request: Request { asked.count_of(request) == requests.count_of(request) }
 }
 
-spec fn is_both(both: Stretch, a: Stretch, b: Stretch) -> Bool {
+spec fn is_both(both: Section, a: Section, b: Section) -> Bool {
   both.group == a.group
     and both.piece.first == a.piece.first
     and both.piece.kind == a.piece.kind
@@ -163,8 +163,8 @@ spec fn is_both(both: Stretch, a: Stretch, b: Stretch) -> Bool {
     and both.piece.need == max(a.piece.need, b.piece.need)
 }
 
-// `whole` is the two lists end to end, with the stretches at the seam made one if they can be.
-spec fn is_mending(front: [Stretch], back: [Stretch], whole: [Stretch]) -> Bool {
+// `whole` is the two lists end to end, with the sections at the seam made one if they can be.
+spec fn is_mending(front: [Section], back: [Section], whole: [Section]) -> Bool {
   seam = front.size - 1
   if front.is_empty() or back.is_empty() or not back[0].continues(front[seam]) {
     return whole == front + back
@@ -176,10 +176,10 @@ spec fn is_mending(front: [Stretch], back: [Stretch], whole: [Stretch]) -> Bool 
 }
 
 proof fn mending_covers(
-  front: [Stretch],
-  back: [Stretch],
-  whole: [Stretch],
-  rest: [Stretch],
+  front: [Section],
+  back: [Section],
+  whole: [Section],
+  rest: [Section],
   asked: [Request],
   start: Int,
 ) {
@@ -190,23 +190,23 @@ proof fn mending_covers(
   (seam, before, after) = (front.size - 1, front + (back + rest), whole + rest)
   if not front.is_empty() and not back.is_empty() and back[0].continues(front[seam]) {
     prove before[seam] == front[seam] and before[seam + 1] == back[0]
-    stretches_join(front[seam], back[0], whole[seam], asked, start)
-    prove every i, stretch in after {
-      i == seam or stretch == before[if i < seam { i } else { i + 1 }]
+    sections_join(front[seam], back[0], whole[seam], asked, start)
+    prove every i, section in after {
+      i == seam or section == before[if i < seam { i } else { i + 1 }]
     }
 
-    prove every i, stretch in after { stretch.sums_up(asked, start) }
-    prove every i, stretch in after { stretch.piece.first == end_of(after, i, start) }
+    prove every i, section in after { section.sums_up(asked, start) }
+    prove every i, section in after { section.piece.first == end_of(after, i, start) }
   }
 }
 
-proof fn stretches_join(a: Stretch, b: Stretch, both: Stretch, asked: [Request], start: Int) {
+proof fn sections_join(a: Section, b: Section, both: Section, asked: [Request], start: Int) {
   require a.sums_up(asked, start), b.sums_up(asked, start), b.piece.first == a.piece.end()
   require b.continues(a), is_both(both, a, b)
   claim both.sums_up(asked, start)
 }
 
-proof fn stretch_is_longest(a: [Stretch], other: Stretch, asked: [Request], i: Int) {
+proof fn section_is_longest(a: [Section], other: Section, asked: [Request], i: Int) {
   require cover(a, asked, 0),
     are_mended(a),
     0 <= i < a.size,
@@ -215,7 +215,7 @@ proof fn stretch_is_longest(a: [Stretch], other: Stretch, asked: [Request], i: I
   claim other.piece.count <= a[i].piece.count and other.group == a[i].group
 }
 
-proof fn stretches_agree(a: [Stretch], b: [Stretch], asked: [Request], count: Int) {
+proof fn sections_agree(a: [Section], b: [Section], asked: [Request], count: Int) {
   require cover(a, asked, 0),
     are_mended(a),
     cover(b, asked, 0),
@@ -226,9 +226,9 @@ proof fn stretches_agree(a: [Stretch], b: [Stretch], asked: [Request], count: In
 
   if count > 0 {
     i = count - 1
-    stretches_agree(a, b, asked, i)
-    stretch_is_longest(a, b[i], asked, i)
-    stretch_is_longest(b, a[i], asked, i)
+    sections_agree(a, b, asked, i)
+    section_is_longest(a, b[i], asked, i)
+    section_is_longest(b, a[i], asked, i)
   }
 }
 
@@ -238,6 +238,6 @@ pub proof fn batches_agree(a: Batch, b: Batch) {
   claim a == b
 
   permutation_sorted(a.asked, b.asked, (x, y) => x.key < y.key)
-  count = min(a.stretches.size, b.stretches.size)
-  stretches_agree(a.stretches, b.stretches, a.asked, count)
+  count = min(a.sections.size, b.sections.size)
+  sections_agree(a.sections, b.sections, a.asked, count)
 }

@@ -1,8 +1,8 @@
-// Why sorting the stretches by their leaders' ranks gives a line with every request.
+// Why sorting the sections by their leaders' ranks gives a line with every request.
 part of queue
 
-// The lowest rank in a stretch's group, or its own if it has no group.
-spec fn is_leader(sorted: [Stretch], rank: Int, leader: Int) -> Bool {
+// The lowest rank in a section's group, or its own if it has no group.
+spec fn is_leader(sorted: [Section], rank: Int, leader: Int) -> Bool {
   0 <= leader <= rank < sorted.size
     and sorted[leader].group == sorted[rank].group
     and if sorted[rank].group is none {
@@ -28,33 +28,33 @@ spec fn tags_rise(list: [Tagged]) -> Bool {
   }
 }
 
-// Every stretch is there, tagged with its leader, and each group's are in key order.
-spec fn is_tagged(list: [Tagged], sorted: [Stretch]) -> Bool {
+// Every section is there, tagged with its leader, and each group's are in key order.
+spec fn is_tagged(list: [Tagged], sorted: [Section]) -> Bool {
   (every each in list { is_leader(sorted, each.rank, each.tag) })
     and (every rank in 0..sorted.size { has_rank(list, rank) })
     and ties_rise(list)
 }
 
-// The stretches of groups are there, tagged with their groups' numbers, in order of group and rank.
-spec fn is_by_group(list: [Tagged], sorted: [Stretch]) -> Bool {
+// The sections of groups are there, tagged with their groups' numbers, in order of group and rank.
+spec fn is_by_group(list: [Tagged], sorted: [Section]) -> Bool {
   (every each in list {
     0 <= each.rank < sorted.size and sorted[each.rank].group == each.tag
   })
-    and (every rank, stretch in sorted { stretch.group is none or has_rank(list, rank) })
+    and (every rank, section in sorted { section.group is none or has_rank(list, rank) })
     and ties_rise(list)
     and tags_rise(list)
 }
 
-proof fn stretches_are_apart(sorted: [Stretch], asked: [Request], i: Int, j: Int) {
+proof fn sections_are_apart(sorted: [Section], asked: [Request], i: Int, j: Int) {
   require batch.cover(sorted, asked, 0), 0 <= i < j < sorted.size
   decreases j
   claim sorted[i].piece.first + sorted[i].piece.count <= sorted[j].piece.first
 
-  if i + 1 < j { stretches_are_apart(sorted, asked, i, j - 1) }
+  if i + 1 < j { sections_are_apart(sorted, asked, i, j - 1) }
 }
 
-// The rank of the stretch that has a position.
-spec fn rank_at(sorted: [Stretch], position: Int, end: Int) -> Int {
+// The rank of the section that has a position.
+spec fn rank_at(sorted: [Section], position: Int, end: Int) -> Int {
   decreases end
 
   if 0 < end <= sorted.size and position < sorted[end - 1].piece.first {
@@ -64,7 +64,7 @@ spec fn rank_at(sorted: [Stretch], position: Int, end: Int) -> Int {
   }
 }
 
-proof fn stretch_has(sorted: [Stretch], asked: [Request], position: Int, end: Int) {
+proof fn section_has(sorted: [Section], asked: [Request], position: Int, end: Int) {
   require batch.cover(sorted, asked, 0),
     0 <= end <= sorted.size,
     0 <= position < batch.end_of(sorted, end, 0)
@@ -76,18 +76,18 @@ proof fn stretch_has(sorted: [Stretch], asked: [Request], position: Int, end: In
     and lines.group_at(asked, position) == sorted[rank].group
 
   if end > 0 and position < sorted[end - 1].piece.first {
-    stretch_has(sorted, asked, position, end - 1)
+    section_has(sorted, asked, position, end - 1)
   }
 }
 
-spec fn is_piece_for(piece: Piece, each: Tagged, sorted: [Stretch]) -> Bool {
+spec fn is_piece_for(piece: Piece, each: Tagged, sorted: [Section]) -> Bool {
   0 <= each.rank < sorted.size
     and piece == Piece { ..sorted[each.rank].piece, kind: piece.kind }
     and (piece.kind == :lone) == (sorted[each.rank].group is none)
     and (piece.kind == :following) == (each.tag != each.rank)
 }
 
-proof fn piece_is_true(sorted: [Stretch], asked: [Request], each: Tagged, piece: Piece) {
+proof fn piece_is_true(sorted: [Section], asked: [Request], each: Tagged, piece: Piece) {
   require batch.cover(sorted, asked, 0),
     is_leader(sorted, each.rank, each.tag),
     is_piece_for(piece, each, sorted)
@@ -98,12 +98,12 @@ proof fn piece_is_true(sorted: [Stretch], asked: [Request], each: Tagged, piece:
     prove every position in 0..piece.first {
       not lines.are_mates(asked, position, piece.first)
     } by {
-      stretch_has(sorted, asked, position, each.rank)
+      section_has(sorted, asked, position, each.rank)
     }
   }
 }
 
-proof fn queue_is_line(sorted: [Stretch], asked: [Request], list: [Tagged], line: [Piece]) {
+proof fn queue_is_line(sorted: [Section], asked: [Request], list: [Tagged], line: [Piece]) {
   require batch.cover(sorted, asked, 0),
     is_tagged(list, sorted),
     tags_rise(list),
@@ -135,7 +135,7 @@ proof fn queue_is_line(sorted: [Stretch], asked: [Request], list: [Tagged], line
     prove every j in 0..line.size {
       every i in 0..j { not (line[i].has(position) and line[j].has(position)) }
     } by {
-      stretches_are_apart(
+      sections_are_apart(
         sorted,
         asked,
         min(list[i].rank, list[j].rank),
@@ -143,6 +143,6 @@ proof fn queue_is_line(sorted: [Stretch], asked: [Request], list: [Tagged], line
       )
     }
 
-    if 0 <= position < asked.size { stretch_has(sorted, asked, position, sorted.size) }
+    if 0 <= position < asked.size { section_has(sorted, asked, position, sorted.size) }
   }
 }
