@@ -1,18 +1,17 @@
 // The allocator, and the calls that only make or read one. Each job is a part in allocator/, where
 // its public call comes first, with the claims that users rely on.
 part allocator/applying, allocator/failures, allocator/filling, allocator/making_room
-part allocator/plan
+part allocator/passing_on, allocator/plan
 part proofs/allocator, proofs/making_room, proofs/retrying, proofs/same_answers
 
 import parallel
 import ../bulkalloc { has_no_room, is_for, overlap }
 import ./batch { Batch, Request }
-import ./by_address { Buckets }
+import ./by_address { AddressBuckets }
 import ./by_key
 import ./choosing { Stretch }
 import ./gaps { Gaps }
 import ./guessing
-import ./hidden_refusals
 import ./holes { Span }
 import ./key_index { KeyIndex }
 import ./ledger { Block, Ledger, Marks }

@@ -2,7 +2,7 @@
 part proofs/batch
 
 import parallel
-import ./by_key
+import ./by_key { KeyBuckets }
 import ./gaps { Gaps }
 import ./ledger { Block }
 import ./pieces { Piece }
@@ -120,7 +120,7 @@ pub fn Batch.new(requests: [Request]) -> Batch fails by_key.Repeated {
   claim if fails repeated { is_lowest_repeat(requests, repeated.key) }
   claim if succeeds { is_sorting(result.asked, requests) and result.is_new() }
 
-  buckets = by_key.Buckets.new(requests)
+  buckets = KeyBuckets.new(requests)
   bounds = buckets.bounds
   var blocks = List.filled(requests.size, Block { key: 0, offset: 0, size: 0, serial: 0 })
   var drafts = parallel.map_parts(
@@ -238,7 +238,7 @@ type Draft {
 spec fn Draft.is_for(
   self,
   blocks: [Block],
-  buckets: by_key.Buckets,
+  buckets: KeyBuckets,
   k: Int,
   requests: [Request],
 ) -> Bool {
@@ -248,12 +248,7 @@ spec fn Draft.is_for(
     and is_drafted(blocks, @sections, in_order(@order, requests), buckets.bounds.get(k) else 0)
 }
 
-fn sort_bucket(
-  edit blocks: [Block],
-  buckets: by_key.Buckets,
-  k: Int,
-  requests: [Request],
-) -> Draft {
+fn sort_bucket(edit blocks: [Block], buckets: KeyBuckets, k: Int, requests: [Request]) -> Draft {
   proved require buckets.is_for(requests), 0 <= k < buckets.bounds.size - 1
   proved require every position in 0..requests.size {
     buckets.number_of(position) != k or blocks.size > 0

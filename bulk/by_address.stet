@@ -8,40 +8,40 @@ pub trait Addressed { address(self) -> Size }
 
 // Divides the region into buckets. The first and the last are open-ended, so a poor guess at where
 // the items are only costs time.
-pub type Buckets {
+pub type AddressBuckets {
   lowest: Size,
   shift: Int where 0 <= it < 63,
   pub readonly count: Int where 0 < it <= piles.most_buckets,
 }
 
 // `sample` has the addresses of a few of the items.
-pub fn Buckets.new(sample: [Size], item_count: Size) -> Buckets {
+pub fn AddressBuckets.new(sample: [Size], item_count: Size) -> AddressBuckets {
   lowest = sample.min() else 0
   width = max(sample.max() else 0, lowest) - lowest
   shift = piles.shift_for(width, item_count)
-  Buckets { lowest, shift, count: (width >> shift) + 1 }
+  AddressBuckets { lowest, shift, count: (width >> shift) + 1 }
 }
 
-pub spec fn Buckets.bucket_of(self, address: Int) -> Int {
+pub spec fn AddressBuckets.bucket_of(self, address: Int) -> Int {
   min(max(address - @lowest, 0) >> @shift, @count - 1)
 }
 
 // The items that belong in a bucket.
-pub spec fn Buckets.select<T: Plain + Addressed>(self, items: [T], bucket: Int) -> [T] {
+pub spec fn AddressBuckets.select<T: Plain + Addressed>(self, items: [T], bucket: Int) -> [T] {
   items.filter(item => @bucket_of(item.address()) == bucket)
 }
 
-pub spec fn Buckets.has_piled<T: Plain + Addressed>(self, pile: Pile<T>) -> Bool {
+pub spec fn AddressBuckets.has_piled<T: Plain + Addressed>(self, pile: Pile<T>) -> Bool {
   every k in 0..@count { pile.share(k) == @select(pile.source, k) }
 }
 
-pub inline fn Buckets.number_of(self, address: Int) -> Int {
+pub inline fn AddressBuckets.number_of(self, address: Int) -> Int {
   claim result == @bucket_of(address)
 
   min(max(address - @lowest, 0) >> @shift, @count - 1)
 }
 
-pub simd fn Buckets.pile<T: Plain + Addressed>(self, items: [T]) -> Pile<T> {
+pub simd fn AddressBuckets.pile<T: Plain + Addressed>(self, items: [T]) -> Pile<T> {
   claim result.source == items and @has_piled(result)
 
   numbers = items.map(item => u16(@number_of(item.address())))

@@ -11,7 +11,7 @@ test "the buckets in turn have everything in order, however poor the sample" {
   var rng = random.new(count)
   limit = each(1, 1 << 20, Size.largest())
   marks = List.filled_by(count, _ => Mark { offset: rng.below(limit) })
-  buckets = Buckets.new(marks.first_items(each(0, 2, 100)).map(mark => mark.offset), count)
+  buckets = AddressBuckets.new(marks.first_items(each(0, 2, 100)).map(mark => mark.offset), count)
   all = marks.chunks(3000).map(chunk => buckets.pile(chunk))
   expect List.filled_by(buckets.count, k => sorted(all, k)).flatten()
     == marks.sorted_by(mark => mark.offset)

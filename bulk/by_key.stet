@@ -12,7 +12,7 @@ data Entry { position: u16, slot: u16 }
 
 // Bucket k has the slots from `k << shift` up to the next one's, and the ranks from `bounds[k]` up
 // to `bounds[k + 1]`. A rank is a position in key order.
-pub type Buckets {
+pub type KeyBuckets {
   all: List<Pile<Entry>>,
   slot_bits: Int where 0 <= it <= 16,
   pub readonly bounds: List<Size>,
@@ -20,15 +20,15 @@ pub type Buckets {
   slots: ProofOnly<List<Int>>,
 }
 
-pub spec fn Buckets.number_of(self, position: Int) -> Int {
+pub spec fn KeyBuckets.number_of(self, position: Int) -> Int {
   (@slots.get(position) else 0) >> @slot_bits
 }
 
-pub spec fn Buckets.has_requests(self, k: Int) -> Bool {
+pub spec fn KeyBuckets.has_requests(self, k: Int) -> Bool {
   0 <= k < @bounds.size - 1 and @bounds[k] < @bounds[k + 1]
 }
 
-pub spec fn Buckets.is_for(self, requests: [Request]) -> Bool {
+pub spec fn KeyBuckets.is_for(self, requests: [Request]) -> Bool {
   @slots.size == requests.size
     and @all.size == (requests.size + piles.chunk_size - 1) / piles.chunk_size
     and (every slot in @slots {
@@ -51,7 +51,7 @@ pub spec fn Buckets.is_for(self, requests: [Request]) -> Bool {
     }
 }
 
-pub fn Buckets.new(requests: [Request]) -> Buckets {
+pub fn KeyBuckets.new(requests: [Request]) -> KeyBuckets {
   claim result.is_for(requests) and result.bounds.size > 0 and result.bounds[0] == 0
   claim every position in 0..requests.size { result.has_requests(result.number_of(position)) }
   claim every k in 0..result.bounds.size {
@@ -103,7 +103,7 @@ pub fn Buckets.new(requests: [Request]) -> Buckets {
     prove all[i / piles.chunk_size].share(slot >> slot_bits).size > 0
   }
 
-  Buckets { all, slot_bits, bounds: scan.bounds_of(sizes), slots: proof_only(slots) }
+  KeyBuckets { all, slot_bits, bounds: scan.bounds_of(sizes), slots: proof_only(slots) }
 }
 
 simd fn pile(
@@ -154,7 +154,7 @@ pub spec fn is_repeated(requests: [Request], key: Int) -> Bool {
 }
 
 // These are the positions of all of bucket k's requests, and their keys rise.
-pub spec fn Buckets.is_order(self, order: [Int], k: Int, requests: [Request]) -> Bool {
+pub spec fn KeyBuckets.is_order(self, order: [Int], k: Int, requests: [Request]) -> Bool {
   (every position in order { 0 <= position < requests.size and @number_of(position) == k })
     and (every position in 0..requests.size { @number_of(position) != k or order.has(position) })
     and every j in 0..order.size {
@@ -163,7 +163,7 @@ pub spec fn Buckets.is_order(self, order: [Int], k: Int, requests: [Request]) ->
 }
 
 // The key is the lowest that two of bucket k's requests have.
-pub spec fn Buckets.is_lowest_repeat(self, key: Int, k: Int, requests: [Request]) -> Bool {
+pub spec fn KeyBuckets.is_lowest_repeat(self, key: Int, k: Int, requests: [Request]) -> Bool {
   is_repeated(requests, key)
     and (any position in 0..requests.size {
       @number_of(position) == k and requests[position].key == key
@@ -179,7 +179,7 @@ pub spec fn Buckets.is_lowest_repeat(self, key: Int, k: Int, requests: [Request]
 }
 
 // Returns the positions of a bucket's requests, in key order. It fails with their lowest repeat.
-internal fn Buckets.sorted(self, k: Int, requests: [Request]) -> List<Int> fails Repeated {
+internal fn KeyBuckets.sorted(self, k: Int, requests: [Request]) -> List<Int> fails Repeated {
   proved require @is_for(requests), 0 <= k < @bounds.size - 1
   claim if succeeds { @is_order(result, k, requests) }
   claim if fails repeated { @is_lowest_repeat(repeated.key, k, requests) }
@@ -188,7 +188,7 @@ internal fn Buckets.sorted(self, k: Int, requests: [Request]) -> List<Int> fails
 }
 
 // Returns none if two requests share a slot.
-fn Buckets.sorted_by_slot(self, k: Int, _requests: [Request]) -> List<Int>? {
+fn KeyBuckets.sorted_by_slot(self, k: Int, _requests: [Request]) -> List<Int>? {
   proved require @is_for(_requests), 0 <= k < @bounds.size - 1
   claim if result is some(order) { @is_order(order, k, _requests) }
 
@@ -232,7 +232,7 @@ fn Buckets.sorted_by_slot(self, k: Int, _requests: [Request]) -> List<Int>? {
 
 data Keyed { key: Int, position: Int }
 
-fn Buckets.sorted_by_key(self, k: Int, requests: [Request]) -> List<Int> fails Repeated {
+fn KeyBuckets.sorted_by_key(self, k: Int, requests: [Request]) -> List<Int> fails Repeated {
   proved require @is_for(requests), 0 <= k < @bounds.size - 1
   claim if succeeds { @is_order(result, k, requests) }
   claim if fails repeated { @is_lowest_repeat(repeated.key, k, requests) }
@@ -282,7 +282,7 @@ fn Buckets.sorted_by_key(self, k: Int, requests: [Request]) -> List<Int> fails R
   order
 }
 
-inline fn Buckets.read_keys(self, k: Int, chunk: Int, requests: [Request], edit keyed: [Keyed]) {
+inline fn KeyBuckets.read_keys(self, k: Int, chunk: Int, requests: [Request], edit keyed: [Keyed]) {
   proved require @is_for(requests), 0 <= k < @bounds.size - 1, 0 <= chunk < @all.size
   proved require keyed.size == @all[chunk].share(k).size
   claim @are_keyed(

@@ -2,7 +2,7 @@
 part proofs/holes
 
 import parallel
-import ./by_address { Addressed, Buckets }
+import ./by_address { Addressed, AddressBuckets }
 import ./piles { Pile }
 import ./scan { joined }
 
@@ -37,7 +37,7 @@ pub spec fn are_disjoint(spans: [Span]) -> Bool {
 pub spec fn spans_in(all: [Pile<Span>]) -> [Span] { all.flat_map(pile => pile.source) }
 
 // Returns the holes once the freed spans have joined them.
-internal fn with_freed(holes: [Span], buckets: Buckets, freed: [Pile<Span>]) -> List<Span> {
+internal fn with_freed(holes: [Span], buckets: AddressBuckets, freed: [Pile<Span>]) -> List<Span> {
   spec spans = holes + spans_in(freed)
   proved require are_tidy(holes),
     are_disjoint(spans),
@@ -65,7 +65,7 @@ internal fn with_freed(holes: [Span], buckets: Buckets, freed: [Pile<Span>]) -> 
   scan.flatten(merged, Span { offset: 0, size: 0 })
 }
 
-fn merge_bucket(holes: [Span], buckets: Buckets, freed: [Pile<Span>], k: Int) -> List<Span> {
+fn merge_bucket(holes: [Span], buckets: AddressBuckets, freed: [Pile<Span>], k: Int) -> List<Span> {
   spec spans = holes + spans_in(freed)
   proved require are_tidy(holes),
     are_disjoint(spans),

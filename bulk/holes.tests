@@ -2,7 +2,7 @@ import random
 import ../tests/helpers { span }
 
 fn merged(holes: [Span], freed: [Span]) -> List<Span> {
-  buckets = Buckets.new(freed.map(each => each.offset), holes.size + freed.size)
+  buckets = AddressBuckets.new(freed.map(each => each.offset), holes.size + freed.size)
   with_freed(holes, buckets, freed.chunks(1000).map(chunk => buckets.pile(chunk)))
 }
 

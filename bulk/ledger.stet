@@ -8,7 +8,7 @@ part proofs/ledger, proofs/marking
 
 import parallel
 import ./bits
-import ./by_address { Buckets }
+import ./by_address { AddressBuckets }
 import ./holes { Span }
 import ./pages { Page, page_bits, page_size }
 import ./piles { Pile }

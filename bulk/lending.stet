@@ -1,6 +1,6 @@
 // Lends blocks their bytes, in address order and on all threads.
 import parallel
-import ./by_address { Addressed, Buckets }
+import ./by_address { Addressed, AddressBuckets }
 import ./ledger { Block, Ledger }
 import ./piles
 import ./runs { Run, longest }
@@ -20,12 +20,31 @@ internal fn lend<E>(
   proved require allocated.holds_all(blocks)
 
   (empty, sorted) = in_address_order(blocks)
-  empty_parts = empty.chunks(empty.size / part_count + 1).list()
-  parallel.each_index(empty_parts.size, k => {
-    var nothing = List<u8>()
-    lend_empty(blocks, empty_parts[k], edit nothing, write)
-  })
+  lend_empty(blocks, empty, write)
+  lend_runs(blocks, sorted, edit region, write)
+}
 
+// Empty blocks need no part of the region, so they're shared out by number.
+//
+// They still have to go through `lend_block`, whose slice tells Stet only that a writer gets
+// `block.size` bytes. If `write` were given `nothing` itself, Stet would see that any index fails
+// here, and refuse to build a correct writer, even in a program that has no empty blocks.
+fn lend_empty<E>(blocks: [Block], positions: [Int], write: pure fn(Block, edit [u8]) fails E)
+    fails E {
+  parts = positions.chunks(positions.size / part_count + 1).list()
+  parallel.each_index(parts.size, k => {
+    var nothing = List<u8>()
+    for i in parts[k] { lend_block(blocks[i], 0, edit nothing, write) }
+  })
+}
+
+// Cuts the region where each part's first run starts, so that each thread has bytes of its own.
+fn lend_runs<E>(
+  blocks: [Block],
+  sorted: [List<Run>],
+  edit region: [u8],
+  write: pure fn(Block, edit [u8]) fails E,
+) fails E {
   part_size = sorted.sum(runs => runs.size) / part_count + 1
   var parts = List<[Run]>(), bounds = List<Size>()
   for runs in sorted {
@@ -41,20 +60,9 @@ internal fn lend<E>(
   })
 }
 
-// This mustn't be inline. If Stet could see that `bytes` is empty where `write` is called, it would
-// refuse to build a writer that indexes them, even in a program that has no empty blocks.
-fn lend_empty<E>(
-  blocks: [Block],
-  positions: [Int],
-  edit bytes: [u8],
-  write: pure fn(Block, edit [u8]) fails E,
-) fails E {
-  for i in positions { lend_block(blocks[i], 0, edit bytes, write) }
-}
-
 // Returns the positions of the empty blocks, and runs of the others, which are far fewer to sort.
 fn in_address_order(blocks: [Block]) -> (List<Int>, List<List<Run>>) {
-  buckets = Buckets.new(ledger.sample_offsets(blocks), blocks.size)
+  buckets = AddressBuckets.new(ledger.sample_offsets(blocks), blocks.size)
   limit = min(blocks.size / part_count + 1, longest)
   var chunks = scan.map_chunks(blocks.size, (start, end) => {
     (empty, runs) = runs_of(blocks[start..end], start, limit)
@@ -140,6 +148,8 @@ fn lend_part<E>(
   }
 }
 
+// Every call of a writer is made here, so Stet knows that it gets just `block.size` bytes. A
+// program needs that to prove its writer's indexes, as test/writers.sh checks.
 inline fn lend_block<E>(
   block: Block,
   base: Size,

@@ -80,7 +80,7 @@ internal fn write(
 
   proof counts_add_up(blocks, buckets, bounds, buckets.size)
 
-  var whole = Bucket { start: 0, first_serial, goal, count: buckets.sum(bucket => bucket.count) }
+  var whole = Progress { start: 0, first_serial, goal, count: buckets.sum(bucket => bucket.count) }
   for k, bucket in buckets {
     invariant whole.start == 0
       and whole.goal == goal
@@ -110,7 +110,7 @@ fn write_buckets(
   chunks: [[Run]],
   first_serial: Int,
   goal: ProofOnly<Goal>,
-) -> List<Bucket> {
+) -> List<Progress> {
   require 0 <= shift < 63, not bounds.is_empty()
   proved require goal.is_valid(),
     goal.first_serial == first_serial >= 0,
@@ -131,9 +131,9 @@ fn write_buckets(
 
   all = parallel.map(chunks, chunk => pile(chunk, shift, bounds.size - 1))
 
-  spec var done = List<Bucket>()
+  spec var done = List<Progress>()
   buckets = parallel.map_parts(edit blocks, bounds, (k, edit part) => {
-    var bucket = Bucket { start: bounds[k], first_serial, goal }
+    var bucket = Progress { start: bounds[k], first_serial, goal }
     bucket.write_all(k, chunks, all, shift, edit part)
     spec done = done + [bucket]
     bucket
@@ -165,46 +165,50 @@ fn chunks_of(placed: [List<Run>]) -> List<[Run]> {
 
 // Some of a chunk's runs, which all start in one bucket of the blocks. There's often only one if
 // groups are scattered, so the first is copied here, to save a trip to memory.
-data Share { run: Run, start: u16, end: u16 }
+data RunRange { run: Run, start: u16, end: u16 }
 
-fn pile(chunk: [Run], shift: Int, bucket_count: Size) -> Pile<Share> {
+fn pile(chunk: [Run], shift: Int, bucket_count: Size) -> Pile<RunRange> {
   require 0 <= shift < 63, chunk.size <= scan.chunk_size
-  claim every k in 0..bucket_count { are_shares(result.share(k), chunk, shift, k) }
+  claim every k in 0..bucket_count { are_ranges(result.share(k), chunk, shift, k) }
 
-  var shares = List<Share>(), start = 0
+  var ranges = List<RunRange>(), start = 0
   while start < chunk.size {
     invariant 0 <= start <= chunk.size
-      and every share in shares { is_share(share, chunk, shift, share.run.first() >> shift) }
+      and every range in ranges { is_range(range, chunk, shift, range.run.first() >> shift) }
     invariant every i in 0..start {
-      any share in shares { share.start <= i < share.end }
+      any range in ranges { range.start <= i < range.end }
     }
 
     bucket = chunk[start].first() >> shift
     var end = start + 1
     while end < chunk.size and (chunk[end].first() >> shift) == bucket { end += 1 }
 
-    shares.push(Share { run: chunk[start], start: u16(start), end: u16(end) })
+    ranges.push(RunRange { run: chunk[start], start: u16(start), end: u16(end) })
     start = end
   }
 
-  made =
-    Pile<Share>.new(shares.size, bucket_count, i => shares[i].run.first() >> shift, i => shares[i])
-  prove made.source == shares
-  prove every k in 0..bucket_count { are_shares(made.share(k), chunk, shift, k) } by {
+  made = Pile<RunRange>.new(
+    ranges.size,
+    bucket_count,
+    i => ranges[i].run.first() >> shift,
+    i => ranges[i],
+  )
+  prove made.source == ranges
+  prove every k in 0..bucket_count { are_ranges(made.share(k), chunk, shift, k) } by {
     piles.picked_is_filter(
       made.numbers,
-      shares,
-      shares.size,
+      ranges,
+      ranges.size,
       k,
-      share => share.run.first() >> max(min(shift, 62), 0) == k,
+      range => range.run.first() >> max(min(shift, 62), 0) == k,
     )
   }
 
   made
 }
 
-// What has been written to the blocks from position `start` on.
-type Bucket {
+// What has been written to the blocks from position `start` on. Each bucket has its own.
+type Progress {
   start: Size,
   first_serial: Int,
   goal: ProofOnly<Goal>,
@@ -214,11 +218,11 @@ type Bucket {
 }
 
 // Writes the runs that start in bucket k.
-inline fn Bucket.write_all(
+inline fn Progress.write_all(
   edit self,
   k: Int,
   chunks: [[Run]],
-  all: [Pile<Share>],
+  all: [Pile<RunRange>],
   shift: Int,
   edit part: [Block],
 ) {
@@ -232,7 +236,7 @@ inline fn Bucket.write_all(
   }
 
   proved require all.size == chunks.size, chunks.flat_map(chunk => chunk) == @goal.runs
-  proved require every n, each in all { are_shares(each.share(k), chunks[n], shift, k) }
+  proved require every n, each in all { are_ranges(each.share(k), chunks[n], shift, k) }
   proved require every run in @goal.runs {
     run.first() >> shift != k or run.first() < @start + part.size
   }
@@ -253,9 +257,9 @@ inline fn Bucket.write_all(
       every run in chunks[earlier] { run.first() >> shift != k or @has_done(part, run) }
     }
 
-    for s, share in each.bucket(k) {
-      @write(share.run, edit part)
-      for later in Int(share.start) + 1..share.end {
+    for s, range in each.bucket(k) {
+      @write(range.run, edit part)
+      for later in Int(range.start) + 1..range.end {
         invariant every earlier in 0..n {
           every run in chunks[earlier] { run.first() >> shift != k or @has_done(part, run) }
         }
@@ -270,7 +274,7 @@ inline fn Bucket.write_all(
   }
 }
 
-inline fn Bucket.write(edit self, run: Run, edit part: [Block]) {
+inline fn Progress.write(edit self, run: Run, edit part: [Block]) {
   proved require @is_for(part),
     @count == placed_count(part),
     @goal.runs.has(run),

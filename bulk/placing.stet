@@ -125,7 +125,7 @@ fn Layout.place_by_tiers(edit self, take queue: List<Piece>, wanted: Wanted, hol
   proved require @is_open(holes, asked), @placed == [], queueing.is_queue(queue, asked)
   claim @is_open(holes, asked) and @accounts_for([], [], holes.size, asked)
 
-  free = total_size(holes)
+  free = free_bytes_in(holes)
   zones.share_needs(edit queue, free, wanted.asked)
   spec shared = queue
   var tiers = zones.tiers(queue, wanted, @zones)
@@ -182,7 +182,7 @@ fn Layout.place_by_tiers(edit self, take queue: List<Piece>, wanted: Wanted, hol
   }
 }
 
-fn total_size(holes: [Span]) -> Int {
+fn free_bytes_in(holes: [Span]) -> Int {
   claim every hole in holes { hole.size <= result }
 
   sums = scan.map_chunks(holes.size, (start, end) => holes[start..end].sum(hole => Int(hole.size)))

@@ -83,7 +83,7 @@ pub fn Slide.move_bytes(self, edit region: [u8], part_size: Size = default_part_
 }
 
 // The segments that land on any of these bytes.
-fn Slide.landing_in(self, start: Int, end: Int) -> [Segment] {
+fn Slide.segments_onto(self, start: Int, end: Int) -> [Segment] {
   proved require @start <= start < end <= @end
   claim @is_tiled(result, start, end)
 
@@ -92,12 +92,12 @@ fn Slide.landing_in(self, start: Int, end: Int) -> [Segment] {
 }
 
 // A segment lands on `low..high` of a part. Of those bytes, `cut..high` come from beyond the part.
-data Share { low: Int, cut: Int, high: Int, drop: Int }
+data Landing { low: Int, cut: Int, high: Int, drop: Int }
 
-fn Segment.share_of(self, start: Int, size: Int) -> Share {
+fn Segment.landing_in(self, start: Int, size: Int) -> Landing {
   (low, high) = (max(@to - start, 0), min(@to + @size - start, size))
   drop = @from - @to
-  Share { low, cut: min(max(size - drop, low), high), high, drop }
+  Landing { low, cut: min(max(size - drop, low), high), high, drop }
 }
 
 fn Slide.save_part(self, start: Int, region: [u8], edit saved: [u8]) {
@@ -106,14 +106,14 @@ fn Slide.save_part(self, start: Int, region: [u8], edit saved: [u8]) {
     @source(start + i) < start + saved.size or saved[i] == region.get(@source(start + i))
   }
 
-  segments = @landing_in(start, start + saved.size)
+  segments = @segments_onto(start, start + saved.size)
   for n, segment in segments {
     invariant every i in 0..written(segments, n, start, saved.size) {
       @source(start + i) < start + saved.size or saved[i] == region.get(@source(start + i))
     }
 
     proof source_is_in(self, segment)
-    Share { cut, high, drop, .. } = segment.share_of(start, saved.size)
+    Landing { cut, high, drop, .. } = segment.landing_in(start, saved.size)
     saved[cut..high].copy_from(region[start + cut + drop..start + high + drop])
   }
 }
@@ -124,7 +124,7 @@ fn Slide.write_part(self, start: Int, saved: [u8], edit part: [u8]) {
     part[i] == ((old part).get(@source(start + i) - start) else saved[i])
   }
 
-  segments = @landing_in(start, start + part.size)
+  segments = @segments_onto(start, start + part.size)
   for n, segment in segments {
     spec done = written(segments, n, start, part.size)
 
@@ -135,7 +135,7 @@ fn Slide.write_part(self, start: Int, saved: [u8], edit part: [u8]) {
     invariant every i in done..part.size { part[i] == (old part)[i] }
 
     proof source_is_in(self, segment)
-    Share { low, cut, high, drop } = segment.share_of(start, part.size)
+    Landing { low, cut, high, drop } = segment.landing_in(start, part.size)
     if low < cut { part.copy_items(low + drop, low, cut - low) }
     part[cut..high].copy_from(saved[cut..high])
   }

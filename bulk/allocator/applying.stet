@@ -65,7 +65,7 @@ pub fn Allocator.apply(edit self, requests: [Request], frees: [Block] = []) -> P
   }
 
   // So once room has been made for their total, none of them waits.
-  claim if succeeds and frees.is_empty() and has_room(before.holes, total_size(requests)) {
+  claim if succeeds and frees.is_empty() and has_room(before.holes, bytes_asked(requests)) {
     result.deferred.is_empty()
   }
 
@@ -142,7 +142,7 @@ fn Allocator.plan_release(self, frees: [Block]) -> Release fails Rejection {
     sample.extend([@holes[0].offset, @holes[@holes.size - 1].offset])
   }
 
-  buckets = Buckets.new(sample, frees.size + @holes.size)
+  buckets = AddressBuckets.new(sample, frees.size + @holes.size)
   spans = @allocated.pile_spans(marks, buckets)
   prove every byte: Int { holes.times(@holes + holes.spans_in(spans), byte) <= 1 } by {
     frees_are_disjoint(@capacity, @holes, @allocated, freed, byte)
@@ -159,7 +159,7 @@ fn Allocator.allocate(edit self, take sorted: Batch) -> Plan {
   spec outcome = settle(old @holes, old sorted, old @allocated.next_serial, old @capacity)
   claim result == outcome.plan and @holes == outcome.holes
   claim result.lists_tails(@holes)
-  claim if has_room(old @holes, total_size(sorted.asked)) { result.deferred.is_empty() }
+  claim if has_room(old @holes, bytes_asked(sorted.asked)) { result.deferred.is_empty() }
   claim @capacity == old @capacity
     and result.capacity == @capacity
     and result.settles(sorted.asked, @holes)
@@ -191,7 +191,7 @@ fn settle(free: [Span], take sorted: Batch, first_serial: Int, capacity: Size) -
     and result.plan.settles(sorted.asked, result.holes)
     and holes.are_tidy(result.holes)
   claim result.plan.lists_tails(result.holes)
-  claim if has_room(free, total_size(sorted.asked)) { result.plan.deferred.is_empty() }
+  claim if has_room(free, bytes_asked(sorted.asked)) { result.plan.deferred.is_empty() }
   claim every i, block in result.plan.placed {
     block.serial == first_serial + i and (block.size > 0 or block.offset == 0)
   }
@@ -305,7 +305,7 @@ pub spec fn Plan.keeps_groups_whole(self, requests: [Request]) -> Bool {
   }
 }
 
-pub spec fn total_size(requests: [Request]) -> Int { requests.sum(request => Int(request.size)) }
+pub spec fn bytes_asked(requests: [Request]) -> Int { requests.sum(request => Int(request.size)) }
 
 // Its tails are those of the holes that come right after one of its blocks.
 pub spec fn Plan.lists_tails(self, free: [Span]) -> Bool {

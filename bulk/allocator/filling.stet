@@ -26,9 +26,6 @@ pub fn Plan.fill<E>(
   // A refused fill changes nothing.
   claim if is_stale { region == old region }
 
-  hidden_refusals.forbid<E>(write)
   if heap.allocated.not_in_place(@placed).first() is some(block) { fail StalePlan { block } }
-  lending.lend(@placed, proof_only(heap.allocated), edit region, write) catch StalePlan(_) {
-    panic("a writer passed on another fill's StalePlan, and bytes may have been written")
-  }
+  lend_without_passing_on(@placed, proof_only(heap.allocated), edit region, write)
 }

@@ -117,7 +117,7 @@ pub fn Ledger.sample_frees(self, frees: [Block]) -> List<Size> {
 const words_per_pile = piles.chunk_size / 64
 
 // Returns the bytes of the marked blocks, in piles that are made on all threads.
-internal fn Ledger.pile_spans(self, marks: Marks, buckets: Buckets) -> List<Pile<Span>> {
+internal fn Ledger.pile_spans(self, marks: Marks, buckets: AddressBuckets) -> List<Pile<Span>> {
   proved require @is_marked(marks)
   claim every pile in result { buckets.has_piled(pile) }
   claim every span in holes.spans_in(result) { span.size > 0 }

@@ -65,12 +65,7 @@ proof fn drafts_join(
 }
 
 // These are the positions of the requests in the buckets before `end`, and their keys rise.
-spec fn is_order_before(
-  buckets: by_key.Buckets,
-  order: [Int],
-  end: Int,
-  requests: [Request],
-) -> Bool {
+spec fn is_order_before(buckets: KeyBuckets, order: [Int], end: Int, requests: [Request]) -> Bool {
   (every position in order {
     0 <= position < requests.size and buckets.number_of(position) < end
   })
@@ -82,13 +77,7 @@ spec fn is_order_before(
     }
 }
 
-proof fn orders_join(
-  buckets: by_key.Buckets,
-  front: [Int],
-  back: [Int],
-  k: Int,
-  requests: [Request],
-) {
+proof fn orders_join(buckets: KeyBuckets, front: [Int], back: [Int], k: Int, requests: [Request]) {
   require buckets.is_for(requests),
     is_order_before(buckets, front, k, requests),
     buckets.is_order(back, k, requests)
@@ -96,7 +85,7 @@ proof fn orders_join(
 }
 
 proof fn repeat_is_lowest(
-  buckets: by_key.Buckets,
+  buckets: KeyBuckets,
   order: [Int],
   k: Int,
   requests: [Request],
@@ -108,7 +97,7 @@ proof fn repeat_is_lowest(
   claim is_lowest_repeat(requests, key)
 }
 
-proof fn order_has_all(buckets: by_key.Buckets, order: [Int], requests: [Request]) {
+proof fn order_has_all(buckets: KeyBuckets, order: [Int], requests: [Request]) {
   require buckets.is_for(requests),
     is_order_before(buckets, order, buckets.bounds.size - 1, requests)
   claim is_sorting(in_order(order, requests), requests) and have_distinct_keys(requests)

@@ -70,7 +70,7 @@ proof fn groups_are_sorted<T: Exact>(
   }
 }
 
-pub proof fn buckets_rise(buckets: Buckets, low: Size, high: Size) {
+pub proof fn buckets_rise(buckets: AddressBuckets, low: Size, high: Size) {
   claim if low <= high { buckets.bucket_of(low) <= buckets.bucket_of(high) }
   claim if buckets.count > 0 { 0 <= buckets.bucket_of(low) < buckets.count }
 }

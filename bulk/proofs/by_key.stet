@@ -67,22 +67,22 @@ proof fn slot_has_parts(a: Int, b: Int, slot_bits: Int) {
 }
 
 // Requests in different buckets are in the order of those buckets.
-pub proof fn buckets_are_in_order(buckets: Buckets, requests: [Request], a: Int, b: Int) {
+pub proof fn buckets_are_in_order(buckets: KeyBuckets, requests: [Request], a: Int, b: Int) {
   require buckets.is_for(requests), 0 <= a < requests.size, 0 <= b < requests.size
   claim 0 <= buckets.number_of(a) < buckets.bounds.size - 1
   claim if buckets.number_of(a) < buckets.number_of(b) { requests[a].key < requests[b].key }
 }
 
-spec fn Buckets.is_in(self, k: Int, position: Int) -> Bool {
+spec fn KeyBuckets.is_in(self, k: Int, position: Int) -> Bool {
   0 <= position < @slots.size and @number_of(position) == k
 }
 
-spec fn Buckets.slot_in_bucket(self, position: Int) -> Int {
+spec fn KeyBuckets.slot_in_bucket(self, position: Int) -> Int {
   (@slots.get(position) else 0) & ((1 << @slot_bits) - 1)
 }
 
 // The table has only bucket k's requests, each at its slot, and has all of those before `end`.
-spec fn Buckets.is_table(self, table: [Int], k: Int, end: Int) -> Bool {
+spec fn KeyBuckets.is_table(self, table: [Int], k: Int, end: Int) -> Bool {
   (every slot, position in table {
     position < 0 or (@is_in(k, position) and @slot_in_bucket(position) == slot)
   })
@@ -92,7 +92,7 @@ spec fn Buckets.is_table(self, table: [Int], k: Int, end: Int) -> Bool {
 }
 
 // The list has only bucket k's requests, once each, and has all of those before `end`.
-spec fn Buckets.are_keyed(
+spec fn KeyBuckets.are_keyed(
   self,
   keyed: [Keyed],
   requests: [Request],
@@ -114,7 +114,7 @@ spec fn Buckets.are_keyed(
 }
 
 proof fn keyed_join(
-  buckets: Buckets,
+  buckets: KeyBuckets,
   front: [Keyed],
   back: [Keyed],
   requests: [Request],

@@ -14,7 +14,7 @@ proof fn sorted_spans_are_apart(spans: [Span], i: Int) {
   claim spans[i - 1].offset + spans[i - 1].size <= spans[i].offset
 }
 
-proof fn piles_have_bucket(freed: [Pile<Span>], buckets: Buckets, k: Int) {
+proof fn piles_have_bucket(freed: [Pile<Span>], buckets: AddressBuckets, k: Int) {
   require 0 <= k < buckets.count, every pile in freed { buckets.has_piled(pile) }
   decreases freed.size
   claim freed.flat_map(pile => pile.share(k)) == buckets.select(spans_in(freed), k)
@@ -22,7 +22,7 @@ proof fn piles_have_bucket(freed: [Pile<Span>], buckets: Buckets, k: Int) {
   if freed.size > 0 { piles_have_bucket(freed[..freed.size - 1], buckets, k) }
 }
 
-proof fn buckets_share_bytes(spans: [Span], buckets: Buckets, j: Int, k: Int, byte: Int) {
+proof fn buckets_share_bytes(spans: [Span], buckets: AddressBuckets, j: Int, k: Int, byte: Int) {
   claim times(buckets.select(spans, k), byte) <= times(spans, byte)
   claim if j != k {
     times(buckets.select(spans, j), byte) + times(buckets.select(spans, k), byte)
@@ -30,13 +30,13 @@ proof fn buckets_share_bytes(spans: [Span], buckets: Buckets, j: Int, k: Int, by
   }
 }
 
-spec fn is_merged(merged: [Span], spans: [Span], buckets: Buckets, k: Int) -> Bool {
+spec fn is_merged(merged: [Span], spans: [Span], buckets: AddressBuckets, k: Int) -> Bool {
   are_tidy(merged)
     and (every span in merged { buckets.bucket_of(span.offset) == k })
     and every byte: Int { times(merged, byte) == times(buckets.select(spans, k), byte) }
 }
 
-proof fn one_more_bucket(spans: [Span], buckets: Buckets, k: Int, byte: Int) {
+proof fn one_more_bucket(spans: [Span], buckets: AddressBuckets, k: Int, byte: Int) {
   claim spans.count(span => span.has(byte) and buckets.bucket_of(span.offset) < k + 1)
     == spans.count(span => span.has(byte) and buckets.bucket_of(span.offset) < k)
       + times(buckets.select(spans, k), byte)
@@ -45,7 +45,7 @@ proof fn one_more_bucket(spans: [Span], buckets: Buckets, k: Int, byte: Int) {
 proof fn buckets_add_up(
   merged: [List<Span>],
   spans: [Span],
-  buckets: Buckets,
+  buckets: AddressBuckets,
   count: Int,
   byte: Int,
 ) {
@@ -64,7 +64,7 @@ proof fn buckets_add_up(
 proof fn buckets_are_apart(
   merged: [List<Span>],
   spans: [Span],
-  buckets: Buckets,
+  buckets: AddressBuckets,
   j: Int,
   k: Int,
   a: Span,

@@ -26,24 +26,24 @@ proof fn run_is_only_one(all: [Run], run: Run, position: Int) {
   if front.has(run) { run_is_only_one(front, run, position) }
 }
 
-spec fn is_share(share: Share, chunk: [Run], shift: Int, bucket: Int) -> Bool {
+spec fn is_range(range: RunRange, chunk: [Run], shift: Int, bucket: Int) -> Bool {
   0 <= shift < 63
-    and share.start < share.end <= chunk.size
-    and share.run == chunk[share.start]
-    and every i in share.start..share.end { chunk[i].first() >> shift == bucket }
+    and range.start < range.end <= chunk.size
+    and range.run == chunk[range.start]
+    and every i in range.start..range.end { chunk[i].first() >> shift == bucket }
 }
 
-// The shares are for just those of the chunk's runs that start in this bucket.
-spec fn are_shares(shares: [Share], chunk: [Run], shift: Int, bucket: Int) -> Bool {
+// The ranges are for just those of the chunk's runs that start in this bucket.
+spec fn are_ranges(ranges: [RunRange], chunk: [Run], shift: Int, bucket: Int) -> Bool {
   0 <= shift < 63
-    and (every share in shares { is_share(share, chunk, shift, bucket) })
+    and (every range in ranges { is_range(range, chunk, shift, bucket) })
     and every i, run in chunk {
-      run.first() >> shift != bucket or any share in shares { share.start <= i < share.end }
+      run.first() >> shift != bucket or any range in ranges { range.start <= i < range.end }
     }
 }
 
-// `part` has the blocks from this bucket's start on.
-spec fn Bucket.is_for(self, part: [Block]) -> Bool {
+// `part` has the blocks from `start` on.
+spec fn Progress.is_for(self, part: [Block]) -> Bool {
   @goal.is_valid()
     and @goal.first_serial == @first_serial >= 0
     and (every i, block in part { @goal.allows(block, @start + i) })
@@ -51,12 +51,12 @@ spec fn Bucket.is_for(self, part: [Block]) -> Bool {
       or (@overhang is some(run) and @goal.runs.has(run) and run.has(@start + part.size)))
 }
 
-spec fn Bucket.has_done(self, part: [Block], run: Run) -> Bool {
+spec fn Progress.has_done(self, part: [Block], run: Run) -> Bool {
   @overhang == run or is_placed(part, @start, run)
 }
 
 // Every run that starts in bucket k has been written, or is the overhang.
-spec fn Bucket.is_done(self, part: [Block], k: Int, start: Int, shift: Int, goal: Goal) -> Bool {
+spec fn Progress.is_done(self, part: [Block], k: Int, start: Int, shift: Int, goal: Goal) -> Bool {
   0 <= shift < 63
     and @start == start
     and @goal == goal
@@ -71,7 +71,7 @@ spec fn is_placed(part: [Block], start: Int, run: Run) -> Bool {
     and every i in run.first() - start..run.end() - start { part[i].serial != unplaced }
 }
 
-proof fn counts_add_up(blocks: [Block], buckets: [Bucket], bounds: [Int], count: Int) {
+proof fn counts_add_up(blocks: [Block], buckets: [Progress], bounds: [Int], count: Int) {
   require 0 <= count <= buckets.size, bounds.size == buckets.size + 1, bounds[0] == 0
   require every bound in bounds { 0 <= bound <= blocks.size }
   require every k, bucket in buckets {

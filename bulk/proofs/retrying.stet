@@ -58,7 +58,7 @@ proof fn need_is_unplaced(blocks: [Block], asked: [Request], request: Request, e
 
   decreases end
   claim bytes_in(batch.placed_of(blocks[..end])) + need_of(request, asked[..end])
-    <= total_size(asked[..end])
+    <= bytes_asked(asked[..end])
 
   if end > 0 { need_is_unplaced(blocks, asked, request, end - 1) }
 }
@@ -97,21 +97,21 @@ proof fn one_hole_takes_all(
       == holes.times(free, byte)
   }
 
-  claim if has_room(free, total_size(asked)) { plan.deferred.is_empty() }
+  claim if has_room(free, bytes_asked(asked)) { plan.deferred.is_empty() }
 
   request = plan.deferred.first() else return
   split_keeps_order(blocks, asked, blocks.size)
   need_is_unplaced(blocks, asked, request, blocks.size)
   numbering_keeps_sizes(plan.placed, batch.placed_of(blocks), first_serial)
   need_outgrows(request, asked, remaining)
-  if free.first_where(each => each.size >= total_size(asked)) is some(hole) {
+  if free.first_where(each => each.size >= bytes_asked(asked)) is some(hole) {
     front_is_taken(plan.placed, free, remaining, hole, need_of(request, asked))
   }
 }
 
 proof fn total_ignores_order(asked: [Request], requests: [Request]) {
   require batch.is_sorting(asked, requests), batch.have_distinct_keys(requests)
-  claim total_size(asked) == total_size(requests)
+  claim bytes_asked(asked) == bytes_asked(requests)
 
   batch.sorting_is_permutation(asked, requests)
 }
