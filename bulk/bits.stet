@@ -19,13 +19,6 @@ pub spec fn rank(words: [u64], position: Int) -> Int {
   if position <= 0 { 0 } else { rank(words, position - 1) + Int(is_set(words, position - 1)) }
 }
 
-pub proof fn bit_is_set_if(word: u64, bit: Int, is_added: Bool) {
-  require 0 <= bit < 64
-  claim every each in 0..64 {
-    has(word | (u64(is_added) <<% bit), each) == (has(word, each) or (is_added and each == bit))
-  } by bits
-}
-
 pub proof fn one_more_bit(word: u64, bit: Int) {
   require 0 <= bit < 64
   claim below(word, bit + 1).count_ones()

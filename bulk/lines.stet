@@ -104,19 +104,6 @@ pub proof fn mates_demand_alike(asked: [Request], a: Int, b: Int) {
   claim if group_at(asked, a) is none { demand(asked, a) == size_at(asked, a) }
 }
 
-pub proof fn pieces_are_counted(line: [Piece], i: Int, j: Int, position: Int) {
-  require 0 <= i <= j < line.size, line[i].has(position), line[j].has(position)
-  claim times(line, position) >= 1 + Int(i < j)
-}
-
-pub proof fn at_most_once(line: [Piece], position: Int) {
-  require every j in 0..line.size {
-    every i in 0..j { not (line[i].has(position) and line[j].has(position)) }
-  }
-
-  claim times(line, position) <= 1
-}
-
 // Where the group starts that has the piece at this index.
 pub spec fn leader_of(line: [Piece], at: Int) -> Int {
   decreases at

@@ -430,12 +430,10 @@ inline fn Layout.count_ends(self, holes: [Span], k: Size, kind: End) -> Size {
     == ends_of(holes, left, kind, zone_start(k + 1, @tuning.holes_per_zone, holes.size)).size
       - ends_of(holes, left, kind, start).size
 
-  spec (rooms_left, first) = (@rooms(holes.size), zone_start(k, @tuning.holes_per_zone, holes.size))
   var count = 0
   for i, hole in holes_of(holes, k, @tuning.holes_per_zone) {
     invariant count
-      == ends_of(holes, rooms_left, kind, first + i).size
-        - ends_of(holes, rooms_left, kind, first).size
+      == ends_of(holes, left, kind, start + i).size - ends_of(holes, left, kind, start).size
 
     count += Int(kind.includes(@zones[k].room[i], hole.size))
   }

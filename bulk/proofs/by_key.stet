@@ -66,13 +66,6 @@ proof fn slot_has_parts(a: Int, b: Int, slot_bits: Int) {
         and a & ((1 << slot_bits) - 1) < b & ((1 << slot_bits) - 1))) by bits
 }
 
-// Requests in different buckets are in the order of those buckets.
-pub proof fn buckets_are_in_order(buckets: KeyBuckets, requests: [Request], a: Int, b: Int) {
-  require buckets.is_for(requests), 0 <= a < requests.size, 0 <= b < requests.size
-  claim 0 <= buckets.number_of(a) < buckets.bounds.size - 1
-  claim if buckets.number_of(a) < buckets.number_of(b) { requests[a].key < requests[b].key }
-}
-
 spec fn KeyBuckets.is_in(self, k: Int, position: Int) -> Bool {
   0 <= position < @slots.size and @number_of(position) == k
 }

@@ -31,11 +31,6 @@ spec fn Format.holds(self, block: Block) -> Bool {
 
 spec fn is_within(number: u64, mask: u64) -> Bool { number & mask == number }
 
-proof fn within_is_transitive(number: u64, mask: u64, wider: u64) {
-  about is_within(number, mask), is_within(mask, wider)
-  claim if is_within(number, mask) and is_within(mask, wider) { is_within(number, wider) } by bits
-}
-
 proof fn key_reads_back(key: Int, base: Int, stored: u64) {
   require Int.min_value() <= key <= Int.max_value(), Int.min_value() <= base <= Int.max_value()
   claim (stored == u64.wrap(key ^ base)) == (Int.wrap(stored) ^ base == key) by bits
