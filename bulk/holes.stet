@@ -110,6 +110,23 @@ pub spec fn is_joining(spans: [Span], count: Int, size: Int, end: Int) -> Bool {
     and spans[count - 1].offset == end - size
 }
 
+// Adds a span to those that `is_joining` describes, as part of the last if they touch.
+pub inline fn join_next(
+  span: Span,
+  edit spans: [Span],
+  edit count: Int,
+  edit size: Int,
+  edit end: Int,
+) {
+  // Whether two spans touch is too random to predict, so a mask stands in for a branch.
+  // `is_new - 1` is all ones, which keeps the size so far, or else 0, which starts it afresh.
+  is_new = Int(span.offset != end)
+  count += is_new
+  size = (size & (is_new - 1)) + span.size
+  end = span.end()
+  spans[count - 1] = Span { offset: end - size, size }
+}
+
 // Joins each run of spans that touch into one.
 fn coalesce(take spans: List<Span>) -> List<Span> {
   proved require every span in spans { span.size > 0 }
@@ -127,15 +144,7 @@ fn coalesce(take spans: List<Span>) -> List<Span> {
   var count = 0, size = 0, end = -1
   for i in 0..spans.size {
     invariant spans.size == given.size and 0 <= count <= i and spans[i..] == given[i..]
-    invariant if i == 0 {
-      end == -1 and size == 0
-    } else {
-      count > 0
-        and end == given[i - 1].end()
-        and spans[count - 1].size == size
-        and spans[count - 1].offset == end - size
-    }
-
+    invariant is_joining(spans, count, size, end) and (i == 0 or end == given[i - 1].end())
     invariant are_tidy(spans[..count])
 
     // Joining spans neither loses a byte nor adds one.
@@ -143,11 +152,7 @@ fn coalesce(take spans: List<Span>) -> List<Span> {
 
     spec done = spans[..count]
     span = spans[i]
-    is_new = Int(span.offset != end)
-    count += is_new
-    size = (size & (is_new - 1)) + span.size
-    end = span.end()
-    spans[count - 1] = Span { offset: end - size, size }
+    join_next(span, edit spans, edit count, edit size, edit end)
     prove span == given[i]
     prove spans[..count] == done[..count - 1] + [spans[count - 1]]
     prove every byte: Int {

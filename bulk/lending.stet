@@ -88,6 +88,7 @@ fn runs_of(blocks: [Block], start: Size, limit: Int) -> (List<Int>, List<Run>) {
     blocks.prefetch(i + scan.prefetch_distance)
 
     // Every position is stored, and overwritten if it doesn't start a run, which saves a branch.
+    // The mask on `length` saves another, as in `holes.join_next`.
     is_first = Int((block.offset != end) | (length == limit) | (block.size == 0) | (end == 0))
     firsts[count] = u32(i)
     count += is_first

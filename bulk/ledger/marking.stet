@@ -189,16 +189,12 @@ simd fn Ledger.spans_of(self, marks: Marks, first_page: Int, end_page: Int) -> L
         proof skip_clear_bits(self, marks, base + bit + 1, base + rest.trailing_zeros())
         if span.size == 0 { continue }
 
-        is_new = Int(span.offset != end)
-        count += is_new
-        size = (size & (is_new - 1)) + span.size
-        end = span.end()
-        spans[count - 1] = Span { offset: end - size, size }
+        holes.join_next(span, edit spans, edit count, edit size, edit end)
         prove spans[..count] == done[..count - 1] + [spans[count - 1]]
         prove every byte: Int {
           holes.times(spans[..count], byte) == holes.times(done, byte) + Int(span.has(byte))
         } by {
-          cases is_new == 1
+          cases count > done.size
         }
       }
     }
