@@ -19,11 +19,10 @@ None.
 13. A program that imports the package can be released, and a writer that stays inside its blocks doesn't stop that, unless rule 10 could be kept in no other way (see README.md on generic functions). If the program has no claim or `proved require` of its own to prove, its release doesn't prove the package again.
 
 ## Other rules
-- Keys and group numbers only mean something within their batch. A later batch may reuse a key while its earlier block is still allocated.
-- The allocator doesn't remember deferred requests. The caller submits them again.
+- A block that matches an allocated one in every field is that block for a fill or a pin, whichever allocator placed it.
 - A deferred group's empty members are deferred with it.
-- If several of `fill`'s calls fail, the failure of the block at the lowest offset is the one reported. Empty blocks come before the rest, in key order. A `StalePlan` that a writer passes on only stops the program if it's that failure.
-- A region of the wrong size stops the program, even if the call would have been refused. The right size is the plan's capacity for `fill`, whatever that of the allocator it's given, and the allocator's for `make_room`.
-- Asking for room for a negative size stops the program too. A size that no region could hold is only refused.
+- A `StalePlan` that a writer passes on only stops the program if it's the failure that `fill` would have reported.
+- A region of the wrong size stops the program, even if the call would have been refused. The capacity of the allocator that `fill` is given doesn't matter.
+- Asking for more room than any region could hold is only refused, and doesn't stop the program.
 - A pin only lasts for the call that it's given to. One that's out of date is refused even for a size of 0.
 - A refused pin or fill says that its block "was freed or moved, or was never allocated", whichever of those happened.

@@ -15,18 +15,19 @@ release() {
   out/main > printed
 }
 
-readme_example() {
-  awk -v n="$1" '/^```/ { is_code = /stet/ && ++seen == n; next } is_code' "$package/README.md"
+# Prints README.md's nth block of code in this language.
+readme_block() {
+  awk -v fence="\`\`\`$1" -v n="$2" \
+    '/^```/ { is_wanted = $0 == fence && ++seen == n; next } is_wanted' "$package/README.md"
 }
 
-readme_example 1 > src/main.stet
-release
-printf '%s\n' '3 is at 200' '4 is at 600' | diff - printed
-
-readme_example 2 > src/main.stet
-release
-printf '%s\n' '2 moved from 250 to 50' '6 is at 0, and holds 6' '2 is at 50, and holds 2' \
-  '4 is at 750, and holds 4' '5 is at 300, and holds 5' | diff - printed
+# Each example is followed by what it prints.
+examples=$(grep -c '^```stet$' "$package/README.md")
+for n in $(seq "$examples"); do
+  readme_block stet "$n" > src/main.stet
+  release
+  readme_block text "$n" | diff - printed
+done
 
 sed 's|^import bulkalloc|import local/bulkalloc|' "$package/demo/main.stet" > src/main.stet
 release
