@@ -193,8 +193,6 @@ simd fn Ledger.spans_of(self, marks: Marks, first_page: Int, end_page: Int) -> L
         prove spans[..count] == done[..count - 1] + [spans[count - 1]]
         prove every byte: Int {
           holes.times(spans[..count], byte) == holes.times(done, byte) + Int(span.has(byte))
-        } by {
-          cases count > done.size
         }
       }
     }
