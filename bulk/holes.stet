@@ -2,7 +2,7 @@
 part proofs/holes
 
 import parallel
-import ./by_address { Addressed, AddressBuckets }
+import ./by_address { AddressBuckets, Addressed }
 import ./piles { Pile }
 import ./scan { joined }
 

@@ -1,6 +1,6 @@
 // Lends blocks their bytes, in address order and on all threads.
 import parallel
-import ./by_address { Addressed, AddressBuckets }
+import ./by_address { AddressBuckets, Addressed }
 import ./ledger { Block, Ledger }
 import ./piles
 import ./runs { Run, longest }

@@ -15,7 +15,7 @@ pub fn Plan.fill<E>(
   require region.size == @capacity
   spec is_stale = any block in @placed { not heap.has(block) }
 
-  // A fill is refused just when one of its blocks isn't allocated, and names the lowest-keyed.
+  // A fill is refused just when one of its blocks isn't in place, and names the lowest-keyed.
   claim (fails StalePlan) == is_stale
   claim if fails StalePlan(stale) {
     @placed.has(stale.block)

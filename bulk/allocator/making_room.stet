@@ -16,7 +16,7 @@ pub fn Allocator.make_room(
   require size >= 0, region.size == @capacity
   spec before = old self
 
-  // It's refused just when a pin isn't allocated, or else when no stretch is enough.
+  // It's refused just when a pin isn't in place, or else when no stretch is enough.
   claim succeeds
     == ((every pin in pinned { before.has(pin) })
       and (size == 0 or any stretch: Stretch { stretch.is_enough(before.holes, pinned, size) }))
